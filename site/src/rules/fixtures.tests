@@ -1,0 +1,51 @@
+// Places, times and rosters for the tests of the rules.
+import time
+import ./clock { Instant, WallTime, hour }
+import ./roster { Flight, Place, Roster }
+import ./span { Span }
+
+pub const london = Place { name: "London", offset: 0, ride: 60 }
+pub const new_york = Place { name: "New York", offset: -5 * hour, ride: 45 }
+pub const tokyo = Place { name: "Tokyo", offset: 9 * hour, ride: 60 }
+
+// A time on the given day of February 2027, as in `on(1, "09:30")`.
+pub fn on(day_of_month: Int, clock_time: Str) -> WallTime {
+  date = time.Date.of(2027, 2, day_of_month) else panic("not a date")
+  reading = time.TimeOfDay.parse(clock_time) else panic("not a time")
+  WallTime { date: date.day_number(), minute: reading.hour * hour + reading.minute }
+}
+
+pub fn utc(day_of_month: Int, clock_time: Str) -> Instant {
+  on(day_of_month, clock_time).instant(0)
+}
+
+pub fn between(start: Instant, end: Instant) -> Span { Span { start, end } }
+
+// In UTC, its duties run from 09:00 to 18:30 on the 1st, and from 23:00 on the 2nd to 07:30.
+pub fn new_york_and_back() -> Roster {
+  Roster([
+    Flight.from_ticket(london, new_york, on(1, "10:00"), on(1, "13:00")),
+    Flight.from_ticket(new_york, london, on(2, "19:00"), on(3, "07:00")),
+  ])
+}
+
+pub type Zone = Int where -48 <= it <= 56
+pub type FlightMinutes = Int where 1 <= it <= 1200
+pub type GroundMinutes = Int where 0 <= it <= 3000
+
+pub data Hop { zone: Zone, ride: roster.RideMinutes, wait: GroundMinutes, length: FlightMinutes }
+
+// Any roster of up to four flights, with any zones, rides and turnarounds.
+pub fn roster_from(home_zone: Zone, first: Hop, others: [Hop]) -> Roster {
+  var place = Place { name: "Home", offset: home_zone * 15, ride: 40 }
+  var now = utc(1, "00:00"), flights = List<Flight>()
+  for hop in [first] + others[..min(others.size, 3)] {
+    to = Place { name: "Stop {flights.size + 1}", offset: hop.zone * 15, ride: hop.ride }
+    departs = now + hop.wait
+    now = departs + hop.length
+    flights.push(Flight { from: place, to, departs, arrives: now })
+    place = to
+  }
+
+  Roster(flights)
+}

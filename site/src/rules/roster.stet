@@ -1,0 +1,173 @@
+// The flights of a trip, and the duties and time off that follow from them.
+import json { Json }
+import ./clock { Instant, Offset, WallTime, day, hour }
+import ./span { Span }
+
+pub const report_minutes = 60   // Duty begins this long before take-off.
+pub const release_minutes = 30  // It ends this long after landing.
+pub const max_ride_minutes = 180
+pub const max_flight_hours = 20
+pub const max_flights = 12
+pub const max_trip_days = 14
+
+// With less time than this at the hotel, the crew stays on duty at the airport.
+pub const shortest_rest = 2 * hour
+
+// Flights are in the years 2000 to 2099.
+pub const earliest_instant = 10_957 * day
+pub const latest_instant = 47_482 * day
+
+pub type RideMinutes = Int where 0 <= it <= max_ride_minutes
+
+// `ride` is the time from the airport to the hotel, or to the crew's own beds.
+pub data Place { name: Text, offset: Offset, ride: RideMinutes }
+pub Place is Json
+
+pub data Flight { from: Place, to: Place, departs: Instant, arrives: Instant }
+  where earliest_instant <= departs < arrives <= latest_instant
+    and arrives - departs <= max_flight_hours * hour
+
+pub Flight is Json
+
+pub type FlightProblem = lands_first | too_long | out_of_range
+
+// Makes a flight from the local times on its ticket.
+pub fn Flight.from_ticket(from: Place, to: Place, leaves: WallTime, lands: WallTime) -> Flight {
+  spec on_the_clocks = (lands.date - leaves.date) * 1440 + lands.minute - leaves.minute
+  claim if succeeds {
+    result.air().length() == on_the_clocks - (to.offset - from.offset)
+  }
+
+  claim if succeeds { result.leaves() == leaves and result.lands() == lands }
+  claim if succeeds { result.from == from and result.to == to }
+
+  (departs, arrives) = (leaves.instant(from.offset), lands.instant(to.offset))
+  if departs < earliest_instant or departs > latest_instant { fail FlightProblem.out_of_range }
+  if arrives <= departs { fail FlightProblem.lands_first }
+  if arrives - departs > max_flight_hours * hour { fail FlightProblem.too_long }
+  if arrives > latest_instant { fail FlightProblem.out_of_range }
+  Flight { from, to, departs, arrives }
+}
+
+pub fn Flight.air(self) -> Span { Span { start: @departs, end: @arrives } }
+
+pub fn Flight.leaves(self) -> WallTime { clock.wall_time(@departs, @from.offset) }
+
+pub fn Flight.lands(self) -> WallTime { clock.wall_time(@arrives, @to.offset) }
+
+// Whether the date jumps, which it does if the shorter way round the world crosses the date line.
+pub fn Flight.crosses_date_line(self) -> Bool { (@to.offset - @from.offset).abs() > day / 2 }
+
+pub fn Flight.working_time(self) -> Span {
+  claim result.start == @departs - 60 and result.end == @arrives + 30
+
+  Span { start: @departs - report_minutes, end: @arrives + release_minutes }
+}
+
+// One spell of work, which may take in several flights.
+pub data Duty { from: Place, to: Place, span: Span }
+
+pub fn Duty.ride_there(self) -> Span { Span { start: @span.start - @from.ride, end: @span.start } }
+
+pub fn Duty.ride_back(self) -> Span { Span { start: @span.end, end: @span.end + @to.ride } }
+
+pub fn Duty.door_to_door(self) -> Span {
+  Span { start: @ride_there().start, end: @ride_back().end }
+}
+
+// The time off between two duties, including the rides.
+pub data Layover { place: Place, span: Span }
+
+pub type Roster { pub readonly flights: List<Flight> }
+  claim 1 <= @flights.size <= max_flights
+  claim every i in 1..@flights.size { follows(@flights[i - 1], @flights[i]) }
+  claim @flights[@flights.size - 1].arrives - @flights[0].departs <= max_trip_days * day
+
+pub Roster is Json
+
+pub type RosterProblem = no_flights | too_many_flights | out_of_order(index: Int) | too_many_days
+
+fn follows(earlier: Flight, later: Flight) -> Bool {
+  later.from == earlier.to and earlier.arrives <= later.departs
+}
+
+pub fn Roster.new(flights: [Flight]) -> Roster {
+  claim if succeeds { result.flights == flights }
+
+  if flights.is_empty() { fail RosterProblem.no_flights }
+  if flights.size > max_flights { fail RosterProblem.too_many_flights }
+  for i in 1..flights.size {
+    if not follows(flights[i - 1], flights[i]) { fail RosterProblem.out_of_order(i) }
+  }
+
+  if flights[flights.size - 1].arrives - flights[0].departs > max_trip_days * day {
+    fail RosterProblem.too_many_days
+  }
+
+  Roster { flights }
+}
+
+pub fn Roster.first(self) -> Flight { @flights[0] }
+
+pub fn Roster.last(self) -> Flight { @flights[@flights.size - 1] }
+
+pub fn Roster.home(self) -> Place { @first().from }
+
+// Where the crew's watches are set for. They change them at take-off.
+pub fn Roster.place_at(self, at: Instant) -> read Place {
+  for flight in reverse @flights {
+    if flight.departs <= at { return flight.to }
+  }
+
+  @flights[0].from
+}
+
+pub fn Roster.local_time(self, at: Instant) -> WallTime {
+  clock.wall_time(at, @place_at(at).offset)
+}
+
+// The time that's shown. It runs from an evening at home before the first duty until a day after
+// the crew is last back from the airport.
+pub fn Roster.window(self) -> Span {
+  pick_up = @first().working_time().start - @home().ride
+  latest_start = pick_up - 9 * hour
+  start = latest_start - clock.minute_of_day(latest_start + @home().offset - 18 * hour)
+  back = @last().working_time().end + @last().to.ride
+  Span { start, end: clock.round_to(back + day, hour) }
+}
+
+pub fn Roster.duties(self) -> List<Duty> {
+  claim every flight in @flights {
+    any duty in result { duty.span.covers(flight.working_time()) }
+  }
+
+  var duties = List<Duty>()
+  for flight in @flights {
+    duty = Duty { from: flight.from, to: flight.to, span: flight.working_time() }
+    if duties.last() is some(previous) and not has_rest_between(previous, duty) {
+      duties[duties.size - 1] = joined(previous, duty)
+    } else {
+      duties.push(duty)
+    }
+  }
+
+  duties
+}
+
+fn has_rest_between(earlier: Duty, later: Duty) -> Bool {
+  later.door_to_door().start - earlier.door_to_door().end >= shortest_rest
+}
+
+fn joined(earlier: Duty, later: Duty) -> Duty {
+  start = min(earlier.span.start, later.span.start)
+  end = max(earlier.span.end, later.span.end)
+  Duty { from: earlier.from, to: later.to, span: Span { start, end } }
+}
+
+pub fn Roster.layovers(self) -> List<Layover> {
+  duties = @duties()
+  List.filled_by(duties.size - 1, i => Layover {
+    place: duties[i].to,
+    span: Span { start: duties[i].span.end, end: duties[i + 1].span.start },
+  })
+}

@@ -1,0 +1,77 @@
+// Stretches of time, and the gaps between them.
+import json { Json }
+import ./clock { Instant }
+
+// It includes its start and not its end, so spans that only touch don't overlap.
+pub data Span { start: Instant, end: Instant } where start <= end
+pub Span is Json
+
+pub fn Span.length(self) -> Int { @end - @start }
+
+pub fn Span.has(self, at: Instant) -> Bool { @start <= at < @end }
+
+pub fn Span.covers(self, other: Span) -> Bool { @start <= other.start and other.end <= @end }
+
+pub fn Span.is_clear_of(self, other: Span) -> Bool {
+  claim if result {
+    every at: Int { not (@has(at) and other.has(at)) }
+  }
+
+  @end <= other.start or other.end <= @start
+}
+
+pub fn Span.shifted(self, minutes: Int) -> Span {
+  Span { start: @start + minutes, end: @end + minutes }
+}
+
+// The time that's in both spans, if there is any.
+pub fn Span.overlap(self, other: Span) -> Span? {
+  (start, end) = (max(@start, other.start), min(@end, other.end))
+  if start < end { Span { start, end } } else { none }
+}
+
+// What's left of `within` once the obstacles are cut out of it, in order. The obstacles may be in
+// any order, and may overlap.
+pub fn gaps(within: Span, obstacles: [Span]) -> List<Span> {
+  claim every gap in result { within.covers(gap) }
+  claim every gap in result {
+    every obstacle in obstacles { gap.is_clear_of(obstacle) }
+  }
+
+  var pieces: List<Span> = [within]
+  for obstacle in obstacles { pieces = cut_out(pieces, obstacle) }
+  pieces
+}
+
+fn cut_out(pieces: [Span], obstacle: Span) -> List<Span> {
+  claim every part in result { part.is_clear_of(obstacle) }
+  claim every part in result {
+    any piece in pieces { piece.covers(part) }
+  }
+
+  var parts = List<Span>()
+  for piece in pieces {
+    if piece.start < obstacle.start {
+      parts.push(Span { start: piece.start, end: min(piece.end, obstacle.start) })
+    }
+
+    if obstacle.end < piece.end {
+      parts.push(Span { start: max(piece.start, obstacle.end), end: piece.end })
+    }
+  }
+
+  parts
+}
+
+// The unbroken runs of minutes in `within` for which `holds` is true.
+pub fn runs(within: Span, holds: fn(Instant) -> Bool) -> List<Span> {
+  var found = List<Span>(), start = within.start
+  for at in within.start..within.end {
+    if holds(at) { continue }
+    if start < at { found.push(Span { start, end: at }) }
+    start = at + 1
+  }
+
+  if start < within.end { found.push(Span { start, end: within.end }) }
+  found
+}
