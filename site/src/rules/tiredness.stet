@@ -1,0 +1,49 @@
+// The teaching model of tiredness. It's a debt that builds up while awake and is paid off by sleep,
+// plus a daily dip round the body's low point. The debt is counted in sixtieths of a point, so that
+// each rate below is both points an hour and sixtieths a minute.
+import ./body_clock
+import ./clock { MinuteOfDay, hour }
+
+pub const awake_rate = 2
+pub const duty_rate = 3
+pub const night_sleep_rate = 5
+pub const day_sleep_rate = 2
+pub const deepest_dip = 24
+const dip_hours = 8  // The dip fades out over this long, each side of the low point.
+
+pub type Activity = asleep | awake | on_duty
+pub type Points = Int where 0 <= it <= 100
+
+// The debt at 18:00 on an ordinary day, after eleven hours awake.
+pub const evening_debt = 11 * hour * awake_rate
+
+pub fn debt_after_minute(debt: Int, activity: Activity, body_time: MinuteOfDay) -> Int {
+  claim if activity == :asleep { 0 <= result <= max(debt, 0) } else { result > debt }
+
+  match activity {
+    :awake => debt + awake_rate
+    :on_duty => debt + duty_rate
+    :asleep if body_clock.is_night(body_time) => max(0, debt - night_sleep_rate)
+    :asleep => max(0, debt - day_sleep_rate)
+  }
+}
+
+pub fn points(debt: Int, body_time: MinuteOfDay) -> Points {
+  from_low = clock.shorter_way(body_time - body_clock.low_point).abs()
+  dip = max(0, dip_hours * hour - from_low) * deepest_dip / dip_hours
+  ((debt + dip) / hour).clamp(0, 100)
+}
+
+pub table describe(tiredness: Points) -> Str {
+  0..=24  => "Fresh"
+  25..=44 => "Steady"
+  45..=64 => "Tired"
+  else    => "Exhausted"
+}
+
+expect points(evening_debt, 18 * hour) == 22
+expect points(0, 4 * hour) == 24 and points(0, 23 * hour) == 9 and points(0, 7 * hour) == 15
+expect points(200 * hour, 12 * hour) == 100
+expect debt_after_minute(100, :asleep, 23 * hour) == 95
+expect debt_after_minute(100, :asleep, 7 * hour) == 98
+expect debt_after_minute(100, :on_duty, 0) == 103 and debt_after_minute(100, :awake, 0) == 102
