@@ -30,6 +30,18 @@ pub fn Span.overlap(self, other: Span) -> Span? {
   if start < end { Span { start, end } } else { none }
 }
 
+// The first or last minute of the span, unless `at` is already in it.
+pub fn Span.nearest_to(self, at: Instant) -> Instant { max(@start, min(at, @end - 1)) }
+
+// A span of this length inside this one, which starts as near to `start` as it can.
+pub fn Span.fit(self, start: Instant, length: Int) -> Span {
+  require 0 <= length <= @length()
+  claim @covers(result) and result.length() == length
+
+  nearest = start.clamp(@start, @end - length)
+  Span { start: nearest, end: nearest + length }
+}
+
 // What's left of `within` once the obstacles are cut out of it, in order. The obstacles may be in
 // any order, and may overlap.
 pub fn gaps(within: Span, obstacles: [Span]) -> List<Span> {

@@ -1,0 +1,167 @@
+// A plan is the clips of sleep and light that are laid over a roster. Suggestions, saved plans and
+// edits by hand all go through the methods here, so none of them can put sleep on a duty or a ride.
+import json { Json }
+import ./clock { Instant, hour }
+import ./roster { Duty, Roster }
+import ./span { Span }
+
+pub const shortest_clip = 15
+
+pub type Lane = rest | light
+
+pub table Kind | label: Str     | lane: Lane | usual_length: Int {
+  sleep        | "Sleep"        | :rest      | 8 * hour
+  nap          | "Nap"          | :rest      | 90
+  daylight     | "Daylight"     | :light     | 2 * hour
+  glasses      | "Dark glasses" | :light     | 2 * hour
+}
+
+pub data Clip { kind: Kind, span: Span }
+pub Clip is Json
+
+pub type Edge = start | end
+
+pub type Plan {
+  pub readonly window: Span,
+  pub readonly duties: List<Duty>,
+  pub readonly clips: List<Clip>,
+}
+  claim every clip in @clips {
+    @window.covers(clip.span) and clip.span.length() >= shortest_clip
+  }
+  claim every clip in @clips {
+    every duty in @duties { stays_off(clip.span, clip.kind.lane, duty) }
+  }
+  claim every i, clip in @clips {
+    every j, other in @clips {
+      i == j or clip.kind.lane != other.kind.lane or clip.span.is_clear_of(other.span)
+    }
+  }
+
+// No clip overlaps a duty, and sleep doesn't overlap the ride before or after it either.
+spec fn stays_off(time: Span, lane: Lane, duty: Duty) -> Bool {
+  (before, after) = if lane == :rest { (duty.from.ride, duty.to.ride) } else { (0, 0) }
+  time.end <= duty.span.start - before or time.start >= duty.span.end + after
+}
+
+// Nobody sleeps on the ride, but it's a good time for dark glasses.
+fn closed_by(duty: Duty, lane: Lane) -> Span {
+  match lane {
+    :rest => duty.door_to_door()
+    :light => duty.span
+  }
+}
+
+// Takes as much of each clip as fits. An earlier one wins where two overlap.
+pub fn Plan.new(roster: Roster, wanted: [Clip]) -> Plan {
+  claim result.duties == roster.duties() and result.window == roster.window()
+
+  var plan = Plan { window: roster.window(), duties: roster.duties(), clips: [] }
+  for clip in wanted { _ = plan.add(clip) }
+  plan
+}
+
+// The free time in a lane, if the clip at `moving` is left out.
+fn Plan.room(self, lane: Lane, moving: Int = -1) -> List<Span> {
+  claim every gap in result { @window.covers(gap) }
+  claim every gap in result {
+    every duty in @duties { stays_off(gap, lane, duty) }
+  }
+
+  claim every gap in result {
+    every i, clip in @clips {
+      i == moving or clip.kind.lane != lane or gap.is_clear_of(clip.span)
+    }
+  }
+
+  var obstacles = @duties.map(duty => closed_by(duty, lane))
+  for i, clip in @clips {
+    invariant every duty in @duties { obstacles.has(closed_by(duty, lane)) }
+    invariant every j in 0..i {
+      j == moving or @clips[j].kind.lane != lane or obstacles.has(@clips[j].span)
+    }
+
+    if i != moving and clip.kind.lane == lane { obstacles.push(clip.span) }
+  }
+
+  span.gaps(@window, obstacles)
+}
+
+// Adds the longest part of the clip that's free. Returns false if that's too short to be a clip.
+pub fn Plan.add(edit self, clip: Clip) -> Bool {
+  claim @duties == old @duties and @window == old @window
+  claim @clips.size == old @clips.size + (if result { 1 } else { 0 })
+  claim every i, kept in old @clips { @clips[i] == kept }
+
+  gap = @room(clip.kind.lane).max_by(gap => gap.overlap(clip.span)?.length() else 0)
+    else return false
+  free = gap.overlap(clip.span) else return false
+  if free.length() < shortest_clip { return false }
+  @clips.push(Clip { kind: clip.kind, span: free })
+  true
+}
+
+// Adds a clip of the usual length that starts at `at`, or else as near to there as there's room.
+pub fn Plan.add_near(edit self, kind: Kind, at: Instant) -> Bool {
+  claim @duties == old @duties and @window == old @window
+
+  usable = @room(kind.lane).filter(gap => gap.length() >= shortest_clip)
+  gap = usable.min_by(gap => (gap.nearest_to(at) - at).abs()) else return false
+  length = min(kind.usual_length, gap.length())
+  @add(Clip { kind, span: gap.fit(at, length) })
+}
+
+// Moves a clip to the nearest place where the whole of it fits, which may be beyond a duty.
+pub fn Plan.move(edit self, index: Size, start: Instant) {
+  require index < @clips.size
+  claim @duties == old @duties and @window == old @window
+  claim @clips.size == old @clips.size
+  claim @clips[index].span.length() == old @clips[index].span.length()
+  claim every i, kept in old @clips { i == index or @clips[i] == kept }
+
+  length = @clips[index].span.length()
+  usable = @room(@clips[index].kind.lane, moving: index).filter(gap => gap.length() >= length)
+  gap = usable.min_by(gap => (gap.fit(start, length).start - start).abs()) else return
+  @clips[index].span = gap.fit(start, length)
+}
+
+// Brings one edge of a clip toward `to`, until it meets something or the clip is at its shortest.
+pub fn Plan.trim(edit self, index: Size, edge: Edge, to: Instant) {
+  require index < @clips.size
+  claim @duties == old @duties and @window == old @window
+  claim @clips.size == old @clips.size
+  claim if edge == :start { @clips[index].span.end == old @clips[index].span.end }
+  claim if edge == :end { @clips[index].span.start == old @clips[index].span.start }
+  claim every i, kept in old @clips { i == index or @clips[i] == kept }
+
+  now = copy @clips[index].span
+  room = @room(@clips[index].kind.lane, moving: index)
+  gap = room.first_where(gap => gap.covers(now)) else panic("a clip is in no gap of its own")
+  @clips[index].span = match edge {
+    :start => Span { start: to.clamp(gap.start, now.end - shortest_clip), end: now.end }
+    :end => Span { start: now.start, end: to.clamp(now.start + shortest_clip, gap.end) }
+  }
+}
+
+pub fn Plan.remove(edit self, index: Size) {
+  require index < @clips.size
+  claim @duties == old @duties and @window == old @window
+
+  _ = @clips.remove(index)
+}
+
+// The times of sleep and naps, in order.
+pub fn Plan.sleeps(self) -> List<Span> {
+  @clips.filter(clip => clip.kind.lane == :rest).map(clip => clip.span).sorted_by(it => it.start)
+}
+
+// The harm, put in the crew's terms: nobody is asleep while they should be reporting for a flight,
+// flying it or finishing up after it, or while they're on the way to or from the airport.
+pub proof fn nobody_sleeps_at_work(roster: Roster, plan: Plan, clip: Clip, at: Instant) {
+  require plan.duties == roster.duties() and plan.clips.has(clip) and clip.span.has(at)
+  require clip.kind == :sleep or clip.kind == :nap
+  claim every flight in roster.flights { not (flight.departs - 60 <= at < flight.arrives + 30) }
+  claim every duty in plan.duties {
+    not duty.ride_there().has(at) and not duty.ride_back().has(at)
+  }
+}
