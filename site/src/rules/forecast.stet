@@ -1,0 +1,69 @@
+// Runs the model over a whole trip, and answers questions about any minute of it.
+import ./body_clock { BodyClock }
+import ./clock { Instant }
+import ./plan { Plan }
+import ./roster { Roster }
+import ./span { Span }
+import ./surroundings
+import ./tiredness { Activity, Points }
+
+pub type Forecast {
+  pub readonly plan: Plan,
+  pub readonly body: BodyClock,
+  activities: List<Activity>,
+  debts: List<Int>,
+}
+
+pub fn Forecast.new(roster: Roster, plan: Plan) -> Forecast {
+  var body = BodyClock(plan.window.start, roster.home().offset)
+  var activities = List<Activity>(), debts = List<Int>(), debt = tiredness.evening_debt
+  for minute in surroundings.by_minute(roster, plan) {
+    activities.push(minute.activity)
+    debts.push(debt)
+    debt = tiredness.debt_after_minute(debt, minute.activity, body.time_at(body.now()))
+    body.spend_minute(minute.light())
+  }
+
+  Forecast { plan, body, activities, debts }
+}
+
+pub fn Forecast.activity_at(self, at: Instant) -> Activity { @activities[at - @body.start] }
+
+pub fn Forecast.tiredness_at(self, at: Instant) -> Points {
+  tiredness.points(@debts[at - @body.start], @body.time_at(at))
+}
+
+// The first minute of the span at which tiredness is at its highest.
+pub fn Forecast.worst_moment(self, during: Span) -> Instant {
+  var worst = during.start
+  for at in during.start..during.end {
+    if @tiredness_at(at) > @tiredness_at(worst) { worst = at }
+  }
+
+  worst
+}
+
+pub fn Forecast.peak_tiredness(self, during: Span) -> Points {
+  @tiredness_at(@worst_moment(during))
+}
+
+// The parts of the span that fall in the body's night.
+pub fn Forecast.body_nights(self, during: Span) -> List<Span> {
+  span.runs(during, at => body_clock.is_night(@body.time_at(at)))
+}
+
+pub fn Forecast.night_minutes(self, during: Span) -> Int {
+  @body_nights(during).sum(night => night.length())
+}
+
+// What light does to the clock in one minute. It's `held` if the daily limit stops it.
+pub type Effect = still | earlier | later | held
+
+pub fn Forecast.effect_at(self, at: Instant) -> Effect {
+  moved = @body.shift_at(at + 1) - @body.shift_at(at)
+  if moved > 0 { return :earlier }
+  if moved < 0 { return :later }
+  if body_clock.pull(@light_at(at), @body.time_at(at)) == 0 { :still } else { :held }
+}
+
+pub fn Forecast.light_at(self, at: Instant) -> body_clock.Light { @body.lights[at - @body.start] }
