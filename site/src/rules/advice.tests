@@ -1,0 +1,71 @@
+import ./clock { hour }
+import ./fixtures {
+  Hop, Zone, between, london, new_york, new_york_and_back, on, roster_from, tokyo, utc,
+}
+import ./forecast { Forecast }
+import ./roster { Flight }
+
+fn four_days_in_tokyo() -> Roster {
+  Roster([
+    Flight.from_ticket(london, tokyo, on(1, "12:00"), on(2, "10:00")),
+    Flight.from_ticket(tokyo, london, on(6, "13:00"), on(6, "18:00")),
+  ])
+}
+
+test "on home time, the crew sleeps London's nights, and naps before a night flight" {
+  expect suggest(new_york_and_back(), :home).sleeps() == [
+    between(utc(1, "00:00") - hour, utc(1, "07:00")),
+    between(utc(1, "23:00"), utc(2, "07:00")),
+    between(utc(2, "19:45"), utc(2, "21:45")),
+    between(utc(3, "09:00"), utc(3, "10:30")),
+    between(utc(3, "23:00"), utc(4, "07:00")),
+  ]
+}
+
+test "adapting, the crew sleeps New York's night, and is out in its late afternoon" {
+  plan = suggest(new_york_and_back(), :adapt)
+  expect plan.sleeps().has(between(on(1, "23:00").instant(-300), on(2, "07:00").instant(-300)))
+  expect plan.clips.any(clip => clip.kind == :daylight and clip.span.has(utc(1, "22:00")))
+}
+
+test "an early pick-up brings bedtime forward, by two hours at most" {
+  early = Roster([Flight.from_ticket(london, new_york, on(2, "06:30"), on(2, "09:30"))])
+  expect suggest(early, :home).sleeps().has(between(utc(1, "21:00"), utc(2, "04:00")))
+}
+
+test "a layover with no night in it still gets a proper sleep" {
+  day_stop = Roster([
+    Flight.from_ticket(london, tokyo, on(1, "20:00"), on(2, "17:00")),
+    Flight.from_ticket(tokyo, london, on(3, "06:00"), on(3, "10:00")),
+  ])
+  expect suggest(day_stop, :home).sleeps().has(between(utc(2, "10:00"), utc(2, "18:00")))
+}
+
+test "over four days, adapting moves the clock by hours, and home time holds it" {
+  trip = four_days_in_tokyo()
+  leaves = trip.last().departs
+  expect Forecast(trip, suggest(trip, :home)).body.offset_at(leaves).abs() <= 45
+  expect Forecast(trip, suggest(trip, :adapt)).body.offset_at(leaves) >= 3 * hour
+}
+
+test "any roster gets sleep, and none of it has to be cut" (home: Zone, first: Hop, others: [Hop]) {
+  trip = roster_from(home, first, others)
+  for strategy in Strategy.all {
+    proposed = sleep_advice.sleeps(trip, strategy).map(clip => clip.span)
+    kept = Plan(trip, sleep_advice.sleeps(trip, strategy)).sleeps()
+    expect proposed.filter(sleep => trip.window().covers(sleep)).all(sleep => kept.has(sleep))
+    for layover in trip.layovers().filter(layover => layover.span.length() >= 24 * hour) {
+      expect kept.sum(sleep => sleep.overlap(layover.span)?.length() else 0) >= 5 * hour
+    }
+  }
+}
+
+test "a scrap of night at the start of a layover doesn't stand in for its sleep" {
+  hops = [
+    Hop { zone: 0, ride: 179, wait: 1549, length: 19 },
+    Hop { zone: 0, ride: 0, wait: 1530, length: 1 },
+  ]
+  trip = roster_from(27, Hop { zone: 0, ride: 0, wait: 0, length: 1074 }, hops)
+  sleeps = suggest(trip, :home).sleeps()
+  expect sleeps.sum(sleep => sleep.overlap(trip.layovers()[1].span)?.length() else 0) >= 8 * hour
+}
