@@ -1,0 +1,44 @@
+// The figures by which two plans are compared.
+import ./advice
+import ./clock { Instant, hour }
+import ./forecast { Forecast }
+import ./roster { Duty, Flight, Layover, Roster }
+import ./strategy { Strategy }
+import ./tiredness { Points }
+
+// A smaller lead than this is within what a teaching model can tell apart.
+pub const clear_lead = 3
+
+pub data DutyReport { night_minutes: Int, peak: Points, worst_moment: Instant }
+
+pub fn duty_report(forecast: Forecast, duty: Duty) -> DutyReport {
+  worst_moment = forecast.worst_moment(duty.span)
+  peak = forecast.tiredness_at(worst_moment)
+  DutyReport { night_minutes: forecast.night_minutes(duty.span), peak, worst_moment }
+}
+
+pub data LayoverReport { slept: Int, slept_at_night: Int, tiredness_after: Points }
+
+pub fn layover_report(forecast: Forecast, layover: Layover) -> LayoverReport {
+  sleeps = forecast.plan.sleeps().filter_map(sleep => sleep.overlap(layover.span))
+  LayoverReport {
+    slept: sleeps.sum(sleep => sleep.length()),
+    slept_at_night: sleeps.sum(sleep => forecast.night_minutes(sleep)),
+    tiredness_after: forecast.tiredness_at(layover.span.end),
+  }
+}
+
+// The highest tiredness on any duty that follows a layover, or none if there's no layover. The
+// first duty is left out, since how a layover is handled can't change it.
+pub fn peak_after_layovers(forecast: Forecast) -> Points? {
+  forecast.plan.duties[1..].map(duty => forecast.peak_tiredness(duty.span)).max()
+}
+
+pub fn fresher(home_peak: Points, adapt_peak: Points) -> Strategy? {
+  claim if result == :home { home_peak < adapt_peak }
+  claim if result == :adapt { adapt_peak < home_peak }
+  claim (result is none) == ((home_peak - adapt_peak).abs() < 3)
+
+  if (home_peak - adapt_peak).abs() < clear_lead { return none }
+  if home_peak < adapt_peak { :home } else { :adapt }
+}

@@ -1,0 +1,41 @@
+import ./fixtures { between, london, new_york, new_york_and_back, on, utc }
+import ./plan { Clip, Plan }
+import ./span
+
+// The clock is kept in the dark, so it stays within three minutes of London's.
+fn sleeping(times: [span.Span]) -> Forecast {
+  trip = new_york_and_back()
+  shaded = span.gaps(trip.window(), trip.duties().map(duty => duty.span))
+  clips = times.map(time => Clip { kind: :sleep, span: time })
+    + shaded.map(time => Clip { kind: :glasses, span: time })
+  Forecast(trip, Plan(trip, clips))
+}
+
+test "a layover's sleep is split at the end of the body's night" {
+  forecast = sleeping([
+    between(utc(1, "00:00") - hour, utc(1, "07:00")),
+    between(utc(2, "03:00"), utc(2, "11:00")),
+  ])
+  report = layover_report(forecast, new_york_and_back().layovers()[0])
+  expect report.slept == 8 * hour and report.slept_at_night == 4 * hour - 2
+
+  // The debt is 4 + 28.5 + 17 at bedtime, less 20 + 8, plus 24. The dip at 23:02 is 9.
+  expect report.tiredness_after == 54
+}
+
+test "a night flight peaks at the body's low point or after it" {
+  forecast = sleeping([
+    between(utc(1, "00:00") - hour, utc(1, "07:00")),
+    between(utc(1, "23:00"), utc(2, "07:00")),
+  ])
+
+  // The debt is 33.5 at report, and 3 an hour more until the dip of 24, some 5 h 20 min later.
+  report = duty_report(forecast, forecast.plan.duties[1])
+  expect report.peak == 73 and peak_after_layovers(forecast) == 73
+  expect forecast.body.time_at(report.worst_moment) / hour == 3
+}
+
+test "a trip with no layover has nothing to compare" {
+  one_way = Roster([Flight.from_ticket(london, new_york, on(1, "10:00"), on(1, "13:00"))])
+  expect peak_after_layovers(Forecast(one_way, advice.suggest(one_way, :home))) is none
+}

@@ -1,0 +1,52 @@
+// Trips to start from. Each makes a different point.
+import time
+import ./clock { WallTime, hour }
+import ./roster { Flight, Place, Roster }
+
+pub table Example | title: Str {
+  equal_layovers  | "Two equal layovers"
+  quick_turn      | "A night in New York"
+  long_stay       | "Four days in San Francisco"
+  date_line       | "Across the date line"
+}
+
+const london = Place { name: "London", offset: 0, ride: 60 }
+const new_york = Place { name: "New York", offset: -5 * hour, ride: 60 }
+const san_francisco = Place { name: "San Francisco", offset: -8 * hour, ride: 45 }
+const los_angeles = Place { name: "Los Angeles", offset: -8 * hour, ride: 60 }
+const tokyo = Place { name: "Tokyo", offset: 9 * hour, ride: 60 }
+const sydney = Place { name: "Sydney", offset: 11 * hour, ride: 45 }
+
+pub fn Example.roster(self) -> Roster {
+  Roster(@flights()) catch _ { panic("an example can't be flown") }
+}
+
+fn Example.flights(self) -> List<Flight> {
+  match self {
+    :equal_layovers => [
+      Flight.from_ticket(london, los_angeles, february(1, 10, 0), february(1, 13, 0)),
+      Flight.from_ticket(los_angeles, tokyo, february(2, 8, 30), february(3, 13, 0)),
+      Flight.from_ticket(tokyo, london, february(4, 8, 30), february(4, 13, 45)),
+    ]
+    :quick_turn => [
+      Flight.from_ticket(london, new_york, february(1, 11, 0), february(1, 14, 0)),
+      Flight.from_ticket(new_york, london, february(2, 8, 0), february(2, 20, 0)),
+    ]
+    :long_stay => [
+      Flight.from_ticket(london, san_francisco, february(1, 11, 0), february(1, 14, 0)),
+      Flight.from_ticket(san_francisco, london, february(5, 13, 0), february(6, 7, 30)),
+    ]
+    :date_line => [
+      Flight.from_ticket(los_angeles, sydney, february(1, 22, 30), february(3, 8, 30)),
+      Flight.from_ticket(sydney, los_angeles, february(5, 11, 0), february(5, 6, 0)),
+    ]
+  }
+}
+
+fn february(day: time.Day, hours: Int, minutes: Int) -> WallTime {
+  date = time.Date { year: 2027, month: 2, day }
+  WallTime { date: date.day_number(), minute: hours * hour + minutes }
+}
+
+expect Example.equal_layovers.roster().layovers().map(it => it.span.length()) == [18 * hour; 2]
+expect Example.date_line.roster().flights.all(flight => flight.crosses_date_line())
