@@ -19,8 +19,8 @@ test "a layover's sleep is split at the end of the body's night" {
   report = layover_report(forecast, new_york_and_back().layovers()[0])
   expect report.slept == 8 * hour and report.slept_at_night == 4 * hour - 2
 
-  // The debt is 4 + 28.5 + 17 at bedtime, less 20 + 8, plus 24. The dip at 23:02 is 9.
-  expect report.tiredness_after == 54
+  // The debt is 4 + 28.5 + 17 at bedtime, less 24 + 12, plus 24. The dip at 23:02 is 9.
+  expect report.tiredness_after == 46
 }
 
 test "a night flight peaks at the body's low point or after it" {
@@ -29,10 +29,11 @@ test "a night flight peaks at the body's low point or after it" {
     between(utc(1, "23:00"), utc(2, "07:00")),
   ])
 
-  // The debt is 33.5 at report, and 3 an hour more until the dip of 24, some 5 h 20 min later.
+  // The debt is 32 at report, and the dip adds 24. Cabin light puts the low point off by some 20
+  // minutes, so there's time for the duty to add 16.
   report = duty_report(forecast, forecast.plan.duties[1])
-  expect report.peak == 73 and peak_after_layovers(forecast) == 73
-  expect forecast.body.time_at(report.worst_moment) / hour == 3
+  expect report.peak == 72 and peak_after_layovers(forecast) == 72
+  expect forecast.body.time_at(report.worst_moment) / hour == 4
 }
 
 test "a trip with no layover has nothing to compare" {

@@ -30,11 +30,11 @@ fn Example.flights(self) -> List<Flight> {
     ]
     :quick_turn => [
       Flight.from_ticket(london, new_york, february(1, 11, 0), february(1, 14, 0)),
-      Flight.from_ticket(new_york, london, february(2, 8, 0), february(2, 20, 0)),
+      Flight.from_ticket(new_york, london, february(2, 9, 30), february(2, 21, 30)),
     ]
     :long_stay => [
       Flight.from_ticket(london, san_francisco, february(1, 11, 0), february(1, 14, 0)),
-      Flight.from_ticket(san_francisco, london, february(5, 13, 0), february(6, 7, 30)),
+      Flight.from_ticket(san_francisco, london, february(5, 9, 0), february(6, 3, 15)),
     ]
     :date_line => [
       Flight.from_ticket(los_angeles, sydney, february(1, 22, 30), february(3, 8, 30)),

@@ -19,10 +19,10 @@ test "debt builds by 2 an hour awake and 3 on duty" {
   expect forecast.worst_moment(forecast.plan.duties[0].span) == utc(1, "18:20")
 }
 
-test "a nap in the body's day pays off 2 an hour" {
+test "a nap in the body's day pays off 3 an hour" {
   awake = forecast_with([])
   rested = forecast_with([clip(:nap, utc(2, "13:00"), utc(2, "15:00"))])
-  expect awake.tiredness_at(utc(2, "16:00")) - rested.tiredness_at(utc(2, "16:00")) == 2 * (2 + 2)
+  expect awake.tiredness_at(utc(2, "16:00")) - rested.tiredness_at(utc(2, "16:00")) == 2 * (2 + 3)
 }
 
 test "daylight counts only while the sun is up, and the traveler is awake" {

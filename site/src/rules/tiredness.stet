@@ -6,8 +6,8 @@ import ./clock { MinuteOfDay, hour }
 
 pub const awake_rate = 2
 pub const duty_rate = 3
-pub const night_sleep_rate = 5
-pub const day_sleep_rate = 2
+pub const night_sleep_rate = 6
+pub const day_sleep_rate = 3
 pub const deepest_dip = 24
 const dip_hours = 8  // The dip fades out over this long, each side of the low point.
 
@@ -35,15 +35,15 @@ pub fn points(debt: Int, body_time: MinuteOfDay) -> Points {
 }
 
 pub table describe(tiredness: Points) -> Str {
-  0..=24  => "Fresh"
-  25..=44 => "Steady"
-  45..=64 => "Tired"
+  0..=29  => "Fresh"
+  30..=49 => "Steady"
+  50..=69 => "Tired"
   else    => "Exhausted"
 }
 
 expect points(evening_debt, 18 * hour) == 22
 expect points(0, 4 * hour) == 24 and points(0, 23 * hour) == 9 and points(0, 7 * hour) == 15
 expect points(200 * hour, 12 * hour) == 100
-expect debt_after_minute(100, :asleep, 23 * hour) == 95
-expect debt_after_minute(100, :asleep, 7 * hour) == 98
+expect debt_after_minute(100, :asleep, 23 * hour) == 94
+expect debt_after_minute(100, :asleep, 7 * hour) == 97
 expect debt_after_minute(100, :on_duty, 0) == 103 and debt_after_minute(100, :awake, 0) == 102
