@@ -13,3 +13,7 @@ pub fn Strategy.offset_at(self, roster: Roster, at: Instant) -> Offset {
     :adapt => roster.place_at(at).offset
   }
 }
+
+pub fn Strategy.other(self) -> Strategy {
+  if self == :home { :adapt } else { :home }
+}

@@ -1,0 +1,22 @@
+.page { max-width: 96rem; margin-inline: auto; padding: 0.7rem clamp(0.6rem, 2vw, 2rem) 3rem }
+
+.masthead { display: flex; flex-wrap: wrap; align-items: center; gap: 0.5rem 1rem }
+h1 {
+  display: flex;
+  align-items: center;
+  gap: 0.45rem;
+  margin: 0 auto 0 0;
+  color: var(--primary-text);
+  font-size: 1.1rem;
+}
+
+.route { margin: 0.3rem 0 0.1rem; font-size: clamp(1.3rem, 3vw, 1.75rem); line-height: 1.2 }
+
+.stage {
+  margin-top: 0.7rem;
+  overflow: clip;
+  border: 1px solid var(--border);
+  border-radius: 0.9rem;
+  background: var(--card);
+  box-shadow: 0 0.4rem 1.5rem -0.6rem #1a1b3a30;
+}

@@ -1,0 +1,39 @@
+// The dates and hours along the top of the timeline, which follow the crew's watches.
+import ./clock { Instant, day, hour }
+import ./roster { Roster }
+import ./span { Span }
+
+// A stretch in which the local date and the time zone both stay the same.
+pub data LocalDay { date: Int, span: Span }
+
+pub data Tick { at: Instant, hour: Int }
+
+pub fn local_days(roster: Roster) -> List<LocalDay> {
+  window = roster.window()
+  var days = List<LocalDay>(), start = window.start
+  while start < window.end {
+    wall = roster.local_time(start)
+    take_off = roster.flights.first_where(flight => flight.departs > start)?.departs else window.end
+    end = min(start + day - wall.minute, take_off)
+    days.push(LocalDay { date: wall.date, span: Span { start, end: min(end, window.end) } })
+    start = end
+  }
+
+  days
+}
+
+// The local hours that are a multiple of `hours_apart`. None is close after a change of zone, where
+// it could collide with the one before.
+pub fn ticks(roster: Roster, hours_apart: Int) -> List<Tick> {
+  window = roster.window()
+  step = hours_apart * hour
+  var found = List<Tick>(), previous = window.start - step / 2
+  for at in window.start..window.end - step / 2 by 15 {
+    minute = roster.local_time(at).minute
+    if minute % step != 0 or at - previous < step { continue }
+    found.push(Tick { at, hour: minute / hour })
+    previous = at
+  }
+
+  found
+}

@@ -1,0 +1,48 @@
+.local-time { height: 2.6rem }
+.roster { height: 2.9rem }
+
+.date {
+  top: 0;
+  height: 1.3rem;
+  container-type: inline-size;
+  border-left: 1px solid var(--input);
+  font-size: 0.72rem;
+  font-weight: 600;
+  white-space: nowrap;
+}
+.date span { padding-left: 0.3rem }
+@container (width < 4.2rem) { .date span { opacity: 0 } }
+
+.sky { position: absolute; inset: 1.3rem 0 0; background: var(--sky-night) }
+.daytime {
+  inset-block: 0;
+  background: linear-gradient(90deg, var(--dawn), var(--sky-day) 18% 82%, var(--dawn));
+}
+.tick {
+  position: absolute;
+  translate: -50%;
+  color: #cdd3f5;
+  font-size: 0.66rem;
+  line-height: 1.3rem;
+}
+.tick.in-sun { color: #23304f }
+
+.ride { inset-block: 1.15rem; border-radius: 1rem; background: var(--ride) }
+.duty { inset-block: 0.3rem; border-radius: 0.4rem; background: var(--duty) }
+
+.flight, .layover {
+  inset-block: 0.3rem;
+  display: grid;
+  place-content: safe center;
+  overflow: hidden;
+  font-size: 0.78rem;
+  line-height: 1.2;
+  text-align: center;
+  white-space: nowrap;
+}
+.flight { background: var(--flight); color: white }
+.flight strong { display: flex; justify-content: center; align-items: center; gap: 0.25em }
+.flight small { color: #d5dbe8 }
+.layover { pointer-events: none }
+.layover small { color: var(--muted-foreground) }
+small { font-size: 0.68rem }

@@ -1,0 +1,63 @@
+// The top of the timeline, which both plans share: the local dates, the sky and the roster.
+import icons { Icon }
+import ../rules/ruler
+import ../rules/span
+import ../rules/surroundings
+import ../rules/wording
+import ../state/trip
+import ./band { Band, Row, percent }
+
+pub view LocalTimeRow(hours_apart: Int) {
+  live sunny =
+    span.runs(trip.window, at => surroundings.is_sun_up(trip.roster.local_time(at).minute))
+
+  <Row label="Local time" class="local-time">
+    for local in ruler.local_days(trip.roster) key local.span.start {
+      <Band class="date" span={local.span}><span>{wording.date(local.date)}</span></Band>
+    }
+    <div class="sky" aria-hidden="true">
+      for daytime in @sunny key daytime.start { <Band class="daytime" span={daytime}/> }
+      for tick in ruler.ticks(trip.roster, hours_apart) key tick.at {
+        <span
+          class="tick"
+          class.in-sun={surroundings.is_sun_up(tick.hour * 60)}
+          style.left="{percent(tick.at)}%"
+        >
+          {tick.hour.zero_pad(2)}
+        </span>
+      }
+    </div>
+  </Row>
+}
+
+pub view RosterRow() {
+  <Row label="Roster" class="roster">
+    for duty in trip.roster.duties() key duty.span.start {
+      <Band class="ride" span={duty.door_to_door()} data-tip="The ride to or from the airport"/>
+      <Band
+        class="duty"
+        span={duty.span}
+        data-tip="On duty for {wording.length(duty.span.length())}"
+      />
+    }
+    for flight in trip.roster.flights key flight.departs {
+      length = wording.length(flight.air().length())
+      <Band
+        class="flight"
+        span={flight.air()}
+        data-tip="{flight.from.name} → {flight.to.name}, {length}"
+      >
+        <strong><Icon name={icons.plane}/>{flight.to.name}</strong>
+        <small>
+          {length} if flight.crosses_date_line() { " · date line" }
+        </small>
+      </Band>
+    }
+    for layover in trip.roster.layovers() key layover.span.start {
+      <Band class="layover" span={layover.span}>
+        <strong>"{wording.length(layover.span.length())} off"</strong>
+        <small>"{layover.place.name}, {wording.offset(layover.place.offset)}"</small>
+      </Band>
+    }
+  </Row>
+}
