@@ -29,7 +29,18 @@
   --plan-adapt: light-dark(#a8388f, #f08ad8);
 }
 
-body { background: var(--paper); font-variant-numeric: tabular-nums }
+html { background: var(--paper) }
+body { background: none; font-variant-numeric: tabular-nums }
+h2, h3 { font-family: var(--font-heading) }
 
 [data-strategy="home"] { --plan: var(--plan-home) }
 [data-strategy="adapt"] { --plan: var(--plan-adapt) }
+
+[data-kind="sleep"] { --clip: var(--sleep); --on-clip: white }
+[data-kind="nap"] { --clip: var(--nap); --on-clip: #211f5e }
+[data-kind="daylight"] { --clip: var(--daylight); --on-clip: #4d3900 }
+[data-kind="glasses"] { --clip: var(--glasses); --on-clip: white }
+
+[data-effect="earlier"] { --effect: var(--earlier) }
+[data-effect="later"] { --effect: var(--later) }
+[data-effect="held"] { --effect: repeating-linear-gradient(90deg, var(--input) 0 2px, transparent 2px 4px) }

@@ -1,4 +1,5 @@
 import test_tabs { css, open_tab }
+import ./helpers { clips }
 
 with test_tabs
 
@@ -16,4 +17,32 @@ test "the dates follow the crew's watches, and go back on the way home from Toky
     "Sun 31 Jan", "Mon 1 Feb", "Mon 1 Feb", "Tue 2 Feb", "Wed 3 Feb", "Thu 4 Feb", "Wed 3 Feb",
     "Thu 4 Feb", "Fri 5 Feb",
   ]
+}
+
+test "the two plans sleep by different clocks" {
+  tab = open_tab("/")
+
+  // London's 23:00 is 15:00 in Los Angeles. The local night is brought forward for the pick-up.
+  expect clips(tab, "home", "sleep")[1] == "Sleep, Mon 15:00 – Mon 23:00"
+  expect clips(tab, "adapt", "sleep")[1] == "Sleep, Mon 22:00 – Tue 06:00"
+}
+
+test "duties in the body's night are marked, and the day's duty isn't" {
+  tab = open_tab("/")
+  expect tab.texts(css("[data-strategy=home] .duty-note small"))
+    == ["On duty", "in body night", "in body night"]
+  expect tab.texts(css("[data-strategy=home] .duty-note strong")) == ["5 h 21 min", "8 h 12 min"]
+  expect tab.texts(css("[data-strategy=adapt] .duty-note strong")) == ["4 h 6 min", "8 h 12 min"]
+  expect tab.count(css(".night-duty")) == 4
+}
+
+test "each clip is drawn at its time" {
+  tab = open_tab("/")
+
+  // The window is 117 hours long, and the first night takes up its sixth to its thirteenth.
+  track = tab.bounding_box(css(".roster"))
+  night =
+    tab.bounding_box(css("[data-strategy=home] .clip", showing: "Sleep, Sun 23:00 – Mon 07:00"))
+  expect (night.x - track.x - track.width * 5.0 / 117.0).abs() < 1.0
+  expect (night.width - track.width * 8.0 / 117.0).abs() < 1.0
 }

@@ -1,0 +1,63 @@
+.plan { border-top: 1px solid var(--border) }
+
+/* The heading stays put while the timeline scrolls under it. */
+.heading {
+  position: sticky;
+  left: 0;
+  z-index: 5;
+  display: flex;
+  align-items: center;
+  gap: 0.2rem 0.5rem;
+  width: 100cqw;
+  min-height: 2.1rem;
+  padding-inline: var(--inset) 0.4rem;
+}
+h3 { margin: 0; color: var(--plan); font-size: 1.05rem; white-space: nowrap }
+
+.lanes { position: relative }
+.lane { height: 1.7rem }
+.pulls { height: 0.9rem }
+.tiredness { height: 4.2rem }
+
+.backdrop { position: absolute; inset: 0 0 0 var(--gutter) }
+.body-night { inset-block: 0; background: var(--body-night) }
+
+.ride, .on-duty, .night-duty, .duty-note { top: 0.12rem; height: 3.16rem }
+.ride { height: 1.46rem; border-radius: 0.35rem; background: var(--ride); opacity: 0.55 }
+.on-duty { background: var(--duty) }
+.night-duty {
+  background: repeating-linear-gradient(135deg, transparent 0 5px, #0000001f 5px 10px) var(--alarm);
+}
+.duty-note {
+  display: grid;
+  place-content: safe center;
+  overflow: hidden;
+  color: white;
+  font-size: 0.78rem;
+  line-height: 1.2;
+  text-align: center;
+  white-space: nowrap;
+}
+.duty-note strong { display: flex; justify-content: center; align-items: center; gap: 0.25em }
+.duty-note small { color: inherit; font-size: 0.68rem }
+
+.pull { inset-block: 0.36rem; background: var(--effect) }
+.pull.strong { inset-block: 0.12rem }
+
+.tiredness svg { position: absolute; inset: 0; width: 100%; height: 100%; overflow: visible }
+polyline { fill: none; stroke-linejoin: round; vector-effect: non-scaling-stroke }
+.area { fill: var(--plan); opacity: 0.13 }
+.line { stroke: var(--plan); stroke-width: 2 }
+.other { stroke: var(--muted-foreground); stroke-dasharray: 3 3; opacity: 0.7 }
+
+.peak {
+  position: absolute;
+  translate: -50% 50%;
+  padding: 0 0.3rem;
+  border-radius: 1rem;
+  background: var(--plan);
+  color: var(--card);
+  font-size: 0.68rem;
+  font-weight: 700;
+  line-height: 1rem;
+}

@@ -1,0 +1,89 @@
+// One plan's part of the timeline: its clips, what light does to the clock, and its tiredness.
+import icons { Icon }
+import ../rules/curves
+import ../rules/forecast { Forecast }
+import ../rules/plan { Lane }
+import ../rules/roster { Duty }
+import ../rules/strategy { Strategy }
+import ../rules/wording
+import ../state/trip
+import ./band { Band, Row, percent }
+import ./clip { ClipBox }
+
+pub view PlanRows(strategy: Strategy) {
+  live forecast = trip.forecast(strategy)
+
+  <div class="plan" role="group" aria-label={strategy.title} data-strategy={strategy.name}>
+    <div class="heading"><h3>{strategy.title}</h3></div>
+    <div class="lanes">
+      <Backdrop forecast={@forecast}/>
+      <Row label="Sleep" class="lane"><Clips forecast={@forecast} lane={:rest}/></Row>
+      <Row label="Light" class="lane"><Clips forecast={@forecast} lane={:light}/></Row>
+      <Row label="Clock shift" class="pulls">
+        for pull in curves.pulls(@forecast) key pull.span.start {
+          <Band
+            class="pull"
+            class.strong={pull.is_daylight}
+            span={pull.span}
+            data-effect={pull.effect.name}
+          />
+        }
+      </Row>
+      <Row label="Tiredness" class="tiredness">
+        <Tiredness forecast={@forecast} other={trip.forecast(strategy.other())}/>
+      </Row>
+    </div>
+  </div>
+}
+
+view Backdrop(forecast: Forecast) {
+  <div class="backdrop">
+    for night in forecast.body_nights(trip.window) key night.start {
+      <Band class="body-night" span={night}/>
+    }
+    for duty in forecast.plan.duties key duty.span.start {
+      <DutyMark forecast={forecast} duty={duty}/>
+    }
+  </div>
+}
+
+view DutyMark(forecast: Forecast, duty: Duty) {
+  live night_minutes = forecast.night_minutes(duty.span)
+
+  <Band class="ride" span={duty.door_to_door()}/>
+  <Band class="on-duty" span={duty.span}/>
+  for night in forecast.body_nights(duty.span) key night.start {
+    <Band class="night-duty" span={night}/>
+  }
+  <Band class="duty-note" span={duty.span}>
+    if @night_minutes > 0 {
+      <strong><Icon name={icons.moon}/>{wording.length(@night_minutes)}</strong>
+      <small>"in body night"</small>
+    } else {
+      <small>"On duty"</small>
+    }
+  </Band>
+}
+
+view Clips(forecast: Forecast, lane: Lane) {
+  for index, clip in forecast.plan.clips key index {
+    if clip.kind.lane == lane { <ClipBox clip={clip}/> }
+  }
+}
+
+// The other plan's line is dashed, for comparison.
+view Tiredness(forecast: Forecast, other: Forecast) {
+  live line = curves.tiredness_line(forecast)
+  live width = forecast.plan.window.length()
+
+  <svg viewBox="0 0 {@width} 100" preserveAspectRatio="none" aria-hidden="true">
+    <polygon class="area" points="0,100 {@line} {@width},100"/>
+    <polyline class="other" points={curves.tiredness_line(other)}/>
+    <polyline class="line" points={@line}/>
+  </svg>
+  for duty in forecast.plan.duties key duty.span.start {
+    worst = forecast.worst_moment(duty.span)
+    peak = forecast.tiredness_at(worst)
+    <span class="peak" style.left="{percent(worst)}%" style.bottom="{peak}%">"{peak}"</span>
+  }
+}
