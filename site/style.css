@@ -11,7 +11,9 @@
   --inset: 0.9rem;
 
   --paper: light-dark(#f6f3ec, #12131c);
+  --panel: #181b36;
   --sky-night: #262c5c;
+  --playhead: light-dark(#181b36, #f1f2fb);
   --sky-day: #bfe1f6;
   --dawn: #f6bd8e;
   --duty: #5d6880;

@@ -20,3 +20,12 @@ h1 {
   background: var(--card);
   box-shadow: 0 0.4rem 1.5rem -0.6rem #1a1b3a30;
 }
+
+.toolbar {
+  display: flex;
+  flex-wrap: wrap;
+  align-items: center;
+  gap: 0.3rem 1rem;
+  padding: 0.45rem var(--inset);
+  border-bottom: 1px solid var(--border);
+}

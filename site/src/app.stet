@@ -1,8 +1,9 @@
 import icons { Icon }
 import widgets/tooltips
+import ./dials/dials { Dials }
 import ./rules/wording
 import ./state/trip
-import ./timeline/timeline { Timeline }
+import ./timeline/timeline { Timeline, Transport }
 
 view Page() {
   <div class="page">
@@ -11,7 +12,11 @@ view Page() {
     </header>
     <main>
       <h2 class="route">{wording.route(trip.roster)}</h2>
-      <section class="stage" aria-label="Timeline"><Timeline/></section>
+      <section class="stage" aria-label="Timeline">
+        <div class="toolbar"><Transport/></div>
+        <Timeline/>
+        <Dials/>
+      </section>
     </main>
     <tooltips.Tooltips/>
   </div>

@@ -1,5 +1,5 @@
 .timeline-row { display: grid; grid-template-columns: var(--gutter) 1fr }
-.track { position: relative }
+.track { position: relative; cursor: crosshair }
 
 .row-label {
   position: sticky;

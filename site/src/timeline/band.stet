@@ -1,6 +1,7 @@
 // Places things along the timeline.
 import ../rules/clock { Instant }
 import ../rules/span { Span }
+import ../state/playhead
 import ../state/trip
 
 // How far along the timeline a moment is, as a percentage.
@@ -20,10 +21,31 @@ pub view Band(span: Span, children: view(), ...div) {
   </div>
 }
 
-// One line of the timeline, with a label that stays in view.
+// One line of the timeline, with a label that stays in view. Pressing it moves the playhead. A
+// finger may be about to scroll, so it only counts once it's lifted.
 pub view Row(label: Str, children: view(), ...div) {
+  var is_scrubbing = false
+
+  fn scrub(event: PointerEvent) {
+    minutes =
+      (event.x / event.width * F64(trip.window.length())).to_int_clamped(0, trip.window.length())
+    playhead.go_to(clock.round_to(trip.window.start + minutes, 5))
+  }
+
   <div class="timeline-row">
     <div class="row-label">{label}</div>
-    <div class="track" ...>children()</div>
+    <div
+      class="track"
+      on.pointerdown={
+        @is_scrubbing = event.button == 0
+        if @is_scrubbing and not event.touch { scrub(event) }
+      }
+      on.pointermove={if @is_scrubbing and not event.touch { scrub(event) }}
+      on.pointerup={if replace(edit @is_scrubbing, false) { scrub(event) }}
+      on.pointercancel={@is_scrubbing = false}
+      ...
+    >
+      children()
+    </div>
   </div>
 }

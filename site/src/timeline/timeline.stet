@@ -1,14 +1,86 @@
-// The timeline: the roster, with both plans under it.
+// The timeline: the roster, both plans under it, and the playhead that runs through them all.
+import icons { Icon }
+import page
+import ../icon_button { IconButton }
+import ../rules/clock { hour }
 import ../rules/strategy { Strategy }
+import ../rules/wording
+import ../state/playhead
+import ../state/trip
+import ./band { percent }
 import ./plan_rows { PlanRows }
 import ./roster_rows { LocalTimeRow, RosterRow }
 
+// At its smallest, the timeline fills its frame, or scrolls if an hour would be narrower than this.
+const least_pixels_an_hour = 7
+const most_zoom = 4
+
+var zoom = 1
+
 pub view Timeline() {
+  live least_width = trip.window.length() / hour * least_pixels_an_hour * @zoom
+
+  task follow_playhead {
+    restart on playhead.at, @zoom
+
+    await next_draw()
+    frame = page.rect("#timeline") else return
+    line = page.rect("#playhead") else return
+    canvas = page.rect("#timeline > div") else return
+    labels = page.rect("#timeline .row-label") else return
+    if labels.x + labels.width <= line.x + 2.0 and line.x <= frame.x + frame.width { return }
+    Window.scroll("timeline", (line.x - canvas.x - frame.width / 2.0).to_int_clamped(0, 100_000), 0)
+  }
+
   <div id="timeline" class="scroller">
-    <div class="canvas">
-      <LocalTimeRow hours_apart={3}/>
+    <div class="canvas" style.width="{@zoom * 100}%" style.min-width="{@least_width}px">
+      <LocalTimeRow hours_apart={if @zoom == most_zoom { 1 } else { 3 }}/>
       <RosterRow/>
       for strategy in Strategy.all { <PlanRows strategy={strategy}/> }
+      <div class="playhead-track">
+        <div id="playhead" style.left="{percent(playhead.at)}%"></div>
+      </div>
+      <div class="scrub-bar">
+        <input
+          type="range"
+          aria-label="Playhead"
+          aria-valuetext={wording.local_moment(trip.roster, playhead.at)}
+          min="0"
+          max={trip.window.length()}
+          step="15"
+          value={playhead.at - trip.window.start}
+          on.input={playhead.go_to(trip.window.start + value)}
+        />
+      </div>
     </div>
+  </div>
+}
+
+pub view Transport() {
+  <div class="controls">
+    <button class="primary play" on.click={playhead.toggle()}>
+      if playhead.is_playing {
+        <Icon name={icons.pause}/>"Pause"
+      } else {
+        <Icon name={icons.play}/>"Play"
+      }
+    </button>
+    <IconButton
+      label="Previous start or end of a duty"
+      icon={icons.skip_back}
+      on.click={playhead.skip_back()}
+    />
+    <IconButton
+      label="Next start or end of a duty"
+      icon={icons.skip_forward}
+      on.click={playhead.skip_forward()}
+    />
+    <IconButton label="Zoom out" icon={icons.zoom_out} disabled={@zoom == 1} on.click={@zoom /= 2}/>
+    <IconButton
+      label="Zoom in"
+      icon={icons.zoom_in}
+      disabled={@zoom == most_zoom}
+      on.click={@zoom *= 2}
+    />
   </div>
 }
