@@ -46,3 +46,16 @@ h2, h3 { font-family: var(--font-heading) }
 [data-effect="earlier"] { --effect: var(--earlier) }
 [data-effect="later"] { --effect: var(--later) }
 [data-effect="held"] { --effect: repeating-linear-gradient(90deg, var(--input) 0 2px, transparent 2px 4px) }
+
+/* A kind of clip in miniature, for buttons and the key. */
+.swatch {
+  display: inline-grid;
+  flex: none;
+  place-items: center;
+  width: 1.2rem;
+  height: 1.2rem;
+  border-radius: 0.3rem;
+  background: var(--clip);
+  color: var(--on-clip);
+}
+.swatch svg { width: 0.8rem; height: 0.8rem }

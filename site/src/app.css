@@ -29,3 +29,4 @@ h1 {
   padding: 0.45rem var(--inset);
   border-bottom: 1px solid var(--border);
 }
+.actions { --gap: 0.3rem }

@@ -1,15 +1,85 @@
-// The trip that's open, and what the model makes of it.
+// The trip that's open, and what the model makes of it. It's saved in the browser at each change.
+import storage
+import extra/undo
 import ../rules/advice
+import ../rules/document { Document }
 import ../rules/examples { Example }
 import ../rules/forecast { Forecast }
+import ../rules/plan { Clip, Plan }
 import ../rules/strategy { Strategy }
 
-pub live roster = Example.equal_layovers.roster()
-pub live window = @roster.window()
+var history = undo.History<Document>.new(max_steps: 200)
 
-live home_forecast = Forecast(@roster, advice.suggest(@roster, :home))
-live adapt_forecast = Forecast(@roster, advice.suggest(@roster, :adapt))
+// A plan as it stands in the middle of a drag. It's shown, but isn't saved until the drag ends.
+var preview: (Strategy, List<Clip>)? = none
+
+// Undo would erase another tab's work, so its history starts over when that tab saves.
+live store = storage.slot(
+  "trip",
+  Document { roster: Example.equal_layovers.roster() },
+  on.outside_change: forget_history(),
+)
+
+pub live document = @store.value
+pub live roster = @document.roster
+pub live window = @roster.window()
+pub live can_undo = @history.can_undo()
+pub live can_redo = @history.can_redo()
+
+// Each plan has live values of its own, so that an edit to one doesn't run the other again.
+live home_edits = shown_edits(:home)
+live adapt_edits = shown_edits(:adapt)
+live home_forecast = Forecast(@roster, plan_from(:home, @home_edits))
+live adapt_forecast = Forecast(@roster, plan_from(:adapt, @adapt_edits))
+
+fn shown_edits(strategy: Strategy) -> List<Clip>? {
+  if @preview is some((previewed, clips)) and previewed == strategy { return clips }
+  @document.edits(strategy)
+}
+
+fn plan_from(strategy: Strategy, edits: List<Clip>?) -> Plan {
+  if edits is some(clips) { Plan(@roster, clips) } else { advice.suggest(@roster, strategy) }
+}
 
 pub fn forecast(strategy: Strategy) -> Forecast {
   if strategy == :home { @home_forecast } else { @adapt_forecast }
+}
+
+pub fn plan(strategy: Strategy) -> Plan {
+  if strategy == :home { @home_forecast.plan } else { @adapt_forecast.plan }
+}
+
+pub fn show_preview(strategy: Strategy, clips: List<Clip>) { @preview = (strategy, clips) }
+
+pub fn end_preview() { @preview = none }
+
+// Replaces the document, as one step that can be undone.
+pub fn open(next: Document) {
+  end_preview()
+  if next == @document { return }
+  @history.record(@document)
+  @store.set(next)
+}
+
+pub fn set_edits(strategy: Strategy, clips: List<Clip>?) {
+  var next = copy @document
+  next.set_edits(strategy, clips)
+  open(next)
+}
+
+pub fn undo() {
+  end_preview()
+  var shown = copy @document
+  if @history.undo(edit shown) { @store.set(shown) }
+}
+
+pub fn redo() {
+  end_preview()
+  var shown = copy @document
+  if @history.redo(edit shown) { @store.set(shown) }
+}
+
+fn forget_history() {
+  end_preview()
+  @history.clear()
 }

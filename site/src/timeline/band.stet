@@ -1,4 +1,5 @@
 // Places things along the timeline.
+import page
 import ../rules/clock { Instant }
 import ../rules/span { Span }
 import ../state/playhead
@@ -7,6 +8,14 @@ import ../state/trip
 // How far along the timeline a moment is, as a percentage.
 pub fn percent(at: Instant) -> F64 {
   100.0 * F64(at - trip.window.start) / F64(trip.window.length())
+}
+
+// All the tracks line up, so any of them gives the scale.
+pub fn moment_under(pointer: PointerEvent) -> Instant {
+  track = page.rect("#timeline .track") else panic("the timeline isn't drawn")
+  length = trip.window.length()
+  minutes = (pointer.client_x - track.x) / track.width * F64(length)
+  trip.window.start + minutes.round().to_int_clamped(0, length)
 }
 
 // A box that's as wide as its span is long.
@@ -26,11 +35,7 @@ pub view Band(span: Span, children: view(), ...div) {
 pub view Row(label: Str, children: view(), ...div) {
   var is_scrubbing = false
 
-  fn scrub(event: PointerEvent) {
-    minutes =
-      (event.x / event.width * F64(trip.window.length())).to_int_clamped(0, trip.window.length())
-    playhead.go_to(clock.round_to(trip.window.start + minutes, 5))
-  }
+  fn scrub(event: PointerEvent) { playhead.go_to(clock.round_to(moment_under(event), 5)) }
 
   <div class="timeline-row">
     <div class="row-label">{label}</div>

@@ -1,9 +1,10 @@
-// A clip of sleep or light on the timeline.
+// A clip of sleep or light on the timeline, which is moved by its middle and trimmed by its ends.
 import icons { Icon }
 import ../rules/plan { Clip, Kind }
 import ../rules/wording
+import ../state/editing { ClipId, Grip }
 import ../state/trip
-import ./band { Band }
+import ./band { Band, moment_under }
 
 pub fn icon_for(kind: Kind) -> icons.Drawing {
   match kind {
@@ -14,12 +15,52 @@ pub fn icon_for(kind: Kind) -> icons.Drawing {
   }
 }
 
-pub view ClipBox(clip: Clip) {
-  <Band class="clip" span={clip.span} data-kind={clip.kind.name}>
+pub view ClipBox(id: ClipId, clip: Clip) {
+  fn grab(event: PointerEvent, grip: Grip) {
+    // The track underneath would otherwise move the playhead.
+    event.stop_propagation()
+    if event.button == 0 { editing.begin_drag(id, grip, event.id, moment_under(event)) }
+  }
+
+  fn press(event: KeyEvent) {
+    grip: Grip = if event.alt { :start } else if event.shift { :end } else { :whole }
+    match event.key {
+      "ArrowLeft" => editing.nudge(id, grip, -editing.step)
+      "ArrowRight" => editing.nudge(id, grip, editing.step)
+      "Delete" | "Backspace" => editing.remove(id)
+      "Enter" | " " => editing.select(id)
+      "Escape" => {
+        editing.cancel_drag()
+        editing.deselect()
+      }
+      else => return
+    }
+
+    event.prevent_default()
+    event.stop_propagation()
+  }
+
+  <Band
+    id="clip-{id.strategy.name}-{id.index}"
+    class="clip"
+    span={clip.span}
+    data-kind={clip.kind.name}
+    role="button"
+    tabindex="0"
+    aria-pressed={editing.selected == id}
+    on.focus={editing.select(id)}
+    on.keydown={press(event)}
+    on.pointerdown={grab(event, :whole)}
+    on.pointermove={editing.continue_drag(event.id, moment_under(event))}
+    on.pointerup={editing.end_drag(event.id, moment_under(event))}
+    on.pointercancel={editing.cancel_drag()}
+  >
     <span class="sr-only">"{clip.kind.label}, {wording.local_span(trip.roster, clip.span)}"</span>
     <span class="face" aria-hidden="true">
       <Icon name={icon_for(clip.kind)}/>
       <span class="length">{wording.length(clip.span.length())}</span>
     </span>
+    <span class="handle start" on.pointerdown={grab(event, :start)} on.pointermove={}></span>
+    <span class="handle finish" on.pointerdown={grab(event, :end)} on.pointermove={}></span>
   </Band>
 }

@@ -61,3 +61,15 @@ polyline { fill: none; stroke-linejoin: round; vector-effect: non-scaling-stroke
   font-weight: 700;
   line-height: 1rem;
 }
+
+.origin { color: var(--muted-foreground); font-size: 0.78rem; white-space: nowrap }
+button.origin { color: var(--primary-text) }
+.adders { display: flex; align-items: center; margin-left: auto }
+.adders .origin { margin-right: 0.4rem }
+.adders button { gap: 0.3rem; padding-inline: 0.45rem; font-size: 0.8rem }
+
+@media (width < 62rem) { .adders .origin { display: none } }
+@media (width < 46rem) {
+  .heading { flex-wrap: wrap; align-items: baseline; padding-top: 0.4rem }
+  .adders { flex-basis: 100%; margin-left: -0.45rem }
+}

@@ -2,23 +2,24 @@
 import icons { Icon }
 import ../rules/curves
 import ../rules/forecast { Forecast }
-import ../rules/plan { Lane }
+import ../rules/plan { Kind, Lane }
 import ../rules/roster { Duty }
 import ../rules/strategy { Strategy }
 import ../rules/wording
+import ../state/editing { ClipId }
 import ../state/trip
 import ./band { Band, Row, percent }
-import ./clip { ClipBox }
+import ./clip { ClipBox, icon_for }
 
 pub view PlanRows(strategy: Strategy) {
   live forecast = trip.forecast(strategy)
 
   <div class="plan" role="group" aria-label={strategy.title} data-strategy={strategy.name}>
-    <div class="heading"><h3>{strategy.title}</h3></div>
+    <Heading strategy={strategy}/>
     <div class="lanes">
       <Backdrop forecast={@forecast}/>
-      <Row label="Sleep" class="lane"><Clips forecast={@forecast} lane={:rest}/></Row>
-      <Row label="Light" class="lane"><Clips forecast={@forecast} lane={:light}/></Row>
+      <Row label="Sleep" class="lane rest"><Clips strategy={strategy} lane={:rest}/></Row>
+      <Row label="Light" class="lane"><Clips strategy={strategy} lane={:light}/></Row>
       <Row label="Clock shift" class="pulls">
         for pull in curves.pulls(@forecast) key pull.span.start {
           <Band
@@ -32,6 +33,33 @@ pub view PlanRows(strategy: Strategy) {
       <Row label="Tiredness" class="tiredness">
         <Tiredness forecast={@forecast} other={trip.forecast(strategy.other())}/>
       </Row>
+    </div>
+  </div>
+}
+
+view Heading(strategy: Strategy) {
+  <div class="heading">
+    <h3>{strategy.title}</h3>
+    if trip.document.edits(strategy) is none {
+      <span class="origin">"Suggested plan"</span>
+    } else {
+      <button class="link origin" on.click={trip.set_edits(strategy, none)}>
+        "Reset to the suggestion"
+      </button>
+    }
+    <div class="adders">
+      <span class="origin">"Add at the playhead"</span>
+      for kind in Kind.all {
+        <button
+          class="ghost small"
+          data-kind={kind.name}
+          aria-label="{strategy.short_title}: add {kind.label.lower_ascii()}"
+          on.click={editing.add(strategy, kind)}
+        >
+          <span class="swatch"><Icon name={icon_for(kind)}/></span>
+          <span class="kind">{kind.label}</span>
+        </button>
+      }
     </div>
   </div>
 }
@@ -65,9 +93,9 @@ view DutyMark(forecast: Forecast, duty: Duty) {
   </Band>
 }
 
-view Clips(forecast: Forecast, lane: Lane) {
-  for index, clip in forecast.plan.clips key index {
-    if clip.kind.lane == lane { <ClipBox clip={clip}/> }
+view Clips(strategy: Strategy, lane: Lane) {
+  for index, clip in trip.plan(strategy).clips key index {
+    if clip.kind.lane == lane { <ClipBox id={ClipId { strategy, index }} clip={clip}/> }
   }
 }
 

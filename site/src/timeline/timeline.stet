@@ -32,7 +32,7 @@ pub view Timeline() {
     Window.scroll("timeline", (line.x - canvas.x - frame.width / 2.0).to_int_clamped(0, 100_000), 0)
   }
 
-  <div id="timeline" class="scroller">
+  <div id="timeline" class="scroller" tabindex="-1">
     <div class="canvas" style.width="{@zoom * 100}%" style.min-width="{@least_width}px">
       <LocalTimeRow hours_apart={if @zoom == most_zoom { 1 } else { 3 }}/>
       <RosterRow/>

@@ -1,0 +1,125 @@
+import test_tabs { BrowserTab, css, open_tab }
+import ./helpers { clips, dials, example_hours, scrub_to_hour }
+
+with test_tabs
+
+// The home plan's sleep in Los Angeles. The ride ends at 14:30, and a nap starts at 04:00.
+const night = "Sleep, Mon 15:00 – Mon 23:00"
+
+fn home_clip(label: Str) -> Text { css("[data-strategy=home] .clip", showing: label) }
+
+fn second_sleep(tab: BrowserTab) -> Text { clips(tab, "home", "sleep")[1] }
+
+fn open_wide() -> BrowserTab {
+  tab = open_tab("/")
+  tab.resize(1366, 800)
+  tab
+}
+
+// Presses at one hour of the timeline in the home plan's sleep lane, and holds at another.
+fn drag_hours(tab: BrowserTab, from: F64, to: F64) {
+  lane = css("[data-strategy=home] .lane.rest")
+  an_hour = tab.bounding_box(lane).width / example_hours
+  tab.point_at(lane, from * an_hour, 12.0)
+  tab.pointer_down()
+  tab.point_at(lane, to * an_hour, 12.0)
+}
+
+test "a dragged clip moves in one step, which can be undone and redone" {
+  tab = open_wide()
+  drag_hours(tab, 33.0, 35.0)
+  expect second_sleep(tab) == "Sleep, Mon 17:00 – Tue 01:00"
+  tab.pointer_up()
+  expect clips(tab, "adapt", "sleep")[1] == "Sleep, Mon 22:00 – Tue 06:00"
+  tab.click("Undo")
+  expect second_sleep(tab) == night and tab.is_disabled("Undo")
+  tab.click("Redo")
+  tab.reload()
+  expect second_sleep(tab) == "Sleep, Mon 17:00 – Tue 01:00"
+}
+
+test "a trim stops at the hotel's door, and at the next clip" {
+  tab = open_wide()
+  drag_hours(tab, 29.0, 20.0)
+  tab.pointer_up()
+  drag_hours(tab, 37.0, 50.0)
+  tab.pointer_up()
+  expect second_sleep(tab) == "Sleep, Mon 14:30 – Tue 04:00"
+}
+
+test "a click selects a clip, and changes nothing" {
+  tab = open_wide()
+  drag_hours(tab, 33.0, 33.1)
+  tab.pointer_up()
+  expect tab.texts(css(".inspector strong")) == ["Sleep, 8 h"]
+  expect tab.is_disabled("Undo") and tab.count(css(".origin", text: "Suggested plan")) == 2
+}
+
+test "Escape gives up a drag, however far the pointer goes on" {
+  tab = open_wide()
+  drag_hours(tab, 33.0, 35.0)
+  tab.press("escape")
+  tab.point_at(css(".roster"), 400.0, 10.0)
+  tab.pointer_up()
+  expect second_sleep(tab) == night and tab.is_disabled("Undo")
+}
+
+test "an interrupted touch gives up its drag" {
+  tab = open_wide()
+  tab.tap(home_clip(night))
+  tab.finger_down(home_clip(night), 40.0, 10.0)
+  tab.finger_move(css("[data-strategy=home] .lane.rest"), 370.0, 10.0)
+  expect second_sleep(tab) != night
+  tab.cancel_touch()
+  expect second_sleep(tab) == night
+}
+
+test "another tab's change ends a drag here, and isn't lost" {
+  (tab, other) = (open_wide(), open_wide())
+  drag_hours(tab, 33.0, 35.0)
+  other.press_in(home_clip("Nap, Tue 04:00"), "delete")
+  tab.pointer_up()
+  expect second_sleep(tab) == night and clips(tab, "home", "nap").size == 2
+  expect tab.is_disabled("Undo")
+}
+
+test "the keys and the buttons move and trim by a quarter of an hour" {
+  tab = open_wide()
+  tab.press_in(home_clip(night), "right")
+  tab.press("shift+right")
+  tab.press("alt+left")
+  expect second_sleep(tab) == "Sleep, Mon 15:00 – Mon 23:30"
+  tab.click("Start later")
+  tab.click("End earlier")
+  expect second_sleep(tab) == "Sleep, Mon 15:15 – Mon 23:15"
+}
+
+test "deleting a nap shows on the dials, and a second Delete takes nothing else" {
+  tab = open_wide()
+  expect dials(tab, "home")[1] == "33"
+  tab.press_in(home_clip("Nap, Thu 04:00"), "delete")
+  tab.press("delete")
+
+  // Two hours that paid off 3 each now add 2 each.
+  expect dials(tab, "home")[1] == "43" and dials(tab, "adapt")[1] == "24"
+  expect clips(tab, "home", "nap").size == 2
+  tab.click("Reset to the suggestion")
+  expect dials(tab, "home")[1] == "33"
+}
+
+test "a clip is added at the playhead, and daylight after dark says so" {
+  tab = open_wide()
+  scrub_to_hour(tab, 32)
+  tab.click("Home time: add daylight")
+  expect clips(tab, "home", "daylight").has("Daylight, Mon 18:00 – Mon 20:00")
+  expect tab.texts(css(".caveat")) == ["2 h is after dark or asleep"]
+  scrub_to_hour(tab, 38)
+  tab.click("Home time: add nap")
+  expect clips(tab, "home", "nap").has("Nap, Tue 00:00 – Tue 01:30")
+}
+
+test "a lane with no room left says so" {
+  tab = open_wide()
+  for _ in 0..20 { tab.click("Adapting: add sleep") }
+  expect tab.is_visible("There's no free time left for that. Trim another clip first.")
+}

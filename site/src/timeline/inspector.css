@@ -1,0 +1,23 @@
+.inspector {
+  display: flex;
+  flex: 1;
+  flex-wrap: wrap;
+  justify-content: end;
+  align-items: center;
+  gap: 0 0.8rem;
+  font-size: 0.88rem;
+}
+.hint { color: var(--muted-foreground) }
+.caveat { color: var(--warning); font-size: 0.8rem }
+
+strong, .steppers, .stepper { display: flex; align-items: center; white-space: nowrap }
+strong { gap: 0.4rem }
+.steppers { gap: 0.3rem }
+.reading { display: grid; width: 4.4rem; line-height: 1.1; text-align: center }
+small { color: var(--muted-foreground); font-size: 0.68rem }
+
+/* Its height is fixed, or selecting a clip would push that clip out from under the pointer. */
+@media (width < 62rem) {
+  .inspector { flex-basis: 100%; justify-content: center; height: 4.4rem; text-align: center }
+  .steppers { flex-basis: 100%; justify-content: center; gap: 0 }
+}
