@@ -1,15 +1,5 @@
 .page { max-width: 96rem; margin-inline: auto; padding: 0.7rem clamp(0.6rem, 2vw, 2rem) 3rem }
 
-.masthead { display: flex; flex-wrap: wrap; align-items: center; gap: 0.5rem 1rem }
-h1 {
-  display: flex;
-  align-items: center;
-  gap: 0.45rem;
-  margin: 0 auto 0 0;
-  color: var(--primary-text);
-  font-size: 1.1rem;
-}
-
 .route { margin: 0.3rem 0 0.1rem; font-size: clamp(1.3rem, 3vw, 1.75rem); line-height: 1.2 }
 
 .stage {
@@ -29,4 +19,3 @@ h1 {
   padding: 0.45rem var(--inset);
   border-bottom: 1px solid var(--border);
 }
-.actions { --gap: 0.3rem }

@@ -1,5 +1,6 @@
 // What's saved: a roster, and whichever of its plans have been edited by hand.
 import json { Json }
+import ./clock { day }
 import ./plan { Clip }
 import ./roster { Roster }
 import ./strategy { Strategy }
@@ -23,4 +24,20 @@ pub fn Document.set_edits(edit self, strategy: Strategy, clips: List<Clip>?) {
   claim @edits(strategy.other()) == old @edits(strategy.other()) and @roster == old @roster
 
   if strategy == :home { @home_clips = clips } else { @adapt_clips = clips }
+}
+
+pub fn Document.has_edits(self) -> Bool { @home_clips is not none or @adapt_clips is not none }
+
+// If the trip has moved to another date, its edited clips go with it, at the same times of day.
+pub fn Document.with_roster(self, roster: Roster) -> Document {
+  minutes = clock.round_to(roster.first().departs - @roster.first().departs, day)
+  Document {
+    roster,
+    home_clips: @home_clips.map(clips => shifted(clips, minutes)),
+    adapt_clips: @adapt_clips.map(clips => shifted(clips, minutes)),
+  }
+}
+
+fn shifted(clips: [Clip], minutes: Int) -> List<Clip> {
+  clips.map(clip => Clip { kind: clip.kind, span: clip.span.shifted(minutes) })
 }

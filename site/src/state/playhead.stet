@@ -36,6 +36,12 @@ pub fn toggle() {
   @is_playing = not @is_playing
 }
 
+task start_over_for_new_flights {
+  restart on trip.roster
+
+  (@chosen, @is_playing) = (none, false)
+}
+
 task play {
   run while @is_playing
 

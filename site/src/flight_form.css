@@ -1,0 +1,24 @@
+.flight-form { width: 68rem; max-width: calc(100vw - 1.5rem) }
+form { max-width: none; gap: 0.9rem }
+h2, p { margin: 0 }
+
+fieldset { min-width: 0; margin: 0; padding: 0; border: 0 }
+legend { margin-bottom: 0.3rem; padding: 0; font-weight: 700 }
+.reading { margin-left: 0.6rem; font-weight: 400 }
+.reading:not(.danger) { color: var(--success) }
+
+.fields { display: grid; grid-template-columns: 1fr 8rem 4.6rem 17.5rem 17.5rem 2.3rem; align-items: end; gap: 0.5rem }
+label, .when { min-width: 0; gap: 0.2rem 0.3rem; color: var(--muted-foreground); font-size: 0.8rem; font-weight: 400 }
+input, select { width: 100%; min-width: 0; color: var(--foreground); font-size: 0.95rem }
+
+.when { display: grid; grid-template-columns: 6fr 5fr }
+.when span { grid-column: 1 / -1; overflow: hidden; text-overflow: ellipsis; white-space: nowrap }
+
+footer { display: flex; flex-wrap: wrap; gap: 0.5rem }
+.add { margin-right: auto }
+
+@media (width < 66rem) {
+  fieldset { padding-bottom: 0.8rem; border-bottom: 1px solid var(--border) }
+  .fields { grid-template-columns: 1fr 7.4rem 4.2rem }
+  .when { grid-column: 1 / -1 }
+}

@@ -1,0 +1,132 @@
+// The dialog in which flights are entered. It works on a draft, so nothing changes until it's
+// saved.
+import icons { Icon }
+import widgets/dialog
+import widgets/toasts
+import ./icon_button { IconButton }
+import ./rules/roster { max_flights, release_minutes, report_minutes }
+import ./rules/timetable { LocalEntry, Stop, Timetable }
+import ./rules/wording
+import ./state/trip
+
+pub view FlightForm(on.close) {
+  var draft = Timetable.of(trip.roster)
+  var was_refused = false
+  live problem = problem_with(@draft)
+
+  fn save() {
+    roster = @draft.roster() catch _ {
+      @was_refused = true
+      return
+    }
+
+    if roster != trip.roster and trip.document.has_edits() {
+      toasts.show("Your edited clips were kept, and cut to fit the new flights.")
+    }
+
+    trip.open(trip.document.with_roster(roster))
+    on.close()
+  }
+
+  <dialog.AlertDialog class="flight-form" aria-label="Flights" on.close={on.close()}>
+    <form on.submit={save()}>
+      <h2>"Flights"</h2>
+      <p class="muted">
+        "Enter local times, as they are on the ticket. Duty starts {wording.length(report_minutes)} before take-off, and ends {wording.length(release_minutes)} after landing. The ride is between the airport and the hotel, or home."
+      </p>
+      <fieldset>
+        <legend>"Home base"</legend>
+        <div class="fields">
+          <StopFields name_label="From" owner="Home" stop={edit @draft.home}/>
+        </div>
+      </fieldset>
+      for index, leg in @draft.legs {
+        owner = "Flight {index + 1}"
+        <fieldset>
+          <legend>{owner} <Reading draft={@draft} index={index}/></legend>
+          <div class="fields">
+            <StopFields name_label="To" owner={owner} stop={edit @draft.legs[index].to}/>
+            <TimeFields
+              verb="Leaves"
+              place={@draft.origin(index).name}
+              owner={owner}
+              entry={edit @draft.legs[index].leaves}
+            />
+            <TimeFields
+              verb="Reaches"
+              place={leg.to.name}
+              owner={owner}
+              entry={edit @draft.legs[index].lands}
+            />
+            <IconButton
+              label="Remove flight {index + 1}"
+              icon={icons.trash_2}
+              disabled={@draft.legs.size == 1}
+              on.click={@draft.legs.retain(other => other.id != leg.id)}
+            />
+          </div>
+        </fieldset>
+      }
+      if @was_refused and @problem is some(message) {
+        <p class="alert danger" role="alert">{message}</p>
+      }
+      <footer>
+        <button
+          type="button"
+          class="add"
+          disabled={@draft.legs.size == max_flights}
+          on.click={@draft.add_leg()}
+        >
+          <Icon name={icons.plus}/>"Add a flight"
+        </button>
+        <button type="button" on.click={on.close()}>"Cancel"</button>
+        <button class="primary">"Save flights"</button>
+      </footer>
+    </form>
+  </dialog.AlertDialog>
+}
+
+fn problem_with(draft: Timetable) -> Text? {
+  _ = draft.roster() catch mistake { return mistake.message }
+  none
+}
+
+// The flight's true length, which is the quickest way to spot a wrong date or zone.
+view Reading(draft: Timetable, index: Size) {
+  live reading = read_flight(draft, index)
+
+  <span class="reading" class.danger={not @reading.1}>{@reading.0}</span>
+}
+
+fn read_flight(draft: Timetable, index: Size) -> (Text, Bool) {
+  flight = draft.flight(index) catch mistake { return (mistake.message, false) }
+  crossing = if flight.crosses_date_line() { ", across the date line" } else { "" }
+  ("{wording.length(flight.air().length())} in the air{crossing}", true)
+}
+
+view StopFields(name_label: Str, owner: Str, edit stop: Stop) {
+  <label class="place">
+    {name_label}
+    <input aria-label="{owner}: {name_label}" maxlength="30" value={edit @stop.name}/>
+  </label>
+  <label>
+    "Time zone"
+    <select aria-label="{owner}: Time zone" value={edit @stop.offset}>
+      for offset in timetable.offset_choices(@stop.offset) {
+        <option value="{offset}">{wording.offset(offset)}</option>
+      }
+    </select>
+  </label>
+  <label>
+    "Ride, min"
+    <input aria-label="{owner}: Ride, min" inputmode="numeric" value={edit @stop.ride}/>
+  </label>
+}
+
+view TimeFields(verb: Str, place: Str, owner: Str, edit entry: LocalEntry) {
+  <div class="when">
+    <span>"{verb} {place}"</span>
+    <input type="date" aria-label="{owner}: {verb}, date" value={edit @entry.date}/>
+    <input type="time" aria-label="{owner}: {verb}, time" value={edit @entry.time}/>
+  </div>
+}

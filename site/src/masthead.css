@@ -1,0 +1,11 @@
+.masthead { display: flex; flex-wrap: wrap; align-items: center; gap: 0.5rem 1rem }
+h1 {
+  display: flex;
+  align-items: center;
+  gap: 0.45rem;
+  margin: 0 auto 0 0;
+  color: var(--primary-text);
+  font-size: 1.1rem;
+}
+
+.actions { --gap: 0.3rem }

@@ -1,0 +1,49 @@
+// The page's title, and the buttons that act on the whole trip.
+import icons { Icon }
+import widgets/menus
+import widgets/toasts
+import ./flight_form { FlightForm }
+import ./icon_button { IconButton }
+import ./rules/document { Document }
+import ./rules/examples { Example }
+import ./state/trip
+
+pub view Masthead() {
+  var is_editing_flights = false
+
+  <header class="masthead">
+    <h1><Icon name={icons.sun_moon}/>"Body Clock Across a Trip"</h1>
+    <div class="row actions">
+      <IconButton
+        label="Undo"
+        icon={icons.undo_2}
+        disabled={not trip.can_undo}
+        on.click={trip.undo()}
+      />
+      <IconButton
+        label="Redo"
+        icon={icons.redo_2}
+        disabled={not trip.can_redo}
+        on.click={trip.redo()}
+      />
+      <menus.Menu>
+        view label() { "Examples" <Icon name={icons.chevron_down}/> }
+        for example in Example.all {
+          <menus.MenuItem on.click={open_example(example)}>{example.title}</menus.MenuItem>
+        }
+      </menus.Menu>
+      <button on.click={@is_editing_flights = true}>
+        <Icon name={icons.plane}/>"Edit flights"
+      </button>
+    </div>
+  </header>
+  if @is_editing_flights { <FlightForm on.close={@is_editing_flights = false}/> }
+}
+
+fn open_example(example: Example) {
+  is_own_work = not Example.all.any(it => Document { roster: it.roster() } == trip.document)
+  trip.open(Document { roster: example.roster() })
+  if is_own_work {
+    toasts.show("The example has replaced your trip. Undo brings it back.")
+  }
+}

@@ -1,0 +1,111 @@
+// A roster as it's typed in: local dates and times as they're printed on a ticket, any of which may
+// be missing or impossible.
+import time { Date, TimeOfDay }
+import ./clock { Offset, WallTime, hour }
+import ./roster { Flight, FlightProblem, Place, RideMinutes, Roster, RosterProblem }
+
+pub data Stop { name: Text, offset: Offset, ride: Int? }
+pub data LocalEntry { date: Date?, time: TimeOfDay? }
+
+// A leg starts wherever the one before it ended.
+pub data Leg { key id: Int, to: Stop, leaves: LocalEntry, lands: LocalEntry }
+
+pub data Timetable { home: Stop, legs: List<Leg> }
+
+// What has to be mended, in words for the person who's typing.
+pub data Mistake { message: Text }
+
+pub fn Timetable.of(roster: Roster) -> Timetable {
+  legs = List.filled_by(roster.flights.size, id => {
+    flight = roster.flights[id]
+    Leg { id, to: stop(flight.to), leaves: entry(flight.leaves()), lands: entry(flight.lands()) }
+  })
+
+  Timetable { home: stop(roster.home()), legs }
+}
+
+fn stop(place: Place) -> Stop {
+  Stop { name: place.name, offset: place.offset, ride: place.ride }
+}
+
+fn entry(wall: WallTime) -> LocalEntry {
+  LocalEntry {
+    date: Date.from_day_number(wall.date),
+    time: TimeOfDay.of(wall.minute / hour, wall.minute % hour, 0),
+  }
+}
+
+fn LocalEntry.wall_time(self) -> WallTime? {
+  (date, reading) = (try @date, try @time)
+  WallTime { date: date.day_number(), minute: reading.hour * hour + reading.minute }
+}
+
+pub fn Timetable.origin(self, index: Size) -> Stop {
+  if index == 0 { @home } else { @legs[index - 1].to }
+}
+
+// Adds a flight home that leaves a day after the last one lands. Its arrival is left to be filled
+// in.
+pub fn Timetable.add_leg(edit self) {
+  last = copy @legs[@legs.size - 1]
+  leaves = LocalEntry { date: last.lands.date?.plus_days(1), time: last.lands.time }
+  to = if last.to == @home { Stop { ..@home, name: "" } } else { @home }
+  id = (@legs.map(leg => leg.id).max() else 0) + 1
+  @legs.push(Leg { id, to, leaves, lands: LocalEntry { date: leaves.date, time: none } })
+}
+
+fn Stop.place(self) -> Place {
+  if @name.is_blank() { fail Mistake { message: "Give each place a name." } }
+  ride = RideMinutes.of(@ride else -1)
+    else fail Mistake { message: "A ride has to take from 0 to {roster.max_ride_minutes} minutes." }
+
+  Place { name: @name.trim(), offset: @offset, ride }
+}
+
+pub fn Timetable.flight(self, index: Size) -> Flight {
+  leg = @legs[index]
+  (from, to) = (@origin(index).place(), leg.to.place())
+  (some(leaves), some(lands)) = (leg.leaves.wall_time(), leg.lands.wall_time())
+    else fail Mistake { message: "Fill in both dates and both times." }
+
+  Flight.from_ticket(from, to, leaves, lands) catch problem {
+    fail Mistake { message: explain_flight(problem) }
+  }
+}
+
+pub fn Timetable.roster(self) -> Roster {
+  var flights = List<Flight>()
+  for index in 0..@legs.size {
+    flights.push(@flight(index) catch mistake {
+      fail Mistake { message: "Flight {index + 1}: {mistake.message}" }
+    })
+  }
+
+  Roster(flights) catch problem { fail Mistake { message: explain_roster(problem) } }
+}
+
+table explain_flight(problem: FlightProblem) -> Text {
+  :lands_first  => "It has to land after it takes off. Check the dates and the time zones."
+  :too_long     => "It would take over {roster.max_flight_hours} hours. Check the dates and the time zones."
+  :out_of_range => "Its dates have to be in the years 2000 to 2099."
+}
+
+fn explain_roster(problem: RosterProblem) -> Text {
+  match problem {
+    :no_flights => "Add a flight."
+    :too_many_flights => "A trip can have up to {roster.max_flights} flights."
+    :out_of_order(index) => "Flight {index + 1} takes off before flight {index} has landed."
+    :too_many_days => "A trip can last up to {roster.max_trip_days} days."
+  }
+}
+
+// The offsets that are in use somewhere in the world, and the given one in case it isn't.
+pub fn offset_choices(current: Offset) -> List<Offset> {
+  odd_ones = [-570, -210, -150, 210, 270, 330, 345, 390, 525, 570, 630, 765, 825]
+  var choices = List<Offset>()
+  for offset in -720..=840 by 15 {
+    if offset % hour == 0 or offset == current or odd_ones.has(offset) { choices.push(offset) }
+  }
+
+  choices
+}
