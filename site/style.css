@@ -59,3 +59,5 @@ h2, h3 { font-family: var(--font-heading) }
   color: var(--on-clip);
 }
 .swatch svg { width: 0.8rem; height: 0.8rem }
+
+.panel { padding: 1rem 1.1rem; border: 1px solid var(--border); border-radius: 0.9rem; background: var(--card) }

@@ -1,10 +1,14 @@
 import widgets/toasts
 import widgets/tooltips
 import ./dials/dials { Dials }
+import ./findings/duty_table { DutyTable }
+import ./findings/layovers { Layovers }
 import ./masthead { Masthead }
+import ./rules/comparison
 import ./rules/wording
 import ./state/trip
 import ./timeline/inspector { Inspector }
+import ./timeline/key { Key }
 import ./timeline/timeline { Timeline, Transport }
 
 view Page() {
@@ -12,11 +16,15 @@ view Page() {
     <Masthead/>
     <main>
       <h2 class="route">{wording.route(trip.roster)}</h2>
-      <section class="stage" aria-label="Timeline">
+      <p class="verdict">{comparison.verdict(trip.forecast(:home), trip.forecast(:adapt))}</p>
+      <section id="stage" class="stage" aria-label="Timeline">
         <div class="toolbar"><Transport/><Inspector/></div>
         <Timeline/>
         <Dials/>
       </section>
+      <Key/>
+      <Layovers/>
+      <DutyTable/>
     </main>
     <toasts.ToastList/>
     <tooltips.Tooltips/>

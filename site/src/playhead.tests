@@ -8,7 +8,7 @@ test "at the start, both bodies are on home time after eleven hours awake" {
   scrub_to_hour(tab, 0)
   expect local_clock(tab) == "London, Sun 31 Jan 18:00"
   expect dials(tab, "home") == ["18:00", "22"] and dials(tab, "adapt") == ["18:00", "22"]
-  expect tab.texts(css(".dials span.gap")) == ["In step with London", "In step with London"]
+  expect tab.texts(css(".dials span.gap")) == ["in step with London", "in step with London"]
   expect tab.texts(css(".local p")) == ["Off duty for another 15 h"]
 }
 

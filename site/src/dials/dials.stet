@@ -3,7 +3,6 @@ import icons { Icon }
 import ../rules/body_clock
 import ../rules/situation
 import ../rules/strategy { Strategy }
-import ../rules/tiredness
 import ../rules/wording
 import ../state/playhead
 import ../state/trip
@@ -49,11 +48,12 @@ view PlanDials(strategy: Strategy) {
         <figcaption><span>"Body time"</span> <b>{wording.clock_time(@body_time)}</b></figcaption>
       </figure>
       <figure class="gauge">
-        <TirednessFace tiredness={@points}/>
-        <figcaption><span>{tiredness.describe(@points)}</span> <b>"{@points}"</b></figcaption>
+        <TirednessFace points={@points}/>
+        <figcaption><span>"Tiredness"</span> <b>"{@points}"</b></figcaption>
       </figure>
     </div>
     <p>
+      "Body "
       <span class="gap">{wording.gap(@body_time - @local.minute, @place.name)}</span>
       ". "
       <span class="light-note">{situation.in_light(@forecast, playhead.at)}</span>

@@ -50,17 +50,18 @@ pub view BodyFace(time: MinuteOfDay, local: MinuteOfDay) {
   </svg>
 }
 
-pub view TirednessFace(tiredness: Points) {
+pub view TirednessFace(points: Points) {
   <svg viewBox="-60 -60 120 120" aria-hidden="true">
     <path class="rim empty-gauge" d={arc(gauge_angle(0), gauge_angle(100), rim)}/>
     <path
       class="rim filled-gauge"
-      stroke="hsl({max(0, 170 - tiredness * 9 / 4)} 62% 64%)"
-      d={arc(gauge_angle(0), gauge_angle(tiredness), rim)}
+      stroke="hsl({max(0, 170 - points * 9 / 4)} 62% 64%)"
+      d={arc(gauge_angle(0), gauge_angle(points), rim)}
     />
     for mark in 0..=100 by 10 { <Mark angle={gauge_angle(mark)}/> }
     for mark in [0, 50, 100] { <Numeral angle={gauge_angle(mark)} text="{mark}"/> }
-    <Hand angle={gauge_angle(tiredness)} class="gauge-hand"/>
+    <text class="feeling" y="50">{tiredness.describe(points)}</text>
+    <Hand angle={gauge_angle(points)} class="gauge-hand"/>
   </svg>
 }
 

@@ -1,6 +1,6 @@
 // The figures by which two plans are compared.
 import ./advice
-import ./clock { Instant, hour }
+import ./clock { Instant, MinuteOfDay, hour }
 import ./forecast { Forecast }
 import ./roster { Duty, Flight, Layover, Roster }
 import ./strategy { Strategy }
@@ -17,11 +17,19 @@ pub fn duty_report(forecast: Forecast, duty: Duty) -> DutyReport {
   DutyReport { night_minutes: forecast.night_minutes(duty.span), peak, worst_moment }
 }
 
-pub data LayoverReport { slept: Int, slept_at_night: Int, tiredness_after: Points }
+pub data LayoverReport {
+  body_starts: MinuteOfDay,
+  body_ends: MinuteOfDay,
+  slept: Int,
+  slept_at_night: Int,
+  tiredness_after: Points,
+}
 
 pub fn layover_report(forecast: Forecast, layover: Layover) -> LayoverReport {
   sleeps = forecast.plan.sleeps().filter_map(sleep => sleep.overlap(layover.span))
   LayoverReport {
+    body_starts: forecast.body.time_at(layover.span.start),
+    body_ends: forecast.body.time_at(layover.span.end),
     slept: sleeps.sum(sleep => sleep.length()),
     slept_at_night: sleeps.sum(sleep => forecast.night_minutes(sleep)),
     tiredness_after: forecast.tiredness_at(layover.span.end),
@@ -41,4 +49,17 @@ pub fn fresher(home_peak: Points, adapt_peak: Points) -> Strategy? {
 
   if (home_peak - adapt_peak).abs() < clear_lead { return none }
   if home_peak < adapt_peak { :home } else { :adapt }
+}
+
+pub fn verdict(home: Forecast, adapt: Forecast) -> Text {
+  (some(home_peak), some(adapt_peak)) = (peak_after_layovers(home), peak_after_layovers(adapt))
+    else return "This trip has no layover to compare. Add a later flight, with time at a hotel before it."
+
+  winner = match fresher(home_peak, adapt_peak) {
+    some(:home) => "Staying on home time leaves the crew fresher."
+    some(:adapt) => "Adapting leaves the crew fresher."
+    none => "There's little between the two plans."
+  }
+
+  "{winner} On duty after a layover, tiredness peaks at {home_peak} on home time and {adapt_peak} when adapting."
 }

@@ -13,6 +13,10 @@ pub const sunset = 19 * hour
 
 pub fn is_sun_up(local_time: MinuteOfDay) -> Bool { sunrise <= local_time < sunset }
 
+pub fn daytimes(roster: Roster, during: Span) -> List<Span> {
+  span.runs(during, at => is_sun_up(roster.local_time(at).minute))
+}
+
 pub data Minute {
   activity: Activity = :awake,
   is_sun_up: Bool,

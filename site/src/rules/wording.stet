@@ -35,7 +35,7 @@ pub fn offset(minutes: Offset) -> Text {
 // How a body clock that's this far ahead of another compares with it.
 pub fn gap(minutes_ahead: Int, other: Str) -> Text {
   ahead = clock.shorter_way(minutes_ahead)
-  if ahead.abs() < 15 { return "In step with {other}" }
+  if ahead.abs() < 15 { return "in step with {other}" }
   "{length(ahead.abs())} {if ahead > 0 { "ahead of" } else { "behind" }} {other}"
 }
 
@@ -60,5 +60,5 @@ expect clock_time(5) == "00:05" and clock_time(23 * hour + 59) == "23:59"
 expect date(20_850) == "Mon 1 Feb" and date(0) == "Thu 1 Jan"
 expect [0, 45, 60, 1505].map(n => length(n)) == ["0 h", "45 min", "1 h", "25 h 5 min"]
 expect offset(0) == "UTC" and offset(-210) == "UTC−3:30" and offset(840) == "UTC+14"
-expect gap(14, "Paris") == "In step with Paris" and gap(-15, "Paris") == "15 min behind Paris"
+expect gap(14, "Paris") == "in step with Paris" and gap(-15, "Paris") == "15 min behind Paris"
 expect gap(-19 * hour, "Sydney") == "5 h ahead of Sydney"

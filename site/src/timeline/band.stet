@@ -6,8 +6,10 @@ import ../state/playhead
 import ../state/trip
 
 // How far along the timeline a moment is, as a percentage.
-pub fn percent(at: Instant) -> F64 {
-  100.0 * F64(at - trip.window.start) / F64(trip.window.length())
+pub fn percent(at: Instant) -> F64 { percent_of(trip.window, at) }
+
+fn percent_of(whole: Span, at: Instant) -> F64 {
+  100.0 * F64(at - whole.start) / F64(whole.length())
 }
 
 // All the tracks line up, so any of them gives the scale.
@@ -18,12 +20,14 @@ pub fn moment_under(pointer: PointerEvent) -> Instant {
   trip.window.start + minutes.round().to_int_clamped(0, length)
 }
 
-// A box that's as wide as its span is long.
-pub view Band(span: Span, children: view(), ...div) {
+// A box that's as wide as its span is long. Its parent stands for `within`, or else the whole trip.
+pub view Band(span: Span, within: Span? = none, children: view(), ...div) {
+  live whole = within else trip.window
+
   <div
     style.position="absolute"
-    style.left="{percent(span.start)}%"
-    style.width="{percent(span.end) - percent(span.start)}%"
+    style.left="{percent_of(@whole, span.start)}%"
+    style.width="{percent_of(@whole, span.end) - percent_of(@whole, span.start)}%"
     ...
   >
     children()

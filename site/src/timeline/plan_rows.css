@@ -64,7 +64,7 @@ polyline { fill: none; stroke-linejoin: round; vector-effect: non-scaling-stroke
 
 .origin { color: var(--muted-foreground); font-size: 0.78rem; white-space: nowrap }
 button.origin { color: var(--primary-text) }
-.adders { display: flex; align-items: center; margin-left: auto }
+.adders { display: flex; align-items: center; margin-left: auto; background: var(--card) }
 .adders .origin { margin-right: 0.4rem }
 .adders button { gap: 0.3rem; padding-inline: 0.45rem; font-size: 0.8rem }
 

@@ -1,22 +1,20 @@
 // The top of the timeline, which both plans share: the local dates, the sky and the roster.
 import icons { Icon }
 import ../rules/ruler
-import ../rules/span
 import ../rules/surroundings
 import ../rules/wording
 import ../state/trip
 import ./band { Band, Row, percent }
 
 pub view LocalTimeRow(hours_apart: Int) {
-  live sunny =
-    span.runs(trip.window, at => surroundings.is_sun_up(trip.roster.local_time(at).minute))
-
   <Row label="Local time" class="local-time">
     for local in ruler.local_days(trip.roster) key local.span.start {
       <Band class="date" span={local.span}><span>{wording.date(local.date)}</span></Band>
     }
     <div class="sky" aria-hidden="true">
-      for daytime in @sunny key daytime.start { <Band class="daytime" span={daytime}/> }
+      for daytime in surroundings.daytimes(trip.roster, trip.window) key daytime.start {
+        <Band class="daytime" span={daytime}/>
+      }
       for tick in ruler.ticks(trip.roster, hours_apart) key tick.at {
         <span
           class="tick"

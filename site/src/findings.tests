@@ -1,0 +1,54 @@
+// The figures here were checked against a separate model, written in another language.
+import test_tabs { css, open_tab }
+import ./helpers { dials }
+
+with test_tabs
+
+test "the verdict names the fresher plan, and follows an edit" {
+  tab = open_tab("/")
+  expect tab.texts(css(".verdict")) == [
+    "Adapting leaves the crew fresher. On duty after a layover, tiredness peaks at 74 on home time and 67 when adapting.",
+  ]
+
+  // The nap on reaching Tokyo paid off about 17 points, and being up instead adds 6.
+  tab.press_in(css("[data-strategy=adapt] .clip", showing: "Nap, Wed 15:00"), "delete")
+  expect tab.has_text(css(".verdict"), "Staying on home time leaves the crew fresher.")
+}
+
+test "two equal layovers are shown as the body feels them" {
+  tab = open_tab("/")
+  expect tab.texts(css("article h3")) == ["18 h off in Los Angeles", "18 h off in Tokyo"]
+  expect tab.texts(css("article [data-strategy=home] dd"))
+    == ["10 h", "7 h 51 min", "7", "10 h", "1 h 25 min", "33"]
+  expect tab.texts(css("article [data-strategy=adapt] dd"))
+    == ["11 h", "4 h 35 min", "8", "11 h", "2 h 43 min", "24"]
+  expect tab.texts(css("article .times"))[..3]
+    == ["Mon 13:30 – Tue 07:30", "Feels like 21:23 – 15:31", "Feels like 21:23 – 14:17"]
+}
+
+test "the table gives each duty's night and peak under both plans" {
+  tab = open_tab("/")
+  expect tab.texts(css("tbody tr")) == [
+    "London → Los Angeles Mon 09:00 12 h 30 min None None 45 45",
+    "Los Angeles → Tokyo Tue 07:30 13 h 5 h 21 min 4 h 6 min 69 67",
+    "Tokyo → London Thu 07:30 15 h 45 min 8 h 12 min 8 h 12 min 74 67",
+  ]
+  expect tab.texts(css(".homecoming")) == [
+    "When the last duty ends, the body is 35 min behind London on the home time plan, and 1 h 30 min behind London after adapting.",
+  ]
+}
+
+test "picking a peak puts it on the dials" {
+  tab = open_tab("/")
+  tab.click("69, the peak of Los Angeles → Tokyo, Home time")
+  expect dials(tab, "home")[1] == "69"
+}
+
+test "a trip of one flight says that it has nothing to compare" {
+  tab = open_tab("/")
+  tab.click("Edit flights")
+  for _ in 0..2 { tab.click("Remove flight 2") }
+  tab.click("Save flights")
+  expect tab.has_text(css(".verdict"), "This trip has no layover to compare.")
+  expect tab.count(css("article")) == 0 and tab.count(css("tbody tr")) == 1
+}

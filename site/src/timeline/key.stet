@@ -1,0 +1,12 @@
+// What the timeline's colors mean.
+pub view Key() {
+  <ul class="key" aria-label="Key to the timeline">
+    <li><i class="night"></i>"The body's night"</li>
+    <li><i class="alarm"></i>"Duty in the body's night"</li>
+    <li><i class="transfer"></i>"Ride to or from the airport"</li>
+    <li><i data-effect="earlier"></i>"Light pulls the clock earlier"</li>
+    <li><i data-effect="later"></i>"Light pulls it later"</li>
+    <li><i data-effect="held"></i>"At its daily limit"</li>
+    <li><i class="other"></i>"The other plan's tiredness"</li>
+  </ul>
+}
