@@ -3,6 +3,7 @@ import widgets/tooltips
 import ./dials/dials { Dials }
 import ./findings/duty_table { DutyTable }
 import ./findings/layovers { Layovers }
+import ./findings/take_offs { TakeOffs }
 import ./masthead { Masthead }
 import ./rules/comparison
 import ./rules/wording
@@ -23,7 +24,7 @@ view Page() {
         <Dials/>
       </section>
       <Key/>
-      <Layovers/>
+      if not trip.roster.layovers().is_empty() { <Layovers/><TakeOffs/> }
       <DutyTable/>
     </main>
     <toasts.ToastList/>

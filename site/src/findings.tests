@@ -1,5 +1,5 @@
 // The figures here were checked against a separate model, written in another language.
-import test_tabs { css, open_tab }
+import test_tabs { css, open_tab, wait }
 import ./helpers { dials }
 
 with test_tabs
@@ -51,4 +51,20 @@ test "a trip of one flight says that it has nothing to compare" {
   tab.click("Save flights")
   expect tab.has_text(css(".verdict"), "This trip has no layover to compare.")
   expect tab.count(css("article")) == 0 and tab.count(css("tbody tr")) == 1
+}
+
+test "each pair of bars is what the page gives once that take-off is picked" {
+  tab = open_tab("/")
+  wait(1s)
+  expect tab.texts(css(".choice[aria-pressed=true] small")) == ["74", "67"]
+  expect tab.attribute(css(".choice[aria-pressed=true] [data-strategy=home]"), "style")
+    == "height: 74%;"
+
+  [home, adapt] =
+    tab.texts(css(".choice:nth-child(11) small")) else panic("there should be two bars")
+  tab.click(css(".choice", showing: "20:00"))
+  expect tab.has_text(css(".verdict"), "peaks at {home} on home time and {adapt} when adapting")
+  expect tab.texts(css("article h3")) == ["18 h off in Los Angeles", "18 h off in Tokyo"]
+  expect tab.texts(css("article .times"))[0] == "Mon 23:30 – Tue 17:30"
+  expect tab.texts(css(".choice[aria-pressed=true] .take-off")) == ["20:00"]
 }

@@ -9,18 +9,16 @@ import ../timeline/band { Band }
 import ./chapter { Chapter }
 
 pub view Layovers() {
-  live layovers = trip.roster.layovers()
-
-  if not @layovers.is_empty() {
-    <Chapter
-      title="Why equal hours off feel different"
-      lead="Sleep in the body's night does twice as much good. So what counts is where the hours off fall on the body's clock, whatever the clock on the wall says."
-    >
-      <div class="cards">
-        for layover in @layovers key layover.span.start { <LayoverCard layover={layover}/> }
-      </div>
-    </Chapter>
-  }
+  <Chapter
+    title="Why equal hours off feel different"
+    lead="Sleep in the body's night does twice as much good as sleep in its day. So it matters where the hours off fall on the body's clock, which is shaded here where it's night."
+  >
+    <div class="cards">
+      for layover in trip.roster.layovers() key layover.span.start {
+        <LayoverCard layover={layover}/>
+      }
+    </div>
+  </Chapter>
 }
 
 view LayoverCard(layover: Layover) {

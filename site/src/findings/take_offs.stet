@@ -1,0 +1,81 @@
+// A chart of how the same trip would go if it began at another time of day.
+import widgets/toasts
+import ../rules/document { Document }
+import ../rules/retiming
+import ../rules/roster { Roster }
+import ../rules/strategy { Strategy }
+import ../rules/wording
+import ../state/trip
+import ./chapter { Chapter }
+
+data Peaks { home: Int, adapt: Int }
+
+pub view TakeOffs() {
+  live choices = retiming.choices(trip.roster)
+  var peaks = List<Peaks>()
+
+  // That's two dozen runs of the model, so the page gets a frame between them.
+  task work_out_peaks {
+    restart on @choices
+
+    @peaks.clear()
+    for roster in copy @choices {
+      _ = await Window.next_frame()
+      home = retiming.peak(roster, :home) else return
+      adapt = retiming.peak(roster, :adapt) else return
+      @peaks.push(Peaks { home, adapt })
+    }
+  }
+
+  <Chapter
+    title="Same hours off, another start"
+    lead="Every flight is moved together, so no duty or layover gets longer or shorter. The bars are the peak of tiredness on duty after a layover, with the suggested plans. Pick a take-off time to try it."
+  >
+    <div class="panel">
+      <div class="legend">
+        for strategy in Strategy.all {
+          <span data-strategy={strategy.name}>{strategy.title}</span>
+        }
+      </div>
+      <div class="chart">
+        for index, roster in @choices key index {
+          <Choice roster={roster} peaks={@peaks.get(index)}/>
+        }
+      </div>
+      <p>"First take-off, {trip.roster.home().name} time"</p>
+    </div>
+  </Chapter>
+}
+
+view Choice(roster: Roster, peaks: Peaks?) {
+  live take_off = wording.clock_time(roster.first().leaves().minute)
+  live figures = peaks.map(it => ": {it.home} on home time, {it.adapt} adapting") else ""
+
+  <button
+    class="plain choice"
+    aria-label="Take off at {@take_off}{@figures}"
+    aria-pressed={roster == trip.roster}
+    on.click={try_out(roster)}
+  >
+    <span class="bars">
+      <Bar strategy={:home} points={peaks?.home}/>
+      <Bar strategy={:adapt} points={peaks?.adapt}/>
+    </span>
+    <span class="take-off">{@take_off}</span>
+  </button>
+}
+
+view Bar(strategy: Strategy, points: Int?) {
+  <span class="bar" data-strategy={strategy.name} style.height="{points else 0}%">
+    if points is some(peak) { <small>"{peak}"</small> }
+  </span>
+}
+
+fn try_out(roster: Roster) {
+  if roster == trip.roster { return }
+  if trip.document.has_edits() {
+    toasts.show("Both plans were suggested afresh. Undo brings back your edits.")
+  }
+
+  trip.open(Document { roster })
+}
