@@ -4,6 +4,7 @@ import ./dials/dials { Dials }
 import ./findings/duty_table { DutyTable }
 import ./findings/layovers { Layovers }
 import ./findings/take_offs { TakeOffs }
+import ./keys
 import ./masthead { Masthead }
 import ./rules/comparison
 import ./rules/wording
@@ -13,7 +14,7 @@ import ./timeline/key { Key }
 import ./timeline/timeline { Timeline, Transport }
 
 view Page() {
-  <div class="page">
+  <div class="page" on.keydown={keys.press(event)}>
     <Masthead/>
     <main>
       <h2 class="route">{wording.route(trip.roster)}</h2>

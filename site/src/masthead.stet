@@ -6,6 +6,7 @@ import ./flight_form { FlightForm }
 import ./icon_button { IconButton }
 import ./rules/document { Document }
 import ./rules/examples { Example }
+import ./state/sharing
 import ./state/trip
 
 pub view Masthead() {
@@ -32,6 +33,7 @@ pub view Masthead() {
           <menus.MenuItem on.click={open_example(example)}>{example.title}</menus.MenuItem>
         }
       </menus.Menu>
+      <button on.click={sharing.copy_link()}><Icon name={icons.link}/>"Copy link"</button>
       <button on.click={@is_editing_flights = true}>
         <Icon name={icons.plane}/>"Edit flights"
       </button>

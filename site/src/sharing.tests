@@ -1,0 +1,49 @@
+import test_tabs { css, open_blank_tab, open_tab }
+import ./helpers { clips, local_clock }
+
+with test_tabs
+
+const example_route: List<Text> = ["London → Los Angeles → Tokyo → London"]
+
+test "a link carries the trip and its edits to another browser, once" {
+  tab = open_tab("/")
+  tab.click("Examples")
+  tab.click("A night in New York")
+  tab.press_in(css("[data-strategy=home] .clip", showing: "Sleep, Mon 18:00"), "right")
+  tab.click("Copy link")
+  (_, some(fragment)) = (tab.copied() else "").cut('#') else panic("the link has no fragment")
+
+  crew = open_tab("/#{fragment}", browser: "phone")
+  expect crew.texts(css(".route")) == ["London → New York → London"]
+  expect clips(crew, "home", "sleep")[1] == "Sleep, Mon 18:15 – Tue 02:15"
+  crew.click("Undo")
+  crew.reload()
+  expect crew.texts(css(".route")) == example_route
+}
+
+test "a damaged link says so, and leaves the trip alone" {
+  tab = open_tab("/#trip=eyJyb3N0ZXIi")
+  expect tab.is_visible("That link is damaged, so its trip couldn't be opened.")
+  expect tab.texts(css(".route")) == example_route
+}
+
+test "a saved trip that breaks the rules gives way to the example" {
+  tab = open_blank_tab()
+  tab.store(:local, "trip", `{"roster":{"flights":[]}}`)
+  tab.visit("/")
+  expect tab.texts(css(".route")) == example_route
+}
+
+test "the keys skip, play and undo" {
+  tab = open_tab("/")
+  tab.press("j")
+  expect local_clock(tab) == "Tokyo, Wed 3 Feb 13:30"
+  tab.press("k")
+  tab.press("p")
+  expect tab.is_visible("Pause")
+  tab.press_in(css("[data-strategy=home] .clip", showing: "Nap, Tue 04:00"), "delete")
+  tab.press("ctrl+z")
+  expect clips(tab, "home", "nap").size == 3
+  tab.press("ctrl+shift+z")
+  expect clips(tab, "home", "nap").size == 2
+}
