@@ -3,6 +3,7 @@ import widgets/tooltips
 import ./dials/dials { Dials }
 import ./findings/duty_table { DutyTable }
 import ./findings/layovers { Layovers }
+import ./findings/model { Model }
 import ./findings/take_offs { TakeOffs }
 import ./keys
 import ./masthead { Masthead }
@@ -27,6 +28,7 @@ view Page() {
       <Key/>
       if not trip.roster.layovers().is_empty() { <Layovers/><TakeOffs/> }
       <DutyTable/>
+      <Model/>
     </main>
     <toasts.ToastList/>
     <tooltips.Tooltips/>

@@ -68,3 +68,13 @@ test "each pair of bars is what the page gives once that take-off is picked" {
   expect tab.texts(css("article .times"))[0] == "Mon 23:30 – Tue 17:30"
   expect tab.texts(css(".choice[aria-pressed=true] .take-off")) == ["20:00"]
 }
+
+test "the chart of light's pull turns round at the low point" {
+  tab = open_tab("/")
+
+  // The columns start at 16:00, and each unit of height is a minute.
+  expect tab.attribute(css("svg .pull[x='85']"), "height") == "30"
+  expect tab.attribute(css("svg .pull[x='133']"), "data-effect") == "later"
+  expect tab.attribute(css("svg .pull[x='145']"), "data-effect") == "earlier"
+  expect tab.has_text(css(".notes"), "at most 1 h 30 min later or 1 h earlier")
+}
