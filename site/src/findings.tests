@@ -57,8 +57,9 @@ test "each pair of bars is what the page gives once that take-off is picked" {
   tab = open_tab("/")
   wait(1s)
   expect tab.texts(css(".choice[aria-pressed=true] small")) == ["74", "67"]
+  tallest = tab.texts(css(".bar small")).filter_map(figure => figure.to_int()).max() else 0
   expect tab.attribute(css(".choice[aria-pressed=true] [data-strategy=home]"), "style")
-    == "height: 74%;"
+    == "height: {7400 / tallest}%;"
 
   [home, adapt] =
     tab.texts(css(".choice:nth-child(11) small")) else panic("there should be two bars")

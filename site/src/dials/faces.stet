@@ -4,7 +4,7 @@ import math { tau }
 import ../rules/body_clock { night_ends, night_starts }
 import ../rules/clock { MinuteOfDay, day, hour }
 import ../rules/surroundings { sunrise, sunset }
-import ../rules/tiredness { Points }
+import ../rules/tiredness { Points, full_scale }
 
 const rim = 52.0
 const gauge_sweep = 240.0
@@ -12,7 +12,10 @@ const gauge_sweep = 240.0
 // A clock dial goes round once a day, with noon at the top, as the sun does.
 fn clock_angle(minute: Int) -> F64 { 360.0 * F64(minute - day / 2) / F64(day) }
 
-fn gauge_angle(tiredness: Int) -> F64 { gauge_sweep * (F64(tiredness) / 100.0 - 0.5) }
+// The needle stops at the end of the gauge, though the figure beside it goes on.
+fn gauge_angle(points: Int) -> F64 {
+  gauge_sweep * (F64(min(points, full_scale)) / F64(full_scale) - 0.5)
+}
 
 fn point(angle: F64, radius: F64) -> (F64, F64) {
   radians = angle / 360.0 * tau
@@ -52,14 +55,16 @@ pub view BodyFace(time: MinuteOfDay, local: MinuteOfDay) {
 
 pub view TirednessFace(points: Points) {
   <svg viewBox="-60 -60 120 120" aria-hidden="true">
-    <path class="rim empty-gauge" d={arc(gauge_angle(0), gauge_angle(100), rim)}/>
+    <path class="rim empty-gauge" d={arc(gauge_angle(0), gauge_angle(full_scale), rim)}/>
     <path
       class="rim filled-gauge"
       stroke="hsl({max(0, 170 - points * 9 / 4)} 62% 64%)"
       d={arc(gauge_angle(0), gauge_angle(points), rim)}
     />
-    for mark in 0..=100 by 10 { <Mark angle={gauge_angle(mark)}/> }
-    for mark in [0, 50, 100] { <Numeral angle={gauge_angle(mark)} text="{mark}"/> }
+    for mark in 0..=full_scale by 10 { <Mark angle={gauge_angle(mark)}/> }
+    for mark in [0, full_scale / 2, full_scale] {
+      <Numeral angle={gauge_angle(mark)} text="{mark}"/>
+    }
     <text class="feeling" y="50">{tiredness.describe(points)}</text>
     <Hand angle={gauge_angle(points)} class="gauge-hand"/>
   </svg>

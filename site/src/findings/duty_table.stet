@@ -6,6 +6,7 @@ import ../rules/clock { Instant }
 import ../rules/comparison
 import ../rules/roster { Duty }
 import ../rules/strategy { Strategy }
+import ../rules/tiredness { full_scale }
 import ../rules/wording
 import ../state/playhead
 import ../state/trip
@@ -96,7 +97,9 @@ view Peak(row: DutyRow, strategy: Strategy, points: Int) {
     aria-label="{points}, the peak of {row.route}, {strategy.short_title}"
     on.click={show()}
   >
-    <span class="meter"><span style.width="{points}%"></span></span>
+    <span class="meter">
+      <span style.width="{100 * min(points, full_scale) / full_scale}%"></span>
+    </span>
     <b>"{points}"</b>
   </button>
 }

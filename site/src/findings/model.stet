@@ -35,7 +35,7 @@ pub view Model() {
           <Rate points="−{tiredness.day_sleep_rate}">"for one in the body's day"</Rate>
         </dl>
         <p>
-          "On top of that, the body has a daily low, which adds up to {tiredness.deepest_dip} points at {clock_time(low_point)} by its own clock. The dial stops at 100."
+          "On top of that, the body has a daily low, which adds up to {tiredness.deepest_dip} points at {clock_time(low_point)} by its own clock. An ordinary day at home ends at about 40."
         </p>
         <p>"Local time is what the crew's watches say, and they change them at take-off."</p>
       </div>

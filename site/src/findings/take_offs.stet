@@ -4,6 +4,7 @@ import ../rules/document { Document }
 import ../rules/retiming
 import ../rules/roster { Roster }
 import ../rules/strategy { Strategy }
+import ../rules/tiredness { full_scale }
 import ../rules/wording
 import ../state/trip
 import ./chapter { Chapter }
@@ -13,6 +14,7 @@ data Peaks { home: Int, adapt: Int }
 pub view TakeOffs() {
   live choices = retiming.choices(trip.roster)
   var peaks = List<Peaks>()
+  live top = max(full_scale, @peaks.map(it => max(it.home, it.adapt)).max() else 0)
 
   // That's two dozen runs of the model, so the page gets a frame between them.
   task work_out_peaks {
@@ -39,7 +41,7 @@ pub view TakeOffs() {
       </div>
       <div class="chart">
         for index, roster in @choices key index {
-          <Choice roster={roster} peaks={@peaks.get(index)}/>
+          <Choice roster={roster} peaks={@peaks.get(index)} top={@top}/>
         }
       </div>
       <p>"First take-off, {trip.roster.home().name} time"</p>
@@ -47,7 +49,7 @@ pub view TakeOffs() {
   </Chapter>
 }
 
-view Choice(roster: Roster, peaks: Peaks?) {
+view Choice(roster: Roster, peaks: Peaks?, top: Int) {
   live take_off = wording.clock_time(roster.first().leaves().minute)
   live figures = peaks.map(it => ": {it.home} on home time, {it.adapt} adapting") else ""
 
@@ -58,15 +60,15 @@ view Choice(roster: Roster, peaks: Peaks?) {
     on.click={try_out(roster)}
   >
     <span class="bars">
-      <Bar strategy={:home} points={peaks?.home}/>
-      <Bar strategy={:adapt} points={peaks?.adapt}/>
+      <Bar strategy={:home} points={peaks?.home} top={top}/>
+      <Bar strategy={:adapt} points={peaks?.adapt} top={top}/>
     </span>
     <span class="take-off">{@take_off}</span>
   </button>
 }
 
-view Bar(strategy: Strategy, points: Int?) {
-  <span class="bar" data-strategy={strategy.name} style.height="{points else 0}%">
+view Bar(strategy: Strategy, points: Int?, top: Int) {
+  <span class="bar" data-strategy={strategy.name} style.height="{100 * (points else 0) / top}%">
     if points is some(peak) { <small>"{peak}"</small> }
   </span>
 }

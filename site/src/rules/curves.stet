@@ -4,12 +4,12 @@ import ./span { Span }
 
 const minutes_a_point = 10
 
-// Tiredness as the points of an SVG line, in minutes from the start and points below 100.
-pub fn tiredness_line(forecast: Forecast) -> Text {
+// Tiredness as the points of an SVG line, in minutes from the start and points below `top`.
+pub fn tiredness_line(forecast: Forecast, top: Int) -> Text {
   window = forecast.plan.window
   var points = List<Text>()
   for at in window.start..=window.end by minutes_a_point {
-    points.push("{at - window.start},{100 - forecast.tiredness_at(at)}")
+    points.push("{at - window.start},{top - forecast.tiredness_at(at)}")
   }
 
   points.join(" ")

@@ -12,7 +12,11 @@ pub const deepest_dip = 24
 const dip_hours = 8  // The dip fades out over this long, each side of the low point.
 
 pub type Activity = asleep | awake | on_duty
-pub type Points = Int where 0 <= it <= 100
+
+// There's no top to the scale, or two very hard plans would look alike. Drawings go up to at least
+// `full_scale`.
+pub type Points = Int where it >= 0
+pub const full_scale = 100
 
 // The debt at 18:00 on an ordinary day, after eleven hours awake.
 pub const evening_debt = 11 * hour * awake_rate
@@ -31,7 +35,7 @@ pub fn debt_after_minute(debt: Int, activity: Activity, body_time: MinuteOfDay) 
 pub fn points(debt: Int, body_time: MinuteOfDay) -> Points {
   from_low = clock.shorter_way(body_time - body_clock.low_point).abs()
   dip = max(0, dip_hours * hour - from_low) * deepest_dip / dip_hours
-  ((debt + dip) / hour).clamp(0, 100)
+  (debt + dip) / hour
 }
 
 pub table describe(tiredness: Points) -> Str {
@@ -43,7 +47,7 @@ pub table describe(tiredness: Points) -> Str {
 
 expect points(evening_debt, 18 * hour) == 22
 expect points(0, 4 * hour) == 24 and points(0, 23 * hour) == 9 and points(0, 7 * hour) == 15
-expect points(200 * hour, 12 * hour) == 100
+expect points(200 * hour, 12 * hour) == 200
 expect debt_after_minute(100, :asleep, 23 * hour) == 94
 expect debt_after_minute(100, :asleep, 7 * hour) == 97
 expect debt_after_minute(100, :on_duty, 0) == 103 and debt_after_minute(100, :awake, 0) == 102

@@ -44,24 +44,6 @@ h3 { margin: 0; color: var(--plan); font-size: 1.05rem; white-space: nowrap }
 .pull { inset-block: 0.36rem; background: var(--effect) }
 .pull.strong { inset-block: 0.12rem }
 
-.tiredness svg { position: absolute; inset: 0; width: 100%; height: 100%; overflow: visible }
-polyline { fill: none; stroke-linejoin: round; vector-effect: non-scaling-stroke }
-.area { fill: var(--plan); opacity: 0.13 }
-.line { stroke: var(--plan); stroke-width: 2 }
-.other { stroke: var(--muted-foreground); stroke-dasharray: 3 3; opacity: 0.7 }
-
-.peak {
-  position: absolute;
-  translate: -50% 50%;
-  padding: 0 0.3rem;
-  border-radius: 1rem;
-  background: var(--plan);
-  color: var(--card);
-  font-size: 0.68rem;
-  font-weight: 700;
-  line-height: 1rem;
-}
-
 .origin { color: var(--muted-foreground); font-size: 0.78rem; white-space: nowrap }
 button.origin { color: var(--primary-text) }
 .adders { display: flex; align-items: center; margin-left: auto; background: var(--card) }

@@ -8,8 +8,9 @@ import ../rules/strategy { Strategy }
 import ../rules/wording
 import ../state/editing { ClipId }
 import ../state/trip
-import ./band { Band, Row, percent }
+import ./band { Band, Row }
 import ./clip { ClipBox, icon_for }
+import ./tiredness_curve { TirednessCurve }
 
 pub view PlanRows(strategy: Strategy) {
   live forecast = trip.forecast(strategy)
@@ -31,7 +32,7 @@ pub view PlanRows(strategy: Strategy) {
         }
       </Row>
       <Row label="Tiredness" class="tiredness">
-        <Tiredness forecast={@forecast} other={trip.forecast(strategy.other())}/>
+        <TirednessCurve strategy={strategy}/>
       </Row>
     </div>
   </div>
@@ -96,22 +97,5 @@ view DutyMark(forecast: Forecast, duty: Duty) {
 view Clips(strategy: Strategy, lane: Lane) {
   for index, clip in trip.plan(strategy).clips key index {
     if clip.kind.lane == lane { <ClipBox id={ClipId { strategy, index }} clip={clip}/> }
-  }
-}
-
-// The other plan's line is dashed, for comparison.
-view Tiredness(forecast: Forecast, other: Forecast) {
-  live line = curves.tiredness_line(forecast)
-  live width = forecast.plan.window.length()
-
-  <svg viewBox="0 0 {@width} 100" preserveAspectRatio="none" aria-hidden="true">
-    <polygon class="area" points="0,100 {@line} {@width},100"/>
-    <polyline class="other" points={curves.tiredness_line(other)}/>
-    <polyline class="line" points={@line}/>
-  </svg>
-  for duty in forecast.plan.duties key duty.span.start {
-    worst = forecast.worst_moment(duty.span)
-    peak = forecast.tiredness_at(worst)
-    <span class="peak" style.left="{percent(worst)}%" style.bottom="{peak}%">"{peak}"</span>
   }
 }
