@@ -69,3 +69,9 @@ test "a scrap of night at the start of a layover doesn't stand in for its sleep"
   sleeps = suggest(trip, :home).sleeps()
   expect sleeps.sum(sleep => sleep.overlap(trip.layovers()[1].span)?.length() else 0) >= 8 * hour
 }
+
+test "a crew that gets in before dawn sleeps in for a full night" {
+  late = Roster([Flight.from_ticket(london, new_york, on(1, "23:00"), on(2, "02:00"))])
+  in_bed = between(on(2, "03:45").instant(-300), on(2, "11:45").instant(-300))
+  expect suggest(late, :adapt).sleeps().has(in_bed)
+}

@@ -8,7 +8,6 @@ import ./strategy { Strategy }
 
 const settling_time = 30  // Nobody is asleep as they walk in, or wakes as the bus leaves.
 const full_night = night_ends + day - night_starts
-const longest_lie_in = 3 * hour
 const earliest_night = 2 * hour  // How long before bedtime someone can fall asleep.
 const shortest_night = 5 * hour
 const shortest_nap = hour
@@ -52,15 +51,15 @@ fn rests(roster: Roster) -> List<Rest> {
   found
 }
 
-// Each night of the given clock that the rest takes in. One that's cut short at either end slides
-// a little way into the rest.
+// Each night of the given clock that the rest takes in. After a late arrival the crew sleeps in,
+// and before an early start they go to bed a little sooner.
 fn nights_in(rest: Span, offset: Offset) -> List<Span> {
   last_bedtime = rest.start - clock.minute_of_day(rest.start + offset - night_starts)
   var nights = List<Span>()
   for bedtime in last_bedtime..rest.end + earliest_night by day {
     night = Span { start: bedtime, end: bedtime + full_night }
     if night.end <= rest.start { continue }
-    later = (rest.start - night.start).clamp(0, longest_lie_in)
+    later = max(0, rest.start - night.start)
     earlier = (night.end - rest.end).clamp(0, earliest_night)
     slept = night.shifted(later - earlier).overlap(rest) else continue
     if slept.length() >= shortest_night { nights.push(slept) }
