@@ -1,6 +1,6 @@
 @import "stet/look";
 
-@palette { color: #4a48b8; gray: warm }
+@palette { color: #4a48b8 }
 
 :root {
   --font-size: 15px;
@@ -10,8 +10,10 @@
   --gutter: 5.6rem;
   --inset: 0.9rem;
 
-  --paper: light-dark(#f6f3ec, #12131c);
-  --panel: #181b36;
+  --paper: light-dark(#f5f3ee, #0d0e18);
+  --card: light-dark(#fff, #171826);
+  --background: var(--card);
+  --panel: #1b1f3e;
   --sky-night: #262c5c;
   --playhead: light-dark(#181b36, #f1f2fb);
   --sky-day: #bfe1f6;
@@ -24,7 +26,7 @@
   --sleep: light-dark(#4a48b8, #6562dc);
   --nap: #a9a5f0;
   --daylight: #f8c93f;
-  --glasses: light-dark(#2b2623, #5b514a);
+  --glasses: light-dark(#2b2623, #75655a);
   --earlier: light-dark(#1c86d1, #58b2f2);
   --later: light-dark(#e0701a, #f59a4e);
   --plan-home: light-dark(#0b7a70, #4fd1c0);
@@ -61,3 +63,7 @@ h2, h3 { font-family: var(--font-heading) }
 .swatch svg { width: 0.8rem; height: 0.8rem }
 
 .panel { padding: 1rem 1.1rem; border: 1px solid var(--border); border-radius: 0.9rem; background: var(--card) }
+
+@media (width < 46rem) {
+  :root { --gutter: 4.3rem; --inset: 0.7rem }
+}

@@ -27,13 +27,13 @@ pub view Masthead() {
         disabled={not trip.can_redo}
         on.click={trip.redo()}
       />
+      <IconButton label="Copy link" icon={icons.link} on.click={sharing.copy_link()}/>
       <menus.Menu>
         view label() { "Examples" <Icon name={icons.chevron_down}/> }
         for example in Example.all {
           <menus.MenuItem on.click={open_example(example)}>{example.title}</menus.MenuItem>
         }
       </menus.Menu>
-      <button on.click={sharing.copy_link()}><Icon name={icons.link}/>"Copy link"</button>
       <button on.click={@is_editing_flights = true}>
         <Icon name={icons.plane}/>"Edit flights"
       </button>

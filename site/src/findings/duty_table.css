@@ -1,4 +1,4 @@
-.panel { --background: var(--card); padding-block: 0.4rem }
+.panel { padding-block: 0.4rem }
 .homecoming { margin: 0.7rem 0 0.4rem; color: var(--muted-foreground); font-size: 0.88rem }
 
 .peak { display: inline-flex; align-items: center; gap: 0.5rem; width: auto; color: var(--plan); cursor: pointer }

@@ -11,11 +11,12 @@ p { margin: 0.4rem 0 0; color: var(--muted-foreground); font-size: 0.8rem; text-
 .take-off { font-size: 0.82rem }
 
 .bars { display: flex; justify-content: center; align-items: end; gap: 2px; height: 9rem }
-.bar { position: relative; flex: 0 1 1.7rem; border-radius: 0.25rem 0.25rem 0 0; background: var(--plan) }
+.bar { position: relative; flex: 0 1 2rem; border-radius: 0.25rem 0.25rem 0 0; background: var(--plan) }
 .bar small { position: absolute; inset: auto -0.3rem 100%; color: var(--plan); font-size: 0.72rem }
 
 @media (prefers-reduced-motion: no-preference) { .bar { transition: height 0.25s } }
 @media (width < 46rem) {
   .chart { grid-template-columns: repeat(6, 1fr) }
   .bars { height: 6rem }
+  .bar small { font-size: 0.62rem }
 }

@@ -15,11 +15,11 @@ pub data Document {
 
 pub Document is Json
 
-pub fn Document.edits(self, strategy: Strategy) -> List<Clip>? {
+pub fn Document.edits(self, strategy: Strategy) -> read List<Clip>? {
   if strategy == :home { @home_clips } else { @adapt_clips }
 }
 
-pub fn Document.set_edits(edit self, strategy: Strategy, clips: List<Clip>?) {
+pub fn Document.set_edits(edit self, strategy: Strategy, take clips: List<Clip>?) {
   claim @edits(strategy) == clips
   claim @edits(strategy.other()) == old @edits(strategy.other()) and @roster == old @roster
 

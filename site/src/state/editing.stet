@@ -43,7 +43,7 @@ pub fn add(strategy: Strategy, kind: Kind) {
     return toasts.show("There's no free time left for that. Trim another clip first.")
   }
 
-  trip.set_edits(strategy, plan.clips)
+  trip.save_plan(strategy, plan)
   select(ClipId { strategy, index: plan.clips.size - 1 })
   Window.focus("clip-{strategy.name}-{plan.clips.size - 1}")
 }
@@ -52,7 +52,7 @@ pub fn remove(id: ClipId) {
   cancel_drag()
   var plan = copy trip.plan(id.strategy)
   plan.remove(id.index)
-  trip.set_edits(id.strategy, plan.clips)
+  trip.save_plan(id.strategy, plan)
   deselect()
 
   // Otherwise the focus would pass to the next clip, and a held Delete key would take them all.
@@ -112,6 +112,6 @@ fn adjusted(before: Plan, index: Size, grip: Grip, minutes: Int) -> Plan {
 }
 
 fn save(id: ClipId, before: Plan, after: Plan) {
-  if after.clips != before.clips { trip.set_edits(id.strategy, after.clips) }
+  if after.clips != before.clips { trip.save_plan(id.strategy, after) }
   select(id)
 }

@@ -61,7 +61,11 @@ pub fn open(next: Document) {
   @store.set(next)
 }
 
-pub fn set_edits(strategy: Strategy, clips: List<Clip>?) {
+pub fn save_plan(strategy: Strategy, edited: Plan) { set_edits(strategy, edited.clips) }
+
+pub fn reset_plan(strategy: Strategy) { set_edits(strategy, none) }
+
+fn set_edits(strategy: Strategy, take clips: List<Clip>?) {
   var next = copy @document
   next.set_edits(strategy, clips)
   open(next)

@@ -29,6 +29,7 @@ h3 { margin: 0; color: var(--plan); font-size: 1.05rem; white-space: nowrap }
   background: repeating-linear-gradient(135deg, transparent 0 5px, #0000001f 5px 10px) var(--alarm);
 }
 .duty-note {
+  container: note / inline-size;
   display: grid;
   place-content: safe center;
   overflow: hidden;
@@ -40,6 +41,9 @@ h3 { margin: 0; color: var(--plan); font-size: 1.05rem; white-space: nowrap }
 }
 .duty-note strong { display: flex; justify-content: center; align-items: center; gap: 0.25em }
 .duty-note small { color: inherit; font-size: 0.68rem }
+
+@container note (width < 5.4rem) { .duty-note :global(svg) { display: none } }
+@container note (width < 3.6rem) { .duty-note * { opacity: 0 } }
 
 .pull { inset-block: 0.36rem; background: var(--effect) }
 .pull.strong { inset-block: 0.12rem }

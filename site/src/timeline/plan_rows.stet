@@ -44,7 +44,7 @@ view Heading(strategy: Strategy) {
     if trip.document.edits(strategy) is none {
       <span class="origin">"Suggested plan"</span>
     } else {
-      <button class="link origin" on.click={trip.set_edits(strategy, none)}>
+      <button class="link origin" on.click={trip.reset_plan(strategy)}>
         "Reset to the suggestion"
       </button>
     }

@@ -32,17 +32,23 @@
 
 .flight, .layover {
   inset-block: 0.3rem;
+  container: label / inline-size;
   display: grid;
-  place-content: safe center;
-  overflow: hidden;
+  grid-template-columns: 100%;
+  align-content: center;
   font-size: 0.78rem;
   line-height: 1.2;
   text-align: center;
   white-space: nowrap;
 }
+.flight span, .layover strong, small { overflow: hidden; text-overflow: ellipsis }
+small { font-size: 0.68rem }
+
 .flight { background: var(--flight); color: white }
 .flight strong { display: flex; justify-content: center; align-items: center; gap: 0.25em }
 .flight small { color: #d5dbe8 }
 .layover { pointer-events: none }
 .layover small { color: var(--muted-foreground) }
-small { font-size: 0.68rem }
+
+@container label (width < 7rem) { .flight strong :global(svg) { display: none } }
+@container label (width < 2rem) { strong, small { opacity: 0 } }

@@ -45,7 +45,7 @@ pub view RosterRow() {
         span={flight.air()}
         data-tip="{flight.from.name} → {flight.to.name}, {length}"
       >
-        <strong><Icon name={icons.plane}/>{flight.to.name}</strong>
+        <strong><Icon name={icons.plane}/><span>{flight.to.name}</span></strong>
         <small>
           {length} if flight.crosses_date_line() { " · date line" }
         </small>

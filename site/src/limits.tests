@@ -1,0 +1,49 @@
+import test_tabs { css, open_tab, wait }
+import ./rules/document { Document }
+import ./rules/link
+import ./rules/roster { Flight, Place, Roster }
+
+with test_tabs
+
+// Twelve flights in almost two weeks, including a quick turnaround.
+fn longest_trip() -> Roster {
+  offsets = [0, -300, 240, 540, 60, -480]
+  places = offsets.map(offset => Place { name: "Port {offset / 60}", offset, ride: 60 })
+  var flights = List<Flight>(), departs = 20_850 * 1440 + 600
+  for i in 0..roster.max_flights {
+    arrives = departs + (if i is 3 | 4 { 90 } else { 600 })
+    flights.push(Flight { from: places[i % 6], to: places[(i + 1) % 6], departs, arrives })
+    departs = arrives + (if i == 3 { 50 } else { 1350 })
+  }
+
+  Roster(flights)
+}
+
+test "the longest trip can be opened, edited and played" {
+  set_time_limit(120s)
+  tab = open_tab("/#{link.write(Document { roster: longest_trip() })}")
+  tab.resize(1366, 800)
+  expect tab.count(css(".flight")) == 12 and tab.count(css("tbody tr")) == 11
+  wait(1s)
+  expect tab.count(css(".bar small")) == 24
+  tab.click("Adapting: add nap")
+  for _ in 0..5 { tab.press("left") }
+  expect tab.texts(css(".inspector strong")).size == 1
+  tab.click("Play")
+  wait(1s)
+  tab.click("Edit flights")
+  expect tab.is_disabled("Add a flight")
+}
+
+test "the page fits a phone" {
+  tab = open_tab("/")
+  tab.resize(360, 740)
+  expect not tab.overflows_horizontally(css("html"))
+  tab.click("Edit flights")
+  expect not tab.overflows_horizontally(css("dialog"))
+}
+
+test "nothing that's done at random breaks the page" {
+  set_time_limit(120s)
+  open_tab("/").run_random_steps(60)
+}
