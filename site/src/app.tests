@@ -46,3 +46,30 @@ test "each clip is drawn at its time" {
   expect (night.x - track.x - track.width * 5.0 / 117.0).abs() < 1.0
   expect (night.width - track.width * 8.0 / 117.0).abs() < 1.0
 }
+
+test "each curve is its own plan's tiredness, and is dashed on the other's" {
+  tab = open_tab("/")
+  curve = tab.attribute(css("[data-strategy=home] polyline.line"), "points") else ""
+  other = tab.attribute(css("[data-strategy=adapt] polyline.line"), "points") else ""
+
+  // The last duty starts at minute 4590, with 33 points on home time and 24 when adapting.
+  expect curve.starts_with("0,78 ") and curve.contains(" 4590,67 ") and other.contains(" 4590,76 ")
+  expect tab.attribute(css("[data-strategy=adapt] polyline.other"), "points") == curve
+  expect tab.texts(css(".tiredness .peak")) == ["45", "69", "74", "45", "67", "67"]
+}
+
+test "the red of a night duty starts where the body's night does" {
+  tab = open_tab("/")
+
+  // That's 5 h 21 min before the second duty ends, which is 58.5 hours in.
+  track = tab.bounding_box(css(".roster"))
+  red = tab.bounding_box(css("[data-strategy=home] .backdrop > :nth-child(1 of .night-duty)"))
+  expect (red.x - track.x - track.width * 53.15 / 117.0).abs() < 1.0
+  expect (red.width - track.width * 5.35 / 117.0).abs() < 1.0
+}
+
+test "daylight's pull is drawn later in Los Angeles, and earlier in Tokyo and at home" {
+  tab = open_tab("/")
+  expect tab.count(css("[data-strategy=adapt] .pull.strong[data-effect=later]")) == 2
+  expect tab.count(css("[data-strategy=adapt] .pull.strong[data-effect=earlier]")) == 2
+}

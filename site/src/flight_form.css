@@ -18,7 +18,9 @@ footer { display: flex; flex-wrap: wrap; gap: 0.5rem }
 .add { margin-right: auto }
 
 @media (width < 66rem) {
-  fieldset { padding-bottom: 0.8rem; border-bottom: 1px solid var(--border) }
   .fields { grid-template-columns: 1fr 7.4rem 4.2rem }
   .when { grid-column: 1 / -1 }
+  fieldset { position: relative }
+  legend { min-height: 2rem; padding: 0.4rem 2.4rem 0 0 }
+  .remove { position: absolute; top: -2.3rem; right: 0 }
 }

@@ -60,6 +60,7 @@ pub view FlightForm(on.close) {
             />
             <IconButton
               label="Remove flight {index + 1}"
+              class="remove"
               icon={icons.trash_2}
               disabled={@draft.legs.size == 1}
               on.click={@draft.legs.retain(other => other.id != leg.id)}

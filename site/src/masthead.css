@@ -9,3 +9,5 @@ h1 {
 }
 
 .actions { --gap: 0.3rem }
+
+@media (width < 46rem) { .masthead { margin-bottom: 0.7rem } }

@@ -88,3 +88,17 @@ test "zooming in keeps the playhead in view" {
   (frame, line) = (tab.bounding_box(css("#timeline")), tab.bounding_box(css("#playhead")))
   expect frame.x < line.x < frame.x + frame.width
 }
+
+test "dragging past the edge of a zoomed timeline scrolls it a little at a time" {
+  tab = open_tab("/")
+  tab.resize(1366, 800)
+  scrub_to_hour(tab, 0)
+  tab.click("Zoom in")
+  frame = css("#timeline")
+  edge = tab.bounding_box(frame).width
+  tab.point_at(frame, edge - 50.0, 30.0)
+  tab.pointer_down()
+  tab.point_at(frame, edge + 10.0, 30.0)
+  tab.pointer_up()
+  expect local_clock(tab).starts_with("Tokyo, Wed 3 Feb")
+}

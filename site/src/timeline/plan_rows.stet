@@ -49,7 +49,7 @@ view Heading(strategy: Strategy) {
       </button>
     }
     <div class="adders">
-      <span class="origin">"Add at the playhead"</span>
+      <span class="origin">"Add" <span class="wide-only">" at the playhead"</span></span>
       for kind in Kind.all {
         <button
           class="ghost small"

@@ -24,12 +24,7 @@ pub view Timeline() {
     restart on playhead.at, @zoom
 
     await next_draw()
-    frame = page.rect("#timeline") else return
-    line = page.rect("#playhead") else return
-    canvas = page.rect("#timeline > div") else return
-    labels = page.rect("#timeline .row-label") else return
-    if labels.x + labels.width <= line.x + 2.0 and line.x <= frame.x + frame.width { return }
-    Window.scroll("timeline", (line.x - canvas.x - frame.width / 2.0).to_int_clamped(0, 100_000), 0)
+    reveal_playhead()
   }
 
   <div id="timeline" class="scroller" tabindex="-1">
@@ -54,6 +49,22 @@ pub view Timeline() {
       </div>
     </div>
   </div>
+}
+
+fn reveal_playhead() {
+  frame = page.rect("#timeline") else return
+  canvas = page.rect("#timeline > div") else return
+  labels = page.rect("#timeline .row-label") else return
+  line = page.rect("#playhead") else return
+  (left, right) = (frame.x + labels.width - line.width, frame.x + frame.width - line.width)
+  overshoot = line.x - min(max(line.x, left), right)
+  if overshoot == 0.0 { return }
+
+  // A playhead that's being dragged is still under the pointer. If it were brought to the middle,
+  // each move of that pointer would leap another half a frame.
+  is_near = overshoot.abs() < labels.width and not playhead.is_playing
+  distance = if is_near { overshoot } else { line.x - (left + right) / 2.0 }
+  Window.scroll("timeline", (frame.x - canvas.x + distance).to_int_clamped(0, 100_000), 0)
 }
 
 pub view Transport() {
