@@ -10,4 +10,8 @@ h1 {
 
 .actions { --gap: 0.3rem }
 
-@media (width < 46rem) { .masthead { margin-bottom: 0.7rem } }
+@media (width < 46rem) {
+  .masthead { margin-bottom: 0.7rem }
+  .actions { --gap: 0.15rem }
+  .actions :global(button:not(.icon)) { padding-inline: 0.5rem; font-size: 0.88rem }
+}

@@ -55,7 +55,7 @@ button.origin { color: var(--primary-text) }
 .adders button { gap: 0.3rem; padding-inline: 0.45rem; font-size: 0.8rem }
 
 @media (width < 46rem) {
-  .heading { flex-wrap: wrap; align-items: baseline; padding-top: 0.4rem }
+  .heading { flex-wrap: wrap; align-items: baseline; padding-top: 0.4rem; background: var(--card) }
   .adders { flex-basis: 100%; margin-left: 0 }
   .adders button { gap: 0.2rem; padding-inline: 0.25rem; font-size: 0.75rem }
 }
