@@ -95,6 +95,8 @@ pub fn BodyClock.shift_at(self, at: Instant) -> Int {
 pub fn BodyClock.offset_at(self, at: Instant) -> Int { @home + @shift_at(at).floor_div(60) }
 
 pub fn BodyClock.time_at(self, at: Instant) -> MinuteOfDay {
+  claim result == (at + @home + @shift_at(at).floor_div(60)).floor_mod(1440)
+
   clock.minute_of_day(at + @offset_at(at))
 }
 

@@ -34,9 +34,11 @@ pub type FlightProblem = lands_first | too_long | out_of_range
 // Makes a flight from the local times on its ticket.
 pub fn Flight.from_ticket(from: Place, to: Place, leaves: WallTime, lands: WallTime) -> Flight {
   spec on_the_clocks = (lands.date - leaves.date) * 1440 + lands.minute - leaves.minute
-  claim if succeeds {
-    result.air().length() == on_the_clocks - (to.offset - from.offset)
-  }
+  spec elapsed = on_the_clocks - (to.offset - from.offset)
+  spec take_off = leaves.date * 1440 + leaves.minute - from.offset
+  spec is_in_range = earliest_instant <= take_off and take_off + elapsed <= latest_instant
+  claim succeeds == (0 < elapsed <= 20 * 60 and is_in_range)
+  claim if succeeds { result.arrives - result.departs == elapsed }
 
   claim if succeeds { result.leaves() == leaves and result.lands() == lands }
   claim if succeeds { result.from == from and result.to == to }
@@ -141,8 +143,30 @@ pub fn Roster.duties(self) -> List<Duty> {
     any duty in result { duty.span.covers(flight.working_time()) }
   }
 
+  // Each duty has the rides of the places where it really starts and ends.
+  claim every duty in result {
+    any flight in @flights {
+      flight.from == duty.from and duty.span.start == flight.departs - 60
+    }
+  }
+
+  claim every duty in result {
+    any flight in @flights {
+      flight.to == duty.to and duty.span.end == flight.arrives + 30
+    }
+  }
+
   var duties = List<Duty>()
-  for flight in @flights {
+  for i, flight in @flights {
+    invariant (i == 0) == duties.is_empty()
+    invariant if i > 0 {
+      duties[duties.size - 1].span.end == @flights[i - 1].arrives + 30
+    }
+
+    invariant if i > 0 {
+      duties[duties.size - 1].span.start <= @flights[i - 1].departs - 60
+    }
+
     duty = Duty { from: flight.from, to: flight.to, span: flight.working_time() }
     if duties.last() is some(previous) and not has_rest_between(previous, duty) {
       duties[duties.size - 1] = joined(previous, duty)
@@ -159,9 +183,8 @@ fn has_rest_between(earlier: Duty, later: Duty) -> Bool {
 }
 
 fn joined(earlier: Duty, later: Duty) -> Duty {
-  start = min(earlier.span.start, later.span.start)
-  end = max(earlier.span.end, later.span.end)
-  Duty { from: earlier.from, to: later.to, span: Span { start, end } }
+  span = Span { start: earlier.span.start, end: later.span.end }
+  Duty { from: earlier.from, to: later.to, span }
 }
 
 pub fn Roster.layovers(self) -> List<Layover> {
