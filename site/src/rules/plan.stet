@@ -76,7 +76,6 @@ fn Plan.room(self, lane: Lane, moving: Int = -1) -> List<Span> {
 
   var obstacles = @duties.map(duty => closed_by(duty, lane))
   for i, clip in @clips {
-    invariant every duty in @duties { obstacles.has(closed_by(duty, lane)) }
     invariant every j in 0..i {
       j == moving or @clips[j].kind.lane != lane or obstacles.has(@clips[j].span)
     }

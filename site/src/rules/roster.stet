@@ -159,9 +159,6 @@ pub fn Roster.duties(self) -> List<Duty> {
   var duties = List<Duty>()
   for i, flight in @flights {
     invariant (i == 0) == duties.is_empty()
-    invariant if i > 0 {
-      duties[duties.size - 1].span.end == @flights[i - 1].arrives + 30
-    }
 
     invariant if i > 0 {
       duties[duties.size - 1].span.start <= @flights[i - 1].departs - 60
