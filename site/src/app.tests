@@ -1,5 +1,5 @@
 import test_tabs { css, open_tab }
-import ./helpers { clips }
+import ./helpers { clips, example_hours, is_drawn_over }
 
 with test_tabs
 
@@ -39,12 +39,8 @@ test "duties in the body's night are marked, and the day's duty isn't" {
 test "each clip is drawn at its time" {
   tab = open_tab("/")
 
-  // The window is 117 hours long, and the first night takes up its sixth to its thirteenth.
-  track = tab.bounding_box(css(".roster"))
-  night =
-    tab.bounding_box(css("[data-strategy=home] .clip", showing: "Sleep, Sun 23:00 – Mon 07:00"))
-  expect (night.x - track.x - track.width * 5.0 / 117.0).abs() < 1.0
-  expect (night.width - track.width * 8.0 / 117.0).abs() < 1.0
+  night = css("[data-strategy=home] .clip", showing: "Sleep, Sun 23:00 – Mon 07:00")
+  expect is_drawn_over(tab, night, 5.0, 13.0)
 }
 
 test "each curve is its own plan's tiredness, and is dashed on the other's" {
@@ -58,14 +54,31 @@ test "each curve is its own plan's tiredness, and is dashed on the other's" {
   expect tab.texts(css(".tiredness .peak")) == ["45", "69", "74", "45", "67", "67"]
 }
 
-test "the red of a night duty starts where the body's night does" {
+test "the body's night is each plan's own, and a duty is red from where it starts" {
   tab = open_tab("/")
 
-  // That's 5 h 21 min before the second duty ends, which is 58.5 hours in.
+  // The second duty ends 58.5 hours in. Night falls 5 h 21 min or 4 h 6 min before that.
+  for (strategy, dusk) in [("home", 53.15), ("adapt", 54.4)] {
+    red = css("[data-strategy={strategy}] .backdrop > :nth-child(1 of .night-duty)")
+    expect is_drawn_over(tab, red, dusk, 58.5)
+    night = css("[data-strategy={strategy}] .backdrop > :nth-child(3 of .body-night)")
+    expect (tab.bounding_box(night).x - tab.bounding_box(red).x).abs() < 1.0
+  }
+}
+
+test "the sky and its hours follow local time" {
+  tab = open_tab("/")
+  expect tab.texts(css(".tick"))[..8] == ["21", "00", "03", "06", "09", "06", "09", "12"]
+
+  // The sun is up in Tokyo from 22:00 UTC on Tuesday.
+  expect is_drawn_over(tab, css(".local-time .sky > :nth-child(5 of .daytime)"), 52.0, 64.0)
+}
+
+test "the playhead's line is at its time" {
+  tab = open_tab("/")
   track = tab.bounding_box(css(".roster"))
-  red = tab.bounding_box(css("[data-strategy=home] .backdrop > :nth-child(1 of .night-duty)"))
-  expect (red.x - track.x - track.width * 53.15 / 117.0).abs() < 1.0
-  expect (red.width - track.width * 5.35 / 117.0).abs() < 1.0
+  line = tab.bounding_box(css("#playhead"))
+  expect (line.x + line.width / 2.0 - track.x - track.width * 76.5 / example_hours).abs() < 1.0
 }
 
 test "daylight's pull is drawn later in Los Angeles, and earlier in Tokyo and at home" {

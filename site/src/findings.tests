@@ -79,3 +79,11 @@ test "the chart of light's pull turns round at the low point" {
   expect tab.attribute(css("svg .pull[x='145']"), "data-effect") == "earlier"
   expect tab.has_text(css(".notes"), "at most 1 h 30 min later or 1 h earlier")
 }
+
+test "a layover's strip shows its night and its sleep in proportion" {
+  tab = open_tab("/")
+  line = "article:nth-child(2) [data-strategy=home]"
+  an_hour = tab.bounding_box(css("{line} .strip")).width / 18.0
+  expect (tab.bounding_box(css("{line} .night")).width - an_hour * 175.0 / 60.0).abs() < 1.0
+  expect (tab.bounding_box(css("{line} [data-kind=sleep]")).width - an_hour * 8.0).abs() < 1.0
+}

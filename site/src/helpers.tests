@@ -19,3 +19,10 @@ pub fn local_clock(tab: BrowserTab) -> Text {
 pub fn dials(tab: BrowserTab, strategy: Str) -> List<Text> {
   tab.texts(css(".dials [data-strategy={strategy}] b"))
 }
+
+// Whether something covers just these hours of the example's timeline, to within a pixel.
+pub fn is_drawn_over(tab: BrowserTab, target: Str, from: F64, to: F64) -> Bool {
+  (track, box) = (tab.bounding_box(css(".roster")), tab.bounding_box(target))
+  an_hour = track.width / example_hours
+  (box.x - track.x - from * an_hour).abs() < 1.0 and (box.width - (to - from) * an_hour).abs() < 1.0
+}
