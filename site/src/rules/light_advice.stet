@@ -32,7 +32,7 @@ pub fn lights(roster: Roster, strategy: Strategy, sleep_plan: Plan) -> List<Clip
     for minute in minutes { body.spend_minute(light_with(minute, advice)) }
   }
 
-  clips.filter(clip => clip.span.length() >= shortest_advice)
+  clips.filter(clip => (clip.span.overlap(sleep_plan.window)?.length() else 0) >= shortest_advice)
 }
 
 // `to_go` is how far the clock is from its goal, where earlier is positive.
