@@ -1,3 +1,55 @@
 # Body Clock Across a Trip
 
-A web page, written in Stet. SPEC.md has the brief.
+A web page that shows flight crews why equal hours off can feel so different. It lays a trip's flights on a timeline, and runs two plans under them: staying on home time, and adapting to local time. It opens on a trip round the world with two 18-hour layovers that look the same on the local clock, and aren't.
+
+It's a teaching model with round numbers. It isn't medical advice, and can't say whether a roster is safe or legal. It's written in Stet, whose pages are experimental, and has only been tried in Chromium.
+
+## Using it
+
+- **Scrub** by dragging along the timeline, or press Play. The dials under the playhead show local time, and each plan's body time and tiredness. A duty is red where it falls in the body's night.
+- **Edit flights** takes the local times on the ticket, each place's offset from UTC, and the ride to its hotel.
+- **Drag a clip** of sleep, a nap, daylight or dark glasses to move it, or drag its ends to trim it. The buttons and the arrow keys do the same, and there's Undo.
+- **Below the timeline** are each layover as the body feels it, the same trip at other take-off times, a table of the duties, and the model's numbers.
+- The trip is saved in the browser, and the link button copies an address that holds it. There's no server.
+
+```sh
+stet run --watch   # Serves it at http://127.0.0.1:8080.
+stet test          # The page's tests need Chromium.
+stet prove
+stet release       # Writes the site to site/dist.
+```
+
+## The rules that it keeps
+
+**Elapsed time is exact across time zones and the date line.**
+- Proved: a flight lasts the difference between its ticket's times, less the difference between the offsets, and those times read back unchanged. A ticket is accepted just when that's more than nothing and at most 20 hours, in the years 2000 to 2099.
+- Only tested: turning the form's fields into a ticket, and writing dates and lengths as text.
+
+**Light shifts the clock by body time at that moment, within a daily limit.**
+- Proved: in each minute, light from 04:00 to 11:00 body time pulls the clock earlier, and light from 19:00 to 04:00 pulls it later. Otherwise, or in the dark, it stays still. It follows that pull in full unless the limit has been reached. In any 24 hours, wherever they start, it moves at most 1 hour earlier or 1½ hours later.
+- Only tested: how strong the pull is, and working out each minute's light from the clips, the rides and the sun.
+
+**Suggested sleep never overlaps a duty or a ride.**
+- Proved: no sleep or nap in any plan overlaps a duty, or the ride before or after it. That holds for plans that are suggested, edited, saved or opened from a link. Each flight is inside a duty from an hour before take-off until half an hour after landing.
+- Only tested: that the suggestions give a sensible amount of sleep and useful light. They're rules of thumb, and not the best that's possible.
+
+The tiredness figures, the marking of duties in the body's night, and all that's drawn are only tested. The page tests read them back for the opening trip. The proofs say nothing about a call that panics.
+
+## What I decided where the brief is silent
+
+- A stop that leaves less than two hours at the hotel is part of one duty.
+- The crew's watches change at take-off. Each stop has one fixed offset, so the page knows nothing of daylight saving.
+- The sun is up from 07:00 to 19:00 everywhere. A ride in those hours is daylight. Duty is indoor light, and has no clips or rest on board.
+- A nap works just as sleep does.
+- The verdict goes by the peak of tiredness on duties after a layover, and a lead of under 3 points is a draw.
+- A plan follows the suggestion until it's edited. After that, a change of flights keeps its clips and cuts them to fit. Picking an example or another take-off time starts both plans afresh.
+- A trip has up to 12 flights in up to 14 days.
+
+## The code
+
+In site/src, rules/ has the model and its claims, with no vars or views. state/ has the open trip, the playhead and editing. timeline/, dials/ and findings/ draw them.
+
+It uses Stet's look, icons, dialog, menus, toasts, tooltips, shortcuts, extra/undo and extra/data_table. These parts might have fitted, and were left out:
+- extra/zoomable scales a picture both ways, and the timeline only stretches in time, under labels that stay put.
+- widgets/range_slider has one range to a track. A lane has many clips, which also move as a whole.
+- widgets/combobox isn't needed for some forty offsets, which fit a plain select.
