@@ -5,7 +5,7 @@
 .chart { display: grid; grid-template-columns: repeat(12, 1fr); gap: 0.2rem; margin-top: 0.5rem }
 p { margin: 0.4rem 0 0; color: var(--muted-foreground); font-size: 0.8rem; text-align: center }
 
-.choice { display: grid; gap: 0.3rem; min-width: 0; padding: 1.2rem 0.2rem 0.3rem; border-radius: 0.5rem; text-align: center; cursor: pointer }
+.choice { display: grid; grid-template-columns: 100%; gap: 0.3rem; min-width: 0; padding: 1.2rem 0.2rem 0.3rem; border-radius: 0.5rem; text-align: center; cursor: pointer }
 .choice:hover { background: var(--muted) }
 .choice[aria-pressed="true"] { background: var(--body-night); font-weight: 700 }
 .take-off { font-size: 0.82rem }
