@@ -1,0 +1,186 @@
+// Draws trips, clips and changes in the form, and looks at where the clips end up. Every place has
+// a name of its own, which is how these tests tell the stops apart.
+import random
+import time { Date, TimeOfDay }
+import ./clock { Instant, WallTime }
+import ./fixtures { FlightMinutes, GroundMinutes, Hop, Zone, roster_from }
+import ./plan { Kind, Plan }
+import ./roster { Flight, RideMinutes }
+import ./span { Span }
+import ./timetable { LocalEntry, Timetable }
+
+type Shift = Int where -3000 <= it <= 3000
+
+// The u8 picks a flight.
+type Change =
+  | move_all_from(u8, Shift)
+  | move_all_up_to(u8, Shift)
+  | leave(u8, Shift)
+  | land(u8, Shift)
+  | ride(u8, RideMinutes)
+  | zone(u8, Zone)
+  | remove(u8)
+  | add(GroundMinutes, FlightMinutes)
+
+data Trial { home: Zone, first: Hop, others: List<Hop>, seed: u32, changes: List<Change> }
+
+// The clips fall anywhere, even on a duty or on each other, as they may in a saved trip.
+fn Trial.before(self) -> Document {
+  roster = roster_from(@home, @first, @others)
+  window = roster.window()
+  var dice = random.new(@seed), clips = List<Clip>()
+  for _ in 0..40 {
+    start = window.start - 600 + dice.below(window.length() + 1200)
+    clips.push(Clip {
+      kind: Kind.all[dice.below(4)],
+      span: Span { start, end: start + dice.below(600) },
+    })
+  }
+
+  Document { roster, home_clips: clips[..20], adapt_clips: clips[20..] }
+}
+
+// A change that the form would refuse is left out.
+fn Trial.after(self) -> Document {
+  before = @before()
+  var form = Timetable.of(before.roster)
+  for number, change in @changes {
+    next = changed(form, change, "New {number}")
+    _ = next.roster() catch _ { continue }
+    form = next
+  }
+
+  before.with_roster(form.roster())
+}
+
+fn changed(take form: Timetable, change: Change, new_name: Str) -> Timetable {
+  flights = form.roster().flights
+  var times = flights.map(flight => (flight.departs, flight.arrives))
+  count = flights.size
+  match change {
+    :move_all_from(pick, minutes) => for i in Int(pick) % count..count {
+      times[i] = (times[i].0 + minutes, times[i].1 + minutes)
+    }
+    :move_all_up_to(pick, minutes) => for i in 0..=Int(pick) % count {
+      times[i] = (times[i].0 + minutes, times[i].1 + minutes)
+    }
+    :leave(pick, minutes) => times[Int(pick) % count].0 += minutes / 4
+    :land(pick, minutes) => times[Int(pick) % count].1 += minutes / 4
+    :ride(pick, minutes) => form.legs[Int(pick) % count].to.ride = minutes
+    :zone(pick, zone) => form.legs[Int(pick) % count].to.offset = zone * 15
+    :remove(pick) => {
+      _ = form.legs.remove(Int(pick) % count)
+      _ = times.remove(Int(pick) % count)
+    }
+    :add(wait, length) => {
+      form.add_leg()
+      form.legs[count].to.name = new_name
+      departs = flights[count - 1].arrives + wait
+      times.push((departs, departs + length))
+    }
+  }
+
+  for i, (departs, arrives) in times {
+    form.legs[i].leaves = typed(clock.wall_time(departs, form.origin(i).offset))
+    form.legs[i].lands = typed(clock.wall_time(arrives, form.legs[i].to.offset))
+  }
+
+  form
+}
+
+fn typed(wall: WallTime) -> LocalEntry {
+  LocalEntry {
+    date: Date.from_day_number(wall.date),
+    time: TimeOfDay.of(wall.minute / 60, wall.minute % 60, 0),
+  }
+}
+
+// The clips that the page shows at a place.
+fn shown_at(document: Document, strategy: Strategy, name: Str) -> List<Clip> {
+  clips = document.edits(strategy) else panic("an edited plan went back to the suggestion")
+  Plan(document.roster, clips).clips
+    .filter(clip => document.roster.place_at(clip.span.start).name == name)
+    .sorted_by(clip => (clip.span.start, Int(clip.kind)))
+}
+
+fn names(roster: Roster) -> List<Text> {
+  [roster.home().name] + roster.flights.map(flight => flight.to.name)
+}
+
+// The landing at a place, or at home the first take-off.
+fn goes_by(roster: Roster, name: Str) -> Instant? {
+  if name == "Home" { return roster.first().departs }
+  roster.flights.first_where(flight => flight.to.name == name)?.arrives
+}
+
+// The ticket's rule, a minute at a time.
+fn expected_at(before: Document, roster: Roster, strategy: Strategy, name: Str) -> List<Clip> {
+  (some(from), some(to)) = (goes_by(before.roster, name), goes_by(roster, name)) else return []
+  var days = -100
+  while days * 1440 + 720 <= to - from { days += 1 }
+
+  (window, duties) = (roster.window(), roster.duties())
+  var clips = List<Clip>()
+  for clip in shown_at(before, strategy, name) {
+    taken =
+      duties.map(duty => if clip.kind.lane == :rest { duty.door_to_door() } else { duty.span })
+    left = span.runs(
+      clip.span.shifted(days * 1440),
+      at => roster.place_at(at).name == name and window.has(at) and not taken.any(it => it.has(at)),
+    )
+    for part in left {
+      if part.length() >= 15 { clips.push(Clip { kind: clip.kind, span: part }) }
+    }
+  }
+
+  clips.sorted_by(clip => (clip.span.start, Int(clip.kind)))
+}
+
+test "each stop's clips move by whole days with its landing, and are cut to fit it" (trial: Trial) {
+  (before, after) = (trial.before(), trial.after())
+  for strategy in Strategy.all {
+    for name in names(after.roster) {
+      expect shown_at(after, strategy, name) == expected_at(before, after.roster, strategy, name)
+    }
+  }
+}
+
+test "a layover with the same arrival, departure and ride keeps its clips" (trial: Trial) {
+  (before, after) = (trial.before(), trial.after())
+  for layover in layovers(after.roster) {
+    if not layovers(before.roster).has(layover) { continue }
+    for strategy in Strategy.all {
+      expect shown_at(after, strategy, layover.name) == shown_at(before, strategy, layover.name)
+    }
+  }
+}
+
+data Stay { name: Text, arrives: Instant, departs: Instant, ride: Int }
+
+fn layovers(roster: Roster) -> List<Stay> {
+  List.filled_by(roster.flights.size - 1, i => {
+    (inbound, outbound) = (roster.flights[i], roster.flights[i + 1])
+    Stay {
+      name: inbound.to.name,
+      arrives: inbound.arrives,
+      departs: outbound.departs,
+      ride: inbound.to.ride,
+    }
+  })
+}
+
+test "no place gains a minute of any kind of clip" (trial: Trial) {
+  (before, after) = (trial.before(), trial.after())
+  for strategy in Strategy.all {
+    for name in names(after.roster) {
+      for kind in Kind.all {
+        expect minutes_of(kind, shown_at(after, strategy, name))
+          <= minutes_of(kind, shown_at(before, strategy, name))
+      }
+    }
+  }
+}
+
+fn minutes_of(kind: Kind, clips: [Clip]) -> Int {
+  clips.filter(clip => clip.kind == kind).sum(clip => clip.span.length())
+}
