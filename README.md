@@ -33,6 +33,13 @@ stet release       # Writes the site to site/dist.
 - Proved: no sleep or nap in any plan overlaps a duty, or the ride before or after it. That holds for plans that are suggested, edited, saved or opened from a link. Each flight is inside a duty from an hour before take-off until half an hour after landing.
 - Only tested: that the suggestions give a sensible amount of sleep and useful light. They're rules of thumb, and not the best that's possible.
 
+**An edited clip stays with its stop when the flights change.**
+- The stops are home before the first flight, and the time after each flight, until the next one if there is one.
+- A stop's clips move by as many whole days as the landing that begins it has moved. Those before the trip go by the first take-off. That's rounded to the nearest day, and a tie goes to the later.
+- They're then cut to fit that stop, as far as the timeline shows it. None spills into another stop, and one with under 15 minutes left is dropped.
+- Removing a flight in the form drops the clips of the stop that it led to. A flight that's added in the form is a new one, even with a removed flight's times, and its stop starts with no clips.
+- Time that a change adds stays empty, and the message after saving says so. Only Undo brings back what was cut off.
+
 The tiredness figures, the marking of duties in the body's night, and all that's drawn are only tested. The page tests read them back for the opening trip. The proofs say nothing about a call that panics.
 
 ## What I decided where the brief is silent
@@ -42,7 +49,8 @@ The tiredness figures, the marking of duties in the body's night, and all that's
 - The sun is up from 07:00 to 19:00 everywhere. A ride in those hours is daylight. Duty is indoor light, and has no clips or rest on board.
 - A nap works just as sleep does.
 - The verdict goes by the peak of tiredness on duties after a layover, and a lead of under 3 points is a draw.
-- A plan follows the suggestion until it's edited. After that, a change of flights keeps its clips and cuts them to fit. Picking an example or another take-off time starts both plans afresh.
+- A plan follows the suggestion until it's edited. Picking an example or another take-off time starts both plans afresh.
+- If the flights change while the form is open, as from another tab, saving it puts back the form's flights. A stop then keeps its clips if it still has the landing and the name that the form started with.
 - A trip has up to 12 flights in up to 14 days.
 
 ## The code

@@ -142,3 +142,24 @@ test "clips stay with their stops if another tab changes the flights while the f
   tab.click("Save flights")
   expect rests(tab)[0] == "Sleep, Sun 23:00 – Mon 06:30" and rests(tab)[1..] == tokyo + london
 }
+
+test "the message says that added time is empty, and only if an edited trip has changed" {
+  message = "Edited clips stay with their stops, and are cut to fit or dropped. In an edited plan, any time that this change added stays empty, with no sleep, until you fill it."
+  tab = open_edited()
+  tab.click("Save flights")
+  expect not tab.is_visible(message)
+  tab.click("Edit flights")
+  set_dates(tab, 3, "2027-02-06", "2027-02-06")
+  tab.click("Save flights")
+  expect tab.is_visible(message)
+
+  // The plan that wasn't edited has a suggestion for the new nights in Tokyo.
+  expect rests(tab, "adapt").has("Sleep, Thu 23:00 – Fri 07:00")
+  expect tab.count(css("[data-strategy=adapt] .origin", text: "Suggested plan")) == 1
+
+  unedited = open_tab("/", browser: "phone")
+  unedited.click("Edit flights")
+  set_dates(unedited, 3, "2027-02-06", "2027-02-06")
+  unedited.click("Save flights")
+  expect not unedited.is_visible(message)
+}

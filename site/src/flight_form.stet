@@ -15,16 +15,19 @@ pub view FlightForm(on.close) {
   live problem = problem_with(@draft)
 
   fn save() {
-    roster = @draft.roster() catch _ {
+    next = @draft.applied_to(trip.document) catch _ {
       @was_refused = true
       return
     }
 
-    if roster != trip.roster and trip.document.has_edits() {
-      toasts.show("Your edited clips were kept, and cut to fit the new flights.")
+    if next != trip.document and next.has_edits() {
+      toasts.show(
+        "Edited clips stay with their stops, and are cut to fit or dropped. In an edited plan, any time that this change added stays empty, with no sleep, until you fill it.",
+        duration: 12s,
+      )
     }
 
-    trip.open(trip.document.with_roster(roster))
+    trip.open(next)
     on.close()
   }
 

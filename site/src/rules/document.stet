@@ -1,8 +1,8 @@
 // What's saved: a roster, and whichever of its plans have been edited by hand.
 import json { Json }
-import ./clock { day }
 import ./plan { Clip }
 import ./roster { Roster }
+import ./stops { FlightChange }
 import ./strategy { Strategy }
 
 // A plan with no clips of its own follows the suggestion. Edited clips are only wishes, and are cut
@@ -28,16 +28,12 @@ pub fn Document.set_edits(edit self, strategy: Strategy, take clips: List<Clip>?
 
 pub fn Document.has_edits(self) -> Bool { @home_clips is not none or @adapt_clips is not none }
 
-// If the trip has moved to another date, its edited clips go with it, at the same times of day.
-pub fn Document.with_roster(self, roster: Roster) -> Document {
-  minutes = clock.round_to(roster.first().departs - @roster.first().departs, day)
+// Edited clips stay with their stops. `kept` says where each flight is in the new roster, if it is.
+pub fn Document.with_roster(self, roster: Roster, kept: [Int?]) -> Document {
+  change = FlightChange { before: @roster, after: roster, kept }
   Document {
     roster,
-    home_clips: @home_clips.map(clips => shifted(clips, minutes)),
-    adapt_clips: @adapt_clips.map(clips => shifted(clips, minutes)),
+    home_clips: @home_clips.map(clips => change.carry(clips).clips),
+    adapt_clips: @adapt_clips.map(clips => change.carry(clips).clips),
   }
-}
-
-fn shifted(clips: [Clip], minutes: Int) -> List<Clip> {
-  clips.map(clip => Clip { kind: clip.kind, span: clip.span.shifted(minutes) })
 }

@@ -50,7 +50,7 @@ fn Trial.after(self) -> Document {
     form = next
   }
 
-  before.with_roster(form.roster())
+  form.applied_to(before)
 }
 
 fn changed(take form: Timetable, change: Change, new_name: Str) -> Timetable {

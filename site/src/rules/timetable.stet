@@ -2,13 +2,15 @@
 // be missing or impossible.
 import time { Date, TimeOfDay }
 import ./clock { Offset, WallTime, hour }
+import ./document { Document }
 import ./roster { Flight, FlightProblem, Place, RideMinutes, Roster, RosterProblem }
 
 pub data Stop { name: Text, offset: Offset, ride: Int? }
 pub data LocalEntry { date: Date?, time: TimeOfDay? }
 
-// A leg starts wherever the one before it ended.
-pub data Leg { key id: Int, to: Stop, leaves: LocalEntry, lands: LocalEntry }
+// A leg starts wherever the one before it ended. `was` is the flight that it was filled in from, or
+// none if it has been added since.
+pub data Leg { key id: Int, was: Flight?, to: Stop, leaves: LocalEntry, lands: LocalEntry }
 
 pub data Timetable { home: Stop, legs: List<Leg> }
 
@@ -18,7 +20,8 @@ pub data Mistake { message: Text }
 pub fn Timetable.of(roster: Roster) -> Timetable {
   legs = List.filled_by(roster.flights.size, id => {
     flight = roster.flights[id]
-    Leg { id, to: stop(flight.to), leaves: entry(flight.leaves()), lands: entry(flight.lands()) }
+    (leaves, lands) = (entry(flight.leaves()), entry(flight.lands()))
+    Leg { id, was: flight, to: stop(flight.to), leaves, lands }
   })
 
   Timetable { home: stop(roster.home()), legs }
@@ -51,7 +54,8 @@ pub fn Timetable.add_leg(edit self) {
   leaves = LocalEntry { date: last.lands.date?.plus_days(1), time: last.lands.time }
   to = if last.to == @home { Stop { ..@home, name: "" } } else { @home }
   id = (@legs.map(leg => leg.id).max() else 0) + 1
-  @legs.push(Leg { id, to, leaves, lands: LocalEntry { date: leaves.date, time: none } })
+  lands = LocalEntry { date: leaves.date, time: none }
+  @legs.push(Leg { id, was: none, to, leaves, lands })
 }
 
 fn Stop.place(self) -> Place {
@@ -82,6 +86,20 @@ pub fn Timetable.roster(self) -> Roster {
   }
 
   Roster(flights) catch problem { fail Mistake { message: explain_roster(problem) } }
+}
+
+// The document with these flights in place of its own. Another tab or an Undo may have changed it
+// since the form was filled in, so a flight is known by when and where it landed, and not by its
+// number.
+pub fn Timetable.applied_to(self, document: Document) -> Document {
+  kept = document.roster.flights.map(
+    flight => @legs.find_where(
+      leg => leg.was is some(was)
+        and was.arrives == flight.arrives
+        and was.to.name == flight.to.name
+    )
+  )
+  document.with_roster(@roster(), kept)
 }
 
 table explain_flight(problem: FlightProblem) -> Text {
