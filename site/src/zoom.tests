@@ -1,18 +1,26 @@
 import test_tabs { BrowserTab, css, open_tab }
 import ./rules/document { Document }
+import ./rules/examples { Example }
 import ./rules/link
 import ./rules/roster { Flight, Place, Roster }
 
 with test_tabs
 
-// Twelve flights of ten hours, with 29 h 30 min from one take-off to the next.
-fn two_weeks() -> Roster {
+// Twelve flights, which take off this many minutes after the first.
+fn twelve_flights(length: Int, take_off: fn(Int) -> Int) -> Roster {
   offsets = [0, -300, 240, 540, 60, -480]
   places = offsets.map(offset => Place { name: "Port {offset / 60}", offset, ride: 60 })
   Roster(List.filled_by(12, i => {
-    departs = 20_850 * 1440 + 600 + i * 1770
-    Flight { from: places[i % 6], to: places[(i + 1) % 6], departs, arrives: departs + 600 }
+    departs = 20_850 * 1440 + 600 + take_off(i)
+    Flight { from: places[i % 6], to: places[(i + 1) % 6], departs, arrives: departs + length }
   }))
+}
+
+fn two_weeks() -> Roster { twelve_flights(600, i => i * 1770) }
+
+// Eleven duties as close as they can be, and one more two weeks on.
+fn bunched() -> Roster {
+  twelve_flights(30, i => if i < 11 { i * 360 } else { 20_100 })
 }
 
 fn open_trip(roster: Roster, width: Int) -> BrowserTab {
@@ -49,4 +57,38 @@ test "the plans' headings keep their margin when the timeline is scrolled to its
   tab.scroll_by(css("#timeline"), 100_000.0, 0.0)
   expect tab.bounding_box(css(".roster")).x < -5000.0
   expect heading_margins(tab) == at_start
+}
+
+// The labels that have no box of their own to be cut off by.
+const loose_labels = [".tick", "[data-strategy=home] .peak", "[data-strategy=adapt] .peak"]
+
+fn expect_tidy(tab: BrowserTab) {
+  for labels in loose_labels {
+    if tab.count(css("#timeline {labels}")) == 0 { continue }
+    boxes = tab.bounding_boxes(css("#timeline {labels}"))
+    for i in 1..boxes.size { expect boxes[i - 1].x + boxes[i - 1].width <= boxes[i].x }
+  }
+
+  frame = tab.bounding_box(css("#timeline"))
+  tab.scroll_by(css("#timeline"), -100_000.0, 0.0)
+  at_start = tab.bounding_boxes(css(".heading h3, .heading button, .row-label")).map(it => it.x)
+  tab.scroll_by(css("#timeline"), 100_000.0, 0.0)
+  at_end = tab.bounding_boxes(css(".heading h3, .heading button, .row-label")).map(it => it.x)
+  for i, x in at_end { expect (x - at_start[i]).abs() < 1.0 and x >= frame.x }
+}
+
+test "at any width and zoom, labels keep apart and stay put, and Zoom out ends just when all fits" {
+  set_time_limit(180s)
+  roster = each(two_weeks(), bunched(), Example.equal_layovers.roster())
+  tab = open_trip(roster, 1400)
+  for width in [1400, 800, 360] {
+    tab.resize(width, 900)
+    zoom_fully(tab, "Zoom in")
+    loop {
+      expect_tidy(tab)
+      expect tab.is_enabled("Zoom out") == tab.overflows_horizontally(css("#timeline"))
+      if tab.is_disabled("Zoom out") { break }
+      tab.click("Zoom out")
+    }
+  }
 }
