@@ -45,6 +45,27 @@ test "zoomed all the way out, two weeks of flights are in view with no scrolling
   (frame, flights) = (tab.bounding_box(css("#timeline")), tab.bounding_boxes(css(".flight")))
   expect flights[0].x > frame.x and flights[11].x + flights[11].width < frame.x + frame.width
   expect not tab.overflows_horizontally(css("#timeline"))
+
+  // There's room for every peak, and for an hour's label at noon and midnight.
+  peaks = tab.texts(css("[data-strategy=home] .peak")).filter_map(it => it.to_int())
+  expect peaks.size == 12
+  expect tab.texts(css(".tick")).all(it => it is "00" | "12") and tab.count(css(".tick")) > 20
+  expect tab.attribute(css(".local-time > :first-child"), "data-weekday") == "Sun"
+
+  // A narrower window still shows it all, and keeps the highest peak's label.
+  tab.resize(360, 900)
+  expect not tab.overflows_horizontally(css("#timeline"))
+  fewer = tab.texts(css("[data-strategy=home] .peak")).filter_map(it => it.to_int())
+  expect 3 < fewer.size < 12 and fewer.max() == peaks.max()
+}
+
+test "a trip that already fits can't be zoomed out, and zooms in at the first press" {
+  tab = open_trip(Example.equal_layovers.roster(), 700)
+  tab.click("Zoom out")
+  tab.resize(1400, 900)
+  expect tab.is_disabled("Zoom out")
+  tab.click("Zoom in")
+  expect tab.overflows_horizontally(css("#timeline"))
 }
 
 test "the plans' headings keep their margin when the timeline is scrolled to its end" {

@@ -1,4 +1,5 @@
 // The shapes that are drawn from a forecast.
+import ./clock { Instant }
 import ./forecast { Effect, Forecast }
 import ./span { Span }
 
@@ -13,6 +14,18 @@ pub fn tiredness_line(forecast: Forecast, top: Int) -> Text {
   }
 
   points.join(" ")
+}
+
+// The worst moment of each duty, in order. Where two are too few minutes apart for both labels to
+// fit, the lower is left out.
+pub fn labeled_peaks(forecast: Forecast, has_room: fn(Int) -> Bool) -> List<Instant> {
+  peaks = forecast.plan.duties.map(duty => forecast.worst_moment(duty.span))
+  var labeled = List<Instant>()
+  for at in peaks.sorted_by(at => -forecast.tiredness_at(at)) {
+    if labeled.all(other => has_room((at - other).abs())) { labeled.push(at) }
+  }
+
+  labeled.sorted()
 }
 
 pub data Pull { effect: Effect, is_daylight: Bool, span: Span }

@@ -1,6 +1,7 @@
 .plan { border-top: 1px solid var(--border) }
 
-/* The heading stays put while the timeline scrolls under it. */
+/* The heading stays put while the timeline scrolls under it. Its margin lets it reach over the
+   canvas's padding, which would otherwise push it left at the end of the scroll. */
 .heading {
   position: sticky;
   left: 0;
@@ -10,6 +11,7 @@
   gap: 0.2rem 0.5rem;
   width: 100cqw;
   min-height: 2.1rem;
+  margin-right: calc(-1 * var(--inset));
   padding-inline: var(--inset) 0.4rem;
 }
 h3 { margin: 0; color: var(--plan); font-size: 1.05rem; white-space: nowrap }

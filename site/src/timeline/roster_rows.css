@@ -5,6 +5,7 @@
   top: 0;
   height: 1.3rem;
   container-type: inline-size;
+  overflow: hidden;
   border-left: 1px solid var(--input);
   font-size: 0.72rem;
   font-weight: 600;
@@ -12,6 +13,9 @@
 }
 .date span { padding-left: 0.3rem }
 @container (width < 4.2rem) { .date span { opacity: 0 } }
+
+/* A day that's too narrow for its date may still have room for its weekday. */
+@container (2rem <= width < 4.2rem) { .date::before { content: attr(data-weekday) / ""; padding-left: 0.3rem } }
 
 .sky { position: absolute; inset: 1.3rem 0 0; background: var(--sky-night) }
 .daytime {
@@ -47,7 +51,7 @@ small { font-size: 0.68rem }
 .flight { background: var(--flight); color: white }
 .flight strong { display: flex; justify-content: center; align-items: center; gap: 0.25em }
 .flight small { color: #d5dbe8 }
-.layover { pointer-events: none }
+.layover { padding-inline: 0.2rem; pointer-events: none }
 .layover small { color: var(--muted-foreground) }
 
 @container label (width < 7rem) { .flight strong :global(svg) { display: none } }

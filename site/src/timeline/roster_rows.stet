@@ -1,21 +1,36 @@
 // The top of the timeline, which both plans share: the local dates, the sky and the roster.
 import icons { Icon }
+import ../rules/clock { hour }
 import ../rules/ruler
 import ../rules/surroundings
 import ../rules/wording
 import ../state/trip
+import ../state/zoom
 import ./band { Band, Row, percent }
 
-pub view LocalTimeRow(hours_apart: Int) {
+const tick_pixels = 22.0  // The room that an hour's label needs.
+
+// This is none if there isn't room for even one label a day.
+live hours_apart = match zoom.factor {
+  zoom.whole_trip => [3, 6, 12, 24].first_where(hours => zoom.pixels(hours * hour) >= tick_pixels)
+  zoom.most => some(1)
+  else => some(3)
+}
+
+live ticks = @hours_apart.map(hours => ruler.ticks(trip.roster, hours)) else []
+
+pub view LocalTimeRow() {
   <Row label="Local time" class="local-time">
     for local in ruler.local_days(trip.roster) key local.span.start {
-      <Band class="date" span={local.span}><span>{wording.date(local.date)}</span></Band>
+      <Band class="date" span={local.span} data-weekday={wording.weekday(local.date)}>
+        <span>{wording.date(local.date)}</span>
+      </Band>
     }
     <div class="sky" aria-hidden="true">
       for daytime in surroundings.daytimes(trip.roster, trip.window) key daytime.start {
         <Band class="daytime" span={daytime}/>
       }
-      for tick in ruler.ticks(trip.roster, hours_apart) key tick.at {
+      for tick in @ticks key tick.at {
         <span
           class="tick"
           class.in-sun={surroundings.is_sun_up(tick.hour * 60)}

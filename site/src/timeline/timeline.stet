@@ -2,34 +2,30 @@
 import icons { Icon }
 import page
 import ../icon_button { IconButton }
-import ../rules/clock { hour }
 import ../rules/strategy { Strategy }
 import ../rules/wording
 import ../state/playhead
 import ../state/trip
+import ../state/zoom
 import ./band { percent }
 import ./plan_rows { PlanRows }
 import ./roster_rows { LocalTimeRow, RosterRow }
 
-// At its smallest, the timeline fills its frame, or scrolls if an hour would be narrower than this.
-const least_pixels_an_hour = 7
-const most_zoom = 4
-
-var zoom = 1
-
 pub view Timeline() {
-  live least_width = trip.window.length() / hour * least_pixels_an_hour * @zoom
-
   task follow_playhead {
-    restart on playhead.at, @zoom
+    restart on playhead.at, zoom.factor
 
     await next_draw()
     reveal_playhead()
   }
 
   <div id="timeline" class="scroller" tabindex="-1">
-    <div class="canvas" style.width="{@zoom * 100}%" style.min-width="{@least_width}px">
-      <LocalTimeRow hours_apart={if @zoom == most_zoom { 1 } else { 3 }}/>
+    <div
+      class="canvas"
+      style.width="{max(zoom.factor, 1) * 100}%"
+      style.min-width="{zoom.least_width}px"
+    >
+      <LocalTimeRow/>
       <RosterRow/>
       for strategy in Strategy.all { <PlanRows strategy={strategy}/> }
       <div class="playhead-track">
@@ -86,12 +82,17 @@ pub view Transport() {
       icon={icons.skip_forward}
       on.click={playhead.skip_forward()}
     />
-    <IconButton label="Zoom out" icon={icons.zoom_out} disabled={@zoom == 1} on.click={@zoom /= 2}/>
+    <IconButton
+      label="Zoom out"
+      icon={icons.zoom_out}
+      disabled={not zoom.can_go_out}
+      on.click={zoom.go_out()}
+    />
     <IconButton
       label="Zoom in"
       icon={icons.zoom_in}
-      disabled={@zoom == most_zoom}
-      on.click={@zoom *= 2}
+      disabled={not zoom.can_go_in}
+      on.click={zoom.go_in()}
     />
   </div>
 }

@@ -3,6 +3,7 @@ import ../rules/curves
 import ../rules/strategy { Strategy }
 import ../rules/tiredness { full_scale }
 import ../state/trip
+import ../state/zoom
 import ./band { percent }
 
 // Both plans are drawn to the same scale.
@@ -20,13 +21,15 @@ pub view TirednessCurve(strategy: Strategy) {
   live forecast = trip.forecast(strategy)
   live width = trip.window.length()
 
+  // The room that the widest label needs, with its padding.
+  live label_pixels = F64(12 + 7 * "{highest(strategy)}".size)
+
   <svg viewBox="0 0 {@width} {@top}" preserveAspectRatio="none" aria-hidden="true">
     <polygon class="area" points="0,{@top} {line(strategy)} {@width},{@top}"/>
     <polyline class="other" points={line(strategy.other())}/>
     <polyline class="line" points={line(strategy)}/>
   </svg>
-  for duty in @forecast.plan.duties key duty.span.start {
-    worst = @forecast.worst_moment(duty.span)
+  for worst in curves.labeled_peaks(@forecast, minutes => zoom.pixels(minutes) >= @label_pixels) {
     peak = @forecast.tiredness_at(worst)
     <span class="peak" style.left="{percent(worst)}%" style.bottom="{100 * peak / @top}%">
       "{peak}"
