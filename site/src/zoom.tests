@@ -68,6 +68,19 @@ test "a trip that already fits can't be zoomed out, and zooms in at the first pr
   expect tab.overflows_horizontally(css("#timeline"))
 }
 
+test "zoomed out, a click that slips by a pixel or two doesn't move a clip, and a drag does" {
+  set_time_limit(120s)
+  tab = open_trip(two_weeks(), 1400)
+  tab.click("Zoom out")
+  for (slip, suggested_plans) in [(2.0, 2), (-6.0, 1)] {
+    tab.point_at(css("#clip-home-0"), 12.0, 10.0)
+    tab.pointer_down()
+    tab.point_at(css("#clip-home-0"), 12.0 + slip, 10.0)
+    tab.pointer_up()
+    expect tab.count(css(".origin", text: "Suggested plan")) == suggested_plans
+  }
+}
+
 test "the plans' headings keep their margin when the timeline is scrolled to its end" {
   set_time_limit(120s)
   tab = open_trip(two_weeks(), 1400)

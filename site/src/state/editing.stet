@@ -6,6 +6,7 @@ import ../rules/plan { Clip, Kind, Plan }
 import ../rules/strategy { Strategy }
 import ./playhead
 import ./trip
+import ./zoom
 
 pub const step = 15  // Clips snap to this many minutes.
 
@@ -94,9 +95,12 @@ fn drag_by(pointer: Int) -> Drag? {
   if @drag is some(current) and current.pointer == pointer { current } else { none }
 }
 
-// A press that barely moves is a click, and mustn't snap the clip to a new time.
+// A press that barely moves is a click, and mustn't snap the clip to a new time. With the whole trip
+// squeezed in, a step can be less than a pixel.
 fn Drag.plan_at(self, to: Instant) -> Plan {
-  if (to - @from).abs() < step { @plan } else { adjusted(@plan, @id.index, @grip, to - @from) }
+  minutes = (to - @from).abs()
+  is_click = minutes < step or (zoom.factor == zoom.whole_trip and zoom.pixels(minutes) < 3.0)
+  if is_click { @plan } else { adjusted(@plan, @id.index, @grip, to - @from) }
 }
 
 fn adjusted(before: Plan, index: Size, grip: Grip, minutes: Int) -> Plan {
