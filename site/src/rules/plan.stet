@@ -55,6 +55,9 @@ fn closed_by(duty: Duty, lane: Lane) -> Span {
 // Takes as much of each clip as fits. An earlier one wins where two overlap.
 pub fn Plan.new(roster: Roster, wanted: [Clip]) -> Plan {
   claim result.duties == roster.duties() and result.window == roster.window()
+  claim every clip in result.clips {
+    any wish in wanted { clip.kind == wish.kind and wish.span.covers(clip.span) }
+  }
 
   var plan = Plan { window: roster.window(), duties: roster.duties(), clips: [] }
   for clip in wanted { _ = plan.add(clip) }
