@@ -40,8 +40,8 @@ stet release       # Writes the site to site/dist.
 - They're then cut to fit that stop, as far as the timeline shows it. None spills into another stop, and one with under 15 minutes left is dropped.
 - Removing a flight in the form drops the clips of the stop that it led to. A flight that's added in the form is a new one, even with a removed flight's times, and its stop starts with no clips.
 - Time that a change adds stays empty, and the message after saving says so. Only Undo brings back what was cut off.
-- Proved: each clip after a change is all or part of one that was shown before. It's at the same stop, and has moved by just those whole days.
-- Only tested: that no more is cut or dropped than has to be, so that a layover whose arrival, departure and ride are as they were keeps all of its clips. So is matching the form's rows to the flights that they came from.
+- Proved: each clip after a change is all or part of one that was shown before. It's at the same stop, and has moved by just those whole days. A layover whose arrival, departure and ride are as they were keeps every clip as it was, so long as the flight to it wasn't removed. A plan that hasn't been edited still follows the suggestion.
+- Only tested: that a stop which did change loses no more than it has to, matching the form's rows to the flights that they came from, and that the clips are shown just as they're then saved.
 
 The tiredness figures, the marking of duties in the body's night, and all that's drawn are only tested. The page tests read them back for the opening trip. The proofs say nothing about a call that panics.
 

@@ -30,6 +30,11 @@ pub fn Document.has_edits(self) -> Bool { @home_clips is not none or @adapt_clip
 
 // Edited clips stay with their stops. `kept` says where each flight is in the new roster, if it is.
 pub fn Document.with_roster(self, roster: Roster, kept: [Int?]) -> Document {
+  claim result.roster == roster
+  claim every strategy: Strategy {
+    (result.edits(strategy) is none) == (@edits(strategy) is none)
+  }
+
   change = FlightChange { before: @roster, after: roster, kept }
   Document {
     roster,

@@ -44,6 +44,17 @@ spec fn stays_off(time: Span, lane: Lane, duty: Duty) -> Bool {
   time.end <= duty.span.start - before or time.start >= duty.span.end + after
 }
 
+// Whether a clip would fit, if there were no others.
+pub spec fn Plan.has_time_for(self, clip: Clip) -> Bool {
+  clip.span.end - clip.span.start >= shortest_clip
+    and @window.covers(clip.span)
+    and every duty in @duties { stays_off(clip.span, clip.kind.lane, duty) }
+}
+
+pub spec fn are_apart(clip: Clip, other: Clip) -> Bool {
+  clip.kind.lane != other.kind.lane or clip.span.is_clear_of(other.span)
+}
+
 // Nobody sleeps on the ride, but it's a good time for dark glasses.
 fn closed_by(duty: Duty, lane: Lane) -> Span {
   match lane {
@@ -77,10 +88,24 @@ fn Plan.room(self, lane: Lane, moving: Int = -1) -> List<Span> {
     }
   }
 
+  // No room is overlooked.
+  claim every clip: Clip {
+    if clip.kind.lane == lane
+        and @has_time_for(clip)
+        and (every other in @clips { are_apart(clip, other) }) {
+      any gap in result { gap.covers(clip.span) }
+    }
+  }
+
   var obstacles = @duties.map(duty => closed_by(duty, lane))
   for i, clip in @clips {
     invariant every j in 0..i {
       j == moving or @clips[j].kind.lane != lane or obstacles.has(@clips[j].span)
+    }
+
+    invariant every obstacle in obstacles {
+      (any duty in @duties { obstacle == closed_by(duty, lane) })
+        or (any other in @clips { other.kind.lane == lane and obstacle == other.span })
     }
 
     if i != moving and clip.kind.lane == lane { obstacles.push(clip.span) }
@@ -94,6 +119,14 @@ pub fn Plan.add(edit self, clip: Clip) -> Bool {
   claim @duties == old @duties and @window == old @window
   claim @clips.size == old @clips.size + (if result { 1 } else { 0 })
   claim every i, kept in old @clips { @clips[i] == kept }
+  claim if result {
+    @clips[@clips.size - 1].kind == clip.kind and clip.span.covers(@clips[@clips.size - 1].span)
+  }
+
+  // A clip that's in nobody's way is added whole.
+  claim if @has_time_for(clip) and (every other in old @clips { are_apart(clip, other) }) {
+    @clips.has(clip)
+  }
 
   gap = @room(clip.kind.lane).max_by(gap => gap.overlap(clip.span)?.length() else 0)
     else return false

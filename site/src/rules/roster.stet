@@ -156,6 +156,9 @@ pub fn Roster.duties(self) -> List<Duty> {
     }
   }
 
+  // The crew is off between two flights just if that leaves them a rest.
+  claim every i in 1..@flights.size { is_laid_out(result, @flights[i - 1], @flights[i]) }
+
   var duties = List<Duty>()
   for i, flight in @flights {
     invariant (i == 0) == duties.is_empty()
@@ -163,6 +166,18 @@ pub fn Roster.duties(self) -> List<Duty> {
     invariant if i > 0 {
       duties[duties.size - 1].span.start <= @flights[i - 1].departs - 60
     }
+
+    invariant if i > 0 {
+      duties[duties.size - 1].span.end == @flights[i - 1].arrives + 30
+        and duties[duties.size - 1].to == @flights[i - 1].to
+    }
+
+    invariant every k in 0..duties.size - 1 {
+      duties[k].span.end + duties[k].to.ride <= duties[duties.size - 1].span.start
+    }
+
+    invariant every k in 0..i { @flights[k].arrives <= @flights[i - 1].arrives }
+    invariant every k in 1..i { is_laid_out(duties, @flights[k - 1], @flights[k]) }
 
     duty = Duty { from: flight.from, to: flight.to, span: flight.working_time() }
     if duties.last() is some(previous) and not has_rest_between(previous, duty) {
@@ -173,6 +188,28 @@ pub fn Roster.duties(self) -> List<Duty> {
   }
 
   duties
+}
+
+// Either one duty spans the time between two flights, or one ends after the first, another starts
+// before the second, and no duty or ride comes between them.
+pub spec fn is_laid_out(duties: [Duty], inbound: Flight, outbound: Flight) -> Bool {
+  (off, on, ride) = (inbound.arrives + 30, outbound.departs - 60, inbound.to.ride)
+  if on - off - 2 * ride < shortest_rest {
+    any duty in duties {
+      duty.span.start <= inbound.arrives and outbound.departs <= duty.span.end
+    }
+  } else {
+    (any duty in duties {
+      duty.span.start <= inbound.arrives and duty.span.end == off and duty.to.ride == ride
+    })
+      and (any duty in duties {
+        duty.span.start == on and outbound.departs <= duty.span.end and duty.from.ride == ride
+      })
+      and every duty in duties {
+        (duty.span.end <= off and duty.span.end + duty.to.ride <= off + ride)
+          or (duty.span.start >= on and duty.span.start - duty.from.ride >= on - ride)
+      }
+  }
 }
 
 fn has_rest_between(earlier: Duty, later: Duty) -> Bool {

@@ -50,6 +50,13 @@ pub fn gaps(within: Span, obstacles: [Span]) -> List<Span> {
     every obstacle in obstacles { gap.is_clear_of(obstacle) }
   }
 
+  // No free time is lost or split.
+  claim every free: Span {
+    if free.start < free.end and within.covers(free) and obstacles.all(it => free.is_clear_of(it)) {
+      any gap in result { gap.covers(free) }
+    }
+  }
+
   var pieces: List<Span> = [within]
   for obstacle in obstacles { pieces = cut_out(pieces, obstacle) }
   pieces
@@ -59,6 +66,14 @@ fn cut_out(pieces: [Span], obstacle: Span) -> List<Span> {
   claim every part in result { part.is_clear_of(obstacle) }
   claim every part in result {
     any piece in pieces { piece.covers(part) }
+  }
+
+  claim every free: Span {
+    every piece in pieces {
+      if free.start < free.end and piece.covers(free) and free.is_clear_of(obstacle) {
+        any part in result { part.covers(free) }
+      }
+    }
   }
 
   var parts = List<Span>()
