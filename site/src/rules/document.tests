@@ -116,7 +116,8 @@ fn goes_by(roster: Roster, name: Str) -> Instant? {
 // The ticket's rule, a minute at a time.
 fn expected_at(before: Document, roster: Roster, strategy: Strategy, name: Str) -> List<Clip> {
   (some(from), some(to)) = (goes_by(before.roster, name), goes_by(roster, name)) else return []
-  var days = -100
+  var days = 0
+  while days * 1440 - 720 > to - from { days -= 1 }
   while days * 1440 + 720 <= to - from { days += 1 }
 
   (window, duties) = (roster.window(), roster.duties())

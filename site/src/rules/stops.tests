@@ -21,6 +21,11 @@ test "a landing that moves by just half a day counts as the later day" {
   expect nap_after(nap, -12 * hour - 1, 0) == [nap.shifted(-day)]
 }
 
+test "a trip that's moved months earlier takes its clips along" {
+  nap = between(utc(2, "08:00"), utc(2, "09:00"))
+  expect nap_after(nap, -101 * day, -101 * day) == [nap.shifted(-101 * day)]
+}
+
 // The pick-up is at 22:15.
 test "a clip is kept with 15 minutes left, and dropped with 14" {
   nap = between(utc(2, "21:00"), utc(2, "22:00"))
