@@ -144,7 +144,8 @@ test "clips stay with their stops if another tab changes the flights while the f
 }
 
 test "the message says that added time is empty, and only if an edited trip has changed" {
-  message = "Edited clips stay with their stops, and are cut to fit or dropped. In an edited plan, any time that this change added stays empty, with no sleep, until you fill it."
+  message =
+    "Edited plans keep each stop's clips, cut to fit. Any added time stays empty, with no sleep."
   tab = open_edited()
   tab.click("Save flights")
   expect not tab.is_visible(message)

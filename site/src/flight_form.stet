@@ -22,8 +22,8 @@ pub view FlightForm(on.close) {
 
     if next != trip.document and next.has_edits() {
       toasts.show(
-        "Edited clips stay with their stops, and are cut to fit or dropped. In an edited plan, any time that this change added stays empty, with no sleep, until you fill it.",
-        duration: 12s,
+        "Edited plans keep each stop's clips, cut to fit. Any added time stays empty, with no sleep.",
+        duration: 8s,
       )
     }
 
