@@ -69,9 +69,17 @@ pub fn Flight.working_time(self) -> Span {
 // One spell of work, which may take in several flights.
 pub data Duty { from: Place, to: Place, span: Span }
 
-pub fn Duty.ride_there(self) -> Span { Span { start: @span.start - @from.ride, end: @span.start } }
+pub fn Duty.ride_there(self) -> Span {
+  claim result.end == @span.start and result.end - result.start == @from.ride
 
-pub fn Duty.ride_back(self) -> Span { Span { start: @span.end, end: @span.end + @to.ride } }
+  Span { start: @span.start - @from.ride, end: @span.start }
+}
+
+pub fn Duty.ride_back(self) -> Span {
+  claim result.start == @span.end and result.end - result.start == @to.ride
+
+  Span { start: @span.end, end: @span.end + @to.ride }
+}
 
 pub fn Duty.door_to_door(self) -> Span {
   Span { start: @ride_there().start, end: @ride_back().end }
@@ -94,6 +102,14 @@ fn follows(earlier: Flight, later: Flight) -> Bool {
 }
 
 pub fn Roster.new(flights: [Flight]) -> Roster {
+  spec is_connected = every i in 1..flights.size {
+    flights[i].from == flights[i - 1].to and flights[i - 1].arrives <= flights[i].departs
+  }
+
+  claim succeeds
+    == (1 <= flights.size <= 12
+      and is_connected
+      and flights[flights.size - 1].arrives - flights[0].departs <= 14 * 1440)
   claim if succeeds { result.flights == flights }
 
   if flights.is_empty() { fail RosterProblem.no_flights }
@@ -109,6 +125,18 @@ pub fn Roster.new(flights: [Flight]) -> Roster {
   Roster { flights }
 }
 
+// Each of the first `count` flights has landed before any later one takes off.
+pub proof fn in_order(roster: Roster, count: Int) {
+  require 0 <= count <= roster.flights.size
+  claim every later in 0..count {
+    every earlier in 0..later {
+      roster.flights[earlier].arrives <= roster.flights[later].departs
+    }
+  }
+
+  if count > 0 { in_order(roster, count - 1) }
+}
+
 pub fn Roster.first(self) -> Flight { @flights[0] }
 
 pub fn Roster.last(self) -> Flight { @flights[@flights.size - 1] }
@@ -117,6 +145,14 @@ pub fn Roster.home(self) -> Place { @first().from }
 
 // Where the crew's watches are set for. They change them at take-off.
 pub fn Roster.place_at(self, at: Instant) -> read Place {
+  claim if at < @flights[0].departs { result == @flights[0].from }
+  claim every i, flight in @flights {
+    if flight.departs <= at and (i == @flights.size - 1 or at < @flights[i + 1].departs) {
+      result == flight.to
+    }
+  }
+
+  proof in_order(self, @flights.size)
   for flight in reverse @flights {
     if flight.departs <= at { return flight.to }
   }
@@ -125,12 +161,45 @@ pub fn Roster.place_at(self, at: Instant) -> read Place {
 }
 
 pub fn Roster.local_time(self, at: Instant) -> WallTime {
+  claim result.date * 1440 + result.minute == at + @place_at(at).offset
+
   clock.wall_time(at, @place_at(at).offset)
+}
+
+// A minute on the timeline is a minute on the crew's watches, except where a flight takes off.
+// There they jump by the difference between the two offsets, which carries the date over the date
+// line.
+pub proof fn watches_keep_time(roster: Roster, at: Instant, before: WallTime, after: WallTime) {
+  require before == roster.local_time(at - 1) and after == roster.local_time(at)
+
+  spec passed = (after.date - before.date) * 1440 + after.minute - before.minute
+  claim if every flight in roster.flights { flight.departs != at } { passed == 1 }
+  claim every flight in roster.flights {
+    if flight.departs == at { passed == 1 + flight.to.offset - flight.from.offset }
+  }
+
+  in_order(roster, roster.flights.size)
+}
+
+// The page shows each landing at the time on its ticket, unless the next flight leaves that minute.
+pub proof fn lands_as_ticketed(roster: Roster, index: Size) {
+  require index < roster.flights.size
+
+  spec flight = roster.flights[index]
+  claim if index == roster.flights.size - 1 or flight.arrives < roster.flights[index + 1].departs {
+    roster.local_time(flight.arrives) == flight.lands()
+  }
 }
 
 // The time that's shown. It runs from an evening at home before the first duty until a day after
 // the crew is last back from the airport.
 pub fn Roster.window(self) -> Span {
+  spec leaves_home = @flights[0].departs - 60 - @flights[0].from.ride
+  spec gets_back = @flights[@flights.size - 1].arrives + 30 + @flights[@flights.size - 1].to.ride
+  claim (result.start + @flights[0].from.offset) % 1440 == 18 * 60
+  claim 9 * 60 <= leaves_home - result.start < 33 * 60
+  claim (result.end - gets_back - 1440).abs() <= 30
+
   pick_up = @first().working_time().start - @home().ride
   latest_start = pick_up - 9 * hour
   start = latest_start - clock.minute_of_day(latest_start + @home().offset - 18 * hour)
@@ -154,6 +223,12 @@ pub fn Roster.duties(self) -> List<Duty> {
     any flight in @flights {
       flight.to == duty.to and duty.span.end == flight.arrives + 30
     }
+  }
+
+  // The duties are in order, with a rest at the hotel between any two.
+  claim result.size >= 1
+  claim every later in 0..result.size {
+    every earlier in 0..later { has_two_hours_at_hotel(result[earlier], result[later]) }
   }
 
   // The crew is off between two flights just if that leaves them a rest.
@@ -212,6 +287,10 @@ pub spec fn is_laid_out(duties: [Duty], inbound: Flight, outbound: Flight) -> Bo
   }
 }
 
+pub spec fn has_two_hours_at_hotel(earlier: Duty, later: Duty) -> Bool {
+  earlier.span.end + earlier.to.ride + 120 <= later.span.start - later.from.ride
+}
+
 fn has_rest_between(earlier: Duty, later: Duty) -> Bool {
   later.door_to_door().start - earlier.door_to_door().end >= shortest_rest
 }
@@ -222,6 +301,13 @@ fn joined(earlier: Duty, later: Duty) -> Duty {
 }
 
 pub fn Roster.layovers(self) -> List<Layover> {
+  claim result.size == @duties().size - 1
+  claim every i, layover in result {
+    layover.span.start == @duties()[i].span.end
+      and layover.span.end == @duties()[i + 1].span.start
+      and layover.place == @duties()[i].to
+  }
+
   duties = @duties()
   List.filled_by(duties.size - 1, i => Layover {
     place: duties[i].to,

@@ -1,3 +1,4 @@
+import time
 import ./fixtures { Hop, Zone, between, london, new_york, new_york_and_back, on, roster_from, utc }
 
 const los_angeles = Place { name: "Los Angeles", offset: -8 * hour, ride: 30 }
@@ -44,6 +45,20 @@ test "flights have to follow each other, within two weeks" {
   expect Roster([]) fails RosterProblem.no_flights
   expect Roster([out, early]) fails RosterProblem.out_of_order(1)
   expect Roster([out, late]) fails RosterProblem.too_many_days
+}
+
+test "a flight can be anywhere from the start of 2000 to the end of 2099, by UTC" {
+  first = WallTime { date: time.Date { year: 2000, month: 1, day: 1 }.day_number(), minute: 0 }
+  last = WallTime { date: time.Date { year: 2099, month: 12, day: 31 }.day_number(), minute: 0 }
+  expect an_hour_from(first.instant(0)) succeeds
+  expect an_hour_from(first.instant(0) - 1) fails FlightProblem.out_of_range
+  expect an_hour_from(last.instant(0) + 23 * hour) succeeds
+  expect an_hour_from(last.instant(0) + 23 * hour + 1) fails FlightProblem.out_of_range
+}
+
+fn an_hour_from(departs: Instant) -> Flight {
+  leaves = clock.wall_time(departs, sydney.offset)
+  Flight.from_ticket(sydney, honolulu, leaves, clock.wall_time(departs + hour, honolulu.offset))
 }
 
 test "duties, rides and time off follow from the flights" {

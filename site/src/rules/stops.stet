@@ -2,7 +2,7 @@
 // flight, and stop n is the time after flight n, until the next one if there is one.
 import ./clock { Instant, day }
 import ./plan { Clip, Plan, are_apart }
-import ./roster { Flight, Roster, is_laid_out }
+import ./roster { Flight, Roster, in_order, is_laid_out }
 import ./span { Span }
 
 // `kept` has an entry for each of the flights before: its index among the flights after, or none if
@@ -133,17 +133,6 @@ spec fn moved_with(was: Clip, clip: Clip, minutes: Int) -> Bool {
 }
 
 // The rest of this file is lemmas for `carry`.
-
-proof fn in_order(roster: Roster, count: Int) {
-  require 0 <= count <= roster.flights.size
-  claim every later in 0..count {
-    every earlier in 0..later {
-      roster.flights[earlier].arrives <= roster.flights[later].departs
-    }
-  }
-
-  if count > 0 { in_order(roster, count - 1) }
-}
 
 // No duty or ride can have come into a layover that's the same.
 proof fn still_has_time(change: FlightChange, before: Plan, after: Plan, clip: Clip) {
