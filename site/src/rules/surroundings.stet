@@ -2,8 +2,8 @@
 // light.
 import ./body_clock { Light }
 import ./clock { Instant, MinuteOfDay, hour }
-import ./plan { Plan }
-import ./roster { Roster }
+import ./plan { Clip, Kind, Plan }
+import ./roster { Duty, Roster }
 import ./span { Span }
 import ./tiredness { Activity }
 
@@ -27,32 +27,93 @@ pub data Minute {
 pub fn Minute.light(self) -> Light {
   claim if @activity == :asleep or @wears_glasses { result == :dark }
   claim if result == :daylight { @is_sun_up and @is_outdoors }
+  claim if @activity != :asleep and not @wears_glasses {
+    result == (if @is_sun_up and @is_outdoors { :daylight } else { :indoor })
+  }
 
   if @activity == :asleep or @wears_glasses { return :dark }
   if @is_outdoors and @is_sun_up { :daylight } else { :indoor }
 }
 
+// What the traveler is doing at a moment.
+pub spec fn activity_at(duties: [Duty], clips: [Clip], at: Instant) -> Activity {
+  if has_clip(clips, :sleep, at) or has_clip(clips, :nap, at) { return :asleep }
+  if any duty in duties { duty.span.start <= at < duty.span.end } { :on_duty } else { :awake }
+}
+
+// The light that reaches the traveler's eyes at a moment.
+pub spec fn light_at(roster: Roster, plan: Plan, at: Instant) -> Light {
+  if activity_at(plan.duties, plan.clips, at) == :asleep or has_clip(plan.clips, :glasses, at) {
+    return :dark
+  }
+
+  if is_day(roster, at) and is_outside(plan.duties, plan.clips, at) { :daylight } else { :indoor }
+}
+
+spec fn has_clip(clips: [Clip], kind: Kind, at: Instant) -> Bool {
+  any clip in clips { clip.kind == kind and clip.span.start <= at < clip.span.end }
+}
+
+spec fn is_day(roster: Roster, at: Instant) -> Bool {
+  7 * 60 <= (at + roster.place_at(at).offset).floor_mod(1440) < 19 * 60
+}
+
+spec fn is_outside(duties: [Duty], clips: [Clip], at: Instant) -> Bool {
+  has_clip(clips, :daylight, at) or any duty in duties {
+    duty.span.start - duty.from.ride <= at < duty.span.start
+      or duty.span.end <= at < duty.span.end + duty.to.ride
+  }
+}
+
+spec fn is_minute(
+  minute: Minute,
+  roster: Roster,
+  duties: [Duty],
+  clips: [Clip],
+  at: Instant,
+) -> Bool {
+  minute.activity == activity_at(duties, clips, at)
+    and minute.is_sun_up == is_day(roster, at)
+    and minute.is_outdoors == is_outside(duties, clips, at)
+    and minute.wears_glasses == has_clip(clips, :glasses, at)
+}
+
 // An entry for each minute of the plan's window, including the one at its very end.
 pub fn by_minute(roster: Roster, plan: Plan) -> List<Minute> {
+  claim result.size == plan.window.end - plan.window.start + 1
+  claim every i, minute in result {
+    is_minute(minute, roster, plan.duties, plan.clips, plan.window.start + i)
+  }
+
   start = plan.window.start
   var minutes = List.filled_by(plan.window.length() + 1, i => Minute {
     is_sun_up: is_sun_up(roster.local_time(start + i).minute),
   })
 
-  for duty in plan.duties {
+  for done, duty in plan.duties {
+    invariant minutes.size == plan.window.end - start + 1
+    invariant every i, minute in minutes {
+      is_minute(minute, roster, plan.duties[..done], [], start + i)
+    }
+
     paint(edit minutes, start, duty.span, it => it.activity = :on_duty)
     paint(edit minutes, start, duty.ride_there(), it => it.is_outdoors = true)
     paint(edit minutes, start, duty.ride_back(), it => it.is_outdoors = true)
   }
 
-  for clip in plan.clips {
+  for done, clip in plan.clips {
+    invariant minutes.size == plan.window.end - start + 1
+    invariant every i, minute in minutes {
+      is_minute(minute, roster, plan.duties, plan.clips[..done], start + i)
+    }
+
     paint(edit minutes, start, clip.span, it => it.follow(clip.kind))
   }
 
   minutes
 }
 
-pub fn Minute.follow(edit self, kind: plan.Kind) {
+pub fn Minute.follow(edit self, kind: Kind) {
   match kind {
     :sleep | :nap => @activity = :asleep
     :daylight => @is_outdoors = true
