@@ -55,6 +55,11 @@ spec fn Tally.in_day_ending(self, minute: Int) -> Int {
   @totals[minute + 1] - @totals[max(0, minute + 1 - day)]
 }
 
+spec fn Tally.took(self, minute: Int, wanted: Int) -> Bool {
+  added = @totals[minute + 1] - @totals[minute]
+  added == wanted or (added < wanted and @in_day_ending(minute) == @limit)
+}
+
 // Adds the next minute, with as much of `wanted` as the limit allows.
 fn Tally.add(edit self, wanted: Int) {
   require wanted >= 0
@@ -67,16 +72,32 @@ fn Tally.add(edit self, wanted: Int) {
 // A body clock, and its history minute by minute. It's on home time at `start`.
 pub type BodyClock {
   pub readonly start: Instant,
-  home: Offset,
+  pub readonly home: Offset,
   pub readonly lights: List<Light>,
   earlier: Tally,
   later: Tally,
 }
   claim @earlier.totals.size == @lights.size + 1 and @later.totals.size == @lights.size + 1
   claim @earlier.limit == most_earlier and @later.limit == most_later
+  claim @earlier.totals[0] == 0 and @later.totals[0] == 0
+  claim every minute, light in @lights {
+    took_pull(@earlier, @later, minute, light, @start + @home + minute)
+  }
+
+spec fn shift_after(earlier: Tally, later: Tally, minutes: Int) -> Int {
+  earlier.totals[minutes] - later.totals[minutes]
+}
+
+// Each tally took as much of a minute's pull as its limit allowed.
+spec fn took_pull(earlier: Tally, later: Tally, minute: Int, light: Light, home_time: Int) -> Bool {
+  pulled =
+    pull(light, (home_time + shift_after(earlier, later, minute).floor_div(60)).floor_mod(1440))
+  earlier.took(minute, max(pulled, 0)) and later.took(minute, max(-pulled, 0))
+}
 
 pub fn BodyClock.new(start: Instant, home: Offset) -> BodyClock {
   claim result.now() == start and result.shift_at(start) == 0
+  claim result.start == start and result.home == home
 
   earlier = Tally { limit: most_earlier, totals: [0] }
   later = Tally { limit: most_later, totals: [0] }
@@ -106,6 +127,7 @@ pub fn BodyClock.spend_minute(edit self, light: Light) {
   spec pulled = pull(light, old @time_at(@now()))
   spec before = old @shift_at(@now())
   claim @now() == old @now() + 1
+  claim @lights == old @lights + [light] and @start == old @start and @home == old @home
   claim every at in @start..@now() { @shift_at(at) == (old self).shift_at(at) }
 
   // The clock follows the light's pull at this body time, and only a limit can hold it back.
@@ -117,6 +139,46 @@ pub fn BodyClock.spend_minute(edit self, light: Light) {
   @earlier.add(max(seconds, 0))
   @later.add(max(-seconds, 0))
   @lights.push(light)
+}
+
+// The seconds by which the clock moved one way from `from` until `to`, leaving out its moves the
+// other way. `way` is 1 for earlier, and -1 for later.
+spec fn BodyClock.moves(self, way: Int, from: Int, to: Int) -> Int {
+  require @start <= from <= to <= @start + @lights.size
+  decreases to - from
+
+  if from == to { return 0 }
+  minute = to - 1 - @start
+  moved = shift_after(@earlier, @later, minute + 1) - shift_after(@earlier, @later, minute)
+  @moves(way, from, to - 1) + max(way * moved, 0)
+}
+
+// In every minute of its history, a clock follows the pull of that minute's light at that minute's
+// body time. It only falls short if it has used up the limit for the 24 hours that end there.
+pub proof fn follows_light(body: BodyClock, at: Instant, body_time: MinuteOfDay) {
+  require body.start <= at < body.now() and body_time == body.time_at(at)
+
+  spec pulled = pull(body.lights[at - body.start], body_time)
+  spec moved = body.shift_at(at + 1) - body.shift_at(at)
+  spec a_day_ago = max(body.start, at + 1 - 24 * 60)
+  claim min(pulled, 0) <= moved <= max(pulled, 0)
+  claim if moved < pulled { body.moves(1, a_day_ago, at + 1) == 3600 }
+  claim if moved > pulled { body.moves(-1, a_day_ago, at + 1) == 5400 }
+
+  spec minute = at - body.start
+  prove took_pull(body.earlier, body.later, minute, body.lights[minute], body.home + at)
+  tallies_are_moves(body, a_day_ago, at + 1)
+}
+
+proof fn tallies_are_moves(body: BodyClock, from: Int, to: Int) {
+  require body.start <= from <= to <= body.start + body.lights.size
+  decreases to - from
+
+  spec (first, last) = (from - body.start, to - body.start)
+  claim body.moves(1, from, to) == body.earlier.totals[last] - body.earlier.totals[first]
+  claim body.moves(-1, from, to) == body.later.totals[last] - body.later.totals[first]
+
+  if from < to { tallies_are_moves(body, from, to - 1) }
 }
 
 // No clock moves more than an hour earlier, or an hour and a half later, in any 24 hours.

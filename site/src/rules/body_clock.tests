@@ -13,6 +13,14 @@ expect shift_now(after(21 * hour + 30, :daylight, 20)) == -20 * 18
 expect shift_now(after(12 * hour, :daylight, 6 * hour)) == 0
 expect shift_now(after(0, :dark, day)) == 0
 
+test "the pull has its strength at every minute of the day, and daylight is six times as strong" {
+  from_midnight = [-5, -5, -4, -2, 2, 4, 5, 4, 3, 2, 1, 0, 0, 0, 0, 0, 0, 0, 0, -1, -2, -3, -4, -5]
+  for minute in 0..day {
+    expect pull(:indoor, minute) == from_midnight[minute / 60]
+    expect pull(:daylight, minute) == 6 * from_midnight[minute / 60]
+  }
+}
+
 test "light acts by the body's time, and not by UTC" {
   var body = BodyClock(21 * hour, 9 * hour)
   body.spend_minute(:daylight)

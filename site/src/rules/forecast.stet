@@ -13,11 +13,37 @@ pub type Forecast {
   activities: List<Activity>,
   debts: List<Int>,
 }
+  claim @body.start == @plan.window.start
+  claim @body.lights.size == @plan.window.end - @plan.window.start + 1
+  claim @activities.size == @body.lights.size and @debts.size == @body.lights.size
 
 pub fn Forecast.new(roster: Roster, plan: Plan) -> Forecast {
+  proved require plan.duties == roster.duties() and plan.window == roster.window()
+  claim result.plan == plan
+
+  // The body starts on home time, and spends each minute in that minute's light. BodyClock's own
+  // claims say how that moves it.
+  claim result.body.offset_at(plan.window.start) == roster.flights[0].from.offset
+  claim every at in plan.window.start..=plan.window.end {
+    result.light_at(at) == surroundings.light_at(roster, plan, at)
+  }
+
+  claim every at in plan.window.start..=plan.window.end {
+    result.activity_at(at) == surroundings.activity_at(plan.duties, plan.clips, at)
+  }
+
   var body = BodyClock(plan.window.start, roster.home().offset)
   var activities = List<Activity>(), debts = List<Int>(), debt = tiredness.evening_debt
-  for minute in surroundings.by_minute(roster, plan) {
+  minutes = surroundings.by_minute(roster, plan)
+  for done, minute in minutes {
+    invariant body.start == plan.window.start and body.home == roster.flights[0].from.offset
+    invariant body.lights.size == done and activities.size == done and debts.size == done
+    invariant every i in 0..done {
+      body.lights[i] == surroundings.light_at(roster, plan, plan.window.start + i)
+    }
+
+    invariant every i in 0..done { activities[i] == minutes[i].activity }
+
     activities.push(minute.activity)
     debts.push(debt)
     debt = tiredness.debt_after_minute(debt, minute.activity, body.time_at(body.now()))

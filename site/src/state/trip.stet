@@ -6,6 +6,7 @@ import ../rules/document { Document }
 import ../rules/examples { Example }
 import ../rules/forecast { Forecast }
 import ../rules/plan { Clip, Plan }
+import ../rules/roster { Roster }
 import ../rules/strategy { Strategy }
 
 var history = undo.History<Document>.new(max_steps: 200)
@@ -29,16 +30,16 @@ pub live can_redo = @history.can_redo()
 // Each plan has live values of its own, so that an edit to one doesn't run the other again.
 live home_edits = shown_edits(:home)
 live adapt_edits = shown_edits(:adapt)
-live home_forecast = Forecast(@roster, plan_from(:home, @home_edits))
-live adapt_forecast = Forecast(@roster, plan_from(:adapt, @adapt_edits))
+live home_forecast = run_model(@roster, :home, @home_edits)
+live adapt_forecast = run_model(@roster, :adapt, @adapt_edits)
 
 fn shown_edits(strategy: Strategy) -> List<Clip>? {
   if @preview is some((previewed, clips)) and previewed == strategy { return clips }
   @document.edits(strategy)
 }
 
-fn plan_from(strategy: Strategy, edits: List<Clip>?) -> Plan {
-  if edits is some(clips) { Plan(@roster, clips) } else { advice.suggest(@roster, strategy) }
+fn run_model(flown: Roster, strategy: Strategy, edits: List<Clip>?) -> Forecast {
+  Forecast(flown, advice.plan_for(flown, strategy, edits))
 }
 
 pub fn forecast(strategy: Strategy) -> Forecast {
