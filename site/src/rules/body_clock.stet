@@ -41,7 +41,11 @@ pub fn pull(light: Light, body_time: MinuteOfDay) -> Int {
   pull_in_hour(body_time / hour) * light.brightness
 }
 
-pub fn is_night(time: MinuteOfDay) -> Bool { time >= night_starts or time < night_ends }
+pub fn is_night(time: MinuteOfDay) -> Bool {
+  claim result == not (7 * 60 <= time < 23 * 60)
+
+  time >= night_starts or time < night_ends
+}
 
 // A running total with an entry for each minute, which grows by at most `limit` in any 24 hours.
 type Tally { limit: Int, totals: List<Int> }

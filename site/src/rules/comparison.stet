@@ -12,6 +12,10 @@ pub const clear_lead = 3
 pub data DutyReport { night_minutes: Int, peak: Points, worst_moment: Instant }
 
 pub fn duty_report(forecast: Forecast, duty: Duty) -> DutyReport {
+  claim result.night_minutes == forecast.night_minutes(duty.span)
+  claim result.peak == forecast.peak_tiredness(duty.span)
+  claim result.worst_moment == forecast.worst_moment(duty.span)
+
   worst_moment = forecast.worst_moment(duty.span)
   peak = forecast.tiredness_at(worst_moment)
   DutyReport { night_minutes: forecast.night_minutes(duty.span), peak, worst_moment }
@@ -39,6 +43,13 @@ pub fn layover_report(forecast: Forecast, layover: Layover) -> LayoverReport {
 // The highest tiredness on any duty that follows a layover, or none if there's no layover. The
 // first duty is left out, since how a layover is handled can't change it.
 pub fn peak_after_layovers(forecast: Forecast) -> Points? {
+  spec duties = forecast.plan.duties
+  claim (result is none) == (duties.size == 1)
+  claim if result is some(peak) {
+    (every i in 1..duties.size { forecast.peak_tiredness(duties[i].span) <= peak })
+      and any i in 1..duties.size { forecast.peak_tiredness(duties[i].span) == peak }
+  }
+
   forecast.plan.duties[1..].map(duty => forecast.peak_tiredness(duty.span)).max()
 }
 

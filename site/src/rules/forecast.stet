@@ -61,6 +61,10 @@ pub fn Forecast.tiredness_at(self, at: Instant) -> Points {
 
 // The first minute of the span at which tiredness is at its highest.
 pub fn Forecast.worst_moment(self, during: Span) -> Instant {
+  claim during.start <= result < max(during.end, during.start + 1)
+  claim every at in during.start..result { @tiredness_at(at) < @tiredness_at(result) }
+  claim every at in result..during.end { @tiredness_at(at) <= @tiredness_at(result) }
+
   var worst = during.start
   for at in during.start..during.end {
     if @tiredness_at(at) > @tiredness_at(worst) { worst = at }
@@ -70,15 +74,34 @@ pub fn Forecast.worst_moment(self, during: Span) -> Instant {
 }
 
 pub fn Forecast.peak_tiredness(self, during: Span) -> Points {
+  claim if during.start < during.end { @is_peak(result, during) }
+
   @tiredness_at(@worst_moment(during))
+}
+
+// Tiredness reaches `points` at some minute of the span, and is never higher there.
+pub spec fn Forecast.is_peak(self, points: Int, during: Span) -> Bool {
+  (every at in during.start..during.end { @tiredness_at(at) <= points })
+    and any at in during.start..during.end { @tiredness_at(at) == points }
+}
+
+pub spec fn Forecast.is_body_night(self, at: Instant) -> Bool {
+  not (7 * 60 <= @body.time_at(at) < 23 * 60)
 }
 
 // The parts of the span that fall in the body's night.
 pub fn Forecast.body_nights(self, during: Span) -> List<Span> {
+  claim every night in result { during.covers(night) }
+  claim every at in during.start..during.end {
+    @is_body_night(at) == any night in result { night.start <= at < night.end }
+  }
+
   span.runs(during, at => body_clock.is_night(@body.time_at(at)))
 }
 
 pub fn Forecast.night_minutes(self, during: Span) -> Int {
+  claim result == range_list(during.start, during.end).count(at => @is_body_night(at))
+
   @body_nights(during).sum(night => night.length())
 }
 

@@ -92,8 +92,26 @@ fn cut_out(pieces: [Span], obstacle: Span) -> List<Span> {
 
 // The unbroken runs of minutes in `within` for which `holds` is true.
 pub fn runs(within: Span, holds: fn(Instant) -> Bool) -> List<Span> {
+  claim every run in result { within.covers(run) and run.start < run.end }
+  claim every at in within.start..within.end {
+    holds(at) == any run in result { run.start <= at < run.end }
+  }
+
+  claim every i in 1..result.size { result[i - 1].end < result[i].start }
+  claim result.sum(run => run.end - run.start)
+    == range_list(within.start, within.end).count(at => holds(at))
+
   var found = List<Span>(), start = within.start
   for at in within.start..within.end {
+    invariant within.start <= start <= at
+    invariant every run in found { within.start <= run.start < run.end < start }
+    invariant every done in within.start..at {
+      holds(done) == (start <= done or any run in found { run.start <= done < run.end })
+    }
+
+    invariant found.sum(run => run.end - run.start) + at - start
+      == range_list(within.start, at).count(done => holds(done))
+
     if holds(at) { continue }
     if start < at { found.push(Span { start, end: at }) }
     start = at + 1
