@@ -32,6 +32,13 @@ pub fn Forecast.new(roster: Roster, plan: Plan) -> Forecast {
     result.activity_at(at) == surroundings.activity_at(plan.duties, plan.clips, at)
   }
 
+  // The debt starts at 22 points, and each minute changes it by that minute's activity and body
+  // time.
+  claim result.debts[0] == 22 * 60
+  claim every i in 1..result.debts.size {
+    result.debts[i] == debt_after(result.body, result.activities, result.debts, i - 1)
+  }
+
   var body = BodyClock(plan.window.start, roster.home().offset)
   var activities = List<Activity>(), debts = List<Int>(), debt = tiredness.evening_debt
   minutes = surroundings.by_minute(roster, plan)
@@ -43,6 +50,13 @@ pub fn Forecast.new(roster: Roster, plan: Plan) -> Forecast {
     }
 
     invariant every i in 0..done { activities[i] == minutes[i].activity }
+    invariant if done == 0 {
+      debt == 22 * 60
+    } else {
+      debts[0] == 22 * 60 and debt == debt_after(body, activities, debts, done - 1)
+    }
+
+    invariant every i in 1..done { debts[i] == debt_after(body, activities, debts, i - 1) }
 
     activities.push(minute.activity)
     debts.push(debt)
@@ -53,9 +67,15 @@ pub fn Forecast.new(roster: Roster, plan: Plan) -> Forecast {
   Forecast { plan, body, activities, debts }
 }
 
+spec fn debt_after(body: BodyClock, activities: [Activity], debts: [Int], minute: Int) -> Int {
+  tiredness.debt_after_minute(debts[minute], activities[minute], body.time_at(body.start + minute))
+}
+
 pub fn Forecast.activity_at(self, at: Instant) -> Activity { @activities[at - @body.start] }
 
 pub fn Forecast.tiredness_at(self, at: Instant) -> Points {
+  claim result == tiredness.points(@debts[at - @plan.window.start], @body.time_at(at))
+
   tiredness.points(@debts[at - @body.start], @body.time_at(at))
 }
 

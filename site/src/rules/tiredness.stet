@@ -23,6 +23,11 @@ pub const evening_debt = 11 * hour * awake_rate
 
 pub fn debt_after_minute(debt: Int, activity: Activity, body_time: MinuteOfDay) -> Int {
   claim if activity == :asleep { 0 <= result <= max(debt, 0) } else { result > debt }
+  claim if activity == :awake { result == debt + 2 }
+  claim if activity == :on_duty { result == debt + 3 }
+  claim if activity == :asleep {
+    result == max(0, debt - (if 7 * 60 <= body_time < 23 * 60 { 3 } else { 6 }))
+  }
 
   match activity {
     :awake => debt + awake_rate
@@ -33,6 +38,15 @@ pub fn debt_after_minute(debt: Int, activity: Activity, body_time: MinuteOfDay) 
 }
 
 pub fn points(debt: Int, body_time: MinuteOfDay) -> Points {
+  // The dip is 24 points at 04:00, and 3 less for each hour away from that.
+  spec minutes_away = if body_time < 16 * 60 {
+    (body_time - 4 * 60).abs()
+  } else {
+    28 * 60 - body_time
+  }
+
+  claim if debt >= 0 { result == (debt + max(0, 24 * 60 - 3 * minutes_away)) / 60 }
+
   from_low = clock.shorter_way(body_time - body_clock.low_point).abs()
   dip = max(0, dip_hours * hour - from_low) * deepest_dip / dip_hours
   (debt + dip) / hour
