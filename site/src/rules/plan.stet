@@ -51,6 +51,15 @@ pub spec fn Plan.has_time_for(self, clip: Clip) -> Bool {
     and every duty in @duties { stays_off(clip.span, clip.kind.lane, duty) }
 }
 
+pub spec fn Plan.has_room_for(self, clip: Clip) -> Bool {
+  @has_time_for(clip) and every other in @clips { are_apart(clip, other) }
+}
+
+// The same, if the clip at `moving` is left out.
+spec fn Plan.has_room_without(self, moving: Int, clip: Clip) -> Bool {
+  @has_time_for(clip) and every i, other in @clips { i == moving or are_apart(clip, other) }
+}
+
 pub spec fn are_apart(clip: Clip, other: Clip) -> Bool {
   clip.kind.lane != other.kind.lane or clip.span.is_clear_of(other.span)
 }
@@ -70,9 +79,46 @@ pub fn Plan.new(roster: Roster, wanted: [Clip]) -> Plan {
     any wish in wanted { clip.kind == wish.kind and wish.span.covers(clip.span) }
   }
 
+  // A clip that fits, and that no earlier one overlaps, is kept whole.
+  claim every i, wish in wanted {
+    if result.has_time_for(wish) and is_unopposed(wanted, i) { result.clips.has(wish) }
+  }
+
+  // If that's so of them all, nothing changes, not even their order.
+  claim if every i, wish in wanted { result.has_time_for(wish) and is_unopposed(wanted, i) } {
+    result.clips == wanted
+  }
+
   var plan = Plan { window: roster.window(), duties: roster.duties(), clips: [] }
-  for clip in wanted { _ = plan.add(clip) }
+  for done, clip in wanted {
+    invariant every part in plan.clips {
+      any k in 0..done {
+        part.kind == wanted[k].kind and wanted[k].span.covers(part.span)
+      }
+    }
+
+    invariant every i in 0..done {
+      if plan.has_time_for(wanted[i]) and is_unopposed(wanted, i) { plan.clips.has(wanted[i]) }
+    }
+
+    invariant if every i in 0..done { plan.has_time_for(wanted[i]) and is_unopposed(wanted, i) } {
+      plan.clips == wanted[..done]
+    }
+
+    _ = plan.add(clip)
+  }
+
   plan
+}
+
+pub spec fn is_unopposed(wanted: [Clip], index: Int) -> Bool {
+  every earlier in 0..index { are_apart(wanted[index], wanted[earlier]) }
+}
+
+// Only a plan's clips are saved, and they make the same plan again.
+pub proof fn reopens_unchanged(roster: Roster, plan: Plan) {
+  require plan.duties == roster.duties() and plan.window == roster.window()
+  claim Plan(roster, plan.clips) == plan
 }
 
 // The free time in a lane, if the clip at `moving` is left out.
@@ -90,9 +136,7 @@ fn Plan.room(self, lane: Lane, moving: Int = -1) -> List<Span> {
 
   // No room is overlooked.
   claim every clip: Clip {
-    if clip.kind.lane == lane
-        and @has_time_for(clip)
-        and (every other in @clips { are_apart(clip, other) }) {
+    if clip.kind.lane == lane and @has_room_without(moving, clip) {
       any gap in result { gap.covers(clip.span) }
     }
   }
@@ -105,7 +149,9 @@ fn Plan.room(self, lane: Lane, moving: Int = -1) -> List<Span> {
 
     invariant every obstacle in obstacles {
       (any duty in @duties { obstacle == closed_by(duty, lane) })
-        or (any other in @clips { other.kind.lane == lane and obstacle == other.span })
+        or (any j, other in @clips {
+          j != moving and other.kind.lane == lane and obstacle == other.span
+        })
     }
 
     if i != moving and clip.kind.lane == lane { obstacles.push(clip.span) }
@@ -124,8 +170,15 @@ pub fn Plan.add(edit self, clip: Clip) -> Bool {
   }
 
   // A clip that's in nobody's way is added whole.
-  claim if @has_time_for(clip) and (every other in old @clips { are_apart(clip, other) }) {
-    @clips.has(clip)
+  claim if (old self).has_room_for(clip) { @clips == old @clips + [clip] }
+
+  // Otherwise, no part of it that would fit is longer than the one that's added.
+  claim every part: Clip {
+    if part.kind == clip.kind and clip.span.covers(part.span) and (old self).has_room_for(part) {
+      result
+        and @clips[@clips.size - 1].span.end - @clips[@clips.size - 1].span.start
+          >= part.span.end - part.span.start
+    }
   }
 
   gap = @room(clip.kind.lane).max_by(gap => gap.overlap(clip.span)?.length() else 0)
