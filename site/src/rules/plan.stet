@@ -123,6 +123,7 @@ pub proof fn reopens_unchanged(roster: Roster, plan: Plan) {
 
 // The free time in a lane, if the clip at `moving` is left out.
 fn Plan.room(self, lane: Lane, moving: Int = -1) -> List<Span> {
+  claim span.are_in_order(result)
   claim every gap in result { @window.covers(gap) }
   claim every gap in result {
     every duty in @duties { stays_off(gap, lane, duty) }
@@ -192,6 +193,12 @@ pub fn Plan.add(edit self, clip: Clip) -> Bool {
 // Adds a clip of the usual length that starts at `at`, or else as near to there as there's room.
 pub fn Plan.add_near(edit self, kind: Kind, at: Instant) -> Bool {
   claim @duties == old @duties and @window == old @window
+  claim every i, kept in old @clips { @clips[i] == kept }
+  claim @clips.size == old @clips.size + (if result { 1 } else { 0 })
+  claim if result { @clips[@clips.size - 1].kind == kind }
+
+  // It's only refused if there's no room anywhere.
+  claim result or every clip: Clip { clip.kind != kind or not @has_room_for(clip) }
 
   usable = @room(kind.lane).filter(gap => gap.length() >= shortest_clip)
   gap = usable.min_by(gap => (gap.nearest_to(at) - at).abs()) else return false
@@ -206,6 +213,16 @@ pub fn Plan.move(edit self, index: Size, start: Instant) {
   claim @clips.size == old @clips.size
   claim @clips[index].span.length() == old @clips[index].span.length()
   claim every i, kept in old @clips { i == index or @clips[i] == kept }
+  claim @clips[index].kind == old @clips[index].kind
+
+  // There's no nearer place that it would fit.
+  claim every other: Clip {
+    if other.kind == @clips[index].kind
+        and other.span.end - other.span.start == @clips[index].span.end - @clips[index].span.start
+        and (old self).has_room_without(index, other) {
+      (@clips[index].span.start - start).abs() <= (other.span.start - start).abs()
+    }
+  }
 
   length = @clips[index].span.length()
   usable = @room(@clips[index].kind.lane, moving: index).filter(gap => gap.length() >= length)
@@ -221,6 +238,19 @@ pub fn Plan.trim(edit self, index: Size, edge: Edge, to: Instant) {
   claim if edge == :start { @clips[index].span.end == old @clips[index].span.end }
   claim if edge == :end { @clips[index].span.start == old @clips[index].span.start }
   claim every i, kept in old @clips { i == index or @clips[i] == kept }
+  claim @clips[index].kind == old @clips[index].kind
+
+  // There's no nearer place for that edge.
+  claim every other: Clip {
+    if other.kind == @clips[index].kind and (old self).has_room_without(index, other) {
+      match edge {
+        :start => other.span.end != @clips[index].span.end
+          or (@clips[index].span.start - to).abs() <= (other.span.start - to).abs()
+        :end => other.span.start != @clips[index].span.start
+          or (@clips[index].span.end - to).abs() <= (other.span.end - to).abs()
+      }
+    }
+  }
 
   now = copy @clips[index].span
   room = @room(@clips[index].kind.lane, moving: index)
@@ -234,6 +264,7 @@ pub fn Plan.trim(edit self, index: Size, edge: Edge, to: Instant) {
 pub fn Plan.remove(edit self, index: Size) {
   require index < @clips.size
   claim @duties == old @duties and @window == old @window
+  claim @clips == (old @clips)[..index] + (old @clips)[index + 1..]
 
   _ = @clips.remove(index)
 }

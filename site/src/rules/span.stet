@@ -50,6 +50,8 @@ pub fn gaps(within: Span, obstacles: [Span]) -> List<Span> {
     every obstacle in obstacles { gap.is_clear_of(obstacle) }
   }
 
+  claim are_in_order(result)
+
   // No free time is lost or split.
   claim every free: Span {
     if free.start < free.end and within.covers(free) and obstacles.all(it => free.is_clear_of(it)) {
@@ -62,7 +64,14 @@ pub fn gaps(within: Span, obstacles: [Span]) -> List<Span> {
   pieces
 }
 
+pub spec fn are_in_order(spans: [Span]) -> Bool {
+  every later in 0..spans.size {
+    every earlier in 0..later { spans[earlier].end <= spans[later].start }
+  }
+}
+
 fn cut_out(pieces: [Span], obstacle: Span) -> List<Span> {
+  claim if are_in_order(pieces) { are_in_order(result) }
   claim every part in result { part.is_clear_of(obstacle) }
   claim every part in result {
     any piece in pieces { piece.covers(part) }
@@ -77,7 +86,12 @@ fn cut_out(pieces: [Span], obstacle: Span) -> List<Span> {
   }
 
   var parts = List<Span>()
-  for piece in pieces {
+  for done, piece in pieces {
+    invariant if are_in_order(pieces) { are_in_order(parts) }
+    invariant every part in parts {
+      any k in 0..done { pieces[k].covers(part) }
+    }
+
     if piece.start < obstacle.start {
       parts.push(Span { start: piece.start, end: min(piece.end, obstacle.start) })
     }
