@@ -1,6 +1,6 @@
 // What's saved: a roster, and whichever of its plans have been edited by hand.
 import json { Json }
-import ./plan { Clip }
+import ./plan { Clip, Plan }
 import ./roster { Roster }
 import ./stops { FlightChange }
 import ./strategy { Strategy }
@@ -16,6 +16,11 @@ pub data Document {
 pub Document is Json
 
 pub fn Document.edits(self, strategy: Strategy) -> read List<Clip>? {
+  claim result == match strategy {
+    :home => @home_clips
+    :adapt => @adapt_clips
+  }
+
   if strategy == :home { @home_clips } else { @adapt_clips }
 }
 
@@ -33,6 +38,14 @@ pub fn Document.with_roster(self, roster: Roster, kept: [Int?]) -> Document {
   claim result.roster == roster
   claim every strategy: Strategy {
     (result.edits(strategy) is none) == (@edits(strategy) is none)
+  }
+
+  // Each plan is saved with its own clips, as `carry` leaves them, and is then shown as it's saved.
+  claim every strategy: Strategy {
+    if @edits(strategy) is some(before) and result.edits(strategy) is some(saved) {
+      saved == FlightChange { before: @roster, after: roster, kept }.carry(before).clips
+        and if Plan(roster, saved) returns shown { shown.clips == saved }
+    }
   }
 
   change = FlightChange { before: @roster, after: roster, kept }

@@ -23,7 +23,7 @@ fn are_distinct_indexes(kept: [Int?], size: Int) -> Bool {
 // The plan that some edited clips make after the change. Only what was on show is taken along, so
 // nothing that had been cut off comes back.
 pub fn FlightChange.carry(self, clips: [Clip]) -> Plan {
-  claim result.duties == @after.duties()
+  claim result.duties == @after.duties() and result.window == @after.window()
 
   // An edited clip never ends up at another stop, and no clip comes from nowhere.
   claim every clip in result.clips {
