@@ -212,6 +212,12 @@ pub fn Roster.duties(self) -> List<Duty> {
     any duty in result { duty.span.covers(flight.working_time()) }
   }
 
+  claim every duty in result {
+    any flight in @flights {
+      duty.span.start < flight.departs and flight.arrives < duty.span.end
+    }
+  }
+
   // Each duty has the rides of the places where it really starts and ends.
   claim every duty in result {
     any flight in @flights {

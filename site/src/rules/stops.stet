@@ -5,6 +5,8 @@ import ./plan { Clip, Plan, are_apart }
 import ./roster { Flight, Roster, in_order, is_laid_out }
 import ./span { Span }
 
+part stops_lemmas
+
 // `kept` has an entry for each of the flights before: its index among the flights after, or none if
 // it was removed.
 pub data FlightChange { before: Roster, after: Roster, kept: List<Int?> }
@@ -35,6 +37,9 @@ pub fn FlightChange.carry(self, clips: [Clip]) -> Plan {
     if is_in_same_layover(self, was) { result.clips.has(was) }
   }
 
+  // At any stop that's still there, a clip loses only what no longer fits.
+  claim every was in Plan(@before, clips).clips { keeps_all_that_fits(self, was, result) }
+
   shown = Plan(@before, clips)
   var plan = Plan(@after, [])
   for i, clip in shown.clips {
@@ -46,18 +51,18 @@ pub fn FlightChange.carry(self, clips: [Clip]) -> Plan {
       if is_in_same_layover(self, shown.clips[k]) { plan.clips.has(shown.clips[k]) }
     }
 
+    invariant every k in 0..i { keeps_all_that_fits(self, shown.clips[k], plan) }
+
     proof still_has_time(self, shown, plan, clip)
-    prove every k in 0..i {
-      every part in plan.clips {
-        if is_in_same_layover(self, clip) and stayed_with_stop(self, shown.clips[k], part) {
-          are_apart(clip, part)
-        }
-      }
-    } by {
-      stay_apart(self, clip, shown.clips[k], part)
+    prove is_unobstructed(self, clip, plan) by {
+      none_in_the_way(self, shown.clips[..i], clip, plan)
     }
 
-    if @moved(clip) is some(part) { _ = plan.add(part) }
+    spec so_far = plan
+    if @moved(clip) is some(part) {
+      _ = plan.add(part)
+      proof longest_is_all(self, clip, part, so_far, plan)
+    }
   }
 
   plan
@@ -69,6 +74,13 @@ fn FlightChange.moved(self, clip: Clip) -> Clip? {
   proved require every flight in @before.flights { clip.span.is_clear_of(flight.air()) }
   claim if result is some(part) { stayed_with_stop(self, clip, part) }
   claim if is_in_same_layover(self, clip) { result == clip }
+  claim every part: Clip {
+    if part.span.start < part.span.end
+        and stayed_with_stop(self, clip, part)
+        and @after.window().covers(part.span) {
+      result is some(whole) and whole.span.covers(part.span)
+    }
+  }
 
   proof in_order(@before, @before.flights.size)
   from = stop_at(@before, clip.span.start)
@@ -108,6 +120,15 @@ spec fn stayed_with_stop(change: FlightChange, was: Clip, clip: Clip) -> Bool {
   }
 }
 
+// The plan has every part of `was` that could have stayed with its stop.
+spec fn keeps_all_that_fits(change: FlightChange, was: Clip, plan: Plan) -> Bool {
+  every part: Clip {
+    if stayed_with_stop(change, was, part) and plan.has_time_for(part) {
+      any clip in plan.clips { clip.kind == part.kind and clip.span.covers(part.span) }
+    }
+  }
+}
+
 spec fn is_in_same_layover(change: FlightChange, clip: Clip) -> Bool {
   (before, after) = (change.before.flights, change.after.flights)
   any i in 0..before.size - 1 {
@@ -130,50 +151,4 @@ spec fn moved_with(was: Clip, clip: Clip, minutes: Int) -> Bool {
   clip.kind == was.kind
     and was.span.start + whole_days <= clip.span.start
     and clip.span.end <= was.span.end + whole_days
-}
-
-// The rest of this file is lemmas for `carry`.
-
-// No duty or ride can have come into a layover that's the same.
-proof fn still_has_time(change: FlightChange, before: Plan, after: Plan, clip: Clip) {
-  require before.duties == change.before.duties() and before.clips.has(clip)
-  require after.duties == change.after.duties() and after.window == change.after.window()
-  claim if is_in_same_layover(change, clip) { after.has_time_for(clip) }
-
-  in_order(change.after, change.after.flights.size)
-  (from, to) = (change.before.flights, change.after.flights)
-  prove every i in 1..from.size { is_laid_out(before.duties, from[i - 1], from[i]) }
-  prove every j in 1..to.size { is_laid_out(after.duties, to[j - 1], to[j]) }
-  prove every i in 0..from.size - 1 {
-    if is_after_flight(from, i, clip) { is_off_between(from[i], from[i + 1], clip) }
-  } by {
-    was_off(before, from[i], from[i + 1], clip)
-  }
-
-  prove every j in 0..to.size - 1 {
-    if is_off_between(to[j], to[j + 1], clip) { after.has_time_for(clip) }
-  }
-}
-
-// Nor can another clip have been moved onto one of its clips.
-proof fn stay_apart(change: FlightChange, clip: Clip, other: Clip, part: Clip) {
-  require are_apart(clip, other)
-  claim if is_in_same_layover(change, clip) and stayed_with_stop(change, other, part) {
-    are_apart(clip, part)
-  }
-
-  in_order(change.after, change.after.flights.size)
-}
-
-spec fn is_off_between(inbound: Flight, outbound: Flight, clip: Clip) -> Bool {
-  (off, on, ride) = (inbound.arrives + 30, outbound.departs - 60, inbound.to.ride)
-  margin = if clip.kind.lane == :rest { ride } else { 0 }
-  on - off - 2 * ride >= 120 and off + margin <= clip.span.start and clip.span.end <= on - margin
-}
-
-proof fn was_off(plan: Plan, inbound: Flight, outbound: Flight, clip: Clip) {
-  require plan.clips.has(clip) and is_laid_out(plan.duties, inbound, outbound)
-  claim if inbound.arrives <= clip.span.start and clip.span.end <= outbound.departs {
-    is_off_between(inbound, outbound, clip)
-  }
 }
