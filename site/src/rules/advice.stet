@@ -1,8 +1,9 @@
 // The plan that the page suggests for a strategy.
 import ./light_advice
 import ./plan { Clip, Plan }
-import ./roster { Roster }
-import ./sleep_advice
+import ./roster { Roster, in_order }
+import ./sleep_advice { has_proper_sleep, is_free_night }
+import ./span { Span }
 import ./strategy { Strategy }
 
 // The plan that's shown, which follows the suggestion until it has been edited.
@@ -23,6 +24,39 @@ pub fn suggest(roster: Roster, strategy: Strategy) -> Plan {
     }
   }
 
+  // Every night that's free, by the plan's own clock, is slept from 23:00 to 07:00.
+  claim every night: Span {
+    if is_free_night(roster, strategy, night) {
+      result.clips.has(Clip { kind: :sleep, span: night })
+    }
+  }
+
+  // The harm would be to send a crew to work unslept. They get five hours or more at a stretch
+  // before the trip, and in any layover of 18 hours or more.
+  claim has_proper_sleep(result.clips, roster.window().start, roster.duties()[0].span.start)
+  claim every layover in roster.layovers() {
+    if layover.span.end - layover.span.start >= 18 * 60 {
+      has_proper_sleep(result.clips, layover.span.start, layover.span.end)
+    }
+  }
+
   sleeps = sleep_advice.sleeps(roster, strategy)
-  Plan(roster, sleeps + light_advice.lights(roster, strategy, Plan(roster, sleeps)))
+  spec proposed = sleeps
+  wanted = sleeps + light_advice.lights(roster, strategy, Plan(roster, sleeps))
+  suggested = Plan(roster, wanted)
+  prove every i, clip in proposed { wanted[i] == clip and plan.is_unopposed(wanted, i) }
+  prove every clip in proposed {
+    if roster.window().covers(clip.span) { suggested.clips.has(clip) }
+  }
+
+  spec duties = roster.duties()
+  proof in_order(roster, roster.flights.size)
+  prove every duty in duties { duty.span.start <= roster.window().end }
+  prove every i in 1..duties.size {
+    if duties[i].span.start - duties[i - 1].span.end >= 18 * 60 {
+      has_proper_sleep(suggested.clips, duties[i - 1].span.end, duties[i].span.start)
+    }
+  }
+
+  suggested
 }

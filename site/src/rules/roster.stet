@@ -233,6 +233,8 @@ pub fn Roster.duties(self) -> List<Duty> {
 
   // The duties are in order, with a rest at the hotel between any two.
   claim result.size >= 1
+    and result[0].span.start == @flights[0].departs - 60
+    and result[0].from == @flights[0].from
   claim every later in 0..result.size {
     every earlier in 0..later { has_two_hours_at_hotel(result[earlier], result[later]) }
   }

@@ -2,7 +2,7 @@
 import ./body_clock { night_ends, night_starts }
 import ./clock { Instant, Offset, day, hour }
 import ./plan { Clip }
-import ./roster { Duty, Roster }
+import ./roster { Duty, Roster, in_order }
 import ./span { Span }
 import ./strategy { Strategy }
 
@@ -19,27 +19,192 @@ const time_between_sleeps = 4 * hour
 // Time that could be spent in bed, and when the duty after it ends.
 data Rest { span: Span, next_duty_ends: Instant }
 
+// 23:00 to 07:00 by the strategy's clock, on the timeline, and 45 minutes clear of every ride.
+pub spec fn is_free_night(roster: Roster, strategy: Strategy, night: Span) -> Bool {
+  clock_is_at = if strategy == :home {
+    roster.flights[0].from
+  } else {
+    roster.place_at(night.start)
+  }
+
+  is_night(night, clock_is_at.offset)
+    and roster.window().covers(night)
+    and every duty in roster.duties() { keeps_clear(night, duty, 45) }
+}
+
+spec fn is_night(night: Span, offset: Offset) -> Bool {
+  (night.start + offset).floor_mod(1440) == 23 * 60 and night.end - night.start == 8 * 60
+}
+
+pub spec fn keeps_clear(time: Span, duty: Duty, minutes: Int) -> Bool {
+  time.end + minutes <= duty.span.start - duty.from.ride
+    or duty.span.end + duty.to.ride + minutes <= time.start
+}
+
+pub spec fn has_proper_sleep(clips: [Clip], from: Int, to: Int) -> Bool {
+  any clip in clips {
+    clip.kind == :sleep
+      and from <= clip.span.start
+      and clip.span.end <= to
+      and clip.span.end - clip.span.start >= 5 * 60
+  }
+}
+
+// Sleeps and naps of an hour or more, one after another, between these two moments.
+pub spec fn are_sleeps(clips: [Clip], from: Int, to: Int) -> Bool {
+  (every clip in clips {
+    clip.kind.lane == :rest
+      and from <= clip.span.start
+      and clip.span.start + 60 <= clip.span.end <= to
+  })
+    and every later in 0..clips.size {
+      every earlier in 0..later { clips[earlier].span.end <= clips[later].span.start }
+    }
+}
+
 pub fn sleeps(roster: Roster, strategy: Strategy) -> List<Clip> {
+  spec duties = roster.duties()
+  claim are_sleeps(result, roster.window().start, roster.window().end + 8 * 60)
+  claim every clip in result {
+    every duty in duties { keeps_clear(clip.span, duty, 30) }
+  }
+
+  claim every night: Span {
+    if is_free_night(roster, strategy, night) { result.has(Clip { kind: :sleep, span: night }) }
+  }
+
+  claim has_proper_sleep(result, roster.window().start, duties[0].span.start)
+  claim every i in 1..duties.size {
+    if duties[i].span.start - duties[i - 1].span.end >= 18 * 60 {
+      has_proper_sleep(result, duties[i - 1].span.end, duties[i].span.start)
+    }
+  }
+
   var clips = List<Clip>()
   var woke = roster.window().start - 11 * hour
-  for rest in rests(roster) {
-    for sleep in main_sleeps(rest, strategy.offset_at(roster, rest.span.start), woke) {
-      clips.push(sleep)
-      woke = sleep.span.end
+  all_rests = rests(roster)
+  for done, rest in all_rests {
+    invariant if done == 0 {
+      clips.is_empty() and woke <= roster.window().start
+    } else {
+      are_sleeps(clips, roster.window().start, all_rests[done - 1].span.end)
+        and woke <= all_rests[done - 1].span.end
     }
 
-    if nap_before_duty(rest, woke) is some(nap) {
-      clips.push(nap)
-      woke = nap.span.end
+    invariant every clip in clips {
+      any k in 0..done { all_rests[k].span.covers(clip.span) }
     }
+
+    invariant every k in 0..done {
+      every night: Span {
+        if is_free_night(roster, strategy, night) and all_rests[k].span.covers(night) {
+          clips.has(Clip { kind: :sleep, span: night })
+        }
+      }
+    }
+
+    invariant if done > 0 {
+      has_proper_sleep(clips, roster.window().start, duties[0].span.start)
+    }
+
+    invariant every i in 1..min(done, duties.size) {
+      if duties[i].span.start - duties[i - 1].span.end >= 18 * 60 {
+        has_proper_sleep(clips, duties[i - 1].span.end, duties[i].span.start)
+      }
+    }
+
+    offset = strategy.offset_at(roster, rest.span.start)
+    proof stays_put(roster, rest.span)
+    prove every night: Span {
+      if is_free_night(roster, strategy, night) and rest.span.covers(night) {
+        is_night(night, offset)
+      }
+    }
+
+    prove if done == 0 { (rest.span.start + offset).floor_mod(1440) == 18 * 60 }
+    more = sleeps_in(rest, offset, woke)
+    if more.last() is some(last) { woke = last.span.end }
+    clips += more
   }
 
   clips
 }
 
+// The watches don't change between duties.
+proof fn stays_put(roster: Roster, time: Span) {
+  require every duty in roster.duties() { keeps_clear(time, duty, 30) }
+  claim every at in time.start..=time.end { roster.place_at(at) == roster.place_at(time.start) }
+
+  in_order(roster, roster.flights.size)
+  prove every flight in roster.flights { flight.departs < time.start or time.end < flight.departs }
+}
+
+fn sleeps_in(rest: Rest, offset: Offset, woke: Instant) -> List<Clip> {
+  claim if woke <= rest.span.start { are_sleeps(result, rest.span.start, rest.span.end) }
+  claim has_its_sleep(result, rest, offset, woke)
+
+  var clips = main_sleeps(rest, offset, woke)
+  if nap_before_duty(rest, clips.last()?.span.end else woke) is some(nap) { clips.push(nap) }
+  clips
+}
+
+// Each whole night of the rest is slept. There's a proper sleep if the rest runs from 18:00 to past
+// 02:00, or if it has five hours and the crew would otherwise be up for over 18.
+spec fn has_its_sleep(clips: [Clip], rest: Rest, offset: Offset, woke: Instant) -> Bool {
+  length = rest.span.end - rest.span.start
+  is_overnight = (rest.span.start + offset).floor_mod(1440) == 18 * 60 and length >= 8 * 60
+  is_needed = length >= 5 * 60 and rest.next_duty_ends - woke > 18 * 60
+  (if is_overnight or is_needed { has_proper_sleep(clips, rest.span.start, rest.span.end) })
+    and every night: Span {
+      if is_night(night, offset) and rest.span.covers(night) {
+        clips.has(Clip { kind: :sleep, span: night })
+      }
+    }
+}
+
+spec fn is_rest_before(rest: Rest, duties: [Duty], index: Int, first_starts: Instant) -> Bool {
+  (if index == 0 {
+    rest.span.start == first_starts
+  } else {
+    30 <= rest.span.start - duties[index - 1].span.end - duties[index - 1].to.ride < 45
+  })
+    and if index < duties.size {
+      30 <= duties[index].span.start - duties[index].from.ride - rest.span.end < 45
+        and rest.next_duty_ends == duties[index].span.end
+    }
+}
+
 fn rests(roster: Roster) -> List<Rest> {
+  spec duties = roster.duties()
+  spec window = roster.window()
+  claim result.size == duties.size + 1 and result[duties.size].span.end == window.end + 8 * 60
+  claim every i, rest in result { is_rest_before(rest, duties, i, window.start) }
+  claim every rest in result {
+    every duty in duties { keeps_clear(rest.span, duty, 30) }
+  }
+
+  claim every free: Span {
+    if window.covers(free) and every duty in duties { keeps_clear(free, duty, 45) } {
+      any rest in result { rest.span.covers(free) }
+    }
+  }
+
   var found = List<Rest>(), start = roster.window().start
-  for duty in roster.duties() {
+  for done, duty in roster.duties() {
+    invariant found.size == done
+    invariant every i, rest in found { is_rest_before(rest, duties, i, window.start) }
+    invariant if done == 0 {
+      start == window.start
+    } else {
+      30 <= start - duties[done - 1].span.end - duties[done - 1].to.ride < 45
+    }
+
+    invariant every free: Span {
+      if window.covers(free) and every other in duties { keeps_clear(free, other, 45) } {
+        start <= free.start or any rest in found { rest.span.covers(free) }
+      }
+    }
+
     end = (duty.door_to_door().start - settling_time).floor_div(15) * 15
     found.push(Rest { span: Span { start, end }, next_duty_ends: duty.span.end })
     start = (duty.door_to_door().end + settling_time).ceil_div(15) * 15
@@ -54,9 +219,34 @@ fn rests(roster: Roster) -> List<Rest> {
 // Each night of the given clock that the rest takes in. After a late arrival the crew sleeps in,
 // and before an early start they go to bed a little sooner.
 fn nights_in(rest: Span, offset: Offset) -> List<Span> {
+  claim span.are_in_order(result)
+  claim every night in result { rest.covers(night) and night.end - night.start >= 5 * 60 }
+  claim every night: Span {
+    if is_night(night, offset) and rest.covers(night) { result.has(night) }
+  }
+
+  claim if (rest.start + offset).floor_mod(1440) == 18 * 60 and rest.end - rest.start >= 8 * 60 {
+    result.size > 0
+  }
+
   last_bedtime = rest.start - clock.minute_of_day(rest.start + offset - night_starts)
   var nights = List<Span>()
   for bedtime in last_bedtime..rest.end + earliest_night by day {
+    invariant span.are_in_order(nights)
+    invariant every past in nights {
+      rest.covers(past) and past.end - past.start >= 5 * 60 and past.end <= bedtime - 8 * 60
+    }
+
+    invariant every past: Span {
+      if is_night(past, offset) and rest.covers(past) and past.start < bedtime { nights.has(past) }
+    }
+
+    invariant if (rest.start + offset).floor_mod(1440) == 18 * 60
+        and rest.end - rest.start >= 8 * 60
+        and bedtime > rest.start + 5 * 60 {
+      nights.size > 0
+    }
+
     night = Span { start: bedtime, end: bedtime + full_night }
     if night.end <= rest.start { continue }
     later = max(0, rest.start - night.start)
@@ -70,6 +260,9 @@ fn nights_in(rest: Span, offset: Offset) -> List<Span> {
 
 // A rest's sleep, apart from any nap before the duty that ends it.
 fn main_sleeps(rest: Rest, offset: Offset, woke: Instant) -> List<Clip> {
+  claim if woke <= rest.span.start { are_sleeps(result, rest.span.start, rest.span.end) }
+  claim has_its_sleep(result, rest, offset, woke)
+
   nights = nights_in(rest.span, offset)
   extra = match nights.first() {
     some(night) => nap_on_arrival(rest, woke, night.start)
