@@ -18,6 +18,9 @@ pub data Timetable { home: Stop, legs: List<Leg> }
 pub data Mistake { message: Text }
 
 pub fn Timetable.of(roster: Roster) -> Timetable {
+  claim result.legs.size == roster.flights.size
+  claim every i, leg in result.legs { leg.was == roster.flights[i] }
+
   legs = List.filled_by(roster.flights.size, id => {
     flight = roster.flights[id]
     (leaves, lands) = (entry(flight.leaves()), entry(flight.lands()))
@@ -50,6 +53,9 @@ pub fn Timetable.origin(self, index: Size) -> Stop {
 // Adds a flight home that leaves a day after the last one lands. Its arrival is left to be filled
 // in.
 pub fn Timetable.add_leg(edit self) {
+  claim @legs.size == old @legs.size + 1 and @legs[@legs.size - 1].was is none
+  claim every i, leg in old @legs { @legs[i] == leg }
+
   last = copy @legs[@legs.size - 1]
   leaves = LocalEntry { date: last.lands.date?.plus_days(1), time: last.lands.time }
   to = if last.to == @home { Stop { ..@home, name: "" } } else { @home }
@@ -67,6 +73,8 @@ fn Stop.place(self) -> Place {
 }
 
 pub fn Timetable.flight(self, index: Size) -> Flight {
+  claim if succeeds { is_as_typed(self, index, result) }
+
   leg = @legs[index]
   (from, to) = (@origin(index).place(), leg.to.place())
   (some(leaves), some(lands)) = (leg.leaves.wall_time(), leg.lands.wall_time())
@@ -77,7 +85,29 @@ pub fn Timetable.flight(self, index: Size) -> Flight {
   }
 }
 
+// The flight has the zones and the rides in the form, and reads back as the form's dates and times.
+spec fn is_as_typed(form: Timetable, index: Int, flight: Flight) -> Bool {
+  (from, leg) = (if index == 0 { form.home } else { form.legs[index - 1].to }, form.legs[index])
+  flight.from.offset == from.offset
+    and from.ride == flight.from.ride
+    and flight.to.offset == leg.to.offset
+    and leg.to.ride == flight.to.ride
+    and reads_as(flight.departs + from.offset, leg.leaves)
+    and reads_as(flight.arrives + leg.to.offset, leg.lands)
+}
+
+spec fn reads_as(local_minutes: Int, entry: LocalEntry) -> Bool {
+  entry.date is some(date)
+    and entry.time is some(reading)
+    and local_minutes == date.day_number() * 1440 + reading.hour * 60 + reading.minute
+}
+
 pub fn Timetable.roster(self) -> Roster {
+  claim if succeeds { result.flights.size == @legs.size }
+  claim if succeeds {
+    every i, flight in result.flights { is_as_typed(self, i, flight) }
+  }
+
   var flights = List<Flight>()
   for index in 0..@legs.size {
     flights.push(@flight(index) catch mistake {
@@ -92,14 +122,34 @@ pub fn Timetable.roster(self) -> Roster {
 // since the form was filled in, so a flight is known by when and where it landed, and not by its
 // number.
 pub fn Timetable.applied_to(self, document: Document) -> Document {
-  kept = document.roster.flights.map(
+  claim if succeeds {
+    result == document.with_roster(@roster(), @rows_of(document.roster))
+  }
+
+  document.with_roster(@roster(), @rows_of(document.roster))
+}
+
+// The row that each flight has become, or none if it has been removed.
+fn Timetable.rows_of(self, roster: Roster) -> List<Int?> {
+  claim result.size == roster.flights.size
+  claim every i, flight in roster.flights {
+    match result[i] {
+      some(row) => 0 <= row < @legs.size and came_from(@legs[row], flight)
+      none => every leg in @legs { not came_from(leg, flight) }
+    }
+  }
+
+  roster.flights.map(
     flight => @legs.find_where(
       leg => leg.was is some(was)
         and was.arrives == flight.arrives
         and was.to.name == flight.to.name
     )
   )
-  document.with_roster(@roster(), kept)
+}
+
+spec fn came_from(leg: Leg, flight: Flight) -> Bool {
+  leg.was is some(was) and (was.arrives, was.to.name) == (flight.arrives, flight.to.name)
 }
 
 table explain_flight(problem: FlightProblem) -> Text {
