@@ -1,4 +1,8 @@
-import ./fixtures { between, london, new_york, new_york_and_back, on, utc }
+import ./fixtures {
+  Hop, Zone, between, london, new_york, new_york_and_back, on, roster_from, scattered_clips, utc,
+}
+import ./forecast { Effect }
+import ./plain_model
 import ./plan { Clip, Plan }
 import ./span
 
@@ -39,4 +43,48 @@ test "a night flight peaks at the body's low point or after it" {
 test "a trip with no layover has nothing to compare" {
   one_way = Roster([Flight.from_ticket(london, new_york, on(1, "10:00"), on(1, "13:00"))])
   expect peak_after_layovers(Forecast(one_way, advice.suggest(one_way, :home))) is none
+}
+
+test "for any trip and any clips, every figure is the plain model's" (
+  home: Zone,
+  first: Hop,
+  others: [Hop],
+  seed: u32,
+) {
+  trip = roster_from(home, first, others)
+  window = trip.window()
+  forecast = Forecast(trip, Plan(trip, scattered_clips(window, seed, 20)))
+  plain = plain_model.run(trip.flights, forecast.plan.clips, window.start, window.end)
+  for at in window.start..=window.end {
+    reading = plain.at(at)
+    expect forecast.body.time_at(at) == reading.body
+    expect forecast.tiredness_at(at) == reading.tiredness
+    expect forecast.light_at(at).brightness == reading.brightness
+    expect forecast.effect_at(at) == effect(reading)
+  }
+
+  expect trip.duties().size == plain.duties.size
+  for i, duty in trip.duties() {
+    report = duty_report(forecast, duty)
+    expect report.night_minutes == plain.night_minutes(plain.duties[i])
+    expect report.peak == plain.peak(plain.duties[i])
+  }
+
+  expect peak_after_layovers(forecast) == plain.duties[1..].map(duty => plain.peak(duty)).max()
+  for i, layover in trip.layovers() {
+    (from, to) = (plain.duties[i].end, plain.duties[i + 1].start)
+    expect layover_report(forecast, layover) == LayoverReport {
+      body_starts: plain.at(from).body,
+      body_ends: plain.at(to).body,
+      slept: plain.count(from, to, it => it.is_asleep),
+      slept_at_night: plain.count(from, to, it => it.is_asleep and it.is_night()),
+      tiredness_after: plain.at(to).tiredness,
+    }
+  }
+}
+
+fn effect(reading: plain_model.Reading) -> Effect {
+  if reading.pull == 0 { return :still }
+  if reading.moved == 0 { return :held }
+  if reading.pull > 0 { :earlier } else { :later }
 }

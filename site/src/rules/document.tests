@@ -1,12 +1,11 @@
 // Draws trips, clips and changes in the form, and looks at where the clips end up. Every place has
 // a name of its own, which is how these tests tell the stops apart.
-import random
 import time { Date, TimeOfDay }
 import ./clock { Instant, WallTime }
-import ./fixtures { FlightMinutes, GroundMinutes, Hop, Zone, roster_from }
+import ./fixtures { FlightMinutes, GroundMinutes, Hop, Zone, roster_from, scattered_clips }
 import ./plan { Kind, Plan }
 import ./roster { Flight, RideMinutes }
-import ./span { Span }
+import ./span
 import ./timetable { LocalEntry, Timetable }
 
 type Shift = Int where -3000 <= it <= 3000
@@ -24,19 +23,9 @@ type Change =
 
 data Trial { home: Zone, first: Hop, others: List<Hop>, seed: u32, changes: List<Change> }
 
-// The clips fall anywhere, even on a duty or on each other, as they may in a saved trip.
 fn Trial.before(self) -> Document {
   roster = roster_from(@home, @first, @others)
-  window = roster.window()
-  var dice = random.new(@seed), clips = List<Clip>()
-  for _ in 0..40 {
-    start = window.start - 600 + dice.below(window.length() + 1200)
-    clips.push(Clip {
-      kind: Kind.all[dice.below(4)],
-      span: Span { start, end: start + dice.below(600) },
-    })
-  }
-
+  clips = scattered_clips(roster.window(), @seed, 40)
   Document { roster, home_clips: clips[..20], adapt_clips: clips[20..] }
 }
 

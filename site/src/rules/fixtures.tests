@@ -1,6 +1,8 @@
 // Places, times and rosters for the tests of the rules.
+import random
 import time
 import ./clock { Instant, WallTime, hour }
+import ./plan { Clip, Kind }
 import ./roster { Flight, Place, Roster }
 import ./span { Span }
 
@@ -48,4 +50,18 @@ pub fn roster_from(home_zone: Zone, first: Hop, others: [Hop]) -> Roster {
   }
 
   Roster(flights)
+}
+
+// The clips fall anywhere, even on a duty or on each other, as they may in a saved trip.
+pub fn scattered_clips(window: Span, seed: u32, count: Int) -> List<Clip> {
+  var dice = random.new(seed), clips = List<Clip>()
+  for _ in 0..count {
+    start = window.start - 600 + dice.below(window.length() + 1200)
+    clips.push(Clip {
+      kind: Kind.all[dice.below(4)],
+      span: Span { start, end: start + dice.below(600) },
+    })
+  }
+
+  clips
 }
