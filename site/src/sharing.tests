@@ -1,5 +1,10 @@
+import json
 import test_tabs { css, open_blank_tab, open_tab }
 import ./helpers { clips, local_clock }
+import ./rules/document { Document }
+import ./rules/examples { Example }
+import ./rules/plan { Clip }
+import ./rules/span { Span }
 
 with test_tabs
 
@@ -32,6 +37,19 @@ test "a saved trip that breaks the rules gives way to the example" {
   tab.store(:local, "trip", `{"roster":{"flights":[]}}`)
   tab.visit("/")
   expect tab.texts(css(".route")) == example_route
+}
+
+test "a saved sleep that runs over every duty is shown only where the crew is off" {
+  sleep = Clip { kind: :sleep, span: Span { start: Int.min_value(), end: Int.max_value() } }
+  tab = open_blank_tab()
+  tab.store(:local, "trip", json.encode(Document {
+    roster: Example.equal_layovers.roster(),
+    adapt_clips: [sleep],
+  }))
+
+  tab.visit("/")
+  expect clips(tab, "adapt", "sleep") == ["Sleep, Thu 15:15 – Fri 15:00"]
+  expect clips(tab, "home", "sleep").size == 4
 }
 
 test "the keys skip, play and undo" {

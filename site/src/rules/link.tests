@@ -1,4 +1,4 @@
-import ./fixtures { between, new_york_and_back, utc }
+import ./fixtures { Hop, Zone, between, new_york_and_back, roster_from, scattered_clips, utc }
 import ./plan { Clip }
 
 fn tampered(from: Str, to: Str) -> Document? {
@@ -19,4 +19,49 @@ test "a link to an impossible roster isn't opened" {
   expect tampered(`"offset":-300`, `"offset":-301`) is none
   expect tampered("{utc(1, "18:00")}", "0") is none
   expect read_back(prefix + codec.base64_url(`{"roster":{"flights":[]}}`)) is none
+  expect tampered(`"ride":45`, `"ride":181`) is none
+  expect tampered(`"from":{"name":"New York"`, `"from":{"name":"Boston"`) is none
+  expect with_flight_back_at(utc(1, "18:00")) is not none
+  expect with_flight_back_at(utc(1, "17:59")) is none
+  expect with_flight_back_at(utc(15, "03:00")) is not none
+  expect with_flight_back_at(utc(15, "03:01")) is none
+}
+
+// The flight out is from 10:00 to 18:00 on the 1st, and the one back takes seven hours.
+fn with_flight_back_at(departs: Int) -> Document? {
+  tampered(times(utc(3, "00:00")), times(departs))
+}
+
+fn times(departs: Int) -> Text {
+  `"departs":` + "{departs}," + `"arrives":` + "{departs + 420}"
+}
+
+test "a link opens with the same flights, and each plan's own clips" (
+  home: Zone,
+  first: Hop,
+  others: [Hop],
+  seed: u32,
+  edited: List<Strategy>,
+) {
+  roster = roster_from(home, first, others)
+  var document = Document { roster }
+  for i, strategy in edited {
+    clips = scattered_clips(roster.window(), seed +% u32(i), 8)
+    document.set_edits(strategy, Plan(roster, clips).clips)
+  }
+
+  expect read_back(write(document)) == document
+}
+
+test "a link that has already been sent still opens, and an emptied plan stays empty" {
+  sent = "trip="
+    + "eyJyb3N0ZXIiOnsiZmxpZ2h0cyI6W3siZnJvbSI6eyJuYW1lIjoiTG9uZG9uIiwib2Zmc2V0IjowLCJyaWRlIjo2"
+    + "MH0sInRvIjp7Im5hbWUiOiJOZXcgWW9yayIsIm9mZnNldCI6LTMwMCwicmlkZSI6NDV9LCJkZXBhcnRzIjozMDAy"
+    + "NDYwMCwiYXJyaXZlcyI6MzAwMjUwODB9LHsiZnJvbSI6eyJuYW1lIjoiTmV3IFlvcmsiLCJvZmZzZXQiOi0zMDAs"
+    + "InJpZGUiOjQ1fSwidG8iOnsibmFtZSI6IkxvbmRvbiIsIm9mZnNldCI6MCwicmlkZSI6NjB9LCJkZXBhcnRzIjoz"
+    + "MDAyNjg4MCwiYXJyaXZlcyI6MzAwMjczMDB9XX0sImhvbWVfY2xpcHMiOlt7ImtpbmQiOiJuYXAiLCJzcGFuIjp7"
+    + "InN0YXJ0IjozMDAyNTIwMCwiZW5kIjozMDAyNTI5MH19XSwiYWRhcHRfY2xpcHMiOltdfQ"
+  nap = Clip { kind: :nap, span: between(utc(1, "20:00"), utc(1, "21:30")) }
+  expect read_back(sent)
+    == Document { roster: new_york_and_back(), home_clips: [nap], adapt_clips: [] }
 }
