@@ -1,9 +1,10 @@
-import ./clock { hour }
+import ./clock { day, hour }
 import ./fixtures {
   Hop, Zone, between, london, new_york, new_york_and_back, on, roster_from, tokyo, utc,
 }
 import ./forecast { Forecast }
-import ./roster { Flight }
+import ./plain_model
+import ./roster { Flight, Place }
 
 fn four_days_in_tokyo() -> Roster {
   Roster([
@@ -74,4 +75,38 @@ test "a crew that gets in before dawn sleeps in for a full night" {
   late = Roster([Flight.from_ticket(london, new_york, on(1, "23:00"), on(2, "02:00"))])
   in_bed = between(on(2, "03:45").instant(-300), on(2, "11:45").instant(-300))
   expect suggest(late, :adapt).sleeps().has(in_bed)
+}
+
+test "suggested light is only for someone who's awake and off duty in the sun" (
+  home: Zone,
+  first: Hop,
+  others: [Hop],
+) {
+  trip = roster_from(home, first, others)
+  for strategy in Strategy.all {
+    plan = suggest(trip, strategy)
+    plain = plain_model.run(trip.flights, plan.clips, plan.window.start, plan.window.end)
+    for clip in plan.clips.filter(clip => clip.kind.lane == :light) {
+      for at in clip.span.start..clip.span.end {
+        reading = plain.at(at)
+        expect not reading.is_asleep and not reading.is_on_duty
+        expect 7 * hour <= reading.local % day < 19 * hour
+      }
+    }
+  }
+}
+
+test "in four days in any zone, home time holds the clock, and adapting makes real headway" {
+  place = Place { name: "Away", offset: each(-48..=56) * 15, ride: 60 }
+  trip = Roster([
+    Flight { from: london, to: place, departs: utc(1, "10:00"), arrives: utc(1, "20:00") },
+    Flight { from: place, to: london, departs: utc(5, "20:00"), arrives: utc(6, "06:00") },
+  ])
+  expect Forecast(trip, suggest(trip, :home)).body.offset_at(utc(5, "19:00")).abs() < 15
+
+  // The advice leaves a gap of half an hour alone. A larger one is halved, or loses 2 h 30 min.
+  adapted = Forecast(trip, suggest(trip, :adapt)).body.offset_at(utc(5, "19:00"))
+  gap = clock.shorter_way(place.offset).abs()
+  gap_left = clock.shorter_way(place.offset - adapted).abs()
+  expect gap_left <= 30 or gap_left <= gap / 2 or gap_left <= gap - 150
 }

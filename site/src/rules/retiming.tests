@@ -1,4 +1,4 @@
-import ./fixtures { Hop, Zone, roster_from }
+import ./fixtures { Hop, Zone, london, roster_from, tokyo }
 
 test "every choice has the same hours off, on the same date" (
   home: Zone,
@@ -12,4 +12,15 @@ test "every choice has the same hours off, on the same date" (
     expect choice.layovers().map(it => it.span.length())
       == trip.layovers().map(it => it.span.length())
   }
+}
+
+// The hours at which a one-hour flight from Tokyo is offered. There, a day by UTC begins at 09:00.
+fn hours_offered(departs: Int) -> List<Int> {
+  trip = Roster([Flight { from: tokyo, to: london, departs, arrives: departs + hour }])
+  choices(trip).map(choice => choice.first().leaves().minute / hour)
+}
+
+test "no choice leaves the years that a flight can be in" {
+  expect hours_offered(earliest_instant + 4 * hour) == [9, 11, 13, 15, 17, 19, 21, 23]
+  expect hours_offered(latest_instant - 5 * hour) == [0, 2, 4, 6, 8]
 }
