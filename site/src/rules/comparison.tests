@@ -1,5 +1,6 @@
 import ./fixtures {
-  Hop, Zone, between, london, new_york, new_york_and_back, on, roster_from, scattered_clips, utc,
+  Hop, Zone, between, hard_roster, london, new_york, new_york_and_back, on, roster_from,
+  scattered_clips, utc,
 }
 import ./forecast { Effect }
 import ./plain_model
@@ -52,8 +53,17 @@ test "for any trip and any clips, every figure is the plain model's" (
   seed: u32,
 ) {
   trip = roster_from(home, first, others)
-  window = trip.window()
-  forecast = Forecast(trip, Plan(trip, scattered_clips(window, seed, 20)))
+  expect_plain_figures(trip, Plan(trip, scattered_clips(trip.window(), seed, 20)))
+}
+
+// This is also what shows that no roster makes the suggestions or the model panic.
+test "so is every figure of both suggested plans, for trips at the limits" (seed: u32) {
+  trip = hard_roster(seed)
+  for strategy in Strategy.all { expect_plain_figures(trip, advice.suggest(trip, strategy)) }
+}
+
+fn expect_plain_figures(trip: Roster, plan: Plan) {
+  (window, forecast) = (trip.window(), Forecast(trip, plan))
   plain = plain_model.run(trip.flights, forecast.plan.clips, window.start, window.end)
   for at in window.start..=window.end {
     reading = plain.at(at)

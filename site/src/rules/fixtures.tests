@@ -65,3 +65,35 @@ pub fn scattered_clips(window: Span, seed: u32, count: Int) -> List<Clip> {
 
   clips
 }
+
+// A roster of up to twelve flights in any year. Its numbers lean toward their limits, and its stops
+// toward the shortest that count as a rest.
+pub fn hard_roster(seed: u32) -> Roster {
+  var dice = random.new(seed), flights = List<Flight>()
+  (earliest, latest) = (roster.earliest_instant, roster.latest_instant - 14 * clock.day)
+  start = lean(edit dice, earliest, latest)
+  var place = hard_place(edit dice, "Home"), departs = start
+  for stop in 1..=lean(edit dice, 1, 12) {
+    arrives = departs + lean(edit dice, 1, 20 * hour)
+    if arrives - start > 14 * clock.day { break }
+    to = hard_place(edit dice, "Stop {stop}")
+    flights.push(Flight { from: place, to, departs, arrives })
+    just_a_rest = 90 + 2 * to.ride + 2 * hour
+    departs = arrives + [0, just_a_rest - 1, just_a_rest, dice.below(2000), dice.below(9000)][dice.below(5)]
+    place = to
+  }
+
+  Roster(flights)
+}
+
+fn hard_place(edit dice: random.Rng, name: Str) -> Place {
+  Place { name, offset: 15 * lean(edit dice, -48, 56), ride: lean(edit dice, 0, 180) }
+}
+
+fn lean(edit dice: random.Rng, least: Int, most: Int) -> Int {
+  match dice.below(4) {
+    0 => least
+    1 => most
+    else => least + dice.below(most - least + 1)
+  }
+}

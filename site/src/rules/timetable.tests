@@ -1,8 +1,12 @@
-import ./fixtures { Hop, Zone, new_york_and_back, roster_from }
+import ./fixtures { Hop, Zone, hard_roster, new_york_and_back, roster_from }
 
 test "a roster comes back from the form as it went in" (home: Zone, first: Hop, others: [Hop]) {
   trip = roster_from(home, first, others)
   expect Timetable.of(trip).roster() == trip
+}
+
+test "so does a roster at the limits" (seed: u32) {
+  expect Timetable.of(hard_roster(seed)).roster() == hard_roster(seed)
 }
 
 test "a new offset keeps the times on the ticket, so the flights' lengths change" {
