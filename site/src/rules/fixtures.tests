@@ -79,7 +79,8 @@ pub fn hard_roster(seed: u32) -> Roster {
     to = hard_place(edit dice, "Stop {stop}")
     flights.push(Flight { from: place, to, departs, arrives })
     just_a_rest = 90 + 2 * to.ride + 2 * hour
-    departs = arrives + [0, just_a_rest - 1, just_a_rest, dice.below(2000), dice.below(9000)][dice.below(5)]
+    departs =
+      arrives + [0, just_a_rest - 1, just_a_rest, dice.below(2000), dice.below(9000)][dice.below(5)]
     place = to
   }
 

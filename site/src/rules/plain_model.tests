@@ -92,8 +92,28 @@ pub fn run(flights: [Flight], clips: [Clip], start: Int, end: Int) -> PlainTrip 
 
     from_low_point = min((body - 240).abs(), 1680 - body)
     tiredness = (debt + max(0, 1440 - 3 * from_low_point)) / 60
-    reading = Reading { place, local, body, tiredness, is_on_duty, is_asleep, brightness, pull, moved }
-    rate = if is_on_duty { 3 } else if not is_asleep { 2 } else if reading.is_night() { -6 } else { -3 }
+    reading = Reading {
+      place,
+      local,
+      body,
+      tiredness,
+      is_on_duty,
+      is_asleep,
+      brightness,
+      pull,
+      moved,
+    }
+
+    rate = if is_on_duty {
+      3
+    } else if not is_asleep {
+      2
+    } else if reading.is_night() {
+      -6
+    } else {
+      -3
+    }
+
     debt = max(0, debt + rate)
     readings.push(reading)
   }

@@ -283,4 +283,7 @@ pub proof fn nobody_sleeps_at_work(roster: Roster, plan: Plan, clip: Clip, at: I
   claim every duty in plan.duties {
     not duty.ride_there().has(at) and not duty.ride_back().has(at)
   }
+
+  // Without this step the search loses its way among the claims of `duties`.
+  prove every duty in plan.duties { stays_off(clip.span, :rest, duty) }
 }
