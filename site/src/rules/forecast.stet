@@ -43,6 +43,7 @@ pub fn Forecast.new(roster: Roster, plan: Plan) -> Forecast {
   var activities = List<Activity>(), debts = List<Int>(), debt = tiredness.evening_debt
   minutes = surroundings.by_minute(roster, plan)
   for done, minute in minutes {
+    // The clock stays the one that began on home time.
     invariant body.start == plan.window.start and body.home == roster.flights[0].from.offset
     invariant body.lights.size == done and activities.size == done and debts.size == done
     invariant every i in 0..done {
@@ -56,6 +57,7 @@ pub fn Forecast.new(roster: Roster, plan: Plan) -> Forecast {
       debts[0] == 22 * 60 and debt == debt_after(body, activities, debts, done - 1)
     }
 
+    // `debt` is the next entry, and each one so far followed from the one before it.
     invariant every i in 1..done { debts[i] == debt_after(body, activities, debts, i - 1) }
 
     activities.push(minute.activity)

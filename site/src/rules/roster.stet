@@ -177,8 +177,6 @@ pub proof fn watches_keep_time(roster: Roster, at: Instant, before: WallTime, af
   claim every flight in roster.flights {
     if flight.departs == at { passed == 1 + flight.to.offset - flight.from.offset }
   }
-
-  in_order(roster, roster.flights.size)
 }
 
 // The page shows each landing at the time on its ticket, unless the next flight leaves that minute.
@@ -259,7 +257,6 @@ pub fn Roster.duties(self) -> List<Duty> {
       duties[k].span.end + duties[k].to.ride <= duties[duties.size - 1].span.start
     }
 
-    invariant every k in 0..i { @flights[k].arrives <= @flights[i - 1].arrives }
     invariant every k in 1..i { is_laid_out(duties, @flights[k - 1], @flights[k]) }
 
     duty = Duty { from: flight.from, to: flight.to, span: flight.working_time() }

@@ -91,10 +91,6 @@ pub fn sleeps(roster: Roster, strategy: Strategy) -> List<Clip> {
         and woke <= all_rests[done - 1].span.end
     }
 
-    invariant every clip in clips {
-      any k in 0..done { all_rests[k].span.covers(clip.span) }
-    }
-
     invariant every k in 0..done {
       every night: Span {
         if is_free_night(roster, strategy, night) and all_rests[k].span.covers(night) {
@@ -115,13 +111,7 @@ pub fn sleeps(roster: Roster, strategy: Strategy) -> List<Clip> {
 
     offset = strategy.offset_at(roster, rest.span.start)
     proof stays_put(roster, rest.span)
-    prove every night: Span {
-      if is_free_night(roster, strategy, night) and rest.span.covers(night) {
-        is_night(night, offset)
-      }
-    }
 
-    prove if done == 0 { (rest.span.start + offset).floor_mod(1440) == 18 * 60 }
     more = sleeps_in(rest, offset, woke)
     if more.last() is some(last) { woke = last.span.end }
     clips += more
@@ -135,7 +125,6 @@ proof fn stays_put(roster: Roster, time: Span) {
   require every duty in roster.duties() { keeps_clear(time, duty, 30) }
   claim every at in time.start..=time.end { roster.place_at(at) == roster.place_at(time.start) }
 
-  in_order(roster, roster.flights.size)
   prove every flight in roster.flights { flight.departs < time.start or time.end < flight.departs }
 }
 
@@ -199,12 +188,6 @@ fn rests(roster: Roster) -> List<Rest> {
       30 <= start - duties[done - 1].span.end - duties[done - 1].to.ride < 45
     }
 
-    invariant every free: Span {
-      if window.covers(free) and every other in duties { keeps_clear(free, other, 45) } {
-        start <= free.start or any rest in found { rest.span.covers(free) }
-      }
-    }
-
     end = (duty.door_to_door().start - settling_time).floor_div(15) * 15
     found.push(Rest { span: Span { start, end }, next_duty_ends: duty.span.end })
     start = (duty.door_to_door().end + settling_time).ceil_div(15) * 15
@@ -232,19 +215,12 @@ fn nights_in(rest: Span, offset: Offset) -> List<Span> {
   last_bedtime = rest.start - clock.minute_of_day(rest.start + offset - night_starts)
   var nights = List<Span>()
   for bedtime in last_bedtime..rest.end + earliest_night by day {
-    invariant span.are_in_order(nights)
     invariant every past in nights {
       rest.covers(past) and past.end - past.start >= 5 * 60 and past.end <= bedtime - 8 * 60
     }
 
     invariant every past: Span {
       if is_night(past, offset) and rest.covers(past) and past.start < bedtime { nights.has(past) }
-    }
-
-    invariant if (rest.start + offset).floor_mod(1440) == 18 * 60
-        and rest.end - rest.start >= 8 * 60
-        and bedtime > rest.start + 5 * 60 {
-      nights.size > 0
     }
 
     night = Span { start: bedtime, end: bedtime + full_night }

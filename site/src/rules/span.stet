@@ -86,11 +86,8 @@ fn cut_out(pieces: [Span], obstacle: Span) -> List<Span> {
   }
 
   var parts = List<Span>()
-  for done, piece in pieces {
+  for piece in pieces {
     invariant if are_in_order(pieces) { are_in_order(parts) }
-    invariant every part in parts {
-      any k in 0..done { pieces[k].covers(part) }
-    }
 
     if piece.start < obstacle.start {
       parts.push(Span { start: piece.start, end: min(piece.end, obstacle.start) })

@@ -43,6 +43,8 @@ pub fn FlightChange.carry(self, clips: [Clip]) -> Plan {
   shown = Plan(@before, clips)
   var plan = Plan(@after, [])
   for i, clip in shown.clips {
+    // All that's in the plan came from the clips before this one, so none of it is in this one's
+    // way.
     invariant every part in plan.clips {
       any k in 0..i { stayed_with_stop(self, shown.clips[k], part) }
     }

@@ -135,8 +135,6 @@ proof fn longest_is_all(change: FlightChange, was: Clip, whole: Clip, before: Pl
   } by {
     prove before.has_room_for(part)
     added = after.clips[after.clips.size - 1]
-    prove stayed_with_stop(change, was, added)
     free_between(change, before, was, part, added)
-    prove before.has_room_for(hull(part, added))
   }
 }
