@@ -44,6 +44,8 @@ pub fn suggest(roster: Roster, strategy: Strategy) -> Plan {
   spec proposed = sleeps
   wanted = sleeps + light_advice.lights(roster, strategy, Plan(roster, sleeps))
   suggested = Plan(roster, wanted)
+
+  // The sleeps come first and don't overlap, so the plan keeps each one that's on the timeline.
   prove every i, clip in proposed { wanted[i] == clip and plan.is_unopposed(wanted, i) }
   prove every clip in proposed {
     if roster.window().covers(clip.span) { suggested.clips.has(clip) }
@@ -52,11 +54,6 @@ pub fn suggest(roster: Roster, strategy: Strategy) -> Plan {
   spec duties = roster.duties()
   proof in_order(roster, roster.flights.size)
   prove every duty in duties { duty.span.start <= roster.window().end }
-  prove every i in 1..duties.size {
-    if duties[i].span.start - duties[i - 1].span.end >= 18 * 60 {
-      has_proper_sleep(suggested.clips, duties[i - 1].span.end, duties[i].span.start)
-    }
-  }
-
+  prove sleep_advice.sleeps_between(suggested.clips, duties, duties.size)
   suggested
 }

@@ -2,9 +2,11 @@
 import ./body_clock { night_ends, night_starts }
 import ./clock { Instant, Offset, day, hour }
 import ./plan { Clip }
-import ./roster { Duty, Roster, in_order }
+import ./roster { Duty, Roster }
 import ./span { Span }
 import ./strategy { Strategy }
+
+part sleep_advice_lemmas
 
 const settling_time = 30  // Nobody is asleep as they walk in, or wakes as the bus leaves.
 const full_night = night_ends + day - night_starts
@@ -19,49 +21,6 @@ const time_between_sleeps = 4 * hour
 // Time that could be spent in bed, and when the duty after it ends.
 data Rest { span: Span, next_duty_ends: Instant }
 
-// 23:00 to 07:00 by the strategy's clock, on the timeline, and 45 minutes clear of every ride.
-pub spec fn is_free_night(roster: Roster, strategy: Strategy, night: Span) -> Bool {
-  clock_is_at = if strategy == :home {
-    roster.flights[0].from
-  } else {
-    roster.place_at(night.start)
-  }
-
-  is_night(night, clock_is_at.offset)
-    and roster.window().covers(night)
-    and every duty in roster.duties() { keeps_clear(night, duty, 45) }
-}
-
-spec fn is_night(night: Span, offset: Offset) -> Bool {
-  (night.start + offset).floor_mod(1440) == 23 * 60 and night.end - night.start == 8 * 60
-}
-
-pub spec fn keeps_clear(time: Span, duty: Duty, minutes: Int) -> Bool {
-  time.end + minutes <= duty.span.start - duty.from.ride
-    or duty.span.end + duty.to.ride + minutes <= time.start
-}
-
-pub spec fn has_proper_sleep(clips: [Clip], from: Int, to: Int) -> Bool {
-  any clip in clips {
-    clip.kind == :sleep
-      and from <= clip.span.start
-      and clip.span.end <= to
-      and clip.span.end - clip.span.start >= 5 * 60
-  }
-}
-
-// Sleeps and naps of an hour or more, one after another, between these two moments.
-pub spec fn are_sleeps(clips: [Clip], from: Int, to: Int) -> Bool {
-  (every clip in clips {
-    clip.kind.lane == :rest
-      and from <= clip.span.start
-      and clip.span.start + 60 <= clip.span.end <= to
-  })
-    and every later in 0..clips.size {
-      every earlier in 0..later { clips[earlier].span.end <= clips[later].span.start }
-    }
-}
-
 pub fn sleeps(roster: Roster, strategy: Strategy) -> List<Clip> {
   spec duties = roster.duties()
   claim are_sleeps(result, roster.window().start, roster.window().end + 8 * 60)
@@ -74,11 +33,7 @@ pub fn sleeps(roster: Roster, strategy: Strategy) -> List<Clip> {
   }
 
   claim has_proper_sleep(result, roster.window().start, duties[0].span.start)
-  claim every i in 1..duties.size {
-    if duties[i].span.start - duties[i - 1].span.end >= 18 * 60 {
-      has_proper_sleep(result, duties[i - 1].span.end, duties[i].span.start)
-    }
-  }
+  claim sleeps_between(result, duties, duties.size)
 
   var clips = List<Clip>()
   var woke = roster.window().start - 11 * hour
@@ -103,11 +58,7 @@ pub fn sleeps(roster: Roster, strategy: Strategy) -> List<Clip> {
       has_proper_sleep(clips, roster.window().start, duties[0].span.start)
     }
 
-    invariant every i in 1..min(done, duties.size) {
-      if duties[i].span.start - duties[i - 1].span.end >= 18 * 60 {
-        has_proper_sleep(clips, duties[i - 1].span.end, duties[i].span.start)
-      }
-    }
+    invariant sleeps_between(clips, duties, done)
 
     offset = strategy.offset_at(roster, rest.span.start)
     proof stays_put(roster, rest.span)
@@ -120,14 +71,7 @@ pub fn sleeps(roster: Roster, strategy: Strategy) -> List<Clip> {
   clips
 }
 
-// The watches don't change between duties.
-proof fn stays_put(roster: Roster, time: Span) {
-  require every duty in roster.duties() { keeps_clear(time, duty, 30) }
-  claim every at in time.start..=time.end { roster.place_at(at) == roster.place_at(time.start) }
-
-  prove every flight in roster.flights { flight.departs < time.start or time.end < flight.departs }
-}
-
+// `woke` is when the sleep before this rest ended.
 fn sleeps_in(rest: Rest, offset: Offset, woke: Instant) -> List<Clip> {
   claim if woke <= rest.span.start { are_sleeps(result, rest.span.start, rest.span.end) }
   claim has_its_sleep(result, rest, offset, woke)
@@ -135,32 +79,6 @@ fn sleeps_in(rest: Rest, offset: Offset, woke: Instant) -> List<Clip> {
   var clips = main_sleeps(rest, offset, woke)
   if nap_before_duty(rest, clips.last()?.span.end else woke) is some(nap) { clips.push(nap) }
   clips
-}
-
-// Each whole night of the rest is slept. There's a proper sleep if the rest runs from 18:00 to past
-// 02:00, or if it has five hours and the crew would otherwise be up for over 18.
-spec fn has_its_sleep(clips: [Clip], rest: Rest, offset: Offset, woke: Instant) -> Bool {
-  length = rest.span.end - rest.span.start
-  is_overnight = (rest.span.start + offset).floor_mod(1440) == 18 * 60 and length >= 8 * 60
-  is_needed = length >= 5 * 60 and rest.next_duty_ends - woke > 18 * 60
-  (if is_overnight or is_needed { has_proper_sleep(clips, rest.span.start, rest.span.end) })
-    and every night: Span {
-      if is_night(night, offset) and rest.span.covers(night) {
-        clips.has(Clip { kind: :sleep, span: night })
-      }
-    }
-}
-
-spec fn is_rest_before(rest: Rest, duties: [Duty], index: Int, first_starts: Instant) -> Bool {
-  (if index == 0 {
-    rest.span.start == first_starts
-  } else {
-    30 <= rest.span.start - duties[index - 1].span.end - duties[index - 1].to.ride < 45
-  })
-    and if index < duties.size {
-      30 <= duties[index].span.start - duties[index].from.ride - rest.span.end < 45
-        and rest.next_duty_ends == duties[index].span.end
-    }
 }
 
 fn rests(roster: Roster) -> List<Rest> {
@@ -274,4 +192,57 @@ fn nap_before_duty(rest: Rest, woke: Instant) -> Clip? {
 fn clip_between(start: Instant, end: Instant) -> Clip? {
   if end - start < shortest_nap { return none }
   Clip { kind: if end - start > longest_nap { :sleep } else { :nap }, span: Span { start, end } }
+}
+
+// The rest of this file is the terms in which the claims are put.
+
+// 23:00 to 07:00 by the strategy's clock, on the timeline, and 45 minutes clear of every ride.
+pub spec fn is_free_night(roster: Roster, strategy: Strategy, night: Span) -> Bool {
+  clock_is_at = if strategy == :home {
+    roster.flights[0].from
+  } else {
+    roster.place_at(night.start)
+  }
+
+  is_night(night, clock_is_at.offset)
+    and roster.window().covers(night)
+    and every duty in roster.duties() { keeps_clear(night, duty, 45) }
+}
+
+spec fn is_night(night: Span, offset: Offset) -> Bool {
+  (night.start + offset).floor_mod(1440) == 23 * 60 and night.end - night.start == 8 * 60
+}
+
+pub spec fn keeps_clear(time: Span, duty: Duty, minutes: Int) -> Bool {
+  time.end + minutes <= duty.span.start - duty.from.ride
+    or duty.span.end + duty.to.ride + minutes <= time.start
+}
+
+pub spec fn has_proper_sleep(clips: [Clip], from: Int, to: Int) -> Bool {
+  any clip in clips {
+    clip.kind == :sleep
+      and from <= clip.span.start
+      and clip.span.end <= to
+      and clip.span.end - clip.span.start >= 5 * 60
+  }
+}
+
+// Sleeps and naps of an hour or more, one after another, between these two moments.
+pub spec fn are_sleeps(clips: [Clip], from: Int, to: Int) -> Bool {
+  (every clip in clips {
+    clip.kind.lane == :rest
+      and from <= clip.span.start
+      and clip.span.start + 60 <= clip.span.end <= to
+  })
+    and every later in 0..clips.size {
+      every earlier in 0..later { clips[earlier].span.end <= clips[later].span.start }
+    }
+}
+
+// Each layover of 18 hours or more among the first `count` duties has a proper sleep.
+pub spec fn sleeps_between(clips: [Clip], duties: [Duty], count: Int) -> Bool {
+  every i in 1..min(count, duties.size) {
+    (from, to) = (duties[i - 1].span.end, duties[i].span.start)
+    to - from < 18 * 60 or has_proper_sleep(clips, from, to)
+  }
 }

@@ -1,0 +1,37 @@
+// What the proof of `sleeps` needs.
+part of sleep_advice
+
+// The watches don't change between duties.
+proof fn stays_put(roster: Roster, time: Span) {
+  require every duty in roster.duties() { keeps_clear(time, duty, 30) }
+  claim every at in time.start..=time.end { roster.place_at(at) == roster.place_at(time.start) }
+
+  prove every flight in roster.flights { flight.departs < time.start or time.end < flight.departs }
+}
+
+// Each whole night of the rest is slept. There's a proper sleep if the rest runs from 18:00 to past
+// 02:00, or if it has five hours and the crew would otherwise be up for over 18.
+spec fn has_its_sleep(clips: [Clip], rest: Rest, offset: Offset, woke: Instant) -> Bool {
+  length = rest.span.end - rest.span.start
+  is_overnight = (rest.span.start + offset).floor_mod(1440) == 18 * 60 and length >= 8 * 60
+  is_needed = length >= 5 * 60 and rest.next_duty_ends - woke > 18 * 60
+  (if is_overnight or is_needed { has_proper_sleep(clips, rest.span.start, rest.span.end) })
+    and every night: Span {
+      if is_night(night, offset) and rest.span.covers(night) {
+        clips.has(Clip { kind: :sleep, span: night })
+      }
+    }
+}
+
+// The rest lies between the duty at `index` and the one before it, with time to settle at each end.
+spec fn is_rest_before(rest: Rest, duties: [Duty], index: Int, first_starts: Instant) -> Bool {
+  (if index == 0 {
+    rest.span.start == first_starts
+  } else {
+    30 <= rest.span.start - duties[index - 1].span.end - duties[index - 1].to.ride < 45
+  })
+    and if index < duties.size {
+      30 <= duties[index].span.start - duties[index].from.ride - rest.span.end < 45
+        and rest.next_duty_ends == duties[index].span.end
+    }
+}
