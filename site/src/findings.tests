@@ -70,6 +70,25 @@ test "each pair of bars is what the page gives once that take-off is picked" {
   expect tab.texts(css(".choice[aria-pressed=true] .take-off")) == ["20:00"]
 }
 
+test "another take-off time or an example starts both plans afresh, and Undo brings the edits back" {
+  tab = open_tab("/")
+  suggested = css(".origin", text: "Suggested plan")
+  for button in ["Home time: add nap", "Adapting: add daylight"] { tab.click(button) }
+  clips = tab.texts(css(".clip .sr-only"))
+  if each(true, false) {
+    tab.click(css(".choice", showing: "20:00"))
+    expect tab.is_visible("Both plans were suggested afresh. Undo brings back your edits.")
+  } else {
+    tab.click("Examples")
+    tab.click("Two equal layovers")
+    expect tab.is_visible("The example has replaced your trip. Undo brings it back.")
+  }
+
+  expect tab.count(suggested) == 2
+  tab.click("Undo")
+  expect tab.count(suggested) == 0 and tab.texts(css(".clip .sr-only")) == clips
+}
+
 test "the chart of light's pull turns round at the low point" {
   tab = open_tab("/")
 

@@ -17,6 +17,11 @@ pub fn Span.is_clear_of(self, other: Span) -> Bool {
     every at: Int { not (@has(at) and other.has(at)) }
   }
 
+  spec both_begun = max(@start, other.start)
+  claim if not result and @start < @end and other.start < other.end {
+    @has(both_begun) and other.has(both_begun)
+  }
+
   @end <= other.start or other.end <= @start
 }
 

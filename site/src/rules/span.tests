@@ -1,5 +1,12 @@
 fn span(start: Int, end: Int) -> Span { Span { start, end } }
 
+// The claims are put in terms of these, so they couldn't catch a slip in one.
+expect span(3, 10).length() == 7
+expect [2, 3, 9, 10].map(at => span(3, 10).has(at)) == [false, true, true, false]
+
+expect [span(3, 10), span(2, 10), span(3, 11)].map(it => span(3, 10).covers(it))
+  == [true, false, false]
+
 expect span(0, 10).overlap(span(5, 20)) == span(5, 10)
 expect span(0, 10).overlap(span(10, 20)) is none
 

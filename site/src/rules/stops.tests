@@ -37,3 +37,7 @@ test "a long sleep keeps the part at its own stop, though more of it would fit a
   sleep = between(utc(1, "20:00"), utc(2, "22:00"))
   expect nap_after(sleep, 0, -day) == [between(utc(1, "20:00"), utc(1, "22:15"))]
 }
+
+expect are_distinct_indexes([1, none, 0, none], 2)
+expect not are_distinct_indexes([1, none, 1], 2)
+expect not are_distinct_indexes([2], 2) and not are_distinct_indexes([-1], 2)

@@ -11,7 +11,11 @@ import ./tiredness { Activity }
 pub const sunrise = 7 * hour
 pub const sunset = 19 * hour
 
-pub fn is_sun_up(local_time: MinuteOfDay) -> Bool { sunrise <= local_time < sunset }
+pub fn is_sun_up(local_time: MinuteOfDay) -> Bool {
+  claim result == (7 * 60 <= local_time < 19 * 60)
+
+  sunrise <= local_time < sunset
+}
 
 pub fn daytimes(roster: Roster, during: Span) -> List<Span> {
   span.runs(during, at => is_sun_up(roster.local_time(at).minute))
