@@ -53,6 +53,7 @@ pub fn Timetable.origin(self, index: Size) -> Stop {
 // Adds a flight home that leaves a day after the last one lands. Its arrival is left to be filled
 // in.
 pub fn Timetable.add_leg(edit self) {
+  require not @legs.is_empty()
   claim @legs.size == old @legs.size + 1 and @legs[@legs.size - 1].was is none
   claim every i, leg in old @legs { @legs[i] == leg }
 
@@ -73,6 +74,7 @@ fn Stop.place(self) -> Place {
 }
 
 pub fn Timetable.flight(self, index: Size) -> Flight {
+  require index < @legs.size
   claim if succeeds { is_as_typed(self, index, result) }
 
   leg = @legs[index]
