@@ -23,16 +23,31 @@ stet release       # Writes the site to site/dist.
 ## The rules that it keeps
 
 **Elapsed time is exact across time zones and the date line.**
-- Proved: a flight lasts the difference between its ticket's times, less the difference between the offsets, and those times read back unchanged. A ticket is accepted just when that's more than nothing and at most 20 hours, in the years 2000 to 2099.
-- Only tested: turning the form's fields into a ticket, and writing dates and lengths as text.
+- Proved: a flight lasts the difference between its ticket's times, less the difference between the offsets, and those times read back unchanged. A ticket is accepted just when that's more than nothing and at most 20 hours, in the years 2000 to 2099 by UTC.
+- Proved: flights are accepted as a trip just when there are 1 to 12 in at most 14 days, and each leaves from where the last one landed, at that landing or later. When the form accepts them, they have its dates, times, zones and rides.
+- Proved: local time is home's until the first take-off, and then that of the place last taken off for. It goes on a minute each minute, except at a take-off, where it jumps by the difference between the offsets.
+- Only tested: that the form accepts every such trip, that the limits on a flight's date fall in those years, and writing dates and lengths as text.
 
 **Light shifts the clock by body time at that moment, within a daily limit.**
-- Proved: in each minute, light from 04:00 to 11:00 body time pulls the clock earlier, and light from 19:00 to 04:00 pulls it later. Otherwise, or in the dark, it stays still. It follows that pull in full unless the limit has been reached. In any 24 hours, wherever they start, it moves at most 1 hour earlier or 1½ hours later.
-- Only tested: how strong the pull is, and working out each minute's light from the clips, the rides and the sun.
+- Proved: each plan's clock starts on home time, and spends every minute of the timeline in that minute's light. That's dark during sleep, a nap or dark glasses. Otherwise it's daylight on a ride or in a daylight clip while the sun is up, and indoor light at any other time.
+- Proved: in each minute, light from 04:00 to 11:00 body time pulls the clock earlier, and light from 19:00 to 04:00 pulls it later. Otherwise, or in the dark, it stays still. It follows that pull in full, unless its moves that way in the last 24 hours have reached the limit. In any 24 hours, wherever they start, it moves at most 1 hour earlier or 1½ hours later.
+- Only tested: how strong the pull is.
 
 **Suggested sleep never overlaps a duty or a ride.**
 - Proved: no sleep or nap in any plan overlaps a duty, or the ride before or after it. That holds for plans that are suggested, edited, saved or opened from a link. Each flight is inside a duty from an hour before take-off until half an hour after landing.
-- Only tested: that the suggestions give a sensible amount of sleep and useful light. They're rules of thumb, and not the best that's possible.
+- Proved: a suggestion sleeps from 23:00 to 07:00 by its plan's clock, on every night that's wholly on the timeline and 45 minutes clear of the duties and rides. It has at least five hours at a stretch before the trip, and in each layover of 18 hours or more.
+- Only tested: the suggestions' naps, their other sleep and their light. They're rules of thumb, and not the best that's possible.
+
+**A plan keeps the clips that fit.**
+- Proved: a clip that fits, and that no earlier one overlaps, is kept whole. A plan's clips make just the same plan again.
+- Proved: a move or a trim goes as near to where it was asked as there's room for, and a clip is only refused if its lane has no room at all. No edit changes another clip.
+- Only tested: turning drags and keys into those edits, where a new clip goes, Undo, and writing and reading links and saved trips.
+
+**Duties are marked where they fall in the body's night, and tiredness builds up.**
+- Proved: the minutes of a duty that are found for marking are just those from 23:00 to 07:00 body time, and its figure is the number of them.
+- Proved: tiredness starts at 22, rises by 2 an hour awake and 3 on duty, and falls by 6 an hour asleep in the body's night and 3 in its day, as far as 0. On top of that is the daily low, which is 24 at 04:00 and 3 less for each hour away.
+- Proved: a duty's peak is the highest tiredness in any of its minutes. The peak that the verdict goes by is the highest of those after the first duty.
+- Only tested: the figures on a layover's card, and turning the two peaks into the verdict's words.
 
 **An edited clip stays with its stop when the flights change.**
 - The stops are home before the first flight, and the time after each flight, until the next one if there is one.
@@ -40,15 +55,20 @@ stet release       # Writes the site to site/dist.
 - They're then cut to fit that stop, as far as the timeline shows it. None spills into another stop, and one with under 15 minutes left is dropped.
 - Removing a flight in the form drops the clips of the stop that it led to. A flight that's added in the form is a new one, even with a removed flight's times, and its stop starts with no clips.
 - Time that a change adds stays empty, and the message after saving says so. Only Undo brings back what was cut off.
-- Proved: each clip after a change is all or part of one that was shown before. It's at the same stop, and has moved by just those whole days. A layover whose arrival, departure and ride are as they were keeps every clip as it was, so long as the flight to it wasn't removed. A plan that hasn't been edited still follows the suggestion.
-- Only tested: that a stop which did change loses no more than it has to, matching the form's rows to the flights that they came from, and that the clips are shown just as they're then saved.
+- Proved: each clip that's saved after a change is all or part of one that the same plan showed before. It's at the same stop, and has moved by just those whole days. At a stop that's still there, a clip loses only what no longer fits. A layover whose arrival, departure and ride are as they were keeps every clip as it was, so long as the flight to it wasn't removed.
+- Proved: the saved clips make a plan with just those clips, and a plan that hasn't been edited still follows the suggestion. A flight counts as removed just when no row of the form began with its landing and its name.
+- Only tested: that the form's fields and buttons change the right rows. That no two flights match the same row is checked at run time.
 
-The tiredness figures, the marking of duties in the body's night, and all that's drawn are only tested. The page tests read them back for the opening trip. The proofs say nothing about a call that panics.
+**Where the proofs stop.** They're about the files in rules/, and not about which plan's answers the page draws where. They say nothing about a call that panics. A trip that's read from a link or from storage is checked against a trip's rules at run time, as it's read. The rest is only tested:
+- The rules' figures are compared with a plain model that calls none of them. The trips are drawn at random, with up to 12 flights and with zones, rides and stops at their limits. None of them makes the suggestions or the model panic.
+- The page's figures are read back for the opening trip. For the other three examples, a trip through odd zones with and without edits, and the longest trip, they're compared with that model: the dates, the dials, the red marks, the curves, the cards, the table and the verdict.
+- The take-off chart, the sky, the dials' hands and where clips are drawn are read back only for the opening trip.
 
 ## What I decided where the brief is silent
 
 - A stop that leaves less than two hours at the hotel is part of one duty.
 - The crew's watches change at take-off. Each stop has one fixed offset, so the page knows nothing of daylight saving.
+- A flight is marked as crossing the date line if its two offsets are over 12 hours apart.
 - The sun is up from 07:00 to 19:00 everywhere. A ride in those hours is daylight. Duty is indoor light, and has no clips or rest on board.
 - A nap works just as sleep does.
 - The verdict goes by the peak of tiredness on duties after a layover, and a lead of under 3 points is a draw.
