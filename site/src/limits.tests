@@ -1,5 +1,6 @@
 import test_tabs { css, open_tab, wait }
 import ./rules/document { Document }
+import ./rules/fixtures { between, shortest_clips, two_weeks_in_new_york, utc }
 import ./rules/link
 import ./rules/roster { Flight, Place, Roster }
 
@@ -33,6 +34,15 @@ test "the longest trip can be opened, edited and played" {
   wait(1s)
   tab.click("Edit flights")
   expect tab.is_disabled("Add a flight")
+}
+
+// This has to stay within a test's usual limit of time.
+test "a link with thousands of clips opens, and so does the page afterward" {
+  clips = shortest_clips(between(utc(1, "20:00"), utc(15, "01:00")), 16)
+  document = Document { roster: two_weeks_in_new_york(), home_clips: clips, adapt_clips: clips }
+  tab = open_tab("/#{link.write(document)}")
+  tab.reload()
+  expect clips.size == 2376 and tab.count(css(".clip")) == 2 * 2376
 }
 
 test "the page fits a phone" {

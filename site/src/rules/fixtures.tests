@@ -31,6 +31,26 @@ pub fn new_york_and_back() -> Roster {
   ])
 }
 
+// No trip has much more time off than this one.
+pub fn two_weeks_in_new_york() -> Roster {
+  Roster([
+    Flight { from: london, to: new_york, departs: utc(1, "10:00"), arrives: utc(1, "18:00") },
+    Flight { from: new_york, to: london, departs: utc(15, "03:00"), arrives: utc(15, "10:00") },
+  ])
+}
+
+// A nap and dark glasses of the shortest length, which start this many minutes apart.
+pub fn shortest_clips(during: Span, apart: Int) -> List<Clip> {
+  var clips = List<Clip>()
+  for start in during.start..=during.end - 15 by apart {
+    for kind in [Kind.nap, Kind.glasses] {
+      clips.push(Clip { kind, span: between(start, start + 15) })
+    }
+  }
+
+  clips
+}
+
 pub type Zone = Int where -48 <= it <= 56
 pub type FlightMinutes = Int where 1 <= it <= 1200
 pub type GroundMinutes = Int where 0 <= it <= 3000
