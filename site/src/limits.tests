@@ -1,7 +1,9 @@
+import random
 import test_tabs { css, open_tab, wait }
 import ./rules/document { Document }
 import ./rules/fixtures { between, shortest_clips, two_weeks_in_new_york, utc }
 import ./rules/link
+import ./rules/plan { Clip }
 import ./rules/roster { Flight, Place, Roster }
 
 with test_tabs
@@ -43,6 +45,17 @@ test "a link with thousands of clips opens, and so does the page afterward" {
   tab = open_tab("/#{link.write(document)}")
   tab.reload()
   expect clips.size == 2376 and tab.count(css(".clip")) == 2 * 2376
+}
+
+// So does this. The long clips, which find no room, each have every short one in their way.
+test "however a link crowds a plan, it opens with the clips that fit" {
+  layover = between(utc(1, "19:15"), utc(15, "01:15"))
+  var short = shortest_clips(layover, each(15, 16, 29)), dice = random.new(1)
+  dice.shuffle(edit short)
+  long = Clip { kind: :sleep, span: between(layover.start, layover.end - 30) }
+  clips = short + List.filled(3000 - short.size, long)
+  document = Document { roster: two_weeks_in_new_york(), home_clips: clips, adapt_clips: clips }
+  expect open_tab("/#{link.write(document)}").count(css(".clip")) == 2 * short.size
 }
 
 test "the page fits a phone" {

@@ -65,3 +65,13 @@ test "a link that has already been sent still opens, and an emptied plan stays e
   expect read_back(sent)
     == Document { roster: new_york_and_back(), home_clips: [nap], adapt_clips: [] }
 }
+
+// Its timeline is 87 hours long, which is 348 of the shortest clips in each of two lanes.
+test "a link with more clips than its timeline could hold isn't opened" {
+  (strategy, count) = (each(Strategy.home, Strategy.adapt), each(696, 697, 25_000))
+  var document = Document { roster: new_york_and_back() }
+  window = document.roster.window()
+  expect window.length() == 87 * 60
+  document.set_edits(strategy, List.filled(count, Clip { kind: :sleep, span: window }))
+  expect (read_back(write(document)) is none) == (count > 696)
+}
