@@ -38,8 +38,9 @@ test "the longest trip can be opened, edited and played" {
   expect tab.is_disabled("Add a flight")
 }
 
-// This has to stay within a test's usual limit of time.
+// These two tests' time limits are what they check, so keep them tight.
 test "a link with thousands of clips opens, and so does the page afterward" {
+  set_time_limit(60s)
   clips = shortest_clips(between(utc(1, "20:00"), utc(15, "01:00")), 16)
   document = Document { roster: two_weeks_in_new_york(), home_clips: clips, adapt_clips: clips }
   tab = open_tab("/#{link.write(document)}")
@@ -47,8 +48,9 @@ test "a link with thousands of clips opens, and so does the page afterward" {
   expect clips.size == 2376 and tab.count(css(".clip")) == 2 * 2376
 }
 
-// So does this. The long clips, which find no room, each have every short one in their way.
+// The long clips, which find no room, each have every short one in their way.
 test "however a link crowds a plan, it opens with the clips that fit" {
+  set_time_limit(60s)
   layover = between(utc(1, "19:15"), utc(15, "01:15"))
   var short = shortest_clips(layover, each(15, 16, 29)), dice = random.new(1)
   dice.shuffle(edit short)

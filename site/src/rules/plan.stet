@@ -121,10 +121,10 @@ pub proof fn reopens_unchanged(roster: Roster, plan: Plan) {
   claim Plan(roster, plan.clips) == plan
 }
 
-// The free time in a lane, if the clip at `moving` is left out.
-fn Plan.room(self, lane: Lane, moving: Int = -1) -> List<Span> {
+// A lane's free time during the span, if the clip at `moving` is left out.
+fn Plan.room(self, lane: Lane, during: Span, moving: Int = -1) -> List<Span> {
   claim span.are_in_order(result)
-  claim every gap in result { @window.covers(gap) }
+  claim every gap in result { during.covers(gap) }
   claim every gap in result {
     every duty in @duties { stays_off(gap, lane, duty) }
   }
@@ -137,7 +137,7 @@ fn Plan.room(self, lane: Lane, moving: Int = -1) -> List<Span> {
 
   // No room is overlooked.
   claim every clip: Clip {
-    if clip.kind.lane == lane and @has_room_without(moving, clip) {
+    if clip.kind.lane == lane and during.covers(clip.span) and @has_room_without(moving, clip) {
       any gap in result { gap.covers(clip.span) }
     }
   }
@@ -158,7 +158,7 @@ fn Plan.room(self, lane: Lane, moving: Int = -1) -> List<Span> {
     if i != moving and clip.kind.lane == lane { obstacles.push(clip.span) }
   }
 
-  span.gaps(@window, obstacles)
+  span.gaps(during, obstacles)
 }
 
 // Adds the longest part of the clip that's free. Returns false if that's too short to be a clip.
@@ -182,9 +182,8 @@ pub fn Plan.add(edit self, clip: Clip) -> Bool {
     }
   }
 
-  gap = @room(clip.kind.lane).max_by(gap => gap.overlap(clip.span)?.length() else 0)
-    else return false
-  free = gap.overlap(clip.span) else return false
+  on_timeline = clip.span.overlap(@window) else return false
+  free = @room(clip.kind.lane, on_timeline).max_by(gap => gap.length()) else return false
   if free.length() < shortest_clip { return false }
   @clips.push(Clip { kind: clip.kind, span: free })
   true
@@ -200,7 +199,7 @@ pub fn Plan.add_near(edit self, kind: Kind, at: Instant) -> Bool {
   // It's only refused if there's no room anywhere.
   claim result or every clip: Clip { clip.kind != kind or not @has_room_for(clip) }
 
-  usable = @room(kind.lane).filter(gap => gap.length() >= shortest_clip)
+  usable = @room(kind.lane, @window).filter(gap => gap.length() >= shortest_clip)
   gap = usable.min_by(gap => (gap.nearest_to(at) - at).abs()) else return false
   length = min(kind.usual_length, gap.length())
   @add(Clip { kind, span: gap.fit(at, length) })
@@ -225,7 +224,8 @@ pub fn Plan.move(edit self, index: Size, start: Instant) {
   }
 
   length = @clips[index].span.length()
-  usable = @room(@clips[index].kind.lane, moving: index).filter(gap => gap.length() >= length)
+  usable =
+    @room(@clips[index].kind.lane, @window, moving: index).filter(gap => gap.length() >= length)
   gap = usable.min_by(gap => (gap.fit(start, length).start - start).abs()) else return
   @clips[index].span = gap.fit(start, length)
 }
@@ -253,7 +253,7 @@ pub fn Plan.trim(edit self, index: Size, edge: Edge, to: Instant) {
   }
 
   now = copy @clips[index].span
-  room = @room(@clips[index].kind.lane, moving: index)
+  room = @room(@clips[index].kind.lane, @window, moving: index)
   gap = room.first_where(gap => gap.covers(now)) else panic("a clip is in no gap of its own")
   @clips[index].span = match edge {
     :start => Span { start: to.clamp(gap.start, now.end - shortest_clip), end: now.end }

@@ -64,46 +64,28 @@ pub fn gaps(within: Span, obstacles: [Span]) -> List<Span> {
     }
   }
 
-  var pieces: List<Span> = [within]
-  for obstacle in obstacles { pieces = cut_out(pieces, obstacle) }
-  pieces
+  in_the_way = obstacles.filter(it => not it.is_clear_of(within)).sorted_by(it => it.start)
+  var found = List<Span>(), start = within.start
+  for done, obstacle in in_the_way {
+    // The obstacles are sorted, so none that's still to come can reach back into a gap.
+    invariant every gap in found {
+      every other in in_the_way { gap.is_clear_of(other) }
+    }
+
+    invariant every other in in_the_way[..done] { other.end <= start }
+
+    if start < obstacle.start { found.push(Span { start, end: obstacle.start }) }
+    start = max(start, obstacle.end)
+  }
+
+  if start < within.end { found.push(Span { start, end: within.end }) }
+  found
 }
 
 pub spec fn are_in_order(spans: [Span]) -> Bool {
   every later in 0..spans.size {
     every earlier in 0..later { spans[earlier].end <= spans[later].start }
   }
-}
-
-fn cut_out(pieces: [Span], obstacle: Span) -> List<Span> {
-  claim if are_in_order(pieces) { are_in_order(result) }
-  claim every part in result { part.is_clear_of(obstacle) }
-  claim every part in result {
-    any piece in pieces { piece.covers(part) }
-  }
-
-  claim every free: Span {
-    every piece in pieces {
-      if free.start < free.end and piece.covers(free) and free.is_clear_of(obstacle) {
-        any part in result { part.covers(free) }
-      }
-    }
-  }
-
-  var parts = List<Span>()
-  for piece in pieces {
-    invariant if are_in_order(pieces) { are_in_order(parts) }
-
-    if piece.start < obstacle.start {
-      parts.push(Span { start: piece.start, end: min(piece.end, obstacle.start) })
-    }
-
-    if obstacle.end < piece.end {
-      parts.push(Span { start: max(piece.start, obstacle.end), end: piece.end })
-    }
-  }
-
-  parts
 }
 
 // The unbroken runs of minutes in `within` for which `holds` is true.
