@@ -1,8 +1,9 @@
 import json
-import test_tabs { css, open_blank_tab, open_tab }
+import test_tabs { BrowserTab, css, open_blank_tab, open_tab }
 import ./helpers { clips, local_clock }
 import ./rules/document { Document }
 import ./rules/examples { Example }
+import ./rules/link
 import ./rules/plan { Clip }
 import ./rules/span { Span }
 
@@ -64,4 +65,20 @@ test "the keys skip, play and undo" {
   expect clips(tab, "home", "nap").size == 3
   tab.press("ctrl+shift+z")
   expect clips(tab, "home", "nap").size == 2
+}
+
+fn rename_first_stop(tab: BrowserTab) {
+  tab.click("Edit flights")
+  tab.type("Flight 1: To", "Seattle")
+  tab.click("Save flights")
+}
+
+const new_york_link = "/#{link.write(Document { roster: Example.quick_turn.roster() })}"
+
+test "looking at a link in a new tab doesn't cost me the trip that I typed in" {
+  tab = open_tab("/")
+  rename_first_stop(tab)
+  open_tab(new_york_link).close()
+  tab.reload()
+  expect tab.texts(css(".route")) == ["London → Seattle → Tokyo → London"]
 }
