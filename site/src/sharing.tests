@@ -82,3 +82,56 @@ test "looking at a link in a new tab doesn't cost me the trip that I typed in" {
   tab.reload()
   expect tab.texts(css(".route")) == ["London → Seattle → Tokyo → London"]
 }
+
+fn ask_for_new_york(tab: BrowserTab, by_link: Bool) {
+  if by_link { return tab.visit(new_york_link) }
+  tab.click("Examples")
+  tab.click("A night in New York")
+}
+
+test "whatever I've made stays saved until I agree to a link or an example in its place" {
+  set_time_limit(120s)
+  mine = open_tab("/")
+  match each("flights", "home time", "adapting", "take-off") {
+    "flights" => rename_first_stop(mine)
+    "home time" => mine.click("Home time: add nap")
+    "adapting" => mine.click("Adapting: add daylight")
+    else => mine.click(css(".choice", showing: "20:00"))
+  }
+
+  (saved, route) = (mine.stored(:local, "trip"), mine.texts(css(".route")))
+  (by_link, in_new_tab) = each((true, true), (true, false), (false, false))
+  tab = if in_new_tab { open_blank_tab() } else { mine }
+  for answer in ["escape", "reload", "keep"] {
+    ask_for_new_york(tab, by_link)
+    match answer {
+      "reload" => tab.reload()
+      "escape" => tab.press("escape")
+      else => tab.click("Keep my trip")
+    }
+
+    expect mine.stored(:local, "trip") == saved and saved is not none
+  }
+
+  tab.reload()
+  expect tab.count(css("dialog")) == 0 and tab.texts(css(".route")) == route
+  ask_for_new_york(tab, by_link)
+  tab.click("Replace my trip")
+  expect tab.texts(css(".route")) == ["London → New York → London"]
+  tab.click("Undo")
+  expect mine.stored(:local, "trip") == saved
+}
+
+test "a link opens with no question over an untouched example, or over its own trip" {
+  tab = open_tab("/")
+  tab.click("Examples")
+  tab.click(each(Example.all).title)
+  tab.visit(new_york_link)
+  expect tab.count(css("dialog")) == 0 and tab.texts(css(".flight")).size == 2
+
+  rename_first_stop(tab)
+  tab.click("Copy link")
+  (_, some(fragment)) = (tab.copied() else "").cut('#') else panic("the link has no fragment")
+  tab.visit("/#{fragment}")
+  expect tab.count(css("dialog")) == 0 and tab.texts(css(".route")) == ["London → Seattle → London"]
+}
