@@ -11,7 +11,7 @@ It's a teaching model with round numbers. It isn't medical advice, and can't say
 - **Edit flights** takes the local times on the ticket, each place's offset from UTC, and the ride to its hotel.
 - **Drag a clip** of sleep, a nap, daylight or dark glasses to move it, or drag its ends to trim it. The buttons and the arrow keys do the same, and there's Undo.
 - **Below the timeline** are each layover as the body feels it, the same trip at other take-off times, a table of the duties, and the model's numbers.
-- The trip is saved in the browser, and the link button copies an address that holds it. There's no server.
+- One trip is saved in the browser, and the link button copies an address that holds it. There's no server. The page asks before a link or an example replaces any trip but an untouched example, since Undo only lasts until the tab is closed or reloaded.
 
 ```sh
 stet run --watch   # Serves it at http://127.0.0.1:8080.
@@ -74,7 +74,7 @@ stet release       # Writes the site to site/dist.
 - The verdict goes by the peak of tiredness on duties after a layover, and a lead of under 3 points is a draw.
 - A plan follows the suggestion until it's edited. Picking an example or another take-off time starts both plans afresh.
 - If the flights change while the form is open, as from another tab, saving it puts back the form's flights. A stop then keeps its clips if it still has the landing and the name that the form started with.
-- A trip has up to 12 flights in up to 14 days.
+- A trip has up to 12 flights in up to 14 days. A link with more clips than its timeline could hold counts as damaged.
 
 ## The code
 

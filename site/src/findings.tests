@@ -81,6 +81,7 @@ test "another take-off time or an example starts both plans afresh, and Undo bri
   } else {
     tab.click("Examples")
     tab.click("Two equal layovers")
+    tab.click("Replace my trip")
     expect tab.is_visible("The example has replaced your trip. Undo brings it back.")
   }
 

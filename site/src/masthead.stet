@@ -42,10 +42,13 @@ pub view Masthead() {
   if @is_editing_flights { <FlightForm on.close={@is_editing_flights = false}/> }
 }
 
-fn open_example(example: Example) {
-  is_own_work = not Example.all.any(it => Document { roster: it.roster() } == trip.document)
-  trip.open(Document { roster: example.roster() })
-  if is_own_work {
+action open_example(example: Example) {
+  skip if running
+
+  (next, was_own_work) = (Document { roster: example.roster() }, trip.is_own_work)
+  if not await trip.may_replace_with(next) { return }
+  trip.open(next)
+  if was_own_work {
     toasts.show("The example has replaced your trip. Undo brings it back.")
   }
 }

@@ -105,7 +105,12 @@ test "whatever I've made stays saved until I agree to a link or an example in it
   for answer in ["escape", "reload", "keep"] {
     ask_for_new_york(tab, by_link)
     match answer {
-      "reload" => tab.reload()
+      "reload" => {
+        // A link stays in the address until it's answered.
+        tab.reload()
+        expect tab.is_visible("Keep my trip") == by_link
+        tab.press("escape")
+      }
       "escape" => tab.press("escape")
       else => tab.click("Keep my trip")
     }

@@ -1,6 +1,7 @@
 // The trip that's open, and what the model makes of it. It's saved in the browser at each change.
 import storage
 import extra/undo
+import widgets/dialog
 import ../rules/advice
 import ../rules/document { Document }
 import ../rules/examples { Example }
@@ -8,6 +9,7 @@ import ../rules/forecast { Forecast }
 import ../rules/plan { Clip, Plan }
 import ../rules/roster { Roster }
 import ../rules/strategy { Strategy }
+import ../rules/wording
 
 var history = undo.History<Document>.new(max_steps: 200)
 
@@ -24,6 +26,7 @@ live store = storage.slot(
 pub live document = @store.value
 pub live roster = @document.roster
 pub live window = @roster.window()
+pub live is_own_work = not Example.all.any(it => Document { roster: it.roster() } == @document)
 pub live can_undo = @history.can_undo()
 pub live can_redo = @history.can_redo()
 
@@ -60,6 +63,18 @@ pub fn open(next: Document) {
   if next == @document { return }
   @history.record(@document)
   @store.set(next)
+}
+
+// Only one trip is saved, and Undo's history isn't, so a trip that's replaced is easily lost.
+pub fn may_replace_with(next: Document) -> Bool {
+  if not @is_own_work { return true }
+  await dialog.confirm(
+    "Replace your trip with {wording.route(next.roster)}?",
+    detail: "Undo brings yours back, but only until this tab is closed or reloaded. To have it for good, keep it now and copy its link.",
+    accept: "Replace my trip",
+    decline: "Keep my trip",
+    is_destructive: true,
+  )
 }
 
 pub fn save_plan(strategy: Strategy, edited: Plan) { set_edits(strategy, edited.clips) }
