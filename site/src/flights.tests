@@ -86,3 +86,11 @@ test "an example opens at its last duty, and Undo goes back" {
   tab.click("Undo")
   expect tab.texts(css(".route")) == ["London → Los Angeles → Tokyo → London"]
 }
+
+test "a stray Escape doesn't throw away the flights that I've typed" {
+  tab = open_form()
+  tab.click("Add a flight")
+  tab.type("Flight 4: To", "Dublin")
+  tab.press("escape")
+  expect tab.count(css("dialog .reading")) == 4
+}
