@@ -94,3 +94,45 @@ test "a stray Escape doesn't throw away the flights that I've typed" {
   tab.press("escape")
   expect tab.count(css("dialog .reading")) == 4
 }
+
+fn change_each_way(tab: BrowserTab) {
+  match each("name", "zone", "ride", "time", "add", "remove") {
+    "name" => tab.type("Home: From", "Leeds")
+    "zone" => tab.type("Flight 2: Time zone", "UTC+8")
+    "ride" => tab.type("Flight 3: Ride, min", "")
+    "time" => tab.type("Flight 1: Leaves, time", "09:15")
+    "add" => tab.click("Add a flight")
+    else => tab.click("Remove flight 2")
+  }
+}
+
+fn form_fields(tab: BrowserTab) -> List<Text> {
+  labels = ["Home: From", "Flight 2: Time zone", "Flight 1: Leaves, time"]
+  labels.map(label => tab.value(label)) + tab.texts(css("dialog .reading"))
+}
+
+// A test's tab says no when the browser asks whether to leave.
+test "any change in the form is there until it's saved, canceled or knowingly discarded" {
+  set_time_limit(120s)
+  tab = open_form()
+  change_each_way(tab)
+  typed = form_fields(tab)
+  for _ in 0..4 { tab.press("escape") }
+  expect form_fields(tab) == typed
+  tab.reload()
+  tab.press("escape")
+  tab.click("Keep editing")
+  expect form_fields(tab) == typed
+
+  tab.press("escape")
+  tab.click("Discard")
+  expect tab.count(css("dialog")) == 0 and tab.is_disabled("Undo")
+}
+
+test "a form with nothing to lose is left with no question" {
+  tab = open_form()
+  tab.type("Home: From", "Leeds")
+  tab.type("Home: From", "London")
+  if each(true, false) { tab.press("escape") } else { tab.reload() }
+  expect tab.count(css("dialog")) == 0
+}
