@@ -1,6 +1,7 @@
 // The dialog in which flights are entered. It works on a draft, so nothing changes until it's
 // saved.
 import icons { Icon }
+import router
 import widgets/dialog
 import widgets/toasts
 import ./icon_button { IconButton }
@@ -10,9 +11,24 @@ import ./rules/wording
 import ./state/trip
 
 pub view FlightForm(on.close) {
-  var draft = Timetable.of(trip.roster)
+  var began_as = Timetable.of(trip.roster)
+  var draft = copy @began_as
   var was_refused = false
   live problem = problem_with(@draft)
+  live has_changes = @draft != @began_as
+
+  task ask_before_reload {
+    run while @has_changes
+
+    await router.ask_before_leaving("Leave without saving the flights?")
+  }
+
+  // Escape is easily pressed by mistake, and Undo can't bring a draft back.
+  action escape() {
+    skip if running
+
+    if not @has_changes or await may_discard() { await on.close() }
+  }
 
   fn save() {
     next = @draft.applied_to(trip.document) catch _ {
@@ -31,7 +47,7 @@ pub view FlightForm(on.close) {
     on.close()
   }
 
-  <dialog.AlertDialog class="flight-form" aria-label="Flights" on.close={on.close()}>
+  <dialog.AlertDialog class="flight-form" aria-label="Flights" on.close={escape()}>
     <form on.submit={save()}>
       <h2>"Flights"</h2>
       <p class="muted">
@@ -88,6 +104,15 @@ pub view FlightForm(on.close) {
       </footer>
     </form>
   </dialog.AlertDialog>
+}
+
+fn may_discard() -> Bool {
+  await dialog.confirm(
+    "Discard your changes to the flights?",
+    accept: "Discard",
+    decline: "Keep editing",
+    is_destructive: true,
+  )
 }
 
 fn problem_with(draft: Timetable) -> Text? {

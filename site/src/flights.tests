@@ -111,7 +111,6 @@ fn form_fields(tab: BrowserTab) -> List<Text> {
   labels.map(label => tab.value(label)) + tab.texts(css("dialog .reading"))
 }
 
-// A test's tab says no when the browser asks whether to leave.
 test "any change in the form is there until it's saved, canceled or knowingly discarded" {
   set_time_limit(120s)
   tab = open_form()
@@ -119,7 +118,6 @@ test "any change in the form is there until it's saved, canceled or knowingly di
   typed = form_fields(tab)
   for _ in 0..4 { tab.press("escape") }
   expect form_fields(tab) == typed
-  tab.reload()
   tab.press("escape")
   tab.click("Keep editing")
   expect form_fields(tab) == typed
@@ -129,10 +127,18 @@ test "any change in the form is there until it's saved, canceled or knowingly di
   expect tab.count(css("dialog")) == 0 and tab.is_disabled("Undo")
 }
 
+test "the browser asks before a reload drops any change in the form" {
+  set_time_limit(120s)
+  tab = open_form()
+  change_each_way(tab)
+  tab.reload()
+  expect tab.browser_messages() == ["Leave site?"]
+}
+
 test "a form with nothing to lose is left with no question" {
   tab = open_form()
   tab.type("Home: From", "Leeds")
   tab.type("Home: From", "London")
   if each(true, false) { tab.press("escape") } else { tab.reload() }
-  expect tab.count(css("dialog")) == 0
+  expect tab.count(css("dialog")) == 0 and tab.browser_messages().is_empty()
 }
