@@ -123,3 +123,15 @@ test "a lane with no room left says so" {
   for _ in 0..20 { tab.click("Adapting: add sleep") }
   expect tab.is_visible("There's no free time left for that. Trim another clip first.")
 }
+
+const first_night = "Sleep, Sun 23:00 – Mon 07:00"
+const tokyo_night = "Sleep, Wed 15:00 – Wed 23:00"
+
+test "after an Undo, Delete takes the clip that's selected" {
+  tab = open_wide()
+  tab.press_in(home_clip(first_night), "delete")
+  tab.click(home_clip(tokyo_night))
+  tab.press("ctrl+z")
+  tab.press("delete")
+  expect not clips(tab, "home", "sleep").has(tokyo_night) and clips(tab, "home", "nap").size == 3
+}
