@@ -135,3 +135,39 @@ test "after an Undo, Delete takes the clip that's selected" {
   tab.press("delete")
   expect not clips(tab, "home", "sleep").has(tokyo_night) and clips(tab, "home", "nap").size == 3
 }
+
+// Leaves Tokyo's sleep clicked, and then moves it in the list of clips, or takes it away.
+fn shift_clips_each_way(tab: BrowserTab) {
+  tab.press_in(home_clip(first_night), "delete")
+  match each("undo", "redo", "other tab", "deselected") {
+    "undo" => tab.press_in(home_clip(tokyo_night), "ctrl+z")
+    "redo" => {
+      tab.click("Undo")
+      tab.press_in(home_clip(tokyo_night), "ctrl+shift+z")
+    }
+    "other tab" => {
+      tab.click(home_clip(tokyo_night))
+      open_wide().press_in(home_clip(night), "delete")
+    }
+    else => {
+      tab.press_in(home_clip(tokyo_night), "right")
+      for _ in 0..2 { tab.press("ctrl+z") }
+    }
+  }
+}
+
+test "however the clips have shifted, a key changes the one that's shown as selected, and no other" {
+  set_time_limit(120s)
+  tab = open_wide()
+  shift_clips_each_way(tab)
+  (before, selected) =
+    (tab.texts(css(".clip .sr-only")), tab.texts(css(".clip[aria-pressed=true] .sr-only")))
+  key = each("delete", "right", "alt+right")
+  tab.press(key)
+  after = tab.texts(css(".clip .sr-only"))
+  expect before.filter(clip => after.count(it => it == clip) < before.count(it => it == clip))
+    == selected
+
+  // The focus and the selection are together again.
+  expect tab.count(css(".clip[aria-pressed=true]:focus")) == tab.count(css(".clip:focus"))
+}
