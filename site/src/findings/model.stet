@@ -43,7 +43,7 @@ pub view Model() {
         <h3>"Keys"</h3>
         <KeyList/>
         <p>
-          "With a clip selected, "
+          "Click a clip or tab to it, and "
           <kbd>"←"</kbd>
           " and "
           <kbd>"→"</kbd>

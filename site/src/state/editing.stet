@@ -35,6 +35,8 @@ pub fn select(id: ClipId) {
   @chosen = trip.plan(id.strategy).clips.get(id.index).map(clip => (id.strategy, clip))
 }
 
+pub fn focus(id: ClipId) { Window.focus("clip-{id.strategy.name}-{id.index}") }
+
 pub fn deselect() { @chosen = none }
 
 pub fn add(strategy: Strategy, kind: Kind) {
@@ -45,8 +47,9 @@ pub fn add(strategy: Strategy, kind: Kind) {
   }
 
   trip.save_plan(strategy, plan)
-  select(ClipId { strategy, index: plan.clips.size - 1 })
-  Window.focus("clip-{strategy.name}-{plan.clips.size - 1}")
+  added = ClipId { strategy, index: plan.clips.size - 1 }
+  select(added)
+  focus(added)
 }
 
 pub fn remove(id: ClipId) {

@@ -15,6 +15,11 @@ pub fn icon_for(kind: Kind) -> icons.Drawing {
   }
 }
 
+fn nudge_and_focus(id: ClipId, grip: Grip, minutes: Int) {
+  editing.nudge(id, grip, minutes)
+  editing.focus(id)
+}
+
 pub view ClipBox(id: ClipId, clip: Clip) {
   fn grab(event: PointerEvent, grip: Grip) {
     // The track underneath would otherwise move the playhead.
@@ -22,14 +27,16 @@ pub view ClipBox(id: ClipId, clip: Clip) {
     if event.button == 0 { editing.begin_drag(id, grip, event.id, moment_under(event)) }
   }
 
+  // An Undo or another tab can leave the focus on a clip that isn't the selected one. If none is
+  // selected, a key only selects this one.
   fn press(event: KeyEvent) {
     grip: Grip = if event.alt { :start } else if event.shift { :end } else { :whole }
-    match event.key {
-      "ArrowLeft" => editing.nudge(id, grip, -editing.step)
-      "ArrowRight" => editing.nudge(id, grip, editing.step)
-      "Delete" | "Backspace" => editing.remove(id)
-      "Enter" | " " => editing.select(id)
-      "Escape" => {
+    match (event.key, editing.selected) {
+      ("ArrowLeft", some(selected)) => nudge_and_focus(selected, grip, -editing.step)
+      ("ArrowRight", some(selected)) => nudge_and_focus(selected, grip, editing.step)
+      ("Delete" | "Backspace", some(selected)) => editing.remove(selected)
+      ("ArrowLeft" | "ArrowRight" | "Delete" | "Backspace" | "Enter" | " ", _) => editing.select(id)
+      ("Escape", _) => {
         editing.cancel_drag()
         editing.deselect()
       }
