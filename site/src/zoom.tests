@@ -81,6 +81,21 @@ test "zoomed out, a click that slips by a pixel or two doesn't move a clip, and 
   }
 }
 
+// Presses the middle of the first sleep, and lets go this many pixels along.
+fn slide_first_sleep(tab: BrowserTab, pixels: F64) {
+  middle = tab.bounding_box(css("#clip-home-0")).width / 2.0
+  tab.point_at(css("#clip-home-0"), middle, 10.0)
+  tab.pointer_down()
+  tab.point_at(css("#clip-home-0"), middle + pixels, 10.0)
+  tab.pointer_up()
+}
+
+test "in a small window, a click that slips by two pixels doesn't move a clip" {
+  tab = open_trip(Example.equal_layovers.roster(), 800)
+  slide_first_sleep(tab, 2.0)
+  expect tab.count(css(".origin", text: "Suggested plan")) == 2
+}
+
 test "the plans' headings keep their margin when the timeline is scrolled to its end" {
   set_time_limit(120s)
   tab = open_trip(two_weeks(), 1400)
