@@ -96,6 +96,21 @@ test "in a small window, a click that slips by two pixels doesn't move a clip" {
   expect tab.count(css(".origin", text: "Suggested plan")) == 2
 }
 
+test "at any width and zoom, a slip of two pixels is a click, and a longer pull is a drag" {
+  set_time_limit(120s)
+  tab = open_trip(Example.equal_layovers.roster(), each(1400, 1000, 600))
+  zoom_fully(tab, "Zoom in")
+  loop {
+    tab.type("Playhead", "540")
+    for slip in [-2.0, 2.0] { slide_first_sleep(tab, slip) }
+    expect tab.count(css(".origin", text: "Suggested plan")) == 2
+    slide_first_sleep(tab, -15.0)
+    tab.click("Reset to the suggestion")
+    if tab.is_disabled("Zoom out") { break }
+    tab.click("Zoom out")
+  }
+}
+
 test "the plans' headings keep their margin when the timeline is scrolled to its end" {
   set_time_limit(120s)
   tab = open_trip(two_weeks(), 1400)
