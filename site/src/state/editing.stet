@@ -98,11 +98,11 @@ fn drag_by(pointer: Int) -> Drag? {
   if @drag is some(current) and current.pointer == pointer { current } else { none }
 }
 
-// A press that barely moves is a click, and mustn't snap the clip to a new time. With the whole
-// trip squeezed in, a step can be less than a pixel.
+// A press that barely moves is a click, and mustn't snap the clip to a new time. A step can be
+// less than a pixel.
 fn Drag.plan_at(self, to: Instant) -> Plan {
   minutes = (to - @from).abs()
-  is_click = minutes < step or (zoom.factor == zoom.whole_trip and zoom.pixels(minutes) < 3.0)
+  is_click = minutes < step or zoom.pixels(minutes) < 3.0
   if is_click { @plan } else { adjusted(@plan, @id.index, @grip, to - @from) }
 }
 
