@@ -142,3 +142,12 @@ test "a form with nothing to lose is left with no question" {
   if each(true, false) { tab.press("escape") } else { tab.reload() }
   expect tab.count(css("dialog")) == 0 and tab.browser_messages().is_empty()
 }
+
+test "a trip that ends with a quick turnaround opens at the start of that whole duty" {
+  tab = open_form()
+  for verb in ["Leaves", "Reaches"] { tab.type("Flight 3: {verb}, date", "2027-02-03") }
+  tab.type("Flight 3: Leaves, time", "13:45")
+  tab.type("Flight 3: Reaches, time", "19:00")
+  tab.click("Save flights")
+  expect local_clock(tab) == "Los Angeles, Tue 2 Feb 07:30"
+}
