@@ -165,6 +165,11 @@ test "the dials are the plain model's, from one end of the trip to the other" {
   set_time_limit(120s)
   opened = open_each_trip()
   (tab, steps) = (opened.tab, opened.home.readings.size / 15)
+
+  // They open at the start of the last duty.
+  first = opened.home.at(opened.home.duties[opened.home.duties.size - 1].start)
+  expect local_clock(tab) == "{first.place.name}, {date(first.local)} {clock_face(first.local)}"
+
   for stop in 0..=16 {
     minutes = steps * stop / 16 * 15
     tab.type("Playhead", "{minutes}")
