@@ -7,13 +7,15 @@ const minutes_a_second = 4.0 * F64(hour)
 var chosen: Instant? = none
 pub var is_playing = false
 
+live duties = trip.roster.duties()
+
 // Until it's moved, it rests at the start of the last duty, where the two plans have had their say.
 pub live at =
-  (@chosen else trip.roster.last().working_time().start).clamp(trip.window.start, trip.window.end)
+  (@chosen else @duties[@duties.size - 1].span.start).clamp(trip.window.start, trip.window.end)
 
 // The starts and ends of the duties, and of the trip.
 live landmarks = [trip.window.start]
-  + trip.roster.duties().flat_map(duty => [duty.span.start, duty.span.end])
+  + @duties.flat_map(duty => [duty.span.start, duty.span.end])
   + [trip.window.end]
 
 pub fn go_to(moment: Instant) {
