@@ -1,0 +1,24 @@
+// How the places' names sit in the text round them.
+import test_tabs { BrowserTab, css, open_tab }
+
+with test_tabs
+
+// The opening trip, with other names for its four places.
+fn open_named(names: [Str]) -> BrowserTab {
+  tab = open_tab("/")
+  tab.click("Edit flights")
+  for i, field in ["Home: From", "Flight 1: To", "Flight 2: To", "Flight 3: To"] {
+    tab.type(field, names[i])
+  }
+
+  tab.click("Save flights")
+  tab
+}
+
+// A browser lays out what's between these two marks by itself.
+fn isolated(name: Str) -> Text { "\u{2068}{name}\u{2069}" }
+
+test "a route through two places in Arabic reads in the order that it's flown" {
+  tab = open_named(["London", "دبي", "الدوحة", "London"])
+  expect tab.texts(css(".route")) == ["London → {isolated("دبي")} → {isolated("الدوحة")} → London"]
+}
