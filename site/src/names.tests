@@ -22,3 +22,17 @@ test "a route through two places in Arabic reads in the order that it's flown" {
   tab = open_named(["London", "دبي", "الدوحة", "London"])
   expect tab.texts(css(".route")) == ["London → {isolated("دبي")} → {isolated("الدوحة")} → London"]
 }
+
+test "wherever a right-to-left name is shown, it's kept apart from the text beside it" {
+  names = ["תל אביב", "دبي", "الدوحة", "މާލެ"]
+  tab = open_named(names)
+  tab.type("Playhead", "1200")
+  tips = [1, 2, 3].map(n => tab.attribute(css(":nth-child({n} of .flight)"), "data-tip") else "")
+  shown = tab.screen() + tips.join(" ")
+  for name in names {
+    expect shown.contains(isolated(name)) and not shown.replace(isolated(name), "").contains(name)
+  }
+
+  tab.click("Edit flights")
+  expect tab.value("Flight 1: To") == names[1]
+}
