@@ -15,7 +15,7 @@ pub view Dials() {
   <div class="dials dark">
     <PlanDials strategy={:home}/>
     <div class="local" role="group" aria-label="Local time">
-      <h3>"{@place.name}, {wording.date(@local.date)}"</h3>
+      <h3>"{wording.name(@place)}, {wording.date(@local.date)}"</h3>
       <figure class="local-clock">
         <LocalFace time={@local.minute}/>
         <figcaption>
@@ -54,7 +54,7 @@ view PlanDials(strategy: Strategy) {
     </div>
     <p>
       "Body "
-      <span class="gap">{wording.gap(@body_time - @local.minute, @place.name)}</span>
+      <span class="gap">{wording.gap(@body_time - @local.minute, wording.name(@place))}</span>
       ". "
       <span class="light-note">{situation.in_light(@forecast, playhead.at)}</span>
       "."

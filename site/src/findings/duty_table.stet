@@ -107,5 +107,5 @@ view Peak(row: DutyRow, strategy: Strategy, points: Int) {
 fn homecoming(strategy: Strategy) -> Text {
   last = trip.roster.last()
   body_offset = trip.forecast(strategy).body.offset_at(last.working_time().end)
-  wording.gap(body_offset - last.to.offset, last.to.name)
+  wording.gap(body_offset - last.to.offset, wording.name(last.to))
 }

@@ -23,7 +23,7 @@ pub view Layovers() {
 
 view LayoverCard(layover: Layover) {
   <article class="panel">
-    <h3>"{wording.length(layover.span.length())} off in {layover.place.name}"</h3>
+    <h3>"{wording.length(layover.span.length())} off in {wording.name(layover.place)}"</h3>
     <div class="line">
       <strong>"Local time"</strong>
       <span class="times">{wording.local_span(trip.roster, layover.span)}</span>

@@ -44,7 +44,7 @@ pub view TakeOffs() {
           <Choice roster={roster} peaks={@peaks.get(index)} top={@top}/>
         }
       </div>
-      <p>"First take-off, {trip.roster.home().name} time"</p>
+      <p>"First take-off, {wording.name(trip.roster.home())} time"</p>
     </div>
   </Chapter>
 }

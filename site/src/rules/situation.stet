@@ -6,7 +6,7 @@ import ./wording
 
 pub fn on_roster(roster: Roster, at: Instant) -> Text {
   if roster.flights.first_where(flight => flight.air().has(at)) is some(flight) {
-    return "Flying to {flight.to.name}, {wording.length(flight.arrives - at)} to go"
+    return "Flying to {wording.name(flight.to)}, {wording.length(flight.arrives - at)} to go"
   }
 
   for duty in roster.duties() {

@@ -1,7 +1,7 @@
 // How times, lengths and routes are written.
 import time
 import ./clock { Instant, MinuteOfDay, Offset, WallTime, hour }
-import ./roster { Duty, Roster }
+import ./roster { Duty, Place, Roster }
 import ./span { Span }
 
 const weekdays = ["Mon", "Tue", "Wed", "Thu", "Fri", "Sat", "Sun"]
@@ -46,6 +46,16 @@ pub fn local_span(roster: Roster, during: Span) -> Text {
 
 pub fn local_moment(roster: Roster, at: Instant) -> Text { day_and_time(roster.local_time(at)) }
 
+// A name that may run from right to left is isolated, or it would turn the arrows and figures beside
+// it round. The first such script in Unicode is Hebrew.
+pub fn name(place: Place) -> Text {
+  for letter in place.name.chars {
+    if letter >= '\u{590}' { return "\u{2068}{place.name}\u{2069}" }
+  }
+
+  place.name
+}
+
 pub fn route(roster: Roster) -> Text { stops(roster.flights) }
 
 pub fn duty_route(roster: Roster, duty: Duty) -> Text {
@@ -53,7 +63,7 @@ pub fn duty_route(roster: Roster, duty: Duty) -> Text {
 }
 
 fn stops(flights: [roster.Flight]) -> Text {
-  flights[0].from.name + flights.map(flight => " → {flight.to.name}").join("")
+  name(flights[0].from) + flights.map(flight => " → {name(flight.to)}").join("")
 }
 
 expect clock_time(5) == "00:05" and clock_time(23 * hour + 59) == "23:59"

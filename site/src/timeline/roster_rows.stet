@@ -58,9 +58,9 @@ pub view RosterRow() {
       <Band
         class="flight"
         span={flight.air()}
-        data-tip="{flight.from.name} → {flight.to.name}, {length}"
+        data-tip="{wording.name(flight.from)} → {wording.name(flight.to)}, {length}"
       >
-        <strong><Icon name={icons.plane}/><span>{flight.to.name}</span></strong>
+        <strong><Icon name={icons.plane}/><span>{wording.name(flight.to)}</span></strong>
         <small>
           {length} if flight.crosses_date_line() { " · date line" }
         </small>
@@ -69,7 +69,7 @@ pub view RosterRow() {
     for layover in trip.roster.layovers() key layover.span.start {
       <Band class="layover" span={layover.span}>
         <strong>"{wording.length(layover.span.length())} off"</strong>
-        <small>"{layover.place.name}, {wording.offset(layover.place.offset)}"</small>
+        <small>"{wording.name(layover.place)}, {wording.offset(layover.place.offset)}"</small>
       </Band>
     }
   </Row>
