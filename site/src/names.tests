@@ -36,3 +36,9 @@ test "wherever a right-to-left name is shown, it's kept apart from the text besi
   tab.click("Edit flights")
   expect tab.value("Flight 1: To") == names[1]
 }
+
+test "a home with a long name doesn't push the page off a phone's screen" {
+  tab = open_named(["W".repeat(30), "Los Angeles", "Tokyo", "London"])
+  tab.resize(360, 740)
+  expect not tab.overflows_horizontally(css("html"))
+}
