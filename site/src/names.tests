@@ -1,5 +1,9 @@
 // How the places' names sit in the text round them.
 import test_tabs { BrowserTab, css, open_tab }
+import ./rules/document { Document }
+import ./rules/examples { Example }
+import ./rules/link
+import ./rules/roster { Flight, Place, Roster }
 
 with test_tabs
 
@@ -41,4 +45,22 @@ test "a home with a long name doesn't push the page off a phone's screen" {
   tab = open_named(["W".repeat(30), "Los Angeles", "Tokyo", "London"])
   tab.resize(360, 740)
   expect not tab.overflows_horizontally(css("html"))
+}
+
+// The form takes 30 letters, and a link can have any number.
+test "however long the names are, each stays inside the part of the page that shows it" {
+  name = "W".repeat(each(30, 200))
+  roster = Roster(Example.equal_layovers.roster().flights.map(flight => Flight {
+    ..flight,
+    from: Place { ..flight.from, name },
+    to: Place { ..flight.to, name },
+  }))
+
+  tab = open_tab("/#{link.write(Document { roster })}")
+  for width in [1400, 360] {
+    tab.resize(width, 740)
+    for part in ["html", ".dials", ".local", "article:first-child", ".homecoming"] {
+      expect not tab.overflows_horizontally(css(part))
+    }
+  }
 }
