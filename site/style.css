@@ -37,6 +37,9 @@ html { background: var(--paper) }
 body { background: none; font-variant-numeric: tabular-nums }
 h2, h3 { font-family: var(--font-heading) }
 
+/* These hold the names of places, which can be one long word. */
+h2, h3, p { overflow-wrap: anywhere }
+
 [data-strategy="home"] { --plan: var(--plan-home) }
 [data-strategy="adapt"] { --plan: var(--plan-adapt) }
 

@@ -1,6 +1,6 @@
 .page { max-width: 96rem; margin-inline: auto; padding: 0.5rem clamp(0.6rem, 2vw, 2rem) 3rem }
 
-.route { margin: 0; overflow-wrap: anywhere; font-size: clamp(1.3rem, 3vw, 1.75rem); line-height: 1.2 }
+.route { margin: 0; font-size: clamp(1.3rem, 3vw, 1.75rem); line-height: 1.2 }
 .verdict { margin: 0.1rem 0 0; color: var(--muted-foreground) }
 
 .stage {
