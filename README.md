@@ -4,6 +4,14 @@ A web page that shows flight crews why equal hours off can feel so different. It
 
 It's a teaching model with round numbers. It isn't medical advice, and can't say whether a roster is safe or legal. It's written in Stet, whose pages are experimental, and has only been tried in Chromium.
 
+## Open questions
+
+- **Should a stop have a second offset, for a night when its clocks change?** It has one, so the ticket's times then give a wrong length. New York at 19:00 on 14 March 2027 to London at 06:00 takes 7 hours, and shows as 6 after a landing at UTC−5. For now, enter that take-off by the clocks as they were on landing.
+- **Should "date line" be a box to tick?** The page knows only offsets, so it gives London to a place at UTC+13 the label, whichever way the flight goes. No figure depends on it.
+- **Should the browser keep several trips?** It keeps one, so looking at a link or an example means giving up your own, or copying its link first. Picking another take-off time drops edited clips with only a message and Undo.
+- **Should the form ask if another tab has changed the flights since it opened?** Saving it puts back its own, and only this tab's Undo has the other's trip.
+- **Is 20 hours the right limit on a flight?** It catches most wrong dates, but would refuse a longer nonstop flight.
+
 ## Using it
 
 - **Scrub** by dragging along the timeline, or press Play. The dials under the playhead show local time, and each plan's body time and tiredness. A duty is red where it falls in the body's night.
@@ -62,6 +70,7 @@ stet release       # Writes the site to site/dist.
 **Where the proofs stop.** They're about the files in rules/, and not about which plan's answers the page draws where. They say nothing about a call that panics. A trip that's read from a link or from storage is checked against a trip's rules at run time, as it's read. The rest is only tested:
 - The rules' figures are compared with a plain model that calls none of them. The trips are drawn at random, with up to 12 flights and with zones, rides and stops at their limits. None of them makes the suggestions or the model panic.
 - The page's figures are read back for the opening trip. For the other three examples, a trip through odd zones with and without edits, and the longest trip, they're compared with that model: the dates, the dials, the red marks, the curves, the cards, the table and the verdict.
+- Opening a link with thousands of clips is tested against a time limit. Nothing is proved about speed, or about when the page asks before it replaces a trip or drops a draft.
 - The take-off chart, the sky, the dials' hands and where clips are drawn are read back only for the opening trip.
 
 ## What I decided where the brief is silent
