@@ -46,8 +46,8 @@ pub fn local_span(roster: Roster, during: Span) -> Text {
 
 pub fn local_moment(roster: Roster, at: Instant) -> Text { day_and_time(roster.local_time(at)) }
 
-// A name that may run from right to left is isolated, or it would turn the arrows and figures beside
-// it round. The first such script in Unicode is Hebrew.
+// A name that may run from right to left is isolated, or it would turn the arrows and figures
+// beside it round. The first such script in Unicode is Hebrew.
 pub fn name(place: Place) -> Text {
   for letter in place.name.chars {
     if letter >= '\u{590}' { return "\u{2068}{place.name}\u{2069}" }
