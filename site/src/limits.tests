@@ -39,13 +39,15 @@ test "the longest trip can be opened, edited and played" {
 }
 
 // These two tests' time limits are what they check, so keep them tight.
-test "a link with thousands of clips opens, and so does the page afterward" {
+test "a link with thousands of clips opens, reopens and can be edited" {
   set_time_limit(60s)
   clips = shortest_clips(between(utc(1, "20:00"), utc(15, "01:00")), 16)
   document = Document { roster: two_weeks_in_new_york(), home_clips: clips, adapt_clips: clips }
   tab = open_tab("/#{link.write(document)}")
   tab.reload()
   expect clips.size == 2376 and tab.count(css(".clip")) == 2 * 2376
+  for _ in 0..4 { tab.press_in(css("#clip-home-0"), "left") }
+  expect tab.texts(css("#clip-home-0 .sr-only")) == ["Nap, Mon 14:15 – Mon 14:30"]
 }
 
 // The long clips, which find no room, each have every short one in their way.
