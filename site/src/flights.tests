@@ -151,3 +151,27 @@ test "a trip that ends with a quick turnaround opens at the start of that whole 
   tab.click("Save flights")
   expect local_clock(tab) == "Los Angeles, Tue 2 Feb 07:30"
 }
+
+test "Sydney to London nonstop is accepted, and so is any flight of up to 24 hours" {
+  tab = open_form()
+  for _ in 0..2 { tab.click("Remove flight 2") }
+  tab.type("Home: From", "Sydney")
+  tab.type("Home: Time zone", "UTC+11")
+  tab.type("Flight 1: To", "London")
+  tab.type("Flight 1: Time zone", "UTC")
+  tab.type("Flight 1: Leaves, time", "16:00")
+  tab.type("Flight 1: Reaches, date", "2027-02-02")
+  for (lands, length) in [("03:00", "22 h"), ("05:00", "24 h")] {
+    tab.type("Flight 1: Reaches, time", lands)
+    tab.click("Save flights")
+    expect problem(tab).is_empty()
+    tab.reload()
+    expect tab.texts(css(".flight small")) == [length]
+    tab.click("Edit flights")
+  }
+
+  tab.type("Flight 1: Reaches, time", "05:01")
+  tab.click("Save flights")
+  expect problem(tab)
+    == ["Flight 1: It would take over 24 hours. Check the dates and the time zones."]
+}
