@@ -52,7 +52,7 @@ pub fn shortest_clips(during: Span, apart: Int) -> List<Clip> {
 }
 
 pub type Zone = Int where -48 <= it <= 56
-pub type FlightMinutes = Int where 1 <= it <= 1200
+pub type FlightMinutes = Int where 1 <= it <= 1440
 pub type GroundMinutes = Int where 0 <= it <= 3000
 
 pub data Hop { zone: Zone, ride: roster.RideMinutes, wait: GroundMinutes, length: FlightMinutes }
@@ -94,7 +94,7 @@ pub fn hard_roster(seed: u32) -> Roster {
   start = lean(edit dice, earliest, latest)
   var place = hard_place(edit dice, "Home"), departs = start
   for stop in 1..=lean(edit dice, 1, 12) {
-    arrives = departs + lean(edit dice, 1, 20 * hour)
+    arrives = departs + lean(edit dice, 1, 24 * hour)
     if arrives - start > 14 * clock.day { break }
     to = hard_place(edit dice, "Stop {stop}")
     flights.push(Flight { from: place, to, departs, arrives })

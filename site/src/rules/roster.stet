@@ -37,7 +37,7 @@ pub fn Flight.from_ticket(from: Place, to: Place, leaves: WallTime, lands: WallT
   spec elapsed = on_the_clocks - (to.offset - from.offset)
   spec take_off = leaves.date * 1440 + leaves.minute - from.offset
   spec is_in_range = earliest_instant <= take_off and take_off + elapsed <= latest_instant
-  claim succeeds == (0 < elapsed <= 20 * 60 and is_in_range)
+  claim succeeds == (0 < elapsed <= 24 * 60 and is_in_range)
   claim if succeeds { result.arrives - result.departs == elapsed }
 
   claim if succeeds { result.leaves() == leaves and result.lands() == lands }
@@ -49,6 +49,13 @@ pub fn Flight.from_ticket(from: Place, to: Place, leaves: WallTime, lands: WallT
   if arrives - departs > max_flight_hours * hour { fail FlightProblem.too_long }
   if arrives > latest_instant { fail FlightProblem.out_of_range }
   Flight { from, to, departs, arrives }
+}
+
+// The limit on a flight's length is there to catch a wrong date. However short the flight, its
+// ticket is refused if the landing is dated a day late.
+pub proof fn refuses_late_date(flight: Flight, late: WallTime) {
+  require late.date == flight.lands().date + 1 and late.minute == flight.lands().minute
+  claim Flight.from_ticket(flight.from, flight.to, flight.leaves(), late) fails
 }
 
 pub fn Flight.air(self) -> Span { Span { start: @departs, end: @arrives } }

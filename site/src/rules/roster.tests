@@ -32,7 +32,7 @@ test "a ticket that can't be flown is refused" {
     london,
     london,
     on(1, "00:00"),
-    on(1, "20:01"),
+    on(2, "00:01"),
   ) fails FlightProblem.too_long
   long_ago = WallTime { date: 0, minute: 0 }
   expect Flight.from_ticket(london, new_york, long_ago, long_ago) fails FlightProblem.out_of_range
