@@ -10,7 +10,6 @@ It's a teaching model with round numbers. It isn't medical advice, and can't say
 - **Should "date line" be a box to tick?** The page knows only offsets, so it gives London to a place at UTC+13 the label, whichever way the flight goes. No figure depends on it.
 - **Should the browser keep several trips?** It keeps one, so looking at a link or an example means giving up your own, or copying its link first. Picking another take-off time drops edited clips with only a message and Undo.
 - **Should the form ask if another tab has changed the flights since it opened?** Saving it puts back its own, and only this tab's Undo has the other's trip.
-- **Is 20 hours the right limit on a flight?** It catches most wrong dates, but would refuse a longer nonstop flight.
 
 ## Using it
 
@@ -31,7 +30,7 @@ stet release       # Writes the site to site/dist.
 ## The rules that it keeps
 
 **Elapsed time is exact across time zones and the date line.**
-- Proved: a flight lasts the difference between its ticket's times, less the difference between the offsets, and those times read back unchanged. A ticket is accepted just when that's more than nothing and at most 20 hours, in the years 2000 to 2099 by UTC.
+- Proved: a flight lasts the difference between its ticket's times, less the difference between the offsets, and those times read back unchanged. A ticket is accepted just when that's more than nothing and at most 24 hours, in the years 2000 to 2099 by UTC. So one whose landing is dated a day late is always refused.
 - Proved: flights are accepted as a trip just when there are 1 to 12 in at most 14 days, and each leaves from where the last one landed, at that landing or later. When the form accepts them, they have its dates, times, zones and rides.
 - Proved: local time is home's until the first take-off, and then that of the place last taken off for. It goes on a minute each minute, except at a take-off, where it jumps by the difference between the offsets.
 - Only tested: that the form accepts every such trip, that the limits on a flight's date fall in those years, and writing dates and lengths as text.

@@ -6,7 +6,7 @@ import ./span { Span }
 pub const report_minutes = 60   // Duty begins this long before take-off.
 pub const release_minutes = 30  // It ends this long after landing.
 pub const max_ride_minutes = 180
-pub const max_flight_hours = 20
+pub const max_flight_hours = 24
 pub const max_flights = 12
 pub const max_trip_days = 14
 
