@@ -33,11 +33,17 @@ test "a damaged link says so, and leaves the trip alone" {
   expect tab.texts(css(".route")) == example_route
 }
 
-test "a saved trip that breaks the rules gives way to the example" {
+const unreadable = "The saved trip couldn't be read, so an example has taken its place."
+
+test "a saved trip that's cut short or breaks the rules gives way to the example, and says so" {
   tab = open_blank_tab()
-  tab.store(:local, "trip", `{"roster":{"flights":[]}}`)
+  tab.store(:local, "trip", each(`{"roster":`, `{"roster":{"flights":[]}}`))
   tab.visit("/")
-  expect tab.texts(css(".route")) == example_route
+  expect tab.texts(css(".route")) == example_route and tab.is_visible(unreadable)
+}
+
+test "a first visit says nothing of a saved trip" {
+  expect not open_tab("/").is_visible(unreadable)
 }
 
 test "a saved sleep that runs over every duty is shown only where the crew is off" {
