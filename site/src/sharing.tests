@@ -1,5 +1,5 @@
 import json
-import test_tabs { BrowserTab, css, open_blank_tab, open_tab }
+import test_tabs { BrowserTab, css, open_blank_tab, open_tab, wait }
 import ./helpers { clips, local_clock }
 import ./rules/document { Document }
 import ./rules/examples { Example }
@@ -40,6 +40,28 @@ test "a saved trip that's cut short or breaks the rules gives way to the example
   tab.store(:local, "trip", each(`{"roster":`, `{"roster":{"flights":[]}}`))
   tab.visit("/")
   expect tab.texts(css(".route")) == example_route and tab.is_visible(unreadable)
+}
+
+test "whatever was saved, and however the page meets it, it's shown or the page says that it isn't" {
+  set_time_limit(120s)
+  whole = json.encode(Document { roster: Example.quick_turn.roster() })
+  saved = each(whole, whole.first_bytes(100), whole.replace("-300", "-301"), "", "null")
+  way = each("visit", "link", "another tab")
+  tab = if way == "another tab" { open_tab("/") } else { open_blank_tab() }
+  tab.store(:local, "trip", saved)
+  if way != "another tab" {
+    tab.visit(if way == "link" { new_york_link } else { "/" })
+  }
+
+  // The message waits for someone who has looked away.
+  wait(1m)
+  expect tab.is_visible(unreadable) == (saved != whole)
+  is_new_york = tab.texts(css(".route")) == ["London → New York → London"]
+  expect is_new_york == (saved == whole or way == "link")
+
+  tab.click("Home time: add nap")
+  tab.reload()
+  expect not tab.is_visible(unreadable)
 }
 
 test "a first visit says nothing of a saved trip" {
