@@ -2,6 +2,7 @@
 import storage
 import extra/undo
 import widgets/dialog
+import widgets/toasts
 import ../rules/advice
 import ../rules/document { Document }
 import ../rules/examples { Example }
@@ -35,6 +36,17 @@ live home_edits = shown_edits(:home)
 live adapt_edits = shown_edits(:adapt)
 live home_forecast = run_model(@roster, :home, @home_edits)
 live adapt_forecast = run_model(@roster, :adapt, @adapt_edits)
+
+// The message stays until it's dismissed, even if a link or an edit has saved another trip since.
+task tell_if_unreadable {
+  run while @store.is_unreadable
+
+  toasts.show(
+    "The saved trip couldn't be read, so an example has taken its place.",
+    kind: :error,
+    duration: 0s,
+  )
+}
 
 fn shown_edits(strategy: Strategy) -> List<Clip>? {
   if @preview is some((previewed, clips)) and previewed == strategy { return clips }
