@@ -9,7 +9,6 @@ It's a teaching model with round numbers. It isn't medical advice, and can't say
 - **Should a stop have a second offset, for a night when its clocks change?** It has one, so the ticket's times then give a wrong length. New York at 19:00 on 14 March 2027 to London at 06:00 takes 7 hours, and shows as 6 after a landing at UTC−5. For now, enter that take-off by the clocks as they were on landing.
 - **Should "date line" be a box to tick?** The page knows only offsets, so it gives London to a place at UTC+13 the label, whichever way the flight goes. No figure depends on it.
 - **Should the browser keep several trips?** It keeps one, so looking at a link or an example means giving up your own, or copying its link first. Picking another take-off time drops edited clips with only a message and Undo.
-- **Should the form ask if another tab has changed the flights since it opened?** Saving it puts back its own, and only this tab's Undo has the other's trip.
 
 ## Using it
 
@@ -81,7 +80,7 @@ stet release       # Writes the site to site/dist.
 - A nap works just as sleep does.
 - The verdict goes by the peak of tiredness on duties after a layover, and a lead of under 3 points is a draw.
 - A plan follows the suggestion until it's edited. Picking an example or another take-off time starts both plans afresh.
-- If the flights change while the form is open, as from another tab, saving it puts back the form's flights. A stop then keeps its clips if it still has the landing and the name that the form started with.
+- If the flights change while the form is open, as from another tab, Save flights asks first, and asks again if they change while it's asking. A yes puts back the form's flights. A stop then keeps its clips if it still has the landing and the name that the form started with.
 - A trip has up to 12 flights in up to 14 days. A link with more clips than its timeline could hold counts as damaged.
 
 ## The code

@@ -140,6 +140,7 @@ test "clips stay with their stops if another tab changes the flights while the f
 
   // This puts Los Angeles back, though its clips have gone.
   tab.click("Save flights")
+  tab.click("Replace the trip")
   expect rests(tab)[0] == "Sleep, Sun 23:00 – Mon 06:30" and rests(tab)[1..] == tokyo + london
 }
 

@@ -5,13 +5,14 @@ import router
 import widgets/dialog
 import widgets/toasts
 import ./icon_button { IconButton }
-import ./rules/roster { max_flights, release_minutes, report_minutes }
+import ./rules/roster { Roster, max_flights, release_minutes, report_minutes }
 import ./rules/timetable { LocalEntry, Stop, Timetable }
 import ./rules/wording
 import ./state/trip
 
 pub view FlightForm(on.close) {
-  var began_as = Timetable.of(trip.roster)
+  var opened_on = copy trip.roster
+  var began_as = Timetable.of(@opened_on)
   var draft = copy @began_as
   var was_refused = false
   live problem = problem_with(@draft)
@@ -30,7 +31,16 @@ pub view FlightForm(on.close) {
     if not @has_changes or await may_discard() { await on.close() }
   }
 
-  fn save() {
+  action save() {
+    skip if running
+
+    // Another tab may change the flights again while the question is open.
+    var replaceable = copy @opened_on
+    while @problem is none and trip.roster != replaceable {
+      replaceable = copy trip.roster
+      if not await may_replace(replaceable) { return }
+    }
+
     next = @draft.applied_to(trip.document) catch _ {
       @was_refused = true
       return
@@ -44,7 +54,7 @@ pub view FlightForm(on.close) {
     }
 
     trip.open(next)
-    on.close()
+    await on.close()
   }
 
   <dialog.AlertDialog class="flight-form" aria-label="Flights" on.close={escape()}>
@@ -110,6 +120,16 @@ fn may_discard() -> Bool {
   await dialog.confirm(
     "Discard your changes to the flights?",
     accept: "Discard",
+    decline: "Keep editing",
+    is_destructive: true,
+  )
+}
+
+fn may_replace(saved: Roster) -> Bool {
+  await dialog.confirm(
+    "Replace {wording.route(saved)} with your flights?",
+    detail: "Another tab or a link has changed the flights since you opened this form. Undo in this tab brings them back, but only until it's closed or reloaded.",
+    accept: "Replace the trip",
     decline: "Keep editing",
     is_destructive: true,
   )
