@@ -168,3 +168,32 @@ test "a link opens with no question over an untouched example, or over its own t
   tab.visit("/#{fragment}")
   expect tab.count(css("dialog")) == 0 and tab.texts(css(".route")) == ["London → Seattle → London"]
 }
+
+test "a link to the opening trip that was copied from an earlier version has the same peaks" {
+  copied = "/#trip="
+    + "eyJyb3N0ZXIiOnsiZmxpZ2h0cyI6W3siZnJvbSI6eyJuYW1lIjoiTG9uZG9uIiwib2Zmc2V0IjowLCJyaWRlIjo2"
+    + "MH0sInRvIjp7Im5hbWUiOiJMb3MgQW5nZWxlcyIsIm9mZnNldCI6LTQ4MCwicmlkZSI6NjB9LCJkZXBhcnRzIjoz"
+    + "MDAyNDYwMCwiYXJyaXZlcyI6MzAwMjUyNjB9LHsiZnJvbSI6eyJuYW1lIjoiTG9zIEFuZ2VsZXMiLCJvZmZzZXQi"
+    + "Oi00ODAsInJpZGUiOjYwfSwidG8iOnsibmFtZSI6IlRva3lvIiwib2Zmc2V0Ijo1NDAsInJpZGUiOjYwfSwiZGVw"
+    + "YXJ0cyI6MzAwMjY0MzAsImFycml2ZXMiOjMwMDI3MTIwfSx7ImZyb20iOnsibmFtZSI6IlRva3lvIiwib2Zmc2V0"
+    + "Ijo1NDAsInJpZGUiOjYwfSwidG8iOnsibmFtZSI6IkxvbmRvbiIsIm9mZnNldCI6MCwicmlkZSI6NjB9LCJkZXBh"
+    + "cnRzIjozMDAyODI5MCwiYXJyaXZlcyI6MzAwMjkxNDV9XX19"
+  tab = open_tab(new_york_link)
+  tab.visit(copied)
+  expect tab.texts(css(".route")) == example_route
+  expect tab.has_text(css(".verdict"), "peaks at 74 on home time and 67 when adapting")
+}
+
+test "a trip that an earlier version saved has the same clips and peaks" {
+  saved = `{"roster":{"flights":[{"from":{"name":"London","offset":0,"ride":60},`
+    + `"to":{"name":"New York","offset":-300,"ride":45},"departs":30024600,"arrives":30025080},`
+    + `{"from":{"name":"New York","offset":-300,"ride":45},`
+    + `"to":{"name":"London","offset":0,"ride":60},"departs":30026880,"arrives":30027300}]},`
+    + `"home_clips":[{"kind":"nap","span":{"start":30025200,"end":30025290}}]}`
+  tab = open_blank_tab()
+  tab.store(:local, "trip", saved)
+  tab.visit("/")
+  expect tab.texts(css("[data-strategy=home] .clip .sr-only")) == ["Nap, Mon 15:00 – Mon 16:30"]
+  expect clips(tab, "adapt", "sleep")[1] == "Sleep, Mon 23:00 – Tue 07:00"
+  expect tab.texts(css(".tiredness .peak")) == ["80", "171", "32", "64"]
+}
