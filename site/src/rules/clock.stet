@@ -7,8 +7,10 @@ pub const day = 1440
 // Minutes since the start of 1970, in UTC.
 pub type Instant = Int
 
-// How many minutes a place's clocks are ahead of UTC.
-pub type Offset = Int where -720 <= it <= 840 and it % 15 == 0
+// How many minutes a place's clocks are ahead of UTC. A change of clocks can take that an hour past
+// the farthest time zones.
+pub type Offset = Int where -780 <= it <= 900 and it % 15 == 0
+pub type ZoneOffset = Int where -720 <= it <= 840 and it % 15 == 0
 
 pub type MinuteOfDay = Int where 0 <= it < day
 

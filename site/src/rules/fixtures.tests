@@ -3,7 +3,7 @@ import random
 import time
 import ./clock { Instant, WallTime, hour }
 import ./plan { Clip, Kind }
-import ./roster { Flight, Place, Roster }
+import ./roster { ClockChange, Direction, Flight, Place, Roster }
 import ./span { Span }
 
 pub const london = Place { name: "London", offset: 0, ride: 60 }
@@ -31,6 +31,13 @@ pub fn new_york_and_back() -> Roster {
   ])
 }
 
+// London to New York and back, in the same minutes whether or not the clocks there change.
+pub fn new_york_and_back_with(change: ClockChange) -> Roster {
+  [out, back] = new_york_and_back().flights else panic("there should be two flights")
+  stop = Place { ..new_york, clock_change: change }
+  Roster([Flight { ..out, to: stop }, Flight { ..back, from: stop }])
+}
+
 // No trip has much more time off than this one.
 pub fn two_weeks_in_new_york() -> Roster {
   Roster([
@@ -55,15 +62,27 @@ pub type Zone = Int where -48 <= it <= 56
 pub type FlightMinutes = Int where 1 <= it <= 1440
 pub type GroundMinutes = Int where 0 <= it <= 3000
 
-pub data Hop { zone: Zone, ride: roster.RideMinutes, wait: GroundMinutes, length: FlightMinutes }
+// `change` is one of the clocks during the wait, and the u16 picks its minute.
+pub data Hop {
+  zone: Zone,
+  ride: roster.RideMinutes,
+  wait: GroundMinutes,
+  length: FlightMinutes,
+  change: (Direction, u16)? = none,
+}
 
-// Any roster of up to four flights, with any zones, rides and turnarounds.
+// Any roster of up to four flights, with any zones, rides, turnarounds and changes of clocks.
 pub fn roster_from(home_zone: Zone, first: Hop, others: [Hop]) -> Roster {
   var place = Place { name: "Home", offset: home_zone * 15, ride: 40 }
   var now = utc(1, "00:00"), flights = List<Flight>()
   for hop in [first] + others[..min(others.size, 3)] {
     to = Place { name: "Stop {flights.size + 1}", offset: hop.zone * 15, ride: hop.ride }
     departs = now + hop.wait
+    if hop.change is some((direction, pick)) and hop.wait > 1 and not flights.is_empty() {
+      place.clock_change = ClockChange { at: now + 1 + Int(pick) % (hop.wait - 1), direction }
+      flights[flights.size - 1].to = place
+    }
+
     now = departs + hop.length
     flights.push(Flight { from: place, to, departs, arrives: now })
     place = to
@@ -96,6 +115,12 @@ pub fn hard_roster(seed: u32) -> Roster {
   for stop in 1..=lean(edit dice, 1, 12) {
     arrives = departs + lean(edit dice, 1, 24 * hour)
     if arrives - start > 14 * clock.day { break }
+    if flights.last()?.arrives is some(landed) and departs - landed > 1 and dice.below(2) == 0 {
+      at = lean(edit dice, landed + 1, departs - 1)
+      place.clock_change = ClockChange { at, direction: Direction.all[dice.below(2)] }
+      flights[flights.size - 1].to = place
+    }
+
     to = hard_place(edit dice, "Stop {stop}")
     flights.push(Flight { from: place, to, departs, arrives })
     just_a_rest = 90 + 2 * to.ride + 2 * hour

@@ -1,5 +1,6 @@
-import ./fixtures { between, new_york_and_back, utc }
+import ./fixtures { between, new_york_and_back, new_york_and_back_with, scattered_clips, utc }
 import ./plan { Clip, Kind }
+import ./roster { ClockChange, Direction }
 
 fn clip(kind: Kind, start: Instant, end: Instant) -> Clip {
   Clip { kind, span: between(start, end) }
@@ -63,4 +64,25 @@ test "the body's night follows the body's clock" {
   expect forecast.body.offset_at(utc(2, "12:00")) == 2
   [night] = forecast.body_nights(back.span) else panic("there should be one night")
   expect night.start == back.span.start and forecast.body.time_at(night.end) == 7 * 60
+}
+
+// New York's stop is 30 hours long.
+test "a change of clocks leaves the body alone, until the sun's new hours change its light" (
+  direction: Direction,
+  pick: u16,
+  seed: u32,
+) {
+  change = ClockChange { at: utc(1, "18:01") + Int(pick) % 1799, direction }
+  (steady, changing) = (new_york_and_back(), new_york_and_back_with(change))
+  clips = scattered_clips(steady.window(), seed, 10)
+  (unchanged, changed) =
+    (Forecast(steady, Plan(steady, clips)), Forecast(changing, Plan(changing, clips)))
+  for at in steady.window().start..=steady.window().end {
+    expect changed.body.time_at(at) == unchanged.body.time_at(at)
+    expect changed.tiredness_at(at) == unchanged.tiredness_at(at)
+    if changed.light_at(at) != unchanged.light_at(at) {
+      expect at >= change.at and at < steady.last().departs
+      break
+    }
+  }
 }

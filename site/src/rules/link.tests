@@ -1,5 +1,8 @@
-import ./fixtures { Hop, Zone, between, new_york_and_back, roster_from, scattered_clips, utc }
+import ./fixtures {
+  Hop, Zone, between, new_york_and_back, new_york_and_back_with, roster_from, scattered_clips, utc,
+}
 import ./plan { Clip }
+import ./roster { ClockChange }
 
 fn tampered(from: Str, to: Str) -> Document? {
   text = json.encode(Document { roster: new_york_and_back() })
@@ -34,6 +37,35 @@ fn with_flight_back_at(departs: Int) -> Document? {
 
 fn times(departs: Int) -> Text {
   `"departs":` + "{departs}," + `"arrives":` + "{departs + 420}"
+}
+
+// The trip with a change of clocks written into some of its places, each known by the text before
+// it.
+fn with_change_in(places: [Str], at: Int) -> Document? {
+  var text = json.encode(Document { roster: new_york_and_back() })
+  change = `"clock_change":{"direction":"back","at":` + "{at}" + `},`
+  for place in places {
+    expect text.contains(place)
+    text = text.replace(place, place + change)
+  }
+
+  read_back(prefix + codec.base64_url(text))
+}
+
+test "a link's change of clocks has to be inside a stop between two flights" {
+  (stop, lands, leaves) = (`"name":"New York",`, utc(1, "18:00"), utc(3, "00:00"))
+  for at in [lands + 1, leaves - 1] {
+    expect with_change_in([stop], at)?.roster
+      == new_york_and_back_with(ClockChange { at, direction: :back })
+  }
+
+  for at in [Int.min_value(), lands, leaves, Int.max_value()] {
+    expect with_change_in([stop], at) is none
+  }
+
+  expect with_change_in([`"to":{` + stop], lands + 1) is none
+  expect with_change_in([`"from":{"name":"London",`], utc(1, "02:00")) is none
+  expect with_change_in([`"to":{"name":"London",`], utc(4, "02:00")) is none
 }
 
 test "a link opens with the same flights, and each plan's own clips" (

@@ -71,7 +71,11 @@ pub fn run(flights: [Flight], clips: [Clip], start: Int, end: Int) -> PlainTrip 
   var earlier_today = 0, later_today = 0
   for at in start..=end {
     place = flights.last_where(flight => flight.departs <= at)?.to else flights[0].from
-    local = at + place.offset
+    var local = at + place.offset
+    if place.clock_change is some(change) and at >= change.at {
+      local += if change.direction == :forward { 60 } else { -60 }
+    }
+
     body = (at * 60 + flights[0].from.offset * 60 + shift) / 60 % 1440
     is_on_duty = duties.any(duty => duty.start <= at < duty.end)
     is_asleep = is_in(clips, :sleep, at) or is_in(clips, :nap, at)

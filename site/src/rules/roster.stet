@@ -1,6 +1,6 @@
 // The flights of a trip, and the duties and time off that follow from them.
 import json { Json }
-import ./clock { Instant, Offset, WallTime, day, hour }
+import ./clock { Instant, Offset, WallTime, ZoneOffset, day, hour }
 import ./span { Span }
 
 pub const report_minutes = 60   // Duty begins this long before take-off.
@@ -19,25 +19,61 @@ pub const latest_instant = 47_482 * day
 
 pub type RideMinutes = Int where 0 <= it <= max_ride_minutes
 
-// `ride` is the time from the airport to the hotel, or to the crew's own beds.
-pub data Place { name: Text, offset: Offset, ride: RideMinutes }
+pub table Direction | minutes: Int {
+  forward           | hour
+  back              | -hour
+}
+
+// `at` is the first minute of the new clocks.
+pub data ClockChange { at: Instant, direction: Direction }
+pub ClockChange is Json
+
+// `offset` is that of the clocks when the crew gets there. `ride` is the time from the airport to
+// the hotel, or to the crew's own beds.
+pub data Place {
+  name: Text,
+  offset: ZoneOffset,
+  ride: RideMinutes,
+  clock_change: ClockChange? = none,
+}
+
 pub Place is Json
+
+pub fn Place.leaving_offset(self) -> Offset {
+  claim result - @offset == match @clock_change?.direction {
+    some(:forward) => 60
+    some(:back) => -60
+    none => 0
+  }
+
+  @offset + (@clock_change?.direction.minutes else 0)
+}
+
+pub fn Place.offset_at(self, at: Instant) -> Offset {
+  if @clock_change is some(change) and change.at <= at { @leaving_offset() } else { @offset }
+}
 
 pub data Flight { from: Place, to: Place, departs: Instant, arrives: Instant }
   where earliest_instant <= departs < arrives <= latest_instant
     and arrives - departs <= max_flight_hours * hour
+    and (from.clock_change is not some(before) or before.at < departs)
+    and (to.clock_change is not some(after) or arrives < after.at)
 
 pub Flight is Json
 
 pub type FlightProblem = lands_first | too_long | out_of_range
 
-// Makes a flight from the local times on its ticket.
+// Makes a flight from the local times on its ticket. It leaves after any change of the clocks where
+// it starts, and lands before any where it ends.
 pub fn Flight.from_ticket(from: Place, to: Place, leaves: WallTime, lands: WallTime) -> Flight {
   spec on_the_clocks = (lands.date - leaves.date) * 1440 + lands.minute - leaves.minute
-  spec elapsed = on_the_clocks - (to.offset - from.offset)
-  spec take_off = leaves.date * 1440 + leaves.minute - from.offset
+  spec elapsed = on_the_clocks - (to.offset - from.leaving_offset())
+  spec take_off = leaves.date * 1440 + leaves.minute - from.leaving_offset()
   spec is_in_range = earliest_instant <= take_off and take_off + elapsed <= latest_instant
-  claim succeeds == (0 < elapsed <= 24 * 60 and is_in_range)
+  spec is_between_changes = (if from.clock_change is some(change) { change.at < take_off })
+    and if to.clock_change is some(change) { take_off + elapsed < change.at }
+
+  claim succeeds == (0 < elapsed <= 24 * 60 and is_in_range and is_between_changes)
   claim if succeeds { result.arrives - result.departs == elapsed }
 
   claim if succeeds { result.leaves() == leaves and result.lands() == lands }
@@ -99,13 +135,24 @@ pub type Roster { pub readonly flights: List<Flight> }
   claim 1 <= @flights.size <= max_flights
   claim every i in 1..@flights.size { follows(@flights[i - 1], @flights[i]) }
   claim @flights[@flights.size - 1].arrives - @flights[0].departs <= max_trip_days * day
+  claim changes_only_between(@flights)
 
 pub Roster is Json
 
-pub type RosterProblem = no_flights | too_many_flights | out_of_order(index: Int) | too_many_days
+pub type RosterProblem =
+  | no_flights
+  | too_many_flights
+  | out_of_order(index: Int)
+  | too_many_days
+  | change_at_end
 
 fn follows(earlier: Flight, later: Flight) -> Bool {
   later.from == earlier.to and earlier.arrives <= later.departs
+}
+
+// Home before the trip and the last stop have no change of clocks.
+fn changes_only_between(flights: [Flight]) -> Bool {
+  flights.first()?.from.clock_change is none and flights.last()?.to.clock_change is none
 }
 
 pub fn Roster.new(flights: [Flight]) -> Roster {
@@ -116,7 +163,9 @@ pub fn Roster.new(flights: [Flight]) -> Roster {
   claim succeeds
     == (1 <= flights.size <= 12
       and is_connected
-      and flights[flights.size - 1].arrives - flights[0].departs <= 14 * 1440)
+      and flights[flights.size - 1].arrives - flights[0].departs <= 14 * 1440
+      and flights[0].from.clock_change is none
+      and flights[flights.size - 1].to.clock_change is none)
   claim if succeeds { result.flights == flights }
 
   if flights.is_empty() { fail RosterProblem.no_flights }
@@ -129,6 +178,7 @@ pub fn Roster.new(flights: [Flight]) -> Roster {
     fail RosterProblem.too_many_days
   }
 
+  if not changes_only_between(flights) { fail RosterProblem.change_at_end }
   Roster { flights }
 }
 
@@ -168,22 +218,44 @@ pub fn Roster.place_at(self, at: Instant) -> read Place {
 }
 
 pub fn Roster.local_time(self, at: Instant) -> WallTime {
-  claim result.date * 1440 + result.minute == at + @place_at(at).offset
+  claim result.date * 1440 + result.minute == at + @place_at(at).offset_at(at)
 
   clock.wall_time(at, @place_at(at).offset)
 }
 
-// A minute on the timeline is a minute on the crew's watches, except where a flight takes off.
-// There they jump by the difference between the two offsets, which carries the date over the date
-// line.
+// A minute on the timeline is a minute on the crew's watches, except at a take-off or a change of
+// clocks. At a take-off they jump by the difference between the two offsets, which carries the date
+// over the date line.
 pub proof fn watches_keep_time(roster: Roster, at: Instant, before: WallTime, after: WallTime) {
   require before == roster.local_time(at - 1) and after == roster.local_time(at)
 
   spec passed = (after.date - before.date) * 1440 + after.minute - before.minute
-  claim if every flight in roster.flights { flight.departs != at } { passed == 1 }
-  claim every flight in roster.flights {
-    if flight.departs == at { passed == 1 + flight.to.offset - flight.from.offset }
+  spec is_uneventful = every flight in roster.flights {
+    flight.departs != at and flight.to.clock_change?.at != at
   }
+
+  claim if is_uneventful { passed == 1 }
+  claim every flight in roster.flights {
+    if flight.departs == at {
+      passed == 1 + flight.to.offset - flight.from.leaving_offset()
+    }
+  }
+
+  claim every flight in roster.flights {
+    if flight.to.clock_change is some(change) and change.at == at {
+      passed == (if change.direction == :forward { 61 } else { -59 })
+    }
+  }
+}
+
+// The harm would be a crew that goes by the page's local time, and is an hour out for its flight. A
+// minute before take-off, the page is a minute short of the time on the ticket.
+pub proof fn leaves_as_ticketed(roster: Roster, index: Size) {
+  require index < roster.flights.size
+
+  spec flight = roster.flights[index]
+  spec shown = roster.local_time(flight.departs - 1)
+  claim shown.date * 1440 + shown.minute + 1 == flight.leaves().date * 1440 + flight.leaves().minute
 }
 
 // The page shows each landing at the time on its ticket, unless the next flight leaves that minute.

@@ -1,5 +1,8 @@
 import time
-import ./fixtures { Hop, Zone, between, london, new_york, new_york_and_back, on, roster_from, utc }
+import ./fixtures {
+  Hop, Zone, between, london, new_york, new_york_and_back, new_york_and_back_with, on, roster_from,
+  utc,
+}
 
 const los_angeles = Place { name: "Los Angeles", offset: -8 * hour, ride: 30 }
 const sydney = Place { name: "Sydney", offset: 11 * hour, ride: 30 }
@@ -74,6 +77,22 @@ test "duties, rides and time off follow from the flights" {
 test "watches change at take-off" {
   expect new_york_and_back().local_time(utc(1, "09:59")) == on(1, "09:59")
   expect new_york_and_back().local_time(utc(1, "10:00")) == on(1, "05:00")
+}
+
+test "the minute after 01:59 is 03:00 when the clocks go forward, and 01:00 when they go back" {
+  (direction, next) = each((Direction.forward, "03:00"), (Direction.back, "01:00"))
+  trip = new_york_and_back_with(ClockChange { at: utc(2, "07:00"), direction })
+  expect trip.local_time(utc(2, "06:59")) == on(2, "01:59")
+  expect trip.local_time(utc(2, "07:00")) == on(2, next)
+}
+
+test "the date line is judged by the clocks at take-off" {
+  change = ClockChange { at: utc(1, "02:00"), direction: :back }
+  auckland = Place { name: "Auckland", offset: 13 * hour, ride: 30 }
+  for (from, crosses) in [(auckland, true), (Place { ..auckland, clock_change: change }, false)] {
+    flight = Flight { from, to: london, departs: utc(2, "00:00"), arrives: utc(2, "23:00") }
+    expect flight.crosses_date_line() == crosses
+  }
 }
 
 test "a stop with less than two hours at the hotel is part of one duty" {

@@ -197,14 +197,15 @@ fn clip_between(start: Instant, end: Instant) -> Clip? {
 // The rest of this file is the terms in which the claims are put.
 
 // 23:00 to 07:00 by the strategy's clock, on the timeline, and 45 minutes clear of every ride.
+// Adapting goes by the clocks that the crew will leave by, for the whole of a stop.
 pub spec fn is_free_night(roster: Roster, strategy: Strategy, night: Span) -> Bool {
-  clock_is_at = if strategy == :home {
-    roster.flights[0].from
+  offset = if strategy == :home {
+    roster.flights[0].from.offset
   } else {
-    roster.place_at(night.start)
+    roster.place_at(night.start).leaving_offset()
   }
 
-  is_night(night, clock_is_at.offset)
+  is_night(night, offset)
     and roster.window().covers(night)
     and every duty in roster.duties() { keeps_clear(night, duty, 45) }
 }

@@ -59,7 +59,7 @@ spec fn has_clip(clips: [Clip], kind: Kind, at: Instant) -> Bool {
 }
 
 spec fn is_day(roster: Roster, at: Instant) -> Bool {
-  7 * 60 <= (at + roster.place_at(at).offset).floor_mod(1440) < 19 * 60
+  7 * 60 <= (at + roster.place_at(at).offset_at(at)).floor_mod(1440) < 19 * 60
 }
 
 spec fn is_outside(duties: [Duty], clips: [Clip], at: Instant) -> Bool {

@@ -1,11 +1,11 @@
 // A roster as it's typed in: local dates and times as they're printed on a ticket, any of which may
 // be missing or impossible.
 import time { Date, TimeOfDay }
-import ./clock { Offset, WallTime, hour }
+import ./clock { WallTime, ZoneOffset, hour }
 import ./document { Document }
 import ./roster { Flight, FlightProblem, Place, RideMinutes, Roster, RosterProblem }
 
-pub data Stop { name: Text, offset: Offset, ride: Int? }
+pub data Stop { name: Text, offset: ZoneOffset, ride: Int? }
 pub data LocalEntry { date: Date?, time: TimeOfDay? }
 
 // A leg starts wherever the one before it ended. `was` is the flight that it was filled in from, or
@@ -166,13 +166,14 @@ fn explain_roster(problem: RosterProblem) -> Text {
     :too_many_flights => "A trip can have up to {roster.max_flights} flights."
     :out_of_order(index) => "Flight {index + 1} takes off before flight {index} has landed."
     :too_many_days => "A trip can last up to {roster.max_trip_days} days."
+    :change_at_end => "Only a stop between two flights can have a change of clocks."
   }
 }
 
 // The offsets that are in use somewhere in the world, and the given one in case it isn't.
-pub fn offset_choices(current: Offset) -> List<Offset> {
+pub fn offset_choices(current: ZoneOffset) -> List<ZoneOffset> {
   odd_ones = [-570, -210, -150, 210, 270, 330, 345, 390, 525, 570, 630, 765, 825]
-  var choices = List<Offset>()
+  var choices = List<ZoneOffset>()
   for offset in -720..=840 by 15 {
     if offset % hour == 0 or offset == current or odd_ones.has(offset) { choices.push(offset) }
   }
