@@ -92,7 +92,7 @@ pub view FlightForm(on.close) {
               class="remove"
               icon={icons.trash_2}
               disabled={@draft.legs.size == 1}
-              on.click={@draft.legs.retain(other => other.id != leg.id)}
+              on.click={@draft.remove_leg(index)}
             />
           </div>
         </fieldset>

@@ -4,9 +4,9 @@ import time { Date, TimeOfDay }
 import ./clock { Instant, WallTime }
 import ./fixtures { FlightMinutes, GroundMinutes, Hop, Zone, roster_from, scattered_clips }
 import ./plan { Kind, Plan }
-import ./roster { Flight, RideMinutes }
+import ./roster { Direction, Flight, RideMinutes }
 import ./span
-import ./timetable { LocalEntry, Timetable }
+import ./timetable { ChangeEntry, LocalEntry, Timetable }
 
 type Shift = Int where -3000 <= it <= 3000
 
@@ -18,6 +18,7 @@ type Change =
   | land(u8, Shift)
   | ride(u8, RideMinutes)
   | zone(u8, Zone)
+  | clocks(u8, Direction?)
   | remove(u8)
   | add(GroundMinutes, FlightMinutes)
 
@@ -57,8 +58,10 @@ fn changed(take form: Timetable, change: Change, new_name: Str) -> Timetable {
     :land(pick, minutes) => times[Int(pick) % count].1 += minutes / 4
     :ride(pick, minutes) => form.legs[Int(pick) % count].to.ride = minutes
     :zone(pick, zone) => form.legs[Int(pick) % count].to.offset = zone * 15
+    :clocks(pick, direction) => form.legs[Int(pick) % count].to.clock_change =
+      direction.map(it => ChangeEntry { direction: it, when: form.legs[0].lands })
     :remove(pick) => {
-      _ = form.legs.remove(Int(pick) % count)
+      form.remove_leg(Int(pick) % count)
       _ = times.remove(Int(pick) % count)
     }
     :add(wait, length) => {
@@ -70,8 +73,15 @@ fn changed(take form: Timetable, change: Change, new_name: Str) -> Timetable {
   }
 
   for i, (departs, arrives) in times {
-    form.legs[i].leaves = typed(clock.wall_time(departs, form.origin(i).offset))
-    form.legs[i].lands = typed(clock.wall_time(arrives, form.legs[i].to.offset))
+    (from, offset) = (form.origin(i), form.legs[i].to.offset)
+    gained = from.clock_change?.direction.minutes else 0
+    form.legs[i].leaves = typed(clock.wall_time(departs + gained, from.offset))
+    form.legs[i].lands = typed(clock.wall_time(arrives, offset))
+
+    // Any change of clocks comes just after the landing, so that it lets the flights move freely.
+    if edit form.legs[i].to.clock_change is some(entry) {
+      entry.when = typed(clock.wall_time(arrives + 1, offset))
+    }
   }
 
   form

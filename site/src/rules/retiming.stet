@@ -1,10 +1,11 @@
-// The same trip at other times of day. Every flight moves together, so the hours on duty and the
-// hours off stay exactly as they were, and only their place on the body's clock changes.
+// The same trip at other times of day. The flights and any changes of clocks move together, so the
+// hours on duty and the hours off stay exactly as they were, and only their place on the body's
+// clock changes.
 import ./advice
 import ./clock { day, hour }
 import ./comparison
 import ./forecast { Forecast }
-import ./roster { Flight, Roster, earliest_instant, latest_instant }
+import ./roster { ClockChange, Flight, Place, Roster, earliest_instant, latest_instant }
 import ./strategy { Strategy }
 import ./tiredness { Points }
 
@@ -27,10 +28,16 @@ fn moved(roster: Roster, minutes: Int) -> Roster? {
   for flight in roster.flights {
     (departs, arrives) = (flight.departs + minutes, flight.arrives + minutes)
     if departs < earliest_instant or arrives > latest_instant { return none }
-    flights.push(Flight { ..flight, departs, arrives })
+    (from, to) = (with_change_moved(flight.from, minutes), with_change_moved(flight.to, minutes))
+    flights.push(Flight { from, to, departs, arrives })
   }
 
   Roster(flights) catch _ { panic("moving a roster broke it") }
+}
+
+fn with_change_moved(place: Place, minutes: Int) -> Place {
+  clock_change = place.clock_change.map(change => ClockChange { ..change, at: change.at + minutes })
+  Place { ..place, clock_change }
 }
 
 // The peak of tiredness after a layover, if the crew follows the suggested plan.

@@ -1,4 +1,4 @@
-import ./fixtures { Hop, Zone, london, roster_from, tokyo }
+import ./fixtures { Hop, Zone, hard_roster, london, roster_from, tokyo }
 
 test "every choice has the same hours off, on the same date" (
   home: Zone,
@@ -12,6 +12,18 @@ test "every choice has the same hours off, on the same date" (
     expect choice.layovers().map(it => it.span.length())
       == trip.layovers().map(it => it.span.length())
   }
+}
+
+// Each stop's change of clocks, and how long after the landing it comes.
+fn changes(trip: Roster) -> List<(roster.Direction, Int)?> {
+  trip.flights.map(
+    flight => flight.to.clock_change.map(change => (change.direction, change.at - flight.arrives))
+  )
+}
+
+test "every choice has the same changes of clocks, as long after the same landings" (seed: u32) {
+  trip = hard_roster(seed)
+  for choice in choices(trip) { expect changes(choice) == changes(trip) }
 }
 
 // The hours at which a one-hour flight from Tokyo is offered. There, a day by UTC begins at 09:00.

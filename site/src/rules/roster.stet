@@ -61,7 +61,12 @@ pub data Flight { from: Place, to: Place, departs: Instant, arrives: Instant }
 
 pub Flight is Json
 
-pub type FlightProblem = lands_first | too_long | out_of_range
+pub type FlightProblem =
+  | lands_first
+  | too_long
+  | out_of_range
+  | leaves_before_change
+  | lands_after_change
 
 // Makes a flight from the local times on its ticket. It leaves after any change of the clocks where
 // it starts, and lands before any where it ends.
@@ -79,11 +84,19 @@ pub fn Flight.from_ticket(from: Place, to: Place, leaves: WallTime, lands: WallT
   claim if succeeds { result.leaves() == leaves and result.lands() == lands }
   claim if succeeds { result.from == from and result.to == to }
 
-  (departs, arrives) = (leaves.instant(from.offset), lands.instant(to.offset))
+  (departs, arrives) = (leaves.instant(from.leaving_offset()), lands.instant(to.offset))
   if departs < earliest_instant or departs > latest_instant { fail FlightProblem.out_of_range }
+  if from.clock_change is some(change) and departs <= change.at {
+    fail FlightProblem.leaves_before_change
+  }
+
   if arrives <= departs { fail FlightProblem.lands_first }
   if arrives - departs > max_flight_hours * hour { fail FlightProblem.too_long }
   if arrives > latest_instant { fail FlightProblem.out_of_range }
+  if to.clock_change is some(change) and change.at <= arrives {
+    fail FlightProblem.lands_after_change
+  }
+
   Flight { from, to, departs, arrives }
 }
 
@@ -96,12 +109,14 @@ pub proof fn refuses_late_date(flight: Flight, late: WallTime) {
 
 pub fn Flight.air(self) -> Span { Span { start: @departs, end: @arrives } }
 
-pub fn Flight.leaves(self) -> WallTime { clock.wall_time(@departs, @from.offset) }
+pub fn Flight.leaves(self) -> WallTime { clock.wall_time(@departs, @from.leaving_offset()) }
 
 pub fn Flight.lands(self) -> WallTime { clock.wall_time(@arrives, @to.offset) }
 
 // Whether the date jumps, which it does if the shorter way round the world crosses the date line.
-pub fn Flight.crosses_date_line(self) -> Bool { (@to.offset - @from.offset).abs() > day / 2 }
+pub fn Flight.crosses_date_line(self) -> Bool {
+  (@to.offset - @from.leaving_offset()).abs() > day / 2
+}
 
 pub fn Flight.working_time(self) -> Span {
   claim result.start == @departs - 60 and result.end == @arrives + 30
@@ -220,7 +235,7 @@ pub fn Roster.place_at(self, at: Instant) -> read Place {
 pub fn Roster.local_time(self, at: Instant) -> WallTime {
   claim result.date * 1440 + result.minute == at + @place_at(at).offset_at(at)
 
-  clock.wall_time(at, @place_at(at).offset)
+  clock.wall_time(at, @place_at(at).offset_at(at))
 }
 
 // A minute on the timeline is a minute on the crew's watches, except at a take-off or a change of

@@ -7,10 +7,11 @@ pub table Strategy | title: Str            | short_title: Str {
   adapt            | "Adapt to local time" | "Adapting"
 }
 
+// If a stop's clocks change, adapting goes by the new ones from the start.
 pub fn Strategy.offset_at(self, roster: Roster, at: Instant) -> Offset {
   match self {
     :home => roster.home().offset
-    :adapt => roster.place_at(at).offset
+    :adapt => roster.place_at(at).leaving_offset()
   }
 }
 

@@ -3,10 +3,16 @@
 import time { Date, TimeOfDay }
 import ./clock { WallTime, ZoneOffset, hour }
 import ./document { Document }
-import ./roster { Flight, FlightProblem, Place, RideMinutes, Roster, RosterProblem }
+import ./roster {
+  ClockChange, Direction, Flight, FlightProblem, Place, RideMinutes, Roster, RosterProblem,
+}
+import ./wording
 
-pub data Stop { name: Text, offset: ZoneOffset, ride: Int? }
+pub data Stop { name: Text, offset: ZoneOffset, ride: Int?, clock_change: ChangeEntry? = none }
 pub data LocalEntry { date: Date?, time: TimeOfDay? }
+
+// `when` is by the clocks before the change.
+pub data ChangeEntry { direction: Direction, when: LocalEntry }
 
 // A leg starts wherever the one before it ended. `was` is the flight that it was filled in from, or
 // none if it has been added since.
@@ -31,7 +37,12 @@ pub fn Timetable.of(roster: Roster) -> Timetable {
 }
 
 fn stop(place: Place) -> Stop {
-  Stop { name: place.name, offset: place.offset, ride: place.ride }
+  clock_change = place.clock_change.map(change => ChangeEntry {
+    direction: change.direction,
+    when: entry(clock.wall_time(change.at, place.offset)),
+  })
+
+  Stop { name: place.name, offset: place.offset, ride: place.ride, clock_change }
 }
 
 fn entry(wall: WallTime) -> LocalEntry {
@@ -65,12 +76,34 @@ pub fn Timetable.add_leg(edit self) {
   @legs.push(Leg { id, was: none, to, leaves, lands })
 }
 
+// A change of clocks goes with the flight to its stop, or when no flight follows any more.
+pub fn Timetable.remove_leg(edit self, index: Size) {
+  require index < @legs.size
+  claim @legs.size == old @legs.size - 1
+  claim every i in 0..@legs.size - 1 {
+    @legs[i] == (old @legs)[if i < index { i } else { i + 1 }]
+  }
+
+  claim @legs.last()?.to.clock_change is none
+
+  _ = @legs.remove(index)
+  if not @legs.is_empty() { @legs[@legs.size - 1].to.clock_change = none }
+}
+
 fn Stop.place(self) -> Place {
   if @name.is_blank() { fail Mistake { message: "Give each place a name." } }
   ride = RideMinutes.of(@ride else -1)
     else fail Mistake { message: "A ride has to take from 0 to {roster.max_ride_minutes} minutes." }
 
-  Place { name: @name.trim(), offset: @offset, ride }
+  place = Place { name: @name.trim(), offset: @offset, ride }
+  change = @clock_change else return place
+  when = change.when.wall_time()
+    else fail Mistake { message: "Fill in when the clocks change in {wording.name(place)}." }
+
+  Place {
+    ..place,
+    clock_change: ClockChange { at: when.instant(@offset), direction: change.direction },
+  }
 }
 
 pub fn Timetable.flight(self, index: Size) -> Flight {
@@ -83,19 +116,29 @@ pub fn Timetable.flight(self, index: Size) -> Flight {
     else fail Mistake { message: "Fill in both dates and both times." }
 
   Flight.from_ticket(from, to, leaves, lands) catch problem {
-    fail Mistake { message: explain_flight(problem) }
+    fail Mistake { message: explain_flight(problem, from, to) }
   }
 }
 
-// The flight has the zones and the rides in the form, and reads back as the form's dates and times.
+// The flight has the zones, the rides and the changes of clocks in the form, and reads back as the
+// form's dates and times.
 spec fn is_as_typed(form: Timetable, index: Int, flight: Flight) -> Bool {
   (from, leg) = (if index == 0 { form.home } else { form.legs[index - 1].to }, form.legs[index])
   flight.from.offset == from.offset
     and from.ride == flight.from.ride
     and flight.to.offset == leg.to.offset
     and leg.to.ride == flight.to.ride
-    and reads_as(flight.departs + from.offset, leg.leaves)
+    and changes_as_typed(flight.from, from)
+    and changes_as_typed(flight.to, leg.to)
+    and reads_as(flight.departs + flight.from.leaving_offset(), leg.leaves)
     and reads_as(flight.arrives + leg.to.offset, leg.lands)
+}
+
+spec fn changes_as_typed(place: Place, typed: Stop) -> Bool {
+  place.clock_change?.direction == typed.clock_change?.direction
+    and if place.clock_change is some(change) and typed.clock_change is some(entered) {
+      reads_as(change.at + typed.offset, entered.when)
+    }
 }
 
 spec fn reads_as(local_minutes: Int, entry: LocalEntry) -> Bool {
@@ -154,10 +197,15 @@ spec fn came_from(leg: Leg, flight: Flight) -> Bool {
   leg.was is some(was) and (was.arrives, was.to.name) == (flight.arrives, flight.to.name)
 }
 
-table explain_flight(problem: FlightProblem) -> Text {
-  :lands_first  => "It has to land after it takes off. Check the dates and the time zones."
-  :too_long     => "It would take over {roster.max_flight_hours} hours. Check the dates and the time zones."
-  :out_of_range => "Its dates have to be in the years 2000 to 2099."
+fn explain_flight(problem: FlightProblem, from: Place, to: Place) -> Text {
+  match problem {
+    :lands_first => "It has to land after it takes off. Check the dates and the time zones."
+    :too_long =>
+      "It would take over {roster.max_flight_hours} hours. Check the dates and the time zones."
+    :out_of_range => "Its dates have to be in the years 2000 to 2099."
+    :leaves_before_change => "The clocks in {wording.name(from)} have to change before it takes off. Its take-off is read by the new clocks."
+    :lands_after_change => "The clocks in {wording.name(to)} have to change after it lands."
+  }
 }
 
 fn explain_roster(problem: RosterProblem) -> Text {

@@ -1,4 +1,4 @@
-import ./fixtures { Hop, Zone, hard_roster, new_york_and_back, roster_from }
+import ./fixtures { Hop, Zone, hard_roster, new_york_and_back, on, roster_from }
 
 test "a roster comes back from the form as it went in" (home: Zone, first: Hop, others: [Hop]) {
   trip = roster_from(home, first, others)
@@ -13,6 +13,35 @@ test "a new offset keeps the times on the ticket, so the flights' lengths change
   var form = Timetable.of(new_york_and_back())
   form.legs[0].to.offset = -4 * hour
   expect form.roster().flights.map(flight => flight.air().length()) == [7 * hour, 8 * hour]
+}
+
+// New York is at UTC−5 from 13:00 on the 1st, and its take-off is typed as 19:00 on the 2nd.
+test "a change of clocks is accepted just if it's inside its stop, and otherwise the stop is named" {
+  (direction, last) = each((Direction.forward, on(2, "17:59")), (Direction.back, on(2, "19:59")))
+  var form = Timetable.of(new_york_and_back())
+  for minutes in on(1, "00:00").instant(0)..on(4, "00:00").instant(0) {
+    when = entry(clock.wall_time(minutes, 0))
+    form.legs[0].to.clock_change = ChangeEntry { direction, when }
+    is_inside = on(1, "13:01").instant(0) <= minutes <= last.instant(0)
+    trip = form.roster() catch mistake {
+      expect not is_inside and mistake.message.contains("The clocks in New York")
+      continue
+    }
+
+    expect is_inside and Timetable.of(trip).legs[0].to == form.legs[0].to
+    expect trip.last().air().length() == (if direction == :forward { 8 } else { 6 }) * hour
+  }
+}
+
+test "the clocks can change in the farthest zones too" {
+  (zone, direction) = each((840, Direction.forward), (-720, Direction.back))
+  var form = Timetable.of(new_york_and_back())
+  form.home.offset = zone
+  for edit leg in form.legs { leg.to.offset = zone }
+  form.legs[0].to.clock_change = ChangeEntry { direction, when: entry(on(2, "02:00")) }
+  trip = form.roster()
+  expect trip.last().air().length() == (if direction == :forward { 13 } else { 11 }) * hour
+  expect trip.last().leaves() == on(2, "19:00")
 }
 
 test "whatever is typed, the form gives a roster or says what's wrong" (
