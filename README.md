@@ -14,7 +14,7 @@ It's a teaching model with round numbers. It isn't medical advice, and can't say
 
 - **Scrub** by dragging along the timeline, or press Play. The dials under the playhead show local time, and each plan's body time and tiredness. A duty is red where it falls in the body's night.
 - **Zoom out** until the whole trip fits, however long it is. Labels that have no room are shortened or left out.
-- **Edit flights** takes the local times on the ticket, each place's offset from UTC, and the ride to its hotel. Escape or a reload asks before it drops what's been typed.
+- **Edit flights** takes the local times on the ticket, each place's offset from UTC, and the ride to its hotel. A stop between two flights can be given one change of clocks, an hour forward or back. Escape or a reload asks before it drops what's been typed.
 - **Drag a clip** of sleep, a nap, daylight or dark glasses to move it, or drag its ends to trim it. The arrow keys move or trim the selected clip by a quarter of an hour, the buttons trim it, and there's Undo.
 - **Below the timeline** are each layover as the body feels it, the same trip at other take-off times, a table of the duties, and the model's numbers.
 - One trip is saved in the browser, and the link button copies an address that holds it. There's no server. The page asks before a link or an example replaces any trip but an untouched example, since Undo only lasts until the tab is closed or reloaded. If the saved trip can't be read, the page shows the opening example and says so.

@@ -1,11 +1,13 @@
 // A stop whose clocks go forward or back.
 import test_tabs { BrowserTab, css, open_tab }
+import time
+import ./helpers { clips, dials, local_clock }
 
 with test_tabs
 
-fn enter(tab: BrowserTab, field: Str, date: Str, time: Str) {
+fn enter(tab: BrowserTab, field: Str, date: Str, reading: Str) {
   tab.type("{field}, date", "2027-{date}")
-  tab.type("{field}, time", time)
+  tab.type("{field}, time", reading)
 }
 
 // London to New York on a Saturday, and back on the Sunday night. The form is left open.
@@ -39,11 +41,174 @@ fn saved_forward() -> BrowserTab {
   tab
 }
 
+fn saved_back() -> BrowserTab {
+  tab = open_weekend(["11-06", "11-07", "11-08"], "UTC−4", "14:00", "07:00")
+  add_change(tab, "Back 1 h", "11-07")
+  tab.click("Save flights")
+  tab
+}
+
+fn typed_change(tab: BrowserTab) -> List<Text> {
+  ["go", "change, date", "change, time"].map(field => tab.value("Flight 1: Clocks {field}"))
+}
+
+fn problem(tab: BrowserTab) -> List<Text> { tab.texts(css("dialog [role=alert]")) }
+
 // The flights and the time off between them.
 fn lengths(tab: BrowserTab) -> List<Text> { tab.texts(css(".flight small, .layover strong")) }
 
-test "the flight after New York's clocks go forward takes seven hours" {
-  tab = saved_forward()
+test "the flight after the clocks go forward takes seven hours, after a reload and by a link too" {
+  set_time_limit(120s)
+  mine = saved_forward()
+  mine.click("Copy link")
+  (_, some(fragment)) = (mine.copied() else "").cut('#') else panic("the link has no fragment")
+  way = each("saved", "reloaded", "link")
+  if way == "reloaded" { mine.reload() }
+  tab = if way == "link" { open_tab("/#{fragment}", browser: "phone") } else { mine }
+
   expect lengths(tab) == ["8 h", "7 h", "27 h 30 min off"]
   expect tab.texts(css("article .times"))[0] == "Sat 13:30 – Sun 18:00"
+  expect clips(tab, "home", "sleep")[1] == "Sleep, Sat 18:00 – Sun 03:00"
+  expect clips(tab, "adapt", "sleep")[1] == "Sleep, Sat 22:00 – Sun 07:00"
+  expect_eight_hours(tab)
+
+  tab.click("Edit flights")
+  expect typed_change(tab) == ["forward", "2027-03-14", "02:00"]
+  expect tab.value("Flight 1: Time zone") == "-300"
+  times = ["1: Leaves", "1: Reaches", "2: Leaves", "2: Reaches"].map(
+    field => "{tab.value("Flight {field}, date")} {tab.value("Flight {field}, time")}"
+  )
+  expect times == ["2027-03-13 10:00", "2027-03-13 13:00", "2027-03-14 19:00", "2027-03-15 06:00"]
+}
+
+// The second sleep of each plan, which is the one in New York.
+fn expect_eight_hours(tab: BrowserTab) {
+  for strategy in ["home", "adapt"] {
+    expect tab.texts(css("[data-strategy={strategy}] .clip[data-kind=sleep] .length"))[1] == "8 h"
+  }
+}
+
+test "a layover in which the clocks go back has an hour more" {
+  tab = saved_back()
+  expect lengths(tab) == ["8 h", "7 h", "28 h 30 min off"]
+  expect tab.texts(css("article .times"))[0] == "Sat 14:30 – Sun 18:00"
+  expect clips(tab, "home", "sleep")[1] == "Sleep, Sat 19:00 – Sun 02:00"
+  expect clips(tab, "adapt", "sleep")[1] == "Sleep, Sun 00:00 – Sun 07:00"
+  expect_eight_hours(tab)
+  tab.click("Edit flights")
+  expect typed_change(tab) == ["back", "2027-11-07", "02:00"]
+}
+
+// Both timelines start on Friday at 18:00 UTC, and the crew is asleep on home time until 07:00 UTC.
+test "the local dial jumps at the change, and the body's doesn't" {
+  is_forward = each(true, false)
+  (tab, hours_in) = if is_forward { (saved_forward(), 37) } else { (saved_back(), 36) }
+  tab.type("Playhead", "{hours_in * 60 - 15}")
+  (local, body) = (local_clock(tab), body_minute(tab))
+  tab.type("Playhead", "{hours_in * 60}")
+  expect (local, local_clock(tab))
+    == if is_forward {
+      ("New York, Sun 14 Mar 01:45", "New York, Sun 14 Mar 03:00")
+    } else {
+      ("New York, Sun 7 Nov 01:45", "New York, Sun 7 Nov 01:00")
+    }
+
+  expect body_minute(tab) == body + 15
+}
+
+fn body_minute(tab: BrowserTab) -> Int {
+  shown = time.TimeOfDay.parse(dials(tab, "home")[0]) else panic("the dial has no time")
+  shown.hour * 60 + shown.minute
+}
+
+test "a change outside its stop is refused by the stop's name, and one just inside is accepted" {
+  set_time_limit(120s)
+  tab = open_march()
+  add_change(tab, "Forward 1 h", "03-13")
+  tab.type("Flight 1: Clocks change, time", "13:00")
+  tab.click("Save flights")
+  expect problem(tab) == ["Flight 1: The clocks in New York have to change after it lands."]
+  for (date, reading) in [("03-14", "18:00"), ("03-15", "02:00")] {
+    enter(tab, "Flight 1: Clocks change", date, reading)
+    tab.click("Save flights")
+    expect problem(tab) == [
+      "Flight 2: The clocks in New York have to change before it takes off. Its take-off is read by the new clocks.",
+    ]
+  }
+
+  tab.type("Flight 1: Clocks change, time", "")
+  tab.click("Save flights")
+  expect problem(tab) == ["Flight 1: Fill in when the clocks change in New York."]
+
+  for (date, reading) in [("03-13", "13:01"), ("03-14", "17:59")] {
+    enter(tab, "Flight 1: Clocks change", date, reading)
+    tab.click("Save flights")
+    expect lengths(tab) == ["8 h", "7 h", "27 h 30 min off"]
+    tab.click("Edit flights")
+    expect typed_change(tab) == ["forward", "2027-{date}", reading]
+  }
+}
+
+test "a change that's added to an edited plan cuts its nap to fit, and Undo brings it all back" {
+  tab = open_march()
+  tab.click("Save flights")
+  tab.press_in(css("[data-strategy=home] .clip", showing: "Sleep, Fri"), "left")
+  expect clips(tab, "home", "nap")[0] == "Nap, Sun 14:30 – Sun 16:30"
+  tab.click("Edit flights")
+  add_change(tab, "Forward 1 h", "03-14")
+  tab.click("Save flights")
+  expect clips(tab, "home", "nap")[0] == "Nap, Sun 15:30 – Sun 17:00"
+  tab.click("Undo")
+  expect clips(tab, "home", "nap")[0] == "Nap, Sun 14:30 – Sun 16:30"
+  expect lengths(tab) == ["8 h", "6 h", "28 h 30 min off"]
+}
+
+test "a change moves with another take-off time, and goes when no flight follows" {
+  tab = saved_forward()
+  tab.click(css(".choice", showing: "12:00"))
+  expect lengths(tab) == ["8 h", "7 h", "27 h 30 min off"]
+  tab.click("Edit flights")
+  expect typed_change(tab) == ["forward", "2027-03-14", "04:00"]
+  tab.click("Remove flight 2")
+  tab.click("Save flights")
+
+  // The timeline ends on Sunday at 22:00 UTC.
+  tab.type("Playhead", "{52 * 60}")
+  expect local_clock(tab) == "New York, Sun 14 Mar 17:00"
+}
+
+test "a change stays with its stop as flights are removed, and one that's dropped doesn't return" {
+  tab = open_tab("/")
+  tab.click("Edit flights")
+  expect tab.count(css(".add-change")) == 2
+  for flight in [1, 2] { tab.click("Flight {flight}: Add a change of clocks") }
+  tab.type("Flight 2: Clocks go", "Back 1 h")
+  expect typed_change(tab) == ["forward", "2027-02-02", "02:00"]
+  tab.click("Remove flight 1")
+  expect typed_change(tab) == ["back", "2027-02-04", "02:00"]
+  tab.click("Remove flight 2")
+  tab.click("Add a flight")
+  expect tab.count(css(".clock-change")) == 0 and tab.count(css(".add-change")) == 1
+}
+
+test "a change can be taken off again, and the focus stays at its stop" {
+  tab = open_march()
+  tab.click("Flight 1: Add a change of clocks")
+  expect tab.is_focused("Flight 1: Clocks go")
+  expect tab.texts(css("dialog .reading")) == ["8 h in the air", "7 h in the air"]
+  tab.click("Flight 1: Remove the change of clocks")
+  expect tab.is_focused("Flight 1: Add a change of clocks")
+  expect tab.texts(css("dialog .reading")) == ["8 h in the air", "6 h in the air"]
+}
+
+test "a stop with no change takes under a line more than the last stop, and one with it fits" {
+  tab = open_tab("/")
+  tab.resize(each(1400, 360), 900)
+  tab.click("Edit flights")
+  rows = tab.bounding_boxes(css("dialog fieldset"))
+  expect rows[1].height - rows[3].height < 16.0
+
+  for flight in [1, 2] { tab.type("Flight {flight}: To", "W".repeat(30)) }
+  tab.click("Flight 1: Add a change of clocks")
+  expect not tab.overflows_horizontally(css("dialog"))
 }

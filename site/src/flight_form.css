@@ -12,7 +12,18 @@ label, .when { min-width: 0; gap: 0.2rem 0.3rem; color: var(--muted-foreground);
 input, select { width: 100%; min-width: 0; color: var(--foreground); font-size: 0.95rem }
 
 .when { display: grid; grid-template-columns: 6fr 5fr }
-.when span { grid-column: 1 / -1; overflow: hidden; text-overflow: ellipsis; white-space: nowrap }
+.when span { grid-column: 1 / -1 }
+.when span, .clock-change span, .add-change { overflow: hidden; text-overflow: ellipsis; white-space: nowrap }
+
+.add-change { display: block; max-width: 100%; margin: -0.5rem 0 -0.35rem; font-size: 0.8rem }
+.clock-change {
+  display: grid;
+  grid-template-columns: 12.6rem 17.5rem 2.3rem;
+  align-items: end;
+  gap: 0.5rem;
+  padding-left: 0.6rem;
+  border-left: 3px solid var(--border);
+}
 
 footer { display: flex; flex-wrap: wrap; gap: 0.5rem }
 .add { margin-right: auto }
@@ -20,6 +31,8 @@ footer { display: flex; flex-wrap: wrap; gap: 0.5rem }
 @media (width < 66rem) {
   .fields { grid-template-columns: 1fr 7.4rem 4.2rem }
   .when { grid-column: 1 / -1 }
+  .clock-change { grid-template-columns: 1fr 2.3rem }
+  .clock-change .when { grid-row: 2 }
   fieldset { position: relative }
   legend { min-height: 2rem; padding: 0.4rem 2.4rem 0 0 }
   .remove { position: absolute; top: -2.3rem; right: 0 }

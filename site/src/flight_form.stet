@@ -5,8 +5,8 @@ import router
 import widgets/dialog
 import widgets/toasts
 import ./icon_button { IconButton }
-import ./rules/roster { Roster, max_flights, release_minutes, report_minutes }
-import ./rules/timetable { LocalEntry, Stop, Timetable }
+import ./rules/roster { Direction, Roster, max_flights, release_minutes, report_minutes }
+import ./rules/timetable { ChangeEntry, LocalEntry, Stop, Timetable }
 import ./rules/wording
 import ./state/trip
 
@@ -29,6 +29,17 @@ pub view FlightForm(on.close) {
     skip if running
 
     if not @has_changes or await may_discard() { await on.close() }
+  }
+
+  // A stop's button and its fields take each other's place, so each hands the focus on.
+  fn add_clock_change(index: Size) {
+    @draft.add_clock_change(index)
+    Window.focus("clocks-{index}")
+  }
+
+  fn remove_clock_change(index: Size) {
+    @draft.legs[index].to.clock_change = none
+    Window.focus("clocks-{index}")
   }
 
   action save() {
@@ -76,15 +87,13 @@ pub view FlightForm(on.close) {
           <div class="fields">
             <StopFields name_label="To" owner={owner} stop={edit @draft.legs[index].to}/>
             <TimeFields
-              verb="Leaves"
-              place={@draft.origin(index).name}
-              owner={owner}
+              heading="Leaves {@draft.origin(index).name}"
+              name="{owner}: Leaves"
               entry={edit @draft.legs[index].leaves}
             />
             <TimeFields
-              verb="Reaches"
-              place={leg.to.name}
-              owner={owner}
+              heading="Reaches {leg.to.name}"
+              name="{owner}: Reaches"
               entry={edit @draft.legs[index].lands}
             />
             <IconButton
@@ -95,6 +104,25 @@ pub view FlightForm(on.close) {
               on.click={@draft.remove_leg(index)}
             />
           </div>
+          if @draft.legs[index].to.clock_change is some(change) {
+            <ChangeFields
+              id="clocks-{index}"
+              place={leg.to.name}
+              owner={owner}
+              change={edit change}
+              on.remove={remove_clock_change(index)}
+            />
+          } else if index < @draft.legs.size - 1 {
+            <button
+              type="button"
+              id="clocks-{index}"
+              class="link add-change"
+              aria-label="{owner}: Add a change of clocks"
+              on.click={add_clock_change(index)}
+            >
+              "Add a change of clocks in {leg.to.name}"
+            </button>
+          }
         </fieldset>
       }
       if @was_refused and @problem is some(message) {
@@ -172,10 +200,28 @@ view StopFields(name_label: Str, owner: Str, edit stop: Stop) {
   </label>
 }
 
-view TimeFields(verb: Str, place: Str, owner: Str, edit entry: LocalEntry) {
+view ChangeFields(id: HtmlName, place: Str, owner: Str, edit change: ChangeEntry, on.remove) {
+  <div class="clock-change">
+    <label>
+      <span>"Clocks in {place} go"</span>
+      <select id={id} aria-label="{owner}: Clocks go" value={edit @change.direction}>
+        <option value={Direction.forward.name}>"Forward 1 h"</option>
+        <option value={Direction.back.name}>"Back 1 h"</option>
+      </select>
+    </label>
+    <TimeFields
+      heading="At, by the clocks before the change"
+      name="{owner}: Clocks change"
+      entry={edit @change.when}
+    />
+    <IconButton label="{owner}: Remove the change of clocks" icon={icons.x} on.click={on.remove()}/>
+  </div>
+}
+
+view TimeFields(heading: Str, name: Str, edit entry: LocalEntry) {
   <div class="when">
-    <span>"{verb} {place}"</span>
-    <input type="date" aria-label="{owner}: {verb}, date" value={edit @entry.date}/>
-    <input type="time" aria-label="{owner}: {verb}, time" value={edit @entry.time}/>
+    <span>{heading}</span>
+    <input type="date" aria-label="{name}, date" value={edit @entry.date}/>
+    <input type="time" aria-label="{name}, time" value={edit @entry.time}/>
   </div>
 }

@@ -96,11 +96,12 @@ test "a stray Escape doesn't throw away the flights that I've typed" {
 }
 
 fn change_each_way(tab: BrowserTab) {
-  match each("name", "zone", "ride", "time", "add", "remove") {
+  match each("name", "zone", "ride", "time", "clocks", "add", "remove") {
     "name" => tab.type("Home: From", "Leeds")
     "zone" => tab.type("Flight 2: Time zone", "UTC+8")
     "ride" => tab.type("Flight 3: Ride, min", "")
     "time" => tab.type("Flight 1: Leaves, time", "09:15")
+    "clocks" => tab.click("Flight 1: Add a change of clocks")
     "add" => tab.click("Add a flight")
     else => tab.click("Remove flight 2")
   }

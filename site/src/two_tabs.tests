@@ -45,12 +45,13 @@ test "it doesn't ask if the other tab has only moved a clip, and keeps that clip
 }
 
 fn change_flights_each_way(tab: BrowserTab) {
-  way = each("take-off", "ride", "time", "remove")
+  way = each("take-off", "ride", "time", "clocks", "remove")
   if way == "take-off" { return tab.click(css(".choice", showing: "20:00")) }
   tab.click("Edit flights")
   match way {
     "ride" => tab.type("Home: Ride, min", "61")
     "time" => tab.type("Flight 3: Reaches, time", "13:46")
+    "clocks" => tab.click("Flight 2: Add a change of clocks")
     else => tab.click("Remove flight 3")
   }
 

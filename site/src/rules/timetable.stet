@@ -76,6 +76,12 @@ pub fn Timetable.add_leg(edit self) {
   @legs.push(Leg { id, was: none, to, leaves, lands })
 }
 
+// It starts as 02:00 on the day after the flight lands.
+pub fn Timetable.add_clock_change(edit self, index: Size) {
+  when = LocalEntry { date: @legs[index].lands.date?.plus_days(1), time: TimeOfDay.of(2, 0, 0) }
+  @legs[index].to.clock_change = ChangeEntry { direction: :forward, when }
+}
+
 // A change of clocks goes with the flight to its stop, or when no flight follows any more.
 pub fn Timetable.remove_leg(edit self, index: Size) {
   require index < @legs.size
