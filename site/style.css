@@ -29,6 +29,7 @@
   --glasses: light-dark(#2b2623, #75655a);
   --earlier: light-dark(#1c86d1, #58b2f2);
   --later: light-dark(#e0701a, #f59a4e);
+  --clock-change: light-dark(#a85d00, #f8c93f);
   --plan-home: light-dark(#0b7a70, #4fd1c0);
   --plan-adapt: light-dark(#a8388f, #f08ad8);
 }

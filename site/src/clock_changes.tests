@@ -212,3 +212,29 @@ test "a stop with no change takes under a line more than the last stop, and one 
   tab.click("Flight 1: Add a change of clocks")
   expect not tab.overflows_horizontally(css("dialog"))
 }
+
+test "the timeline marks the moment of a change, and the layover's card tells of it" {
+  is_forward = each(true, false)
+  (tab, hours_in, words, offsets) = if is_forward {
+    (saved_forward(), 37.0, "forward 1 h: Sun 02:00 becomes Sun 03:00", "UTC−5 → UTC−4")
+  } else {
+    (saved_back(), 36.0, "back 1 h: Sun 02:00 becomes Sun 01:00", "UTC−4 → UTC−5")
+  }
+
+  expect tab.texts(css("#timeline .clock-change")) == ["Go {words}"]
+  expect tab.texts(css("article .clock-change")) == ["The clocks go {words}."]
+  expect tab.texts(css(".layover small")) == ["New York, {offsets}"]
+
+  (track, hours) = (tab.bounding_box(css(".roster")), if is_forward { 86.0 } else { 87.0 })
+  mark = tab.bounding_box(css("#timeline .clock-change"))
+  expect (mark.x - track.x - hours_in * track.width / hours).abs() < 1.0
+
+  // Sunday's sunrise is at 07:00 by the new clocks.
+  sunday = tab.bounding_boxes(css(".local-time .daytime")).first_where(box => box.x > mark.x)
+    else panic("the sun should rise")
+  expect (sunday.x - mark.x - (if is_forward { 4.0 } else { 6.0 }) * track.width / hours).abs()
+    < 1.0
+
+  tab.click("Undo")
+  expect tab.count(css(".clock-change, .clock-changes")) == 0
+}

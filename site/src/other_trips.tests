@@ -9,7 +9,7 @@ import ./rules/examples { Example }
 import ./rules/fixtures { scattered_clips }
 import ./rules/link
 import ./rules/plain_model { PlainDuty, PlainTrip, Reading }
-import ./rules/roster { Flight, Place, Roster }
+import ./rules/roster { ClockChange, Direction, Flight, Place, Roster }
 import ./rules/strategy { Strategy }
 
 with test_tabs
@@ -44,6 +44,23 @@ fn longest() -> Roster {
   flown(st_johns, time.Date { year: 2028, month: 2, day: 22 }, legs)
 }
 
+// The longest trip, with a change of clocks at every stop, from a minute after its landing to a
+// minute before its take-off.
+fn changing_clocks() -> Roster {
+  var flights = copy longest().flights
+  for i in 0..11 {
+    change = ClockChange {
+      at: flights[i].arrives + max(1, min(100 * i, 999)),
+      direction: Direction.all[i % 3 % 2],
+    }
+
+    flights[i].to.clock_change = change
+    flights[i + 1].from.clock_change = change
+  }
+
+  Roster(flights)
+}
+
 fn edited(roster: Roster) -> Document {
   clips = scattered_clips(roster.window(), 1, 80)
   Document { roster, home_clips: clips[..40], adapt_clips: clips[40..] }
@@ -52,12 +69,21 @@ fn edited(roster: Roster) -> Document {
 data Opened { tab: BrowserTab, roster: Roster, home: PlainTrip, adapt: PlainTrip }
 
 fn open_each_trip() -> Opened {
-  document = match each("New York", "San Francisco", "Sydney", "odd", "odd, edited", "longest") {
+  document = match each(
+    "New York",
+    "San Francisco",
+    "Sydney",
+    "odd",
+    "odd, edited",
+    "clocks",
+    "longest",
+  ) {
     "New York" => Document { roster: Example.quick_turn.roster() }
     "San Francisco" => Document { roster: Example.long_stay.roster() }
     "Sydney" => Document { roster: Example.date_line.roster() }
     "odd" => Document { roster: odd_zones() }
     "odd, edited" => edited(odd_zones())
+    "clocks" => Document { roster: changing_clocks() }
     else => Document { roster: longest() }
   }
 
@@ -204,7 +230,9 @@ test "the timeline's flights, dates, red marks and curves are the plain model's"
   var dates: List<Text> = [date(readings[0].local)]
   for i in 1..readings.size - 1 {
     (now, before) = (readings[i], readings[i - 1])
-    if now.local % 1440 == 0 or now.place != before.place { dates.push(date(now.local)) }
+    if now.local / 1440 != before.local / 1440 or now.place != before.place {
+      dates.push(date(now.local))
+    }
   }
 
   expect tab.texts(css(".date")) == dates

@@ -6,7 +6,9 @@ h3 { margin: 0; font-size: 1.2rem }
 strong { color: var(--plan, inherit) }
 .times { color: var(--muted-foreground) }
 
-.strip, dl { grid-column: 1 / -1 }
+.clock-change { margin: 0; color: var(--clock-change) }
+
+.strip, .clock-change, dl { grid-column: 1 / -1 }
 .strip { position: relative; height: 1.5rem; overflow: hidden; border-radius: 0.3rem; background: var(--paper) }
 .sky { height: 0.8rem; background: var(--sky-night) }
 .daytime { inset-block: 0; background: var(--sky-day) }

@@ -32,6 +32,11 @@ view LayoverCard(layover: Layover) {
           <Band class="daytime" span={daytime} within={layover.span}/>
         }
       </div>
+      if layover.place.clock_change is some(change) {
+        <p class="clock-change">
+          "The clocks go {change.direction.name} 1 h: {wording.jump(layover.place, change)}."
+        </p>
+      }
     </div>
     for strategy in Strategy.all { <BodyLine layover={layover} strategy={strategy}/> }
   </article>

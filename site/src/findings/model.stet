@@ -37,7 +37,9 @@ pub view Model() {
         <p>
           "On top of that, the body has a daily low, which adds up to {tiredness.deepest_dip} points at {clock_time(low_point)} by its own clock. An ordinary day at home ends at about 40."
         </p>
-        <p>"Local time is what the crew's watches say, and they change them at take-off."</p>
+        <p>
+          "Local time is what the crew's watches say, and they change them at take-off, or when the clocks change at a stop."
+        </p>
       </div>
       <div class="panel keys">
         <h3>"Keys"</h3>

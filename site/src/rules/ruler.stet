@@ -3,7 +3,7 @@ import ./clock { Instant, day, hour }
 import ./roster { Roster }
 import ./span { Span }
 
-// A stretch in which the local date and the time zone both stay the same.
+// A stretch in which the local date stays the same, and no flight takes off.
 pub data LocalDay { date: Int, span: Span }
 
 pub data Tick { at: Instant, hour: Int }
@@ -14,7 +14,18 @@ pub fn local_days(roster: Roster) -> List<LocalDay> {
   while start < window.end {
     wall = roster.local_time(start)
     take_off = roster.flights.first_where(flight => flight.departs > start)?.departs else window.end
-    end = min(start + day - wall.minute, take_off)
+    var end = min(start + day - wall.minute, take_off)
+
+    // A change of clocks either changes the date at once, or moves the next midnight.
+    if roster.place_at(start).clock_change is some(change) and start < change.at <= end {
+      after = roster.local_time(change.at)
+      end = if after.date == wall.date {
+        min(change.at + day - after.minute, take_off)
+      } else {
+        change.at
+      }
+    }
+
     days.push(LocalDay { date: wall.date, span: Span { start, end: min(end, window.end) } })
     start = end
   }

@@ -1,7 +1,7 @@
 // How times, lengths and routes are written.
 import time
 import ./clock { Instant, MinuteOfDay, Offset, WallTime, hour }
-import ./roster { Duty, Place, Roster }
+import ./roster { ClockChange, Duty, Place, Roster }
 import ./span { Span }
 
 const weekdays = ["Mon", "Tue", "Wed", "Thu", "Fri", "Sat", "Sun"]
@@ -45,6 +45,19 @@ pub fn local_span(roster: Roster, during: Span) -> Text {
 }
 
 pub fn local_moment(roster: Roster, at: Instant) -> Text { day_and_time(roster.local_time(at)) }
+
+// A place's offset, and its new one if its clocks change.
+pub fn offsets(place: Place) -> Text {
+  if place.clock_change is none { return offset(place.offset) }
+  "{offset(place.offset)} → {offset(place.leaving_offset())}"
+}
+
+// The moment of a change, by the clocks before it and after it.
+pub fn jump(place: Place, change: ClockChange) -> Text {
+  before = clock.wall_time(change.at, place.offset)
+  after = clock.wall_time(change.at, place.leaving_offset())
+  "{day_and_time(before)} becomes {day_and_time(after)}"
+}
 
 // A name that may run from right to left is isolated, or it would turn the arrows and figures
 // beside it round. The first such script in Unicode is Hebrew.

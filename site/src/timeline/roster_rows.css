@@ -1,4 +1,5 @@
 .local-time { height: 2.6rem }
+.clock-changes { height: 1.2rem }
 .roster { height: 2.9rem }
 
 .date {
@@ -30,6 +31,12 @@
   line-height: 1.3rem;
 }
 .tick.in-sun { color: #23304f }
+
+/* The line runs up through the sky. */
+.clock-change { inset-block: 0; font-size: 0.72rem; line-height: 1.2rem }
+.clock-change::before { content: ""; position: absolute; inset: -1.3rem auto 0 -1px; border-left: 2px solid var(--clock-change) }
+.clock-change span { display: block; width: fit-content; max-width: 100%; overflow: hidden; text-indent: 0.3rem; text-overflow: ellipsis; white-space: nowrap }
+.clock-change b { color: var(--clock-change) }
 
 .ride { inset-block: 1.15rem; border-radius: 1rem; background: var(--ride) }
 .duty { inset-block: 0.3rem; border-radius: 0.4rem; background: var(--duty) }

@@ -2,6 +2,7 @@
 import icons { Icon }
 import ../rules/clock { hour }
 import ../rules/ruler
+import ../rules/span { Span }
 import ../rules/surroundings
 import ../rules/wording
 import ../state/trip
@@ -43,6 +44,25 @@ pub view LocalTimeRow() {
   </Row>
 }
 
+// Each label starts at its change of clocks, and has the room up to the next one.
+pub view ClockChangeRow() {
+  live stops = trip.roster.flights.map(it => it.to).filter(it => it.clock_change is not none)
+
+  if not @stops.is_empty() {
+    <Row label="Clocks" class="clock-changes">
+      for index, stop in @stops key index {
+        change = stop.clock_change else continue
+        end = @stops.get(index + 1)?.clock_change?.at else trip.window.end
+        <Band class="clock-change" span={Span { start: change.at, end }}>
+          <span data-tip="The clocks in {wording.name(stop)} go {change.direction.name} 1 h: {wording.jump(stop, change)}">
+            <b>"Go {change.direction.name} 1 h: "</b> {wording.jump(stop, change)}
+          </span>
+        </Band>
+      }
+    </Row>
+  }
+}
+
 pub view RosterRow() {
   <Row label="Roster" class="roster">
     for duty in trip.roster.duties() key duty.span.start {
@@ -69,7 +89,7 @@ pub view RosterRow() {
     for layover in trip.roster.layovers() key layover.span.start {
       <Band class="layover" span={layover.span}>
         <strong>"{wording.length(layover.span.length())} off"</strong>
-        <small>"{wording.name(layover.place)}, {wording.offset(layover.place.offset)}"</small>
+        <small>"{wording.name(layover.place)}, {wording.offsets(layover.place)}"</small>
       </Band>
     }
   </Row>

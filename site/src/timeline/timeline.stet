@@ -9,7 +9,7 @@ import ../state/trip
 import ../state/zoom
 import ./band { percent }
 import ./plan_rows { PlanRows }
-import ./roster_rows { LocalTimeRow, RosterRow }
+import ./roster_rows { ClockChangeRow, LocalTimeRow, RosterRow }
 
 pub view Timeline() {
   task follow_playhead {
@@ -26,6 +26,7 @@ pub view Timeline() {
       style.min-width="{zoom.least_width}px"
     >
       <LocalTimeRow/>
+      <ClockChangeRow/>
       <RosterRow/>
       for strategy in Strategy.all { <PlanRows strategy={strategy}/> }
       <div class="playhead-track">
