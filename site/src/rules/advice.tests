@@ -1,10 +1,11 @@
 import ./clock { day, hour }
 import ./fixtures {
-  Hop, Zone, between, london, new_york, new_york_and_back, on, roster_from, tokyo, utc,
+  Hop, Zone, between, london, new_york, new_york_and_back, new_york_and_back_with, on, roster_from,
+  tokyo, utc,
 }
 import ./forecast { Forecast }
 import ./plain_model
-import ./roster { Flight, Place }
+import ./roster { ClockChange, Direction, Flight, Place }
 
 fn four_days_in_tokyo() -> Roster {
   Roster([
@@ -109,4 +110,21 @@ test "in four days in any zone, home time holds the clock, and adapting makes re
   gap = clock.shorter_way(place.offset).abs()
   gap_left = clock.shorter_way(place.offset - adapted).abs()
   expect gap_left <= 30 or gap_left <= gap / 2 or gap_left <= gap - 150
+}
+
+test "at a stop whose clocks change, adapting goes by the new ones throughout, and home time by neither" {
+  (direction, offset) = each((Direction.forward, -4 * hour), (Direction.back, -6 * hour))
+  [out, back] = new_york_and_back().flights else panic("there should be two flights")
+  stop = Place { ..new_york, offset }
+  already_changed = Roster([Flight { ..out, to: stop }, Flight { ..back, from: stop }])
+  for at in [out.arrives + 1, utc(2, "07:00"), back.departs - 1] {
+    trip = new_york_and_back_with(ClockChange { at, direction })
+    expect suggest(trip, :adapt).sleeps() == suggest(already_changed, :adapt).sleeps()
+    expect suggest(trip, :home).sleeps() == suggest(new_york_and_back(), :home).sleeps()
+
+    // The light is the same too, if the sun is.
+    if at == out.arrives + 1 {
+      expect suggest(trip, :adapt).clips == suggest(already_changed, :adapt).clips
+    }
+  }
 }
