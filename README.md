@@ -4,12 +4,6 @@ A web page that shows flight crews why equal hours off can feel so different. It
 
 It's a teaching model with round numbers. It isn't medical advice, and can't say whether a roster is safe or legal. It's written in Stet, whose pages are experimental, and has only been tried in Chromium.
 
-## Open questions
-
-- **Should a stop have a second offset, for a night when its clocks change?** It has one, so the ticket's times then give a wrong length. New York at 19:00 on 14 March 2027 to London at 06:00 takes 7 hours, and shows as 6 after a landing at UTC−5. For now, enter that take-off by the clocks as they were on landing.
-- **Should "date line" be a box to tick?** The page knows only offsets, so it gives London to a place at UTC+13 the label, whichever way the flight goes. No figure depends on it.
-- **Should the browser keep several trips?** It keeps one, so looking at a link or an example means giving up your own, or copying its link first. Picking another take-off time drops edited clips with only a message and Undo.
-
 ## Using it
 
 - **Scrub** by dragging along the timeline, or press Play. The dials under the playhead show local time, and each plan's body time and tiredness. A duty is red where it falls in the body's night.
@@ -28,20 +22,21 @@ stet release       # Writes the site to site/dist.
 
 ## The rules that it keeps
 
-**Elapsed time is exact across time zones and the date line.**
-- Proved: a flight lasts the difference between its ticket's times, less the difference between the offsets, and those times read back unchanged. A ticket is accepted just when that's more than nothing and at most 24 hours, in the years 2000 to 2099 by UTC. So one whose landing is dated a day late is always refused.
-- Proved: flights are accepted as a trip just when there are 1 to 12 in at most 14 days, and each leaves from where the last one landed, at that landing or later. When the form accepts them, they have its dates, times, zones and rides.
-- Proved: local time is home's until the first take-off, and then that of the place last taken off for. It goes on a minute each minute, except at a take-off, where it jumps by the difference between the offsets.
-- Only tested: that the form accepts every such trip, that the limits on a flight's date fall in those years, and writing dates and lengths as text.
+**Elapsed time is exact across time zones, the date line and a change of clocks.**
+- Proved: a flight lasts the difference between its ticket's times, less the difference between the offsets, and those times read back unchanged. If the clocks changed at the stop before it, its take-off is read by the new ones.
+- Proved: a ticket is accepted just when it lasts more than nothing and at most 24 hours, in the years 2000 to 2099 by UTC, and it leaves after any change of clocks where it starts and lands before any where it ends. A ticket that's accepted would be refused with its landing dated a day late.
+- Proved: flights are accepted as a trip just when there are 1 to 12 in at most 14 days, each leaves from where the last one landed, at that landing or later, and only stops between two flights have a change of clocks. When the form accepts them, they have its dates, times, zones, rides and changes of clocks.
+- Proved: local time is home's until the first take-off, and then that of the place last taken off for. It goes on a minute each minute, except that it jumps by the difference between the offsets at a take-off, and by an hour at a change of clocks. It runs up to each take-off at the time on the ticket.
+- Only tested: that the form accepts every such trip and reopens as it was typed, that a change of clocks stays with its stop and moves with another take-off time, that the limits on a flight's date fall in those years, and writing dates and lengths as text.
 
 **Light shifts the clock by body time at that moment, within a daily limit.**
-- Proved: each plan's clock starts on home time, and spends every minute of the timeline in that minute's light. That's dark during sleep, a nap or dark glasses. Otherwise it's daylight on a ride or in a daylight clip while the sun is up, and indoor light at any other time.
+- Proved: each plan's clock starts on home time, and spends every minute of the timeline in that minute's light. That's dark during sleep, a nap or dark glasses. Otherwise it's daylight on a ride or in a daylight clip while the sun is up, and indoor light at any other time. So a change of clocks never moves the body clock by itself, but only through the sun, which follows local time.
 - Proved: in each minute, light from 04:00 to 11:00 body time pulls the clock earlier, and light from 19:00 to 04:00 pulls it later. Otherwise, or in the dark, it stays still. It follows that pull in full, unless its moves that way in the last 24 hours have reached the limit. In any 24 hours, wherever they start, it moves at most 1 hour earlier or 1½ hours later.
 - Only tested: how strong the pull is.
 
 **Suggested sleep never overlaps a duty or a ride.**
 - Proved: no sleep or nap in any plan overlaps a duty, or the ride before or after it. That holds for plans that are suggested, edited, saved or opened from a link. Each flight is inside a duty from an hour before take-off until half an hour after landing.
-- Proved: a suggestion sleeps from 23:00 to 07:00 by its plan's clock, on every night that's wholly on the timeline and 45 minutes clear of the duties and rides. It has at least five hours at a stretch before the trip, and in each layover of 18 hours or more.
+- Proved: a suggestion sleeps from 23:00 to 07:00 by its plan's clock, on every night that's wholly on the timeline and 45 minutes clear of the duties and rides. At a stop whose clocks change, adapting goes by the new ones throughout. It has at least five hours at a stretch before the trip, and in each layover of 18 hours or more.
 - Only tested: the suggestions' naps, their other sleep and their light. They're rules of thumb, and not the best that's possible.
 
 **A plan keeps the clips that fit.**
@@ -66,22 +61,26 @@ stet release       # Writes the site to site/dist.
 - Only tested: that the form's fields and buttons change the right rows. That no two flights match the same row is checked at run time.
 
 **Where the proofs stop.** They're about the files in rules/, and not about which plan's answers the page draws where. They say nothing about a call that panics. A trip that's read from a link or from storage is checked against a trip's rules at run time, as it's read. The rest is only tested:
-- The rules' figures are compared with a plain model that calls none of them. The trips are drawn at random, with up to 12 flights and with zones, rides and stops at their limits. None of them makes the suggestions or the model panic.
-- The page's figures are read back for the opening trip. For the other three examples, a trip through odd zones with and without edits, and the longest trip, they're compared with that model: the dates, the dials, the red marks, the curves, the cards, the table and the verdict.
+- The rules' figures are compared with a plain model that calls none of them. The trips are drawn at random, with up to 12 flights and with zones, rides, stops and changes of clocks at their limits. None of them makes the suggestions or the model panic.
+- The page's figures are read back for the opening trip. For the other three examples, a trip through odd zones with and without edits, and the longest trip with and without a change of clocks at every stop, they're compared with that model: the dates, the dials, the red marks, the curves, the cards, the table and the verdict.
 - Opening a link with thousands of clips is tested against a time limit. Nothing is proved about speed, or about when the page asks before it replaces a trip or drops a draft.
-- The take-off chart, the sky, the dials' hands and where clips are drawn are read back only for the opening trip.
+- The take-off chart, the sky, the dials' hands and where clips are drawn are read back only for the opening trip. The mark for a change of clocks, its line on the card and the next sunrise are read back for one change each way.
 
 ## What I decided where the brief is silent
 
 - A stop that leaves less than two hours at the hotel is part of one duty.
-- The crew's watches change at take-off. Each stop has one fixed offset, so the page knows nothing of daylight saving.
-- A flight is marked as crossing the date line if its two offsets are over 12 hours apart.
+- The crew's watches change at take-off, and when the clocks change at a stop. Home time stays that of the first take-off.
+- The page looks up no time zones, so it only knows of a change of clocks that's entered. A stop between two flights can have one, of an hour. Home before the trip and the last stop have no change.
+- A stop's time zone is the one on landing. Its change is entered by the clocks before it, and starts as forward at 02:00 on the day after the landing. It's dropped as soon as the flight to the stop is removed or no flight follows, and adding a flight doesn't bring it back.
+- A change at a stop that's part of one duty is marked on the timeline, and has no card.
+- A flight is marked as crossing the date line if its offsets at take-off and landing are over 12 hours apart. So London to a place at UTC+13 has the label, whichever way the flight goes. No figure depends on it.
 - The sun is up from 07:00 to 19:00 everywhere. A ride in those hours is daylight. Duty is indoor light, and has no clips or rest on board.
 - A nap works just as sleep does.
 - The verdict goes by the peak of tiredness on duties after a layover, and a lead of under 3 points is a draw.
-- A plan follows the suggestion until it's edited. Picking an example or another take-off time starts both plans afresh.
+- A plan follows the suggestion until it's edited. Picking an example or another take-off time starts both plans afresh, and Undo brings the edits back.
+- The browser keeps one trip, so looking at a link or an example means giving up your own, or copying its link first.
 - If the flights change while the form is open, as from another tab, Save flights asks first, and asks again if they change while it's asking. A yes puts back the form's flights. A stop then keeps its clips if it still has the landing and the name that the form started with.
-- A trip has up to 12 flights in up to 14 days. A link with more clips than its timeline could hold counts as damaged.
+- A trip has up to 12 flights in up to 14 days, and a flight takes up to 24 hours. A link with more clips than its timeline could hold counts as damaged.
 
 ## The code
 
