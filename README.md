@@ -6,7 +6,7 @@ It's a teaching model with round numbers. It isn't medical advice, and can't say
 
 ## Using it
 
-- **Scrub** by dragging along the timeline, or press Play. The dials under the playhead show local time, and each plan's body time and tiredness. A duty is red where it falls in the body's night.
+- **Scrub** by dragging along the timeline, or press Play. The dials under the playhead show local time, and each plan's body time and tiredness. A duty is red where it falls in the body's night. The tiredness dial says when it's off its scale, and the timeline marks each take-off at which the time zone changes.
 - **Zoom out** until the whole trip fits, however long it is. Labels that have no room are shortened or left out.
 - **Edit flights** takes the local times on the ticket, each place's offset from UTC, and the ride to its hotel. A stop between two flights can be given one change of clocks, an hour forward or back. Escape or a reload asks before it drops what's been typed.
 - **Drag a clip** of sleep, a nap, daylight or dark glasses to move it, or drag its ends to trim it. The arrow keys move or trim the selected clip by a quarter of an hour, the buttons trim it, and there's Undo.
@@ -19,6 +19,17 @@ stet test          # The page's tests need Chromium.
 stet prove
 stet release       # Writes the site to site/dist.
 ```
+
+## Rest on board
+
+A flight can have up to two breaks, each in a bunk or a seat. They belong to the flight, so both plans have the same ones, and the page never suggests one.
+
+- **Limits.** A break lasts at least 30 minutes, starts at least 30 minutes after take-off, and ends at least an hour before landing. Two may touch but not overlap, and together they take at most half of the flight. The form refuses anything else, and a link with anything else is damaged.
+- **A break is dark,** so the body clock stays still. Tiredness falls by 4 an hour in the body's night and 2 in its day in a bunk, and by 2 and 1 in a seat, as far as 0. The daily low goes on top.
+- **The duty is as long as before,** but its break minutes aren't red, and count neither as duty in the body's night nor for its peak.
+- **Suggested sleep and naps are the same** with breaks as without. Suggested light goes by the body clock as the breaks leave it, and edited clips stay as they are.
+- **On the timeline,** a break is moved and trimmed as a clip is. It goes as near as its flight's limits allow, and the other break stays put. That's one step of Undo, and makes neither plan an edited one.
+- **A break keeps its time after take-off** when its flight moves, and goes when its flight is removed. An added flight has none. Breaks are saved, linked and undone with the trip, and a change to one in another tab is a change of flights.
 
 ## The rules that it keeps
 
@@ -74,7 +85,7 @@ stet release       # Writes the site to site/dist.
 - A stop's time zone is the one on landing. Its change is entered by the clocks before it, and starts as forward at 02:00 on the day after the landing. It's dropped as soon as the flight to the stop is removed or no flight follows, and adding a flight doesn't bring it back.
 - A change at a stop that's part of one duty is marked on the timeline, and has no card.
 - A flight is marked as crossing the date line if its offsets at take-off and landing are over 12 hours apart. So London to a place at UTC+13 has the label, whichever way the flight goes. No figure depends on it.
-- The sun is up from 07:00 to 19:00 everywhere. A ride in those hours is daylight. Duty is indoor light, and has no clips or rest on board.
+- The sun is up from 07:00 to 19:00 everywhere. A ride in those hours is daylight. Duty is indoor light outside its breaks, and has no clips.
 - A nap works just as sleep does.
 - The verdict goes by the peak of tiredness on duties after a layover, and a lead of under 3 points is a draw.
 - A plan follows the suggestion until it's edited. Picking an example or another take-off time starts both plans afresh, and Undo brings the edits back.
