@@ -2,6 +2,7 @@
 import random
 import time
 import ./clock { Instant, WallTime, hour }
+import ./on_board { Berth, Break }
 import ./plan { Clip, Kind }
 import ./roster { ClockChange, Direction, Flight, Place, Roster }
 import ./span { Span }
@@ -130,6 +131,32 @@ pub fn hard_roster(seed: u32) -> Roster {
   }
 
   Roster(flights)
+}
+
+// The same flights, with up to two breaks on each that's long enough. They lean toward their
+// limits, and are in either order.
+pub fn with_hard_breaks(trip: Roster, seed: u32) -> Roster {
+  var dice = random.new(seed), flights = List<Flight>()
+  for flight in trip.flights {
+    flights.push(flight.with_breaks(hard_breaks(edit dice, flight.arrives - flight.departs)))
+  }
+
+  Roster(flights)
+}
+
+fn hard_breaks(edit dice: random.Rng, minutes: Int) -> List<Break> {
+  var breaks = List<Break>(), free_from = 30, allowed = minutes / 2
+  for _ in 0..lean(edit dice, 0, 2) {
+    longest = min(allowed, minutes - 60 - free_from)
+    if longest < 30 { break }
+    length = lean(edit dice, 30, longest)
+    start = lean(edit dice, free_from, minutes - 60 - length)
+    breaks.push(Break { start, length, berth: Berth.all[dice.below(2)] })
+    (free_from, allowed) = (start + length, allowed - length)
+  }
+
+  dice.shuffle(edit breaks)
+  breaks
 }
 
 fn hard_place(edit dice: random.Rng, name: Str) -> Place {

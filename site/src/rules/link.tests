@@ -1,5 +1,6 @@
 import ./fixtures {
-  Hop, Zone, between, new_york_and_back, new_york_and_back_with, roster_from, scattered_clips, utc,
+  Hop, Zone, between, hard_roster, with_hard_breaks, new_york_and_back, new_york_and_back_with,
+  roster_from, scattered_clips, utc,
 }
 import ./plan { Clip }
 import ./roster { ClockChange }
@@ -66,6 +67,36 @@ test "a link's change of clocks has to be inside a stop between two flights" {
   expect with_change_in([`"to":{` + stop], lands + 1) is none
   expect with_change_in([`"from":{"name":"London",`], utc(1, "02:00")) is none
   expect with_change_in([`"to":{"name":"London",`], utc(4, "02:00")) is none
+}
+
+// The flight out takes eight hours. Each break is a start and a length.
+fn with_breaks_out(breaks: [(Int, Int)]) -> Document? {
+  written = breaks.map(
+    ((start, length)) => json.fill(`{"start":?,"length":?,"berth":"seat"}`, start, length)
+  )
+  landing = "{utc(1, "18:00")},"
+  tampered(landing + `"breaks":[]`, landing + `"breaks":[` + written.join(",") + "]")
+}
+
+test "a link with a break outside the limits isn't opened" {
+  expect with_breaks_out([(300, 120), (30, 120)]) is not none
+  for outside in [(30, 29), (29, 30), (301, 120), (30, 241), (-60, 30), (600, 30), (90, -30)] {
+    expect with_breaks_out([outside]) is none
+  }
+
+  expect with_breaks_out([(30, 60), (89, 60)]) is none
+  expect with_breaks_out([(300, 120), (30, 121)]) is none
+  expect with_breaks_out([(30, 30), (60, 30), (90, 30)]) is none
+  for huge in [Int.min_value(), Int.max_value()] {
+    for outside in [(huge, 30), (30, huge), (huge, huge)] {
+      expect with_breaks_out([outside]) is none and with_breaks_out([outside, outside]) is none
+    }
+  }
+}
+
+test "a link opens with the same breaks" (seed: u32) {
+  document = Document { roster: with_hard_breaks(hard_roster(seed), seed) }
+  expect read_back(write(document)) == document
 }
 
 test "a link opens with the same flights, and each plan's own clips" (

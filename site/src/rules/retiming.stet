@@ -1,6 +1,6 @@
-// The same trip at other times of day. The flights and any changes of clocks move together, so the
-// hours on duty and the hours off stay exactly as they were, and only their place on the body's
-// clock changes.
+// The same trip at other times of day. The flights, their breaks and any changes of clocks move
+// together, so the hours on duty and the hours off stay exactly as they were, and only their place
+// on the body's clock changes.
 import ./advice
 import ./clock { day, hour }
 import ./comparison
@@ -29,7 +29,7 @@ fn moved(roster: Roster, minutes: Int) -> Roster? {
     (departs, arrives) = (flight.departs + minutes, flight.arrives + minutes)
     if departs < earliest_instant or arrives > latest_instant { return none }
     (from, to) = (with_change_moved(flight.from, minutes), with_change_moved(flight.to, minutes))
-    flights.push(Flight { from, to, departs, arrives })
+    flights.push(Flight { ..flight, from, to, departs, arrives })
   }
 
   Roster(flights) catch _ { panic("moving a roster broke it") }

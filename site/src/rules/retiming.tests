@@ -1,4 +1,4 @@
-import ./fixtures { Hop, Zone, hard_roster, london, roster_from, tokyo }
+import ./fixtures { Hop, Zone, hard_roster, london, roster_from, tokyo, with_hard_breaks }
 
 test "every choice has the same hours off, on the same date" (
   home: Zone,
@@ -24,6 +24,13 @@ fn changes(trip: Roster) -> List<(roster.Direction, Int)?> {
 test "every choice has the same changes of clocks, as long after the same landings" (seed: u32) {
   trip = hard_roster(seed)
   for choice in choices(trip) { expect changes(choice) == changes(trip) }
+}
+
+test "every choice has the same breaks, as long after the same take-offs" (seed: u32) {
+  trip = with_hard_breaks(hard_roster(seed), seed)
+  for choice in choices(trip) {
+    expect choice.flights.map(it => it.breaks) == trip.flights.map(it => it.breaks)
+  }
 }
 
 // The hours at which a one-hour flight from Tokyo is offered. There, a day by UTC begins at 09:00.

@@ -1,6 +1,7 @@
 // The flights of a trip, and the duties and time off that follow from them.
 import json { Json }
 import ./clock { Instant, Offset, WallTime, ZoneOffset, day, hour }
+import ./on_board { Break, are_within_limits }
 import ./span { Span }
 
 pub const report_minutes = 60   // Duty begins this long before take-off.
@@ -53,11 +54,19 @@ pub fn Place.offset_at(self, at: Instant) -> Offset {
   if @clock_change is some(change) and change.at <= at { @leaving_offset() } else { @offset }
 }
 
-pub data Flight { from: Place, to: Place, departs: Instant, arrives: Instant }
+// The breaks are in the order that they were entered.
+pub data Flight {
+  from: Place,
+  to: Place,
+  departs: Instant,
+  arrives: Instant,
+  breaks: List<Break> = [],
+}
   where earliest_instant <= departs < arrives <= latest_instant
     and arrives - departs <= max_flight_hours * hour
     and (from.clock_change is not some(before) or before.at < departs)
     and (to.clock_change is not some(after) or arrives < after.at)
+    and on_board.problem_with(breaks, arrives - departs) is none
 
 pub Flight is Json
 
@@ -82,7 +91,9 @@ pub fn Flight.from_ticket(from: Place, to: Place, leaves: WallTime, lands: WallT
   claim if succeeds { result.arrives - result.departs == elapsed }
 
   claim if succeeds { result.leaves() == leaves and result.lands() == lands }
-  claim if succeeds { result.from == from and result.to == to }
+  claim if succeeds {
+    result.from == from and result.to == to and result.breaks.is_empty()
+  }
 
   (departs, arrives) = (leaves.instant(from.leaving_offset()), lands.instant(to.offset))
   if departs < earliest_instant or departs > latest_instant { fail FlightProblem.out_of_range }
@@ -105,6 +116,40 @@ pub fn Flight.from_ticket(from: Place, to: Place, leaves: WallTime, lands: WallT
 pub proof fn refuses_late_date(flight: Flight, late: WallTime) {
   require late.date == flight.lands().date + 1 and late.minute == flight.lands().minute
   claim Flight.from_ticket(flight.from, flight.to, flight.leaves(), late) fails
+}
+
+pub fn Flight.with_breaks(self, breaks: [Break]) -> Flight {
+  claim succeeds == are_within_limits(breaks, @arrives - @departs)
+  claim if succeeds { result.breaks == breaks and result.is_same_ticket(self) }
+
+  if on_board.problem_with(breaks, @arrives - @departs) is some(problem) { fail problem }
+  Flight { ..self, breaks }
+}
+
+pub spec fn Flight.is_same_ticket(self, other: Flight) -> Bool {
+  @from == other.from
+    and @to == other.to
+    and @departs == other.departs
+    and @arrives == other.arrives
+}
+
+pub fn Flight.break_time(self, index: Size) -> Span {
+  start = @departs + @breaks[index].start
+  Span { start, end: start + @breaks[index].length }
+}
+
+// The harm would be a crew that's asleep for a take-off or a landing, or for most of the way.
+// However a flight was made, that can't be.
+pub proof fn is_flown_awake(flight: Flight) {
+  claim flight.breaks.size <= 2
+  claim 2 * flight.breaks.sum(it => it.length) <= flight.arrives - flight.departs
+  claim every i in 0..flight.breaks.size {
+    flight.departs + 30 <= flight.break_time(i).start
+      and flight.break_time(i).start + 30 <= flight.break_time(i).end
+      and flight.break_time(i).end <= flight.arrives - 60
+  }
+
+  claim if flight.breaks.size == 2 { flight.break_time(0).is_clear_of(flight.break_time(1)) }
 }
 
 pub fn Flight.air(self) -> Span { Span { start: @departs, end: @arrives } }

@@ -48,6 +48,10 @@ test "whatever is typed, the form gives a roster or says what's wrong" (
   home: Stop,
   legs: List<Leg>,
 ) {
+  // A random Flight is seldom a valid one, so this gives the generated rows one to start from.
+  place = Place { name: "London", offset: 0, ride: 60 }
+  _ = Flight { from: place, to: place, departs: 30_024_600, arrives: 30_025_080 }
+
   _ = Timetable { home, legs }.roster() catch mistake {
     expect mistake.message.ends_with(".")
     return
