@@ -1,7 +1,7 @@
 import ./clock { day, hour }
 import ./fixtures {
-  Hop, Zone, between, london, new_york, new_york_and_back, new_york_and_back_with, on, roster_from,
-  tokyo, utc,
+  Hop, Zone, between, hard_roster, with_hard_breaks, london, new_york, new_york_and_back,
+  new_york_and_back_with, on, roster_from, tokyo, utc,
 }
 import ./forecast { Forecast }
 import ./plain_model
@@ -127,4 +127,12 @@ test "at a stop whose clocks change, adapting goes by the new ones throughout, a
       expect suggest(trip, :adapt).clips == suggest(already_changed, :adapt).clips
     }
   }
+}
+
+fn rest_clips(plan: Plan) -> List<Clip> { plan.clips.filter(clip => clip.kind.lane == :rest) }
+
+test "suggested sleep and naps are the same with breaks as without" (seed: u32) {
+  (trip, strategy) = (hard_roster(seed), each(Strategy.all))
+  expect rest_clips(suggest(with_hard_breaks(trip, seed), strategy))
+    == rest_clips(suggest(trip, strategy))
 }

@@ -1,8 +1,10 @@
+import ./examples { Example }
 import ./fixtures {
   Hop, Zone, between, hard_roster, london, new_york, new_york_and_back, on, roster_from,
-  scattered_clips, utc,
+  scattered_clips, utc, with_hard_breaks,
 }
 import ./forecast { Effect }
+import ./on_board { Break }
 import ./plain_model
 import ./plan { Clip, Plan }
 import ./span
@@ -60,6 +62,33 @@ test "for any trip and any clips, every figure is the plain model's" (
 test "so is every figure of both suggested plans, for trips at the limits" (seed: u32) {
   trip = hard_roster(seed)
   for strategy in Strategy.all { expect_plain_figures(trip, advice.suggest(trip, strategy)) }
+}
+
+test "so they are with breaks, whether the clips are suggested or fall anywhere" (seed: u32) {
+  trip = with_hard_breaks(hard_roster(seed), seed)
+  expect_plain_figures(trip, advice.suggest(trip, Strategy.all[Int(seed) % 2]))
+  expect_plain_figures(trip, Plan(trip, scattered_clips(trip.window(), seed, 20)))
+}
+
+fn singapore_with(way_back: Break) -> List<Forecast> {
+  [out, back] = Example.rest_on_board.roster().flights else panic("there should be two flights")
+  trip = Roster([out, back.with_breaks([way_back])])
+  Strategy.all.map(strategy => Forecast(trip, advice.suggest(trip, strategy)))
+}
+
+test "a seat does less than a bunk, and tiredness during the break isn't the duty's peak" {
+  plans = singapore_with(Break { start: 7 * hour, length: 5 * hour, berth: :seat })
+  expect plans.map(it => peak_after_layovers(it)) == [48, 75]
+  begins = Example.rest_on_board.roster().last().departs + 7 * hour
+  expect List.filled_by(5 * hour, i => plans[1].tiredness_at(begins + i)).max() == 78
+  expect plans[1].highest_tiredness() >= 78
+}
+
+test "the first turn leaves more of the duty in the body's night" {
+  plans = singapore_with(Break { start: hour, length: 5 * hour, berth: :bunk })
+  expect plans.map(it => peak_after_layovers(it)) == [48, 76]
+  expect plans.map(it => duty_report(it, it.plan.duties[1]).night_minutes)
+    == [6 * hour + 34, 8 * hour + 12]
 }
 
 fn expect_plain_figures(trip: Roster, plan: Plan) {

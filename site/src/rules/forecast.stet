@@ -29,7 +29,7 @@ pub fn Forecast.new(roster: Roster, plan: Plan) -> Forecast {
   }
 
   claim every at in plan.window.start..=plan.window.end {
-    result.activity_at(at) == surroundings.activity_at(plan.duties, plan.clips, at)
+    result.activity_at(at) == surroundings.activity_at(roster, plan.duties, plan.clips, at)
   }
 
   // The debt starts at 22 points, and each minute changes it by that minute's activity and body
@@ -81,15 +81,24 @@ pub fn Forecast.tiredness_at(self, at: Instant) -> Points {
   tiredness.points(@debts[at - @body.start], @body.time_at(at))
 }
 
-// The first minute of the span at which tiredness is at its highest.
+pub fn Forecast.is_on_break(self, at: Instant) -> Bool { @activity_at(at) is :on_break(_) }
+
+// The first minute of a duty at which tiredness is at its highest, leaving out its breaks. No duty
+// starts with a break.
 pub fn Forecast.worst_moment(self, during: Span) -> Instant {
-  claim during.start <= result < max(during.end, during.start + 1)
-  claim every at in during.start..result { @tiredness_at(at) < @tiredness_at(result) }
-  claim every at in result..during.end { @tiredness_at(at) <= @tiredness_at(result) }
+  require not @is_on_break(during.start)
+  claim during.start <= result < max(during.end, during.start + 1) and not @is_on_break(result)
+  claim every at in during.start..result {
+    @is_on_break(at) or @tiredness_at(at) < @tiredness_at(result)
+  }
+
+  claim every at in result..during.end {
+    @is_on_break(at) or @tiredness_at(at) <= @tiredness_at(result)
+  }
 
   var worst = during.start
   for at in during.start..during.end {
-    if @tiredness_at(at) > @tiredness_at(worst) { worst = at }
+    if not @is_on_break(at) and @tiredness_at(at) > @tiredness_at(worst) { worst = at }
   }
 
   worst
@@ -101,10 +110,19 @@ pub fn Forecast.peak_tiredness(self, during: Span) -> Points {
   @tiredness_at(@worst_moment(during))
 }
 
-// Tiredness reaches `points` at some minute of the span, and is never higher there.
+// Outside its breaks, tiredness reaches `points` at some minute of the span, and is never higher.
 pub spec fn Forecast.is_peak(self, points: Int, during: Span) -> Bool {
-  (every at in during.start..during.end { @tiredness_at(at) <= points })
-    and any at in during.start..during.end { @tiredness_at(at) == points }
+  (every at in during.start..during.end { @is_on_break(at) or @tiredness_at(at) <= points })
+    and any at in during.start..during.end { not @is_on_break(at) and @tiredness_at(at) == points }
+}
+
+// The highest tiredness anywhere on the timeline, even during a break.
+pub fn Forecast.highest_tiredness(self) -> Points {
+  claim every at in @plan.window.start..@plan.window.end { @tiredness_at(at) <= result }
+
+  var highest = 0
+  for at in @plan.window.start..@plan.window.end { highest = max(highest, @tiredness_at(at)) }
+  highest
 }
 
 pub spec fn Forecast.is_body_night(self, at: Instant) -> Bool {
@@ -121,10 +139,22 @@ pub fn Forecast.body_nights(self, during: Span) -> List<Span> {
   span.runs(during, at => body_clock.is_night(@body.time_at(at)))
 }
 
-pub fn Forecast.night_minutes(self, during: Span) -> Int {
-  claim result == range_list(during.start, during.end).count(at => @is_body_night(at))
+// The same, less any breaks. Of a duty, these are the parts that are marked.
+pub fn Forecast.nights_off_break(self, during: Span) -> List<Span> {
+  claim every night in result { during.covers(night) }
+  claim every at in during.start..during.end {
+    (@is_body_night(at) and not @is_on_break(at))
+      == any night in result { night.start <= at < night.end }
+  }
 
-  @body_nights(during).sum(night => night.length())
+  span.runs(during, at => body_clock.is_night(@body.time_at(at)) and not @is_on_break(at))
+}
+
+pub fn Forecast.night_minutes(self, during: Span) -> Int {
+  claim result
+    == range_list(during.start, during.end).count(at => @is_body_night(at) and not @is_on_break(at))
+
+  @nights_off_break(during).sum(night => night.length())
 }
 
 // What light does to the clock in one minute. It's `held` if the daily limit stops it.

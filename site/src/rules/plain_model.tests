@@ -1,5 +1,6 @@
 // The teaching model over again, a minute at a time, from README.md and the page's own account of
 // it. It calls none of the rules, so that a slip in one of them can't be in both.
+import ./on_board { Berth }
 import ./plan { Clip, Kind }
 import ./roster { Flight, Place }
 
@@ -10,6 +11,7 @@ pub data PlainDuty { start: Int, end: Int, places: List<Place> }
 
 // `local` is minutes since 1970 on the crew's watches, and `body` is minutes since its midnight.
 // `pull` and `moved` are the seconds by which light would move the clock, and by which it did.
+// During a break, `berth` says where it's taken, and the crew isn't on duty.
 pub data Reading {
   place: Place,
   local: Int,
@@ -17,6 +19,7 @@ pub data Reading {
   tiredness: Int,
   is_on_duty: Bool,
   is_asleep: Bool,
+  berth: Berth?,
   brightness: Int,
   pull: Int,
   moved: Int,
@@ -33,11 +36,12 @@ pub fn PlainTrip.count(self, from: Int, to: Int, holds: fn(Reading) -> Bool) -> 
 }
 
 pub fn PlainTrip.night_minutes(self, duty: PlainDuty) -> Int {
-  @count(duty.start, duty.end, reading => reading.is_night())
+  @count(duty.start, duty.end, reading => reading.is_on_duty and reading.is_night())
 }
 
 pub fn PlainTrip.peak(self, duty: PlainDuty) -> Int {
-  @readings[duty.start - @start..duty.end - @start].map(it => it.tiredness).max() else 0
+  worked = @readings[duty.start - @start..duty.end - @start].filter(it => it.is_on_duty)
+  worked.map(it => it.tiredness).max() else 0
 }
 
 fn duties_of(flights: [Flight]) -> List<PlainDuty> {
@@ -64,6 +68,17 @@ fn is_in(clips: [Clip], kind: Kind, at: Int) -> Bool {
   clips.any(clip => clip.kind == kind and clip.span.start <= at < clip.span.end)
 }
 
+fn berth_of(flights: [Flight], at: Int) -> Berth? {
+  for flight in flights {
+    for taken in flight.breaks {
+      begins = flight.departs + taken.start
+      if begins <= at and at < begins + taken.length { return taken.berth }
+    }
+  }
+
+  none
+}
+
 // The crew is on home time at `start`, and has been up for eleven hours.
 pub fn run(flights: [Flight], clips: [Clip], start: Int, end: Int) -> PlainTrip {
   duties = duties_of(flights)
@@ -77,11 +92,12 @@ pub fn run(flights: [Flight], clips: [Clip], start: Int, end: Int) -> PlainTrip 
     }
 
     body = (at * 60 + flights[0].from.offset * 60 + shift) / 60 % 1440
-    is_on_duty = duties.any(duty => duty.start <= at < duty.end)
+    berth = berth_of(flights, at)
+    is_on_duty = berth is none and duties.any(duty => duty.start <= at < duty.end)
     is_asleep = is_in(clips, :sleep, at) or is_in(clips, :nap, at)
     is_outside = is_in(clips, :daylight, at) or duties.any(duty => is_riding(duty, at))
     var brightness = if is_outside and local % 1440 / 60 is 7..=18 { 6 } else { 1 }
-    if is_asleep or is_in(clips, :glasses, at) { brightness = 0 }
+    if is_asleep or berth is not none or is_in(clips, :glasses, at) { brightness = 0 }
 
     if readings.size >= 1440 {
       earlier_today -= max(readings[readings.size - 1440].moved, 0)
@@ -103,6 +119,7 @@ pub fn run(flights: [Flight], clips: [Clip], start: Int, end: Int) -> PlainTrip 
       tiredness,
       is_on_duty,
       is_asleep,
+      berth,
       brightness,
       pull,
       moved,
@@ -110,6 +127,10 @@ pub fn run(flights: [Flight], clips: [Clip], start: Int, end: Int) -> PlainTrip 
 
     rate = if is_on_duty {
       3
+    } else if berth == :bunk {
+      if reading.is_night() { -4 } else { -2 }
+    } else if berth == :seat {
+      if reading.is_night() { -2 } else { -1 }
     } else if not is_asleep {
       2
     } else if reading.is_night() {

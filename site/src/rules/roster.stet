@@ -1,7 +1,7 @@
 // The flights of a trip, and the duties and time off that follow from them.
 import json { Json }
 import ./clock { Instant, Offset, WallTime, ZoneOffset, day, hour }
-import ./on_board { Break, are_within_limits }
+import ./on_board { Berth, Break, are_within_limits }
 import ./span { Span }
 
 pub const report_minutes = 60   // Duty begins this long before take-off.
@@ -275,6 +275,20 @@ pub fn Roster.place_at(self, at: Instant) -> read Place {
   }
 
   @flights[0].from
+}
+
+// Where the crew is resting, if they're on a break.
+pub fn Roster.berth_at(self, at: Instant) -> Berth? {
+  claim every berth: Berth {
+    (result == berth) == any flight in @flights {
+      any it in flight.breaks {
+        it.berth == berth and it.start <= at - flight.departs < it.start + it.length
+      }
+    }
+  }
+
+  flight = try @flights.first_where(flight => flight.air().has(at))
+  flight.breaks.first_where(it => it.start <= at - flight.departs < it.start + it.length)?.berth
 }
 
 pub fn Roster.local_time(self, at: Instant) -> WallTime {

@@ -23,6 +23,7 @@ pub fn on_roster(roster: Roster, at: Instant) -> Text {
 
 pub fn in_light(forecast: Forecast, at: Instant) -> Text {
   if forecast.activity_at(at) == :asleep { return "Asleep, and the clock is still" }
+  if forecast.is_on_break(at) { return "On a break, and the clock is still" }
   source = match forecast.light_at(at) {
     :dark => return "Dark glasses hold the clock still"
     :indoor => "Indoor light"

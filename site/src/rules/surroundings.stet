@@ -29,27 +29,38 @@ pub data Minute {
 }
 
 pub fn Minute.light(self) -> Light {
-  claim if @activity == :asleep or @wears_glasses { result == :dark }
+  claim if @activity is :asleep | :on_break(_) or @wears_glasses { result == :dark }
   claim if result == :daylight { @is_sun_up and @is_outdoors }
-  claim if @activity != :asleep and not @wears_glasses {
+  claim if @activity is :awake | :on_duty and not @wears_glasses {
     result == (if @is_sun_up and @is_outdoors { :daylight } else { :indoor })
   }
 
-  if @activity == :asleep or @wears_glasses { return :dark }
+  if @activity.is_resting() or @wears_glasses { return :dark }
   if @is_outdoors and @is_sun_up { :daylight } else { :indoor }
 }
 
 // What the traveler is doing at a moment.
-pub spec fn activity_at(duties: [Duty], clips: [Clip], at: Instant) -> Activity {
+pub spec fn activity_at(roster: Roster, duties: [Duty], clips: [Clip], at: Instant) -> Activity {
   if has_clip(clips, :sleep, at) or has_clip(clips, :nap, at) { return :asleep }
-  if any duty in duties { duty.span.start <= at < duty.span.end } { :on_duty } else { :awake }
+  if any duty in duties { duty.span.start <= at < duty.span.end } {
+    at_work(roster, at)
+  } else {
+    :awake
+  }
+}
+
+// What the traveler is doing at a moment of a duty.
+fn at_work(roster: Roster, at: Instant) -> Activity {
+  claim (result == :on_duty) == (roster.berth_at(at) is none)
+  claim if roster.berth_at(at) is some(berth) { result == :on_break(berth) }
+
+  if roster.berth_at(at) is some(berth) { :on_break(berth) } else { :on_duty }
 }
 
 // The light that reaches the traveler's eyes at a moment.
 pub spec fn light_at(roster: Roster, plan: Plan, at: Instant) -> Light {
-  if activity_at(plan.duties, plan.clips, at) == :asleep or has_clip(plan.clips, :glasses, at) {
-    return :dark
-  }
+  activity = activity_at(roster, plan.duties, plan.clips, at)
+  if activity is :asleep | :on_break(_) or has_clip(plan.clips, :glasses, at) { return :dark }
 
   if is_day(roster, at) and is_outside(plan.duties, plan.clips, at) { :daylight } else { :indoor }
 }
@@ -76,7 +87,7 @@ spec fn is_minute(
   clips: [Clip],
   at: Instant,
 ) -> Bool {
-  minute.activity == activity_at(duties, clips, at)
+  minute.activity == activity_at(roster, duties, clips, at)
     and minute.is_sun_up == is_day(roster, at)
     and minute.is_outdoors == is_outside(duties, clips, at)
     and minute.wears_glasses == has_clip(clips, :glasses, at)
@@ -100,7 +111,7 @@ pub fn by_minute(roster: Roster, plan: Plan) -> List<Minute> {
       is_minute(minute, roster, plan.duties[..done], [], start + i)
     }
 
-    paint(edit minutes, start, duty.span, it => it.activity = :on_duty)
+    paint_duty(edit minutes, start, duty.span, roster)
     paint(edit minutes, start, duty.ride_there(), it => it.is_outdoors = true)
     paint(edit minutes, start, duty.ride_back(), it => it.is_outdoors = true)
   }
@@ -127,4 +138,8 @@ pub fn Minute.follow(edit self, kind: Kind) {
 
 fn paint(edit minutes: List<Minute>, first: Instant, during: Span, change: fn(edit Minute)) {
   for at in during.start..during.end { change(edit minutes[at - first]) }
+}
+
+fn paint_duty(edit minutes: List<Minute>, first: Instant, during: Span, roster: Roster) {
+  for at in during.start..during.end { minutes[at - first].activity = at_work(roster, at) }
 }

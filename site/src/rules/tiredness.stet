@@ -3,6 +3,7 @@
 // each rate below is both points an hour and sixtieths a minute.
 import ./body_clock
 import ./clock { MinuteOfDay, hour }
+import ./on_board { Berth }
 
 pub const awake_rate = 2
 pub const duty_rate = 3
@@ -11,7 +12,16 @@ pub const day_sleep_rate = 3
 pub const deepest_dip = 24
 const dip_hours = 8  // The dip fades out over this long, each side of the low point.
 
-pub type Activity = asleep | awake | on_duty
+pub table break_rate(berth: Berth, is_body_night: Bool) -> Int {
+  :bunk | true  => 4
+  :bunk | false => 2
+  :seat | true  => 2
+  :seat | false => 1
+}
+
+pub type Activity = asleep | awake | on_duty | on_break(Berth)
+
+pub fn Activity.is_resting(self) -> Bool { self is :asleep | :on_break(_) }
 
 // There's no top to the scale, or two very hard plans would look alike. Drawings go up to at least
 // `full_scale`.
@@ -22,11 +32,19 @@ pub const full_scale = 100
 pub const evening_debt = 11 * hour * awake_rate
 
 pub fn debt_after_minute(debt: Int, activity: Activity, body_time: MinuteOfDay) -> Int {
-  claim if activity == :asleep { 0 <= result <= max(debt, 0) } else { result > debt }
+  claim if activity is :asleep | :on_break(_) { 0 <= result <= max(debt, 0) } else { result > debt }
   claim if activity == :awake { result == debt + 2 }
   claim if activity == :on_duty { result == debt + 3 }
   claim if activity == :asleep {
     result == max(0, debt - (if 7 * 60 <= body_time < 23 * 60 { 3 } else { 6 }))
+  }
+
+  claim if activity == :on_break(:bunk) {
+    result == max(0, debt - (if 7 * 60 <= body_time < 23 * 60 { 2 } else { 4 }))
+  }
+
+  claim if activity == :on_break(:seat) {
+    result == max(0, debt - (if 7 * 60 <= body_time < 23 * 60 { 1 } else { 2 }))
   }
 
   match activity {
@@ -34,6 +52,7 @@ pub fn debt_after_minute(debt: Int, activity: Activity, body_time: MinuteOfDay) 
     :on_duty => debt + duty_rate
     :asleep if body_clock.is_night(body_time) => max(0, debt - night_sleep_rate)
     :asleep => max(0, debt - day_sleep_rate)
+    :on_break(berth) => max(0, debt - break_rate(berth, body_clock.is_night(body_time)))
   }
 }
 

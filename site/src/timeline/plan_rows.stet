@@ -81,7 +81,7 @@ view DutyMark(forecast: Forecast, duty: Duty) {
 
   <Band class="ride" span={duty.door_to_door()}/>
   <Band class="on-duty" span={duty.span}/>
-  for night in forecast.body_nights(duty.span) key night.start {
+  for night in forecast.nights_off_break(duty.span) key night.start {
     <Band class="night-duty" span={night}/>
   }
   <Band class="duty-note" span={duty.span}>

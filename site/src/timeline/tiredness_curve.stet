@@ -11,7 +11,7 @@ live top = max(full_scale, max(highest(:home), highest(:adapt)))
 live home_line = curves.tiredness_line(trip.forecast(:home), @top)
 live adapt_line = curves.tiredness_line(trip.forecast(:adapt), @top)
 
-fn highest(strategy: Strategy) -> Int { trip.forecast(strategy).peak_tiredness(trip.window) }
+fn highest(strategy: Strategy) -> Int { trip.forecast(strategy).highest_tiredness() }
 
 fn line(strategy: Strategy) -> Text {
   if strategy == :home { @home_line } else { @adapt_line }
