@@ -5,8 +5,9 @@ import router
 import widgets/dialog
 import widgets/toasts
 import ./icon_button { IconButton }
+import ./rules/on_board { Berth, max_breaks }
 import ./rules/roster { Direction, Roster, max_flights, release_minutes, report_minutes }
-import ./rules/timetable { ChangeEntry, LocalEntry, Stop, Timetable }
+import ./rules/timetable { BreakEntry, ChangeEntry, LengthEntry, LocalEntry, Stop, Timetable }
 import ./rules/wording
 import ./state/trip
 
@@ -40,6 +41,16 @@ pub view FlightForm(on.close) {
   fn remove_clock_change(index: Size) {
     @draft.legs[index].to.clock_change = none
     Window.focus("clocks-{index}")
+  }
+
+  fn add_break(index: Size) {
+    @draft.add_break(index)
+    Window.focus("break-{index}-{@draft.legs[index].breaks.size - 1}")
+  }
+
+  fn remove_break(index: Size, turn: Size) {
+    _ = @draft.legs[index].breaks.remove(turn)
+    Window.focus("add-break-{index}")
   }
 
   action save() {
@@ -104,6 +115,37 @@ pub view FlightForm(on.close) {
               on.click={@draft.remove_leg(index)}
             />
           </div>
+          for turn in 0..@draft.legs[index].breaks.size {
+            <BreakFields
+              id="break-{index}-{turn}"
+              owner="{owner}, break {turn + 1}"
+              entry={edit @draft.legs[index].breaks[turn]}
+              on.remove={remove_break(index, turn)}
+            />
+          }
+          <div class="extras">
+            <button
+              type="button"
+              id="add-break-{index}"
+              class="link"
+              aria-label="{owner}: Add a break"
+              disabled={leg.breaks.size == max_breaks}
+              on.click={add_break(index)}
+            >
+              "Add a break"
+            </button>
+            if leg.to.clock_change is none and index < @draft.legs.size - 1 {
+              <button
+                type="button"
+                id="clocks-{index}"
+                class="link add-change"
+                aria-label="{owner}: Add a change of clocks"
+                on.click={add_clock_change(index)}
+              >
+                "Add a change of clocks in {leg.to.name}"
+              </button>
+            }
+          </div>
           if @draft.legs[index].to.clock_change is some(change) {
             <ChangeFields
               id="clocks-{index}"
@@ -112,16 +154,6 @@ pub view FlightForm(on.close) {
               change={edit change}
               on.remove={remove_clock_change(index)}
             />
-          } else if index < @draft.legs.size - 1 {
-            <button
-              type="button"
-              id="clocks-{index}"
-              class="link add-change"
-              aria-label="{owner}: Add a change of clocks"
-              on.click={add_clock_change(index)}
-            >
-              "Add a change of clocks in {leg.to.name}"
-            </button>
           }
         </fieldset>
       }
@@ -198,6 +230,30 @@ view StopFields(name_label: Str, owner: Str, edit stop: Stop) {
     "Ride, min"
     <input aria-label="{owner}: Ride, min" inputmode="numeric" value={edit @stop.ride}/>
   </label>
+}
+
+view BreakFields(id: HtmlName, owner: Str, edit entry: BreakEntry, on.remove) {
+  <div class="break">
+    <label>
+      "Break in a"
+      <select id={id} aria-label="{owner}: In a" value={edit @entry.berth}>
+        for berth in Berth.all { <option value={berth.name}>{berth.label}</option> }
+      </select>
+    </label>
+    <LengthFields heading="Starts after take-off" name="{owner}: Starts" entry={edit @entry.start}/>
+    <LengthFields heading="Lasts" name="{owner}: Lasts" entry={edit @entry.length}/>
+    <IconButton label="{owner}: Remove" icon={icons.x} on.click={on.remove()}/>
+  </div>
+}
+
+view LengthFields(heading: Str, name: Str, edit entry: LengthEntry) {
+  <div class="how-long">
+    <span>{heading}</span>
+    <input aria-label="{name}, hours" inputmode="numeric" value={edit @entry.hours}/>
+    "h"
+    <input aria-label="{name}, minutes" inputmode="numeric" value={edit @entry.minutes}/>
+    "min"
+  </div>
 }
 
 view ChangeFields(id: HtmlName, place: Str, owner: Str, edit change: ChangeEntry, on.remove) {

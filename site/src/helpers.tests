@@ -1,5 +1,5 @@
 // Helpers for the page tests.
-import test_tabs { BrowserTab, css }
+import test_tabs { BrowserTab, css, open_tab }
 
 // The labels of one plan's clips of a kind, such as "Nap, Tue 04:00 – Tue 06:00".
 pub fn clips(tab: BrowserTab, strategy: Str, kind: Str) -> List<Text> {
@@ -25,4 +25,15 @@ pub fn is_drawn_over(tab: BrowserTab, target: Str, from: F64, to: F64) -> Bool {
   (track, box) = (tab.bounding_box(css(".roster")), tab.bounding_box(target))
   an_hour = track.width / example_hours
   (box.x - track.x - from * an_hour).abs() < 1.0 and (box.width - (to - from) * an_hour).abs() < 1.0
+}
+
+pub fn open_singapore() -> BrowserTab {
+  tab = open_tab("/")
+  tab.click("Examples")
+  tab.click("Singapore, with rest on board")
+  tab
+}
+
+pub fn has_peaks(tab: BrowserTab, home: Int, adapt: Int) -> Bool {
+  tab.has_text(css(".verdict"), "peaks at {home} on home time and {adapt} when adapting")
 }

@@ -3,6 +3,7 @@
 import time { Date, TimeOfDay }
 import ./clock { WallTime, ZoneOffset, hour }
 import ./document { Document }
+import ./on_board { Berth, Break, BreakProblem }
 import ./roster {
   ClockChange, Direction, Flight, FlightProblem, Place, RideMinutes, Roster, RosterProblem,
 }
@@ -14,9 +15,21 @@ pub data LocalEntry { date: Date?, time: TimeOfDay? }
 // `when` is by the clocks before the change.
 pub data ChangeEntry { direction: Direction, when: LocalEntry }
 
+pub data LengthEntry { hours: Int? = none, minutes: Int? = none }
+
+// `start` is the time after take-off.
+pub data BreakEntry { start: LengthEntry, length: LengthEntry, berth: Berth }
+
 // A leg starts wherever the one before it ended. `was` is the flight that it was filled in from, or
 // none if it has been added since.
-pub data Leg { key id: Int, was: Flight?, to: Stop, leaves: LocalEntry, lands: LocalEntry }
+pub data Leg {
+  key id: Int,
+  was: Flight?,
+  to: Stop,
+  leaves: LocalEntry,
+  lands: LocalEntry,
+  breaks: List<BreakEntry> = [],
+}
 
 pub data Timetable { home: Stop, legs: List<Leg> }
 
@@ -30,7 +43,8 @@ pub fn Timetable.of(roster: Roster) -> Timetable {
   legs = List.filled_by(roster.flights.size, id => {
     flight = roster.flights[id]
     (leaves, lands) = (entry(flight.leaves()), entry(flight.lands()))
-    Leg { id, was: flight, to: stop(flight.to), leaves, lands }
+    breaks = flight.breaks.map(it => break_entry(it))
+    Leg { id, was: flight, to: stop(flight.to), leaves, lands, breaks }
   })
 
   Timetable { home: stop(roster.home()), legs }
@@ -57,6 +71,29 @@ fn LocalEntry.wall_time(self) -> WallTime? {
   WallTime { date: date.day_number(), minute: reading.hour * hour + reading.minute }
 }
 
+fn break_entry(taken: Break) -> BreakEntry {
+  BreakEntry {
+    start: LengthEntry { hours: taken.start / hour, minutes: taken.start % hour },
+    length: LengthEntry { hours: taken.length / hour, minutes: taken.length % hour },
+    berth: taken.berth,
+  }
+}
+
+// Either field may be left blank, as in "5 h" or "45 min".
+fn LengthEntry.total(self) -> Int? {
+  if @hours is none and @minutes is none { return none }
+  (hours, minutes) = (@hours else 0, @minutes else 0)
+  if hours < 0 or minutes < 0 { return none }
+  (try hours.checked_mul(hour)).checked_add(minutes)
+}
+
+fn BreakEntry.taken(self) -> Break {
+  (some(start), some(length)) = (@start.total(), @length.total())
+    else fail Mistake { message: "Give each break a start and a length, in hours and minutes." }
+
+  Break { start, length, berth: @berth }
+}
+
 pub fn Timetable.origin(self, index: Size) -> Stop {
   if index == 0 { @home } else { @legs[index - 1].to }
 }
@@ -66,6 +103,7 @@ pub fn Timetable.origin(self, index: Size) -> Stop {
 pub fn Timetable.add_leg(edit self) {
   require not @legs.is_empty()
   claim @legs.size == old @legs.size + 1 and @legs[@legs.size - 1].was is none
+  claim @legs[@legs.size - 1].breaks.is_empty()
   claim every i, leg in old @legs { @legs[i] == leg }
 
   last = copy @legs[@legs.size - 1]
@@ -80,6 +118,15 @@ pub fn Timetable.add_leg(edit self) {
 pub fn Timetable.add_clock_change(edit self, index: Size) {
   when = LocalEntry { date: @legs[index].lands.date?.plus_days(1), time: TimeOfDay.of(2, 0, 0) }
   @legs[index].to.clock_change = ChangeEntry { direction: :forward, when }
+}
+
+// Its times are left to be filled in, since the page never suggests a break.
+pub fn Timetable.add_break(edit self, index: Size) {
+  @legs[index].breaks.push(BreakEntry {
+    start: LengthEntry {},
+    length: LengthEntry {},
+    berth: :bunk,
+  })
 }
 
 // A change of clocks goes with the flight to its stop, or when no flight follows any more.
@@ -121,13 +168,19 @@ pub fn Timetable.flight(self, index: Size) -> Flight {
   (some(leaves), some(lands)) = (leg.leaves.wall_time(), leg.lands.wall_time())
     else fail Mistake { message: "Fill in both dates and both times." }
 
-  Flight.from_ticket(from, to, leaves, lands) catch problem {
+  flight = Flight.from_ticket(from, to, leaves, lands) catch problem {
     fail Mistake { message: explain_flight(problem, from, to) }
+  }
+
+  var breaks = List<Break>()
+  for typed in leg.breaks { breaks.push(typed.taken()) }
+  flight.with_breaks(breaks) catch problem {
+    fail Mistake { message: explain_breaks(problem, flight) }
   }
 }
 
-// The flight has the zones, the rides and the changes of clocks in the form, and reads back as the
-// form's dates and times.
+// The flight has the zones, the rides, the changes of clocks and the breaks in the form, and reads
+// back as the form's dates and times.
 spec fn is_as_typed(form: Timetable, index: Int, flight: Flight) -> Bool {
   (from, leg) = (if index == 0 { form.home } else { form.legs[index - 1].to }, form.legs[index])
   flight.from.offset == from.offset
@@ -138,6 +191,14 @@ spec fn is_as_typed(form: Timetable, index: Int, flight: Flight) -> Bool {
     and changes_as_typed(flight.to, leg.to)
     and reads_as(flight.departs + flight.from.leaving_offset(), leg.leaves)
     and reads_as(flight.arrives + leg.to.offset, leg.lands)
+    and flight.breaks.size == leg.breaks.size
+    and every i, taken in flight.breaks { is_break_as_typed(taken, leg.breaks[i]) }
+}
+
+spec fn is_break_as_typed(taken: Break, typed: BreakEntry) -> Bool {
+  taken.berth == typed.berth
+    and taken.start == (typed.start.hours else 0) * 60 + (typed.start.minutes else 0)
+    and taken.length == (typed.length.hours else 0) * 60 + (typed.length.minutes else 0)
 }
 
 spec fn changes_as_typed(place: Place, typed: Stop) -> Bool {
@@ -211,6 +272,19 @@ fn explain_flight(problem: FlightProblem, from: Place, to: Place) -> Text {
     :out_of_range => "Its dates have to be in the years 2000 to 2099."
     :leaves_before_change => "The clocks in {wording.name(from)} have to change before it takes off. Its take-off is read by the new clocks."
     :lands_after_change => "The clocks in {wording.name(to)} have to change after it lands."
+  }
+}
+
+fn explain_breaks(problem: BreakProblem, flight: Flight) -> Text {
+  in_the_air = "The flight takes {wording.length(flight.air().length())}."
+  match problem {
+    :too_many => "It can have up to {on_board.max_breaks} breaks."
+    :too_short => "A break has to last at least {wording.length(on_board.shortest_break)}."
+    :too_early =>
+      "A break has to start at least {wording.length(on_board.climb_minutes)} after take-off."
+    :too_late => "A break has to end at least {wording.length(on_board.descent_minutes)} before landing. {in_the_air}"
+    :overlapping => "Its two breaks can't overlap."
+    :over_half => "Breaks can take at most half of the flight. {in_the_air}"
   }
 }
 

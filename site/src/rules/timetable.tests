@@ -1,4 +1,4 @@
-import ./fixtures { Hop, Zone, hard_roster, new_york_and_back, on, roster_from }
+import ./fixtures { Hop, Zone, hard_roster, new_york_and_back, on, roster_from, with_hard_breaks }
 
 test "a roster comes back from the form as it went in" (home: Zone, first: Hop, others: [Hop]) {
   trip = roster_from(home, first, others)
@@ -7,6 +7,45 @@ test "a roster comes back from the form as it went in" (home: Zone, first: Hop, 
 
 test "so does a roster at the limits" (seed: u32) {
   expect Timetable.of(hard_roster(seed)).roster() == hard_roster(seed)
+}
+
+test "so do its breaks" (seed: u32) {
+  trip = with_hard_breaks(hard_roster(seed), seed)
+  expect Timetable.of(trip).roster() == trip
+}
+
+// The start of the first flight's break, if it's typed like this and lasts an hour.
+fn start_typed_as(hours: Int?, minutes: Int?) -> Int? {
+  var form = Timetable.of(new_york_and_back())
+  form.add_break(0)
+  form.legs[0].breaks[0].start = LengthEntry { hours, minutes }
+  form.legs[0].breaks[0].length.hours = 1
+  trip = form.roster() catch _ { return none }
+  trip.first().breaks[0].start
+}
+
+test start_typed_as {
+  2, 15              => 135
+  2, none            => 120
+  none, 90           => 90
+  none, none         => none
+  2, -15             => none
+  -1, 120            => none
+  Int.max_value(), 0 => none
+  1, Int.max_value() => none
+}
+
+test "whatever breaks are typed, the form takes them or names the flight" (
+  breaks: List<BreakEntry>,
+) {
+  var form = Timetable.of(new_york_and_back())
+  form.legs[1].breaks = breaks
+  trip = form.roster() catch mistake {
+    expect mistake.message.starts_with("Flight 2: ")
+    return
+  }
+
+  expect trip.last().breaks.size == breaks.size
 }
 
 test "a new offset keeps the times on the ticket, so the flights' lengths change" {
