@@ -27,6 +27,8 @@
   --nap: #a9a5f0;
   --daylight: #f8c93f;
   --glasses: light-dark(#2b2623, #75655a);
+  --bunk: #6fdc9b;
+  --seat: #e3f7ea;
   --earlier: light-dark(#1c86d1, #58b2f2);
   --later: light-dark(#e0701a, #f59a4e);
   --clock-change: light-dark(#a85d00, #f8c93f);
@@ -48,6 +50,8 @@ h2, h3, p { overflow-wrap: anywhere }
 [data-kind="nap"] { --clip: var(--nap); --on-clip: #211f5e }
 [data-kind="daylight"] { --clip: var(--daylight); --on-clip: #4d3900 }
 [data-kind="glasses"] { --clip: var(--glasses); --on-clip: white }
+[data-kind="bunk"] { --clip: var(--bunk); --on-clip: #0c3d22 }
+[data-kind="seat"] { --clip: repeating-linear-gradient(90deg, var(--seat) 0 3px, #a9e6c1 3px 5px); --on-clip: #0c3d22 }
 
 [data-effect="earlier"] { --effect: var(--earlier) }
 [data-effect="later"] { --effect: var(--later) }

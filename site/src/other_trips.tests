@@ -6,7 +6,7 @@ import ./helpers { dials, local_clock }
 import ./rules/advice
 import ./rules/document { Document }
 import ./rules/examples { Example }
-import ./rules/fixtures { scattered_clips }
+import ./rules/fixtures { scattered_clips, with_hard_breaks }
 import ./rules/link
 import ./rules/plain_model { PlainDuty, PlainTrip, Reading }
 import ./rules/roster { ClockChange, Direction, Flight, Place, Roster }
@@ -76,6 +76,7 @@ fn open_each_trip() -> Opened {
     "odd",
     "odd, edited",
     "clocks",
+    "breaks",
     "longest",
   ) {
     "New York" => Document { roster: Example.quick_turn.roster() }
@@ -84,6 +85,7 @@ fn open_each_trip() -> Opened {
     "odd" => Document { roster: odd_zones() }
     "odd, edited" => edited(odd_zones())
     "clocks" => Document { roster: changing_clocks() }
+    "breaks" => Document { roster: with_hard_breaks(odd_zones(), 4) }
     else => Document { roster: longest() }
   }
 
@@ -135,10 +137,12 @@ fn gap(reading: Reading) -> Text {
 test "the table of duties, the verdict and the homecoming are the plain model's" {
   set_time_limit(120s)
   Opened { tab, home, adapt, .. } = open_each_trip()
+  has_breaks = home.readings.any(it => it.berth is not none)
   expect tab.texts(css("tbody tr")) == home.duties.map(duty => {
     route = duty.places.map(place => place.name).join(" → ")
     nights = "{night_cell(home, duty)} {night_cell(adapt, duty)}"
-    "{route} {watch(home.at(duty.start))} {length(duty.end - duty.start)} {nights} {home.peak(duty)} {adapt.peak(duty)}"
+    rest = if has_breaks { " {cell(home.break_minutes(duty))}" } else { "" }
+    "{route} {watch(home.at(duty.start))} {length(duty.end - duty.start)}{rest} {nights} {home.peak(duty)} {adapt.peak(duty)}"
   })
 
   (on_home, adapting) = (later_peak(home), later_peak(adapt))
@@ -158,9 +162,11 @@ test "the table of duties, the verdict and the homecoming are the plain model's"
   ]
 }
 
-fn night_cell(trip: PlainTrip, duty: PlainDuty) -> Text {
-  if trip.night_minutes(duty) == 0 { "None" } else { length(trip.night_minutes(duty)) }
+fn cell(minutes: Int) -> Text {
+  if minutes == 0 { "None" } else { length(minutes) }
 }
+
+fn night_cell(trip: PlainTrip, duty: PlainDuty) -> Text { cell(trip.night_minutes(duty)) }
 
 fn later_peak(trip: PlainTrip) -> Int {
   trip.duties[1..].map(duty => trip.peak(duty)).max() else panic("there should be a layover")
@@ -207,12 +213,15 @@ test "the dials are the plain model's, from one end of the trip to the other" {
       expect tab.texts(css("{panel} p span")) == [gap(reading), light_note(reading)]
       is_lit = tab.count(css("{panel} .warning-lamp")) == 1
       expect is_lit == (reading.is_on_duty and reading.is_night())
+      expect tab.texts(css("{panel} .break-lamp")).join("").lower_ascii()
+        == (reading.berth.map(berth => "{berth.name} break") else "")
     }
   }
 }
 
 fn light_note(reading: Reading) -> Text {
   if reading.is_asleep { return "Asleep, and the clock is still" }
+  if reading.berth is not none { return "On a break, and the clock is still" }
   if reading.brightness == 0 { return "Dark glasses hold the clock still" }
   light = if reading.brightness == 6 { "Daylight" } else { "Indoor light" }
   if reading.pull == 0 { return "{light} has no pull at this hour" }

@@ -17,14 +17,14 @@ figure { display: flex; align-items: center; gap: 0.6rem; margin: 0 }
 figcaption { display: grid; width: 4.8rem; color: #b6bbd9; font-size: 0.82rem; line-height: 1.15 }
 b { color: #f1f2fb; font-size: 1.75rem; font-weight: 600 }
 
-.warning-lamp {
+.warning-lamp { background: #c62f41; color: white }
+.break-lamp { background: var(--clip); color: var(--on-clip) }
+.warning-lamp, .break-lamp {
   display: flex;
   align-items: center;
   gap: 0.25em;
   padding: 0.1rem 0.5rem;
   border-radius: 1rem;
-  background: #c62f41;
-  color: white;
   font: 600 0.72rem var(--font-sans);
   white-space: nowrap;
 }

@@ -6,6 +6,7 @@ import ../rules/strategy { Strategy }
 import ../rules/wording
 import ../state/playhead
 import ../state/trip
+import ../timeline/clip { berth_icon }
 import ./faces { BodyFace, LocalFace, TirednessFace }
 
 live place = trip.roster.place_at(playhead.at)
@@ -40,6 +41,10 @@ view PlanDials(strategy: Strategy) {
       {strategy.title}
       if @is_night_duty {
         <span class="warning-lamp"><Icon name={icons.moon}/>"Duty in body night"</span>
+      } else if @forecast.activity_at(playhead.at) is :on_break(berth) {
+        <span class="break-lamp" data-kind={berth.name}>
+          <Icon name={berth_icon(berth)}/>"{berth.label} break"
+        </span>
       }
     </h3>
     <div class="pair">

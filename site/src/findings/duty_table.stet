@@ -16,6 +16,7 @@ pub data DutyRow {
   route: Text,
   starts: Instant,
   length: Int,
+  rest: Int,
   home_night: Int,
   adapt_night: Int,
   home_peak: Int,
@@ -31,6 +32,7 @@ fn row_for(duty: Duty) -> DutyRow {
     route: wording.duty_route(trip.roster, duty),
     starts: duty.span.start,
     length: duty.span.length(),
+    rest: home.break_minutes,
     home_night: home.night_minutes,
     adapt_night: adapt.night_minutes,
     home_peak: home.peak,
@@ -39,15 +41,17 @@ fn row_for(duty: Duty) -> DutyRow {
 }
 
 pub view DutyTable() {
+  live has_breaks = trip.roster.flights.any(flight => not flight.breaks.is_empty())
   live columns = [
     data_table.column("route", "Duty"),
     data_table.column("starts", "Starts, local time"),
     data_table.column("length", "Length", numeric: true),
+    data_table.column("rest", "Rest on board", numeric: true),
     data_table.column("home_night", "Body night, home time", numeric: true),
     data_table.column("adapt_night", "Body night, adapting", numeric: true),
     data_table.column("home_peak", "Peak, home time", numeric: true),
     data_table.column("adapt_peak", "Peak, adapting", numeric: true),
-  ]
+  ].filter(column => column.field != "rest" or @has_breaks)
   live rows = trip.roster.duties().map(duty => row_for(duty))
   live table = data_table.table(@rows, row => "{row.starts}", @columns)
 
@@ -62,6 +66,7 @@ pub view DutyTable() {
             "route" => <strong>{row.route}</strong>
             "starts" => "{wording.local_moment(trip.roster, row.starts)}"
             "length" => "{wording.length(row.length)}"
+            "rest" => <Rest minutes={row.rest}/>
             "home_night" => <NightMinutes minutes={row.home_night}/>
             "adapt_night" => <NightMinutes minutes={row.adapt_night}/>
             "home_peak" => <Peak row={row} strategy={:home} points={row.home_peak}/>
@@ -74,6 +79,10 @@ pub view DutyTable() {
       </p>
     </div>
   </Chapter>
+}
+
+view Rest(minutes: Int) {
+  if minutes == 0 { <span class="muted">"None"</span> } else { "{wording.length(minutes)}" }
 }
 
 view NightMinutes(minutes: Int) {

@@ -3,6 +3,7 @@
 import ../keys { KeyList }
 import ../rules/body_clock { Light, low_point, most_earlier, most_later, night_ends, night_starts }
 import ../rules/clock { hour }
+import ../rules/on_board { Berth }
 import ../rules/surroundings { sunrise, sunset }
 import ../rules/tiredness
 import ../rules/wording { clock_time, length }
@@ -21,19 +22,27 @@ pub view Model() {
           "Light before the body's low point at {clock_time(low_point)} moves the clock later, and light after it moves the clock earlier. In any 24 hours it moves at most {length(most_later / 60)} later or {length(most_earlier / 60)} earlier."
         </p>
         <p>
-          "Daylight needs a clip or a ride while the sun is up, from {clock_time(sunrise)} to {clock_time(sunset)}. Any other waking hour is indoor light, which is {Light.daylight.brightness} times weaker. Sleep and dark glasses shut out both."
+          "Daylight needs a clip or a ride while the sun is up, from {clock_time(sunrise)} to {clock_time(sunset)}. Any other waking hour is indoor light, which is {Light.daylight.brightness} times weaker. Sleep, a break on board and dark glasses shut out both."
         </p>
       </div>
       <div class="panel">
         <h3>"Tiredness builds up"</h3>
         <dl class="rates">
           <Rate points="+{tiredness.awake_rate}">"for an hour awake"</Rate>
-          <Rate points="+{tiredness.duty_rate}">"for an hour on duty, with no rest on board"</Rate>
+          <Rate points="+{tiredness.duty_rate}">"for an hour on duty, outside a break"</Rate>
           <Rate points="−{tiredness.night_sleep_rate}">
             "for an hour of sleep or nap in the body's night, from {clock_time(night_starts)} to {clock_time(night_ends)}"
           </Rate>
           <Rate points="−{tiredness.day_sleep_rate}">"for one in the body's day"</Rate>
+          for berth in Berth.all {
+            <Rate points="−{tiredness.break_rate(berth, true)}">
+              "for an hour's break in a {berth.name} in the body's night, and −{tiredness.break_rate(berth, false)} in its day"
+            </Rate>
+          }
         </dl>
+        <p>
+          "A break doesn't shorten its duty, but it doesn't count as duty in the body's night, or for the duty's peak."
+        </p>
         <p>
           "On top of that, the body has a daily low, which adds up to {tiredness.deepest_dip} points at {clock_time(low_point)} by its own clock. An ordinary day at home ends at about 40."
         </p>

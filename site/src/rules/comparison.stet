@@ -3,13 +3,14 @@ import ./advice
 import ./clock { Instant, MinuteOfDay, hour }
 import ./forecast { Forecast }
 import ./roster { Duty, Flight, Layover, Roster }
+import ./span
 import ./strategy { Strategy }
 import ./tiredness { Points }
 
 // A smaller lead than this is within what a teaching model can tell apart.
 pub const clear_lead = 3
 
-pub data DutyReport { night_minutes: Int, peak: Points, worst_moment: Instant }
+pub data DutyReport { break_minutes: Int, night_minutes: Int, peak: Points, worst_moment: Instant }
 
 pub fn duty_report(forecast: Forecast, duty: Duty) -> DutyReport {
   claim result.night_minutes == forecast.night_minutes(duty.span)
@@ -18,7 +19,8 @@ pub fn duty_report(forecast: Forecast, duty: Duty) -> DutyReport {
 
   worst_moment = forecast.worst_moment(duty.span)
   peak = forecast.tiredness_at(worst_moment)
-  DutyReport { night_minutes: forecast.night_minutes(duty.span), peak, worst_moment }
+  break_minutes = span.runs(duty.span, at => forecast.is_on_break(at)).sum(run => run.length())
+  DutyReport { break_minutes, night_minutes: forecast.night_minutes(duty.span), peak, worst_moment }
 }
 
 pub data LayoverReport {

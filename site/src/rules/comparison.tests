@@ -105,6 +105,7 @@ fn expect_plain_figures(trip: Roster, plan: Plan) {
   expect trip.duties().size == plain.duties.size
   for i, duty in trip.duties() {
     report = duty_report(forecast, duty)
+    expect report.break_minutes == plain.break_minutes(plain.duties[i])
     expect report.night_minutes == plain.night_minutes(plain.duties[i])
     expect report.peak == plain.peak(plain.duties[i])
   }

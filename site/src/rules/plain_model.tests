@@ -39,6 +39,10 @@ pub fn PlainTrip.night_minutes(self, duty: PlainDuty) -> Int {
   @count(duty.start, duty.end, reading => reading.is_on_duty and reading.is_night())
 }
 
+pub fn PlainTrip.break_minutes(self, duty: PlainDuty) -> Int {
+  @count(duty.start, duty.end, reading => reading.berth is not none)
+}
+
 pub fn PlainTrip.peak(self, duty: PlainDuty) -> Int {
   worked = @readings[duty.start - @start..duty.end - @start].filter(it => it.is_on_duty)
   worked.map(it => it.tiredness).max() else 0

@@ -1,5 +1,6 @@
 // A clip of sleep or light on the timeline, which is moved by its middle and trimmed by its ends.
 import icons { Icon }
+import ../rules/on_board { Berth }
 import ../rules/plan { Clip, Kind }
 import ../rules/wording
 import ../state/editing { ClipId, Grip }
@@ -12,6 +13,13 @@ pub fn icon_for(kind: Kind) -> icons.Drawing {
     :nap => icons.armchair
     :daylight => icons.sun
     :glasses => icons.glasses
+  }
+}
+
+pub fn berth_icon(berth: Berth) -> icons.Drawing {
+  match berth {
+    :bunk => icons.bed_single
+    :seat => icons.rocking_chair
   }
 }
 
