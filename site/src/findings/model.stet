@@ -64,7 +64,7 @@ pub view Model() {
           <kbd>"Alt"</kbd>
           " to trim its start. "
           <kbd>"Delete"</kbd>
-          " removes it."
+          " removes it. A break is moved and trimmed in the same way, and removed in Edit flights."
         </p>
       </div>
     </div>

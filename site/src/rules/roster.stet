@@ -254,6 +254,16 @@ pub proof fn in_order(roster: Roster, count: Int) {
   if count > 0 { in_order(roster, count - 1) }
 }
 
+pub fn Roster.set_breaks(edit self, index: Size, breaks: [Break]) {
+  require index < @flights.size
+  claim @flights.size == old @flights.size and @flights[index].breaks == breaks
+  claim every i, was in old @flights {
+    @flights[i].is_same_ticket(was) and (i == index or @flights[i].breaks == was.breaks)
+  }
+
+  @flights[index] = Flight { ..@flights[index], breaks }
+}
+
 pub fn Roster.first(self) -> Flight { @flights[0] }
 
 pub fn Roster.last(self) -> Flight { @flights[@flights.size - 1] }

@@ -1,41 +1,66 @@
-// Selecting, dragging, adding and removing clips.
+// Selecting and dragging clips and breaks, and adding and removing clips.
 import widgets/toasts
+import ../rules/break_edits
 import ../rules/clock { Instant }
 import ../rules/document { Document }
 import ../rules/plan { Clip, Kind, Plan }
+import ../rules/roster { Flight }
+import ../rules/span { Span }
 import ../rules/strategy { Strategy }
 import ./playhead
 import ./trip
 import ./zoom
 
-pub const step = 15  // Clips snap to this many minutes.
+pub const step = 15  // Clips and breaks snap to this many minutes.
 
-// The part of a clip that's held.
+// The part of a clip or a break that's held.
 pub type Grip = whole | start | end
 
-// Where a clip is among the two plans.
-pub data ClipId { strategy: Strategy, index: Size }
+pub type Item = clip(index: Size) | on_board(flight: Size, index: Size)
+
+// Where a clip or a break is drawn. A break is drawn in both plans.
+pub data ClipId { strategy: Strategy, item: Item }
+
+pub fn ClipId.element(self) -> HtmlName {
+  match @item {
+    :clip(index) => "clip-{@strategy.name}-{index}"
+    :on_board(flight, index) => "break-{@strategy.name}-{flight}-{index}"
+  }
+}
 
 // `plan` and `document` are as they were when the drag began.
 data Drag { id: ClipId, grip: Grip, pointer: Int, from: Instant, plan: Plan, document: Document }
 
-// This holds the clip and not its position, so that an Undo can't leave another one selected.
-var chosen: (Strategy, Clip)? = none
+// This holds the clip, or the break's time, and not just its position, so that an Undo can't leave
+// another one selected.
+type Choice = clip(Strategy, Clip) | on_board(ClipId, Span)
+
+var chosen: Choice? = none
 var drag: Drag? = none
 
 pub live selected = find_selected()
 
 fn find_selected() -> ClipId? {
   if @drag is some(held) and held.document == trip.document { return held.id }
-  (strategy, clip) = try @chosen
-  ClipId { strategy, index: try trip.plan(strategy).clips.find(clip) }
+  match try @chosen {
+    :clip(strategy, clip) => ClipId { strategy, item: :clip(try trip.plan(strategy).clips.find(clip)) }
+    :on_board(id, _) => if choice_of(id) == @chosen { id } else { none }
+  }
 }
 
-pub fn select(id: ClipId) {
-  @chosen = trip.plan(id.strategy).clips.get(id.index).map(clip => (id.strategy, clip))
+fn choice_of(id: ClipId) -> Choice? {
+  match id.item {
+    :clip(index) => :clip(id.strategy, try trip.plan(id.strategy).clips.get(index))
+    :on_board(number, index) => {
+      flight = try trip.roster.flights.get(number)
+      if index < flight.breaks.size { :on_board(id, flight.break_time(index)) } else { none }
+    }
+  }
 }
 
-pub fn focus(id: ClipId) { Window.focus("clip-{id.strategy.name}-{id.index}") }
+pub fn select(id: ClipId) { @chosen = choice_of(id) }
+
+pub fn focus(id: ClipId) { Window.focus(id.element()) }
 
 pub fn deselect() { @chosen = none }
 
@@ -47,15 +72,16 @@ pub fn add(strategy: Strategy, kind: Kind) {
   }
 
   trip.save_plan(strategy, plan)
-  added = ClipId { strategy, index: plan.clips.size - 1 }
+  added = ClipId { strategy, item: :clip(plan.clips.size - 1) }
   select(added)
   focus(added)
 }
 
 pub fn remove(id: ClipId) {
   cancel_drag()
+  :clip(index) = id.item else return toasts.show("A break belongs to its flight. Remove it in Edit flights.")
   var plan = copy trip.plan(id.strategy)
-  plan.remove(id.index)
+  plan.remove(index)
   trip.save_plan(id.strategy, plan)
   deselect()
 
@@ -65,8 +91,7 @@ pub fn remove(id: ClipId) {
 
 pub fn nudge(id: ClipId, grip: Grip, minutes: Int) {
   cancel_drag()
-  before = copy trip.plan(id.strategy)
-  save(id, before, adjusted(before, id.index, grip, minutes))
+  save(id, adjusted(trip.document, trip.plan(id.strategy), id, grip, minutes))
 }
 
 pub fn begin_drag(id: ClipId, grip: Grip, pointer: Int, from: Instant) {
@@ -77,13 +102,13 @@ pub fn begin_drag(id: ClipId, grip: Grip, pointer: Int, from: Instant) {
 
 pub fn continue_drag(pointer: Int, to: Instant) {
   held = drag_by(pointer) else return
-  trip.show_preview(held.id.strategy, held.plan_at(to).clips)
+  trip.show_preview(held.document_at(to))
 }
 
 pub fn end_drag(pointer: Int, to: Instant) {
   held = drag_by(pointer) else return
   cancel_drag()
-  save(held.id, held.plan, held.plan_at(to))
+  save(held.id, held.document_at(to))
 }
 
 pub fn cancel_drag() {
@@ -100,13 +125,39 @@ fn drag_by(pointer: Int) -> Drag? {
 
 // A press that barely moves is a click, and mustn't snap the clip to a new time. A step can be
 // less than a pixel.
-fn Drag.plan_at(self, to: Instant) -> Plan {
+fn Drag.document_at(self, to: Instant) -> Document {
   minutes = (to - @from).abs()
   is_click = minutes < step or zoom.pixels(minutes) < 3.0
-  if is_click { @plan } else { adjusted(@plan, @id.index, @grip, to - @from) }
+  if is_click { @document } else { adjusted(@document, @plan, @id, @grip, to - @from) }
 }
 
-fn adjusted(before: Plan, index: Size, grip: Grip, minutes: Int) -> Plan {
+// `plan` is the one that the document shows for the id's strategy.
+fn adjusted(before: Document, plan: Plan, id: ClipId, grip: Grip, minutes: Int) -> Document {
+  var document = copy before
+  match id.item {
+    :clip(index) => {
+      clips = with_clip_adjusted(plan, index, grip, minutes).clips
+      if clips != plan.clips { document.set_edits(id.strategy, clips) }
+    }
+    :on_board(number, index) => {
+      flight = with_break_adjusted(before.roster.flights[number], index, grip, minutes)
+      document.roster.set_breaks(number, flight.breaks)
+    }
+  }
+
+  document
+}
+
+fn with_break_adjusted(flight: Flight, index: Size, grip: Grip, minutes: Int) -> Flight {
+  time = flight.break_time(index)
+  match grip {
+    :whole => break_edits.move(flight, index, clock.round_to(time.start + minutes, step))
+    :start => break_edits.trim(flight, index, :start, clock.round_to(time.start + minutes, step))
+    :end => break_edits.trim(flight, index, :end, clock.round_to(time.end + minutes, step))
+  }
+}
+
+fn with_clip_adjusted(before: Plan, index: Size, grip: Grip, minutes: Int) -> Plan {
   var plan = copy before
   time = before.clips[index].span
   match grip {
@@ -118,7 +169,7 @@ fn adjusted(before: Plan, index: Size, grip: Grip, minutes: Int) -> Plan {
   plan
 }
 
-fn save(id: ClipId, before: Plan, after: Plan) {
-  if after.clips != before.clips { trip.save_plan(id.strategy, after) }
+fn save(id: ClipId, next: Document) {
+  trip.open(next)
   select(id)
 }

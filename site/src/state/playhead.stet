@@ -1,5 +1,6 @@
 // The moment that the dials show.
 import ../rules/clock { Instant, hour }
+import ../rules/roster { Flight }
 import ./trip
 
 const minutes_a_second = 4.0 * F64(hour)
@@ -8,6 +9,7 @@ var chosen: Instant? = none
 pub var is_playing = false
 
 live duties = trip.roster.duties()
+live tickets = trip.roster.flights.map(flight => Flight { ..flight, breaks: [] })
 
 // Until it's moved, it rests at the start of the last duty, where the two plans have had their say.
 pub live at =
@@ -38,8 +40,9 @@ pub fn toggle() {
   @is_playing = not @is_playing
 }
 
+// Moving a break leaves the playhead where it is, so that the dials show what that changed.
 task start_over_for_new_flights {
-  restart on trip.roster
+  restart on @tickets
 
   (@chosen, @is_playing) = (none, false)
 }

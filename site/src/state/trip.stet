@@ -14,8 +14,8 @@ import ../rules/wording
 
 var history = undo.History<Document>.new(max_steps: 200)
 
-// A plan as it stands in the middle of a drag. It's shown, but isn't saved until the drag ends.
-var preview: (Strategy, List<Clip>)? = none
+// The trip as it stands in the middle of a drag. It's shown, but isn't saved until the drag ends.
+var preview: Document? = none
 
 // Undo would erase another tab's work, so its history starts over when that tab saves.
 live store = storage.slot(
@@ -31,11 +31,16 @@ pub live is_own_work = not Example.all.any(it => Document { roster: it.roster() 
 pub live can_undo = @history.can_undo()
 pub live can_redo = @history.can_redo()
 
+live on_show = @preview else @document
+
+// This only differs from `roster` while a break is being dragged.
+pub live shown_roster = @on_show.roster
+
 // Each plan has live values of its own, so that an edit to one doesn't run the other again.
-live home_edits = shown_edits(:home)
-live adapt_edits = shown_edits(:adapt)
-live home_forecast = run_model(@roster, :home, @home_edits)
-live adapt_forecast = run_model(@roster, :adapt, @adapt_edits)
+live home_edits = @on_show.edits(:home)
+live adapt_edits = @on_show.edits(:adapt)
+live home_forecast = run_model(@shown_roster, :home, @home_edits)
+live adapt_forecast = run_model(@shown_roster, :adapt, @adapt_edits)
 
 // The message stays until it's dismissed, even if a link or an edit has saved another trip since.
 task tell_if_unreadable {
@@ -46,11 +51,6 @@ task tell_if_unreadable {
     kind: :error,
     duration: 0s,
   )
-}
-
-fn shown_edits(strategy: Strategy) -> List<Clip>? {
-  if @preview is some((previewed, clips)) and previewed == strategy { return clips }
-  @document.edits(strategy)
 }
 
 fn run_model(flown: Roster, strategy: Strategy, edits: List<Clip>?) -> Forecast {
@@ -65,7 +65,7 @@ pub fn plan(strategy: Strategy) -> Plan {
   if strategy == :home { @home_forecast.plan } else { @adapt_forecast.plan }
 }
 
-pub fn show_preview(strategy: Strategy, clips: List<Clip>) { @preview = (strategy, clips) }
+pub fn show_preview(dragged: Document) { @preview = dragged }
 
 pub fn end_preview() { @preview = none }
 

@@ -1,7 +1,10 @@
-// A clip of sleep or light on the timeline, which is moved by its middle and trimmed by its ends.
+// A clip of sleep or light on the timeline, or a break. It's moved by its middle and trimmed by its
+// ends.
 import icons { Icon }
 import ../rules/on_board { Berth }
 import ../rules/plan { Clip, Kind }
+import ../rules/roster { Flight }
+import ../rules/span { Span }
 import ../rules/wording
 import ../state/editing { ClipId, Grip }
 import ../state/trip
@@ -23,12 +26,32 @@ pub fn berth_icon(berth: Berth) -> icons.Drawing {
   }
 }
 
+// What's drawn of a clip or a break. The style sheet colors it by its `name`.
+pub data Face { name: Text, label: Text, symbol: Symbol, span: Span }
+pub type Symbol = clip(Kind) | on_board(Berth)
+
+pub fn clip_face(clip: Clip) -> Face {
+  Face { name: clip.kind.name, label: clip.kind.label, symbol: :clip(clip.kind), span: clip.span }
+}
+
+pub fn break_face(flight: Flight, index: Size) -> Face {
+  (berth, span) = (flight.breaks[index].berth, flight.break_time(index))
+  Face { name: berth.name, label: "{berth.label} break", symbol: :on_board(berth), span }
+}
+
+pub fn Face.icon(self) -> icons.Drawing {
+  match @symbol {
+    :clip(kind) => icon_for(kind)
+    :on_board(berth) => berth_icon(berth)
+  }
+}
+
 fn nudge_and_focus(id: ClipId, grip: Grip, minutes: Int) {
   editing.nudge(id, grip, minutes)
   editing.focus(id)
 }
 
-pub view ClipBox(id: ClipId, clip: Clip) {
+pub view ClipBox(id: ClipId, face: Face) {
   fn grab(event: PointerEvent, grip: Grip) {
     // The track underneath would otherwise move the playhead.
     event.stop_propagation()
@@ -56,10 +79,10 @@ pub view ClipBox(id: ClipId, clip: Clip) {
   }
 
   <Band
-    id="clip-{id.strategy.name}-{id.index}"
+    id={id.element()}
     class="clip"
-    span={clip.span}
-    data-kind={clip.kind.name}
+    span={face.span}
+    data-kind={face.name}
     role="button"
     tabindex="0"
     aria-pressed={editing.selected == id}
@@ -70,10 +93,10 @@ pub view ClipBox(id: ClipId, clip: Clip) {
     on.pointerup={editing.end_drag(event.id, moment_under(event))}
     on.pointercancel={editing.cancel_drag()}
   >
-    <span class="sr-only">"{clip.kind.label}, {wording.local_span(trip.roster, clip.span)}"</span>
+    <span class="sr-only">"{face.label}, {wording.local_span(trip.roster, face.span)}"</span>
     <span class="face" aria-hidden="true">
-      <Icon name={icon_for(clip.kind)}/>
-      <span class="length">{wording.length(clip.span.length())}</span>
+      <Icon name={face.icon()}/>
+      <span class="length">{wording.length(face.span.length())}</span>
     </span>
     <span class="handle start" on.pointerdown={grab(event, :start)} on.pointermove={}></span>
     <span class="handle finish" on.pointerdown={grab(event, :end)} on.pointermove={}></span>

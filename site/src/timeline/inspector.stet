@@ -1,27 +1,27 @@
-// The selected clip's times, with buttons that trim it exactly.
+// The times of the selected clip or break, with buttons that trim it exactly.
 import icons { Icon }
 import ../icon_button { IconButton }
 import ../rules/clock { Instant }
-import ../rules/plan { Clip }
 import ../rules/span
-import ../rules/strategy { Strategy }
 import ../rules/wording
 import ../state/editing { ClipId, Grip }
 import ../state/trip
-import ./clip { icon_for }
+import ./clip { Face, break_face, clip_face }
 
 pub view Inspector() {
   <div class="inspector" role="group" aria-label="Selected clip">
-    if editing.selected is some(id) and trip.plan(id.strategy).clips.get(id.index) is some(clip) {
-      <strong data-kind={clip.kind.name}>
-        <span class="swatch"><Icon name={icon_for(clip.kind)}/></span>
-        "{clip.kind.label}, {wording.length(clip.span.length())}"
+    if editing.selected is some(id) and face_of(id) is some(face) {
+      <strong data-kind={face.name}>
+        <span class="swatch"><Icon name={face.icon()}/></span>
+        "{face.label}, {wording.length(face.span.length())}"
       </strong>
-      if caveat(id.strategy, clip) is some(words) { <span class="caveat">{words}</span> }
+      if caveat(id) is some(words) { <span class="caveat">{words}</span> }
       <span class="steppers">
-        <Stepper id={id} grip={:start} name="Start" at={clip.span.start}/>
-        <Stepper id={id} grip={:end} name="End" at={clip.span.end}/>
-        <IconButton label="Delete the clip" icon={icons.trash_2} on.click={editing.remove(id)}/>
+        <Stepper id={id} grip={:start} name="Start" at={face.span.start}/>
+        <Stepper id={id} grip={:end} name="End" at={face.span.end}/>
+        if id.item is :clip(_) {
+          <IconButton label="Delete the clip" icon={icons.trash_2} on.click={editing.remove(id)}/>
+        }
       </span>
     } else {
       <span class="hint">
@@ -29,6 +29,13 @@ pub view Inspector() {
       </span>
     }
   </div>
+}
+
+fn face_of(id: ClipId) -> Face? {
+  match id.item {
+    :clip(index) => trip.plan(id.strategy).clips.get(index).map(clip => clip_face(clip))
+    :on_board(flight, index) => break_face(trip.shown_roster.flights[flight], index)
+  }
 }
 
 view Stepper(id: ClipId, grip: Grip, name: Str, at: Instant) {
@@ -48,9 +55,11 @@ view Stepper(id: ClipId, grip: Grip, name: Str, at: Instant) {
 }
 
 // Says if some of a daylight clip does nothing, since nothing else on the clip would show that.
-fn caveat(strategy: Strategy, clip: Clip) -> Text? {
+fn caveat(id: ClipId) -> Text? {
+  :clip(index) = id.item else return none
+  forecast = trip.forecast(id.strategy)
+  clip = forecast.plan.clips[index]
   if clip.kind != :daylight { return none }
-  forecast = trip.forecast(strategy)
   lost = span.runs(clip.span, at => forecast.light_at(at) != :daylight).sum(run => run.length())
   if lost == 0 { none } else { "{wording.length(lost)} is after dark or asleep" }
 }

@@ -44,6 +44,9 @@ h3 { margin: 0; color: var(--plan); font-size: 1.05rem; white-space: nowrap }
 .duty-note strong { display: flex; justify-content: center; align-items: center; gap: 0.25em }
 .duty-note small { color: inherit; font-size: 0.68rem }
 
+/* A break lies in the sleep lane, so its duty's note moves down to the light lane. */
+.duty-note.under-break { top: 1.64rem; height: 1.64rem; font-size: 0.74rem; line-height: 1 }
+
 @container note (width < 5.4rem) { .duty-note :global(svg) { display: none } }
 @container note (width < 3.6rem) { .duty-note * { opacity: 0 } }
 
