@@ -211,6 +211,7 @@ test "the dials are the plain model's, from one end of the trip to the other" {
       (reading, panel) = (trip.readings[minutes], ".dials [data-strategy={name}]")
       expect dials(tab, name) == [clock_face(reading.body), "{reading.tiredness}"]
       expect tab.texts(css("{panel} p span")) == [gap(reading), light_note(reading)]
+      expect (tab.texts(css("{panel} .feeling")) == ["Off the scale"]) == (reading.tiredness > 100)
       is_lit = tab.count(css("{panel} .warning-lamp")) == 1
       expect is_lit == (reading.is_on_duty and reading.is_night())
       expect tab.texts(css("{panel} .break-lamp")).join("").lower_ascii()

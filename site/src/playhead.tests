@@ -1,5 +1,8 @@
-import test_tabs { css, open_tab, wait }
+import json
+import test_tabs { css, open_blank_tab, open_tab, wait }
 import ./helpers { dials, example_hours, local_clock, scrub_to_hour }
+import ./rules/document { Document }
+import ./rules/examples { Example }
 
 with test_tabs
 
@@ -31,6 +34,29 @@ test "the hands point at their readings" {
   expect tab.attribute(css("[data-strategy=home] .faint-hand"), "transform") == "rotate(15.00)"
   expect tab.attribute(css("[data-strategy=home] .body-hand"), "transform") == "rotate(133.50)"
   expect tab.attribute(css("[data-strategy=home] .gauge-hand"), "transform") == "rotate(-19.20)"
+}
+
+test "the tiredness dial says that it's off its scale above 100, and not at 100" {
+  tab = open_blank_tab()
+  tab.store(:local, "trip", json.encode(Document {
+    roster: Example.equal_layovers.roster(),
+    home_clips: [],
+  }))
+
+  tab.visit("/")
+
+  // With no sleep, it passes 100 on the evening in Los Angeles.
+  var seen = Set<Int>()
+  for minutes in 28 * 60 + 45..30 * 60 by 15 {
+    tab.type("Playhead", "{minutes}")
+    points = dials(tab, "home")[1].to_int() else panic("the dial has no figure")
+    _ = seen.add(points)
+    expect tab.texts(css("[data-strategy=home] .feeling"))
+      == [if points > 100 { "Off the scale" } else { "Exhausted" }]
+    expect tab.count(css(".overrun")) == (if points > 100 { 1 } else { 0 })
+  }
+
+  expect seen.has(100) and seen.has(101)
 }
 
 test "the lamp is lit for a duty in the body's night, and not for sleep in it" {

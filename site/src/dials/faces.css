@@ -10,6 +10,7 @@ svg { display: block; width: var(--dial-size); height: var(--dial-size) }
 .mark { stroke: #ffffff55 }
 text { fill: #b6bbd9; font-size: 9.5px; text-anchor: middle; dominant-baseline: central }
 .feeling { fill: #f1f2fb; font-size: 13px; font-weight: 600 }
+.overrun, .off-scale { fill: #ff8793 }
 
 g { fill: currentColor; stroke: currentColor; stroke-width: 2.5 }
 g circle { stroke: none }

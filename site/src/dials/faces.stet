@@ -12,7 +12,7 @@ const gauge_sweep = 240.0
 // A clock dial goes round once a day, with noon at the top, as the sun does.
 fn clock_angle(minute: Int) -> F64 { 360.0 * F64(minute - day / 2) / F64(day) }
 
-// The needle stops at the end of the gauge, though the figure beside it goes on.
+// The needle stops at the end of the gauge, which then says that it's off its scale.
 fn gauge_angle(points: Int) -> F64 {
   gauge_sweep * (F64(min(points, full_scale)) / F64(full_scale) - 0.5)
 }
@@ -65,7 +65,12 @@ pub view TirednessFace(points: Points) {
     for mark in [0, full_scale / 2, full_scale] {
       <Numeral angle={gauge_angle(mark)} text="{mark}"/>
     }
-    <text class="feeling" y="50">{tiredness.describe(points)}</text>
+    if points > full_scale {
+      <path class="overrun" d="M 6 {-rim - 7.0} l 11 7 l -11 7 z" transform="rotate({gauge_angle(full_scale)})"/>
+      <text class="feeling off-scale" y="52">"Off the scale"</text>
+    } else {
+      <text class="feeling" y="50">{tiredness.describe(points)}</text>
+    }
     <Hand angle={gauge_angle(points)} class="gauge-hand"/>
   </svg>
 }
