@@ -21,8 +21,8 @@ pub fn icon_for(kind: Kind) -> icons.Drawing {
 
 pub fn berth_icon(berth: Berth) -> icons.Drawing {
   match berth {
-    :bunk => icons.bed_single
-    :seat => icons.rocking_chair
+    :bunk => icons.bed
+    :seat => icons.armchair
   }
 }
 
