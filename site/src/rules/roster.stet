@@ -158,6 +158,9 @@ pub fn Flight.leaves(self) -> WallTime { clock.wall_time(@departs, @from.leaving
 
 pub fn Flight.lands(self) -> WallTime { clock.wall_time(@arrives, @to.offset) }
 
+// Whether the crew's watches jump at take-off.
+pub fn Flight.changes_zone(self) -> Bool { @to.offset != @from.leaving_offset() }
+
 // Whether the date jumps, which it does if the shorter way round the world crosses the date line.
 pub fn Flight.crosses_date_line(self) -> Bool {
   (@to.offset - @from.leaving_offset()).abs() > day / 2

@@ -3,7 +3,7 @@ import ./clock { Instant, day, hour }
 import ./roster { Roster }
 import ./span { Span }
 
-// A stretch in which the local date stays the same, and no flight takes off.
+// A stretch in which the local date stays the same, and no flight takes off for another time zone.
 pub data LocalDay { date: Int, span: Span }
 
 pub data Tick { at: Instant, hour: Int }
@@ -26,7 +26,14 @@ pub fn local_days(roster: Roster) -> List<LocalDay> {
       }
     }
 
-    days.push(LocalDay { date: wall.date, span: Span { start, end: min(end, window.end) } })
+    span = Span { start, end: min(end, window.end) }
+    is_new_zone = roster.flights.any(flight => flight.departs == start and flight.changes_zone())
+    if days.last()?.date == wall.date and not is_new_zone {
+      days[days.size - 1].span.end = span.end
+    } else {
+      days.push(LocalDay { date: wall.date, span })
+    }
+
     start = end
   }
 

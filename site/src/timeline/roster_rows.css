@@ -1,6 +1,13 @@
+.zones { height: 1rem }
 .local-time { height: 2.6rem }
 .clock-changes { height: 1.2rem }
 .roster { height: 2.9rem }
+
+/* The line runs down through the dates and the sky. */
+.zone { inset-block: 0; z-index: 1; container: zone / inline-size; color: var(--primary-text); font-size: 0.72rem; line-height: 1.1rem }
+.zone::before { content: ""; position: absolute; inset: 0 auto -2.6rem -1px; border-left: 2px solid; pointer-events: none }
+.zone > span { display: block; width: fit-content; max-width: 100%; overflow: hidden; text-indent: 0.3rem; text-overflow: ellipsis; white-space: nowrap }
+@container zone (width < 9rem) { .from { display: none } }
 
 .date {
   top: 0;

@@ -20,6 +20,26 @@ live hours_apart = match zoom.factor {
 
 live ticks = @hours_apart.map(hours => ruler.ticks(trip.roster, hours)) else []
 
+// The dates below start again at each of these take-offs. A date may be too narrow for a label, so
+// these have a row of their own, and each has the room up to the next.
+pub view ZoneRow() {
+  live flights = trip.roster.flights.filter(flight => flight.changes_zone())
+
+  if not @flights.is_empty() {
+    <Row label="Time zone" class="zones">
+      for index, flight in @flights key index {
+        (from, to) = (wording.offset(flight.from.leaving_offset()), wording.offset(flight.to.offset))
+        end = @flights.get(index + 1)?.departs else trip.window.end
+        <Band class="zone" span={Span { start: flight.departs, end }}>
+          <span data-tip="Watches change from {from} to {to} at take-off for {wording.name(flight.to)}">
+            <span class="from">"{from} → "</span><b>{to}</b>
+          </span>
+        </Band>
+      }
+    </Row>
+  }
+}
+
 pub view LocalTimeRow() {
   <Row label="Local time" class="local-time">
     for local in ruler.local_days(trip.roster) key local.span.start {

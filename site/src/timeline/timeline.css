@@ -2,6 +2,7 @@
 .canvas { position: relative; padding-right: var(--inset); user-select: none }
 
 .playhead-track { position: absolute; inset: 1.3rem var(--inset) 0.85rem var(--gutter); z-index: 4; pointer-events: none }
+.canvas:has(:global(.zones)) .playhead-track { top: 2.3rem }
 #playhead { position: absolute; inset-block: 0; width: 2px; margin-left: -1px; background: var(--playhead); box-shadow: 0 0 0 1px #ffffff55 }
 
 /* The slider overhangs the tracks by half a thumb, so that the thumb's middle is on the playhead. */

@@ -9,7 +9,7 @@ import ../state/trip
 import ../state/zoom
 import ./band { percent }
 import ./plan_rows { PlanRows }
-import ./roster_rows { ClockChangeRow, LocalTimeRow, RosterRow }
+import ./roster_rows { ClockChangeRow, LocalTimeRow, RosterRow, ZoneRow }
 
 pub view Timeline() {
   task follow_playhead {
@@ -25,6 +25,7 @@ pub view Timeline() {
       style.width="{max(zoom.factor, 1) * 100}%"
       style.min-width="{zoom.least_width}px"
     >
+      <ZoneRow/>
       <LocalTimeRow/>
       <ClockChangeRow/>
       <RosterRow/>
