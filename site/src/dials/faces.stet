@@ -66,7 +66,11 @@ pub view TirednessFace(points: Points) {
       <Numeral angle={gauge_angle(mark)} text="{mark}"/>
     }
     if points > full_scale {
-      <path class="overrun" d="M 6 {-rim - 7.0} l 11 7 l -11 7 z" transform="rotate({gauge_angle(full_scale)})"/>
+      <path
+        class="overrun"
+        d="M 6 {-rim - 7.0} l 11 7 l -11 7 z"
+        transform="rotate({gauge_angle(full_scale)})"
+      />
       <text class="feeling off-scale" y="52">"Off the scale"</text>
     } else {
       <text class="feeling" y="50">{tiredness.describe(points)}</text>

@@ -1,7 +1,7 @@
 // Moving and trimming a break. It goes as near to where it was asked as its flight's limits allow,
 // and the flight's other break stays put.
 import ./clock { Instant }
-import ./on_board { Break, are_within_limits, climb_minutes, descent_minutes, shortest_break }
+import ./on_board { Break, climb_minutes, descent_minutes, shortest_break }
 import ./plan { Edge }
 import ./roster { Flight }
 import ./span { Span }
@@ -95,6 +95,8 @@ fn room(flight: Flight, index: Size) -> List<Span> {
 }
 
 fn retimed(flight: Flight, index: Size, time: Span) -> Flight {
+  proved require could_be(flight, index, time.start - flight.departs, time.end - time.start)
+
   var breaks = copy flight.breaks
   breaks[index] = Break {
     ..breaks[index],
@@ -102,6 +104,5 @@ fn retimed(flight: Flight, index: Size, time: Span) -> Flight {
     length: time.length(),
   }
 
-  prove are_within_limits(breaks, flight.arrives - flight.departs)
   Flight { ..flight, breaks }
 }

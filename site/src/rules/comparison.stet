@@ -13,6 +13,8 @@ pub const clear_lead = 3
 pub data DutyReport { break_minutes: Int, night_minutes: Int, peak: Points, worst_moment: Instant }
 
 pub fn duty_report(forecast: Forecast, duty: Duty) -> DutyReport {
+  claim result.break_minutes
+    == range_list(duty.span.start, duty.span.end).count(at => forecast.is_on_break(at))
   claim result.night_minutes == forecast.night_minutes(duty.span)
   claim result.peak == forecast.peak_tiredness(duty.span)
   claim result.worst_moment == forecast.worst_moment(duty.span)

@@ -81,7 +81,11 @@ pub fn Forecast.tiredness_at(self, at: Instant) -> Points {
   tiredness.points(@debts[at - @body.start], @body.time_at(at))
 }
 
-pub fn Forecast.is_on_break(self, at: Instant) -> Bool { @activity_at(at) is :on_break(_) }
+pub fn Forecast.is_on_break(self, at: Instant) -> Bool {
+  claim result == (@activity_at(at) == :on_break(:bunk) or @activity_at(at) == :on_break(:seat))
+
+  @activity_at(at) is :on_break(_)
+}
 
 // The first minute of a duty at which tiredness is at its highest, leaving out its breaks. No duty
 // starts with a break.

@@ -23,11 +23,10 @@ pub spec fn are_within_limits(breaks: [Break], flight_minutes: Int) -> Bool {
     and (every it in breaks {
       it.length >= 30 and it.start >= 30 and it.start + it.length <= flight_minutes - 60
     })
-    and (if breaks.size == 1 { 2 * breaks[0].length <= flight_minutes })
+    and 2 * breaks.sum(it => it.length) <= flight_minutes
     and if breaks.size == 2 {
-      2 * (breaks[0].length + breaks[1].length) <= flight_minutes
-        and (breaks[0].start + breaks[0].length <= breaks[1].start
-          or breaks[1].start + breaks[1].length <= breaks[0].start)
+      breaks[0].start + breaks[0].length <= breaks[1].start
+        or breaks[1].start + breaks[1].length <= breaks[0].start
     }
 }
 

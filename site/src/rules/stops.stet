@@ -60,6 +60,7 @@ pub fn FlightChange.carry(self, clips: [Clip]) -> Plan {
       none_in_the_way(self, shown.clips[..i], clip, plan)
     }
 
+    proof clear_of_flights(@before, shown, clip)
     spec so_far = plan
     if @moved(clip) is some(part) {
       _ = plan.add(part)

@@ -1,6 +1,13 @@
 // The lemmas for `FlightChange.carry`.
 part of stops
 
+proof fn clear_of_flights(roster: Roster, plan: Plan, clip: Clip) {
+  require plan.duties == roster.duties() and plan.clips.has(clip)
+  claim every flight in roster.flights { clip.span.is_clear_of(flight.air()) }
+
+  prove every duty in plan.duties { clip.span.is_clear_of(duty.span) }
+}
+
 // No duty or ride can have come into a layover that's the same.
 proof fn still_has_time(change: FlightChange, before: Plan, after: Plan, clip: Clip) {
   require before.duties == change.before.duties() and before.clips.has(clip)

@@ -2,8 +2,9 @@
 // light.
 import ./body_clock { Light }
 import ./clock { Instant, MinuteOfDay, hour }
+import ./on_board { Break }
 import ./plan { Clip, Kind, Plan }
-import ./roster { Duty, Roster }
+import ./roster { Duty, Flight, Roster }
 import ./span { Span }
 import ./tiredness { Activity }
 
@@ -63,6 +64,18 @@ pub spec fn light_at(roster: Roster, plan: Plan, at: Instant) -> Light {
   if activity is :asleep | :on_break(_) or has_clip(plan.clips, :glasses, at) { return :dark }
 
   if is_day(roster, at) and is_outside(plan.duties, plan.clips, at) { :daylight } else { :indoor }
+}
+
+// The harm would be a break that's drawn and does nothing. Whatever the plan, each minute of each
+// break is spent resting in its berth, in the dark.
+pub proof fn rests_on_board(roster: Roster, plan: Plan, flight: Flight, taken: Break, at: Instant) {
+  require plan.duties == roster.duties() and roster.flights.has(flight) and flight.breaks.has(taken)
+  require flight.departs + taken.start <= at < flight.departs + taken.start + taken.length
+  claim activity_at(roster, plan.duties, plan.clips, at) == :on_break(taken.berth)
+  claim light_at(roster, plan, at) == :dark
+
+  prove any duty in plan.duties { duty.span.has(at) }
+  prove every clip in plan.clips { not clip.span.has(at) }
 }
 
 spec fn has_clip(clips: [Clip], kind: Kind, at: Instant) -> Bool {

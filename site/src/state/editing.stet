@@ -43,7 +43,10 @@ pub live selected = find_selected()
 fn find_selected() -> ClipId? {
   if @drag is some(held) and held.document == trip.document { return held.id }
   match try @chosen {
-    :clip(strategy, clip) => ClipId { strategy, item: :clip(try trip.plan(strategy).clips.find(clip)) }
+    :clip(strategy, clip) => ClipId {
+      strategy,
+      item: :clip(try trip.plan(strategy).clips.find(clip)),
+    }
     :on_board(id, _) => if choice_of(id) == @chosen { id } else { none }
   }
 }
@@ -79,7 +82,8 @@ pub fn add(strategy: Strategy, kind: Kind) {
 
 pub fn remove(id: ClipId) {
   cancel_drag()
-  :clip(index) = id.item else return toasts.show("A break belongs to its flight. Remove it in Edit flights.")
+  :clip(index) =
+    id.item else return toasts.show("A break belongs to its flight. Remove it in Edit flights.")
   var plan = copy trip.plan(id.strategy)
   plan.remove(index)
   trip.save_plan(id.strategy, plan)

@@ -19,7 +19,9 @@ pub view PlanRows(strategy: Strategy) {
     <Heading strategy={strategy}/>
     <div class="lanes">
       <Backdrop forecast={@forecast}/>
-      <Row label="Sleep" class="lane rest"><Clips strategy={strategy} lane={:rest}/><Breaks strategy={strategy}/></Row>
+      <Row label="Sleep" class="lane rest">
+        <Clips strategy={strategy} lane={:rest}/><Breaks strategy={strategy}/>
+      </Row>
       <Row label="Light" class="lane"><Clips strategy={strategy} lane={:light}/></Row>
       <Row label="Clock shift" class="pulls">
         for pull in curves.pulls(@forecast) key pull.span.start {
@@ -78,7 +80,8 @@ view Backdrop(forecast: Forecast) {
 
 view DutyMark(forecast: Forecast, duty: Duty) {
   live night_minutes = forecast.night_minutes(duty.span)
-  live has_break = trip.roster.flights.any(it => duty.span.has(it.departs) and not it.breaks.is_empty())
+  live has_break =
+    trip.roster.flights.any(it => duty.span.has(it.departs) and not it.breaks.is_empty())
 
   <Band class="ride" span={duty.door_to_door()}/>
   <Band class="on-duty" span={duty.span}/>
@@ -97,14 +100,19 @@ view DutyMark(forecast: Forecast, duty: Duty) {
 
 view Clips(strategy: Strategy, lane: Lane) {
   for index, clip in trip.plan(strategy).clips key index {
-    if clip.kind.lane == lane { <ClipBox id={ClipId { strategy, item: :clip(index) }} face={clip_face(clip)}/> }
+    if clip.kind.lane == lane {
+      <ClipBox id={ClipId { strategy, item: :clip(index) }} face={clip_face(clip)}/>
+    }
   }
 }
 
 view Breaks(strategy: Strategy) {
   for number, flight in trip.shown_roster.flights key number {
     for index in 0..flight.breaks.size {
-      <ClipBox id={ClipId { strategy, item: :on_board(number, index) }} face={break_face(flight, index)}/>
+      <ClipBox
+        id={ClipId { strategy, item: :on_board(number, index) }}
+        face={break_face(flight, index)}
+      />
     }
   }
 }

@@ -28,7 +28,8 @@ pub view ZoneRow() {
   if not @flights.is_empty() {
     <Row label="Time zone" class="zones">
       for index, flight in @flights key index {
-        (from, to) = (wording.offset(flight.from.leaving_offset()), wording.offset(flight.to.offset))
+        (from, to) =
+          (wording.offset(flight.from.leaving_offset()), wording.offset(flight.to.offset))
         end = @flights.get(index + 1)?.departs else trip.window.end
         <Band class="zone" span={Span { start: flight.departs, end }}>
           <span data-tip="Watches change from {from} to {to} at take-off for {wording.name(flight.to)}">
