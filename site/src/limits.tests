@@ -1,8 +1,10 @@
 import random
 import test_tabs { css, open_tab, wait }
 import ./rules/document { Document }
+import ./rules/examples { Example }
 import ./rules/fixtures { between, shortest_clips, two_weeks_in_new_york, utc }
 import ./rules/link
+import ./rules/on_board { Break }
 import ./rules/plan { Clip }
 import ./rules/roster { Flight, Place, Roster }
 
@@ -36,6 +38,25 @@ test "the longest trip can be opened, edited and played" {
   wait(1s)
   tab.click("Edit flights")
   expect tab.is_disabled("Add a flight")
+}
+
+test "twelve flights of 24 hours, each with two breaks, can be opened and edited" {
+  set_time_limit(120s)
+  breaks: List<Break> = [
+    Break { start: 1020, length: 360, berth: :bunk },
+    Break { start: 30, length: 360, berth: :seat },
+  ]
+  flights = List.filled_by(12, i => {
+    departs = 20_850 * 1440 + 600 + i * 1700
+    Flight { ..longest_trip().flights[i], departs, arrives: departs + 1440, breaks }
+  })
+
+  tab = open_tab("/#{link.write(Document { roster: Roster(flights) })}")
+  expect tab.count(css(".clip:is([data-kind=bunk], [data-kind=seat])")) == 48
+  for _ in 0..4 { tab.press_in(css("#break-adapt-11-0"), "left") }
+  tab.click("Edit flights")
+  expect tab.value("Flight 12, break 1: Starts, hours") == "16"
+  expect tab.value("Flight 12, break 2: Starts, minutes") == "30"
 }
 
 // These two tests' time limits are what they check, so keep them tight.
@@ -73,4 +94,10 @@ test "the page fits a phone" {
 test "nothing that's done at random breaks the page" {
   set_time_limit(120s)
   open_tab("/").run_random_steps(60)
+}
+
+test "nor does it on a trip with breaks" {
+  set_time_limit(120s)
+  open_tab("/#{link.write(Document { roster: Example.rest_on_board.roster() })}")
+    .run_random_steps(60)
 }

@@ -1,4 +1,5 @@
 import ./clock { day, hour }
+import ./examples { Example }
 import ./fixtures {
   Hop, Zone, between, hard_roster, with_hard_breaks, london, new_york, new_york_and_back,
   new_york_and_back_with, on, roster_from, tokyo, utc,
@@ -135,4 +136,14 @@ test "suggested sleep and naps are the same with breaks as without" (seed: u32) 
   (trip, strategy) = (hard_roster(seed), each(Strategy.all))
   expect rest_clips(suggest(with_hard_breaks(trip, seed), strategy))
     == rest_clips(suggest(trip, strategy))
+}
+
+// The dark of the first break leaves the body 14 minutes later than it would have been. Advice that
+// overlooked that would send the crew out before the low point, when light pulls the wrong way.
+test "suggested light goes by the body clock as the breaks leave it" {
+  trip = Example.rest_on_board.roster()
+  plan = suggest(trip, :adapt)
+  plain = plain_model.run(trip.flights, plan.clips, plan.window.start, plan.window.end)
+  outings = plan.clips.filter(clip => clip.kind == :daylight)
+  expect outings.map(clip => plain.at(clip.span.start).body) == [4 * hour + 5, 4 * hour]
 }
