@@ -8,8 +8,8 @@ It's a teaching model with round numbers. It isn't medical advice, and can't say
 
 - **Scrub** by dragging along the timeline, or press Play. The dials under the playhead show local time, and each plan's body time and tiredness. A duty is red where it falls in the body's night. The tiredness dial says when it's off its scale, and the timeline marks each take-off at which the time zone changes.
 - **Zoom out** until the whole trip fits, however long it is. Labels that have no room are shortened or left out.
-- **Edit flights** takes the local times on the ticket, each place's offset from UTC, and the ride to its hotel. A stop between two flights can be given one change of clocks, an hour forward or back. Escape or a reload asks before it drops what's been typed.
-- **Drag a clip** of sleep, a nap, daylight or dark glasses to move it, or drag its ends to trim it. The arrow keys move or trim the selected clip by a quarter of an hour, the buttons trim it, and there's Undo.
+- **Edit flights** takes the local times on the ticket, each place's offset from UTC, and the ride to its hotel. A stop between two flights can be given one change of clocks, an hour forward or back, and a flight up to two breaks. Escape or a reload asks before it drops what's been typed.
+- **Drag a clip** of sleep, a nap, daylight or dark glasses to move it, or drag its ends to trim it. The arrow keys move or trim the selected clip by a quarter of an hour, the buttons trim it, and there's Undo. A break is moved and trimmed in the same way.
 - **Below the timeline** are each layover as the body feels it, the same trip at other take-off times, a table of the duties, and the model's numbers.
 - One trip is saved in the browser, and the link button copies an address that holds it. There's no server. The page asks before a link or an example replaces any trip but an untouched example, since Undo only lasts until the tab is closed or reloaded. If the saved trip can't be read, the page shows the opening example and says so.
 
@@ -41,14 +41,14 @@ A flight can have up to two breaks, each in a bunk or a seat. They belong to the
 - Only tested: that the form accepts every such trip and reopens as it was typed, that a change of clocks stays with its stop and moves with another take-off time, that the limits on a flight's date fall in those years, and writing dates and lengths as text.
 
 **Light shifts the clock by body time at that moment, within a daily limit.**
-- Proved: each plan's clock starts on home time, and spends every minute of the timeline in that minute's light. That's dark during sleep, a nap or dark glasses. Otherwise it's daylight on a ride or in a daylight clip while the sun is up, and indoor light at any other time. So a change of clocks never moves the body clock by itself, but only through the sun, which follows local time.
+- Proved: each plan's clock starts on home time, and spends every minute of the timeline in that minute's light. That's dark during sleep, a nap, a break or dark glasses. Otherwise it's daylight on a ride or in a daylight clip while the sun is up, and indoor light at any other time. So a change of clocks never moves the body clock by itself, but only through the sun, which follows local time.
 - Proved: in each minute, light from 04:00 to 11:00 body time pulls the clock earlier, and light from 19:00 to 04:00 pulls it later. Otherwise, or in the dark, it stays still. It follows that pull in full, unless its moves that way in the last 24 hours have reached the limit. In any 24 hours, wherever they start, it moves at most 1 hour earlier or 1½ hours later.
 - Only tested: how strong the pull is.
 
 **Suggested sleep never overlaps a duty or a ride.**
 - Proved: no sleep or nap in any plan overlaps a duty, or the ride before or after it. That holds for plans that are suggested, edited, saved or opened from a link. Each flight is inside a duty from an hour before take-off until half an hour after landing.
 - Proved: a suggestion sleeps from 23:00 to 07:00 by its plan's clock, on every night that's wholly on the timeline and 45 minutes clear of the duties and rides. At a stop whose clocks change, adapting goes by the new ones throughout. It has at least five hours at a stretch before the trip, and in each layover of 18 hours or more.
-- Only tested: the suggestions' naps, their other sleep and their light. They're rules of thumb, and not the best that's possible.
+- Only tested: the suggestions' naps, their other sleep and their light, and that breaks change only the light. They're rules of thumb, and not the best that's possible.
 
 **A plan keeps the clips that fit.**
 - Proved: a clip that fits, and that no earlier one overlaps, is kept whole. A plan's clips make just the same plan again.
@@ -56,10 +56,16 @@ A flight can have up to two breaks, each in a bunk or a seat. They belong to the
 - Only tested: turning drags and keys into those edits, where a new clip goes, Undo, and writing and reading links and saved trips.
 
 **Duties are marked where they fall in the body's night, and tiredness builds up.**
-- Proved: the minutes of a duty that are found for marking are just those from 23:00 to 07:00 body time, and its figure is the number of them.
-- Proved: tiredness starts at 22, rises by 2 an hour awake and 3 on duty, and falls by 6 an hour asleep in the body's night and 3 in its day, as far as 0. On top of that is the daily low, which is 24 at 04:00 and 3 less for each hour away.
-- Proved: a duty's peak is the highest tiredness in any of its minutes. The peak that the verdict goes by is the highest of those after the first duty.
+- Proved: the minutes of a duty that are found for marking are just those from 23:00 to 07:00 body time that aren't in a break, and its figure is the number of them.
+- Proved: tiredness starts at 22, rises by 2 an hour awake and 3 on duty, and falls by 6 an hour asleep in the body's night and 3 in its day, by 4 and 2 in a bunk, and by 2 and 1 in a seat, as far as 0. On top of that is the daily low, which is 24 at 04:00 and 3 less for each hour away.
+- Proved: a duty's peak is the highest tiredness in any of its minutes outside a break. The peak that the verdict goes by is the highest of those after the first duty.
 - Only tested: the figures on a layover's card, and turning the two peaks into the verdict's words.
+
+**Every break is inside its own flight, and within the limits.**
+- Proved: no flight has breaks outside the limits, however it was made, and a flight takes any that are within them. When the form accepts a trip, its breaks are the ones that were typed, and a flight that's added there has none.
+- Proved: in any plan, each minute of each break is spent resting in its bunk or seat, in the dark, and no other minute counts as a break. A duty's rest on board is the number of those minutes.
+- Proved: a move or a trim goes as near to where it was asked as the limits allow. It changes neither the flight's times nor its other break.
+- Only tested: the form's messages, that breaks keep their time at another take-off, and are saved, linked and undone, that moving one leaves the plans' edits alone, and where they're drawn.
 
 **An edited clip stays with its stop when the flights change.**
 - The stops are home before the first flight, and the time after each flight, until the next one if there is one.
@@ -72,10 +78,10 @@ A flight can have up to two breaks, each in a bunk or a seat. They belong to the
 - Only tested: that the form's fields and buttons change the right rows. That no two flights match the same row is checked at run time.
 
 **Where the proofs stop.** They're about the files in rules/, and not about which plan's answers the page draws where. They say nothing about a call that panics. A trip that's read from a link or from storage is checked against a trip's rules at run time, as it's read. The rest is only tested:
-- The rules' figures are compared with a plain model that calls none of them. The trips are drawn at random, with up to 12 flights and with zones, rides, stops and changes of clocks at their limits. None of them makes the suggestions or the model panic.
-- The page's figures are read back for the opening trip. For the other three examples, a trip through odd zones with and without edits, and the longest trip with and without a change of clocks at every stop, they're compared with that model: the dates, the dials, the red marks, the curves, the cards, the table and the verdict.
+- The rules' figures are compared with a plain model that calls none of them. The trips are drawn at random, with up to 12 flights and with zones, rides, stops, changes of clocks and breaks at their limits. None of them makes the suggestions or the model panic.
+- The page's figures are read back for the opening trip and for Singapore. For the other three examples, a trip through odd zones as it is, with edits and with breaks, and the longest trip with and without a change of clocks at every stop, they're compared with that model: the dates, the dials, the red marks, the curves, the cards, the table and the verdict.
 - Opening a link with thousands of clips is tested against a time limit. Nothing is proved about speed, or about when the page asks before it replaces a trip or drops a draft.
-- The take-off chart, the sky, the dials' hands and where clips are drawn are read back only for the opening trip. The mark for a change of clocks, its line on the card and the next sunrise are read back for one change each way.
+- The sky, the dials' hands and where clips are drawn are read back only for the opening trip, and the take-off chart and the marks for time zones for that and Singapore. The mark for a change of clocks, its line on the card and the next sunrise are read back for one change each way.
 
 ## What I decided where the brief is silent
 
@@ -86,6 +92,10 @@ A flight can have up to two breaks, each in a bunk or a seat. They belong to the
 - A change at a stop that's part of one duty is marked on the timeline, and has no card.
 - A flight is marked as crossing the date line if its offsets at take-off and landing are over 12 hours apart. So London to a place at UTC+13 has the label, whichever way the flight goes. No figure depends on it.
 - The sun is up from 07:00 to 19:00 everywhere. A ride in those hours is daylight. Duty is indoor light outside its breaks, and has no clips.
+- A new break starts blank, in a bunk. Its hours or its minutes may be left blank, and count as 0. A flight's breaks stay in the order that they were entered.
+- A break that's dragged may pass the other one, and snaps to the clock's quarter hours, as a clip does. The playhead stays where it is. A break is only added or removed in the form, and Delete says so.
+- Above 100, the tiredness dial says "Off the scale" in place of "Exhausted".
+- A flight that stays in its time zone has no mark, and doesn't start the row of dates again.
 - A nap works just as sleep does.
 - The verdict goes by the peak of tiredness on duties after a layover, and a lead of under 3 points is a draw.
 - A plan follows the suggestion until it's edited. Picking an example or another take-off time starts both plans afresh, and Undo brings the edits back.
