@@ -6,10 +6,11 @@ It's a teaching model with round numbers. It isn't medical advice, and can't say
 
 ## Using it
 
-- **Scrub** by dragging along the timeline, or press Play. The dials under the playhead show local time, and each plan's body time and tiredness. A duty is red where it falls in the body's night. The tiredness dial says when it's off its scale, and the timeline marks each take-off at which the time zone changes.
+- **Scrub** by dragging along the timeline, or press Play. The dials under the playhead show local time, and each plan's body time and tiredness. A duty is red where it falls in the body's night. The tiredness dial says when it's off its scale, as the table's peak bars do, and the timeline marks each take-off at which the time zone changes.
 - **Zoom out** until the whole trip fits, however long it is. Labels that have no room are shortened or left out.
 - **Edit flights** takes the local times on the ticket, each place's offset from UTC, and the ride to its hotel. A stop between two flights can be given one change of clocks, an hour forward or back, and a flight up to two breaks. Escape or a reload asks before it drops what's been typed.
 - **Drag a clip** of sleep, a nap, daylight or dark glasses to move it, or drag its ends to trim it. The arrow keys move or trim the selected clip by a quarter of an hour, the buttons trim it, and there's Undo. A break is moved and trimmed in the same way.
+- **Pick a flight** in the roster row, by a click or by Tab, to try it earlier or later. The bar above the timeline gives its route and its ticket's times, and has buttons that move it by a quarter of an hour or an hour. The arrow keys move it by a quarter, and with Shift by an hour.
 - **Below the timeline** are each layover as the body feels it, the same trip at other take-off times, a table of the duties, and the model's numbers.
 - One trip is saved in the browser, and the link button copies an address that holds it. There's no server. The page asks before a link or an example replaces any trip but an untouched example, since Undo only lasts until the tab is closed or reloaded. If the saved trip can't be read, the page shows the opening example and says so.
 
@@ -30,6 +31,15 @@ A flight can have up to two breaks, each in a bunk or a seat. They belong to the
 - **Suggested sleep and naps are the same** with breaks as without. Suggested light goes by the body clock as the breaks leave it, and edited clips stay as they are.
 - **On the timeline,** a break is moved and trimmed as a clip is. It goes as near as its flight's limits allow, and the other break stays put. That's one step of Undo, and makes neither plan an edited one.
 - **A break keeps its time after take-off** when its flight moves, and goes when its flight is removed. An added flight has none. Breaks are saved, linked and undone with the trip, and a change to one in another tab is a change of flights.
+
+## Moving one flight
+
+- **Only the picked flight moves,** with its breaks, by just the minutes that were asked for. It takes as long as before, and its duty and rides follow it. A change of clocks stays where it is.
+- **A move that the form would refuse is refused whole,** and a message says why. So a flight can't overlap another, reach a change of clocks, make the trip longer than 14 days or leave the years 2000 to 2099. It may shorten a stop until that's part of one duty.
+- **A suggested plan follows the new times.** An edited plan stays edited, and its clips don't move. Where a duty or a ride comes over one, or the timeline no longer shows it, it's cut to fit and a message says so. Moving the flight back doesn't mend it, but Undo does.
+- **Each move is one step of Undo.** It's saved, linked and shown in the form, and for another tab's form it's a change of flights.
+- **The flight stays picked** until a clip, a break or another flight is picked, or Escape is pressed. Delete says that it's removed in Edit flights.
+- **Flights aren't dragged.** Pressing one scrubs, as anywhere on the timeline. A move leaves the playhead where it was put, and so does its Undo.
 
 ## The rules that it keeps
 
