@@ -20,6 +20,7 @@
   --dawn: #f6bd8e;
   --duty: #5d6880;
   --flight: #39435a;
+  --picked-flight: #125fa6;
   --ride: light-dark(#b3bac8, #7d879c);
   --body-night: light-dark(#dcdcf3, #2a2c52);
   --alarm: light-dark(#c62f41, #d8394d);

@@ -37,3 +37,12 @@ pub fn open_singapore() -> BrowserTab {
 pub fn has_peaks(tab: BrowserTab, home: Int, adapt: Int) -> Bool {
   tab.has_text(css(".verdict"), "peaks at {home} on home time and {adapt} when adapting")
 }
+
+// A flight in the roster row, counted from 1 as in the form.
+pub fn flight(number: Int) -> Text { css("#flight-{number - 1}") }
+
+// The picked flight's route, take-off and landing, as the bar above the timeline gives them.
+pub fn ticket(tab: BrowserTab) -> List<Text> {
+  tab.texts(css("[aria-label='Picked flight'] :is(strong, .reading)"))
+    .map(it => it.replace("Take-off", "").replace("Landing", "").trim())
+}

@@ -1,7 +1,7 @@
 // How times, lengths and routes are written.
 import time
 import ./clock { Instant, MinuteOfDay, Offset, WallTime, hour }
-import ./roster { ClockChange, Duty, Place, Roster }
+import ./roster { ClockChange, Duty, Flight, Place, Roster }
 import ./span { Span }
 
 const weekdays = ["Mon", "Tue", "Wed", "Thu", "Fri", "Sat", "Sun"]
@@ -71,11 +71,13 @@ pub fn name(place: Place) -> Text {
 
 pub fn route(roster: Roster) -> Text { stops(roster.flights) }
 
+pub fn flight_route(flight: Flight) -> Text { stops([flight]) }
+
 pub fn duty_route(roster: Roster, duty: Duty) -> Text {
   stops(roster.flights.filter(flight => duty.span.covers(flight.air())))
 }
 
-fn stops(flights: [roster.Flight]) -> Text {
+fn stops(flights: [Flight]) -> Text {
   name(flights[0].from) + flights.map(flight => " → {name(flight.to)}").join("")
 }
 

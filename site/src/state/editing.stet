@@ -1,4 +1,4 @@
-// Selecting and dragging clips and breaks, and adding and removing clips.
+// Selecting and dragging clips and breaks, adding and removing clips, and picking a flight.
 import widgets/toasts
 import ../rules/break_edits
 import ../rules/clock { Instant }
@@ -32,13 +32,17 @@ pub fn ClipId.element(self) -> HtmlName {
 data Drag { id: ClipId, grip: Grip, pointer: Int, from: Instant, plan: Plan, document: Document }
 
 // This holds the clip, or the break's time, and not just its position, so that an Undo can't leave
-// another one selected.
-type Choice = clip(Strategy, Clip) | on_board(ClipId, Span)
+// another one selected. A flight is known by what a move leaves alone.
+type Choice =
+  | clip(Strategy, Clip)
+  | on_board(ClipId, Span)
+  | flight(number: Size, from: Text, to: Text, length: Int)
 
 var chosen: Choice? = none
 var drag: Drag? = none
 
 pub live selected = find_selected()
+pub live picked_flight = find_picked_flight()
 
 fn find_selected() -> ClipId? {
   if @drag is some(held) and held.document == trip.document { return held.id }
@@ -48,7 +52,18 @@ fn find_selected() -> ClipId? {
       item: :clip(try trip.plan(strategy).clips.find(clip)),
     }
     :on_board(id, _) => if choice_of(id) == @chosen { id } else { none }
+    :flight(_, _, _, _) => none
   }
+}
+
+fn find_picked_flight() -> Size? {
+  :flight(number, _, _, _) = try @chosen else return none
+  if flight_choice(number) == @chosen { number } else { none }
+}
+
+fn flight_choice(number: Size) -> Choice? {
+  flight = try trip.roster.flights.get(number)
+  :flight(number, flight.from.name, flight.to.name, flight.air().length())
 }
 
 fn choice_of(id: ClipId) -> Choice? {
@@ -62,6 +77,8 @@ fn choice_of(id: ClipId) -> Choice? {
 }
 
 pub fn select(id: ClipId) { @chosen = choice_of(id) }
+
+pub fn pick_flight(number: Size) { @chosen = flight_choice(number) }
 
 pub fn focus(id: ClipId) { Window.focus(id.element()) }
 

@@ -12,6 +12,12 @@
 
 strong, .steppers, .stepper { display: flex; align-items: center; white-space: nowrap }
 strong { gap: 0.4rem }
+
+/* A long route gives way, so that the bar keeps its height. */
+.flight-route { flex: 1; justify-content: inherit; width: 0 }
+.flight-route :global(svg) { flex: none }
+.flight-route span { overflow: hidden; text-overflow: ellipsis }
+
 .steppers { gap: 0.3rem }
 .reading { display: grid; width: 4.4rem; line-height: 1.1; text-align: center }
 small { color: var(--muted-foreground); font-size: 0.68rem }

@@ -1,7 +1,9 @@
-// The times of the selected clip or break, with buttons that trim it exactly.
+// The times of the selected clip or break, with buttons that trim it exactly, or those of the picked
+// flight.
 import icons { Icon }
 import ../icon_button { IconButton }
 import ../rules/clock { Instant }
+import ../rules/roster { Flight }
 import ../rules/span
 import ../rules/wording
 import ../state/editing { ClipId, Grip }
@@ -9,8 +11,14 @@ import ../state/trip
 import ./clip { Face, break_face, clip_face }
 
 pub view Inspector() {
-  <div class="inspector" role="group" aria-label="Selected clip">
-    if editing.selected is some(id) and face_of(id) is some(face) {
+  <div
+    class="inspector"
+    role="group"
+    aria-label={if editing.picked_flight is none { "Selected clip" } else { "Picked flight" }}
+  >
+    if editing.picked_flight is some(number) {
+      <Ticket flight={trip.roster.flights[number]}/>
+    } else if editing.selected is some(id) and face_of(id) is some(face) {
       <strong data-kind={face.name}>
         <span class="swatch"><Icon name={face.icon()}/></span>
         "{face.label}, {wording.length(face.span.length())}"
@@ -29,6 +37,16 @@ pub view Inspector() {
       </span>
     }
   </div>
+}
+
+view Ticket(flight: Flight) {
+  <strong class="flight-route">
+    <Icon name={icons.plane}/><span>{wording.flight_route(flight)}</span>
+  </strong>
+  <span class="steppers">
+    <span class="reading"><small>"Take-off"</small> {wording.day_and_time(flight.leaves())}</span>
+    <span class="reading"><small>"Landing"</small> {wording.day_and_time(flight.lands())}</span>
+  </span>
 }
 
 fn face_of(id: ClipId) -> Face? {

@@ -62,9 +62,16 @@
 .flight span, .layover strong, small { overflow: hidden; text-overflow: ellipsis }
 small { font-size: 0.68rem }
 
-.flight { background: var(--flight); color: white }
+.flight { background: var(--flight); color: white; cursor: pointer }
 .flight strong { display: flex; justify-content: center; align-items: center; gap: 0.25em }
 .flight small { color: #d5dbe8 }
+
+/* A narrow flight can be pressed from beside it too, but not from on top of another one. */
+.flight::before { content: ""; position: absolute; inset: 0 min(0px, 50% - 8px) }
+.flight::after { content: ""; position: absolute; inset: 0; z-index: 1 }
+.flight[aria-pressed="true"] { background: var(--picked-flight) }
+.flight[aria-pressed="true"]::after { z-index: 2; outline: 2px solid var(--playhead); outline-offset: 1px }
+
 .layover { padding-inline: 0.2rem; pointer-events: none }
 .layover small { color: var(--muted-foreground) }
 

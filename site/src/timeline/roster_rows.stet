@@ -1,10 +1,12 @@
 // The top of the timeline, which both plans share: the local dates, the sky and the roster.
 import icons { Icon }
 import ../rules/clock { hour }
+import ../rules/roster { Flight }
 import ../rules/ruler
 import ../rules/span { Span }
 import ../rules/surroundings
 import ../rules/wording
+import ../state/editing
 import ../state/trip
 import ../state/zoom
 import ./band { Band, Row, percent }
@@ -94,18 +96,8 @@ pub view RosterRow() {
         data-tip="On duty for {wording.length(duty.span.length())}"
       />
     }
-    for flight in trip.roster.flights key flight.departs {
-      length = wording.length(flight.air().length())
-      <Band
-        class="flight"
-        span={flight.air()}
-        data-tip="{wording.name(flight.from)} → {wording.name(flight.to)}, {length}"
-      >
-        <strong><Icon name={icons.plane}/><span>{wording.name(flight.to)}</span></strong>
-        <small>
-          {length} if flight.crosses_date_line() { " · date line" }
-        </small>
-      </Band>
+    for number, flight in trip.roster.flights key number {
+      <FlightBox number={number} flight={flight}/>
     }
     for layover in trip.roster.layovers() key layover.span.start {
       <Band class="layover" span={layover.span}>
@@ -114,4 +106,29 @@ pub view RosterRow() {
       </Band>
     }
   </Row>
+}
+
+// A press picks the flight, and goes on to the track underneath, which scrubs.
+view FlightBox(number: Size, flight: Flight) {
+  live route = wording.flight_route(flight)
+  live length = wording.length(flight.air().length())
+  live times = "{wording.day_and_time(flight.leaves())} – {wording.day_and_time(flight.lands())}"
+
+  <Band
+    id="flight-{number}"
+    class="flight"
+    span={flight.air()}
+    data-tip="{@route}, {@length}"
+    role="button"
+    tabindex="0"
+    aria-label="Flight {number + 1}, {@route}, {@times}"
+    aria-pressed={editing.picked_flight == number}
+    on.focus={editing.pick_flight(number)}
+    on.pointerdown={if event.button == 0 { editing.pick_flight(number) }}
+  >
+    <strong><Icon name={icons.plane}/><span>{wording.name(flight.to)}</span></strong>
+    <small>
+      {@length} if flight.crosses_date_line() { " · date line" }
+    </small>
+  </Band>
 }
