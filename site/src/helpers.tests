@@ -34,6 +34,10 @@ pub fn open_singapore() -> BrowserTab {
   tab
 }
 
+pub fn are_both_suggested(tab: BrowserTab) -> Bool {
+  tab.count(css(".origin", text: "Suggested plan")) == 2
+}
+
 pub fn has_peaks(tab: BrowserTab, home: Int, adapt: Int) -> Bool {
   tab.has_text(css(".verdict"), "peaks at {home} on home time and {adapt} when adapting")
 }

@@ -1,6 +1,6 @@
 // Breaks on the timeline, and moving them there.
 import test_tabs { BrowserTab, css, open_tab }
-import ./helpers { clips, dials, has_peaks, local_clock, open_singapore }
+import ./helpers { are_both_suggested, clips, dials, has_peaks, local_clock, open_singapore }
 
 with test_tabs
 
@@ -19,10 +19,6 @@ fn open_wide() -> BrowserTab {
 fn bunks(tab: BrowserTab) -> List<Text> {
   expect clips(tab, "home", "bunk") == clips(tab, "adapt", "bunk")
   clips(tab, "home", "bunk").map(label => label.replace("Bunk break, ", ""))
-}
-
-fn are_both_suggested(tab: BrowserTab) -> Bool {
-  tab.count(css(".origin", text: "Suggested plan")) == 2
 }
 
 // Presses at one hour of the timeline in a plan's sleep lane, and holds at another.

@@ -1,8 +1,9 @@
-// Selecting and dragging clips and breaks, adding and removing clips, and picking a flight.
+// Selecting and dragging clips and breaks, adding and removing clips, and moving a flight.
 import widgets/toasts
 import ../rules/break_edits
 import ../rules/clock { Instant }
 import ../rules/document { Document }
+import ../rules/flight_moves { Nudge }
 import ../rules/plan { Clip, Kind, Plan }
 import ../rules/roster { Flight }
 import ../rules/span { Span }
@@ -113,6 +114,20 @@ pub fn remove(id: ClipId) {
 pub fn nudge(id: ClipId, grip: Grip, minutes: Int) {
   cancel_drag()
   save(id, adjusted(trip.document, trip.plan(id.strategy), id, grip, minutes))
+}
+
+pub fn move_flight(number: Size, by: Nudge) {
+  cancel_drag()
+  next = flight_moves.move(trip.document, number, by) catch obstacle {
+    return toasts.show("The flight wasn't moved. {obstacle.explain()}")
+  }
+
+  if Strategy.all.any(it => next.edits(it) is some(clips) and clips != trip.plan(it).clips) {
+    toasts.show("Edited clips were cut to fit the flight's new time. Undo brings them back.")
+  }
+
+  playhead.stay_for(next.roster)
+  trip.open(next)
 }
 
 pub fn begin_drag(id: ClipId, grip: Grip, pointer: Int, from: Instant) {

@@ -20,6 +20,7 @@ strong { gap: 0.4rem }
 
 .steppers { gap: 0.3rem }
 .reading { display: grid; width: 4.4rem; line-height: 1.1; text-align: center }
+.mover { flex-direction: column; gap: 0; line-height: 1 }
 small { color: var(--muted-foreground); font-size: 0.68rem }
 
 /* Its height is fixed, or selecting a clip would push that clip out from under the pointer. */

@@ -1,8 +1,9 @@
 // The times of the selected clip or break, with buttons that trim it exactly, or those of the picked
-// flight.
+// flight, with buttons that move it.
 import icons { Icon }
 import ../icon_button { IconButton }
 import ../rules/clock { Instant }
+import ../rules/flight_moves { Nudge }
 import ../rules/roster { Flight }
 import ../rules/span
 import ../rules/wording
@@ -17,7 +18,7 @@ pub view Inspector() {
     aria-label={if editing.picked_flight is none { "Selected clip" } else { "Picked flight" }}
   >
     if editing.picked_flight is some(number) {
-      <Ticket flight={trip.roster.flights[number]}/>
+      <Ticket number={number} flight={trip.roster.flights[number]}/>
     } else if editing.selected is some(id) and face_of(id) is some(face) {
       <strong data-kind={face.name}>
         <span class="swatch"><Icon name={face.icon()}/></span>
@@ -39,14 +40,29 @@ pub view Inspector() {
   </div>
 }
 
-view Ticket(flight: Flight) {
+view Ticket(number: Size, flight: Flight) {
   <strong class="flight-route">
     <Icon name={icons.plane}/><span>{wording.flight_route(flight)}</span>
   </strong>
   <span class="steppers">
+    <Mover number={number} nudge={:hour_earlier} icon={icons.chevrons_left}/>
+    <Mover number={number} nudge={:quarter_earlier} icon={icons.chevron_left}/>
     <span class="reading"><small>"Take-off"</small> {wording.day_and_time(flight.leaves())}</span>
     <span class="reading"><small>"Landing"</small> {wording.day_and_time(flight.lands())}</span>
+    <Mover number={number} nudge={:quarter_later} icon={icons.chevron_right}/>
+    <Mover number={number} nudge={:hour_later} icon={icons.chevrons_right}/>
   </span>
+}
+
+view Mover(number: Size, nudge: Nudge, icon: icons.Drawing) {
+  <button
+    class="ghost icon mover"
+    aria-label={nudge.label}
+    data-tip={nudge.label}
+    on.click={editing.move_flight(number, nudge)}
+  >
+    <Icon name={icon}/><small>{wording.length(nudge.minutes.abs())}</small>
+  </button>
 }
 
 fn face_of(id: ClipId) -> Face? {
