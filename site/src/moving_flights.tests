@@ -153,3 +153,55 @@ test "the playhead stays through moves, their Undo and Redo, but not through a c
   tab.click("Save flights")
   expect local_clock(tab) == "Tokyo, Thu 4 Feb 11:30"
 }
+
+test "the arrows move a flight, Delete says where to remove it, and each move is a step of Undo" {
+  tab = open_tab("/")
+  tab.focus(flight(2))
+  tab.press("tab")
+  tab.press("right")
+  expect times(tab) == ["Thu 08:45", "Thu 14:00"] and has_peaks(tab, 75, 68)
+  tab.press("shift+left")
+  expect times(tab) == ["Thu 07:45", "Thu 13:00"] and has_peaks(tab, 73, 71)
+  saved = tab.stored(:local, "trip")
+  tab.press("delete")
+  expect tab.is_visible("A flight is removed in Edit flights.")
+  expect tab.stored(:local, "trip") == saved and tab.is_focused(flight(3))
+  tab.press("ctrl+z")
+  expect has_peaks(tab, 75, 68)
+  tab.press("ctrl+z")
+  expect has_peaks(tab, 74, 67) and times(tab) == ["Thu 08:30", "Thu 13:45"]
+  expect tab.is_disabled("Undo")
+}
+
+test "the arrows still move it after a button or a scrub, but not on the playhead's slider" {
+  tab = open_tab("/")
+  tab.click(flight(2))
+  tab.click("An hour later")
+  tab.press("left")
+  expect times(tab) == ["Tue 09:15", "Wed 13:45"]
+  tab.click(css(".local-time"))
+  tab.press("shift+right")
+  expect times(tab) == ["Tue 10:15", "Wed 14:45"]
+  scrub_to_hour(tab, 30)
+  tab.press_in("Playhead", "right")
+  expect times(tab) == ["Tue 10:15", "Wed 14:45"]
+  expect local_clock(tab) == "Los Angeles, Mon 1 Feb 16:15"
+}
+
+test "Escape lets go of a flight, and the next key only picks it again" {
+  tab = open_tab("/")
+  tab.focus(flight(1))
+
+  // The first Escape closes the flight's tooltip.
+  expect tab.is_visible("London → Los Angeles, 11 h")
+  for _ in 0..2 { tab.press("escape") }
+  expect ticket(tab).is_empty()
+  tab.press(each("right", "enter"))
+  expect times(tab) == ["Mon 10:00", "Mon 13:00"] and tab.is_disabled("Undo")
+}
+
+test "the hint and the list of keys tell of moving a flight" {
+  tab = open_tab("/")
+  expect tab.has_text(css(".hint"), "Pick a flight to move it earlier or later.")
+  expect tab.has_text(css(".keys"), "move it by a quarter of an hour, or with Shift by an hour.")
+}

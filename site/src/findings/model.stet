@@ -66,6 +66,15 @@ pub view Model() {
           <kbd>"Delete"</kbd>
           " removes it. A break is moved and trimmed in the same way, and removed in Edit flights."
         </p>
+        <p>
+          "Click a flight or tab to it, and "
+          <kbd>"←"</kbd>
+          " and "
+          <kbd>"→"</kbd>
+          " move it by a quarter of an hour, or with "
+          <kbd>"Shift"</kbd>
+          " by an hour. It's removed in Edit flights."
+        </p>
       </div>
     </div>
   </Chapter>

@@ -10,6 +10,7 @@ import ../rules/wording
 import ../state/editing { ClipId, Grip }
 import ../state/trip
 import ./clip { Face, break_face, clip_face }
+import ./flight_keys
 
 pub view Inspector() {
   <div
@@ -34,7 +35,7 @@ pub view Inspector() {
       </span>
     } else {
       <span class="hint">
-        "Drag along the timeline to scrub. Drag a clip to move it, or its ends to trim it."
+        "Drag along the timeline to scrub. Drag a clip to move it, or its ends to trim it. Pick a flight to move it earlier or later."
       </span>
     }
   </div>
@@ -60,6 +61,7 @@ view Mover(number: Size, nudge: Nudge, icon: icons.Drawing) {
     aria-label={nudge.label}
     data-tip={nudge.label}
     on.click={editing.move_flight(number, nudge)}
+    on.keydown={flight_keys.press(event)}
   >
     <Icon name={icon}/><small>{wording.length(nudge.minutes.abs())}</small>
   </button>

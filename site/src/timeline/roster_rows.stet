@@ -10,6 +10,7 @@ import ../state/editing
 import ../state/trip
 import ../state/zoom
 import ./band { Band, Row, percent }
+import ./flight_keys
 
 const tick_pixels = 22.0  // The room that an hour's label needs.
 
@@ -114,6 +115,19 @@ view FlightBox(number: Size, flight: Flight) {
   live length = wording.length(flight.air().length())
   live times = "{wording.day_and_time(flight.leaves())} – {wording.day_and_time(flight.lands())}"
 
+  // Escape or another tab can leave the focus on a flight that isn't picked. A key then only picks it.
+  fn press(event: KeyEvent) {
+    is_picked = editing.picked_flight == number
+    match event.key {
+      "Enter" | " " => editing.pick_flight(number)
+      "ArrowLeft" | "ArrowRight" | "Delete" | "Backspace" if not is_picked =>
+        editing.pick_flight(number)
+      else => return flight_keys.press(event)
+    }
+
+    event.prevent_default()
+  }
+
   <Band
     id="flight-{number}"
     class="flight"
@@ -124,6 +138,7 @@ view FlightBox(number: Size, flight: Flight) {
     aria-label="Flight {number + 1}, {@route}, {@times}"
     aria-pressed={editing.picked_flight == number}
     on.focus={editing.pick_flight(number)}
+    on.keydown={press(event)}
     on.pointerdown={if event.button == 0 { editing.pick_flight(number) }}
   >
     <strong><Icon name={icons.plane}/><span>{wording.name(flight.to)}</span></strong>

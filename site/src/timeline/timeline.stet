@@ -8,6 +8,7 @@ import ../state/playhead
 import ../state/trip
 import ../state/zoom
 import ./band { percent }
+import ./flight_keys
 import ./plan_rows { PlanRows }
 import ./roster_rows { ClockChangeRow, LocalTimeRow, RosterRow, ZoneRow }
 
@@ -19,7 +20,7 @@ pub view Timeline() {
     reveal_playhead()
   }
 
-  <div id="timeline" class="scroller" tabindex="-1">
+  <div id="timeline" class="scroller" tabindex="-1" on.keydown={if event.target_is_self { flight_keys.press(event) }}>
     <div
       class="canvas"
       style.width="{max(zoom.factor, 1) * 100}%"

@@ -1,0 +1,22 @@
+// The keys that act on the picked flight. They work on a flight, on its buttons, and on the timeline
+// itself, which has the focus after a scrub.
+import widgets/toasts
+import ../state/editing
+
+pub fn press(event: KeyEvent) {
+  number = editing.picked_flight else return
+
+  // With these, an arrow is the browser's Back or Forward.
+  if event.alt or event.ctrl or event.meta { return }
+  match (event.key, event.shift) {
+    ("ArrowLeft", true) => editing.move_flight(number, :hour_earlier)
+    ("ArrowLeft", false) => editing.move_flight(number, :quarter_earlier)
+    ("ArrowRight", false) => editing.move_flight(number, :quarter_later)
+    ("ArrowRight", true) => editing.move_flight(number, :hour_later)
+    ("Delete" | "Backspace", _) => toasts.show("A flight is removed in Edit flights.")
+    ("Escape", _) => editing.deselect()
+    else => return
+  }
+
+  event.prevent_default()
+}
