@@ -1,6 +1,6 @@
 // The figures here were checked against a separate model, written in another language.
 import test_tabs { css, open_tab, wait }
-import ./helpers { dials }
+import ./helpers { dials, flight, has_peaks, open_singapore }
 
 with test_tabs
 
@@ -36,6 +36,25 @@ test "the table gives each duty's night and peak under both plans" {
   expect tab.texts(css(".homecoming")) == [
     "When the last duty ends, the body is 35 min behind London on the home time plan, and 1 h 30 min behind London after adapting.",
   ]
+}
+
+test "a peak's bar shows when it's off its scale" {
+  tab = open_singapore()
+  tab.click("Edit flights")
+  for number in 1..=2 { tab.click("Flight {number}, break 1: Remove") }
+  tab.click("Save flights")
+  expect tab.texts(css("tbody tr:last-child .peak")) == ["80", "Off the scale 132"]
+  expect tab.texts(css("tbody .peak:has(.off-scale) b")) == ["132"]
+  expect tab.is_visible("132, the peak of Singapore → London, Adapting, off the scale")
+}
+
+test "a peak's bar is off its scale above 100, and not at 100" {
+  tab = open_tab("/")
+  tab.focus(flight(1))
+  for _ in 0..8 { tab.press("shift+left") }
+  expect has_peaks(tab, 101, 117) and tab.texts(css("tbody .peak")).has("Off the scale 101")
+  tab.press("right")
+  expect has_peaks(tab, 100, 116) and tab.texts(css("tbody .peak")).has("100")
 }
 
 test "picking a peak puts it on the dials" {

@@ -142,7 +142,7 @@ test "the table of duties, the verdict and the homecoming are the plain model's"
     route = duty.places.map(place => place.name).join(" → ")
     nights = "{night_cell(home, duty)} {night_cell(adapt, duty)}"
     rest = if has_breaks { " {cell(home.break_minutes(duty))}" } else { "" }
-    "{route} {watch(home.at(duty.start))} {length(duty.end - duty.start)}{rest} {nights} {home.peak(duty)} {adapt.peak(duty)}"
+    "{route} {watch(home.at(duty.start))} {length(duty.end - duty.start)}{rest} {nights} {peak_cell(home, duty)} {peak_cell(adapt, duty)}"
   })
 
   (on_home, adapting) = (later_peak(home), later_peak(adapt))
@@ -167,6 +167,10 @@ fn cell(minutes: Int) -> Text {
 }
 
 fn night_cell(trip: PlainTrip, duty: PlainDuty) -> Text { cell(trip.night_minutes(duty)) }
+
+fn peak_cell(trip: PlainTrip, duty: PlainDuty) -> Text {
+  if trip.peak(duty) > 100 { "Off the scale {trip.peak(duty)}" } else { "{trip.peak(duty)}" }
+}
 
 fn later_peak(trip: PlainTrip) -> Int {
   trip.duties[1..].map(duty => trip.peak(duty)).max() else panic("there should be a layover")

@@ -94,6 +94,9 @@ view NightMinutes(minutes: Int) {
 }
 
 view Peak(row: DutyRow, strategy: Strategy, points: Int) {
+  live is_off_scale = points > full_scale
+  live remark = if @is_off_scale { ", off the scale" } else { "" }
+
   fn show() {
     duty = trip.roster.duties().first_where(duty => duty.span.start == row.starts) else return
     playhead.go_to(trip.forecast(strategy).worst_moment(duty.span))
@@ -103,11 +106,14 @@ view Peak(row: DutyRow, strategy: Strategy, points: Int) {
   <button
     class="plain peak"
     data-strategy={strategy.name}
-    aria-label="{points}, the peak of {row.route}, {strategy.short_title}"
+    aria-label="{points}, the peak of {row.route}, {strategy.short_title}{@remark}"
     on.click={show()}
   >
-    <span class="meter">
-      <span style.width="{100 * min(points, full_scale) / full_scale}%"></span>
+    <span class="scale" class.off-scale={@is_off_scale}>
+      <span class="meter">
+        <span style.width="{100 * min(points, full_scale) / full_scale}%"></span>
+      </span>
+      if @is_off_scale { <small>"Off the scale"</small> }
     </span>
     <b>"{points}"</b>
   </button>
