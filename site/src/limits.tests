@@ -1,8 +1,9 @@
 import random
 import test_tabs { css, open_tab, wait }
+import ./helpers { flight, ticket }
 import ./rules/document { Document }
 import ./rules/examples { Example }
-import ./rules/fixtures { between, shortest_clips, two_weeks_in_new_york, utc }
+import ./rules/fixtures { between, scattered_clips, shortest_clips, two_weeks_in_new_york, utc }
 import ./rules/link
 import ./rules/on_board { Break }
 import ./rules/plan { Clip }
@@ -57,6 +58,37 @@ test "twelve flights of 24 hours, each with two breaks, can be opened and edited
   tab.click("Edit flights")
   expect tab.value("Flight 12, break 1: Starts, hours") == "16"
   expect tab.value("Flight 12, break 2: Starts, minutes") == "30"
+}
+
+test "each flight of the longest trip can be moved, and each Undo brings back what was there" {
+  set_time_limit(120s)
+  roster = longest_trip()
+  clips = scattered_clips(roster.window(), 1, 200)
+  document = Document { roster, home_clips: clips[..100], adapt_clips: clips[100..] }
+  tab = open_tab("/#{link.write(document)}")
+  var earlier = List<(Text?, List<Text>)>()
+  for number in 1..=12 {
+    earlier.push((tab.stored(:local, "trip"), tab.texts(css(".clip .sr-only"))))
+    tab.press_in(flight(number), if number % 2 == 0 { "shift+left" } else { "shift+right" })
+    expect tab.stored(:local, "trip") != earlier[number - 1].0
+  }
+
+  for was in reverse earlier {
+    tab.click("Undo")
+    expect (tab.stored(:local, "trip"), tab.texts(css(".clip .sr-only"))) == was
+  }
+}
+
+test "a flight can be moved under thousands of clips" {
+  set_time_limit(120s)
+  clips = shortest_clips(between(utc(1, "20:00"), utc(15, "01:00")), 16)
+  document = Document { roster: two_weeks_in_new_york(), home_clips: clips, adapt_clips: clips }
+  tab = open_tab("/#{link.write(document)}")
+  tab.press_in(flight(1), "shift+right")
+  expect ticket(tab) == ["London → New York", "Mon 11:00", "Mon 14:00"]
+
+  // The ride now ends at 20:15, which takes each plan's first nap.
+  expect tab.count(css(".clip")) == 2 * 2375
 }
 
 // These two tests' time limits are what they check, so keep them tight.
