@@ -2,7 +2,10 @@
 // stay where they are.
 import ./clock { day, hour }
 import ./document { Document }
+import ./plan { Plan }
 import ./roster { Flight, Place, Roster, earliest_instant, latest_instant, max_trip_days }
+import ./stops { FlightChange, are_cut_in_place, leaves_clips_in_place }
+import ./strategy { Strategy }
 import ./wording
 
 pub table Nudge   | minutes: Int | label: Str {
@@ -21,16 +24,85 @@ pub type Obstacle =
   | too_many_days
   | out_of_range
 
+claim every nudge: Nudge {
+  nudge.minutes == match nudge {
+    :hour_earlier => -60
+    :quarter_earlier => -15
+    :quarter_later => 15
+    :hour_later => 60
+  }
+}
+
+spec fn has_room(flights: [Flight], index: Int, minutes: Int) -> Bool {
+  (flight, last) = (flights[index], flights.size - 1)
+  (departs, arrives) = (flight.departs + minutes, flight.arrives + minutes)
+  trip_starts = if index == 0 { departs } else { flights[0].departs }
+  trip_ends = if index == last { arrives } else { flights[last].arrives }
+  (index == 0 or flights[index - 1].arrives <= departs)
+    and (index == last or arrives <= flights[index + 1].departs)
+    and (if flight.from.clock_change is some(change) { change.at < departs })
+    and (if flight.to.clock_change is some(change) { arrives < change.at })
+    and trip_ends - trip_starts <= 14 * 1440
+    and earliest_instant <= departs
+    and arrives <= latest_instant
+}
+
+// A place holds its ride and its change of clocks, so those are as they were too.
+spec fn only_moved(before: [Flight], after: [Flight], index: Int, minutes: Int) -> Bool {
+  (was, now) = (before[index], after[index])
+  after.size == before.size
+    and now.departs == was.departs + minutes
+    and now.arrives - now.departs == was.arrives - was.departs
+    and now.from == was.from
+    and now.to == was.to
+    and now.breaks == was.breaks
+    and every i, other in before { i == index or after[i] == other }
+}
+
+// A suggested plan is still suggested, and an edited one is still edited. None of its clips has
+// moved, and each has lost only what no longer fits.
+spec fn has_edits_in_place(before: Document, after: Document) -> Bool {
+  every strategy: Strategy {
+    match (before.edits(strategy), after.edits(strategy)) {
+      (none, none) => true
+      (some(clips), some(saved)) => if Plan(after.roster, saved) returns shown {
+        if Plan(before.roster, clips) returns was { are_cut_in_place(was.clips, shown) }
+      }
+      else => false
+    }
+  }
+}
+
 // The flight moves all the way, or not at all.
 pub fn move(before: Document, index: Size, nudge: Nudge) -> Document {
   require index < before.roster.flights.size
+  claim succeeds == has_room(before.roster.flights, index, nudge.minutes)
+  claim if succeeds {
+    only_moved(before.roster.flights, result.roster.flights, index, nudge.minutes)
+  }
 
-  kept = List<Int?>.filled_by(before.roster.flights.size, i => some(i))
-  before.with_roster(moved(before.roster, index, nudge.minutes), kept)
+  claim if succeeds { has_edits_in_place(before, result) }
+
+  after = moved(before.roster, index, nudge.minutes)
+  kept = List<Int?>.filled_by(after.flights.size, i => some(i))
+  next = before.with_roster(after, kept)
+  proof keeps_edits_in_place(before, FlightChange { before: before.roster, after, kept }, next)
+  next
+}
+
+proof fn keeps_edits_in_place(before: Document, change: FlightChange, after: Document) {
+  require change.before == before.roster and change.is_slight()
+  require after == before.with_roster(change.after, change.kept)
+  claim has_edits_in_place(before, after)
+
+  if before.home_clips is some(clips) { leaves_clips_in_place(change, clips) }
+  if before.adapt_clips is some(clips) { leaves_clips_in_place(change, clips) }
 }
 
 fn moved(roster: Roster, index: Size, minutes: Int) -> Roster {
   require index < roster.flights.size
+  claim succeeds == has_room(roster.flights, index, minutes)
+  claim if succeeds { only_moved(roster.flights, result.flights, index, minutes) }
 
   was = roster.flights[index]
   (departs, arrives) = (was.departs + minutes, was.arrives + minutes)

@@ -3,10 +3,9 @@ import ./fixtures {
   between, hard_roster, london, new_york, new_york_and_back, new_york_and_back_with,
   scattered_clips, two_weeks_in_new_york, utc, with_hard_breaks,
 }
-import ./plan { Clip, Plan }
+import ./plan { Clip }
 import ./roster { ClockChange }
 import ./span
-import ./strategy { Strategy }
 import ./timetable { LocalEntry, Timetable }
 
 fn obstacle(roster: Roster, index: Size, nudge: Nudge) -> Obstacle? {

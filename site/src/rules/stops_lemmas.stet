@@ -1,4 +1,4 @@
-// The lemmas for `FlightChange.carry`.
+// The lemmas for `FlightChange.carry`, and about what it does after a slight change.
 part of stops
 
 proof fn clear_of_flights(roster: Roster, plan: Plan, clip: Clip) {
@@ -144,4 +144,75 @@ proof fn longest_is_all(change: FlightChange, was: Clip, whole: Clip, before: Pl
     added = after.clips[after.clips.size - 1]
     free_between(change, before, was, part, added)
   }
+}
+
+// Every flight is kept, and none takes off or lands more than an hour from when it did.
+pub spec fn FlightChange.is_slight(self) -> Bool {
+  @after.flights.size == @before.flights.size and every i, was in @before.flights {
+    @kept[i] == i
+      and -60 <= @after.flights[i].departs - was.departs <= 60
+      and -60 <= @after.flights[i].arrives - was.arrives <= 60
+  }
+}
+
+spec fn is_part_of(part: Clip, whole: Clip) -> Bool {
+  part.kind == whole.kind and whole.span.covers(part.span)
+}
+
+// Each of the plan's clips is all or part of one that was shown, at the same time. No part that the
+// plan has time for is lost.
+pub spec fn are_cut_in_place(shown: [Clip], plan: Plan) -> Bool {
+  (every clip in plan.clips {
+    any was in shown { is_part_of(clip, was) }
+  })
+    and every was in shown {
+      every part: Clip {
+        if is_part_of(part, was) and plan.has_time_for(part) {
+          any clip in plan.clips { is_part_of(part, clip) }
+        }
+      }
+    }
+}
+
+pub proof fn leaves_clips_in_place(change: FlightChange, clips: [Clip]) {
+  require change.is_slight()
+  claim are_cut_in_place(Plan(change.before, clips).clips, change.carry(clips))
+
+  (shown, carried) = (Plan(change.before, clips), change.carry(clips))
+  prove every clip in carried.clips {
+    every was in shown.clips {
+      if stayed_with_stop(change, was, clip) { is_part_of(clip, was) }
+    }
+  }
+
+  prove every was in shown.clips {
+    every part: Clip {
+      if is_part_of(part, was) and carried.has_time_for(part) {
+        stayed_with_stop(change, was, part)
+      }
+    }
+  } by {
+    is_not_jumped(change, shown, carried, was, part)
+  }
+}
+
+// A duty lasts over an hour, so a slight change can't take a flight right past a clip.
+proof fn is_not_jumped(change: FlightChange, before: Plan, after: Plan, was: Clip, part: Clip) {
+  require change.is_slight() and before.duties == change.before.duties()
+  require after.duties == change.after.duties() and before.has_time_for(was)
+  require is_part_of(part, was) and after.has_time_for(part)
+  claim stayed_with_stop(change, was, part)
+
+  clear_of_work(change.before, before, was)
+  clear_of_work(change.after, after, part)
+  stop = stop_at(change.before, was.span.start)
+  prove stop == 0 or is_after_flight(change.before.flights, stop - 1, was)
+  prove stop == 0 or is_after_flight(change.after.flights, stop - 1, part)
+}
+
+proof fn clear_of_work(roster: Roster, plan: Plan, clip: Clip) {
+  require plan.duties == roster.duties() and plan.has_time_for(clip)
+  claim every flight in roster.flights { clip.span.is_clear_of(flight.working_time()) }
+
+  prove every duty in plan.duties { clip.span.is_clear_of(duty.span) }
 }

@@ -1,5 +1,5 @@
-// The keys that act on the picked flight. They work on a flight, on its buttons, and on the timeline
-// itself, which has the focus after a scrub.
+// The keys that act on the picked flight. They work on a flight, on its buttons, and on the
+// timeline itself, which has the focus after a scrub.
 import widgets/toasts
 import ../state/editing
 

@@ -1,5 +1,5 @@
-// The times of the selected clip or break, with buttons that trim it exactly, or those of the picked
-// flight, with buttons that move it.
+// The times of the selected clip or break, with buttons that trim it exactly, or those of the
+// picked flight, with buttons that move it.
 import icons { Icon }
 import ../icon_button { IconButton }
 import ../rules/clock { Instant }

@@ -115,7 +115,8 @@ view FlightBox(number: Size, flight: Flight) {
   live length = wording.length(flight.air().length())
   live times = "{wording.day_and_time(flight.leaves())} – {wording.day_and_time(flight.lands())}"
 
-  // Escape or another tab can leave the focus on a flight that isn't picked. A key then only picks it.
+  // Escape or another tab can leave the focus on a flight that isn't picked. A key then only picks
+  // it.
   fn press(event: KeyEvent) {
     is_picked = editing.picked_flight == number
     match event.key {

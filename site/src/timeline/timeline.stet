@@ -20,7 +20,12 @@ pub view Timeline() {
     reveal_playhead()
   }
 
-  <div id="timeline" class="scroller" tabindex="-1" on.keydown={if event.target_is_self { flight_keys.press(event) }}>
+  <div
+    id="timeline"
+    class="scroller"
+    tabindex="-1"
+    on.keydown={if event.target_is_self { flight_keys.press(event) }}
+  >
     <div
       class="canvas"
       style.width="{max(zoom.factor, 1) * 100}%"
