@@ -82,10 +82,16 @@ A flight can have up to two breaks, each in a bunk or a seat. They belong to the
 - A stop's clips move by as many whole days as the landing that begins it has moved. Those before the trip go by the first take-off. That's rounded to the nearest day, and a tie goes to the later.
 - They're then cut to fit that stop, as far as the timeline shows it. None spills into another stop, and one with under 15 minutes left is dropped.
 - Removing a flight in the form drops the clips of the stop that it led to. A flight that's added in the form is a new one, even with a removed flight's times, and its stop starts with no clips.
-- Time that a change adds stays empty, and the message after saving says so. Only Undo brings back what was cut off.
+- Time that a change adds stays empty, and the message after saving the form says so. Only Undo brings back what was cut off.
 - Proved: each clip that's saved after a change is all or part of one that the same plan showed before. It's at the same stop, and has moved by just those whole days. At a stop that's still there, a clip loses only what no longer fits. A layover whose arrival, departure and ride are as they were keeps every clip as it was, so long as the flight to it wasn't removed.
 - Proved: the saved clips make a plan with just those clips, and a plan that hasn't been edited still follows the suggestion. A flight counts as removed just when no row of the form began with its landing and its name.
 - Only tested: that the form's fields and buttons change the right rows. That no two flights match the same row is checked at run time.
+
+**A moved flight takes just as long as before, and every other flight keeps its times.**
+- Proved: a move shifts the flight's take-off and landing by just a quarter of an hour or an hour. Its places, its breaks and any changes of clocks are as they were, and so is every other flight.
+- Proved: a move is refused just when the flight would overlap another, reach a change of clocks, make the trip longer than 14 days or leave the years 2000 to 2099.
+- Proved: a suggested plan is still suggested after a move, and an edited one is still edited. Each of its clips is all or part of one that it showed before, at the same time, and loses only what no longer fits.
+- Only tested: that one Undo brings back the trip and both plans exactly, that a move gives the same trip as retyping its two times, picking, the buttons, the keys, the messages and the playhead, and that a move is saved and linked.
 
 **Where the proofs stop.** They're about the files in rules/, and not about which plan's answers the page draws where. They say nothing about a call that panics. A trip that's read from a link or from storage is checked against a trip's rules at run time, as it's read. The rest is only tested:
 - The rules' figures are compared with a plain model that calls none of them. The trips are drawn at random, with up to 12 flights and with zones, rides, stops, changes of clocks and breaks at their limits. None of them makes the suggestions or the model panic.
@@ -104,7 +110,9 @@ A flight can have up to two breaks, each in a bunk or a seat. They belong to the
 - The sun is up from 07:00 to 19:00 everywhere. A ride in those hours is daylight. Duty is indoor light outside its breaks, and has no clips.
 - A new break starts blank, in a bunk. Its hours or its minutes may be left blank, and count as 0. A flight's breaks stay in the order that they were entered.
 - A break that's dragged may pass the other one, and snaps to the clock's quarter hours, as a clip does. The playhead stays where it is. A break is only added or removed in the form, and Delete says so.
-- Above 100, the tiredness dial says "Off the scale" in place of "Exhausted".
+- Above 100, the tiredness dial says "Off the scale" in place of "Exhausted". A peak's bar in the table gets the same words and the same arrowhead.
+- The arrow keys move a picked flight while the focus is on it, on its buttons or on the timeline. On the playhead's slider they still scrub.
+- A playhead that hasn't been put anywhere rests at the start of the last duty, and follows it when that flight moves. One that a move leaves off the timeline waits at its end. A move in another tab sends it back to the last duty, as any change of flights there does.
 - A flight that stays in its time zone has no mark, and doesn't start the row of dates again.
 - A nap works just as sleep does.
 - The verdict goes by the peak of tiredness on duties after a layover, and a lead of under 3 points is a draw.

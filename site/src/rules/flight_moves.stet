@@ -96,6 +96,8 @@ proof fn keeps_edits_in_place(before: Document, change: FlightChange, after: Doc
   claim has_edits_in_place(before, after)
 
   if before.home_clips is some(clips) { leaves_clips_in_place(change, clips) }
+
+  // The other plan is carried over in just the same way.
   if before.adapt_clips is some(clips) { leaves_clips_in_place(change, clips) }
 }
 
