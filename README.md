@@ -47,32 +47,36 @@ A flight can have up to two breaks, each in a bunk or a seat. They belong to the
 - Proved: a flight lasts the difference between its ticket's times, less the difference between the offsets, and those times read back unchanged. If the clocks changed at the stop before it, its take-off is read by the new ones.
 - Proved: a ticket is accepted just when it lasts more than nothing and at most 24 hours, in the years 2000 to 2099 by UTC, and it leaves after any change of clocks where it starts and lands before any where it ends. A ticket that's accepted would be refused with its landing dated a day late.
 - Proved: flights are accepted as a trip just when there are 1 to 12 in at most 14 days, each leaves from where the last one landed, at that landing or later, and only stops between two flights have a change of clocks. When the form accepts them, they have its dates, times, zones, rides and changes of clocks.
-- Proved: local time is home's until the first take-off, and then that of the place last taken off for. It goes on a minute each minute, except that it jumps by the difference between the offsets at a take-off, and by an hour at a change of clocks. It runs up to each take-off at the time on the ticket.
+- Proved: local time is home's until the first take-off, and then that of the place last taken off for. It goes on a minute each minute, except that it jumps by the difference between the offsets at a take-off, and by an hour at a change of clocks. Just before that jump, it agrees with the take-off time on the ticket.
 - Only tested: that the form accepts every such trip and reopens as it was typed, that a change of clocks stays with its stop and moves with another take-off time, that the limits on a flight's date fall in those years, and writing dates and lengths as text.
 
 **Light shifts the clock by body time at that moment, within a daily limit.**
-- Proved: each plan's clock starts on home time, and spends every minute of the timeline in that minute's light. That's dark during sleep, a nap, a break or dark glasses. Otherwise it's daylight on a ride or in a daylight clip while the sun is up, and indoor light at any other time. So a change of clocks never moves the body clock by itself, but only through the sun, which follows local time.
+- Proved: in each plan, the body clock starts on home time, and gets every minute's light. It's dark during sleep, a nap, a break or dark glasses. Otherwise, a ride or a daylight clip gives daylight while the sun is up, and any other time is indoor light. So a change of clocks never moves the body clock by itself, but only through the sun, which follows local time.
 - Proved: in each minute, light from 04:00 to 11:00 body time pulls the clock earlier, and light from 19:00 to 04:00 pulls it later. Otherwise, or in the dark, it stays still. It follows that pull in full, unless its moves that way in the last 24 hours have reached the limit. In any 24 hours, wherever they start, it moves at most 1 hour earlier or 1½ hours later.
 - Only tested: how strong the pull is.
 
 **Suggested sleep never overlaps a duty or a ride.**
 - Proved: no sleep or nap in any plan overlaps a duty, or the ride before or after it. That holds for plans that are suggested, edited, saved or opened from a link. Each flight is inside a duty from an hour before take-off until half an hour after landing.
-- Proved: a suggestion sleeps from 23:00 to 07:00 by its plan's clock, on every night that's wholly on the timeline and 45 minutes clear of the duties and rides. At a stop whose clocks change, adapting goes by the new ones throughout. It has at least five hours at a stretch before the trip, and in each layover of 18 hours or more.
+- Proved: a suggested plan sleeps from 23:00 to 07:00 on every night that's wholly on the timeline and 45 minutes clear of the duties and rides. Those hours are home time in one plan and local time in the other, and not body time. At a stop whose clocks change, adapting goes by the new ones throughout.
+- Proved: a suggested plan has at least five hours of sleep at a stretch before the trip, and in each layover of 18 hours or more.
 - Only tested: the suggestions' naps, their other sleep and their light, and that breaks change only the light. They're rules of thumb, and not the best that's possible.
 
 **A plan keeps the clips that fit.**
-- Proved: a clip that fits, and that no earlier one overlaps, is kept whole. A plan's clips make just the same plan again.
-- Proved: a move or a trim goes as near to where it was asked as there's room for, and a clip is only refused if its lane has no room at all. No edit changes another clip.
+- A clip fits if it lasts at least 15 minutes, is on the timeline, and is clear of the duties. Sleep and naps have to be clear of the rides too.
+- Proved: a clip that fits is kept whole, unless it overlaps one in its lane that was added before it. A plan that's rebuilt from its clips is unchanged.
+- Proved: a move or a trim goes as near to where it was asked as there's room for, and a new clip is only refused if its lane has no room at all. No edit changes another clip.
 - Only tested: turning drags and keys into those edits, where a new clip goes, Undo, and writing and reading links and saved trips.
 
 **Duties are marked where they fall in the body's night, and tiredness builds up.**
 - Proved: the minutes of a duty that are found for marking are just those from 23:00 to 07:00 body time that aren't in a break, and its figure is the number of them.
-- Proved: tiredness starts at 22, rises by 2 an hour awake and 3 on duty, and falls by 6 an hour asleep in the body's night and 3 in its day, by 4 and 2 in a bunk, and by 2 and 1 in a seat, as far as 0. On top of that is the daily low, which is 24 at 04:00 and 3 less for each hour away.
+- Proved: tiredness is 22 where the timeline starts, which is at 18:00 home time, 9 to 33 hours before the crew leaves home.
+- Proved: it rises by 2 an hour awake, and 3 on duty. Asleep, it falls by 6 an hour in the body's night and 3 in its day, as far as 0. In a bunk those are 4 and 2, and in a seat 2 and 1. On top of that is the daily low, which is 24 at 04:00 and 3 less for each hour away.
 - Proved: a duty's peak is the highest tiredness in any of its minutes outside a break. The peak that the verdict goes by is the highest of those after the first duty.
 - Only tested: the figures on a layover's card, and turning the two peaks into the verdict's words.
 
 **Every break is inside its own flight, and within the limits.**
-- Proved: no flight has breaks outside the limits, however it was made, and a flight takes any that are within them. When the form accepts a trip, its breaks are the ones that were typed, and a flight that's added there has none.
+- The limits are checked whenever a flight is made, changed or read, so no flight has breaks outside them.
+- Proved: a flight's breaks are accepted just when they're within the limits. When the form accepts a trip, its breaks are the ones that were typed. A flight that's added there starts with none.
 - Proved: in any plan, each minute of each break is spent resting in its bunk or seat, in the dark, and no other minute counts as a break. A duty's rest on board is the number of those minutes.
 - Proved: a move or a trim goes as near to where it was asked as the limits allow. It changes neither the flight's times nor its other break.
 - Only tested: the form's messages, that breaks keep their time at another take-off, and are saved, linked and undone, that moving one leaves the plans' edits alone, and where they're drawn.
@@ -84,16 +88,19 @@ A flight can have up to two breaks, each in a bunk or a seat. They belong to the
 - Removing a flight in the form drops the clips of the stop that it led to. A flight that's added in the form is a new one, even with a removed flight's times, and its stop starts with no clips.
 - Time that a change adds stays empty, and the message after saving the form says so. Only Undo brings back what was cut off.
 - Proved: each clip that's saved after a change is all or part of one that the same plan showed before. It's at the same stop, and has moved by just those whole days. At a stop that's still there, a clip loses only what no longer fits. A layover whose arrival, departure and ride are as they were keeps every clip as it was, so long as the flight to it wasn't removed.
-- Proved: the saved clips make a plan with just those clips, and a plan that hasn't been edited still follows the suggestion. A flight counts as removed just when no row of the form began with its landing and its name.
+- Proved: an edited plan then shows just the clips that were saved, and a plan that hasn't been edited still follows the suggestion.
+- Proved: the form knows a flight by when and where it landed at the time that the form was opened, and counts any other as removed. So if another tab has moved a flight since then, saving the form drops the edited clips of the stop that it leads to.
 - Only tested: that the form's fields and buttons change the right rows. That no two flights match the same row is checked at run time.
 
 **A moved flight takes just as long as before, and every other flight keeps its times.**
-- Proved: a move shifts the flight's take-off and landing by just a quarter of an hour or an hour. Its places, its breaks and any changes of clocks are as they were, and so is every other flight.
-- Proved: a move is refused just when the flight would overlap another, reach a change of clocks, make the trip longer than 14 days or leave the years 2000 to 2099.
+- Proved: a move shifts the flight's take-off and landing by just a quarter of an hour or an hour. Its breaks keep their time after take-off. Its places and any changes of clocks are as they were, and so is every other flight.
+- Proved: a move is refused just when the flight would overlap or pass another, reach a change of clocks, make the trip longer than 14 days or leave the years 2000 to 2099.
 - Proved: a suggested plan is still suggested after a move, and an edited one is still edited. Each of its clips is all or part of one that it showed before, at the same time, and loses only what no longer fits.
 - Only tested: that one Undo brings back the trip and both plans exactly, that a move gives the same trip as retyping its two times, picking, the buttons, the keys, the messages and the playhead, and that a move is saved and linked.
 
-**Where the proofs stop.** They're about the files in rules/, and not about which plan's answers the page draws where. They say nothing about a call that panics. A trip that's read from a link or from storage is checked against a trip's rules at run time, as it's read. The rest is only tested:
+**Where the proofs stop.** They're about the files in rules/, and not about which plan's answers the page draws where. They say nothing about a call that panics. Nor do they say that an edited plan still has enough sleep after its flights change: moving the first flight by just a quarter of an hour can start the timeline a day earlier, and an edited plan is then awake for all of that day. A trip that's read from a link or from storage is checked against a trip's rules at run time, as it's read.
+
+The rest is only tested:
 - The rules' figures are compared with a plain model that calls none of them. The trips are drawn at random, with up to 12 flights and with zones, rides, stops, changes of clocks and breaks at their limits. None of them makes the suggestions or the model panic.
 - The page's figures are read back for the opening trip and for Singapore. For the other three examples, a trip through odd zones as it is, with edits and with breaks, and the longest trip with and without a change of clocks at every stop, they're compared with that model: the dates, the dials, the red marks, the curves, the cards, the table and the verdict.
 - Opening a link with thousands of clips is tested against a time limit. Nothing is proved about speed, or about when the page asks before it replaces a trip or drops a draft.
