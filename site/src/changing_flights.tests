@@ -1,5 +1,6 @@
 // What becomes of edited clips when the flights are changed in the form.
 import test_tabs { BrowserTab, css, open_tab }
+import ./helpers { rests }
 
 with test_tabs
 
@@ -14,10 +15,6 @@ const light_from_tokyo_on: List<Text> = [
   "Dark glasses, Thu 07:00 – Thu 07:30",
   "Daylight, Fri 07:00 – Fri 07:30",
 ]
-
-fn rests(tab: BrowserTab, strategy: Str = "home") -> List<Text> {
-  tab.texts(css(".plan[data-strategy={strategy}] .lane.rest .sr-only"))
-}
 
 fn lights(tab: BrowserTab, strategy: Str = "home") -> List<Text> {
   tab.texts(css(".plan[data-strategy={strategy}] .lane:not(.rest) .sr-only"))

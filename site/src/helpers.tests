@@ -27,12 +27,7 @@ pub fn is_drawn_over(tab: BrowserTab, target: Str, from: F64, to: F64) -> Bool {
   (box.x - track.x - from * an_hour).abs() < 1.0 and (box.width - (to - from) * an_hour).abs() < 1.0
 }
 
-pub fn open_singapore() -> BrowserTab {
-  tab = open_tab("/")
-  tab.click("Examples")
-  tab.click("Singapore, with rest on board")
-  tab
-}
+pub fn open_singapore() -> BrowserTab { open_example("Singapore, with rest on board") }
 
 pub fn are_both_suggested(tab: BrowserTab) -> Bool {
   tab.count(css(".origin", text: "Suggested plan")) == 2
@@ -49,4 +44,24 @@ pub fn flight(number: Int) -> Text { css("#flight-{number - 1}") }
 pub fn ticket(tab: BrowserTab) -> List<Text> {
   tab.texts(css("[aria-label='Picked flight'] :is(strong, .reading)"))
     .map(it => it.replace("Take-off", "").replace("Landing", "").trim())
+}
+
+pub fn open_example(title: Str) -> BrowserTab {
+  tab = open_tab("/")
+  tab.click("Examples")
+  tab.click(title)
+  tab
+}
+
+// A plan's sleep and naps, in the order that they were added.
+pub fn rests(tab: BrowserTab, strategy: Str = "home") -> List<Text> {
+  tab.texts(css(".plan[data-strategy={strategy}] .lane.rest .sr-only"))
+}
+
+// Moves a flight by the arrow keys. A negative number of minutes is earlier.
+pub fn move_flight(tab: BrowserTab, number: Int, minutes: Int) {
+  arrow = if minutes < 0 { "left" } else { "right" }
+  tab.focus(flight(number))
+  for _ in 0..minutes.abs() / 60 { tab.press("shift+{arrow}") }
+  for _ in 0..minutes.abs() % 60 / 15 { tab.press(arrow) }
 }
