@@ -2,7 +2,7 @@
 import ./light_advice
 import ./plan { Clip, Plan }
 import ./roster { Roster, in_order }
-import ./sleep_advice { has_proper_sleep, is_free_night }
+import ./sleep_advice { has_proper_sleep, is_free_night, is_short_night, slept }
 import ./span { Span }
 import ./strategy { Strategy }
 
@@ -29,6 +29,11 @@ pub fn suggest(roster: Roster, strategy: Strategy) -> Plan {
     if is_free_night(roster, strategy, night) {
       result.clips.has(Clip { kind: :sleep, span: night })
     }
+  }
+
+  // A last night that an early start cuts short is slept for as long as there's room.
+  claim every night: Span {
+    if is_short_night(roster, strategy, night) { result.clips.has(slept(night)) }
   }
 
   // The harm would be to send a crew to work unslept. They get five hours or more at a stretch

@@ -4,8 +4,10 @@ import ./fixtures {
   Hop, Zone, between, hard_roster, with_hard_breaks, london, new_york, new_york_and_back,
   new_york_and_back_with, on, roster_from, tokyo, utc,
 }
+import ./comparison
 import ./forecast { Forecast }
 import ./plain_model
+import ./plan { Kind }
 import ./roster { ClockChange, Direction, Flight, Place }
 
 fn four_days_in_tokyo() -> Roster {
@@ -36,6 +38,59 @@ test "an early pick-up brings bedtime forward, by two hours at most" {
   expect suggest(early, :home).sleeps().has(between(utc(1, "21:00"), utc(2, "04:00")))
 }
 
+// The stop's time in bed runs between quarter hours, and leaves 30 minutes clear of each ride.
+fn time_for_bed(trip: Roster, stop: Int) -> Span {
+  duties = trip.duties()
+  end = (duties[stop].door_to_door().start - 30).floor_div(15) * 15
+  if stop == 0 { return between(trip.window().start, end) }
+  between((duties[stop - 1].door_to_door().end + 30).ceil_div(15) * 15, end)
+}
+
+test "each night after a stop's first is slept for eight hours, or for all the room that it has" (
+  seed: u32,
+) {
+  (trip, strategy) = (hard_roster(seed), each(Strategy.all))
+  clips = rest_clips(suggest(trip, strategy))
+  for stop in 0..trip.duties().size {
+    free = time_for_bed(trip, stop)
+    offset = strategy.offset_at(trip, free.start)
+    for at in free.start..free.end by 15 {
+      // It's 21:00, and the crew was here for some of last night.
+      if clock.minute_of_day(at + offset) != 21 * hour or free.start >= at - 14 * hour { continue }
+      room = between(at, min(at + 10 * hour, free.end))
+      if room.length() <= 2 * hour { continue }
+      night = between(max(at, room.end - 8 * hour), room.end)
+      kind = if night.length() <= 3 * hour { Kind.nap } else { Kind.sleep }
+      expect clips.filter(it => not it.span.is_clear_of(room)) == [Clip { kind, span: night }]
+    }
+  }
+}
+
+// The plan's peak, and each clip's start and length in quarter hours of the timeline.
+fn outline(example: Example, strategy: Strategy) -> Text {
+  plan = suggest(example.roster(), strategy)
+  peak = comparison.peak_after_layovers(Forecast(example.roster(), plan)) else panic("no layover")
+  "{peak}: "
+    + plan.clips
+      .map(
+        it => "{it.kind.name} {(it.span.start - plan.window.start) / 15}+{it.span.length() / 15}"
+      )
+      .join(", ")
+}
+
+test outline {
+  :equal_layovers, :home  => "74: sleep 20+32, sleep 116+32, nap 168+8, sleep 240+32, nap 292+8, nap 375+12, sleep 404+32, glasses 56+4, glasses 110+4, glasses 236+2, glasses 304+2, daylight 436+2"
+  :equal_layovers, :adapt => "67: sleep 20+32, nap 116+12, sleep 144+32, nap 240+12, sleep 268+32, nap 375+12, sleep 404+32, glasses 56+4, daylight 110+6, daylight 128+4, glasses 234+5, daylight 252+4, glasses 304+2, daylight 436+15"
+  :quick_turn, :home      => "43: sleep 20+32, sleep 116+32, sleep 214+32, glasses 60+4"
+  :quick_turn, :adapt     => "38: sleep 20+32, nap 108+6, sleep 136+32, sleep 214+32, glasses 60+4, daylight 105+3, daylight 114+6, daylight 246+9"
+  :long_stay, :home       => "64: sleep 20+32, sleep 119+32, sleep 212+32, sleep 308+32, sleep 404+32, nap 459+8, sleep 525+32, sleep 596+24, glasses 60+4, glasses 114+3"
+  :long_stay, :adapt      => "47: sleep 20+32, nap 119+12, sleep 148+32, sleep 244+32, sleep 340+32, sleep 435+32, sleep 525+32, sleep 596+24, glasses 60+4, daylight 114+5, daylight 204+16, daylight 305+16, daylight 407+13, daylight 557+7"
+  :date_line, :home       => "80: sleep 20+32, nap 96+8, nap 181+12, sleep 212+32, sleep 308+32, nap 359+8, nap 440+12, sleep 500+32"
+  :date_line, :adapt      => "109: sleep 20+32, nap 96+8, nap 181+12, sleep 232+32, sleep 328+32, nap 440+12, sleep 500+32, daylight 201+15, daylight 303+9, glasses 360+3, daylight 437+3, daylight 452+7, daylight 532+4"
+  :rest_on_board, :home   => "39: sleep 20+32, nap 90+8, nap 168+12, sleep 212+32, sleep 308+32, nap 356+7, nap 438+12, sleep 500+32"
+  :rest_on_board, :adapt  => "73: sleep 20+32, nap 90+8, sleep 180+32, sleep 276+32, nap 355+8, nap 438+12, sleep 500+32, glasses 212+22, daylight 234+16, glasses 308+18, daylight 326+16, glasses 436+2"
+}
+
 test "a layover with no night in it still gets a proper sleep" {
   day_stop = Roster([
     Flight.from_ticket(london, tokyo, on(1, "20:00"), on(2, "17:00")),
@@ -61,6 +116,23 @@ test "any roster gets sleep, and none of it has to be cut" (home: Zone, first: H
       expect kept.sum(sleep => sleep.overlap(layover.span)?.length() else 0) >= 5 * hour
     }
   }
+}
+
+// The crew sleeps in until noon, so with a short flight ahead there's no nap for the night to
+// replace. If that night counted toward the next stop, the crew would get no sleep there.
+test "keeping a short night leaves the next stop's sleep as it was" {
+  away = Place { name: "Away", offset: 0, ride: 0 }
+  trip = Roster([
+    Flight { from: london, to: away, departs: utc(1, "22:00"), arrives: utc(2, "03:00") },
+    Flight { from: away, to: away, departs: utc(3, "03:15"), arrives: utc(3, "04:15") },
+    Flight { from: away, to: london, departs: utc(3, "16:30"), arrives: utc(3, "17:30") },
+  ])
+  expect suggest(trip, :home).sleeps().filter(it => utc(2, "00:00") < it.start < utc(3, "16:00"))
+    == [
+      between(utc(2, "04:00"), utc(2, "12:00")),
+      between(utc(2, "21:00"), utc(3, "01:45")),
+      between(utc(3, "05:15"), utc(3, "13:15")),
+    ]
 }
 
 test "a scrap of night at the start of a layover doesn't stand in for its sleep" {

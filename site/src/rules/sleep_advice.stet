@@ -196,18 +196,44 @@ fn clip_between(start: Instant, end: Instant) -> Clip? {
 
 // The rest of this file is the terms in which the claims are put.
 
-// 23:00 to 07:00 by the strategy's clock, on the timeline, and 45 minutes clear of every ride.
 // Adapting goes by the clocks that the crew will leave by, for the whole of a stop.
-pub spec fn is_free_night(roster: Roster, strategy: Strategy, night: Span) -> Bool {
-  offset = if strategy == :home {
+spec fn clock_of(roster: Roster, strategy: Strategy, at: Instant) -> Offset {
+  if strategy == :home {
     roster.flights[0].from.offset
   } else {
-    roster.place_at(night.start).leaving_offset()
+    roster.place_at(at).leaving_offset()
   }
+}
 
-  is_night(night, offset)
+// 23:00 to 07:00 by the strategy's clock, on the timeline, and 45 minutes clear of every ride.
+pub spec fn is_free_night(roster: Roster, strategy: Strategy, night: Span) -> Bool {
+  is_night(night, clock_of(roster, strategy, night.start))
     and roster.window().covers(night)
     and every duty in roster.duties() { keeps_clear(night, duty, 45) }
+}
+
+// From 21:00 by the strategy's clock until it's time to get up for a duty, if that's over two hours
+// and under five.
+pub spec fn is_short_night(roster: Roster, strategy: Strategy, night: Span) -> Bool {
+  is_short_evening(night, clock_of(roster, strategy, night.start))
+    and any i in 0..roster.duties().size { is_last_night_before(night, roster.duties(), i) }
+}
+
+spec fn is_short_evening(night: Span, offset: Offset) -> Bool {
+  (night.start + offset).floor_mod(1440) == 21 * 60 and 2 * 60 < night.end - night.start < 5 * 60
+}
+
+// It ends on the last quarter hour that leaves 30 minutes until the ride. The crew is at home, or
+// was at the hotel by 06:15 that morning, and so has had an earlier night there.
+spec fn is_last_night_before(night: Span, duties: [Duty], index: Int) -> Bool {
+  night.end % 15 == 0
+    and 30 <= duties[index].span.start - duties[index].from.ride - night.end < 45
+    and (index == 0
+      or duties[index - 1].span.end + duties[index - 1].to.ride + 45 <= night.start - 14 * 60)
+}
+
+pub spec fn slept(time: Span) -> Clip {
+  Clip { kind: if time.end - time.start <= 3 * 60 { :nap } else { :sleep }, span: time }
 }
 
 spec fn is_night(night: Span, offset: Offset) -> Bool {
