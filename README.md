@@ -59,7 +59,9 @@ A flight can have up to two breaks, each in a bunk or a seat. They belong to the
 - Proved: no sleep or nap in any plan overlaps a duty, or the ride before or after it. That holds for plans that are suggested, edited, saved or opened from a link. Each flight is inside a duty from an hour before take-off until half an hour after landing.
 - Proved: a suggested plan sleeps from 23:00 to 07:00 on every night that's wholly on the timeline and 45 minutes clear of the duties and rides. Those hours are home time in one plan and local time in the other, and not body time. At a stop whose clocks change, adapting goes by the new ones throughout.
 - Proved: a suggested plan has at least five hours of sleep at a stretch before the trip, and in each layover of 18 hours or more.
-- Only tested: the suggestions' naps, their other sleep and their light, and that breaks change only the light. They're rules of thumb, and not the best that's possible.
+- Proved: before the trip, or in a layover that has an earlier suggested night, a last night that an early start cuts to under five hours but over two is kept. It runs from 21:00, by that plan's clock, for as long as there's room, so it takes the place of the nap before the duty. Three hours or less is a nap.
+- Only tested: the suggestions' other naps, their other sleep and their light, and that breaks change only the light.
+- The suggestions are rules of thumb, and not the best that's possible. They can still jump: a quarter of an hour can add or remove a nap, or swap a layover's only night for a sleep by day, and that can turn the verdict.
 
 **A plan keeps the clips that fit.**
 - A clip fits if it lasts at least 15 minutes, is on the timeline, and is clear of the duties. Sleep and naps have to be clear of the rides too.
@@ -122,6 +124,7 @@ The rest is only tested:
 - A playhead that hasn't been put anywhere rests at the start of the last duty, and follows it when that flight moves. One that a move leaves off the timeline waits at its end. A move in another tab sends it back to the last duty, as any change of flights there does.
 - A flight that stays in its time zone has no mark, and doesn't start the row of dates again.
 - A nap works just as sleep does.
+- A short last night changes nothing that's suggested for later stops, which go by the nap or the night that the crew would have had without it.
 - The verdict goes by the peak of tiredness on duties after a layover, and a lead of under 3 points is a draw.
 - A plan follows the suggestion until it's edited. Picking an example or another take-off time starts both plans afresh, and Undo brings the edits back.
 - The browser keeps one trip, so looking at a link or an example means giving up your own, or copying its link first.

@@ -4,9 +4,9 @@ import ./helpers { has_peaks, move_flight, open_example, rests, ticket }
 
 with test_tabs
 
-// The adapting plan's sleep and naps from its last whole night in San Francisco until the flight.
+// The adapting plan's sleep and naps that start on Thursday, or early on Friday.
 fn last_in_san_francisco(tab: BrowserTab) -> List<Text> {
-  rests(tab, "adapt").filter(clip => clip.contains(", Thu") or clip.contains(", Fri"))
+  rests(tab, "adapt").filter(clip => clip.contains(", Thu") or clip.contains(", Fri 0"))
 }
 
 test "a layover's last night gets shorter with an earlier flight, and is a nap at three hours" {

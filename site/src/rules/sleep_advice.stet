@@ -11,8 +11,9 @@ part sleep_advice_lemmas
 const settling_time = 30  // Nobody is asleep as they walk in, or wakes as the bus leaves.
 const full_night = night_ends + day - night_starts
 const earliest_night = 2 * hour  // How long before bedtime someone can fall asleep.
-const shortest_night = 5 * hour
+const shortest_night = 5 * hour  // A last night may be shorter, if it isn't the only one.
 const shortest_nap = hour
+const nap_before_work = 2 * hour
 const longest_nap = 3 * hour
 const usual_day = day - full_night
 const long_day = 18 * hour  // A day that would be longer than this gets a nap.
@@ -30,6 +31,10 @@ pub fn sleeps(roster: Roster, strategy: Strategy) -> List<Clip> {
 
   claim every night: Span {
     if is_free_night(roster, strategy, night) { result.has(Clip { kind: :sleep, span: night }) }
+  }
+
+  claim every night: Span {
+    if is_short_night(roster, strategy, night) { result.has(slept(night)) }
   }
 
   claim has_proper_sleep(result, roster.window().start, duties[0].span.start)
@@ -54,6 +59,15 @@ pub fn sleeps(roster: Roster, strategy: Strategy) -> List<Clip> {
       }
     }
 
+    invariant every k in 0..min(done, duties.size) {
+      every night: Span {
+        if is_short_evening(night, clock_of(roster, strategy, night.start))
+            and is_last_night_before(night, duties, k) {
+          clips.has(slept(night))
+        }
+      }
+    }
+
     invariant if done > 0 {
       has_proper_sleep(clips, roster.window().start, duties[0].span.start)
     }
@@ -63,22 +77,31 @@ pub fn sleeps(roster: Roster, strategy: Strategy) -> List<Clip> {
     offset = strategy.offset_at(roster, rest.span.start)
     proof stays_put(roster, rest.span)
 
-    more = sleeps_in(rest, offset, woke)
-    if more.last() is some(last) { woke = last.span.end }
+    (more, up_since) = sleeps_in(rest, offset, woke)
+    woke = up_since
     clips += more
   }
 
   clips
 }
 
-// `woke` is when the sleep before this rest ended.
-fn sleeps_in(rest: Rest, offset: Offset, woke: Instant) -> List<Clip> {
-  claim if woke <= rest.span.start { are_sleeps(result, rest.span.start, rest.span.end) }
-  claim has_its_sleep(result, rest, offset, woke)
+// `woke` is when the sleep before this rest ended, and the second result is that for the next rest.
+// It leaves out a short night, so that one never costs the crew their sleep at the next stop.
+fn sleeps_in(rest: Rest, offset: Offset, woke: Instant) -> (List<Clip>, Instant) {
+  claim if woke <= rest.span.start {
+    are_sleeps(result.0, rest.span.start, rest.span.end) and result.1 <= rest.span.end
+  }
+
+  claim has_its_sleep(result.0, rest, offset, woke)
+  claim every night: Span {
+    if is_cut_short(night, rest.span, offset) { result.0.has(slept(night)) }
+  }
 
   var clips = main_sleeps(rest, offset, woke)
-  if nap_before_duty(rest, clips.last()?.span.end else woke) is some(nap) { clips.push(nap) }
-  clips
+  rose = clips.last()?.span.end else woke
+  nap = nap_before_duty(rest, rose)
+  if (short_night(rest.span, offset) else nap) is some(last) { clips.push(last) }
+  (clips, nap?.span.end else rose)
 }
 
 fn rests(roster: Roster) -> List<Rest> {
@@ -90,6 +113,7 @@ fn rests(roster: Roster) -> List<Rest> {
     every duty in duties { keeps_clear(rest.span, duty, 30) }
   }
 
+  claim every i in 0..duties.size { result[i].span.end % 15 == 0 }
   claim every free: Span {
     if window.covers(free) and every duty in duties { keeps_clear(free, duty, 45) } {
       any rest in result { rest.span.covers(free) }
@@ -130,6 +154,10 @@ fn nights_in(rest: Span, offset: Offset) -> List<Span> {
     result.size > 0
   }
 
+  claim every night in result { is_about_bedtime(night, offset) }
+  spec morning = rest.end - (rest.end + offset - 7 * 60).floor_mod(1440)
+  claim if rest.start < morning <= rest.end - 8 * 60 { result.size > 0 }
+
   last_bedtime = rest.start - clock.minute_of_day(rest.start + offset - night_starts)
   var nights = List<Span>()
   for bedtime in last_bedtime..rest.end + earliest_night by day {
@@ -140,6 +168,9 @@ fn nights_in(rest: Span, offset: Offset) -> List<Span> {
     invariant every past: Span {
       if is_night(past, offset) and rest.covers(past) and past.start < bedtime { nights.has(past) }
     }
+
+    invariant every past in nights { is_about_bedtime(past, offset) }
+    invariant if rest.start < morning <= min(bedtime, rest.end - 8 * 60) { nights.size > 0 }
 
     night = Span { start: bedtime, end: bedtime + full_night }
     if night.end <= rest.start { continue }
@@ -152,10 +183,30 @@ fn nights_in(rest: Span, offset: Offset) -> List<Span> {
   nights
 }
 
-// A rest's sleep, apart from any nap before the duty that ends it.
+// A last night that an early start cuts short, if it's still longer than the nap that it replaces.
+// A rest that has no other night is better spent asleep by day.
+fn short_night(rest: Span, offset: Offset) -> Clip? {
+  claim every night: Span {
+    if is_cut_short(night, rest, offset) { result == slept(night) }
+  }
+
+  claim if result is some(clip) {
+    are_sleeps([clip], rest.start, rest.end)
+      and nights_in(rest, offset).size > 0
+      and every night in nights_in(rest, offset) { night.end <= clip.span.start }
+  }
+
+  length = clock.minute_of_day(rest.end + offset - (night_starts - earliest_night))
+  if length <= nap_before_work or length >= shortest_night { return none }
+  if nights_in(rest, offset).is_empty() { return none }
+  clip_between(rest.end - length, rest.end)
+}
+
+// A rest's sleep, apart from any nap or short night before the duty that ends it.
 fn main_sleeps(rest: Rest, offset: Offset, woke: Instant) -> List<Clip> {
   claim if woke <= rest.span.start { are_sleeps(result, rest.span.start, rest.span.end) }
   claim has_its_sleep(result, rest, offset, woke)
+  claim if nights_in(rest.span, offset).last() is some(night) { result.last()?.span == night }
 
   nights = nights_in(rest.span, offset)
   extra = match nights.first() {
@@ -186,7 +237,7 @@ fn sleep_by_day(rest: Rest, woke: Instant) -> Clip? {
 fn nap_before_duty(rest: Rest, woke: Instant) -> Clip? {
   if rest.next_duty_ends - woke <= long_day { return none }
   end = rest.span.end
-  clip_between(max(end - 2 * hour, max(woke + time_between_sleeps, rest.span.start)), end)
+  clip_between(max(end - nap_before_work, max(woke + time_between_sleeps, rest.span.start)), end)
 }
 
 fn clip_between(start: Instant, end: Instant) -> Clip? {

@@ -23,6 +23,16 @@ spec fn has_its_sleep(clips: [Clip], rest: Rest, offset: Offset, woke: Instant) 
     }
 }
 
+// It starts between 21:00 and 07:00, and lasts at most eight hours.
+spec fn is_about_bedtime(night: Span, offset: Offset) -> Bool {
+  (night.start + offset - 21 * 60).floor_mod(1440) < 10 * 60 and night.end - night.start <= 8 * 60
+}
+
+// It's a short night that ends the rest, and the rest began before 07:00 that morning.
+spec fn is_cut_short(night: Span, rest: Span, offset: Offset) -> Bool {
+  is_short_evening(night, offset) and night.end == rest.end and rest.start < night.start - 14 * 60
+}
+
 // The rest lies between the duty at `index` and the one before it, with time to settle at each end.
 spec fn is_rest_before(rest: Rest, duties: [Duty], index: Int, first_starts: Instant) -> Bool {
   (if index == 0 {
