@@ -1,0 +1,62 @@
+// What an edited plan gets when a change of flights starts the timeline earlier.
+import test_tabs { BrowserTab, css }
+import ./helpers { has_peaks, move_flight, open_example, rests, ticket }
+
+with test_tabs
+
+const gained = "The timeline now starts earlier, so edited plans got the suggested sleep for the time that was added."
+
+fn own_clips(tab: BrowserTab) -> List<Text> { tab.texts(css("[id^=clip-home] .sr-only")) }
+
+// New York with a take-off at 05:00, which is the earliest that starts the timeline on Sunday.
+fn open_at_five() -> BrowserTab {
+  tab = open_example("A night in New York")
+  move_flight(tab, 1, -360)
+  expect ticket(tab)[1] == "Mon 05:00"
+  tab
+}
+
+fn make_it_quarter_to(tab: BrowserTab, is_by_form: Bool) {
+  if not is_by_form { return move_flight(tab, 1, -15) }
+  tab.click("Edit flights")
+  tab.type("Flight 1: Leaves, time", "04:45")
+  tab.type("Flight 1: Reaches, time", "07:45")
+  tab.click("Save flights")
+}
+
+test "an edited plan sleeps through the night that a move or the form adds, and says so" {
+  set_time_limit(120s)
+  tab = open_at_five()
+  tab.press_in(css("#clip-home-0"), "left")
+  before = own_clips(tab)
+  expect before.size == 4 and before[0] == "Sleep, Sun 20:45 – Mon 02:15"
+
+  make_it_quarter_to(tab, each(false, true))
+  expect own_clips(tab) == before + ["Sleep, Sat 23:00 – Sun 07:00"] and has_peaks(tab, 44, 49)
+  expect tab.is_visible(gained) and not tab.has_text(css("body"), "Any added time stays empty")
+  expect not tab.has_text(css("body"), "clips were cut")
+  expect tab.texts(css(".heading > .origin")) == ["Reset to the suggestion", "Suggested plan"]
+
+  tab.click("Undo")
+  expect own_clips(tab) == before and has_peaks(tab, 44, 47)
+  tab.focus(helpers.flight(1))
+  expect ticket(tab)[1] == "Mon 05:00"
+}
+
+test "there's no such message if neither plan is edited" {
+  set_time_limit(120s)
+  tab = open_at_five()
+  make_it_quarter_to(tab, each(false, true))
+  expect rests(tab)[0] == "Sleep, Sat 23:00 – Sun 07:00" and not tab.is_visible(gained)
+}
+
+test "a move that both adds a night and cuts a clip says both" {
+  set_time_limit(120s)
+  tab = open_at_five()
+  tab.press_in(css("#clip-adapt-0"), "shift+right")
+  tab.press("shift+right")
+  make_it_quarter_to(tab, false)
+  expect rests(tab, "adapt")[0] == "Sleep, Sun 21:00 – Mon 02:45"
+  expect rests(tab, "adapt").last() == "Sleep, Sat 23:00 – Sun 07:00"
+  expect tab.is_visible(gained) and tab.has_text(css("body"), "clips were cut")
+}
