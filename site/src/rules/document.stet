@@ -1,7 +1,9 @@
 // What's saved: a roster, and whichever of its plans have been edited by hand.
 import json { Json }
+import ./advice
 import ./plan { Clip, Plan }
 import ./roster { Roster }
+import ./span { Span }
 import ./stops { FlightChange }
 import ./strategy { Strategy }
 
@@ -48,10 +50,44 @@ pub fn Document.with_roster(self, roster: Roster, kept: [Int?]) -> Document {
     }
   }
 
+  // The harm would be an edited plan that stays awake just because the timeline has grown.
+  claim every strategy: Strategy {
+    if result.edits(strategy) is some(saved) {
+      sleeps_as_suggested(@roster, roster, strategy, saved)
+    }
+  }
+
   change = FlightChange { before: @roster, after: roster, kept }
   Document {
     roster,
     home_clips: @home_clips.map(clips => change.carry(clips).clips),
     adapt_clips: @adapt_clips.map(clips => change.carry(clips).clips),
+  }
+}
+
+// The time is at home on the new timeline, and before the old one began. That's once the old one
+// has moved by as many whole days as home's clips do.
+spec fn is_added(before: Roster, after: Roster, time: Span) -> Bool {
+  (was, now) = (before.flights[0].departs, after.flights[0].departs)
+  whole_days = (now - was + 720).floor_div(1440) * 1440
+  after.window().start <= time.start and time.end <= min(now, before.window().start + whole_days)
+}
+
+// The clips have all the sleep and naps that are suggested for the added time.
+pub spec fn sleeps_as_suggested(
+  before: Roster,
+  after: Roster,
+  strategy: Strategy,
+  clips: [Clip],
+) -> Bool {
+  every suggested in advice.suggest(after, strategy).clips {
+    every part: Span {
+      if suggested.kind.lane == :rest
+          and suggested.span.covers(part)
+          and part.end - part.start >= 15
+          and is_added(before, after, part) {
+        any clip in clips { clip.kind == suggested.kind and clip.span.covers(part) }
+      }
+    }
   }
 }

@@ -18,6 +18,7 @@ type Change =
   | land(u8, Shift)
   | ride(u8, RideMinutes)
   | zone(u8, Zone)
+  | home(Zone, RideMinutes)
   | clocks(u8, Direction?)
   | remove(u8)
   | add(GroundMinutes, FlightMinutes)
@@ -58,6 +59,7 @@ fn changed(take form: Timetable, change: Change, new_name: Str) -> Timetable {
     :land(pick, minutes) => times[Int(pick) % count].1 += minutes / 4
     :ride(pick, minutes) => form.legs[Int(pick) % count].to.ride = minutes
     :zone(pick, zone) => form.legs[Int(pick) % count].to.offset = zone * 15
+    :home(zone, minutes) => (form.home.offset, form.home.ride) = (zone * 15, minutes)
     :clocks(pick, direction) => form.legs[Int(pick) % count].to.clock_change =
       direction.map(it => ChangeEntry { direction: it, when: form.legs[0].lands })
     :remove(pick) => {
@@ -112,15 +114,36 @@ fn goes_by(roster: Roster, name: Str) -> Instant? {
   roster.flights.first_where(flight => flight.to.name == name)?.arrives
 }
 
-// The ticket's rule, a minute at a time.
-fn expected_at(before: Document, roster: Roster, strategy: Strategy, name: Str) -> List<Clip> {
-  (some(from), some(to)) = (goes_by(before.roster, name), goes_by(roster, name)) else return []
+fn days_moved(before: Roster, after: Roster, name: Str) -> Int? {
+  minutes = (try goes_by(after, name)) - (try goes_by(before, name))
   var days = 0
-  while days * 1440 - 720 > to - from { days -= 1 }
-  while days * 1440 + 720 <= to - from { days += 1 }
+  while days * 1440 - 720 > minutes { days -= 1 }
+  while days * 1440 + 720 <= minutes { days += 1 }
+  days
+}
 
+// The sleep that's suggested for any minutes at home that the old timeline didn't go back to.
+fn gained_at(before: Roster, after: Roster, strategy: Strategy, name: Str) -> List<Clip> {
+  days = days_moved(before, after, name) else return []
+  if name != "Home" { return [] }
+  new_times = span.runs(
+    after.window(),
+    at => at < after.first().departs and at - days * 1440 < before.window().start,
+  )
+
+  if new_times.is_empty() { return [] }
+  advice.suggest(after, strategy).clips
+    .filter(clip => clip.kind is :sleep | :nap)
+    .flat_map(clip => span
+      .runs(clip.span, at => new_times.any(it => it.has(at)))
+      .map(part => Clip { kind: clip.kind, span: part }))
+}
+
+// The README's rule, a minute at a time.
+fn expected_at(before: Document, roster: Roster, strategy: Strategy, name: Str) -> List<Clip> {
+  days = days_moved(before.roster, roster, name) else return []
   (window, duties) = (roster.window(), roster.duties())
-  var clips = List<Clip>()
+  var clips = gained_at(before.roster, roster, strategy, name)
   for clip in shown_at(before, strategy, name) {
     taken =
       duties.map(duty => if clip.kind.lane == :rest { duty.door_to_door() } else { duty.span })
@@ -136,7 +159,9 @@ fn expected_at(before: Document, roster: Roster, strategy: Strategy, name: Str) 
   clips.sorted_by(clip => (clip.span.start, Int(clip.kind)))
 }
 
-test "each stop's clips move by whole days with its landing, and are cut to fit it" (trial: Trial) {
+test "each stop's clips move by whole days and are cut to fit, and a new start is slept as suggested" (
+  trial: Trial,
+) {
   (before, after) = (trial.before(), trial.after())
   for strategy in Strategy.all {
     for name in names(after.roster) {
@@ -169,13 +194,16 @@ fn layovers(roster: Roster) -> List<Stay> {
   })
 }
 
-test "no place gains a minute of any kind of clip" (trial: Trial) {
+test "no place gains a minute of any kind of clip, but for the sleep at a new start" (
+  trial: Trial,
+) {
   (before, after) = (trial.before(), trial.after())
   for strategy in Strategy.all {
     for name in names(after.roster) {
+      gained = gained_at(before.roster, after.roster, strategy, name)
       for kind in Kind.all {
         expect minutes_of(kind, shown_at(after, strategy, name))
-          <= minutes_of(kind, shown_at(before, strategy, name))
+          <= minutes_of(kind, shown_at(before, strategy, name) + gained)
       }
     }
   }

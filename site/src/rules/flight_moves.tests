@@ -1,4 +1,5 @@
 import time { Date, TimeOfDay }
+import ./advice
 import ./fixtures {
   between, hard_roster, london, new_york, new_york_and_back, new_york_and_back_with,
   scattered_clips, two_weeks_in_new_york, utc, with_hard_breaks,
@@ -100,15 +101,25 @@ fn left_in_place(clips: [Clip], roster: Roster) -> List<Clip> {
   })
 }
 
-test "however the flights are moved, edited clips lose only what no longer fits" (
+// The adapting plan's suggested sleep and naps, as far as they're before this moment.
+fn suggested_before(moment: Int, roster: Roster) -> List<Clip> {
+  if moment <= roster.window().start { return [] }
+  advice.suggest(roster, :adapt).clips
+    .filter(clip => clip.kind.lane == :rest and clip.span.start < moment)
+    .map(clip => Clip { ..clip, span: between(clip.span.start, min(clip.span.end, moment)) })
+}
+
+test "however the flights are moved, edited clips lose only what no longer fits, and a new day is slept" (
   seed: u32,
   moves: List<(u8, Nudge)>,
 ) {
   var document = hard_document(seed)
   for (pick, nudge) in moves {
-    shown = Plan(document.roster, document.adapt_clips else panic("it should be edited")).clips
+    shown = Plan(document.roster, document.adapt_clips else panic("it should be edited"))
     document = move(document, Int(pick) % document.roster.flights.size, nudge) catch _ { continue }
-    expect document.edits(:adapt) == left_in_place(shown, document.roster)
+    expect document.edits(:adapt)
+      == left_in_place(shown.clips, document.roster)
+        + suggested_before(shown.window.start, document.roster)
     expect document.edits(:home) is none
   }
 }
