@@ -36,7 +36,7 @@ A flight can have up to two breaks, each in a bunk or a seat. They belong to the
 
 - **Only the picked flight moves,** with its breaks, by just the minutes that were asked for. It takes as long as before, and its duty and rides follow it. A change of clocks stays where it is.
 - **A move that the form would refuse is refused whole,** and a message says why. So a flight can't overlap another, reach a change of clocks, make the trip longer than 14 days or leave the years 2000 to 2099. It may shorten a stop until that's part of one duty.
-- **A suggested plan follows the new times.** An edited plan stays edited, and its clips don't move. Where a duty or a ride comes over one, or the timeline no longer shows it, it's cut to fit and a message says so. Moving the flight back doesn't mend it, but Undo does.
+- **A suggested plan follows the new times.** An edited plan stays edited, and its clips don't move. Where a duty or a ride comes over one, or the timeline no longer shows it, it's cut to fit and a message says so. Moving the flight back doesn't mend it, but Undo does. If the timeline now starts a day earlier, the plan gets its suggestion's sleep for that day, and a message says so.
 - **Each move is one step of Undo.** It's saved, linked and shown in the form, and for another tab's form it's a change of flights.
 - **The flight stays picked** until a clip, a break or another flight is picked, or Escape is pressed. Delete says that it's removed in Edit flights.
 - **Flights aren't dragged.** Pressing one scrubs, as anywhere on the timeline. A move leaves the playhead where it was put, and so does its Undo.
@@ -88,19 +88,21 @@ A flight can have up to two breaks, each in a bunk or a seat. They belong to the
 - A stop's clips move by as many whole days as the landing that begins it has moved. Those before the trip go by the first take-off. That's rounded to the nearest day, and a tie goes to the later.
 - They're then cut to fit that stop, as far as the timeline shows it. None spills into another stop, and one with under 15 minutes left is dropped.
 - Removing a flight in the form drops the clips of the stop that it led to. A flight that's added in the form is a new one, even with a removed flight's times, and its stop starts with no clips.
-- Time that a change adds stays empty, and the message after saving the form says so. Only Undo brings back what was cut off.
-- Proved: each clip that's saved after a change is all or part of one that the same plan showed before. It's at the same stop, and has moved by just those whole days. At a stop that's still there, a clip loses only what no longer fits. A layover whose arrival, departure and ride are as they were keeps every clip as it was, so long as the flight to it wasn't removed.
+- Time that a change adds at the start of the timeline gets whatever sleep and naps that plan's suggestion has there, and a message says so. That's the time at home before the old start, once that has moved by the same days as home's clips. The plan stays edited.
+- Other added time stays empty, and the message after saving the form says so. Only Undo brings back what was cut off.
+- Proved: an edited plan gets all of the sleep and naps that are suggested for the time that's added at the start, and gains nothing else.
+- Proved: each other clip that's saved after a change is all or part of one that the same plan showed before. It's at the same stop, and has moved by just those whole days. At a stop that's still there, a clip loses only what no longer fits. A layover whose arrival, departure and ride are as they were keeps every clip as it was, so long as the flight to it wasn't removed.
 - Proved: an edited plan then shows just the clips that were saved, and a plan that hasn't been edited still follows the suggestion.
 - Proved: the form knows a flight by when and where it landed at the time that the form was opened, and counts any other as removed. So if another tab has moved a flight since then, saving the form drops the edited clips of the stop that it leads to.
-- Only tested: that the form's fields and buttons change the right rows. That no two flights match the same row is checked at run time.
+- Only tested: the messages, and that the form's fields and buttons change the right rows. That no two flights match the same row is checked at run time.
 
 **A moved flight takes just as long as before, and every other flight keeps its times.**
 - Proved: a move shifts the flight's take-off and landing by just a quarter of an hour or an hour. Its breaks keep their time after take-off. Its places and any changes of clocks are as they were, and so is every other flight.
 - Proved: a move is refused just when the flight would overlap or pass another, reach a change of clocks, make the trip longer than 14 days or leave the years 2000 to 2099.
-- Proved: a suggested plan is still suggested after a move, and an edited one is still edited. Each of its clips is all or part of one that it showed before, at the same time, and loses only what no longer fits.
+- Proved: a suggested plan is still suggested after a move, and an edited one is still edited. Apart from the sleep for time that's added at the start, each of its clips is all or part of one that it showed before, at the same time, and loses only what no longer fits.
 - Only tested: that one Undo brings back the trip and both plans exactly, that a move gives the same trip as retyping its two times, picking, the buttons, the keys, the messages and the playhead, and that a move is saved and linked.
 
-**Where the proofs stop.** They're about the files in rules/, and not about which plan's answers the page draws where. They say nothing about a call that panics. Nor do they say that an edited plan still has enough sleep after its flights change: moving the first flight by just a quarter of an hour can start the timeline a day earlier, and an edited plan is then awake for all of that day. A trip that's read from a link or from storage is checked against a trip's rules at run time, as it's read.
+**Where the proofs stop.** They're about the files in rules/, and not about which plan's answers the page draws where. They say nothing about a call that panics. Nor do they say that an edited plan still has enough sleep after its flights change: a layover that grows by a day leaves an edited plan awake for that day. A trip that's read from a link or from storage is checked against a trip's rules at run time, as it's read.
 
 The rest is only tested:
 - The rules' figures are compared with a plain model that calls none of them. The trips are drawn at random, with up to 12 flights and with zones, rides, stops, changes of clocks and breaks at their limits. None of them makes the suggestions or the model panic.

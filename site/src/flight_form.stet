@@ -9,6 +9,7 @@ import ./rules/on_board { Berth, max_breaks }
 import ./rules/roster { Direction, Roster, max_flights, release_minutes, report_minutes }
 import ./rules/timetable { BreakEntry, ChangeEntry, LengthEntry, LocalEntry, Stop, Timetable }
 import ./rules/wording
+import ./state/editing
 import ./state/trip
 
 pub view FlightForm(on.close) {
@@ -68,13 +69,7 @@ pub view FlightForm(on.close) {
       return
     }
 
-    if next != trip.document and next.has_edits() {
-      toasts.show(
-        "Edited plans keep each stop's clips, cut to fit. Any added time stays empty, with no sleep.",
-        duration: 8s,
-      )
-    }
-
+    if next != trip.document and next.has_edits() { tell_of_clips(next.roster) }
     trip.open(next)
     await on.close()
   }
@@ -174,6 +169,16 @@ pub view FlightForm(on.close) {
       </footer>
     </form>
   </dialog.AlertDialog>
+}
+
+// Says what these flights do to the edited plans.
+fn tell_of_clips(next: Roster) {
+  gains_sleep = trip.document.gains_sleep_with(next)
+  if gains_sleep { editing.tell_of_added_sleep() }
+  toasts.show(
+    "Edited plans keep each stop's clips, cut to fit. {if gains_sleep { "Other" } else { "Any" }} added time stays empty, with no sleep.",
+    duration: 8s,
+  )
 }
 
 fn may_discard() -> Bool {

@@ -15,6 +15,8 @@ pub fn plan_for(roster: Roster, strategy: Strategy, edits: List<Clip>?) -> Plan 
 }
 
 pub fn suggest(roster: Roster, strategy: Strategy) -> Plan {
+  claim result.duties == roster.duties() and result.window == roster.window()
+
   // Suggested sleep never overlaps a duty, or the ride to or from it.
   claim every clip in result.clips {
     every duty in roster.duties() {

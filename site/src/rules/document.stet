@@ -42,10 +42,14 @@ pub fn Document.with_roster(self, roster: Roster, kept: [Int?]) -> Document {
     (result.edits(strategy) is none) == (@edits(strategy) is none)
   }
 
-  // Each plan is saved with its own clips, as `carry` leaves them, and is then shown as it's saved.
+  // Each plan is saved with its own clips, as `carry` leaves them, and then any sleep for added
+  // time. It's then shown as it's saved.
   claim every strategy: Strategy {
     if @edits(strategy) is some(before) and result.edits(strategy) is some(saved) {
-      saved == FlightChange { before: @roster, after: roster, kept }.carry(before).clips
+      FlightChange { before: @roster, after: roster, kept }.carry(before) returns _
+        and saved
+          == FlightChange { before: @roster, after: roster, kept }.carry(before).clips
+            + added_sleep(@roster, roster, strategy)
         and if Plan(roster, saved) returns shown { shown.clips == saved }
     }
   }
@@ -60,9 +64,34 @@ pub fn Document.with_roster(self, roster: Roster, kept: [Int?]) -> Document {
   change = FlightChange { before: @roster, after: roster, kept }
   Document {
     roster,
-    home_clips: @home_clips.map(clips => change.carry(clips).clips),
-    adapt_clips: @adapt_clips.map(clips => change.carry(clips).clips),
+    home_clips: @home_clips.map(clips => carried(change, :home, clips)),
+    adapt_clips: @adapt_clips.map(clips => carried(change, :adapt, clips)),
   }
+}
+
+// Whether an edited plan would get sleep for time that these flights add at the start.
+pub fn Document.gains_sleep_with(self, roster: Roster) -> Bool {
+  Strategy.all.any(it => @edits(it) is not none and not added_sleep(@roster, roster, it).is_empty())
+}
+
+fn carried(change: FlightChange, strategy: Strategy, clips: [Clip]) -> List<Clip> {
+  claim change.carry(clips) returns _
+  claim result == change.carry(clips).clips + added_sleep(change.before, change.after, strategy)
+  claim if Plan(change.after, result) returns shown { shown.clips == result }
+
+  both = change.carry(clips).clips + added_sleep(change.before, change.after, strategy)
+  spec gained = added_sleep(change.before, change.after, strategy)
+  proof plan.reopens_with(change.after, change.carry(clips), gained, both)
+  both
+}
+
+// What the suggestion has of sleep and naps in the time that's added at the start of the timeline.
+pub fn added_sleep(before: Roster, after: Roster, strategy: Strategy) -> List<Clip> {
+  claim sleeps_as_suggested(before, after, strategy, result)
+  claim every clip in result { is_added_sleep(before, after, strategy, clip) }
+
+  time = stops.added_time(before, after) else return []
+  advice.suggest(after, strategy).sleep_during(time)
 }
 
 // The time is at home on the new timeline, and before the old one began. That's once the old one
@@ -90,4 +119,13 @@ pub spec fn sleeps_as_suggested(
       }
     }
   }
+}
+
+// It's in the added time, and is all or part of a sleep or a nap that's suggested there.
+pub spec fn is_added_sleep(before: Roster, after: Roster, strategy: Strategy, clip: Clip) -> Bool {
+  clip.kind.lane == :rest
+    and is_added(before, after, clip.span)
+    and any suggested in advice.suggest(after, strategy).clips {
+      clip.kind == suggested.kind and suggested.span.covers(clip.span)
+    }
 }

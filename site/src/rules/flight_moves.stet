@@ -1,10 +1,10 @@
 // Moving one flight, with its breaks. The other flights, any changes of clocks and the edited clips
 // stay where they are.
 import ./clock { day, hour }
-import ./document { Document }
-import ./plan { Plan }
+import ./document { Document, added_sleep }
+import ./plan { Clip, Plan }
 import ./roster { Flight, Place, Roster, earliest_instant, latest_instant, max_trip_days }
-import ./stops { FlightChange, are_cut_in_place, leaves_clips_in_place }
+import ./stops { FlightChange, are_cut_in_place, leaves_clips_in_place, stay_in_place }
 import ./strategy { Strategy }
 import ./wording
 
@@ -60,16 +60,21 @@ spec fn only_moved(before: [Flight], after: [Flight], index: Int, minutes: Int) 
 }
 
 // A suggested plan is still suggested, and an edited one is still edited. None of its clips has
-// moved, and each has lost only what no longer fits.
-spec fn has_edits_in_place(before: Document, after: Document) -> Bool {
-  every strategy: Strategy {
-    match (before.edits(strategy), after.edits(strategy)) {
-      (none, none) => true
-      (some(clips), some(saved)) => if Plan(after.roster, saved) returns shown {
-        if Plan(before.roster, clips) returns was { are_cut_in_place(was.clips, shown) }
-      }
-      else => false
+// moved, each has lost only what no longer fits, and all that it has gained is sleep for added
+// time.
+spec fn has_edits_in_place(
+  before: Document,
+  after: Document,
+  strategy: Strategy,
+  gained: [Clip],
+) -> Bool {
+  match (before.edits(strategy), after.edits(strategy)) {
+    (none, none) => true
+    (some(clips), some(saved)) => if Plan(after.roster, saved) returns shown {
+      (every clip in gained { shown.clips.has(clip) })
+        and if Plan(before.roster, clips) returns was { are_cut_in_place(was.clips, gained, shown) }
     }
+    else => false
   }
 }
 
@@ -81,24 +86,51 @@ pub fn move(before: Document, index: Size, nudge: Nudge) -> Document {
     only_moved(before.roster.flights, result.roster.flights, index, nudge.minutes)
   }
 
-  claim if succeeds { has_edits_in_place(before, result) }
+  claim if succeeds {
+    every strategy: Strategy {
+      if added_sleep(before.roster, result.roster, strategy) returns gained {
+        has_edits_in_place(before, result, strategy, gained)
+      }
+    }
+  }
 
   after = moved(before.roster, index, nudge.minutes)
   kept = List<Int?>.filled_by(after.flights.size, i => some(i))
   next = before.with_roster(after, kept)
-  proof keeps_edits_in_place(before, FlightChange { before: before.roster, after, kept }, next)
+  spec change = FlightChange { before: before.roster, after, kept }
+  prove every strategy: Strategy {
+    if added_sleep(before.roster, next.roster, strategy) returns gained {
+      has_edits_in_place(before, next, strategy, gained)
+    }
+  } by {
+    keeps_edits_in_place(before, change, next, strategy)
+  }
+
   next
 }
 
-proof fn keeps_edits_in_place(before: Document, change: FlightChange, after: Document) {
+proof fn keeps_edits_in_place(
+  before: Document,
+  change: FlightChange,
+  after: Document,
+  strategy: Strategy,
+) {
   require change.before == before.roster and change.is_slight()
   require after == before.with_roster(change.after, change.kept)
-  claim has_edits_in_place(before, after)
+  claim if added_sleep(before.roster, after.roster, strategy) returns gained {
+    has_edits_in_place(before, after, strategy, gained)
+  }
 
-  if before.home_clips is some(clips) { leaves_clips_in_place(change, clips) }
-
-  // The other plan is carried over in just the same way.
-  if before.adapt_clips is some(clips) { leaves_clips_in_place(change, clips) }
+  if before.edits(strategy) is some(clips) and after.edits(strategy) is some(saved) {
+    leaves_clips_in_place(change, clips)
+    prove change.carry(clips) returns _
+    if added_sleep(before.roster, after.roster, strategy) returns gained
+        and Plan(after.roster, saved) returns shown
+        and Plan(before.roster, clips) returns was
+        and change.carry(clips) returns cut {
+      stay_in_place(was.clips, cut, gained, shown)
+    }
+  }
 }
 
 fn moved(roster: Roster, index: Size, minutes: Int) -> Roster {

@@ -121,6 +121,17 @@ pub proof fn reopens_unchanged(roster: Roster, plan: Plan) {
   claim Plan(roster, plan.clips) == plan
 }
 
+// So they do with more clips after them, if there's room for those.
+pub proof fn reopens_with(roster: Roster, plan: Plan, more: [Clip], both: [Clip]) {
+  require plan.duties == roster.duties() and plan.window == roster.window()
+  require every i, clip in more { plan.has_room_for(clip) and is_unopposed(more, i) }
+  require both == plan.clips + more
+  claim if Plan(roster, both) returns shown { shown.clips == both }
+
+  prove every clip in both { plan.has_time_for(clip) }
+  prove every i in 0..both.size { is_unopposed(both, i) }
+}
+
 // A lane's free time during the span, if the clip at `moving` is left out.
 fn Plan.room(self, lane: Lane, during: Span, moving: Int = -1) -> List<Span> {
   claim span.are_in_order(result)
@@ -272,6 +283,48 @@ pub fn Plan.remove(edit self, index: Size) {
 // The times of sleep and naps, in order.
 pub fn Plan.sleeps(self) -> List<Span> {
   @clips.filter(clip => clip.kind.lane == :rest).map(clip => clip.span).sorted_by(it => it.start)
+}
+
+// The sleep and naps in this time, cut to fit it.
+pub fn Plan.sleep_during(self, time: Span) -> List<Clip> {
+  claim every i, part in result { @has_time_for(part) and is_unopposed(result, i) }
+  claim every part in result {
+    any clip in @clips { is_sleep_in(part, clip, time) }
+  }
+
+  claim every clip in @clips { has_sleep_in(result, clip, time) }
+
+  var parts = List<Clip>()
+  for done, clip in @clips {
+    invariant every i, part in parts { @has_time_for(part) and is_unopposed(parts, i) }
+    invariant every part in parts {
+      any k in 0..done { is_sleep_in(part, @clips[k], time) }
+    }
+
+    invariant every k in 0..done { has_sleep_in(parts, @clips[k], time) }
+
+    span = clip.span.overlap(time) else continue
+    if clip.kind.lane == :rest and span.length() >= shortest_clip {
+      parts.push(Clip { kind: clip.kind, span })
+    }
+  }
+
+  parts
+}
+
+// `part` is just what there is of a sleep or a nap in this time, and is long enough to be a clip.
+spec fn is_sleep_in(part: Clip, clip: Clip, time: Span) -> Bool {
+  clip.kind.lane == :rest
+    and part.kind == clip.kind
+    and part.span.start == max(clip.span.start, time.start)
+    and part.span.end == min(clip.span.end, time.end)
+    and part.span.end - part.span.start >= 15
+}
+
+spec fn has_sleep_in(parts: [Clip], clip: Clip, time: Span) -> Bool {
+  clip.kind.lane != :rest
+    or min(clip.span.end, time.end) - max(clip.span.start, time.start) < 15
+    or any part in parts { is_sleep_in(part, clip, time) }
 }
 
 // The harm, put in the crew's terms: nobody is asleep while they should be reporting for a flight,

@@ -40,6 +40,9 @@ pub fn FlightChange.carry(self, clips: [Clip]) -> Plan {
   // At any stop that's still there, a clip loses only what no longer fits.
   claim every was in Plan(@before, clips).clips { keeps_all_that_fits(self, was, result) }
 
+  // None ends up in the time that's added at the start.
+  claim every clip in result.clips { is_after_added_time(self, clip) }
+
   shown = Plan(@before, clips)
   var plan = Plan(@after, [])
   for i, clip in shown.clips {
@@ -68,6 +71,14 @@ pub fn FlightChange.carry(self, clips: [Clip]) -> Plan {
     }
   }
 
+  prove every clip in plan.clips {
+    every was in shown.clips {
+      if stayed_with_stop(self, was, clip) { is_after_added_time(self, clip) }
+    }
+  } by {
+    stays_after_added_time(self, was, clip)
+  }
+
   plan
 }
 
@@ -90,6 +101,13 @@ fn FlightChange.moved(self, clip: Clip) -> Clip? {
   to = if from == 0 { 0 } else { (try @kept[from - 1]) + 1 }
   minutes = clock.round_to(anchor(@after, to) - anchor(@before, from), day)
   Clip { kind: clip.kind, span: try clip.span.shifted(minutes).overlap(time_at(@after, to)) }
+}
+
+// The time at home that the timeline gains at its start, which none of home's clips can move into.
+pub fn added_time(before: Roster, after: Roster) -> Span? {
+  minutes = clock.round_to(anchor(after, 0) - anchor(before, 0), day)
+  (start, end) = (after.window().start, min(before.window().start + minutes, anchor(after, 0)))
+  if start < end { Span { start, end } } else { none }
 }
 
 fn stop_at(roster: Roster, at: Instant) -> Int {

@@ -146,6 +146,17 @@ proof fn longest_is_all(change: FlightChange, was: Clip, whole: Clip, before: Pl
   }
 }
 
+spec fn is_after_added_time(change: FlightChange, clip: Clip) -> Bool {
+  if added_time(change.before, change.after) is some(time) { time.end <= clip.span.start }
+}
+
+proof fn stays_after_added_time(change: FlightChange, was: Clip, clip: Clip) {
+  require change.before.window().start <= was.span.start and stayed_with_stop(change, was, clip)
+  claim is_after_added_time(change, clip)
+
+  in_order(change.after, change.after.flights.size)
+}
+
 // Every flight is kept, and none takes off or lands more than an hour from when it did.
 pub spec fn FlightChange.is_slight(self) -> Bool {
   @after.flights.size == @before.flights.size and every i, was in @before.flights {
@@ -159,11 +170,11 @@ spec fn is_part_of(part: Clip, whole: Clip) -> Bool {
   part.kind == whole.kind and whole.span.covers(part.span)
 }
 
-// Each of the plan's clips is all or part of one that was shown, at the same time. No part that the
-// plan has time for is lost.
-pub spec fn are_cut_in_place(shown: [Clip], plan: Plan) -> Bool {
+// Apart from those that it has gained, each of the plan's clips is all or part of one that was shown,
+// at the same time. No part that the plan has time for is lost.
+pub spec fn are_cut_in_place(shown: [Clip], gained: [Clip], plan: Plan) -> Bool {
   (every clip in plan.clips {
-    any was in shown { is_part_of(clip, was) }
+    gained.has(clip) or any was in shown { is_part_of(clip, was) }
   })
     and every was in shown {
       every part: Clip {
@@ -176,7 +187,7 @@ pub spec fn are_cut_in_place(shown: [Clip], plan: Plan) -> Bool {
 
 pub proof fn leaves_clips_in_place(change: FlightChange, clips: [Clip]) {
   require change.is_slight()
-  claim are_cut_in_place(Plan(change.before, clips).clips, change.carry(clips))
+  claim are_cut_in_place(Plan(change.before, clips).clips, [], change.carry(clips))
 
   (shown, carried) = (Plan(change.before, clips), change.carry(clips))
   prove every clip in carried.clips {
@@ -194,6 +205,14 @@ pub proof fn leaves_clips_in_place(change: FlightChange, clips: [Clip]) {
   } by {
     is_not_jumped(change, shown, carried, was, part)
   }
+}
+
+// That's still so once the plan has gained some clips.
+pub proof fn stay_in_place(shown: [Clip], cut: Plan, gained: [Clip], plan: Plan) {
+  require are_cut_in_place(shown, [], cut) and plan.clips == cut.clips + gained
+  require plan.duties == cut.duties and plan.window == cut.window
+  claim are_cut_in_place(shown, gained, plan)
+  claim every clip in gained { plan.clips.has(clip) }
 }
 
 // A duty lasts over an hour, so a slight change can't take a flight right past a clip.

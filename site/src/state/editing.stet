@@ -122,12 +122,20 @@ pub fn move_flight(number: Size, by: Nudge) {
     return toasts.show("The flight wasn't moved. {obstacle.explain()}")
   }
 
-  if Strategy.all.any(it => next.edits(it) is some(clips) and clips != trip.plan(it).clips) {
+  if Strategy.all.any(it => next.edits(it) is some(clips) and not clips.starts_with(trip.plan(it).clips)) {
     toasts.show("Edited clips were cut to fit the flight's new time. Undo brings them back.")
   }
 
+  if trip.document.gains_sleep_with(next.roster) { tell_of_added_sleep() }
   playhead.stay_for(next.roster)
   trip.open(next)
+}
+
+pub fn tell_of_added_sleep() {
+  toasts.show(
+    "The timeline now starts earlier, so edited plans got the suggested sleep for the time that was added.",
+    duration: 8s,
+  )
 }
 
 pub fn begin_drag(id: ClipId, grip: Grip, pointer: Int, from: Instant) {
