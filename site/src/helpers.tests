@@ -46,11 +46,23 @@ pub fn ticket(tab: BrowserTab) -> List<Text> {
     .map(it => it.replace("Take-off", "").replace("Landing", "").trim())
 }
 
-pub fn open_example(title: Str) -> BrowserTab {
-  tab = open_tab("/")
+pub fn route(tab: BrowserTab) -> List<Text> { tab.texts(css(".route")) }
+
+pub fn pick_example(tab: BrowserTab, title: Str) {
   tab.click("Examples")
   tab.click(title)
+}
+
+pub fn open_example(title: Str) -> BrowserTab {
+  tab = open_tab("/")
+  pick_example(tab, title)
   tab
+}
+
+pub fn rename_first_stop(tab: BrowserTab) {
+  tab.click("Edit flights")
+  tab.type("Flight 1: To", "Seattle")
+  tab.click("Save flights")
 }
 
 // A plan's sleep and naps, in the order that they were added.

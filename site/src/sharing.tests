@@ -1,6 +1,6 @@
 import json
 import test_tabs { BrowserTab, css, open_blank_tab, open_tab, wait }
-import ./helpers { clips, local_clock }
+import ./helpers { clips, local_clock, rename_first_stop }
 import ./rules/document { Document }
 import ./rules/examples { Example }
 import ./rules/link
@@ -93,12 +93,6 @@ test "the keys skip, play and undo" {
   expect clips(tab, "home", "nap").size == 3
   tab.press("ctrl+shift+z")
   expect clips(tab, "home", "nap").size == 2
-}
-
-fn rename_first_stop(tab: BrowserTab) {
-  tab.click("Edit flights")
-  tab.type("Flight 1: To", "Seattle")
-  tab.click("Save flights")
 }
 
 const new_york_link = "/#{link.write(Document { roster: Example.quick_turn.roster() })}"

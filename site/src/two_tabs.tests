@@ -1,22 +1,16 @@
 // Saving the form after another tab has changed the trip.
 import test_tabs { BrowserTab, css, open_tab }
+import ./helpers { pick_example, route }
 
 with test_tabs
 
 const seattle_route: List<Text> = ["London → Seattle → Tokyo → London"]
-
-fn route(tab: BrowserTab) -> List<Text> { tab.texts(css(".route")) }
 
 fn open_with_seattle_typed() -> BrowserTab {
   tab = open_tab("/")
   tab.click("Edit flights")
   tab.type("Flight 1: To", "Seattle")
   tab
-}
-
-fn pick_example(tab: BrowserTab, title: Str) {
-  tab.click("Examples")
-  tab.click(title)
 }
 
 test "the form asks before it replaces a trip that another tab has saved" {

@@ -1,0 +1,57 @@
+// Undo reaches each trip that the page has promised back.
+import test_tabs { BrowserTab, css, open_tab }
+import ./helpers { flight, move_flight, pick_example, rename_first_stop, route, ticket }
+
+with test_tabs
+
+const seattle_route: List<Text> = ["London → Seattle → Tokyo → London"]
+const question = "Undo what another tab has saved?"
+
+fn saved(tab: BrowserTab) -> Text? { tab.stored(:local, "trip") }
+
+fn replace_with(tab: BrowserTab, title: Str) {
+  pick_example(tab, title)
+  tab.click("Replace my trip")
+}
+
+test "a replaced trip comes back after an arrow key has been held, with no question" {
+  set_time_limit(600s)
+  tab = open_tab("/")
+  rename_first_stop(tab)
+  seattle = saved(tab)
+  replace_with(tab, "Four days in San Francisco")
+  tab.focus(flight(2))
+  tab.key_down("right")
+  for _ in 1..250 { tab.key_repeat("right") }
+  tab.key_up("right")
+  expect ticket(tab)[1] == "Sun 23:30"
+
+  // The 50 oldest moves have been forgotten.
+  for _ in 0..200 { tab.press("ctrl+z") }
+  expect ticket(tab)[1] == "Fri 21:30"
+  tab.click("Undo")
+  expect saved(tab) == seattle and route(tab) == seattle_route and tab.count(css("dialog")) == 0
+}
+
+test "after a change in another tab, Undo asks, and Redo brings that change back" {
+  set_time_limit(120s)
+  (a, b) = (open_tab("/"), open_tab("/"))
+  rename_first_stop(a)
+  replace_with(b, "A night in New York")
+  move_flight(a, 2, 60)
+  theirs = saved(a)
+  for is_by_keys in [false, true] {
+    if is_by_keys { b.press("ctrl+z") } else { b.click("Undo") }
+    expect b.is_visible(question) and saved(b) == theirs
+    if is_by_keys { b.press("escape") } else { b.click("Keep it") }
+    expect saved(b) == theirs and a.is_enabled("Undo") and b.is_disabled("Redo")
+  }
+
+  b.click("Undo")
+  b.click("Undo it")
+  expect route(a) == seattle_route and route(b) == seattle_route
+  b.click("Redo")
+  expect saved(b) == theirs and route(b) == ["London → New York → London"]
+  b.focus(flight(2))
+  expect ticket(b)[1] == "Tue 10:30"
+}
