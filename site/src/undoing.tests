@@ -1,6 +1,9 @@
 // Undo reaches each trip that the page has promised back.
 import test_tabs { BrowserTab, css, open_tab }
 import ./helpers { flight, move_flight, pick_example, rename_first_stop, route, ticket }
+import ./rules/document { Document }
+import ./rules/examples { Example }
+import ./rules/link
 
 with test_tabs
 
@@ -54,4 +57,67 @@ test "after a change in another tab, Undo asks, and Redo brings that change back
   expect saved(b) == theirs and route(b) == ["London → New York → London"]
   b.focus(flight(2))
   expect ticket(b)[1] == "Tue 10:30"
+}
+
+// Has the page say that Undo brings a trip back, in each way that it does, and returns that trip.
+fn get_a_promise(tab: BrowserTab, other: BrowserTab) -> Text? {
+  way = each("example", "link", "link over an example", "form", "take-off", "cut")
+  if way == "link over an example" {
+    pick_example(tab, "Across the date line")
+  } else {
+    tab.press_in(css("#clip-home-0"), "right")
+  }
+
+  if way == "form" {
+    tab.click("Edit flights")
+    move_flight(other, 2, 15)
+  }
+
+  promised = saved(tab)
+  match way {
+    "example" => replace_with(tab, "A night in New York")
+    "link" | "link over an example" => {
+      tab.visit("/#{link.write(Document { roster: Example.quick_turn.roster() })}")
+      if way == "link" { tab.click("Replace my trip") }
+    }
+    "form" => {
+      tab.click("Save flights")
+      expect tab.has_text(css("dialog"), "Undo in this tab brings them back")
+      tab.click("Replace the trip")
+    }
+    "take-off" => tab.click(css(".choice", showing: "20:00"))
+    else => move_flight(tab, 1, -60)
+  }
+
+  expect way == "form" or tab.has_text(css("body"), "Undo brings")
+  expect saved(tab) != promised
+  promised
+}
+
+// Presses Undo until it's disabled, agreeing to any question, and returns each trip that it
+// reaches.
+fn undo_all(tab: BrowserTab) -> List<Text?> {
+  var reached = List<Text?>()
+  while tab.is_enabled("Undo") {
+    tab.click("Undo")
+    if tab.is_visible(question) { tab.click("Undo it") }
+    reached.push(saved(tab))
+  }
+
+  reached
+}
+
+test "whichever trip was promised back, and whatever has happened since, Undo reaches it" {
+  set_time_limit(120s)
+  (tab, other) = (open_tab("/"), open_tab("/"))
+  promised = get_a_promise(tab, other)
+
+  // The promised trip may be behind the one that's shown, or be that one, or be ahead of it.
+  (presses, editor) = each((0, other), (1, other), (2, tab))
+  for _ in 0..presses {
+    if tab.is_enabled("Undo") { tab.click("Undo") }
+  }
+
+  editor.press_in(css("#clip-adapt-0"), "left")
+  expect undo_all(tab).has(promised)
 }
