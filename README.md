@@ -41,6 +41,13 @@ A flight can have up to two breaks, each in a bunk or a seat. They belong to the
 - **The flight stays picked** until a clip, a break or another flight is picked, or Escape is pressed. Delete says that it's removed in Edit flights.
 - **Flights aren't dragged.** Pressing one scrubs, as anywhere on the timeline. A move leaves the playhead where it was put, and so does its Undo.
 
+## Undo
+
+- **Undo goes back up to 200 steps.** Those are forgotten when another tab changes the trip, and all of Undo ends when the tab is closed or reloaded.
+- **A trip that the page has said Undo brings back is never forgotten,** until then. It says so when a link, an example or the form replaces a trip, when another take-off time drops edits, and when a move cuts clips. Enough presses reach each such trip, with its edits, so a press may skip steps that have been forgotten.
+- **If a press would drop what another tab has saved, the page asks first.** After a yes, Redo brings that back, and it's never forgotten either.
+- **A new change ends Redo.** Any such trip that only Redo could have reached then goes to the far end of Undo.
+
 ## The rules that it keeps
 
 **Elapsed time is exact across time zones, the date line and a change of clocks.**
@@ -102,6 +109,11 @@ A flight can have up to two breaks, each in a bunk or a seat. They belong to the
 - Proved: a suggested plan is still suggested after a move, and an edited one is still edited. Apart from the sleep for time that's added at the start, each of its clips is all or part of one that it showed before, at the same time, and loses only what no longer fits.
 - Only tested: that one Undo brings back the trip and both plans exactly, that a move gives the same trip as retyping its two times, picking, the buttons, the keys, the messages and the playhead, and that a move is saved and linked.
 
+**A trip that the page has promised back can be had until that tab is closed or reloaded.**
+- Proved: once a trip is marked as promised, no change here or in another tab, no Undo and no Redo takes it out of the history. After any change, presses of Undo reach it. A change here also keeps the 200 steps before it.
+- Proved: right after another tab's save, any Undo counts as dropping it, and taking that Undo marks what it drops as promised.
+- Only tested: that the page marks a trip wherever it makes the promise, that it asks before such an Undo, and that it still does after further steps.
+
 **Where the proofs stop.** They're about the files in rules/, and not about which plan's answers the page draws where. They say nothing about a call that panics. Nor do they say that an edited plan still has enough sleep after its flights change: a layover that grows by a day leaves an edited plan awake for that day. A trip that's read from a link or from storage is checked against a trip's rules at run time, as it's read.
 
 The rest is only tested:
@@ -137,7 +149,8 @@ The rest is only tested:
 
 In site/src, rules/ has the model and its claims, with no vars or views. state/ has the open trip, the playhead and editing. timeline/, dials/ and findings/ draw them.
 
-It uses Stet's look, icons, dialog, menus, toasts, tooltips, shortcuts, extra/undo and extra/data_table. These parts might have fitted, and were left out:
+It uses Stet's look, icons, dialog, menus, toasts, tooltips, shortcuts and extra/data_table. These parts might have fitted, and were left out:
+- extra/undo forgets its oldest step or all of them, and can't keep the trips that the page has promised back.
 - extra/zoomable scales a picture both ways, and the timeline only stretches in time, under labels that stay put.
 - widgets/range_slider has one range to a track. A lane has many clips, which also move as a whole.
 - widgets/combobox isn't needed for some forty offsets, which fit a plain select.

@@ -58,10 +58,11 @@ pub view FlightForm(on.close) {
     skip if running
 
     // Another tab may change the flights again while the question is open.
-    var replaceable = copy @opened_on
+    var replaceable = copy @opened_on, has_asked = false
     while @problem is none and trip.roster != replaceable {
       replaceable = copy trip.roster
       if not await may_replace(replaceable) { return }
+      has_asked = true
     }
 
     next = @draft.applied_to(trip.document) catch _ {
@@ -70,7 +71,7 @@ pub view FlightForm(on.close) {
     }
 
     if next != trip.document and next.has_edits() { tell_of_clips(next.roster) }
-    trip.open(next)
+    trip.open(next, is_promised: has_asked)
     await on.close()
   }
 

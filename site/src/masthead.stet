@@ -47,7 +47,7 @@ action open_example(example: Example) {
 
   (next, was_own_work) = (Document { roster: example.roster() }, trip.is_own_work)
   if not await trip.may_replace_with(next) { return }
-  trip.open(next)
+  trip.open(next, is_promised: was_own_work)
   if was_own_work {
     toasts.show("The example has replaced your trip. Undo brings it back.")
   }

@@ -121,3 +121,31 @@ test "whichever trip was promised back, and whatever has happened since, Undo re
   editor.press_in(css("#clip-adapt-0"), "left")
   expect undo_all(tab).has(promised)
 }
+
+test "Undo takes back my own steps with no question, and a change after a yes loses nothing" {
+  set_time_limit(120s)
+  (tab, other) = (open_tab("/"), open_tab("/"))
+  rename_first_stop(tab)
+  replace_with(tab, "A night in New York")
+  move_flight(other, 2, 60)
+  theirs = saved(tab)
+  move_flight(tab, 1, 15)
+  tab.click("Undo")
+  expect saved(tab) == theirs and not tab.is_visible(question)
+
+  // The other tab saves again while this one is asking.
+  tab.click("Undo")
+  move_flight(other, 2, 60)
+  latest = saved(tab)
+  tab.click("Undo it")
+  expect route(other) == seattle_route
+  move_flight(tab, 1, 15)
+  expect tab.is_disabled("Redo") and latest != theirs and undo_all(tab).last() == some(latest)
+}
+
+test "with no promise to keep, another tab's change leaves nothing to undo" {
+  (tab, other) = (open_tab("/"), open_tab("/"))
+  tab.press_in(css("#clip-home-0"), "left")
+  other.press_in(css("#clip-adapt-0"), "left")
+  expect tab.is_disabled("Undo") and other.is_enabled("Undo")
+}

@@ -75,9 +75,10 @@ view Bar(strategy: Strategy, points: Int?, top: Int) {
 
 fn try_out(roster: Roster) {
   if roster == trip.roster { return }
-  if trip.document.has_edits() {
+  had_edits = trip.document.has_edits()
+  if had_edits {
     toasts.show("Both plans were suggested afresh. Undo brings back your edits.")
   }
 
-  trip.open(Document { roster })
+  trip.open(Document { roster }, is_promised: had_edits)
 }

@@ -122,13 +122,14 @@ pub fn move_flight(number: Size, by: Nudge) {
     return toasts.show("The flight wasn't moved. {obstacle.explain()}")
   }
 
-  if Strategy.all.any(it => next.edits(it) is some(clips) and not clips.starts_with(trip.plan(it).clips)) {
+  was_cut = Strategy.all.any(it => next.edits(it) is some(clips) and not clips.starts_with(trip.plan(it).clips))
+  if was_cut {
     toasts.show("Edited clips were cut to fit the flight's new time. Undo brings them back.")
   }
 
   if trip.document.gains_sleep_with(next.roster) { tell_of_added_sleep() }
   playhead.stay_for(next.roster)
-  trip.open(next)
+  trip.open(next, is_promised: was_cut)
 }
 
 pub fn tell_of_added_sleep() {

@@ -22,7 +22,7 @@ task open_link {
   if not router.fragment().starts_with(link.prefix) { return }
   if link.read_back(router.fragment()) is some(document) {
     if document != trip.document and await trip.may_replace_with(document) {
-      trip.open(document)
+      trip.open(document, is_promised: true)
       toasts.show("Opened the trip in the link. Undo brings back the one you had.")
     }
   } else {

@@ -1,28 +1,27 @@
 // The trip that's open, and what the model makes of it. It's saved in the browser at each change.
 import storage
-import extra/undo
 import widgets/dialog
 import widgets/toasts
 import ../rules/advice
 import ../rules/document { Document }
 import ../rules/examples { Example }
 import ../rules/forecast { Forecast }
+import ../rules/history { History }
 import ../rules/plan { Clip, Plan }
 import ../rules/roster { Roster }
 import ../rules/strategy { Strategy }
 import ../rules/wording
 
-var history = undo.History<Document>.new(max_steps: 200)
-
 // The trip as it stands in the middle of a drag. It's shown, but isn't saved until the drag ends.
 var preview: Document? = none
 
-// Undo would erase another tab's work, so its history starts over when that tab saves.
 live store = storage.slot(
   "trip",
   Document { roster: Example.equal_layovers.roster() },
-  on.outside_change: forget_history(),
+  on.outside_change: note_outside_save(),
 )
+
+var history = History(@store.value)
 
 pub live document = @store.value
 pub live roster = @document.roster
@@ -69,11 +68,13 @@ pub fn show_preview(dragged: Document) { @preview = dragged }
 
 pub fn end_preview() { @preview = none }
 
-// Replaces the document, as one step that can be undone.
-pub fn open(next: Document) {
+// Replaces the document, as one step that can be undone. If the page says that Undo brings back the
+// old one, pass `is_promised`, and it will until this tab is closed or reloaded.
+pub fn open(next: Document, is_promised: Bool = false) {
   end_preview()
+  if is_promised { @history.promise() }
   if next == @document { return }
-  @history.record(@document)
+  @history.record(next)
   @store.set(next)
 }
 
@@ -99,19 +100,34 @@ fn set_edits(strategy: Strategy, take clips: List<Clip>?) {
   open(next)
 }
 
-pub fn undo() {
+pub action undo() {
+  skip if running
+
   end_preview()
-  var shown = copy @document
-  if @history.undo(edit shown) { @store.set(shown) }
+  if @history.would_undo_outside_save() and not await may_undo_outside_save() { return }
+  if not @history.can_undo() { return }
+  @history.undo()
+  @store.set(@history.present())
+}
+
+fn may_undo_outside_save() -> Bool {
+  await dialog.confirm(
+    "Undo what another tab has saved?",
+    detail: "This goes back to an earlier trip, in every tab. Redo in this tab brings back the one you have now.",
+    accept: "Undo it",
+    decline: "Keep it",
+    is_destructive: true,
+  )
 }
 
 pub fn redo() {
   end_preview()
-  var shown = copy @document
-  if @history.redo(edit shown) { @store.set(shown) }
+  if not @history.can_redo() { return }
+  @history.redo()
+  @store.set(@history.present())
 }
 
-fn forget_history() {
+fn note_outside_save() {
   end_preview()
-  @history.clear()
+  @history.record_outside_save(@store.value)
 }
