@@ -48,6 +48,8 @@ pub fn ticket(tab: BrowserTab) -> List<Text> {
 
 pub fn route(tab: BrowserTab) -> List<Text> { tab.texts(css(".route")) }
 
+pub fn saved(tab: BrowserTab) -> Text? { tab.stored(:local, "trip") }
+
 pub fn pick_example(tab: BrowserTab, title: Str) {
   tab.click("Examples")
   tab.click(title)

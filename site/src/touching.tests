@@ -1,6 +1,6 @@
 // Tapping and dragging clips and breaks with a finger, on a phone.
 import test_tabs { BrowserTab, css, open_blank_tab }
-import ./helpers { are_both_suggested, clips, has_peaks, pick_example }
+import ./helpers { are_both_suggested, clips, example_hours, has_peaks, pick_example, saved }
 
 with test_tabs
 
@@ -49,4 +49,63 @@ test "a tap that slips leaves a break where it is" {
   touch(tab, css("#break-home-1-0"), [(each(-6.0, 6.0), 0.0)])
   expect clips(tab, "home", "bunk")[1] == "Bunk break, Thu 22:15 – Fri 03:15"
   expect selected(tab) == ["Bunk break, Thu 22:15 – Fri 03:15"]
+}
+
+test "no tap changes the trip, wherever it lands on a clip or a break and however it slips" {
+  set_time_limit(120s)
+  tab = open_phone()
+  pick_example(tab, "Singapore, with rest on board")
+  (before, id) = (saved(tab), each("clip-home-0", "clip-home-1", "clip-adapt-7", "break-adapt-1-0"))
+  for part in ["", " .start", " .finish"] {
+    for slip in [(10.0, 0.0), (-10.0, 0.0), (6.0, -8.0)] {
+      // The first tap finds it unselected, and the second selected.
+      tab.focus(css("#clip-adapt-0"))
+      for _ in 0..2 {
+        touch(tab, css("#{id}{part}"), [slip])
+        expect saved(tab) == before and tab.attribute(css("#{id}"), "aria-pressed") == "true"
+      }
+    }
+  }
+}
+
+test "however far a finger goes, it doesn't move or trim what wasn't selected" {
+  set_time_limit(120s)
+  tab = open_phone()
+  pick_example(tab, "Singapore, with rest on board")
+  before = saved(tab)
+  for target in ["#clip-home-0", "#clip-home-0 .finish", "#break-home-0-0"] {
+    for pixels in [-11.0, -14.0, -40.0] {
+      // The same break is selected, but in the other plan.
+      tab.focus(css("#break-adapt-0-0"))
+      touch(tab, css(target), [(pixels, 0.0)])
+      expect saved(tab) == before
+    }
+  }
+}
+
+test "a finger that keeps still changes nothing if the timeline scrolls under it" {
+  tab = open_phone()
+  tab.tap(tokyo_sleep)
+  tab.finger_down(tokyo_sleep, 25.0, 10.0)
+  was_at = tab.bounding_box(tokyo_sleep).x
+  for _ in 0..5 { tab.press("j") }
+  expect (tab.bounding_box(tokyo_sleep).x - was_at).abs() > 20.0
+  tab.finger_up()
+  expect saved(tab) is none
+}
+
+test "a finger that has gone over 10 pixels can come back to any quarter hour" {
+  set_time_limit(120s)
+  tab = open_phone()
+  tab.tap(tokyo_sleep)
+  a_quarter = tab.bounding_box(css(".roster")).width / example_hours / 4.0
+  (away, quarters, times) = each(
+    ((11.0, 0.0), 1.0, "Wed 15:15 – Wed 23:15"),
+    ((-11.0, 0.0), -1.0, "Wed 14:45 – Wed 22:45"),
+    ((0.0, 11.0), 2.0, "Wed 15:30 – Wed 23:30"),
+    ((40.0, 0.0), 0.0, "Wed 15:00 – Wed 23:00"),
+  )
+
+  touch(tab, tokyo_sleep, [away, (quarters * a_quarter, 0.0)])
+  expect selected(tab) == ["Sleep, {times}"] and are_both_suggested(tab) == (quarters == 0.0)
 }

@@ -1,6 +1,6 @@
 // Undo reaches each trip that the page has promised back.
 import test_tabs { BrowserTab, css, open_tab }
-import ./helpers { flight, move_flight, pick_example, rename_first_stop, route, ticket }
+import ./helpers { flight, move_flight, pick_example, rename_first_stop, route, saved, ticket }
 import ./rules/document { Document }
 import ./rules/examples { Example }
 import ./rules/link
@@ -9,8 +9,6 @@ with test_tabs
 
 const seattle_route: List<Text> = ["London → Seattle → Tokyo → London"]
 const question = "Undo what another tab has saved?"
-
-fn saved(tab: BrowserTab) -> Text? { tab.stored(:local, "trip") }
 
 fn replace_with(tab: BrowserTab, title: Str) {
   pick_example(tab, title)
