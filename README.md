@@ -10,6 +10,7 @@ It's a teaching model with round numbers. It isn't medical advice, and can't say
 - **Zoom out** until the whole trip fits, however long it is. Labels that have no room are shortened or left out.
 - **Edit flights** takes the local times on the ticket, each place's offset from UTC, and the ride to its hotel. A stop between two flights can be given one change of clocks, an hour forward or back, and a flight up to two breaks. Escape or a reload asks before it drops what's been typed.
 - **Drag a clip** of sleep, a nap, daylight or dark glasses to move it, or drag its ends to trim it. The arrow keys move or trim the selected clip by a quarter of an hour, the buttons trim it, and there's Undo. A break is moved and trimmed in the same way.
+- **On a touch screen,** a tap only selects a clip or a break. A finger drags one that was already selected, once it has gone more than 10 pixels in any direction, and can then come back to any quarter hour.
 - **Pick a flight** in the roster row, by a click or by Tab, to try it earlier or later. The bar above the timeline gives its route and its ticket's times, and has buttons that move it by a quarter of an hour or an hour. The arrow keys move it by a quarter, and with Shift by an hour.
 - **Below the timeline** are each layover as the body feels it, the same trip at other take-off times, a table of the duties, and the model's numbers.
 - One trip is saved in the browser, and the link button copies an address that holds it. There's no server. The page asks before a link or an example replaces any trip but an untouched example, since Undo only lasts until the tab is closed or reloaded. If the saved trip can't be read, the page shows the opening example and says so.
@@ -74,7 +75,7 @@ A flight can have up to two breaks, each in a bunk or a seat. They belong to the
 - A clip fits if it lasts at least 15 minutes, is on the timeline, and is clear of the duties. Sleep and naps have to be clear of the rides too.
 - Proved: a clip that fits is kept whole, unless it overlaps one in its lane that was added before it. A plan that's rebuilt from its clips is unchanged.
 - Proved: a move or a trim goes as near to where it was asked as there's room for, and a new clip is only refused if its lane has no room at all. No edit changes another clip.
-- Only tested: turning drags and keys into those edits, where a new clip goes, Undo, and writing and reading links and saved trips.
+- Only tested: turning drags and keys into those edits, that a tap never changes the trip, where a new clip goes, Undo, and writing and reading links and saved trips.
 
 **Duties are marked where they fall in the body's night, and tiredness builds up.**
 - Proved: the minutes of a duty that are found for marking are just those from 23:00 to 07:00 body time that aren't in a break, and its figure is the number of them.

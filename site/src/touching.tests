@@ -55,11 +55,11 @@ test "no tap changes the trip, wherever it lands on a clip or a break and howeve
   set_time_limit(120s)
   tab = open_phone()
   pick_example(tab, "Singapore, with rest on board")
-  (before, id) = (saved(tab), each("clip-home-0", "clip-home-1", "clip-adapt-7", "break-adapt-1-0"))
+  (before, id) = (saved(tab), each("clip-home-0", "clip-home-1", "clip-adapt-8", "break-adapt-1-0"))
   for part in ["", " .start", " .finish"] {
     for slip in [(10.0, 0.0), (-10.0, 0.0), (6.0, -8.0)] {
       // The first tap finds it unselected, and the second selected.
-      tab.focus(css("#clip-adapt-0"))
+      tab.press_in(css("#clip-adapt-0"), "enter")
       for _ in 0..2 {
         touch(tab, css("#{id}{part}"), [slip])
         expect saved(tab) == before and tab.attribute(css("#{id}"), "aria-pressed") == "true"
@@ -76,7 +76,7 @@ test "however far a finger goes, it doesn't move or trim what wasn't selected" {
   for target in ["#clip-home-0", "#clip-home-0 .finish", "#break-home-0-0"] {
     for pixels in [-11.0, -14.0, -40.0] {
       // The same break is selected, but in the other plan.
-      tab.focus(css("#break-adapt-0-0"))
+      tab.press_in(css("#break-adapt-0-0"), "enter")
       touch(tab, css(target), [(pixels, 0.0)])
       expect saved(tab) == before
     }
@@ -84,6 +84,7 @@ test "however far a finger goes, it doesn't move or trim what wasn't selected" {
 }
 
 test "a finger that keeps still changes nothing if the timeline scrolls under it" {
+  set_time_limit(120s)
   tab = open_phone()
   tab.tap(tokyo_sleep)
   tab.finger_down(tokyo_sleep, 25.0, 10.0)

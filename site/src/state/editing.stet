@@ -13,6 +13,7 @@ import ./trip
 import ./zoom
 
 pub const step = 15  // Clips and breaks snap to this many minutes.
+const tap_pixels = 10.0  // A finger may slip this far, and still be tapping.
 
 // The part of a clip or a break that's held.
 pub type Grip = whole | start | end
@@ -29,8 +30,12 @@ pub fn ClipId.element(self) -> HtmlName {
   }
 }
 
-// `plan` and `document` are as they were when the drag began.
-data Drag { id: ClipId, grip: Grip, pointer: Int, from: Instant, plan: Plan, document: Document }
+// `x` and `y` are its place in the window, and `at` is the moment of the timeline that's under it.
+pub data Pointer { id: Int, is_finger: Bool, x: F64, y: F64, at: Instant }
+
+// `from`, `plan` and `document` are as they were when the drag began. `farthest` is how many pixels
+// the pointer has been from there.
+data Drag { id: ClipId, grip: Grip, from: Pointer, farthest: F64 = 0.0, plan: Plan, document: Document }
 
 // This holds the clip, or the break's time, and not just its position, so that an Undo can't leave
 // another one selected. A flight is known by what a move leaves alone.
@@ -139,21 +144,24 @@ pub fn tell_of_added_sleep() {
   )
 }
 
-pub fn begin_drag(id: ClipId, grip: Grip, pointer: Int, from: Instant) {
+// A finger has to select a clip or a break before it can drag it.
+pub fn begin_drag(id: ClipId, grip: Grip, from: Pointer) {
   cancel_drag()
+  only_selects = from.is_finger and @selected != id
   select(id)
-  @drag = Drag { id, grip, pointer, from, plan: trip.plan(id.strategy), document: trip.document }
+  if only_selects { return }
+  @drag = Drag { id, grip, from, plan: trip.plan(id.strategy), document: trip.document }
 }
 
-pub fn continue_drag(pointer: Int, to: Instant) {
-  held = drag_by(pointer) else return
-  trip.show_preview(held.document_at(to))
+pub fn continue_drag(to: Pointer) {
+  held = drag_to(to) else return
+  trip.show_preview(held.document_at(to.at))
 }
 
-pub fn end_drag(pointer: Int, to: Instant) {
-  held = drag_by(pointer) else return
+pub fn end_drag(to: Pointer) {
+  held = drag_to(to) else return
   cancel_drag()
-  save(held.id, held.document_at(to))
+  save(held.id, held.document_at(to.at))
 }
 
 pub fn cancel_drag() {
@@ -162,18 +170,27 @@ pub fn cancel_drag() {
 }
 
 // A drag lapses if the trip changes under it, as by Undo or from another tab.
-fn drag_by(pointer: Int) -> Drag? {
-  held = try @drag
-  if held.document != trip.document { cancel_drag() }
-  if @drag is some(current) and current.pointer == pointer { current } else { none }
+fn drag_to(pointer: Pointer) -> Drag? {
+  if @drag is some(held) and held.document != trip.document { cancel_drag() }
+  if edit @drag is some(held) and held.from.id == pointer.id {
+    held.farthest = max(held.farthest, (pointer.x - held.from.x).hypot(pointer.y - held.from.y))
+    return held
+  }
+
+  none
 }
 
-// A press that barely moves is a click, and mustn't snap the clip to a new time. A step can be
-// less than a pixel.
+// A press that barely moves is a click or a tap, and mustn't snap the clip to a new time. A step can
+// be less than a pixel. A finger that has once gone too far for a tap can come back to any step.
 fn Drag.document_at(self, to: Instant) -> Document {
-  minutes = (to - @from).abs()
-  is_click = minutes < step or zoom.pixels(minutes) < 3.0
-  if is_click { @document } else { adjusted(@document, @plan, @id, @grip, to - @from) }
+  minutes = to - @from.at
+  is_click = if @from.is_finger {
+    @farthest <= tap_pixels
+  } else {
+    minutes.abs() < step or zoom.pixels(minutes.abs()) < 3.0
+  }
+
+  if is_click { @document } else { adjusted(@document, @plan, @id, @grip, minutes) }
 }
 
 // `plan` is the one that the document shows for the id's strategy.

@@ -6,7 +6,7 @@ import ../rules/plan { Clip, Kind }
 import ../rules/roster { Flight }
 import ../rules/span { Span }
 import ../rules/wording
-import ../state/editing { ClipId, Grip }
+import ../state/editing { ClipId, Grip, Pointer }
 import ../state/trip
 import ./band { Band, moment_under }
 
@@ -51,11 +51,16 @@ fn nudge_and_focus(id: ClipId, grip: Grip, minutes: Int) {
   editing.focus(id)
 }
 
+fn pointer_of(event: PointerEvent) -> Pointer {
+  (x, y) = (event.client_x, event.client_y)
+  Pointer { id: event.id, is_finger: event.touch, x, y, at: moment_under(event) }
+}
+
 pub view ClipBox(id: ClipId, face: Face) {
   fn grab(event: PointerEvent, grip: Grip) {
     // The track underneath would otherwise move the playhead.
     event.stop_propagation()
-    if event.button == 0 { editing.begin_drag(id, grip, event.id, moment_under(event)) }
+    if event.button == 0 { editing.begin_drag(id, grip, pointer_of(event)) }
   }
 
   // An Undo or another tab can leave the focus on a clip that isn't the selected one. If none is
@@ -89,8 +94,8 @@ pub view ClipBox(id: ClipId, face: Face) {
     on.focus={editing.select(id)}
     on.keydown={press(event)}
     on.pointerdown={grab(event, :whole)}
-    on.pointermove={editing.continue_drag(event.id, moment_under(event))}
-    on.pointerup={editing.end_drag(event.id, moment_under(event))}
+    on.pointermove={editing.continue_drag(pointer_of(event))}
+    on.pointerup={editing.end_drag(pointer_of(event))}
     on.pointercancel={editing.cancel_drag()}
   >
     <span class="sr-only">"{face.label}, {wording.local_span(trip.roster, face.span)}"</span>
