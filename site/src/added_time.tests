@@ -1,12 +1,10 @@
 // What an edited plan gets when a change of flights starts the timeline earlier.
 import test_tabs { BrowserTab, css }
-import ./helpers { has_peaks, move_flight, open_example, rests, ticket }
+import ./helpers { flight, has_peaks, home_clips, move_flight, open_example, rests, ticket }
 
 with test_tabs
 
 const gained = "The timeline now starts earlier, so edited plans got the suggested sleep for the time that was added."
-
-fn own_clips(tab: BrowserTab) -> List<Text> { tab.texts(css("[id^=clip-home] .sr-only")) }
 
 // New York with a take-off at 05:00, which is the earliest that starts the timeline on Sunday.
 fn open_at_five() -> BrowserTab {
@@ -28,18 +26,18 @@ test "an edited plan sleeps through the night that a move or the form adds, and 
   set_time_limit(120s)
   tab = open_at_five()
   tab.press_in(css("#clip-home-0"), "left")
-  before = own_clips(tab)
+  before = home_clips(tab)
   expect before.size == 4 and before[0] == "Sleep, Sun 20:45 – Mon 02:15"
 
   make_it_quarter_to(tab, each(false, true))
-  expect own_clips(tab) == before + ["Sleep, Sat 23:00 – Sun 07:00"] and has_peaks(tab, 44, 49)
+  expect home_clips(tab) == before + ["Sleep, Sat 23:00 – Sun 07:00"] and has_peaks(tab, 44, 49)
   expect tab.is_visible(gained) and not tab.has_text(css("body"), "Any added time stays empty")
   expect not tab.has_text(css("body"), "clips were cut")
   expect tab.texts(css(".heading > .origin")) == ["Reset to the suggestion", "Suggested plan"]
 
   tab.click("Undo")
-  expect own_clips(tab) == before and has_peaks(tab, 44, 47)
-  tab.focus(helpers.flight(1))
+  expect home_clips(tab) == before and has_peaks(tab, 44, 47)
+  tab.focus(flight(1))
   expect ticket(tab)[1] == "Mon 05:00"
 }
 

@@ -72,6 +72,8 @@ pub fn rests(tab: BrowserTab, strategy: Str = "home") -> List<Text> {
   tab.texts(css(".plan[data-strategy={strategy}] .lane.rest .sr-only"))
 }
 
+pub fn home_clips(tab: BrowserTab) -> List<Text> { tab.texts(css("[id^=clip-home] .sr-only")) }
+
 // Moves a flight by the arrow keys. A negative number of minutes is earlier.
 pub fn move_flight(tab: BrowserTab, number: Int, minutes: Int) {
   arrow = if minutes < 0 { "left" } else { "right" }

@@ -1,6 +1,6 @@
 // Saving the form after another tab has changed the trip.
 import test_tabs { BrowserTab, css, open_tab }
-import ./helpers { pick_example, route }
+import ./helpers { has_peaks, home_clips, move_flight, pick_example, route, saved }
 
 with test_tabs
 
@@ -97,4 +97,56 @@ test "flights that can't be saved get their message, and no question" {
   tab.click("Save flights")
   expect tab.texts(css("dialog [role=alert]")) == ["Flight 2: Give each place a name."]
   expect tab.count(css("dialog")) == 1
+}
+
+const will_drop = "Some edited clips will be dropped."
+const were_dropped = "Some edited clips were dropped."
+const were_kept = "Edited plans keep each stop's clips"
+
+// The opening trip, with its home time plan edited and the form open.
+fn open_edited() -> BrowserTab {
+  tab = open_tab("/")
+  tab.press_in(css("#clip-home-0"), "left")
+  tab.click("Edit flights")
+  tab
+}
+
+fn rename_tokyo(tab: BrowserTab) {
+  tab.click("Edit flights")
+  tab.type("Flight 2: To", "Osaka")
+  tab.click("Save flights")
+}
+
+fn says(tab: BrowserTab, words: Str) -> Bool { tab.has_text(css("body"), words) }
+
+test "a flight that another tab has moved is still the same flight, and its stop keeps its clips" {
+  set_time_limit(120s)
+  (tab, other) = (open_edited(), open_tab("/"))
+  before = home_clips(other)
+  move_flight(other, 2, 15)
+  tab.click("Save flights")
+  expect tab.is_visible("Replace the trip") and not says(tab, will_drop)
+  tab.click("Replace the trip")
+  expect before.size == 12 and home_clips(tab).size == 12 and has_peaks(tab, 75, 67)
+  expect home_clips(tab) == before
+  expect says(tab, were_kept) and not says(tab, were_dropped)
+}
+
+test "if another tab has changed the places, the question and the message say that clips go" {
+  set_time_limit(120s)
+  (tab, other) = (open_edited(), open_tab("/"))
+  rename_tokyo(other)
+  (osaka, before) = (saved(other), home_clips(other))
+  tab.click("Save flights")
+  expect tab.has_text(css("dialog"), will_drop)
+  tab.click("Replace the trip")
+  expect before.filter(clip => not home_clips(tab).has(clip)) == [
+    "Sleep, Wed 15:00 – Wed 23:00",
+    "Nap, Thu 04:00 – Thu 06:00",
+    "Dark glasses, Wed 14:00 – Wed 14:30",
+    "Dark glasses, Thu 07:00 – Thu 07:30",
+  ]
+  expect says(tab, were_dropped) and not says(tab, were_kept)
+  tab.click("Undo")
+  expect saved(tab) == osaka and home_clips(tab).size == 12
 }
