@@ -150,3 +150,39 @@ test "if another tab has changed the places, the question and the message say th
   tab.click("Undo")
   expect saved(tab) == osaka and home_clips(tab).size == 12
 }
+
+test "however the places have changed, the page says that clips are dropped just when they are" {
+  set_time_limit(120s)
+  (tab, other) = (open_edited(), open_tab("/"))
+  way = each("removed here", "removed there", "unedited example", "edited while asking")
+  match way {
+    "removed here" => tab.click("Remove flight 3")
+    "removed there" => {
+      other.click("Edit flights")
+      other.click("Remove flight 3")
+      other.click("Save flights")
+    }
+    else => {
+      pick_example(other, "A night in New York")
+      other.click("Replace my trip")
+    }
+  }
+
+  tab.click("Save flights")
+  if way == "edited while asking" { other.press_in(css("#clip-home-0"), "left") }
+  var warnings = List<Bool>()
+  while tab.is_visible("Replace the trip") {
+    warnings.push(says(tab, will_drop))
+    tab.click("Replace the trip")
+  }
+
+  // With no flight home, the other tab's plan has no clips in London to lose.
+  (expected, drops): (List<Bool>, Bool) = match way {
+    "removed here" => ([], true)
+    "edited while asking" => ([false, true], true)
+    else => ([false], false)
+  }
+
+  expect warnings == expected and says(tab, were_dropped) == drops
+  expect says(tab, were_kept) == (way == "removed there")
+}

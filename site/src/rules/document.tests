@@ -31,17 +31,18 @@ fn Trial.before(self) -> Document {
   Document { roster, home_clips: clips[..20], adapt_clips: clips[20..] }
 }
 
+fn Trial.after(self) -> Document { filled_in(@before(), @changes, "New").applied_to(@before()) }
+
 // A change that the form would refuse is left out.
-fn Trial.after(self) -> Document {
-  before = @before()
+fn filled_in(before: Document, changes: [Change], new_name: Str) -> Timetable {
   var form = Timetable.of(before.roster)
-  for number, change in @changes {
-    next = changed(form, change, "New {number}")
+  for number, change in changes {
+    next = changed(form, change, "{new_name} {number}")
     _ = next.roster() catch _ { continue }
     form = next
   }
 
-  form.applied_to(before)
+  form
 }
 
 fn changed(take form: Timetable, change: Change, new_name: Str) -> Timetable {
@@ -176,6 +177,24 @@ test "a layover with the same arrival, departure and ride keeps its clips" (tria
     if not layovers(before.roster).has(layover) { continue }
     for strategy in Strategy.all {
       expect shown_at(after, strategy, layover.name) == shown_at(before, strategy, layover.name)
+    }
+  }
+}
+
+// What another tab saves while the form is open.
+fn Trial.changed_meanwhile(self, changes: [Change]) -> Document {
+  filled_in(@before(), changes, "Other").applied_to(@before())
+}
+
+test "if another tab has left the places as they were, its clips go as for any change of times" (
+  trial: Trial,
+  meanwhile: List<Change>,
+) {
+  saved = trial.changed_meanwhile(meanwhile.filter(it => it is not :add(_, _) | :remove(_)))
+  after = filled_in(trial.before(), trial.changes, "New").applied_to(saved)
+  for strategy in Strategy.all {
+    for name in names(after.roster) {
+      expect shown_at(after, strategy, name) == expected_at(saved, after.roster, strategy, name)
     }
   }
 }

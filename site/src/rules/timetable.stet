@@ -241,6 +241,18 @@ pub fn Timetable.applied_to(self, document: Document) -> Document {
   document.with_roster(@roster(), @rows_of(document.roster))
 }
 
+// The harm would be a form that costs a stop its clips, though nobody has removed or replaced it.
+pub proof fn knows_its_flights(opened_on: Roster, saved: Roster) {
+  require are_same_places(opened_on.flights, saved.flights)
+  claim every i, row in Timetable.of(opened_on).rows_of(saved) { row == i }
+}
+
+spec fn are_same_places(flights: [Flight], others: [Flight]) -> Bool {
+  flights.size == others.size
+    and flights[0].from.name == others[0].from.name
+    and every i, flight in flights { flight.to.name == others[i].to.name }
+}
+
 // The row that each flight has become, or none if it has been removed.
 fn Timetable.rows_of(self, roster: Roster) -> List<Int?> {
   claim result.size == roster.flights.size
