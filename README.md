@@ -97,12 +97,13 @@ A flight can have up to two breaks, each in a bunk or a seat. They belong to the
 - They're then cut to fit that stop, as far as the timeline shows it. None spills into another stop, and one with under 15 minutes left is dropped.
 - Removing a flight in the form drops the clips of the stop that it led to. A flight that's added in the form is a new one, even with a removed flight's times, and its stop starts with no clips.
 - Time that a change adds at the start of the timeline gets whatever sleep and naps that plan's suggestion has there, and a message says so. That's the time at home before the old start, once that has moved by the same days as home's clips. The plan stays edited.
+- If saving the form drops an edited clip, other than by cutting it to fit new times for the same stops, the message says so, and so does any question before it.
 - Other added time stays empty, and the message after saving the form says so. Only Undo brings back what was cut off.
 - Proved: an edited plan gets all of the sleep and naps that are suggested for the time that's added at the start, and gains nothing else.
 - Proved: each other clip that's saved after a change is all or part of one that the same plan showed before. It's at the same stop, and has moved by just those whole days. At a stop that's still there, a clip loses only what no longer fits. A layover whose arrival, departure and ride are as they were keeps every clip as it was, so long as the flight to it wasn't removed.
 - Proved: an edited plan then shows just the clips that were saved, and a plan that hasn't been edited still follows the suggestion.
-- Proved: the form knows a flight by when and where it landed at the time that the form was opened, and counts any other as removed. So if another tab has moved a flight since then, saving the form drops the edited clips of the stop that it leads to.
-- Only tested: the messages, and that the form's fields and buttons change the right rows. That no two flights match the same row is checked at run time.
+- Proved: if the saved trip still has the same places, in the same order, as when the form was opened, its flights are the same flights whatever their times. Otherwise the form knows a flight by when and where it landed, and counts any other as removed.
+- Only tested: the messages and the question, and that the form's fields and buttons change the right rows. That no two flights match the same row is checked at run time.
 
 **A moved flight takes just as long as before, and every other flight keeps its times.**
 - Proved: a move shifts the flight's take-off and landing by just a quarter of an hour or an hour. Its breaks keep their time after take-off. Its places and any changes of clocks are as they were, and so is every other flight.
@@ -143,7 +144,7 @@ The rest is only tested:
 - The verdict goes by the peak of tiredness on duties after a layover, and a lead of under 3 points is a draw.
 - A plan follows the suggestion until it's edited. Picking an example or another take-off time starts both plans afresh, and Undo brings the edits back.
 - The browser keeps one trip, so looking at a link or an example means giving up your own, or copying its link first.
-- If the flights change while the form is open, as from another tab, Save flights asks first, and asks again if they change while it's asking. A yes puts back the form's flights. A stop then keeps its clips if it still has the landing and the name that the form started with.
+- If the flights change while the form is open, as from another tab, Save flights asks first, and asks again if they change while it's asking, or if an edit meanwhile changes whether clips would be dropped. A yes puts back the form's flights. Places are the same if their names are, home's too, whatever their zones and rides. If they differ, a stop keeps its clips if it still has the landing and the name that the form started with.
 - A trip has up to 12 flights in up to 14 days, and a flight takes up to 24 hours. A link with more clips than its timeline could hold counts as damaged.
 
 ## The code

@@ -12,9 +12,11 @@ import ./rules/wording
 import ./state/editing
 import ./state/trip
 
+// What saving the form would do to the trip that's saved now.
+data Replacement { saved: Roster, drops_clips: Bool }
+
 pub view FlightForm(on.close) {
-  var opened_on = copy trip.roster
-  var began_as = Timetable.of(@opened_on)
+  var began_as = Timetable.of(trip.roster)
   var draft = copy @began_as
   var was_refused = false
   live problem = problem_with(@draft)
@@ -57,21 +59,26 @@ pub view FlightForm(on.close) {
   action save() {
     skip if running
 
-    // Another tab may change the flights again while the question is open.
-    var replaceable = copy @opened_on, has_asked = false
-    while @problem is none and trip.roster != replaceable {
-      replaceable = copy trip.roster
-      if not await may_replace(replaceable) { return }
-      has_asked = true
-    }
-
-    next = @draft.applied_to(trip.document) catch _ {
+    if @problem is not none {
       @was_refused = true
       return
     }
 
-    if next != trip.document and next.has_edits() { tell_of_clips(next.roster) }
-    trip.open(next, is_promised: has_asked)
+    // Another tab may change the flights or their clips again while the question is open.
+    must_ask = trip.roster != @draft.opened_on
+    var agreed: Replacement? = none
+    while must_ask and agreed != replacement_by(@draft) {
+      asked = replacement_by(@draft)
+      if not await may_replace(asked) { return }
+      agreed = asked
+    }
+
+    next = @draft.applied_to(trip.document)
+    if next != trip.document and next.has_edits() {
+      tell_of_clips(next.roster, @draft.drops_clips_of(trip.document))
+    }
+
+    trip.open(next, is_promised: must_ask)
     await on.close()
   }
 
@@ -172,14 +179,22 @@ pub view FlightForm(on.close) {
   </dialog.AlertDialog>
 }
 
+fn replacement_by(draft: Timetable) -> Replacement {
+  Replacement { saved: trip.roster, drops_clips: draft.drops_clips_of(trip.document) }
+}
+
 // Says what these flights do to the edited plans.
-fn tell_of_clips(next: Roster) {
+fn tell_of_clips(next: Roster, drops_clips: Bool) {
   gains_sleep = trip.document.gains_sleep_with(next)
   if gains_sleep { editing.tell_of_added_sleep() }
-  toasts.show(
-    "Edited plans keep each stop's clips, cut to fit. {if gains_sleep { "Other" } else { "Any" }} added time stays empty, with no sleep.",
-    duration: 8s,
-  )
+  kept = if drops_clips {
+    "Some edited clips were dropped. The rest stay with their stops"
+  } else {
+    "Edited plans keep each stop's clips"
+  }
+
+  added = if gains_sleep { "Other added time" } else { "Any added time" }
+  toasts.show("{kept}, cut to fit. {added} stays empty, with no sleep.", duration: 8s)
 }
 
 fn may_discard() -> Bool {
@@ -191,10 +206,11 @@ fn may_discard() -> Bool {
   )
 }
 
-fn may_replace(saved: Roster) -> Bool {
+fn may_replace(replacement: Replacement) -> Bool {
+  warning = if replacement.drops_clips { " Some edited clips will be dropped." } else { "" }
   await dialog.confirm(
-    "Replace {wording.route(saved)} with your flights?",
-    detail: "Another tab or a link has changed the flights since you opened this form. Undo in this tab brings them back, but only until it's closed or reloaded.",
+    "Replace {wording.route(replacement.saved)} with your flights?",
+    detail: "Another tab or a link has changed the flights since you opened this form.{warning} Undo in this tab brings them back, but only until it's closed or reloaded.",
     accept: "Replace the trip",
     decline: "Keep editing",
     is_destructive: true,

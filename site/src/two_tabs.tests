@@ -84,7 +84,10 @@ test "a yes is only for the flights that were asked about, and keeps a clip that
   expect route(other) == ["London → San Francisco → London"]
   expect tab.is_visible("Replace London → San Francisco → London with your flights?")
 
+  // That makes it an edited plan, whose clips in San Francisco the question didn't mention.
   other.press_in(css("#clip-home-0"), "left")
+  tab.click("Replace the trip")
+  expect route(other) == ["London → San Francisco → London"] and says(tab, will_drop)
   tab.click("Replace the trip")
   expect route(other) == seattle_route
   expect tab.texts(css("#clip-home-0 .sr-only")) == ["Sleep, Sun 22:45 – Mon 06:45"]

@@ -69,6 +69,15 @@ pub fn Document.with_roster(self, roster: Roster, kept: [Int?]) -> Document {
   }
 }
 
+// Whether `with_roster` would leave nothing of some clip that an edited plan shows.
+pub fn Document.loses_clips_with(self, roster: Roster, kept: [Int?]) -> Bool {
+  change = FlightChange { before: @roster, after: roster, kept }
+  Strategy.all.any(
+    it => @edits(it) is some(clips)
+      and change.carry(clips).clips.size < Plan(@roster, clips).clips.size
+  )
+}
+
 // Whether an edited plan would get sleep for time that these flights add at the start.
 pub fn Document.gains_sleep_with(self, roster: Roster) -> Bool {
   Strategy.all.any(it => @edits(it) is not none and not added_sleep(@roster, roster, it).is_empty())

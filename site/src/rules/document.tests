@@ -199,6 +199,25 @@ test "if another tab has left the places as they were, its clips go as for any c
   }
 }
 
+fn count_at(document: Document, name: Str) -> Int {
+  Strategy.all.sum(strategy => shown_at(document, strategy, name).size)
+}
+
+test "whatever another tab has done, the form knows if it drops clips, unless only times change" (
+  trial: Trial,
+  meanwhile: List<Change>,
+) {
+  (saved, form) =
+    (trial.changed_meanwhile(meanwhile), filled_in(trial.before(), trial.changes, "New"))
+  after = form.applied_to(saved)
+  (places, new_places) = (names(saved.roster), names(after.roster))
+  gained = Strategy.all.sum(it => gained_at(saved.roster, after.roster, it, "Home").size)
+  has_lost =
+    new_places.sum(it => count_at(after, it)) - gained < places.sum(it => count_at(saved, it))
+  is_only_times = places == names(form.opened_on) and places.all(it => new_places.has(it))
+  expect form.drops_clips_of(saved) == (has_lost and not is_only_times)
+}
+
 data Stay { name: Text, arrives: Instant, departs: Instant, ride: Int }
 
 fn layovers(roster: Roster) -> List<Stay> {

@@ -170,8 +170,8 @@ spec fn is_part_of(part: Clip, whole: Clip) -> Bool {
   part.kind == whole.kind and whole.span.covers(part.span)
 }
 
-// Apart from those that it has gained, each of the plan's clips is all or part of one that was shown,
-// at the same time. No part that the plan has time for is lost.
+// Apart from those that it has gained, each of the plan's clips is all or part of one that was
+// shown, at the same time. No part that the plan has time for is lost.
 pub spec fn are_cut_in_place(shown: [Clip], gained: [Clip], plan: Plan) -> Bool {
   (every clip in plan.clips {
     gained.has(clip) or any was in shown { is_part_of(clip, was) }

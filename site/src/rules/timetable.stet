@@ -31,13 +31,14 @@ pub data Leg {
   breaks: List<BreakEntry> = [],
 }
 
-pub data Timetable { home: Stop, legs: List<Leg> }
+// `opened_on` is the roster that the form was filled in from.
+pub data Timetable { opened_on: Roster, home: Stop, legs: List<Leg> }
 
 // What has to be mended, in words for the person who's typing.
 pub data Mistake { message: Text }
 
 pub fn Timetable.of(roster: Roster) -> Timetable {
-  claim result.legs.size == roster.flights.size
+  claim result.opened_on == roster and result.legs.size == roster.flights.size
   claim every i, leg in result.legs { leg.was == roster.flights[i] }
 
   legs = List.filled_by(roster.flights.size, id => {
@@ -47,7 +48,7 @@ pub fn Timetable.of(roster: Roster) -> Timetable {
     Leg { id, was: flight, to: stop(flight.to), leaves, lands, breaks }
   })
 
-  Timetable { home: stop(roster.home()), legs }
+  Timetable { opened_on: roster, home: stop(roster.home()), legs }
 }
 
 fn stop(place: Place) -> Stop {
@@ -231,14 +232,28 @@ pub fn Timetable.roster(self) -> Roster {
 }
 
 // The document with these flights in place of its own. Another tab or an Undo may have changed it
-// since the form was filled in, so a flight is known by when and where it landed, and not by its
-// number.
+// since the form was filled in.
 pub fn Timetable.applied_to(self, document: Document) -> Document {
   claim if succeeds {
     result == document.with_roster(@roster(), @rows_of(document.roster))
   }
 
   document.with_roster(@roster(), @rows_of(document.roster))
+}
+
+// Whether that would cost an edited plan any of its clips. If every stop stays and only times
+// change, clips are just cut to fit, which doesn't count.
+pub fn Timetable.drops_clips_of(self, document: Document) -> Bool {
+  kept = @rows_of(document.roster)
+  if @has_places_of(document.roster) and not kept.has(none) { return false }
+  document.loses_clips_with(@roster(), kept)
+}
+
+fn Timetable.has_places_of(self, roster: Roster) -> Bool {
+  claim result == are_same_places(@opened_on.flights, roster.flights)
+
+  roster.home().name == @opened_on.home().name
+    and roster.flights.map(it => it.to.name) == @opened_on.flights.map(it => it.to.name)
 }
 
 // The harm would be a form that costs a stop its clips, though nobody has removed or replaced it.
@@ -253,17 +268,20 @@ spec fn are_same_places(flights: [Flight], others: [Flight]) -> Bool {
     and every i, flight in flights { flight.to.name == others[i].to.name }
 }
 
-// The row that each flight has become, or none if it has been removed.
+// The row that each flight has become, or none if it has been removed. If the places are those that
+// the form opened on, so are the flights. Otherwise one is known by when and where it landed.
 fn Timetable.rows_of(self, roster: Roster) -> List<Int?> {
+  spec is_same_trip = are_same_places(@opened_on.flights, roster.flights)
   claim result.size == roster.flights.size
-  claim every i, flight in roster.flights {
+  claim every i, flight in (if is_same_trip { @opened_on } else { roster }).flights {
     match result[i] {
       some(row) => 0 <= row < @legs.size and came_from(@legs[row], flight)
       none => every leg in @legs { not came_from(leg, flight) }
     }
   }
 
-  roster.flights.map(
+  known = if @has_places_of(roster) { @opened_on } else { roster }
+  known.flights.map(
     flight => @legs.find_where(
       leg => leg.was is some(was)
         and was.arrives == flight.arrives

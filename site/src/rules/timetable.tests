@@ -91,7 +91,8 @@ test "whatever is typed, the form gives a roster or says what's wrong" (
   place = Place { name: "London", offset: 0, ride: 60 }
   _ = Flight { from: place, to: place, departs: 30_024_600, arrives: 30_025_080 }
 
-  _ = Timetable { home, legs }.roster() catch mistake {
+  form = Timetable { opened_on: new_york_and_back(), home, legs }
+  _ = form.roster() catch mistake {
     expect mistake.message.ends_with(".")
     return
   }

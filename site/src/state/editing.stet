@@ -12,7 +12,7 @@ import ./playhead
 import ./trip
 import ./zoom
 
-pub const step = 15  // Clips and breaks snap to this many minutes.
+pub const step = 15      // Clips and breaks snap to this many minutes.
 const tap_pixels = 10.0  // A finger may slip this far, and still be tapping.
 
 // The part of a clip or a break that's held.
@@ -35,7 +35,14 @@ pub data Pointer { id: Int, is_finger: Bool, x: F64, y: F64, at: Instant }
 
 // `from`, `plan` and `document` are as they were when the drag began. `farthest` is how many pixels
 // the pointer has been from there.
-data Drag { id: ClipId, grip: Grip, from: Pointer, farthest: F64 = 0.0, plan: Plan, document: Document }
+data Drag {
+  id: ClipId,
+  grip: Grip,
+  from: Pointer,
+  farthest: F64 = 0.0,
+  plan: Plan,
+  document: Document,
+}
 
 // This holds the clip, or the break's time, and not just its position, so that an Undo can't leave
 // another one selected. A flight is known by what a move leaves alone.
@@ -127,7 +134,9 @@ pub fn move_flight(number: Size, by: Nudge) {
     return toasts.show("The flight wasn't moved. {obstacle.explain()}")
   }
 
-  was_cut = Strategy.all.any(it => next.edits(it) is some(clips) and not clips.starts_with(trip.plan(it).clips))
+  was_cut = Strategy.all.any(
+    it => next.edits(it) is some(clips) and not clips.starts_with(trip.plan(it).clips)
+  )
   if was_cut {
     toasts.show("Edited clips were cut to fit the flight's new time. Undo brings them back.")
   }
@@ -180,8 +189,9 @@ fn drag_to(pointer: Pointer) -> Drag? {
   none
 }
 
-// A press that barely moves is a click or a tap, and mustn't snap the clip to a new time. A step can
-// be less than a pixel. A finger that has once gone too far for a tap can come back to any step.
+// A press that barely moves is a click or a tap, and mustn't snap the clip to a new time. A step
+// can be less than a pixel. A finger that has once gone too far for a tap can come back to any
+// step.
 fn Drag.document_at(self, to: Instant) -> Document {
   minutes = to - @from.at
   is_click = if @from.is_finger {
