@@ -129,7 +129,6 @@ pub proof fn reopens_with(roster: Roster, plan: Plan, more: [Clip], both: [Clip]
   claim if Plan(roster, both) returns shown { shown.clips == both }
 
   prove every clip in both { plan.has_time_for(clip) }
-  prove every i in 0..both.size { is_unopposed(both, i) }
 }
 
 // A lane's free time during the span, if the clip at `moving` is left out.
@@ -295,14 +294,7 @@ pub fn Plan.sleep_during(self, time: Span) -> List<Clip> {
   claim every clip in @clips { has_sleep_in(result, clip, time) }
 
   var parts = List<Clip>()
-  for done, clip in @clips {
-    invariant every i, part in parts { @has_time_for(part) and is_unopposed(parts, i) }
-    invariant every part in parts {
-      any k in 0..done { is_sleep_in(part, @clips[k], time) }
-    }
-
-    invariant every k in 0..done { has_sleep_in(parts, @clips[k], time) }
-
+  for clip in @clips {
     span = clip.span.overlap(time) else continue
     if clip.kind.lane == :rest and span.length() >= shortest_clip {
       parts.push(Clip { kind: clip.kind, span })

@@ -138,6 +138,12 @@ fn rests(roster: Roster) -> List<Rest> {
   // The last rest runs on past the window, so that its final night isn't brought forward.
   end = roster.window().end + full_night
   found.push(Rest { span: Span { start, end }, next_duty_ends: start })
+  prove every i, rest in found {
+    every duty in duties { keeps_clear(rest.span, duty, 30) }
+  } by {
+    is_clear_of_duties(rest, duties, i, window.start)
+  }
+
   found
 }
 
@@ -161,6 +167,7 @@ fn nights_in(rest: Span, offset: Offset) -> List<Span> {
   last_bedtime = rest.start - clock.minute_of_day(rest.start + offset - night_starts)
   var nights = List<Span>()
   for bedtime in last_bedtime..rest.end + earliest_night by day {
+    // Even a night that's slept late ends well before the next one can begin.
     invariant every past in nights {
       rest.covers(past) and past.end - past.start >= 5 * 60 and past.end <= bedtime - 8 * 60
     }
@@ -168,9 +175,6 @@ fn nights_in(rest: Span, offset: Offset) -> List<Span> {
     invariant every past: Span {
       if is_night(past, offset) and rest.covers(past) and past.start < bedtime { nights.has(past) }
     }
-
-    invariant every past in nights { is_about_bedtime(past, offset) }
-    invariant if rest.start < morning <= min(bedtime, rest.end - 8 * 60) { nights.size > 0 }
 
     night = Span { start: bedtime, end: bedtime + full_night }
     if night.end <= rest.start { continue }

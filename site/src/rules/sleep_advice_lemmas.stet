@@ -45,3 +45,15 @@ spec fn is_rest_before(rest: Rest, duties: [Duty], index: Int, first_starts: Ins
         and rest.next_duty_ends == duties[index].span.end
     }
 }
+
+// The duties are in order, so a rest that's clear of the two beside it is clear of them all.
+proof fn is_clear_of_duties(rest: Rest, duties: [Duty], index: Int, first_starts: Instant) {
+  require 0 <= index <= duties.size and is_rest_before(rest, duties, index, first_starts)
+  require every later in 0..duties.size {
+    every earlier in 0..later {
+      roster.has_two_hours_at_hotel(duties[earlier], duties[later])
+    }
+  }
+
+  claim every duty in duties { keeps_clear(rest.span, duty, 30) }
+}
