@@ -1,6 +1,6 @@
 import random
 import test_tabs { css, open_tab, wait }
-import ./helpers { flight, ticket }
+import ./helpers { flight, rests, ticket }
 import ./rules/document { Document }
 import ./rules/examples { Example }
 import ./rules/fixtures { between, scattered_clips, shortest_clips, two_weeks_in_new_york, utc }
@@ -89,6 +89,21 @@ test "a flight can be moved under thousands of clips" {
 
   // The ride now ends at 20:15, which takes each plan's first nap.
   expect tab.count(css(".clip")) == 2 * 2375
+}
+
+test "the form can add a night and drop a stop under thousands of clips" {
+  set_time_limit(120s)
+  clips = shortest_clips(between(utc(1, "20:00"), utc(15, "01:00")), 16)
+  document = Document { roster: two_weeks_in_new_york(), home_clips: clips, adapt_clips: clips }
+  tab = open_tab("/#{link.write(document)}")
+  tab.click("Edit flights")
+  tab.type("Flight 1: Leaves, time", "04:00")
+  tab.click("Remove flight 2")
+  tab.click("Save flights")
+
+  // The timeline now starts on Saturday, and ends a day after the ride in New York.
+  expect rests(tab).last() == "Sleep, Sat 23:00 – Sun 07:00" and tab.count(css(".clip")) == 2 * 173
+  expect tab.has_text(css("body"), "Some edited clips were dropped.")
 }
 
 // These two tests' time limits are what they check, so keep them tight.
