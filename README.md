@@ -67,8 +67,8 @@ A flight can have up to two breaks, each in a bunk or a seat. They belong to the
 - Proved: no sleep or nap in any plan overlaps a duty, or the ride before or after it. That holds for plans that are suggested, edited, saved or opened from a link. Each flight is inside a duty from an hour before take-off until half an hour after landing.
 - Proved: a suggested plan sleeps from 23:00 to 07:00 on every night that's wholly on the timeline and 45 minutes clear of the duties and rides. Those hours are home time in one plan and local time in the other, and not body time. At a stop whose clocks change, adapting goes by the new ones throughout.
 - Proved: a suggested plan has at least five hours of sleep at a stretch before the trip, and in each layover of 18 hours or more.
-- Proved: before the trip, or in a layover that has an earlier suggested night, a last night that an early start cuts to under five hours but over two is kept. It runs from 21:00, by that plan's clock, for as long as there's room, so it takes the place of the nap before the duty. Three hours or less is a nap.
-- Only tested: the suggestions' other naps, their other sleep and their light, and that breaks change only the light.
+- Proved: before the trip, or in a layover that has an earlier suggested night, a last night that an early start cuts to under five hours but over two is kept. It runs from 21:00, by that plan's clock, for as long as there's room. Three hours or less is a nap. A layover has that earlier night if the crew was at the hotel by 06:15 that morning.
+- Only tested: that such a night replaces the nap before the duty, the suggestions' other naps, their other sleep and their light, and that breaks change only the light.
 - The suggestions are rules of thumb, and not the best that's possible. They can still jump: a quarter of an hour can add or remove a nap, or swap a layover's only night for a sleep by day, and that can turn the verdict.
 
 **A plan keeps the clips that fit.**

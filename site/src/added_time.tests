@@ -4,7 +4,8 @@ import ./helpers { flight, has_peaks, home_clips, move_flight, open_example, res
 
 with test_tabs
 
-const gained = "The timeline now starts earlier, so edited plans got the suggested sleep for the time that was added."
+const gained =
+  "Edited plans got the suggested sleep for the time that was added at the start of the timeline."
 
 // New York with a take-off at 05:00, which is the earliest that starts the timeline on Sunday.
 fn open_at_five() -> BrowserTab {

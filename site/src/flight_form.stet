@@ -193,7 +193,7 @@ fn tell_of_clips(next: Roster, drops_clips: Bool) {
     "Edited plans keep each stop's clips"
   }
 
-  added = if gains_sleep { "Other added time" } else { "Any added time" }
+  added = if gains_sleep { "Time that's added later in the trip" } else { "Any added time" }
   toasts.show("{kept}, cut to fit. {added} stays empty, with no sleep.", duration: 8s)
 }
 

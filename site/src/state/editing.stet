@@ -148,7 +148,7 @@ pub fn move_flight(number: Size, by: Nudge) {
 
 pub fn tell_of_added_sleep() {
   toasts.show(
-    "The timeline now starts earlier, so edited plans got the suggested sleep for the time that was added.",
+    "Edited plans got the suggested sleep for the time that was added at the start of the timeline.",
     duration: 8s,
   )
 }
