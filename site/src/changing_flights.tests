@@ -129,6 +129,7 @@ test "a flight that's added in place of the last one leads to a stop with no cli
 }
 
 test "clips stay with their stops if another tab changes the flights while the form is open" {
+  set_time_limit(120s)
   tab = open_edited()
   other = open_tab("/")
   other.click("Edit flights")

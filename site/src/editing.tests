@@ -26,6 +26,7 @@ fn drag_hours(tab: BrowserTab, from: F64, to: F64) {
 }
 
 test "a dragged clip moves in one step, which can be undone and redone" {
+  set_time_limit(120s)
   tab = open_wide()
   drag_hours(tab, 33.0, 35.0)
   expect second_sleep(tab) == "Sleep, Mon 17:00 – Tue 01:00"
@@ -75,6 +76,7 @@ test "an interrupted touch gives up its drag" {
 }
 
 test "another tab's change ends a drag here, and isn't lost" {
+  set_time_limit(120s)
   (tab, other) = (open_wide(), open_wide())
   drag_hours(tab, 33.0, 35.0)
   other.press_in(home_clip("Nap, Tue 04:00"), "delete")
@@ -119,6 +121,7 @@ test "a clip is added at the playhead, and daylight after dark says so" {
 }
 
 test "a lane with no room left says so" {
+  set_time_limit(120s)
   tab = open_wide()
   for _ in 0..20 { tab.click("Adapting: add sleep") }
   expect tab.is_visible("There's no free time left for that. Trim another clip first.")

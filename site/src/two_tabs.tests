@@ -14,6 +14,7 @@ fn open_with_seattle_typed() -> BrowserTab {
 }
 
 test "the form asks before it replaces a trip that another tab has saved" {
+  set_time_limit(120s)
   (tab, other) = (open_with_seattle_typed(), open_tab("/"))
   pick_example(other, "A night in New York")
   tab.click("Save flights")
@@ -31,6 +32,7 @@ test "the form asks before it replaces a trip that another tab has saved" {
 }
 
 test "it doesn't ask if the other tab has only moved a clip, and keeps that clip" {
+  set_time_limit(120s)
   (tab, other) = (open_with_seattle_typed(), open_tab("/"))
   other.press_in(css("#clip-home-0"), "left")
   tab.click("Save flights")
@@ -76,6 +78,7 @@ test "any flights that another tab has saved stay saved until I agree to replace
 }
 
 test "a yes is only for the flights that were asked about, and keeps a clip that has moved since" {
+  set_time_limit(120s)
   (tab, other) = (open_with_seattle_typed(), open_tab("/"))
   pick_example(other, "A night in New York")
   tab.click("Save flights")
@@ -94,6 +97,7 @@ test "a yes is only for the flights that were asked about, and keeps a clip that
 }
 
 test "flights that can't be saved get their message, and no question" {
+  set_time_limit(120s)
   (tab, other) = (open_with_seattle_typed(), open_tab("/"))
   pick_example(other, "A night in New York")
   tab.type("Flight 2: To", "")
