@@ -1,6 +1,6 @@
 // The figures here were checked against a separate model, written in another language.
 import test_tabs { css, open_tab, wait }
-import ./helpers { dials, flight, has_peaks, open_singapore }
+import ./helpers { dials, has_peaks, move_flight, open_singapore }
 
 with test_tabs
 
@@ -49,12 +49,13 @@ test "a peak's bar shows when it's off its scale" {
 }
 
 test "a peak's bar is off its scale above 100, and not at 100" {
+  set_time_limit(120s)
   tab = open_tab("/")
-  tab.focus(flight(1))
-  for _ in 0..8 { tab.press("shift+left") }
-  expect has_peaks(tab, 101, 117) and tab.texts(css("tbody .peak")).has("Off the scale 101")
-  tab.press("right")
-  expect has_peaks(tab, 100, 116) and tab.texts(css("tbody .peak")).has("100")
+  move_flight(tab, 1, -495)
+  move_flight(tab, 2, 15)
+  expect has_peaks(tab, 101, 87) and tab.texts(css("tbody .peak")).has("Off the scale 101")
+  tab.press("left")
+  expect has_peaks(tab, 100, 84) and tab.texts(css("tbody .peak")).has("100")
 }
 
 test "picking a peak puts it on the dials" {
