@@ -1,6 +1,8 @@
 // What an edited plan gets when a change of flights starts the timeline earlier.
 import test_tabs { BrowserTab, css }
-import ./helpers { flight, has_peaks, home_clips, move_flight, open_example, rests, ticket }
+import ./helpers {
+  enter_flight, flight, has_peaks, home_clips, move_flight, open_example, rests, says, ticket,
+}
 
 with test_tabs
 
@@ -18,8 +20,7 @@ fn open_at_five() -> BrowserTab {
 fn make_it_quarter_to(tab: BrowserTab, is_by_form: Bool) {
   if not is_by_form { return move_flight(tab, 1, -15) }
   tab.click("Edit flights")
-  tab.type("Flight 1: Leaves, time", "04:45")
-  tab.type("Flight 1: Reaches, time", "07:45")
+  enter_flight(tab, 1, "04:45", "07:45")
   tab.click("Save flights")
 }
 
@@ -32,8 +33,8 @@ test "an edited plan sleeps through the night that a move or the form adds, and 
 
   make_it_quarter_to(tab, each(false, true))
   expect home_clips(tab) == before + ["Sleep, Sat 23:00 – Sun 07:00"] and has_peaks(tab, 44, 49)
-  expect tab.is_visible(gained) and not tab.has_text(css("body"), "Any added time stays empty")
-  expect not tab.has_text(css("body"), "clips were cut")
+  expect tab.is_visible(gained) and not says(tab, "Any added time stays empty")
+  expect not says(tab, "clips were cut")
   expect tab.texts(css(".heading > .origin")) == ["Reset to the suggestion", "Suggested plan"]
 
   tab.click("Undo")
@@ -57,5 +58,5 @@ test "a move that both adds a night and cuts a clip says both" {
   make_it_quarter_to(tab, false)
   expect rests(tab, "adapt")[0] == "Sleep, Sun 21:00 – Mon 02:45"
   expect rests(tab, "adapt").last() == "Sleep, Sat 23:00 – Sun 07:00"
-  expect tab.is_visible(gained) and tab.has_text(css("body"), "clips were cut")
+  expect tab.is_visible(gained) and says(tab, "clips were cut")
 }

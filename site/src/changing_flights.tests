@@ -1,10 +1,10 @@
 // What becomes of edited clips when the flights are changed in the form.
 import test_tabs { BrowserTab, css, open_tab }
-import ./helpers { rests }
+import ./helpers { enter_flight, rests }
 
 with test_tabs
 
-// The home time plan's sleep and naps at each stop, once `open_edited` has trimmed one.
+// The home time plan's sleep and naps at each stop, once the sleep in Tokyo has been trimmed.
 const before_trip: List<Text> = ["Sleep, Sun 23:00 – Mon 07:00"]
 const los_angeles: List<Text> = ["Sleep, Mon 15:00 – Mon 23:00", "Nap, Tue 04:00 – Tue 06:00"]
 const tokyo: List<Text> = ["Sleep, Wed 15:00 – Wed 23:15", "Nap, Thu 04:00 – Thu 06:00"]
@@ -21,7 +21,7 @@ fn lights(tab: BrowserTab, strategy: Str = "home") -> List<Text> {
 }
 
 // The opening trip, with the home time plan's sleep in Tokyo trimmed, and the form open.
-fn open_edited() -> BrowserTab {
+fn open_form_with_trimmed_sleep() -> BrowserTab {
   tab = open_tab("/")
   tab.press_in(css("[data-strategy=home] .clip", showing: "Sleep, Wed 15:00"), "shift+right")
   expect rests(tab) == before_trip + los_angeles + tokyo + london
@@ -29,14 +29,9 @@ fn open_edited() -> BrowserTab {
   tab
 }
 
-fn set_dates(tab: BrowserTab, flight: Int, leaves: Str, lands: Str) {
-  tab.type("Flight {flight}: Leaves, date", leaves)
-  tab.type("Flight {flight}: Reaches, date", lands)
-}
-
 test "an earlier first flight takes only its own stops' clips along, and one Undo goes back" {
-  tab = open_edited()
-  set_dates(tab, 1, "2027-01-31", "2027-01-31")
+  tab = open_form_with_trimmed_sleep()
+  enter_flight(tab, 1, "01-31", "01-31")
   tab.click("Save flights")
   expect rests(tab)[..3] == [
     "Sleep, Sat 23:00 – Sun 07:00",
@@ -55,7 +50,7 @@ test "an earlier first flight takes only its own stops' clips along, and one Und
 }
 
 test "removing a flight drops the clips of the stop that it led to" {
-  tab = open_edited()
+  tab = open_form_with_trimmed_sleep()
   tab.click("Remove flight 1")
   tab.click("Save flights")
   expect tab.texts(css(".route")) == ["London → Tokyo → London"]
@@ -64,19 +59,19 @@ test "removing a flight drops the clips of the stop that it led to" {
 }
 
 test "a later flight home takes London's clips along, and Tokyo gains none" {
-  tab = open_edited()
-  set_dates(tab, 3, "2027-02-06", "2027-02-06")
+  tab = open_form_with_trimmed_sleep()
+  enter_flight(tab, 3, "02-06", "02-06")
   tab.click("Save flights")
   expect rests(tab)[..5] == before_trip + los_angeles + tokyo
   expect rests(tab)[5..] == ["Nap, Sat 15:45 – Sat 18:45", "Sleep, Sat 23:00 – Sun 07:00"]
 }
 
 test "four weeks later, every clip keeps its weekday and its times" {
-  tab = open_edited()
+  tab = open_form_with_trimmed_sleep()
   light = lights(tab)
-  set_dates(tab, 1, "2027-03-01", "2027-03-01")
-  set_dates(tab, 2, "2027-03-02", "2027-03-03")
-  set_dates(tab, 3, "2027-03-04", "2027-03-04")
+  enter_flight(tab, 1, "03-01", "03-01")
+  enter_flight(tab, 2, "03-02", "03-03")
+  enter_flight(tab, 3, "03-04", "03-04")
   tab.click("Save flights")
   expect tab.texts(css(".date"))[0] == "Sun 28 Feb"
   expect rests(tab) == before_trip + los_angeles + tokyo + london and lights(tab) == light
@@ -84,10 +79,8 @@ test "four weeks later, every clip keeps its weekday and its times" {
 }
 
 test "a shorter layover cuts its clips, and a landing that moves under half a day moves none" {
-  tab = open_edited()
-  set_dates(tab, 2, "2027-02-01", "2027-02-03")
-  tab.type("Flight 2: Leaves, time", "22:00")
-  tab.type("Flight 2: Reaches, time", "02:30")
+  tab = open_form_with_trimmed_sleep()
+  enter_flight(tab, 2, "02-01 22:00", "02-03 02:30")
   tab.click("Save flights")
   expect rests(tab)[..2] == ["Sleep, Sun 23:00 – Mon 07:00", "Sleep, Mon 15:00 – Mon 20:00"]
   expect rests(tab)[2..] == tokyo + london
@@ -99,7 +92,7 @@ test "the nights that a shorter stay has no room for don't turn up at home" {
   tab.click("Four days in San Francisco")
   tab.press_in(css("[data-strategy=adapt] .clip", showing: "Sleep, Sun 23:00"), "shift+right")
   tab.click("Edit flights")
-  set_dates(tab, 2, "2027-02-03", "2027-02-04")
+  enter_flight(tab, 2, "02-03", "02-04")
   tab.click("Save flights")
   expect rests(tab, "adapt") == [
     "Sleep, Sun 23:00 – Mon 07:15",
@@ -118,11 +111,10 @@ test "the nights that a shorter stay has no room for don't turn up at home" {
 }
 
 test "a flight that's added in place of the last one leads to a stop with no clips" {
-  tab = open_edited()
+  tab = open_form_with_trimmed_sleep()
   tab.click("Remove flight 3")
   tab.click("Add a flight")
-  tab.type("Flight 3: Leaves, time", "08:30")
-  tab.type("Flight 3: Reaches, time", "13:45")
+  enter_flight(tab, 3, "08:30", "13:45")
   tab.click("Save flights")
   expect tab.texts(css(".route")) == ["London → Los Angeles → Tokyo → London"]
   expect rests(tab) == before_trip + los_angeles + tokyo
@@ -130,7 +122,7 @@ test "a flight that's added in place of the last one leads to a stop with no cli
 
 test "clips stay with their stops if another tab changes the flights while the form is open" {
   set_time_limit(120s)
-  tab = open_edited()
+  tab = open_form_with_trimmed_sleep()
   other = open_tab("/")
   other.click("Edit flights")
   other.click("Remove flight 1")
@@ -145,11 +137,11 @@ test "clips stay with their stops if another tab changes the flights while the f
 test "the message says that added time is empty, and only if an edited trip has changed" {
   message =
     "Edited plans keep each stop's clips, cut to fit. Any added time stays empty, with no sleep."
-  tab = open_edited()
+  tab = open_form_with_trimmed_sleep()
   tab.click("Save flights")
   expect not tab.is_visible(message)
   tab.click("Edit flights")
-  set_dates(tab, 3, "2027-02-06", "2027-02-06")
+  enter_flight(tab, 3, "02-06", "02-06")
   tab.click("Save flights")
   expect tab.is_visible(message)
 
@@ -159,7 +151,7 @@ test "the message says that added time is empty, and only if an edited trip has 
 
   unedited = open_tab("/", browser: "phone")
   unedited.click("Edit flights")
-  set_dates(unedited, 3, "2027-02-06", "2027-02-06")
+  enter_flight(unedited, 3, "02-06", "02-06")
   unedited.click("Save flights")
   expect not unedited.is_visible(message)
 }

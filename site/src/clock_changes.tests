@@ -1,14 +1,9 @@
 // A stop whose clocks go forward or back.
 import test_tabs { BrowserTab, css, open_tab }
 import time
-import ./helpers { clips, dials, local_clock }
+import ./helpers { clips, dials, enter_flight, enter_time, local_clock, problem }
 
 with test_tabs
-
-fn enter(tab: BrowserTab, field: Str, date: Str, reading: Str) {
-  tab.type("{field}, date", "2027-{date}")
-  tab.type("{field}, time", reading)
-}
 
 // London to New York on a Saturday, and back on the Sunday night. The form is left open.
 fn open_weekend(dates: [Str], zone: Str, lands: Str, gets_back: Str) -> BrowserTab {
@@ -17,10 +12,8 @@ fn open_weekend(dates: [Str], zone: Str, lands: Str, gets_back: Str) -> BrowserT
   tab.click("Remove flight 2")
   tab.type("Flight 1: To", "New York")
   tab.type("Flight 1: Time zone", zone)
-  enter(tab, "Flight 1: Leaves", dates[0], "10:00")
-  enter(tab, "Flight 1: Reaches", dates[0], lands)
-  enter(tab, "Flight 2: Leaves", dates[1], "19:00")
-  enter(tab, "Flight 2: Reaches", dates[2], gets_back)
+  enter_flight(tab, 1, "{dates[0]} 10:00", "{dates[0]} {lands}")
+  enter_flight(tab, 2, "{dates[1]} 19:00", "{dates[2]} {gets_back}")
   tab
 }
 
@@ -31,7 +24,7 @@ fn open_march() -> BrowserTab {
 fn add_change(tab: BrowserTab, direction: Str, date: Str) {
   tab.click("Flight 1: Add a change of clocks")
   tab.type("Flight 1: Clocks go", direction)
-  tab.type("Flight 1: Clocks change, date", "2027-{date}")
+  enter_time(tab, "Flight 1: Clocks change", date)
 }
 
 fn saved_forward() -> BrowserTab {
@@ -51,8 +44,6 @@ fn saved_back() -> BrowserTab {
 fn typed_change(tab: BrowserTab) -> List<Text> {
   ["go", "change, date", "change, time"].map(field => tab.value("Flight 1: Clocks {field}"))
 }
-
-fn problem(tab: BrowserTab) -> List<Text> { tab.texts(css("dialog [role=alert]")) }
 
 // The flights and the time off between them.
 fn lengths(tab: BrowserTab) -> List<Text> { tab.texts(css(".flight small, .layover strong")) }
@@ -129,7 +120,7 @@ test "a change outside its stop is refused by the stop's name, and one just insi
   tab.click("Save flights")
   expect problem(tab) == ["Flight 1: The clocks in New York have to change after it lands."]
   for (date, reading) in [("03-14", "18:00"), ("03-15", "02:00")] {
-    enter(tab, "Flight 1: Clocks change", date, reading)
+    enter_time(tab, "Flight 1: Clocks change", "{date} {reading}")
     tab.click("Save flights")
     expect problem(tab) == [
       "Flight 2: The clocks in New York have to change before it takes off. Its take-off is read by the new clocks.",
@@ -141,7 +132,7 @@ test "a change outside its stop is refused by the stop's name, and one just insi
   expect problem(tab) == ["Flight 1: Fill in when the clocks change in New York."]
 
   for (date, reading) in [("03-13", "13:01"), ("03-14", "17:59")] {
-    enter(tab, "Flight 1: Clocks change", date, reading)
+    enter_time(tab, "Flight 1: Clocks change", "{date} {reading}")
     tab.click("Save flights")
     expect lengths(tab) == ["8 h", "7 h", "27 h 30 min off"]
     tab.click("Edit flights")

@@ -1,5 +1,5 @@
 import test_tabs { BrowserTab, css, open_tab }
-import ./helpers { clips, dials, example_hours, scrub_to_hour }
+import ./helpers { clips, dials, drag_hours, example_hours, open_wide, scrub_to_hour }
 
 with test_tabs
 
@@ -9,21 +9,6 @@ const night = "Sleep, Mon 15:00 – Mon 23:00"
 fn home_clip(label: Str) -> Text { css("[data-strategy=home] .clip", showing: label) }
 
 fn second_sleep(tab: BrowserTab) -> Text { clips(tab, "home", "sleep")[1] }
-
-fn open_wide() -> BrowserTab {
-  tab = open_tab("/")
-  tab.resize(1366, 800)
-  tab
-}
-
-// Presses at one hour of the timeline in the home plan's sleep lane, and holds at another.
-fn drag_hours(tab: BrowserTab, from: F64, to: F64) {
-  lane = css("[data-strategy=home] .lane.rest")
-  an_hour = tab.bounding_box(lane).width / example_hours
-  tab.point_at(lane, from * an_hour, 12.0)
-  tab.pointer_down()
-  tab.point_at(lane, to * an_hour, 12.0)
-}
 
 test "a dragged clip moves in one step, which can be undone and redone" {
   set_time_limit(120s)

@@ -2,7 +2,7 @@
 import codec
 import json
 import test_tabs { BrowserTab, css, open_tab, wait }
-import ./helpers { has_peaks, open_singapore }
+import ./helpers { enter_flight, has_peaks, open_singapore, problem }
 import ./rules/document { Document }
 import ./rules/examples { Example }
 
@@ -33,21 +33,14 @@ fn typed_breaks(tab: BrowserTab, flight: Int) -> List<Text> {
   })
 }
 
-fn enter_times(tab: BrowserTab, flight: Int, leaves: Str, lands: Str) {
-  for (field, written) in [("Leaves", leaves), ("Reaches", lands)] {
-    tab.type("Flight {flight}: {field}, date", "2027-{written[..5]}")
-    tab.type("Flight {flight}: {field}, time", written[6..])
-  }
-}
-
 fn type_in_singapore() -> BrowserTab {
   tab = open_tab("/")
   tab.click("Edit flights")
   tab.click("Remove flight 2")
   tab.type("Flight 1: To", "Singapore")
   tab.type("Flight 1: Time zone", "UTC+8")
-  enter_times(tab, 1, "03-01 21:00", "03-02 18:00")
-  enter_times(tab, 2, "03-04 23:15", "03-05 05:30")
+  enter_flight(tab, 1, "03-01 21:00", "03-02 18:00")
+  enter_flight(tab, 2, "03-04 23:15", "03-05 05:30")
   tab.click("Save flights")
   tab
 }
@@ -57,8 +50,6 @@ fn add_second_turns(tab: BrowserTab) {
   for flight in [1, 2] { enter_breaks(tab, flight, ["bunk 7:00 5:00"]) }
   tab.click("Save flights")
 }
-
-fn problem(tab: BrowserTab) -> List<Text> { tab.texts(css("dialog [role=alert]")) }
 
 const too_late = "Flight 1: A break has to end at least 1 h before landing."
 
@@ -163,7 +154,7 @@ test "a break moves with its flight, has to fit new times, and goes when the fli
   tab.type("Flight 1: Reaches, time", "18:00")
   tab.click("Remove flight 2")
   tab.click("Add a flight")
-  enter_times(tab, 2, "03-04 23:15", "03-05 05:30")
+  enter_flight(tab, 2, "03-04 23:15", "03-05 05:30")
   expect typed_breaks(tab, 1) == ["bunk 7:00 5:00"] and typed_breaks(tab, 2).is_empty()
   tab.click("Save flights")
   expect has_peaks(tab, 73, 101)

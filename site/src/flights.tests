@@ -1,5 +1,5 @@
 import test_tabs { BrowserTab, css, open_tab, role }
-import ./helpers { clips, local_clock }
+import ./helpers { clips, enter_flight, local_clock, problem }
 
 with test_tabs
 
@@ -8,8 +8,6 @@ fn open_form() -> BrowserTab {
   tab.click("Edit flights")
   tab
 }
-
-fn problem(tab: BrowserTab) -> List<Text> { tab.texts(css("dialog [role=alert]")) }
 
 test "a trip that's typed in keeps its true lengths, across the date line and an odd zone" {
   tab = open_form()
@@ -34,8 +32,7 @@ test "a wrong date is explained, and isn't saved until it's mended" {
   expect problem(tab)
     == ["Flight 2: It has to land after it takes off. Check the dates and the time zones."]
   tab.type("Flight 2: Reaches, date", "2027-02-03")
-  tab.type("Flight 3: Leaves, date", "2027-02-03")
-  tab.type("Flight 3: Reaches, date", "2027-02-03")
+  enter_flight(tab, 3, "02-03", "02-03")
   expect problem(tab) == ["Flight 3 takes off before flight 2 has landed."]
   tab.type("Home: Ride, min", "181")
   expect problem(tab) == ["Flight 1: A ride has to take from 0 to 180 minutes."]
@@ -70,8 +67,7 @@ test "edited clips move to a new date along with the trip" {
   tab.click("Edit flights")
   for _ in 0..2 { tab.click("Remove flight 2") }
   expect tab.is_disabled("Remove flight 1")
-  tab.type("Flight 1: Leaves, date", "2027-03-05")
-  tab.type("Flight 1: Reaches, date", "2027-03-05")
+  enter_flight(tab, 1, "03-05", "03-05")
   tab.click("Save flights")
   expect clips(tab, "home", "sleep")[1] == "Sleep, Fri 15:00 – Fri 23:15"
 }
@@ -146,9 +142,7 @@ test "a form with nothing to lose is left with no question" {
 
 test "a trip that ends with a quick turnaround opens at the start of that whole duty" {
   tab = open_form()
-  for verb in ["Leaves", "Reaches"] { tab.type("Flight 3: {verb}, date", "2027-02-03") }
-  tab.type("Flight 3: Leaves, time", "13:45")
-  tab.type("Flight 3: Reaches, time", "19:00")
+  enter_flight(tab, 3, "02-03 13:45", "02-03 19:00")
   tab.click("Save flights")
   expect local_clock(tab) == "Los Angeles, Tue 2 Feb 07:30"
 }

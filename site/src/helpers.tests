@@ -27,7 +27,9 @@ pub fn is_drawn_over(tab: BrowserTab, target: Str, from: F64, to: F64) -> Bool {
   (box.x - track.x - from * an_hour).abs() < 1.0 and (box.width - (to - from) * an_hour).abs() < 1.0
 }
 
-pub fn open_singapore() -> BrowserTab { open_example("Singapore, with rest on board") }
+pub const singapore = "Singapore, with rest on board"
+
+pub fn open_singapore() -> BrowserTab { open_example(singapore) }
 
 pub fn are_both_suggested(tab: BrowserTab) -> Bool {
   tab.count(css(".origin", text: "Suggested plan")) == 2
@@ -61,6 +63,31 @@ pub fn open_example(title: Str) -> BrowserTab {
   tab
 }
 
+// The opening trip or another example, in a window that has room for all of it.
+pub fn open_wide(example: Str? = none) -> BrowserTab {
+  tab = if example is some(title) { open_example(title) } else { open_tab("/") }
+  tab.resize(1366, 800)
+  tab
+}
+
+// Presses at one hour of the timeline in a plan's sleep lane, and holds at another.
+pub fn drag_hours(
+  tab: BrowserTab,
+  from: F64,
+  to: F64,
+  out_of: F64 = example_hours,
+  strategy: Str = "home",
+) {
+  lane = css("[data-strategy={strategy}] .lane.rest")
+  an_hour = tab.bounding_box(lane).width / out_of
+  tab.point_at(lane, from * an_hour, 12.0)
+  tab.pointer_down()
+  tab.point_at(lane, to * an_hour, 12.0)
+}
+
+// The opening trip's route after `rename_first_stop`.
+pub const seattle_route: List<Text> = ["London → Seattle → Tokyo → London"]
+
 pub fn rename_first_stop(tab: BrowserTab) {
   tab.click("Edit flights")
   tab.type("Flight 1: To", "Seattle")
@@ -81,3 +108,25 @@ pub fn move_flight(tab: BrowserTab, number: Int, minutes: Int) {
   for _ in 0..minutes.abs() / 60 { tab.press("shift+{arrow}") }
   for _ in 0..minutes.abs() % 60 / 15 { tab.press(arrow) }
 }
+
+// Why the form was refused.
+pub fn problem(tab: BrowserTab) -> List<Text> { tab.texts(css("dialog [role=alert]")) }
+
+// Types a day of 2027 and a time in the form, as in "03-14 19:00". Either may be left out, and its
+// field then stays as it is.
+pub fn enter_time(tab: BrowserTab, field: Str, written: Str) {
+  for word in written.words() {
+    if word.has(':') {
+      tab.type("{field}, time", word)
+    } else {
+      tab.type("{field}, date", "2027-{word}")
+    }
+  }
+}
+
+pub fn enter_flight(tab: BrowserTab, number: Int, leaves: Str, lands: Str) {
+  enter_time(tab, "Flight {number}: Leaves", leaves)
+  enter_time(tab, "Flight {number}: Reaches", lands)
+}
+
+pub fn says(tab: BrowserTab, words: Str) -> Bool { tab.has_text(css("body"), words) }

@@ -1,6 +1,6 @@
 import random
 import test_tabs { css, open_tab, wait }
-import ./helpers { flight, rests, ticket }
+import ./helpers { flight, rests, says, ticket }
 import ./rules/document { Document }
 import ./rules/examples { Example }
 import ./rules/fixtures { between, scattered_clips, shortest_clips, two_weeks_in_new_york, utc }
@@ -103,7 +103,7 @@ test "the form can add a night and drop a stop under thousands of clips" {
 
   // The timeline now starts on Saturday, and ends a day after the ride in New York.
   expect rests(tab).last() == "Sleep, Sat 23:00 – Sun 07:00" and tab.count(css(".clip")) == 2 * 173
-  expect tab.has_text(css("body"), "Some edited clips were dropped.")
+  expect says(tab, "Some edited clips were dropped.")
 }
 
 // These two tests' time limits are what they check, so keep them tight.

@@ -1,6 +1,9 @@
 // Breaks on the timeline, and moving them there.
 import test_tabs { BrowserTab, css, open_tab }
-import ./helpers { are_both_suggested, clips, dials, has_peaks, local_clock, open_singapore }
+import ./helpers {
+  are_both_suggested, clips, dials, drag_hours, has_peaks, local_clock, open_singapore, open_wide,
+  singapore,
+}
 
 with test_tabs
 
@@ -9,29 +12,14 @@ const singapore_hours = 133.0
 const way_out = "Tue 12:00 – Tue 17:00"
 const way_back = "Thu 22:15 – Fri 03:15"
 
-fn open_wide() -> BrowserTab {
-  tab = open_singapore()
-  tab.resize(1366, 800)
-  tab
-}
-
 // The times of the bunk breaks, which have to be the same in both plans.
 fn bunks(tab: BrowserTab) -> List<Text> {
   expect clips(tab, "home", "bunk") == clips(tab, "adapt", "bunk")
   clips(tab, "home", "bunk").map(label => label.replace("Bunk break, ", ""))
 }
 
-// Presses at one hour of the timeline in a plan's sleep lane, and holds at another.
-fn drag_hours(tab: BrowserTab, strategy: Str, from: F64, to: F64) {
-  lane = css("[data-strategy={strategy}] .lane.rest")
-  an_hour = tab.bounding_box(lane).width / singapore_hours
-  tab.point_at(lane, from * an_hour, 12.0)
-  tab.pointer_down()
-  tab.point_at(lane, to * an_hour, 12.0)
-}
-
 test "each break is drawn at its time in both plans, clear of the red and of its duty's note" {
-  tab = open_wide()
+  tab = open_wide(singapore)
   expect bunks(tab) == [way_out, way_back]
   track = tab.bounding_box(css(".roster"))
   an_hour = track.width / singapore_hours
@@ -73,8 +61,8 @@ test "an arrow moves a break in both plans as one step, unless it's at its limit
 
 test "a break that's dragged into the layover stops after take-off, and the figures follow the drag" {
   set_time_limit(120s)
-  tab = open_wide()
-  drag_hours(tab, each("home", "adapt"), 102.5, 70.0)
+  tab = open_wide(singapore)
+  drag_hours(tab, 102.5, 70.0, out_of: singapore_hours, strategy: each("home", "adapt"))
   expect bunks(tab) == [way_out, "Thu 15:45 – Thu 20:45"] and not has_peaks(tab, 39, 73)
   verdict = tab.texts(css(".verdict"))
   tab.pointer_up()
@@ -87,8 +75,8 @@ test "a break that's dragged into the layover stops after take-off, and the figu
 }
 
 test "a break's start that's dragged back to take-off stops at half of the flight" {
-  tab = open_wide()
-  drag_hours(tab, "home", 34.0, 27.0)
+  tab = open_wide(singapore)
+  drag_hours(tab, 34.0, 27.0, out_of: singapore_hours)
   tab.pointer_up()
   expect bunks(tab) == ["Tue 10:30 – Tue 17:00", way_back]
   expect tab.texts(css(".inspector strong")) == ["Bunk break, 6 h 30 min"]
@@ -96,8 +84,8 @@ test "a break's start that's dragged back to take-off stops at half of the fligh
 
 test "Escape, or a change in another tab, gives up the drag of a break" {
   set_time_limit(120s)
-  (tab, other) = (open_wide(), open_tab("/"))
-  drag_hours(tab, "home", 36.5, 32.5)
+  (tab, other) = (open_wide(singapore), open_tab("/"))
+  drag_hours(tab, 36.5, 32.5, out_of: singapore_hours)
   expect bunks(tab) == ["Tue 08:00 – Tue 13:00", way_back]
   if each(true, false) {
     tab.press("escape")

@@ -1,8 +1,8 @@
 // Moving one flight from the timeline.
 import test_tabs { BrowserTab, css, open_tab, wait }
 import ./helpers {
-  are_both_suggested, clips, flight, has_peaks, is_drawn_over, local_clock, open_singapore,
-  scrub_to_hour, ticket,
+  are_both_suggested, clips, enter_flight, flight, has_peaks, is_drawn_over, local_clock,
+  open_singapore, scrub_to_hour, ticket,
 }
 import ./rules/document { Document }
 import ./rules/fixtures { new_york_and_back_with, utc }
@@ -110,8 +110,7 @@ test "a move keeps odd minutes, and another tab's form asks before it replaces i
   set_time_limit(120s)
   tab = open_tab("/")
   tab.click("Edit flights")
-  tab.type("Flight 3: Leaves, time", "08:37")
-  tab.type("Flight 3: Reaches, time", "13:52")
+  enter_flight(tab, 3, "08:37", "13:52")
   tab.click("Save flights")
   tab.click("Edit flights")
   other = open_tab("/")
@@ -148,8 +147,7 @@ test "the playhead stays through moves, their Undo and Redo, but not through a c
 
   expect times(tab) == ["Thu 09:30", "Thu 14:45"]
   tab.click("Edit flights")
-  tab.type("Flight 3: Leaves, time", "12:30")
-  tab.type("Flight 3: Reaches, time", "17:45")
+  enter_flight(tab, 3, "12:30", "17:45")
   tab.click("Save flights")
   expect local_clock(tab) == "Tokyo, Thu 4 Feb 11:30"
 }

@@ -1,6 +1,8 @@
 // Picking a flight in the roster row.
 import test_tabs { BrowserTab, css, open_blank_tab, open_tab }
-import ./helpers { example_hours, flight, has_peaks, local_clock, open_singapore, ticket }
+import ./helpers {
+  example_hours, flight, has_peaks, local_clock, open_singapore, open_wide, ticket,
+}
 import ./rules/document { Document }
 import ./rules/fixtures { london, new_york_and_back_with, on, utc }
 import ./rules/link
@@ -110,8 +112,7 @@ test "short flights that are close together can each be clicked" {
 }
 
 test "a drag that starts on a flight scrubs, and doesn't move it" {
-  tab = open_tab("/")
-  tab.resize(1366, 800)
+  tab = open_wide()
   an_hour = tab.bounding_box(css(".roster")).width / example_hours
   tab.point_at(css(".roster"), 20.0 * an_hour, 20.0)
   tab.pointer_down()

@@ -1,6 +1,6 @@
 import json
 import test_tabs { css, open_blank_tab, open_tab, wait }
-import ./helpers { dials, example_hours, local_clock, scrub_to_hour }
+import ./helpers { dials, example_hours, local_clock, open_wide, scrub_to_hour }
 import ./rules/document { Document }
 import ./rules/examples { Example }
 
@@ -94,8 +94,7 @@ test "playing starts from the top, stops at the end, and stops for a scrub" {
 }
 
 test "dragging along the timeline scrubs, until the button is let go" {
-  tab = open_tab("/")
-  tab.resize(1366, 800)
+  tab = open_wide()
   an_hour = tab.bounding_box(css(".local-time")).width / example_hours
   tab.point_at(css(".local-time"), 3.0 * an_hour, 30.0)
   tab.pointer_down()
@@ -116,8 +115,7 @@ test "zooming in keeps the playhead in view" {
 }
 
 test "dragging past the edge of a zoomed timeline scrolls it a little at a time" {
-  tab = open_tab("/")
-  tab.resize(1366, 800)
+  tab = open_wide()
   scrub_to_hour(tab, 0)
   tab.click("Zoom in")
   frame = css("#timeline")

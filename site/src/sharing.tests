@@ -1,6 +1,6 @@
 import json
 import test_tabs { BrowserTab, css, open_blank_tab, open_tab, wait }
-import ./helpers { clips, local_clock, rename_first_stop }
+import ./helpers { clips, local_clock, rename_first_stop, seattle_route }
 import ./rules/document { Document }
 import ./rules/examples { Example }
 import ./rules/link
@@ -102,7 +102,7 @@ test "looking at a link in a new tab doesn't cost me the trip that I typed in" {
   rename_first_stop(tab)
   open_tab(new_york_link).close()
   tab.reload()
-  expect tab.texts(css(".route")) == ["London → Seattle → Tokyo → London"]
+  expect tab.texts(css(".route")) == seattle_route
 }
 
 fn ask_for_new_york(tab: BrowserTab, by_link: Bool) {

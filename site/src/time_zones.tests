@@ -1,12 +1,11 @@
 // The marks that explain why the row of dates starts again at a take-off.
 import test_tabs { css, open_tab }
-import ./helpers { example_hours, open_singapore }
+import ./helpers { example_hours, open_singapore, open_wide, singapore }
 
 with test_tabs
 
 test "where Thursday starts again, the timeline says that the time zone has changed" {
-  tab = open_singapore()
-  tab.resize(1366, 800)
+  tab = open_wide(singapore)
   expect tab.texts(css(".date"))[4..6] == ["Thu 4 Mar", "Thu 4 Mar"]
   expect tab.texts(css(".zone")) == ["UTC → UTC+8", "UTC+8 → UTC"]
   expect (tab.bounding_boxes(css(".zone"))[1].x - tab.bounding_boxes(css(".date"))[5].x).abs() < 1.0
@@ -14,8 +13,7 @@ test "where Thursday starts again, the timeline says that the time zone has chan
 
 // The flight from Tokyo leaves half an hour before London's midnight, 77.5 hours in.
 test "a zone has room for its label even where its first date has none" {
-  tab = open_tab("/")
-  tab.resize(1366, 800)
+  tab = open_wide()
   expect tab.texts(css(".zone b")) == ["UTC−8", "UTC+9", "UTC"]
   (track, mark) = (tab.bounding_box(css(".roster")), tab.bounding_boxes(css(".zone"))[2])
   expect (mark.x - track.x - 77.5 * track.width / example_hours).abs() < 1.0 and mark.width > 100.0

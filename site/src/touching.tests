@@ -1,6 +1,8 @@
 // Tapping and dragging clips and breaks with a finger, on a phone.
 import test_tabs { BrowserTab, css, open_blank_tab }
-import ./helpers { are_both_suggested, clips, example_hours, has_peaks, pick_example, saved }
+import ./helpers {
+  are_both_suggested, clips, example_hours, has_peaks, pick_example, saved, singapore,
+}
 
 with test_tabs
 
@@ -45,7 +47,7 @@ test "a tap that slips only selects a sleep, and a longer drag then moves it" {
 test "a tap that slips leaves a break where it is" {
   set_time_limit(120s)
   tab = open_phone()
-  pick_example(tab, "Singapore, with rest on board")
+  pick_example(tab, singapore)
   touch(tab, css("#break-home-1-0"), [(each(-6.0, 6.0), 0.0)])
   expect clips(tab, "home", "bunk")[1] == "Bunk break, Thu 22:15 – Fri 03:15"
   expect selected(tab) == ["Bunk break, Thu 22:15 – Fri 03:15"]
@@ -54,7 +56,7 @@ test "a tap that slips leaves a break where it is" {
 test "no tap changes the trip, wherever it lands on a clip or a break and however it slips" {
   set_time_limit(120s)
   tab = open_phone()
-  pick_example(tab, "Singapore, with rest on board")
+  pick_example(tab, singapore)
   (before, id) = (saved(tab), each("clip-home-0", "clip-home-1", "clip-adapt-8", "break-adapt-1-0"))
   for part in ["", " .start", " .finish"] {
     for slip in [(10.0, 0.0), (-10.0, 0.0), (6.0, -8.0)] {
@@ -71,7 +73,7 @@ test "no tap changes the trip, wherever it lands on a clip or a break and howeve
 test "however far a finger goes, it doesn't move or trim what wasn't selected" {
   set_time_limit(120s)
   tab = open_phone()
-  pick_example(tab, "Singapore, with rest on board")
+  pick_example(tab, singapore)
   before = saved(tab)
   for target in ["#clip-home-0", "#clip-home-0 .finish", "#break-home-0-0"] {
     for pixels in [-11.0, -14.0, -40.0] {

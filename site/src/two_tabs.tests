@@ -1,10 +1,10 @@
 // Saving the form after another tab has changed the trip.
 import test_tabs { BrowserTab, css, open_tab }
-import ./helpers { has_peaks, home_clips, move_flight, pick_example, route, saved }
+import ./helpers {
+  has_peaks, home_clips, move_flight, pick_example, problem, route, saved, says, seattle_route,
+}
 
 with test_tabs
-
-const seattle_route: List<Text> = ["London → Seattle → Tokyo → London"]
 
 fn open_with_seattle_typed() -> BrowserTab {
   tab = open_tab("/")
@@ -102,7 +102,7 @@ test "flights that can't be saved get their message, and no question" {
   pick_example(other, "A night in New York")
   tab.type("Flight 2: To", "")
   tab.click("Save flights")
-  expect tab.texts(css("dialog [role=alert]")) == ["Flight 2: Give each place a name."]
+  expect problem(tab) == ["Flight 2: Give each place a name."]
   expect tab.count(css("dialog")) == 1
 }
 
@@ -110,8 +110,8 @@ const will_drop = "Some edited clips will be dropped."
 const were_dropped = "Some edited clips were dropped."
 const were_kept = "Edited plans keep each stop's clips"
 
-// The opening trip, with its home time plan edited and the form open.
-fn open_edited() -> BrowserTab {
+// The opening trip, with the home time plan's first sleep moved earlier, and the form open.
+fn open_form_with_moved_sleep() -> BrowserTab {
   tab = open_tab("/")
   tab.press_in(css("#clip-home-0"), "left")
   tab.click("Edit flights")
@@ -124,11 +124,9 @@ fn rename_tokyo(tab: BrowserTab) {
   tab.click("Save flights")
 }
 
-fn says(tab: BrowserTab, words: Str) -> Bool { tab.has_text(css("body"), words) }
-
 test "a flight that another tab has moved is still the same flight, and its stop keeps its clips" {
   set_time_limit(120s)
-  (tab, other) = (open_edited(), open_tab("/"))
+  (tab, other) = (open_form_with_moved_sleep(), open_tab("/"))
   before = home_clips(other)
   move_flight(other, 2, 15)
   tab.click("Save flights")
@@ -141,7 +139,7 @@ test "a flight that another tab has moved is still the same flight, and its stop
 
 test "if another tab has changed the places, the question and the message say that clips go" {
   set_time_limit(120s)
-  (tab, other) = (open_edited(), open_tab("/"))
+  (tab, other) = (open_form_with_moved_sleep(), open_tab("/"))
   rename_tokyo(other)
   (osaka, before) = (saved(other), home_clips(other))
   tab.click("Save flights")
@@ -160,7 +158,7 @@ test "if another tab has changed the places, the question and the message say th
 
 test "however the places have changed, the page says that clips are dropped just when they are" {
   set_time_limit(120s)
-  (tab, other) = (open_edited(), open_tab("/"))
+  (tab, other) = (open_form_with_moved_sleep(), open_tab("/"))
   way = each("removed here", "removed there", "unedited example", "edited while asking")
   match way {
     "removed here" => tab.click("Remove flight 3")

@@ -1,13 +1,14 @@
 // Undo reaches each trip that the page has promised back.
 import test_tabs { BrowserTab, css, open_tab }
-import ./helpers { flight, move_flight, pick_example, rename_first_stop, route, saved, ticket }
+import ./helpers {
+  flight, move_flight, pick_example, rename_first_stop, route, saved, says, seattle_route, ticket,
+}
 import ./rules/document { Document }
 import ./rules/examples { Example }
 import ./rules/link
 
 with test_tabs
 
-const seattle_route: List<Text> = ["London → Seattle → Tokyo → London"]
 const question = "Undo what another tab has saved?"
 
 fn replace_with(tab: BrowserTab, title: Str) {
@@ -87,7 +88,7 @@ fn get_a_promise(tab: BrowserTab, other: BrowserTab) -> Text? {
     else => move_flight(tab, 1, -60)
   }
 
-  expect way == "form" or tab.has_text(css("body"), "Undo brings")
+  expect way == "form" or says(tab, "Undo brings")
   expect saved(tab) != promised
   promised
 }
