@@ -1,7 +1,7 @@
 // A stop whose clocks go forward or back.
 import test_tabs { BrowserTab, css, open_tab }
 import time
-import ./helpers { clips, dials, enter_flight, enter_time, local_clock, problem }
+import ./helpers { clips, copy_link, dials, enter_flight, enter_time, local_clock, problem }
 
 with test_tabs
 
@@ -51,11 +51,10 @@ fn lengths(tab: BrowserTab) -> List<Text> { tab.texts(css(".flight small, .layov
 test "the flight after the clocks go forward takes seven hours, after a reload and by a link too" {
   set_time_limit(120s)
   mine = saved_forward()
-  mine.click("Copy link")
-  (_, some(fragment)) = (mine.copied() else "").cut('#') else panic("the link has no fragment")
+  address = copy_link(mine)
   way = each("saved", "reloaded", "link")
   if way == "reloaded" { mine.reload() }
-  tab = if way == "link" { open_tab("/#{fragment}", browser: "phone") } else { mine }
+  tab = if way == "link" { open_tab(address, browser: "phone") } else { mine }
 
   expect lengths(tab) == ["8 h", "7 h", "27 h 30 min off"]
   expect tab.texts(css("article .times"))[0] == "Sat 13:30 – Sun 18:00"

@@ -2,7 +2,7 @@
 import codec
 import json
 import test_tabs { BrowserTab, css, open_tab, wait }
-import ./helpers { enter_flight, has_peaks, open_singapore, problem }
+import ./helpers { copy_link, enter_flight, has_peaks, open_singapore, problem }
 import ./rules/document { Document }
 import ./rules/examples { Example }
 
@@ -188,10 +188,9 @@ test "two breaks on each flight are the same after a reload, and by a link" {
   mine.click("Save flights")
   expect has_peaks(mine, 35, 42)
 
-  mine.click("Copy link")
-  (_, some(fragment)) = (mine.copied() else "").cut('#') else panic("the link has no fragment")
+  address = copy_link(mine)
   mine.reload()
-  for tab in [mine, open_tab("/#{fragment}", browser: "phone")] {
+  for tab in [mine, open_tab(address, browser: "phone")] {
     expect has_peaks(tab, 35, 42)
     tab.click("Edit flights")
     expect typed_breaks(tab, 1) == ["bunk 1:00 3:00", "bunk 8:00 4:00"]

@@ -1,5 +1,9 @@
 // Helpers for the page tests.
 import test_tabs { BrowserTab, css, open_tab }
+import ./rules/document { Document }
+import ./rules/link
+import ./rules/plan { Clip }
+import ./rules/roster { Roster }
 
 // The labels of one plan's clips of a kind, such as "Nap, Tue 04:00 – Tue 06:00".
 pub fn clips(tab: BrowserTab, strategy: Str, kind: Str) -> List<Text> {
@@ -51,6 +55,24 @@ pub fn ticket(tab: BrowserTab) -> List<Text> {
 pub fn route(tab: BrowserTab) -> List<Text> { tab.texts(css(".route")) }
 
 pub fn saved(tab: BrowserTab) -> Text? { tab.stored(:local, "trip") }
+
+pub fn link_to(document: Document) -> Text { "/#{link.write(document)}" }
+
+// Opens a trip by its link. A plan is the suggested one unless its clips are given.
+pub fn open_trip(
+  roster: Roster,
+  home: List<Clip>? = none,
+  adapt: List<Clip>? = none,
+) -> BrowserTab {
+  open_tab(link_to(Document { roster, home_clips: home, adapt_clips: adapt }))
+}
+
+// Presses Copy link, and returns the address to open.
+pub fn copy_link(tab: BrowserTab) -> Text {
+  tab.click("Copy link")
+  (_, some(fragment)) = (tab.copied() else "").cut('#') else panic("the link has no fragment")
+  "/#{fragment}"
+}
 
 pub fn pick_example(tab: BrowserTab, title: Str) {
   tab.click("Examples")

@@ -1,33 +1,25 @@
 import random
 import test_tabs { css, open_tab, wait }
-import ./helpers { flight, rests, says, ticket }
-import ./rules/document { Document }
+import ./helpers { flight, open_trip, rests, says, ticket }
 import ./rules/examples { Example }
-import ./rules/fixtures { between, scattered_clips, shortest_clips, two_weeks_in_new_york, utc }
-import ./rules/link
+import ./rules/fixtures {
+  between, scattered_clips, shortest_clips, twelve_flights, two_weeks_in_new_york, utc,
+}
 import ./rules/on_board { Break }
 import ./rules/plan { Clip }
-import ./rules/roster { Flight, Place, Roster }
+import ./rules/roster { Flight, Roster }
 
 with test_tabs
 
 // Twelve flights in almost two weeks, including a quick turnaround.
 fn longest_trip() -> Roster {
-  offsets = [0, -300, 240, 540, 60, -480]
-  places = offsets.map(offset => Place { name: "Port {offset / 60}", offset, ride: 60 })
-  var flights = List<Flight>(), departs = 20_850 * 1440 + 600
-  for i in 0..roster.max_flights {
-    arrives = departs + (if i is 3 | 4 { 90 } else { 600 })
-    flights.push(Flight { from: places[i % 6], to: places[(i + 1) % 6], departs, arrives })
-    departs = arrives + (if i == 3 { 50 } else { 1350 })
-  }
-
-  Roster(flights)
+  take_offs = [0, 1950, 3900, 5850, 5990, 7430, 9380, 11_330, 13_280, 15_230, 17_180, 19_130]
+  twelve_flights(i => take_offs[i], i => if i is 3 | 4 { 90 } else { 600 })
 }
 
 test "the longest trip can be opened, edited and played" {
   set_time_limit(120s)
-  tab = open_tab("/#{link.write(Document { roster: longest_trip() })}")
+  tab = open_trip(longest_trip())
   tab.resize(1366, 800)
   expect tab.count(css(".flight")) == 12 and tab.count(css("tbody tr")) == 11
   wait(1s)
@@ -47,12 +39,8 @@ test "twelve flights of 24 hours, each with two breaks, can be opened and edited
     Break { start: 1020, length: 360, berth: :bunk },
     Break { start: 30, length: 360, berth: :seat },
   ]
-  flights = List.filled_by(12, i => {
-    departs = 20_850 * 1440 + 600 + i * 1700
-    Flight { ..longest_trip().flights[i], departs, arrives: departs + 1440, breaks }
-  })
-
-  tab = open_tab("/#{link.write(Document { roster: Roster(flights) })}")
+  flights = twelve_flights(i => i * 1700, _ => 1440).flights.map(it => Flight { ..it, breaks })
+  tab = open_trip(Roster(flights))
   expect tab.count(css(".clip:is([data-kind=bunk], [data-kind=seat])")) == 48
   for _ in 0..4 { tab.press_in(css("#break-adapt-11-0"), "left") }
   tab.click("Edit flights")
@@ -64,8 +52,7 @@ test "each flight of the longest trip can be moved, and each Undo brings back wh
   set_time_limit(120s)
   roster = longest_trip()
   clips = scattered_clips(roster.window(), 1, 200)
-  document = Document { roster, home_clips: clips[..100], adapt_clips: clips[100..] }
-  tab = open_tab("/#{link.write(document)}")
+  tab = open_trip(roster, home: clips[..100], adapt: clips[100..])
   var earlier = List<(Text?, List<Text>)>()
   for number in 1..=12 {
     earlier.push((tab.stored(:local, "trip"), tab.texts(css(".clip .sr-only"))))
@@ -82,8 +69,7 @@ test "each flight of the longest trip can be moved, and each Undo brings back wh
 test "a flight can be moved under thousands of clips" {
   set_time_limit(120s)
   clips = shortest_clips(between(utc(1, "20:00"), utc(15, "01:00")), 16)
-  document = Document { roster: two_weeks_in_new_york(), home_clips: clips, adapt_clips: clips }
-  tab = open_tab("/#{link.write(document)}")
+  tab = open_trip(two_weeks_in_new_york(), home: clips, adapt: clips)
   tab.press_in(flight(1), "shift+right")
   expect ticket(tab) == ["London → New York", "Mon 11:00", "Mon 14:00"]
 
@@ -94,8 +80,7 @@ test "a flight can be moved under thousands of clips" {
 test "the form can add a night and drop a stop under thousands of clips" {
   set_time_limit(120s)
   clips = shortest_clips(between(utc(1, "20:00"), utc(15, "01:00")), 16)
-  document = Document { roster: two_weeks_in_new_york(), home_clips: clips, adapt_clips: clips }
-  tab = open_tab("/#{link.write(document)}")
+  tab = open_trip(two_weeks_in_new_york(), home: clips, adapt: clips)
   tab.click("Edit flights")
   tab.type("Flight 1: Leaves, time", "04:00")
   tab.click("Remove flight 2")
@@ -110,8 +95,7 @@ test "the form can add a night and drop a stop under thousands of clips" {
 test "a link with thousands of clips opens, reopens and can be edited" {
   set_time_limit(60s)
   clips = shortest_clips(between(utc(1, "20:00"), utc(15, "01:00")), 16)
-  document = Document { roster: two_weeks_in_new_york(), home_clips: clips, adapt_clips: clips }
-  tab = open_tab("/#{link.write(document)}")
+  tab = open_trip(two_weeks_in_new_york(), home: clips, adapt: clips)
   tab.reload()
   expect clips.size == 2376 and tab.count(css(".clip")) == 2 * 2376
   for _ in 0..4 { tab.press_in(css("#clip-home-0"), "left") }
@@ -126,8 +110,8 @@ test "however a link crowds a plan, it opens with the clips that fit" {
   dice.shuffle(edit short)
   long = Clip { kind: :sleep, span: between(layover.start, layover.end - 30) }
   clips = short + List.filled(3000 - short.size, long)
-  document = Document { roster: two_weeks_in_new_york(), home_clips: clips, adapt_clips: clips }
-  expect open_tab("/#{link.write(document)}").count(css(".clip")) == 2 * short.size
+  expect open_trip(two_weeks_in_new_york(), home: clips, adapt: clips).count(css(".clip"))
+    == 2 * short.size
 }
 
 test "the page fits a phone" {
@@ -145,6 +129,5 @@ test "nothing that's done at random breaks the page" {
 
 test "nor does it on a trip with breaks" {
   set_time_limit(120s)
-  open_tab("/#{link.write(Document { roster: Example.rest_on_board.roster() })}")
-    .run_random_steps(60)
+  open_trip(Example.rest_on_board.roster()).run_random_steps(60)
 }

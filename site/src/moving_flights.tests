@@ -1,12 +1,10 @@
 // Moving one flight from the timeline.
 import test_tabs { BrowserTab, css, open_tab, wait }
 import ./helpers {
-  are_both_suggested, clips, enter_flight, flight, has_peaks, is_drawn_over, local_clock,
-  open_singapore, scrub_to_hour, ticket,
+  are_both_suggested, clips, copy_link, enter_flight, flight, has_peaks, is_drawn_over, local_clock,
+  open_singapore, open_trip, scrub_to_hour, ticket,
 }
-import ./rules/document { Document }
 import ./rules/fixtures { new_york_and_back_with, utc }
-import ./rules/link
 import ./rules/roster { ClockChange }
 
 with test_tabs
@@ -56,15 +54,14 @@ test "a flight takes its break past midnight, and the form, a reload and a link 
   scrub_to_hour(tab, 58)
   tab.click("An hour later")
   expect local_clock(tab) == "Singapore, Wed 3 Mar 12:00"
-  tab.click("Copy link")
-  (_, some(fragment)) = (tab.copied() else "").cut('#') else panic("the link has no fragment")
+  address = copy_link(tab)
   shown = match each("as it is", "reloaded", "linked") {
     "as it is" => tab
     "reloaded" => {
       tab.reload()
       tab
     }
-    else => open_tab("/#{fragment}", browser: "phone")
+    else => open_tab(address, browser: "phone")
   }
 
   expect clips(shown, "home", "bunk")[1] == "Bunk break, Thu 23:15 – Fri 04:15"
@@ -123,7 +120,7 @@ test "a move keeps odd minutes, and another tab's form asks before it replaces i
 
 test "a move that's refused says why, and leaves nothing to undo" {
   roster = new_york_and_back_with(ClockChange { at: utc(2, "23:30"), direction: :back })
-  tab = open_tab("/#{link.write(Document { roster })}")
+  tab = open_trip(roster)
   tab.focus(flight(2))
   tab.click("An hour earlier")
   expect tab.is_visible(

@@ -1,8 +1,7 @@
 // How the places' names sit in the text round them.
 import test_tabs { BrowserTab, css, open_tab }
-import ./rules/document { Document }
+import ./helpers { open_trip }
 import ./rules/examples { Example }
-import ./rules/link
 import ./rules/roster { Flight, Place, Roster }
 
 with test_tabs
@@ -56,7 +55,7 @@ test "however long the names are, each stays inside the part of the page that sh
     to: Place { ..flight.to, name },
   }))
 
-  tab = open_tab("/#{link.write(Document { roster })}")
+  tab = open_trip(roster)
   for width in [1400, 360] {
     tab.resize(width, 740)
     for part in ["html", ".dials", ".local", "article:first-child", ".homecoming"] {

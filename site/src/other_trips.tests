@@ -2,12 +2,11 @@
 // The expected text is written here, and not by rules/wording.
 import test_tabs { BrowserTab, css, open_tab }
 import time
-import ./helpers { dials, local_clock }
+import ./helpers { dials, link_to, local_clock }
 import ./rules/advice
 import ./rules/document { Document }
 import ./rules/examples { Example }
 import ./rules/fixtures { scattered_clips, with_hard_breaks }
-import ./rules/link
 import ./rules/plain_model { PlainDuty, PlainTrip, Reading }
 import ./rules/roster { ClockChange, Direction, Flight, Place, Roster }
 import ./rules/strategy { Strategy }
@@ -89,7 +88,7 @@ fn open_each_trip() -> Opened {
     else => Document { roster: longest() }
   }
 
-  tab = open_tab("/#{link.write(document)}")
+  tab = open_tab(link_to(document))
   Opened {
     tab,
     roster: document.roster,

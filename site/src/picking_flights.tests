@@ -1,20 +1,14 @@
 // Picking a flight in the roster row.
 import test_tabs { BrowserTab, css, open_blank_tab, open_tab }
 import ./helpers {
-  example_hours, flight, has_peaks, local_clock, open_singapore, open_wide, ticket,
+  example_hours, flight, has_peaks, local_clock, open_singapore, open_trip, open_wide, ticket,
 }
-import ./rules/document { Document }
 import ./rules/fixtures { london, new_york_and_back_with, on, utc }
-import ./rules/link
 import ./rules/roster { ClockChange, Flight, Place, Roster }
 
 with test_tabs
 
 const paris = Place { name: "Paris", offset: 60, ride: 60 }
-
-fn open_flights(flights: [Flight]) -> BrowserTab {
-  open_tab("/#{link.write(Document { roster: Roster(flights) })}")
-}
 
 fn show_whole_trip(tab: BrowserTab, width: Int) {
   tab.resize(width, 900)
@@ -53,7 +47,7 @@ test "a tap picks one too" {
 
 test "a take-off after a change of clocks is given by the new clocks" {
   change = ClockChange { at: utc(2, "07:00"), direction: :forward }
-  tab = open_flights(new_york_and_back_with(change).flights)
+  tab = open_trip(new_york_and_back_with(change))
   tab.focus(flight(2))
   expect ticket(tab) == ["New York → London", "Tue 20:00", "Wed 07:00"]
 }
@@ -80,10 +74,10 @@ test "no other flight is left picked when the picked one goes" {
 }
 
 test "with the whole trip in view, Tab or a click reaches a flight that's too short for a label" {
-  tab = open_flights([
+  tab = open_trip(Roster([
     Flight.from_ticket(london, paris, on(1, "07:00"), on(1, "09:15")),
     Flight.from_ticket(paris, london, on(14, "18:00"), on(14, "18:15")),
-  ])
+  ]))
 
   show_whole_trip(tab, each(1366, 360))
   tab.focus("Zoom in")
@@ -98,11 +92,11 @@ test "with the whole trip in view, Tab or a click reaches a flight that's too sh
 }
 
 test "short flights that are close together can each be clicked" {
-  tab = open_flights([
+  tab = open_trip(Roster([
     Flight.from_ticket(london, paris, on(1, "07:00"), on(1, "09:15")),
     Flight.from_ticket(paris, london, on(1, "09:45"), on(1, "10:00")),
     Flight.from_ticket(london, paris, on(14, "18:00"), on(14, "20:15")),
-  ])
+  ]))
 
   show_whole_trip(tab, 1366)
   for number in [1, 2, 1] {
@@ -125,7 +119,7 @@ test "a drag that starts on a flight scrubs, and doesn't move it" {
 
 test "picking a flight doesn't shift the timeline, however long its places' names are" {
   far = Place { ..paris, name: "W".repeat(200) }
-  tab = open_flights([Flight.from_ticket(london, far, on(1, "07:00"), on(1, "19:15"))])
+  tab = open_trip(Roster([Flight.from_ticket(london, far, on(1, "07:00"), on(1, "19:15"))]))
   tab.resize(each(1366, 1000, 700, 320), 900)
   height = tab.bounding_box(css(".toolbar")).height
   tab.focus(flight(1))

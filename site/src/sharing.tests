@@ -1,9 +1,8 @@
 import json
 import test_tabs { BrowserTab, css, open_blank_tab, open_tab, wait }
-import ./helpers { clips, local_clock, rename_first_stop, seattle_route }
+import ./helpers { clips, copy_link, link_to, local_clock, rename_first_stop, seattle_route }
 import ./rules/document { Document }
 import ./rules/examples { Example }
-import ./rules/link
 import ./rules/plan { Clip }
 import ./rules/span { Span }
 
@@ -16,10 +15,8 @@ test "a link carries the trip and its edits to another browser, once" {
   tab.click("Examples")
   tab.click("A night in New York")
   tab.press_in(css("[data-strategy=home] .clip", showing: "Sleep, Mon 18:00"), "right")
-  tab.click("Copy link")
-  (_, some(fragment)) = (tab.copied() else "").cut('#') else panic("the link has no fragment")
 
-  crew = open_tab("/#{fragment}", browser: "phone")
+  crew = open_tab(copy_link(tab), browser: "phone")
   expect crew.texts(css(".route")) == ["London → New York → London"]
   expect clips(crew, "home", "sleep")[1] == "Sleep, Mon 18:15 – Tue 02:15"
   crew.click("Undo")
@@ -95,7 +92,7 @@ test "the keys skip, play and undo" {
   expect clips(tab, "home", "nap").size == 2
 }
 
-const new_york_link = "/#{link.write(Document { roster: Example.quick_turn.roster() })}"
+const new_york_link = link_to(Document { roster: Example.quick_turn.roster() })
 
 test "looking at a link in a new tab doesn't cost me the trip that I typed in" {
   tab = open_tab("/")
@@ -157,9 +154,7 @@ test "a link opens with no question over an untouched example, or over its own t
   expect tab.count(css("dialog")) == 0 and tab.texts(css(".flight")).size == 2
 
   rename_first_stop(tab)
-  tab.click("Copy link")
-  (_, some(fragment)) = (tab.copied() else "").cut('#') else panic("the link has no fragment")
-  tab.visit("/#{fragment}")
+  tab.visit(copy_link(tab))
   expect tab.count(css("dialog")) == 0 and tab.texts(css(".route")) == ["London → Seattle → London"]
 }
 

@@ -1,11 +1,11 @@
 // Undo reaches each trip that the page has promised back.
 import test_tabs { BrowserTab, css, open_tab }
 import ./helpers {
-  flight, move_flight, pick_example, rename_first_stop, route, saved, says, seattle_route, ticket,
+  flight, link_to, move_flight, pick_example, rename_first_stop, route, saved, says, seattle_route,
+  ticket,
 }
 import ./rules/document { Document }
 import ./rules/examples { Example }
-import ./rules/link
 
 with test_tabs
 
@@ -76,7 +76,7 @@ fn get_a_promise(tab: BrowserTab, other: BrowserTab) -> Text? {
   match way {
     "example" => replace_with(tab, "A night in New York")
     "link" | "link over an example" => {
-      tab.visit("/#{link.write(Document { roster: Example.quick_turn.roster() })}")
+      tab.visit(link_to(Document { roster: Example.quick_turn.roster() }))
       if way == "link" { tab.click("Replace my trip") }
     }
     "form" => {

@@ -1,32 +1,16 @@
 import test_tabs { BrowserTab, css, open_tab }
-import ./rules/document { Document }
+import ./helpers { open_trip }
 import ./rules/examples { Example }
-import ./rules/link
-import ./rules/roster { Flight, Place, Roster }
+import ./rules/fixtures { twelve_flights }
+import ./rules/roster { Roster }
 
 with test_tabs
 
-// Twelve flights, which take off this many minutes after the first.
-fn twelve_flights(length: Int, take_off: fn(Int) -> Int) -> Roster {
-  offsets = [0, -300, 240, 540, 60, -480]
-  places = offsets.map(offset => Place { name: "Port {offset / 60}", offset, ride: 60 })
-  Roster(List.filled_by(12, i => {
-    departs = 20_850 * 1440 + 600 + take_off(i)
-    Flight { from: places[i % 6], to: places[(i + 1) % 6], departs, arrives: departs + length }
-  }))
-}
-
-fn two_weeks() -> Roster { twelve_flights(600, i => i * 1770) }
+fn two_weeks() -> Roster { twelve_flights(i => i * 1770, _ => 600) }
 
 // Eleven duties as close as they can be, and one more two weeks on.
 fn bunched() -> Roster {
-  twelve_flights(30, i => if i < 11 { i * 360 } else { 20_100 })
-}
-
-fn open_trip(roster: Roster, width: Int) -> BrowserTab {
-  tab = open_tab("/#{link.write(Document { roster })}")
-  tab.resize(width, 900)
-  tab
+  twelve_flights(i => if i < 11 { i * 360 } else { 20_100 }, _ => 30)
 }
 
 fn zoom_fully(tab: BrowserTab, button: Str) {
@@ -40,7 +24,8 @@ fn heading_margins(tab: BrowserTab) -> List<F64> {
 
 test "zoomed all the way out, two weeks of flights are in view with no scrolling" {
   set_time_limit(120s)
-  tab = open_trip(two_weeks(), 1400)
+  tab = open_trip(two_weeks())
+  tab.resize(1400, 900)
   zoom_fully(tab, "Zoom out")
   (frame, flights) = (tab.bounding_box(css("#timeline")), tab.bounding_boxes(css(".flight")))
   expect flights[0].x > frame.x and flights[11].x + flights[11].width < frame.x + frame.width
@@ -60,7 +45,8 @@ test "zoomed all the way out, two weeks of flights are in view with no scrolling
 }
 
 test "a trip that already fits can't be zoomed out, and zooms in at the first press" {
-  tab = open_trip(Example.equal_layovers.roster(), 700)
+  tab = open_trip(Example.equal_layovers.roster())
+  tab.resize(700, 900)
   tab.click("Zoom out")
   tab.resize(1400, 900)
   expect tab.is_disabled("Zoom out")
@@ -70,7 +56,8 @@ test "a trip that already fits can't be zoomed out, and zooms in at the first pr
 
 test "zoomed out, a click that slips by a pixel or two doesn't move a clip, and a drag does" {
   set_time_limit(120s)
-  tab = open_trip(two_weeks(), 1400)
+  tab = open_trip(two_weeks())
+  tab.resize(1400, 900)
   tab.click("Zoom out")
   for (slip, suggested_plans) in [(2.0, 2), (-6.0, 1)] {
     tab.point_at(css("#clip-home-0"), 12.0, 10.0)
@@ -91,14 +78,16 @@ fn slide_first_sleep(tab: BrowserTab, pixels: F64) {
 }
 
 test "in a small window, a click that slips by two pixels doesn't move a clip" {
-  tab = open_trip(Example.equal_layovers.roster(), 800)
+  tab = open_trip(Example.equal_layovers.roster())
+  tab.resize(800, 900)
   slide_first_sleep(tab, 2.0)
   expect tab.count(css(".origin", text: "Suggested plan")) == 2
 }
 
 test "at any width and zoom, a slip of two pixels is a click, and a longer pull is a drag" {
   set_time_limit(120s)
-  tab = open_trip(Example.equal_layovers.roster(), each(1400, 1000, 600))
+  tab = open_trip(Example.equal_layovers.roster())
+  tab.resize(each(1400, 1000, 600), 900)
   zoom_fully(tab, "Zoom in")
   loop {
     tab.type("Playhead", "540")
@@ -113,7 +102,8 @@ test "at any width and zoom, a slip of two pixels is a click, and a longer pull 
 
 test "the plans' headings keep their margin when the timeline is scrolled to its end" {
   set_time_limit(120s)
-  tab = open_trip(two_weeks(), 1400)
+  tab = open_trip(two_weeks())
+  tab.resize(1400, 900)
   zoom_fully(tab, "Zoom in")
   tab.scroll_by(css("#timeline"), -100_000.0, 0.0)
   at_start = heading_margins(tab)
@@ -144,7 +134,8 @@ fn expect_tidy(tab: BrowserTab) {
 test "at any width and zoom, labels keep apart and stay put, and Zoom out ends just when all fits" {
   set_time_limit(180s)
   roster = each(two_weeks(), bunched(), Example.equal_layovers.roster())
-  tab = open_trip(roster, 1400)
+  tab = open_trip(roster)
+  tab.resize(1400, 900)
   for width in [1400, 800, 360] {
     tab.resize(width, 900)
     zoom_fully(tab, "Zoom in")

@@ -47,6 +47,17 @@ pub fn two_weeks_in_new_york() -> Roster {
   ])
 }
 
+// Twelve flights round six zones. Each takes off so many minutes after the first, and lasts so
+// many.
+pub fn twelve_flights(take_off: fn(Int) -> Int, length: fn(Int) -> Int) -> Roster {
+  offsets = [0, -300, 240, 540, 60, -480]
+  places = offsets.map(offset => Place { name: "Port {offset / 60}", offset, ride: 60 })
+  Roster(List.filled_by(roster.max_flights, i => {
+    departs = utc(1, "10:00") + take_off(i)
+    Flight { from: places[i % 6], to: places[(i + 1) % 6], departs, arrives: departs + length(i) }
+  }))
+}
+
 // A nap and dark glasses of the shortest length, which start this many minutes apart.
 pub fn shortest_clips(during: Span, apart: Int) -> List<Clip> {
   var clips = List<Clip>()
