@@ -25,7 +25,7 @@ fn make_it_quarter_to(tab: BrowserTab, is_by_form: Bool) {
 }
 
 test "an edited plan sleeps through the night that a move or the form adds, and says so" {
-  set_time_limit(120s)
+  set_time_limit(120s)  // Each move of a flight works out both plans again.
   tab = open_at_five()
   tab.press_in(css("#clip-home-0"), "left")
   before = home_clips(tab)
@@ -44,14 +44,14 @@ test "an edited plan sleeps through the night that a move or the form adds, and 
 }
 
 test "there's no such message if neither plan is edited" {
-  set_time_limit(120s)
+  set_time_limit(120s)  // Each move of a flight works out both plans again.
   tab = open_at_five()
   make_it_quarter_to(tab, each(false, true))
   expect rests(tab)[0] == "Sleep, Sat 23:00 – Sun 07:00" and not tab.is_visible(gained)
 }
 
 test "a move that both adds a night and cuts a clip says both" {
-  set_time_limit(120s)
+  set_time_limit(120s)  // Each move of a flight works out both plans again.
   tab = open_at_five()
   tab.press_in(css("#clip-adapt-0"), "shift+right")
   tab.press("shift+right")

@@ -121,7 +121,7 @@ test "a flight that's added in place of the last one leads to a stop with no cli
 }
 
 test "clips stay with their stops if another tab changes the flights while the form is open" {
-  set_time_limit(120s)
+  set_time_limit(120s)  // Two tabs draw each change.
   tab = open_form_with_trimmed_sleep()
   other = open_tab("/")
   other.click("Edit flights")

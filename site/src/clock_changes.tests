@@ -49,7 +49,7 @@ fn typed_change(tab: BrowserTab) -> List<Text> {
 fn lengths(tab: BrowserTab) -> List<Text> { tab.texts(css(".flight small, .layover strong")) }
 
 test "the flight after the clocks go forward takes seven hours, after a reload and by a link too" {
-  set_time_limit(120s)
+  set_time_limit(120s)  // It types many fields in the form.
   mine = saved_forward()
   address = copy_link(mine)
   way = each("saved", "reloaded", "link")
@@ -112,7 +112,7 @@ fn body_minute(tab: BrowserTab) -> Int {
 }
 
 test "a change outside its stop is refused by the stop's name, and one just inside is accepted" {
-  set_time_limit(120s)
+  set_time_limit(120s)  // It types many fields in the form.
   tab = open_march()
   add_change(tab, "Forward 1 h", "03-13")
   tab.type("Flight 1: Clocks change, time", "13:00")

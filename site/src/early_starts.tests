@@ -10,7 +10,7 @@ fn last_in_san_francisco(tab: BrowserTab) -> List<Text> {
 }
 
 test "a layover's last night gets shorter with an earlier flight, and is a nap at three hours" {
-  set_time_limit(120s)
+  set_time_limit(120s)  // Each move of a flight works out both plans again.
   tab = open_example("Four days in San Francisco")
   move_flight(tab, 2, -285)
   expect ticket(tab)[1] == "Fri 04:15" and has_peaks(tab, 52, 44)
@@ -26,7 +26,7 @@ test "a layover's last night gets shorter with an earlier flight, and is a nap a
 }
 
 test "both plans keep a short last night at home" {
-  set_time_limit(120s)
+  set_time_limit(120s)  // Each move of a flight works out both plans again.
   tab = open_example("A night in New York")
   move_flight(tab, 1, -405)
   expect ticket(tab)[1] == "Mon 04:15"
@@ -39,7 +39,7 @@ test "both plans keep a short last night at home" {
 }
 
 test "a layover with no earlier night still gets eight hours by day" {
-  set_time_limit(120s)
+  set_time_limit(120s)  // Each move of a flight works out both plans again.
   tab = open_example("A night in New York")
   move_flight(tab, 2, -315)
   expect ticket(tab)[1] == "Tue 04:15"

@@ -11,7 +11,6 @@ fn home_clip(label: Str) -> Text { css("[data-strategy=home] .clip", showing: la
 fn second_sleep(tab: BrowserTab) -> Text { clips(tab, "home", "sleep")[1] }
 
 test "a dragged clip moves in one step, which can be undone and redone" {
-  set_time_limit(120s)
   tab = open_wide()
   drag_hours(tab, 33.0, 35.0)
   expect second_sleep(tab) == "Sleep, Mon 17:00 – Tue 01:00"
@@ -61,7 +60,6 @@ test "an interrupted touch gives up its drag" {
 }
 
 test "another tab's change ends a drag here, and isn't lost" {
-  set_time_limit(120s)
   (tab, other) = (open_wide(), open_wide())
   drag_hours(tab, 33.0, 35.0)
   other.press_in(home_clip("Nap, Tue 04:00"), "delete")
@@ -106,7 +104,7 @@ test "a clip is added at the playhead, and daylight after dark says so" {
 }
 
 test "a lane with no room left says so" {
-  set_time_limit(120s)
+  set_time_limit(120s)  // It adds twenty clips.
   tab = open_wide()
   for _ in 0..20 { tab.click("Adapting: add sleep") }
   expect tab.is_visible("There's no free time left for that. Trim another clip first.")
@@ -145,7 +143,6 @@ fn shift_clips_each_way(tab: BrowserTab) {
 }
 
 test "however the clips have shifted, a key changes the one that's shown as selected, and no other" {
-  set_time_limit(120s)
   tab = open_wide()
   shift_clips_each_way(tab)
   (before, selected) =

@@ -54,7 +54,7 @@ fn add_second_turns(tab: BrowserTab) {
 const too_late = "Flight 1: A break has to end at least 1 h before landing."
 
 test "Singapore peaks at 132 with no breaks and at 73 with them, and is then the example" {
-  set_time_limit(120s)
+  set_time_limit(120s)  // It types many fields in the form.
   tab = type_in_singapore()
   expect has_peaks(tab, 80, 132)
   add_second_turns(tab)
@@ -78,7 +78,7 @@ test "a seat, or the first turn, changes the verdict" {
 }
 
 test "breaks that are just inside the limits are saved, and there's no third" {
-  set_time_limit(120s)
+  set_time_limit(120s)  // It types many fields in the form.
   tab = open_singapore()
   accepted: List<List<Text>> = [
     ["bunk 0:30 0:30"],
@@ -103,7 +103,7 @@ fn refusal(tab: BrowserTab, breaks: [Str]) -> List<Text> {
 }
 
 test "breaks that are just outside are refused, by their flight and their limit" {
-  set_time_limit(120s)
+  set_time_limit(120s)  // It types many fields in the form.
   tab = open_singapore()
   saved = tab.stored(:local, "trip")
   tab.click("Edit flights")
@@ -135,7 +135,7 @@ test "a new break is blank, and the focus stays at its flight as breaks come and
 }
 
 test "a break moves with its flight, has to fit new times, and goes when the flight does" {
-  set_time_limit(120s)
+  set_time_limit(120s)  // It types many fields in the form.
   tab = open_singapore()
   wait(1s)
   tab.click("Take off at 19:00: 51 on home time, 60 adapting")
@@ -161,7 +161,7 @@ test "a break moves with its flight, has to fit new times, and goes when the fli
 }
 
 test "adding breaks leaves an edited plan's clips alone, and is one step of Undo" {
-  set_time_limit(120s)
+  set_time_limit(120s)  // It types many fields in the form.
   tab = type_in_singapore()
   tab.press_in(css("[data-strategy=home] .clip", showing: "Sleep, Sun"), "left")
   own_clips = css("[id^=clip-home] .sr-only")
@@ -177,7 +177,7 @@ test "adding breaks leaves an edited plan's clips alone, and is one step of Undo
 }
 
 test "two breaks on each flight are the same after a reload, and by a link" {
-  set_time_limit(120s)
+  set_time_limit(120s)  // It types many fields in the form.
   mine = open_tab("/")
   mine.click("Examples")
   mine.click("Across the date line")
@@ -210,7 +210,7 @@ test "a link whose break ends a minute too late is damaged, and my trip stays" {
 }
 
 test "adding a break takes one line with the change of clocks, and two breaks fit" {
-  set_time_limit(120s)
+  set_time_limit(120s)  // It types many fields in the form.
   tab = open_tab("/")
   tab.resize(each(1400, 700, 360), 900)
   tab.click("Edit flights")

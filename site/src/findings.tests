@@ -49,7 +49,7 @@ test "a peak's bar shows when it's off its scale" {
 }
 
 test "a peak's bar is off its scale above 100, and not at 100" {
-  set_time_limit(120s)
+  set_time_limit(120s)  // Each move of a flight works out both plans again.
   tab = open_tab("/")
   move_flight(tab, 1, -495)
   move_flight(tab, 2, 15)

@@ -109,7 +109,6 @@ fn form_fields(tab: BrowserTab) -> List<Text> {
 }
 
 test "any change in the form is there until it's saved, canceled or knowingly discarded" {
-  set_time_limit(120s)
   tab = open_form()
   change_each_way(tab)
   typed = form_fields(tab)
@@ -125,7 +124,6 @@ test "any change in the form is there until it's saved, canceled or knowingly di
 }
 
 test "the browser asks before a reload drops any change in the form" {
-  set_time_limit(120s)
   tab = open_form()
   change_each_way(tab)
   tab.reload()

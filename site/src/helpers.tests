@@ -1,4 +1,8 @@
 // Helpers for the page tests.
+//
+// A run of a test gets 30 seconds. One that takes over about a quarter of that asks for more, so
+// that it still passes on a slow or busy machine, and says what makes it slow. No helper can do
+// that for it, since `set_time_limit` has to be a line of the test itself.
 import test_tabs { BrowserTab, css, open_tab }
 import ./rules/document { Document }
 import ./rules/link

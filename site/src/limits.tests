@@ -18,7 +18,7 @@ fn longest_trip() -> Roster {
 }
 
 test "the longest trip can be opened, edited and played" {
-  set_time_limit(120s)
+  set_time_limit(120s)  // Each step draws two weeks of both plans.
   tab = open_trip(longest_trip())
   tab.resize(1366, 800)
   expect tab.count(css(".flight")) == 12 and tab.count(css("tbody tr")) == 11
@@ -34,7 +34,7 @@ test "the longest trip can be opened, edited and played" {
 }
 
 test "twelve flights of 24 hours, each with two breaks, can be opened and edited" {
-  set_time_limit(120s)
+  set_time_limit(120s)  // Each step draws two weeks of both plans.
   breaks: List<Break> = [
     Break { start: 1020, length: 360, berth: :bunk },
     Break { start: 30, length: 360, berth: :seat },
@@ -49,7 +49,7 @@ test "twelve flights of 24 hours, each with two breaks, can be opened and edited
 }
 
 test "each flight of the longest trip can be moved, and each Undo brings back what was there" {
-  set_time_limit(120s)
+  set_time_limit(120s)  // Each of its 24 steps draws two weeks of both plans.
   roster = longest_trip()
   clips = scattered_clips(roster.window(), 1, 200)
   tab = open_trip(roster, home: clips[..100], adapt: clips[100..])
@@ -67,7 +67,7 @@ test "each flight of the longest trip can be moved, and each Undo brings back wh
 }
 
 test "a flight can be moved under thousands of clips" {
-  set_time_limit(120s)
+  set_time_limit(120s)  // Each step draws thousands of clips.
   clips = shortest_clips(between(utc(1, "20:00"), utc(15, "01:00")), 16)
   tab = open_trip(two_weeks_in_new_york(), home: clips, adapt: clips)
   tab.press_in(flight(1), "shift+right")
@@ -78,7 +78,7 @@ test "a flight can be moved under thousands of clips" {
 }
 
 test "the form can add a night and drop a stop under thousands of clips" {
-  set_time_limit(120s)
+  set_time_limit(120s)  // Each step draws thousands of clips.
   clips = shortest_clips(between(utc(1, "20:00"), utc(15, "01:00")), 16)
   tab = open_trip(two_weeks_in_new_york(), home: clips, adapt: clips)
   tab.click("Edit flights")
@@ -123,11 +123,11 @@ test "the page fits a phone" {
 }
 
 test "nothing that's done at random breaks the page" {
-  set_time_limit(120s)
+  set_time_limit(120s)  // It takes 60 steps.
   open_tab("/").run_random_steps(60)
 }
 
 test "nor does it on a trip with breaks" {
-  set_time_limit(120s)
+  set_time_limit(120s)  // It takes 60 steps.
   open_trip(Example.rest_on_board.roster()).run_random_steps(60)
 }

@@ -44,7 +44,6 @@ test "a seat is told from a bunk, and the key has both" {
 }
 
 test "an arrow moves a break in both plans as one step, unless it's at its limit" {
-  set_time_limit(120s)
   (tab, strategy) = (open_singapore(), each("home", "adapt"))
   tab.press_in(css("#break-{strategy}-0-0"), "right")
   expect bunks(tab) == [way_out, way_back]
@@ -60,7 +59,6 @@ test "an arrow moves a break in both plans as one step, unless it's at its limit
 }
 
 test "a break that's dragged into the layover stops after take-off, and the figures follow the drag" {
-  set_time_limit(120s)
   tab = open_wide(singapore)
   drag_hours(tab, 102.5, 70.0, out_of: singapore_hours, strategy: each("home", "adapt"))
   expect bunks(tab) == [way_out, "Thu 15:45 – Thu 20:45"] and not has_peaks(tab, 39, 73)
@@ -83,7 +81,7 @@ test "a break's start that's dragged back to take-off stops at half of the fligh
 }
 
 test "Escape, or a change in another tab, gives up the drag of a break" {
-  set_time_limit(120s)
+  set_time_limit(120s)  // Two tabs draw each change.
   (tab, other) = (open_wide(singapore), open_tab("/"))
   drag_hours(tab, 36.5, 32.5, out_of: singapore_hours)
   expect bunks(tab) == ["Tue 08:00 – Tue 13:00", way_back]
@@ -126,7 +124,6 @@ test "moving a break leaves the playhead and an edited plan's clips where they a
 }
 
 test "Save flights asks if another tab has moved a break" {
-  set_time_limit(120s)
   (tab, other) = (open_singapore(), open_tab("/"))
   tab.click("Edit flights")
   other.press_in(css("#break-home-1-0"), "right")

@@ -48,7 +48,6 @@ test "the chart of take-offs follows a move of the first flight" {
 }
 
 test "a flight takes its break past midnight, and the form, a reload and a link all have it" {
-  set_time_limit(120s)
   tab = open_singapore()
   tab.click(flight(2))
   scrub_to_hour(tab, 58)
@@ -104,7 +103,6 @@ test "an edited clip that the ride comes over is cut, which the page says and Un
 }
 
 test "a move keeps odd minutes, and another tab's form asks before it replaces it" {
-  set_time_limit(120s)
   tab = open_tab("/")
   tab.click("Edit flights")
   enter_flight(tab, 3, "08:37", "13:52")

@@ -134,7 +134,6 @@ fn gap(reading: Reading) -> Text {
 }
 
 test "the table of duties, the verdict and the homecoming are the plain model's" {
-  set_time_limit(120s)
   Opened { tab, home, adapt, .. } = open_each_trip()
   has_breaks = home.readings.any(it => it.berth is not none)
   expect tab.texts(css("tbody tr")) == home.duties.map(duty => {
@@ -176,7 +175,6 @@ fn later_peak(trip: PlainTrip) -> Int {
 }
 
 test "each layover's card is the plain model's" {
-  set_time_limit(120s)
   opened = open_each_trip()
   (tab, duties) = (opened.tab, opened.home.duties)
   expect tab.count(css("article")) == duties.size - 1
@@ -197,7 +195,6 @@ test "each layover's card is the plain model's" {
 }
 
 test "the dials are the plain model's, from one end of the trip to the other" {
-  set_time_limit(120s)
   opened = open_each_trip()
   (tab, steps) = (opened.tab, opened.home.readings.size / 15)
 
@@ -234,7 +231,6 @@ fn light_note(reading: Reading) -> Text {
 }
 
 test "the timeline's flights, dates, red marks and curves are the plain model's" {
-  set_time_limit(120s)
   opened = open_each_trip()
   (tab, readings) = (opened.tab, opened.home.readings)
   expect tab.texts(css(".flight small")).map(label => label.replace(" · date line", ""))

@@ -40,7 +40,6 @@ test "a saved trip that's cut short or breaks the rules gives way to the example
 }
 
 test "whatever was saved, and however the page meets it, it's shown or the page says that it isn't" {
-  set_time_limit(120s)
   whole = json.encode(Document { roster: Example.quick_turn.roster() })
   saved = each(whole, whole.first_bytes(100), whole.replace("-300", "-301"), "", "null")
   way = each("visit", "link", "another tab")
@@ -109,7 +108,7 @@ fn ask_for_new_york(tab: BrowserTab, by_link: Bool) {
 }
 
 test "whatever I've made stays saved until I agree to a link or an example in its place" {
-  set_time_limit(120s)
+  set_time_limit(120s)  // It loads the page many times.
   mine = open_tab("/")
   match each("flights", "home time", "adapting", "take-off") {
     "flights" => rename_first_stop(mine)

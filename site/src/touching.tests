@@ -32,7 +32,6 @@ fn touch(tab: BrowserTab, target: Str, path: [(F64, F64)]) {
 fn selected(tab: BrowserTab) -> List<Text> { tab.texts(css(".clip[aria-pressed=true] .sr-only")) }
 
 test "a tap that slips only selects a sleep, and a longer drag then moves it" {
-  set_time_limit(120s)
   tab = open_phone()
   for _ in 0..2 {
     touch(tab, tokyo_sleep, [(6.0, 0.0)])
@@ -45,7 +44,6 @@ test "a tap that slips only selects a sleep, and a longer drag then moves it" {
 }
 
 test "a tap that slips leaves a break where it is" {
-  set_time_limit(120s)
   tab = open_phone()
   pick_example(tab, singapore)
   touch(tab, css("#break-home-1-0"), [(each(-6.0, 6.0), 0.0)])
@@ -54,7 +52,7 @@ test "a tap that slips leaves a break where it is" {
 }
 
 test "no tap changes the trip, wherever it lands on a clip or a break and however it slips" {
-  set_time_limit(120s)
+  set_time_limit(120s)  // It taps 18 times.
   tab = open_phone()
   pick_example(tab, singapore)
   (before, id) = (saved(tab), each("clip-home-0", "clip-home-1", "clip-adapt-8", "break-adapt-1-0"))
@@ -71,7 +69,7 @@ test "no tap changes the trip, wherever it lands on a clip or a break and howeve
 }
 
 test "however far a finger goes, it doesn't move or trim what wasn't selected" {
-  set_time_limit(120s)
+  set_time_limit(120s)  // It swipes nine times.
   tab = open_phone()
   pick_example(tab, singapore)
   before = saved(tab)
@@ -86,7 +84,6 @@ test "however far a finger goes, it doesn't move or trim what wasn't selected" {
 }
 
 test "a finger that keeps still changes nothing if the timeline scrolls under it" {
-  set_time_limit(120s)
   tab = open_phone()
   tab.tap(tokyo_sleep)
   tab.finger_down(tokyo_sleep, 25.0, 10.0)
@@ -98,7 +95,6 @@ test "a finger that keeps still changes nothing if the timeline scrolls under it
 }
 
 test "a finger that has gone over 10 pixels can come back to any quarter hour" {
-  set_time_limit(120s)
   tab = open_phone()
   tab.tap(tokyo_sleep)
   a_quarter = tab.bounding_box(css(".roster")).width / example_hours / 4.0

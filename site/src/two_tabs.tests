@@ -14,7 +14,6 @@ fn open_with_seattle_typed() -> BrowserTab {
 }
 
 test "the form asks before it replaces a trip that another tab has saved" {
-  set_time_limit(120s)
   (tab, other) = (open_with_seattle_typed(), open_tab("/"))
   pick_example(other, "A night in New York")
   tab.click("Save flights")
@@ -32,7 +31,6 @@ test "the form asks before it replaces a trip that another tab has saved" {
 }
 
 test "it doesn't ask if the other tab has only moved a clip, and keeps that clip" {
-  set_time_limit(120s)
   (tab, other) = (open_with_seattle_typed(), open_tab("/"))
   other.press_in(css("#clip-home-0"), "left")
   tab.click("Save flights")
@@ -55,7 +53,7 @@ fn change_flights_each_way(tab: BrowserTab) {
 }
 
 test "any flights that another tab has saved stay saved until I agree to replace them" {
-  set_time_limit(120s)
+  set_time_limit(120s)  // Two tabs draw each change.
   (tab, other) = (open_tab("/"), open_tab("/"))
   tab.click("Edit flights")
   name = each("Los Angeles", "Seattle")
@@ -78,7 +76,7 @@ test "any flights that another tab has saved stay saved until I agree to replace
 }
 
 test "a yes is only for the flights that were asked about, and keeps a clip that has moved since" {
-  set_time_limit(120s)
+  set_time_limit(120s)  // Two tabs draw each change.
   (tab, other) = (open_with_seattle_typed(), open_tab("/"))
   pick_example(other, "A night in New York")
   tab.click("Save flights")
@@ -97,7 +95,6 @@ test "a yes is only for the flights that were asked about, and keeps a clip that
 }
 
 test "flights that can't be saved get their message, and no question" {
-  set_time_limit(120s)
   (tab, other) = (open_with_seattle_typed(), open_tab("/"))
   pick_example(other, "A night in New York")
   tab.type("Flight 2: To", "")
@@ -125,7 +122,6 @@ fn rename_tokyo(tab: BrowserTab) {
 }
 
 test "a flight that another tab has moved is still the same flight, and its stop keeps its clips" {
-  set_time_limit(120s)
   (tab, other) = (open_form_with_moved_sleep(), open_tab("/"))
   before = home_clips(other)
   move_flight(other, 2, 15)
@@ -138,7 +134,7 @@ test "a flight that another tab has moved is still the same flight, and its stop
 }
 
 test "if another tab has changed the places, the question and the message say that clips go" {
-  set_time_limit(120s)
+  set_time_limit(120s)  // Two tabs draw each change.
   (tab, other) = (open_form_with_moved_sleep(), open_tab("/"))
   rename_tokyo(other)
   (osaka, before) = (saved(other), home_clips(other))
@@ -157,7 +153,7 @@ test "if another tab has changed the places, the question and the message say th
 }
 
 test "however the places have changed, the page says that clips are dropped just when they are" {
-  set_time_limit(120s)
+  set_time_limit(120s)  // Two tabs draw each change.
   (tab, other) = (open_form_with_moved_sleep(), open_tab("/"))
   way = each("removed here", "removed there", "unedited example", "edited while asking")
   match way {

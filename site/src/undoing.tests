@@ -17,7 +17,7 @@ fn replace_with(tab: BrowserTab, title: Str) {
 }
 
 test "a replaced trip comes back after an arrow key has been held, with no question" {
-  set_time_limit(600s)
+  set_time_limit(600s)  // It makes 250 moves, and undoes 200 of them.
   tab = open_tab("/")
   rename_first_stop(tab)
   seattle = saved(tab)
@@ -36,7 +36,7 @@ test "a replaced trip comes back after an arrow key has been held, with no quest
 }
 
 test "after a change in another tab, Undo asks, and Redo brings that change back" {
-  set_time_limit(120s)
+  set_time_limit(120s)  // Two tabs draw each change.
   (a, b) = (open_tab("/"), open_tab("/"))
   rename_first_stop(a)
   replace_with(b, "A night in New York")
@@ -107,7 +107,7 @@ fn undo_all(tab: BrowserTab) -> List<Text?> {
 }
 
 test "whichever trip was promised back, and whatever has happened since, Undo reaches it" {
-  set_time_limit(120s)
+  set_time_limit(120s)  // Two tabs draw each change.
   (tab, other) = (open_tab("/"), open_tab("/"))
   promised = get_a_promise(tab, other)
 
@@ -122,7 +122,7 @@ test "whichever trip was promised back, and whatever has happened since, Undo re
 }
 
 test "Undo takes back my own steps with no question, and a change after a yes loses nothing" {
-  set_time_limit(120s)
+  set_time_limit(120s)  // Two tabs draw each change.
   (tab, other) = (open_tab("/"), open_tab("/"))
   rename_first_stop(tab)
   replace_with(tab, "A night in New York")

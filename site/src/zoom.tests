@@ -23,7 +23,6 @@ fn heading_margins(tab: BrowserTab) -> List<F64> {
 }
 
 test "zoomed all the way out, two weeks of flights are in view with no scrolling" {
-  set_time_limit(120s)
   tab = open_trip(two_weeks())
   tab.resize(1400, 900)
   zoom_fully(tab, "Zoom out")
@@ -55,7 +54,6 @@ test "a trip that already fits can't be zoomed out, and zooms in at the first pr
 }
 
 test "zoomed out, a click that slips by a pixel or two doesn't move a clip, and a drag does" {
-  set_time_limit(120s)
   tab = open_trip(two_weeks())
   tab.resize(1400, 900)
   tab.click("Zoom out")
@@ -85,7 +83,7 @@ test "in a small window, a click that slips by two pixels doesn't move a clip" {
 }
 
 test "at any width and zoom, a slip of two pixels is a click, and a longer pull is a drag" {
-  set_time_limit(120s)
+  set_time_limit(120s)  // It drags at every zoom.
   tab = open_trip(Example.equal_layovers.roster())
   tab.resize(each(1400, 1000, 600), 900)
   zoom_fully(tab, "Zoom in")
@@ -101,7 +99,6 @@ test "at any width and zoom, a slip of two pixels is a click, and a longer pull 
 }
 
 test "the plans' headings keep their margin when the timeline is scrolled to its end" {
-  set_time_limit(120s)
   tab = open_trip(two_weeks())
   tab.resize(1400, 900)
   zoom_fully(tab, "Zoom in")
@@ -132,7 +129,7 @@ fn expect_tidy(tab: BrowserTab) {
 }
 
 test "at any width and zoom, labels keep apart and stay put, and Zoom out ends just when all fits" {
-  set_time_limit(180s)
+  set_time_limit(180s)  // It measures every label at each width and zoom.
   roster = each(two_weeks(), bunched(), Example.equal_layovers.roster())
   tab = open_trip(roster)
   tab.resize(1400, 900)
