@@ -1,7 +1,8 @@
 // What an edited plan gets when a change of flights starts the timeline earlier.
-import test_tabs { BrowserTab, css }
+import test_tabs { BrowserTab, css, open_tab }
 import ./helpers {
-  enter_flight, flight, has_peaks, home_clips, move_flight, open_example, rests, says, ticket,
+  edit_plan, enter_flight, flight, has_peaks, home_clips, move_flight, open_example, rests, says,
+  ticket,
 }
 
 with test_tabs
@@ -27,7 +28,7 @@ fn make_it_quarter_to(tab: BrowserTab, is_by_form: Bool) {
 test "an edited plan sleeps through the night that a move or the form adds, and says so" {
   set_time_limit(120s)  // Each move of a flight works out both plans again.
   tab = open_at_five()
-  tab.press_in(css("#clip-home-0"), "left")
+  edit_plan(tab)
   before = home_clips(tab)
   expect before.size == 4 and before[0] == "Sleep, Sun 20:45 – Mon 02:15"
 
@@ -59,4 +60,35 @@ test "a move that both adds a night and cuts a clip says both" {
   expect rests(tab, "adapt")[0] == "Sleep, Sun 21:00 – Mon 02:45"
   expect rests(tab, "adapt").last() == "Sleep, Sat 23:00 – Sun 07:00"
   expect tab.is_visible(gained) and says(tab, "clips were cut")
+}
+
+test "a form that both adds a night and drops a stop says both, and one Undo goes back" {
+  tab = open_tab("/")
+  edit_plan(tab)
+  tab.click("Edit flights")
+  enter_flight(tab, 1, "04:45", "07:45")
+  tab.click("Remove flight 3")
+  tab.click("Save flights")
+  expect home_clips(tab).size == 9 and has_peaks(tab, 83, 94)
+  expect rests(tab).has("Sleep, Sat 23:00 – Sun 07:00")
+  expect rests(tab).has("Sleep, Sun 22:45 – Mon 02:45")
+  expect tab.is_visible(gained)
+  expect tab.is_visible(
+    "Some edited clips were dropped. The rest stay with their stops, cut to fit. Time that's added later in the trip stays empty, with no sleep."
+  )
+
+  tab.click("Undo")
+  expect home_clips(tab).size == 12 and has_peaks(tab, 75, 67)
+}
+
+test "moving back takes the added night away again, which counts as a cut" {
+  set_time_limit(120s)  // Each move of a flight works out both plans again.
+  tab = open_at_five()
+  edit_plan(tab)
+  before = home_clips(tab)
+  move_flight(tab, 1, -15)
+  expect rests(tab).has("Sleep, Sat 23:00 – Sun 07:00") and not says(tab, "clips were cut")
+  move_flight(tab, 1, 15)
+  expect before.size == 4 and home_clips(tab) == before and has_peaks(tab, 44, 47)
+  expect says(tab, "Edited clips were cut")
 }

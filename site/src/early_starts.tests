@@ -25,6 +25,21 @@ test "a layover's last night gets shorter with an earlier flight, and is a nap a
   expect last_in_san_francisco(tab) == ["Nap, Thu 21:00 – Thu 23:45"]
 }
 
+test "a short last night turns from a sleep into a nap, and shrinks to the usual nap's length" {
+  set_time_limit(120s)  // Each move of a flight works out both plans again.
+  tab = open_example("Four days in San Francisco")
+  for (minutes, leaves, last_rest, home, adapt) in [
+    (-390, "Fri 02:30", "Sleep, Thu 21:00 – Fri 00:15", 43, 55),
+    (-15, "Fri 02:15", "Nap, Thu 21:00 – Fri 00:00", 42, 56),
+    (-45, "Fri 01:30", "Nap, Thu 21:00 – Thu 23:15", 38, 61),
+    (-15, "Fri 01:15", "Nap, Thu 21:00 – Thu 23:00", 37, 62),
+  ] {
+    move_flight(tab, 2, minutes)
+    expect ticket(tab)[1] == leaves and has_peaks(tab, home, adapt)
+    expect last_in_san_francisco(tab) == [last_rest]
+  }
+}
+
 test "both plans keep a short last night at home" {
   set_time_limit(120s)  // Each move of a flight works out both plans again.
   tab = open_example("A night in New York")

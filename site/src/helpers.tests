@@ -127,6 +127,10 @@ pub fn rests(tab: BrowserTab, strategy: Str = "home") -> List<Text> {
 
 pub fn home_clips(tab: BrowserTab) -> List<Text> { tab.texts(css("[id^=clip-home] .sr-only")) }
 
+// Moves the home time plan's first sleep a quarter of an hour earlier, which makes it an edited
+// plan.
+pub fn edit_plan(tab: BrowserTab) { tab.press_in(css("#clip-home-0"), "left") }
+
 // Moves a flight by the arrow keys. A negative number of minutes is earlier.
 pub fn move_flight(tab: BrowserTab, number: Int, minutes: Int) {
   arrow = if minutes < 0 { "left" } else { "right" }

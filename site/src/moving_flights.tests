@@ -1,8 +1,8 @@
 // Moving one flight from the timeline.
 import test_tabs { BrowserTab, css, open_tab, wait }
 import ./helpers {
-  are_both_suggested, clips, copy_link, enter_flight, flight, has_peaks, is_drawn_over, local_clock,
-  open_singapore, open_trip, scrub_to_hour, ticket,
+  are_both_suggested, clips, copy_link, edit_plan, enter_flight, flight, has_peaks, is_drawn_over,
+  local_clock, move_flight, open_singapore, open_trip, rename_first_stop, scrub_to_hour, ticket,
 }
 import ./rules/fixtures { new_york_and_back_with, utc }
 import ./rules/roster { ClockChange }
@@ -75,7 +75,7 @@ test "a flight takes its break past midnight, and the form, a reload and a link 
 
 test "an edited plan's clips stay put while a suggested plan follows, and one Undo goes back" {
   tab = open_singapore()
-  tab.press_in(css("#clip-home-0"), "left")
+  edit_plan(tab)
   (saved, all_clips) = (tab.stored(:local, "trip"), tab.texts(css(".clip .sr-only")))
   own_clips = tab.texts(css("[id^=clip-home] .sr-only"))
   tab.click(flight(2))
@@ -93,7 +93,7 @@ test "an edited plan's clips stay put while a suggested plan follows, and one Un
 
 test "an edited clip that the ride comes over is cut, which the page says and Undo mends" {
   tab = open_singapore()
-  tab.press_in(css("#clip-home-0"), "left")
+  edit_plan(tab)
   tab.click(flight(2))
   tab.click("An hour later")
   expect clips(tab, "home", "nap").last() == "Nap, Fri 08:00 – Fri 10:30"
@@ -145,6 +145,37 @@ test "the playhead stays through moves, their Undo and Redo, but not through a c
   enter_flight(tab, 3, "12:30", "17:45")
   tab.click("Save flights")
   expect local_clock(tab) == "Tokyo, Thu 4 Feb 11:30"
+}
+
+test "the playhead stays through a move here, but not through one in another tab" {
+  set_time_limit(120s)  // Two tabs draw each change.
+  tab = open_tab("/")
+  scrub_to_hour(tab, 30)
+  move_flight(tab, 2, 60)
+  expect local_clock(tab) == "Los Angeles, Mon 1 Feb 16:00"
+  move_flight(open_tab("/"), 3, 15)
+  expect local_clock(tab) == "Tokyo, Thu 4 Feb 07:45"
+}
+
+test "a playhead that a move leaves off the timeline waits at its end, until the move is undone" {
+  tab = open_tab("/")
+  scrub_to_hour(tab, 117)
+  expect local_clock(tab) == "London, Fri 5 Feb 15:00"
+  move_flight(tab, 3, -120)
+  expect local_clock(tab) == "London, Fri 5 Feb 13:00"
+  for _ in 0..2 { tab.click("Undo") }
+  expect local_clock(tab) == "London, Fri 5 Feb 15:00"
+}
+
+// README.md gives this as a known limit.
+test "Undo of a move doesn't keep the playhead if the form has changed the flights in between" {
+  tab = open_tab("/")
+  move_flight(tab, 2, 60)
+  rename_first_stop(tab)
+  tab.click("Undo")
+  scrub_to_hour(tab, 30)
+  tab.click("Undo")
+  expect local_clock(tab) == "Tokyo, Thu 4 Feb 07:30"
 }
 
 test "the arrows move a flight, Delete says where to remove it, and each move is a step of Undo" {

@@ -51,6 +51,21 @@ test "a tap that slips leaves a break where it is" {
   expect selected(tab) == ["Bunk break, Thu 22:15 – Fri 03:15"]
 }
 
+test "a finger moves a selected break in both plans, as one step that leaves them suggested" {
+  tab = open_phone()
+  pick_example(tab, singapore)
+  tab.tap(css("#break-home-1-0"))
+  touch(tab, css("#break-home-1-0"), [(-14.0, 0.0)])
+  for strategy in ["home", "adapt"] {
+    expect clips(tab, strategy, "bunk")[1] == "Bunk break, Thu 20:00 – Fri 01:00"
+  }
+
+  expect are_both_suggested(tab) and has_peaks(tab, 44, 68)
+  tab.click("Undo")
+  expect clips(tab, "home", "bunk")[1] == "Bunk break, Thu 22:15 – Fri 03:15"
+  expect has_peaks(tab, 39, 73)
+}
+
 test "no tap changes the trip, wherever it lands on a clip or a break and however it slips" {
   set_time_limit(120s)  // It taps 18 times.
   tab = open_phone()

@@ -1,7 +1,8 @@
 // Saving the form after another tab has changed the trip.
 import test_tabs { BrowserTab, css, open_tab }
 import ./helpers {
-  has_peaks, home_clips, move_flight, pick_example, problem, route, saved, says, seattle_route,
+  edit_plan, has_peaks, home_clips, move_flight, pick_example, problem, route, saved, says,
+  seattle_route,
 }
 
 with test_tabs
@@ -32,7 +33,7 @@ test "the form asks before it replaces a trip that another tab has saved" {
 
 test "it doesn't ask if the other tab has only moved a clip, and keeps that clip" {
   (tab, other) = (open_with_seattle_typed(), open_tab("/"))
-  other.press_in(css("#clip-home-0"), "left")
+  edit_plan(other)
   tab.click("Save flights")
   expect tab.count(css("dialog")) == 0 and route(other) == seattle_route
   expect tab.texts(css("#clip-home-0 .sr-only")) == ["Sleep, Sun 22:45 – Mon 06:45"]
@@ -86,7 +87,7 @@ test "a yes is only for the flights that were asked about, and keeps a clip that
   expect tab.is_visible("Replace London → San Francisco → London with your flights?")
 
   // That makes it an edited plan, whose clips in San Francisco the question didn't mention.
-  other.press_in(css("#clip-home-0"), "left")
+  edit_plan(other)
   tab.click("Replace the trip")
   expect route(other) == ["London → San Francisco → London"] and says(tab, will_drop)
   tab.click("Replace the trip")
@@ -110,7 +111,7 @@ const were_kept = "Edited plans keep each stop's clips"
 // The opening trip, with the home time plan's first sleep moved earlier, and the form open.
 fn open_form_with_moved_sleep() -> BrowserTab {
   tab = open_tab("/")
-  tab.press_in(css("#clip-home-0"), "left")
+  edit_plan(tab)
   tab.click("Edit flights")
   tab
 }
@@ -170,7 +171,7 @@ test "however the places have changed, the page says that clips are dropped just
   }
 
   tab.click("Save flights")
-  if way == "edited while asking" { other.press_in(css("#clip-home-0"), "left") }
+  if way == "edited while asking" { edit_plan(other) }
   var warnings = List<Bool>()
   while tab.is_visible("Replace the trip") {
     warnings.push(says(tab, will_drop))

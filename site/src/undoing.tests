@@ -1,8 +1,8 @@
 // Undo reaches each trip that the page has promised back.
 import test_tabs { BrowserTab, css, open_tab }
 import ./helpers {
-  flight, link_to, move_flight, pick_example, rename_first_stop, route, saved, says, seattle_route,
-  ticket,
+  edit_plan, flight, link_to, move_flight, pick_example, rename_first_stop, route, saved, says,
+  seattle_route, ticket,
 }
 import ./rules/document { Document }
 import ./rules/examples { Example }
@@ -56,6 +56,27 @@ test "after a change in another tab, Undo asks, and Redo brings that change back
   expect saved(b) == theirs and route(b) == ["London → New York → London"]
   b.focus(flight(2))
   expect ticket(b)[1] == "Tue 10:30"
+}
+
+test "after another tab's change, Undo goes through just the promised trips, and asks only once" {
+  set_time_limit(120s)  // Two tabs draw each change.
+  tab = open_tab("/")
+  rename_first_stop(tab)
+  replace_with(tab, "A night in New York")
+  move_flight(tab, 2, 60)
+  replace_with(tab, "Across the date line")
+  move_flight(open_tab("/"), 2, 15)
+
+  tab.click("Undo")
+  tab.click("Undo it")
+  tab.focus(flight(2))
+  expect ticket(tab)[..2] == ["New York → London", "Tue 10:30"]
+  tab.click("Undo")
+  expect route(tab) == seattle_route and not tab.is_visible(question) and tab.is_disabled("Undo")
+
+  for _ in 0..2 { tab.click("Redo") }
+  tab.click(flight(2))
+  expect ticket(tab)[..2] == ["Sydney → Los Angeles", "Fri 11:15"]
 }
 
 // Has the page say that Undo brings a trip back, in each way that it does, and returns that trip.
@@ -144,7 +165,7 @@ test "Undo takes back my own steps with no question, and a change after a yes lo
 
 test "with no promise to keep, another tab's change leaves nothing to undo" {
   (tab, other) = (open_tab("/"), open_tab("/"))
-  tab.press_in(css("#clip-home-0"), "left")
+  edit_plan(tab)
   other.press_in(css("#clip-adapt-0"), "left")
   expect tab.is_disabled("Undo") and other.is_enabled("Undo")
 }
