@@ -3,17 +3,17 @@
 import icons { Icon }
 import router
 import widgets/dialog
-import widgets/toasts
 import ./icon_button { IconButton }
+import ./rules/edited_plans
 import ./rules/on_board { Berth, max_breaks }
 import ./rules/roster { Direction, Roster, max_flights, release_minutes, report_minutes }
 import ./rules/timetable { BreakEntry, ChangeEntry, LengthEntry, LocalEntry, Stop, Timetable }
 import ./rules/wording
-import ./state/editing
+import ./state/flight_changes
 import ./state/trip
 
 // What saving the form would do to the trip that's saved now.
-data Replacement { saved: Roster, drops_clips: Bool }
+data Replacement { saved: Roster, warning: Text? }
 
 pub view FlightForm(on.close) {
   var began_as = Timetable.of(trip.roster)
@@ -73,12 +73,7 @@ pub view FlightForm(on.close) {
       agreed = asked
     }
 
-    next = @draft.applied_to(trip.document)
-    if next != trip.document and next.has_edits() {
-      tell_of_clips(next.roster, @draft.drops_clips_of(trip.document))
-    }
-
-    trip.open(next, is_promised: must_ask)
+    flight_changes.save(@draft, must_ask)
     await on.close()
   }
 
@@ -180,21 +175,8 @@ pub view FlightForm(on.close) {
 }
 
 fn replacement_by(draft: Timetable) -> Replacement {
-  Replacement { saved: trip.roster, drops_clips: draft.drops_clips_of(trip.document) }
-}
-
-// Says what these flights do to the edited plans.
-fn tell_of_clips(next: Roster, drops_clips: Bool) {
-  gains_sleep = trip.document.gains_sleep_with(next)
-  if gains_sleep { editing.tell_of_added_sleep() }
-  kept = if drops_clips {
-    "Some edited clips were dropped. The rest stay with their stops"
-  } else {
-    "Edited plans keep each stop's clips"
-  }
-
-  added = if gains_sleep { "Time that's added later in the trip" } else { "Any added time" }
-  toasts.show("{kept}, cut to fit. {added} stays empty, with no sleep.", duration: 8s)
+  warning = edited_plans.warning(trip.document, draft.change_from(trip.roster))
+  Replacement { saved: trip.roster, warning }
 }
 
 fn may_discard() -> Bool {
@@ -207,7 +189,7 @@ fn may_discard() -> Bool {
 }
 
 fn may_replace(replacement: Replacement) -> Bool {
-  warning = if replacement.drops_clips { " Some edited clips will be dropped." } else { "" }
+  warning = replacement.warning.map(words => " {words}") else ""
   await dialog.confirm(
     "Replace {wording.route(replacement.saved)} with your flights?",
     detail: "Another tab or a link has changed the flights since you opened this form.{warning} Undo in this tab brings them back, but only until it's closed or reloaded.",

@@ -1,7 +1,8 @@
 // Moving one flight, with its breaks. The other flights, any changes of clocks and the edited clips
 // stay where they are.
 import ./clock { day, hour }
-import ./document { Document, added_sleep }
+import ./document { Document }
+import ./edited_plans { Outcome, added_sleep, carry_over }
 import ./plan { Clip, Plan }
 import ./roster { Flight, Place, Roster, earliest_instant, latest_instant, max_trip_days }
 import ./stops { FlightChange, are_cut_in_place, leaves_clips_in_place, stay_in_place }
@@ -79,25 +80,26 @@ spec fn has_edits_in_place(
 }
 
 // The flight moves all the way, or not at all.
-pub fn move(before: Document, index: Size, nudge: Nudge) -> Document {
+pub fn move(before: Document, index: Size, nudge: Nudge) -> Outcome {
   require index < before.roster.flights.size
   claim succeeds == has_room(before.roster.flights, index, nudge.minutes)
   claim if succeeds {
-    only_moved(before.roster.flights, result.roster.flights, index, nudge.minutes)
+    only_moved(before.roster.flights, result.document.roster.flights, index, nudge.minutes)
   }
 
   claim if succeeds {
     every strategy: Strategy {
-      if added_sleep(before.roster, result.roster, strategy) returns gained {
-        has_edits_in_place(before, result, strategy, gained)
+      if added_sleep(before.roster, result.document.roster, strategy) returns gained {
+        has_edits_in_place(before, result.document, strategy, gained)
       }
     }
   }
 
   after = moved(before.roster, index, nudge.minutes)
   kept = List<Int?>.filled_by(after.flights.size, i => some(i))
-  next = before.with_roster(after, kept)
-  spec change = FlightChange { before: before.roster, after, kept }
+  change = FlightChange { before: before.roster, after, kept }
+  outcome = carry_over(before, change)
+  spec next = outcome.document
   prove every strategy: Strategy {
     if added_sleep(before.roster, next.roster, strategy) returns gained {
       has_edits_in_place(before, next, strategy, gained)
@@ -106,7 +108,7 @@ pub fn move(before: Document, index: Size, nudge: Nudge) -> Document {
     keeps_edits_in_place(before, change, next, strategy)
   }
 
-  next
+  outcome
 }
 
 proof fn keeps_edits_in_place(
@@ -116,18 +118,18 @@ proof fn keeps_edits_in_place(
   strategy: Strategy,
 ) {
   require change.before == before.roster and change.is_slight()
-  require after == before.with_roster(change.after, change.kept)
+  require after == carry_over(before, change).document
   claim if added_sleep(before.roster, after.roster, strategy) returns gained {
     has_edits_in_place(before, after, strategy, gained)
   }
 
   if before.edits(strategy) is some(clips) and after.edits(strategy) is some(saved) {
-    leaves_clips_in_place(change, clips)
-    prove change.carry(clips) returns _
+    leaves_clips_in_place(change, Plan(before.roster, clips))
+    prove change.carry(Plan(before.roster, clips)) returns _
     if added_sleep(before.roster, after.roster, strategy) returns gained
         and Plan(after.roster, saved) returns shown
         and Plan(before.roster, clips) returns was
-        and change.carry(clips) returns cut {
+        and change.carry(was) returns cut {
       stay_in_place(was.clips, cut, gained, shown)
     }
   }

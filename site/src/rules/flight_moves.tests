@@ -52,9 +52,10 @@ test "a trip can't be stretched past 14 days, or out of the years that a flight 
 
 test "a clip that the ride comes over is cut, and isn't mended by moving back" {
   nap = Clip { kind: :nap, span: between(utc(1, "19:30"), utc(1, "21:30")) }
-  later = move(Document { roster: new_york_and_back(), home_clips: [nap] }, 0, :hour_later)
+  later = move(Document { roster: new_york_and_back(), home_clips: [nap] }, 0, :hour_later).document
   cut: List<Clip> = [Clip { kind: :nap, span: between(utc(1, "20:15"), utc(1, "21:30")) }]
-  expect move(later, 0, :hour_earlier) == Document { roster: new_york_and_back(), home_clips: cut }
+  expect move(later, 0, :hour_earlier).document
+    == Document { roster: new_york_and_back(), home_clips: cut }
 }
 
 fn retyped(entry: LocalEntry, minutes: Int) -> LocalEntry {
@@ -67,7 +68,7 @@ fn retyped(entry: LocalEntry, minutes: Int) -> LocalEntry {
 }
 
 // What retyping the flight's two times gives, unless the form refuses them.
-fn by_the_form(document: Document, index: Size, minutes: Int) -> Document? {
+fn by_the_form(document: Document, index: Size, minutes: Int) -> Outcome? {
   var form = Timetable.of(document.roster)
   form.legs[index].leaves = retyped(form.legs[index].leaves, minutes)
   form.legs[index].lands = retyped(form.legs[index].lands, minutes)
@@ -116,10 +117,13 @@ test "however the flights are moved, edited clips lose only what no longer fits,
   var document = hard_document(seed)
   for (pick, nudge) in moves {
     shown = Plan(document.roster, document.adapt_clips else panic("it should be edited"))
-    document = move(document, Int(pick) % document.roster.flights.size, nudge) catch _ { continue }
-    expect document.edits(:adapt)
-      == left_in_place(shown.clips, document.roster)
-        + suggested_before(shown.window.start, document.roster)
+    outcome = move(document, Int(pick) % document.roster.flights.size, nudge) catch _ { continue }
+    document = outcome.document
+    left = left_in_place(shown.clips, document.roster)
+    added = suggested_before(shown.window.start, document.roster)
+    expect document.edits(:adapt) == left + added
+    expect outcome.cuts_clips == (left != shown.clips)
+      and outcome.adds_sleep == not added.is_empty()
     expect document.edits(:home) is none
   }
 }

@@ -8,9 +8,14 @@ import ./span { Span }
 part stops_lemmas
 
 // `kept` has an entry for each of the flights before: its index among the flights after, or none if
-// it was removed.
-pub data FlightChange { before: Roster, after: Roster, kept: List<Int?> }
-  where kept.size == before.flights.size and are_distinct_indexes(kept, after.flights.size)
+// it was removed. `is_for_other_places` says that the flights after come from a form which was
+// opened on a trip with other places than `before` has.
+pub data FlightChange {
+  before: Roster,
+  after: Roster,
+  kept: List<Int?>,
+  is_for_other_places: Bool = false,
+} where kept.size == before.flights.size and are_distinct_indexes(kept, after.flights.size)
 
 fn are_distinct_indexes(kept: [Int?], size: Int) -> Bool {
   for i, entry in kept {
@@ -22,28 +27,28 @@ fn are_distinct_indexes(kept: [Int?], size: Int) -> Bool {
   true
 }
 
-// The plan that some edited clips make after the change. Only what was on show is taken along, so
-// nothing that had been cut off comes back.
-pub fn FlightChange.carry(self, clips: [Clip]) -> Plan {
+// What's left of an edited plan after the change. Only what was on show is taken along, so nothing
+// that had been cut off comes back.
+pub fn FlightChange.carry(self, shown: Plan) -> Plan {
+  proved require shown.duties == @before.duties() and shown.window == @before.window()
   claim result.duties == @after.duties() and result.window == @after.window()
 
   // An edited clip never ends up at another stop, and no clip comes from nowhere.
   claim every clip in result.clips {
-    any was in Plan(@before, clips).clips { stayed_with_stop(self, was, clip) }
+    any was in shown.clips { stayed_with_stop(self, was, clip) }
   }
 
   // A layover whose arrival, departure and ride are as they were keeps every clip just as it was.
-  claim every was in Plan(@before, clips).clips {
+  claim every was in shown.clips {
     if is_in_same_layover(self, was) { result.clips.has(was) }
   }
 
   // At any stop that's still there, a clip loses only what no longer fits.
-  claim every was in Plan(@before, clips).clips { keeps_all_that_fits(self, was, result) }
+  claim every was in shown.clips { keeps_all_that_fits(self, was, result) }
 
   // None ends up in the time that's added at the start.
   claim every clip in result.clips { is_after_added_time(self, clip) }
 
-  shown = Plan(@before, clips)
   var plan = Plan(@after, [])
   for i, clip in shown.clips {
     // All that's in the plan came from the clips before this one, so none of it is in this one's

@@ -6,7 +6,8 @@ import ./roster { Flight }
 fn nap_after(nap: Span, out_later: Int, back_later: Int) -> List<Span> {
   before = new_york_and_back()
   after = Roster([later(before.first(), out_later), later(before.last(), back_later)])
-  FlightChange { before, after, kept: [0, 1] }.carry([Clip { kind: :nap, span: nap }]).sleeps()
+  shown = Plan(before, [Clip { kind: :nap, span: nap }])
+  FlightChange { before, after, kept: [0, 1] }.carry(shown).sleeps()
 }
 
 fn later(flight: Flight, minutes: Int) -> Flight {

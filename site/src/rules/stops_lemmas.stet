@@ -185,11 +185,12 @@ pub spec fn are_cut_in_place(shown: [Clip], gained: [Clip], plan: Plan) -> Bool 
     }
 }
 
-pub proof fn leaves_clips_in_place(change: FlightChange, clips: [Clip]) {
+pub proof fn leaves_clips_in_place(change: FlightChange, shown: Plan) {
   require change.is_slight()
-  claim are_cut_in_place(Plan(change.before, clips).clips, [], change.carry(clips))
+  require shown.duties == change.before.duties() and shown.window == change.before.window()
+  claim are_cut_in_place(shown.clips, [], change.carry(shown))
 
-  (shown, carried) = (Plan(change.before, clips), change.carry(clips))
+  carried = change.carry(shown)
   prove every clip in carried.clips {
     every was in shown.clips {
       if stayed_with_stop(change, was, clip) { is_part_of(clip, was) }

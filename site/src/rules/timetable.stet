@@ -3,10 +3,12 @@
 import time { Date, TimeOfDay }
 import ./clock { WallTime, ZoneOffset, hour }
 import ./document { Document }
+import ./edited_plans { Outcome, carry_over }
 import ./on_board { Berth, Break, BreakProblem }
 import ./roster {
   ClockChange, Direction, Flight, FlightProblem, Place, RideMinutes, Roster, RosterProblem,
 }
+import ./stops { FlightChange }
 import ./wording
 
 pub data Stop { name: Text, offset: ZoneOffset, ride: Int?, clock_change: ChangeEntry? = none }
@@ -231,22 +233,27 @@ pub fn Timetable.roster(self) -> Roster {
   Roster(flights) catch problem { fail Mistake { message: explain_roster(problem) } }
 }
 
-// The document with these flights in place of its own. Another tab or an Undo may have changed it
-// since the form was filled in.
-pub fn Timetable.applied_to(self, document: Document) -> Document {
+// What saving the form does to the document, which another tab or an Undo may have changed since
+// the form was filled in.
+pub fn Timetable.applied_to(self, document: Document) -> Outcome {
   claim if succeeds {
-    result == document.with_roster(@roster(), @rows_of(document.roster))
+    result == carry_over(document, @change_from(document.roster))
   }
 
-  document.with_roster(@roster(), @rows_of(document.roster))
+  carry_over(document, @change_from(document.roster))
 }
 
-// Whether that would cost an edited plan any of its clips. If every stop stays and only times
-// change, clips are just cut to fit, which doesn't count.
-pub fn Timetable.drops_clips_of(self, document: Document) -> Bool {
-  kept = @rows_of(document.roster)
-  if @has_places_of(document.roster) and not kept.has(none) { return false }
-  document.loses_clips_with(@roster(), kept)
+pub fn Timetable.change_from(self, saved: Roster) -> FlightChange {
+  claim if succeeds {
+    result.before == saved and result.after == @roster() and result.kept == @rows_of(saved)
+  }
+
+  FlightChange {
+    before: saved,
+    after: @roster(),
+    kept: @rows_of(saved),
+    is_for_other_places: not @has_places_of(saved),
+  }
 }
 
 fn Timetable.has_places_of(self, roster: Roster) -> Bool {

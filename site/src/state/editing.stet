@@ -3,7 +3,6 @@ import widgets/toasts
 import ../rules/break_edits
 import ../rules/clock { Instant }
 import ../rules/document { Document }
-import ../rules/flight_moves { Nudge }
 import ../rules/plan { Clip, Kind, Plan }
 import ../rules/roster { Flight }
 import ../rules/span { Span }
@@ -126,31 +125,6 @@ pub fn remove(id: ClipId) {
 pub fn nudge(id: ClipId, grip: Grip, minutes: Int) {
   cancel_drag()
   save(id, adjusted(trip.document, trip.plan(id.strategy), id, grip, minutes))
-}
-
-pub fn move_flight(number: Size, by: Nudge) {
-  cancel_drag()
-  next = flight_moves.move(trip.document, number, by) catch obstacle {
-    return toasts.show("The flight wasn't moved. {obstacle.explain()}")
-  }
-
-  was_cut = Strategy.all.any(
-    it => next.edits(it) is some(clips) and not clips.starts_with(trip.plan(it).clips)
-  )
-  if was_cut {
-    toasts.show("Edited clips were cut to fit the flight's new time. Undo brings them back.")
-  }
-
-  if trip.document.gains_sleep_with(next.roster) { tell_of_added_sleep() }
-  playhead.stay_for(next.roster)
-  trip.open(next, is_promised: was_cut)
-}
-
-pub fn tell_of_added_sleep() {
-  toasts.show(
-    "Edited plans got the suggested sleep for the time that was added at the start of the timeline.",
-    duration: 8s,
-  )
 }
 
 // A finger has to select a clip or a break before it can drag it.

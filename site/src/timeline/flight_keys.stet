@@ -2,6 +2,7 @@
 // timeline itself, which has the focus after a scrub.
 import widgets/toasts
 import ../state/editing
+import ../state/flight_changes
 
 pub fn press(event: KeyEvent) {
   number = editing.picked_flight else return
@@ -9,10 +10,10 @@ pub fn press(event: KeyEvent) {
   // With these, an arrow is the browser's Back or Forward.
   if event.alt or event.ctrl or event.meta { return }
   match (event.key, event.shift) {
-    ("ArrowLeft", true) => editing.move_flight(number, :hour_earlier)
-    ("ArrowLeft", false) => editing.move_flight(number, :quarter_earlier)
-    ("ArrowRight", false) => editing.move_flight(number, :quarter_later)
-    ("ArrowRight", true) => editing.move_flight(number, :hour_later)
+    ("ArrowLeft", true) => flight_changes.move(number, :hour_earlier)
+    ("ArrowLeft", false) => flight_changes.move(number, :quarter_earlier)
+    ("ArrowRight", false) => flight_changes.move(number, :quarter_later)
+    ("ArrowRight", true) => flight_changes.move(number, :hour_later)
     ("Delete" | "Backspace", _) => toasts.show("A flight is removed in Edit flights.")
     ("Escape", _) => editing.deselect()
     else => return

@@ -8,6 +8,7 @@ import ../rules/roster { Flight }
 import ../rules/span
 import ../rules/wording
 import ../state/editing { ClipId, Grip }
+import ../state/flight_changes
 import ../state/trip
 import ./clip { Face, break_face, clip_face }
 import ./flight_keys
@@ -60,7 +61,7 @@ view Mover(number: Size, nudge: Nudge, icon: icons.Drawing) {
     class="ghost icon mover"
     aria-label={nudge.label}
     data-tip={nudge.label}
-    on.click={editing.move_flight(number, nudge)}
+    on.click={flight_changes.move(number, nudge)}
     on.keydown={flight_keys.press(event)}
   >
     <Icon name={icon}/><small>{wording.length(nudge.minutes.abs())}</small>

@@ -3,7 +3,7 @@
 import time { Date, TimeOfDay }
 import ./clock { Instant, WallTime }
 import ./fixtures { FlightMinutes, GroundMinutes, Hop, Zone, roster_from, scattered_clips }
-import ./plan { Kind, Plan }
+import ./plan { Kind }
 import ./roster { Direction, Flight, RideMinutes }
 import ./span
 import ./timetable { ChangeEntry, LocalEntry, Timetable }
@@ -31,7 +31,9 @@ fn Trial.before(self) -> Document {
   Document { roster, home_clips: clips[..20], adapt_clips: clips[20..] }
 }
 
-fn Trial.after(self) -> Document { filled_in(@before(), @changes, "New").applied_to(@before()) }
+fn Trial.after(self) -> Document {
+  filled_in(@before(), @changes, "New").applied_to(@before()).document
+}
 
 // A change that the form would refuse is left out.
 fn filled_in(before: Document, changes: [Change], new_name: Str) -> Timetable {
@@ -183,7 +185,7 @@ test "a layover with the same arrival, departure and ride keeps its clips" (tria
 
 // What another tab saves while the form is open.
 fn Trial.changed_meanwhile(self, changes: [Change]) -> Document {
-  filled_in(@before(), changes, "Other").applied_to(@before())
+  filled_in(@before(), changes, "Other").applied_to(@before()).document
 }
 
 test "if another tab has left the places as they were, its clips go as for any change of times" (
@@ -191,7 +193,7 @@ test "if another tab has left the places as they were, its clips go as for any c
   meanwhile: List<Change>,
 ) {
   saved = trial.changed_meanwhile(meanwhile.filter(it => it is not :add(_, _) | :remove(_)))
-  after = filled_in(trial.before(), trial.changes, "New").applied_to(saved)
+  after = filled_in(trial.before(), trial.changes, "New").applied_to(saved).document
   for strategy in Strategy.all {
     for name in names(after.roster) {
       expect shown_at(after, strategy, name) == expected_at(saved, after.roster, strategy, name)
@@ -209,13 +211,16 @@ test "whatever another tab has done, the form knows if it drops clips, unless on
 ) {
   (saved, form) =
     (trial.changed_meanwhile(meanwhile), filled_in(trial.before(), trial.changes, "New"))
-  after = form.applied_to(saved)
+  outcome = form.applied_to(saved)
+  after = outcome.document
   (places, new_places) = (names(saved.roster), names(after.roster))
   gained = Strategy.all.sum(it => gained_at(saved.roster, after.roster, it, "Home").size)
   has_lost =
     new_places.sum(it => count_at(after, it)) - gained < places.sum(it => count_at(saved, it))
   is_only_times = places == names(form.opened_on) and places.all(it => new_places.has(it))
-  expect form.drops_clips_of(saved) == (has_lost and not is_only_times)
+  expect outcome.drops_clips == (has_lost and not is_only_times)
+  expect (warning(saved, form.change_from(saved.roster)) is not none) == outcome.drops_clips
+  expect outcome.adds_sleep == (gained > 0)
 }
 
 data Stay { name: Text, arrives: Instant, departs: Instant, ride: Int }
@@ -240,13 +245,13 @@ test "no place gains a minute of any kind of clip, but for the sleep at a new st
     for name in names(after.roster) {
       gained = gained_at(before.roster, after.roster, strategy, name)
       for kind in Kind.all {
-        expect minutes_of(kind, shown_at(after, strategy, name))
-          <= minutes_of(kind, shown_at(before, strategy, name) + gained)
+        expect minutes_in(kind, shown_at(after, strategy, name))
+          <= minutes_in(kind, shown_at(before, strategy, name) + gained)
       }
     }
   }
 }
 
-fn minutes_of(kind: Kind, clips: [Clip]) -> Int {
+fn minutes_in(kind: Kind, clips: [Clip]) -> Int {
   clips.filter(clip => clip.kind == kind).sum(clip => clip.span.length())
 }
