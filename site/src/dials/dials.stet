@@ -6,7 +6,7 @@ import ../rules/strategy { Strategy }
 import ../rules/wording
 import ../state/playhead
 import ../state/trip
-import ../timeline/clip { berth_icon }
+import ../timeline/item { berth_icon }
 import ./faces { BodyFace, LocalFace, TirednessFace }
 
 live place = trip.roster.place_at(playhead.at)

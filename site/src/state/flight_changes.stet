@@ -2,12 +2,12 @@
 import widgets/toasts
 import ../rules/flight_moves { Nudge }
 import ../rules/timetable { Timetable }
-import ./editing
+import ./dragging
 import ./playhead
 import ./trip
 
 pub fn move(number: Size, by: Nudge) {
-  editing.cancel_drag()
+  dragging.cancel()
   outcome = flight_moves.move(trip.document, number, by) catch obstacle {
     return toasts.show("The flight wasn't moved. {obstacle.explain()}")
   }

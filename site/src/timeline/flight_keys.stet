@@ -1,11 +1,11 @@
 // The keys that act on the picked flight. They work on a flight, on its buttons, and on the
 // timeline itself, which has the focus after a scrub.
 import widgets/toasts
-import ../state/editing
 import ../state/flight_changes
+import ../state/selection
 
 pub fn press(event: KeyEvent) {
-  number = editing.picked_flight else return
+  number = selection.picked_flight else return
 
   // With these, an arrow is the browser's Back or Forward.
   if event.alt or event.ctrl or event.meta { return }
@@ -15,7 +15,7 @@ pub fn press(event: KeyEvent) {
     ("ArrowRight", false) => flight_changes.move(number, :quarter_later)
     ("ArrowRight", true) => flight_changes.move(number, :hour_later)
     ("Delete" | "Backspace", _) => toasts.show("A flight is removed in Edit flights.")
-    ("Escape", _) => editing.deselect()
+    ("Escape", _) => selection.deselect()
     else => return
   }
 

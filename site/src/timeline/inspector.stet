@@ -2,26 +2,28 @@
 // picked flight, with buttons that move it.
 import icons { Icon }
 import ../icon_button { IconButton }
+import ../rules/adjustments { Grip, ItemId, step }
 import ../rules/clock { Instant }
 import ../rules/flight_moves { Nudge }
 import ../rules/roster { Flight }
 import ../rules/span
 import ../rules/wording
-import ../state/editing { ClipId, Grip }
+import ../state/editing
 import ../state/flight_changes
+import ../state/selection
 import ../state/trip
-import ./clip { Face, break_face, clip_face }
 import ./flight_keys
+import ./item { Face, break_face, clip_face }
 
 pub view Inspector() {
   <div
     class="inspector"
     role="group"
-    aria-label={if editing.picked_flight is none { "Selected clip" } else { "Picked flight" }}
+    aria-label={if selection.picked_flight is none { "Selected clip" } else { "Picked flight" }}
   >
-    if editing.picked_flight is some(number) {
+    if selection.picked_flight is some(number) {
       <Ticket number={number} flight={trip.roster.flights[number]}/>
-    } else if editing.selected is some(id) and face_of(id) is some(face) {
+    } else if selection.selected is some(id) and face_of(id) is some(face) {
       <strong data-kind={face.name}>
         <span class="swatch"><Icon name={face.icon()}/></span>
         "{face.label}, {wording.length(face.span.length())}"
@@ -68,31 +70,31 @@ view Mover(number: Size, nudge: Nudge, icon: icons.Drawing) {
   </button>
 }
 
-fn face_of(id: ClipId) -> Face? {
+fn face_of(id: ItemId) -> Face? {
   match id.item {
     :clip(index) => trip.plan(id.strategy).clips.get(index).map(clip => clip_face(clip))
     :on_board(flight, index) => break_face(trip.shown_roster.flights[flight], index)
   }
 }
 
-view Stepper(id: ClipId, grip: Grip, name: Str, at: Instant) {
+view Stepper(id: ItemId, grip: Grip, name: Str, at: Instant) {
   <span class="stepper">
     <IconButton
       label="{name} earlier"
       icon={icons.chevron_left}
-      on.click={editing.nudge(id, grip, -editing.step)}
+      on.click={editing.adjust(id, grip, -step)}
     />
     <span class="reading"><small>{name}</small> {wording.local_moment(trip.roster, at)}</span>
     <IconButton
       label="{name} later"
       icon={icons.chevron_right}
-      on.click={editing.nudge(id, grip, editing.step)}
+      on.click={editing.adjust(id, grip, step)}
     />
   </span>
 }
 
 // Says if some of a daylight clip does nothing, since nothing else on the clip would show that.
-fn caveat(id: ClipId) -> Text? {
+fn caveat(id: ItemId) -> Text? {
   :clip(index) = id.item else return none
   forecast = trip.forecast(id.strategy)
   clip = forecast.plan.clips[index]

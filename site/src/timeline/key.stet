@@ -1,7 +1,7 @@
 // What the timeline's colors mean.
 import icons { Icon }
 import ../rules/on_board { Berth }
-import ./clip { berth_icon }
+import ./item { berth_icon }
 
 pub view Key() {
   <ul class="key" aria-label="Key to the timeline">

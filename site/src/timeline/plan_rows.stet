@@ -1,15 +1,16 @@
 // One plan's part of the timeline: its clips, what light does to the clock, and its tiredness.
 import icons { Icon }
+import ../rules/adjustments { ItemId }
 import ../rules/curves
 import ../rules/forecast { Forecast }
 import ../rules/plan { Kind, Lane }
 import ../rules/roster { Duty }
 import ../rules/strategy { Strategy }
 import ../rules/wording
-import ../state/editing { ClipId }
+import ../state/editing
 import ../state/trip
 import ./band { Band, Row }
-import ./clip { ClipBox, break_face, clip_face, icon_for }
+import ./item { ItemBox, break_face, clip_face, icon_for }
 import ./tiredness_curve { TirednessCurve }
 
 pub view PlanRows(strategy: Strategy) {
@@ -101,7 +102,7 @@ view DutyMark(forecast: Forecast, duty: Duty) {
 view Clips(strategy: Strategy, lane: Lane) {
   for index, clip in trip.plan(strategy).clips key index {
     if clip.kind.lane == lane {
-      <ClipBox id={ClipId { strategy, item: :clip(index) }} face={clip_face(clip)}/>
+      <ItemBox id={ItemId { strategy, item: :clip(index) }} face={clip_face(clip)}/>
     }
   }
 }
@@ -109,8 +110,8 @@ view Clips(strategy: Strategy, lane: Lane) {
 view Breaks(strategy: Strategy) {
   for number, flight in trip.shown_roster.flights key number {
     for index in 0..flight.breaks.size {
-      <ClipBox
-        id={ClipId { strategy, item: :on_board(number, index) }}
+      <ItemBox
+        id={ItemId { strategy, item: :on_board(number, index) }}
         face={break_face(flight, index)}
       />
     }

@@ -6,7 +6,7 @@ import ../rules/ruler
 import ../rules/span { Span }
 import ../rules/surroundings
 import ../rules/wording
-import ../state/editing
+import ../state/selection
 import ../state/trip
 import ../state/zoom
 import ./band { Band, Row, percent }
@@ -118,11 +118,11 @@ view FlightBox(number: Size, flight: Flight) {
   // Escape or another tab can leave the focus on a flight that isn't picked. A key then only picks
   // it.
   fn press(event: KeyEvent) {
-    is_picked = editing.picked_flight == number
+    is_picked = selection.picked_flight == number
     match event.key {
-      "Enter" | " " => editing.pick_flight(number)
+      "Enter" | " " => selection.pick_flight(number)
       "ArrowLeft" | "ArrowRight" | "Delete" | "Backspace" if not is_picked =>
-        editing.pick_flight(number)
+        selection.pick_flight(number)
       else => return flight_keys.press(event)
     }
 
@@ -137,10 +137,10 @@ view FlightBox(number: Size, flight: Flight) {
     role="button"
     tabindex="0"
     aria-label="Flight {number + 1}, {@route}, {@times}"
-    aria-pressed={editing.picked_flight == number}
-    on.focus={editing.pick_flight(number)}
+    aria-pressed={selection.picked_flight == number}
+    on.focus={selection.pick_flight(number)}
     on.keydown={press(event)}
-    on.pointerdown={if event.button == 0 { editing.pick_flight(number) }}
+    on.pointerdown={if event.button == 0 { selection.pick_flight(number) }}
   >
     <strong><Icon name={icons.plane}/><span>{wording.name(flight.to)}</span></strong>
     <small>

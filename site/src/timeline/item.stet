@@ -1,12 +1,15 @@
 // A clip of sleep or light on the timeline, or a break. It's moved by its middle and trimmed by its
 // ends.
 import icons { Icon }
+import ../rules/adjustments { Grip, ItemId, step }
 import ../rules/on_board { Berth }
 import ../rules/plan { Clip, Kind }
 import ../rules/roster { Flight }
 import ../rules/span { Span }
 import ../rules/wording
-import ../state/editing { ClipId, Grip, Pointer }
+import ../state/dragging { Pointer }
+import ../state/editing
+import ../state/selection
 import ../state/trip
 import ./band { Band, moment_under }
 
@@ -46,9 +49,9 @@ pub fn Face.icon(self) -> icons.Drawing {
   }
 }
 
-fn nudge_and_focus(id: ClipId, grip: Grip, minutes: Int) {
-  editing.nudge(id, grip, minutes)
-  editing.focus(id)
+fn adjust_and_focus(id: ItemId, grip: Grip, minutes: Int) {
+  editing.adjust(id, grip, minutes)
+  selection.focus(id)
 }
 
 fn pointer_of(event: PointerEvent) -> Pointer {
@@ -56,25 +59,26 @@ fn pointer_of(event: PointerEvent) -> Pointer {
   Pointer { id: event.id, is_finger: event.touch, x, y, at: moment_under(event) }
 }
 
-pub view ClipBox(id: ClipId, face: Face) {
+pub view ItemBox(id: ItemId, face: Face) {
   fn grab(event: PointerEvent, grip: Grip) {
     // The track underneath would otherwise move the playhead.
     event.stop_propagation()
-    if event.button == 0 { editing.begin_drag(id, grip, pointer_of(event)) }
+    if event.button == 0 { editing.grab(id, grip, pointer_of(event)) }
   }
 
   // An Undo or another tab can leave the focus on a clip that isn't the selected one. If none is
   // selected, a key only selects this one.
   fn press(event: KeyEvent) {
     grip: Grip = if event.alt { :start } else if event.shift { :end } else { :whole }
-    match (event.key, editing.selected) {
-      ("ArrowLeft", some(selected)) => nudge_and_focus(selected, grip, -editing.step)
-      ("ArrowRight", some(selected)) => nudge_and_focus(selected, grip, editing.step)
+    match (event.key, selection.selected) {
+      ("ArrowLeft", some(selected)) => adjust_and_focus(selected, grip, -step)
+      ("ArrowRight", some(selected)) => adjust_and_focus(selected, grip, step)
       ("Delete" | "Backspace", some(selected)) => editing.remove(selected)
-      ("ArrowLeft" | "ArrowRight" | "Delete" | "Backspace" | "Enter" | " ", _) => editing.select(id)
+      ("ArrowLeft" | "ArrowRight" | "Delete" | "Backspace" | "Enter" | " ", _) =>
+        selection.select(id)
       ("Escape", _) => {
-        editing.cancel_drag()
-        editing.deselect()
+        dragging.cancel()
+        selection.deselect()
       }
       else => return
     }
@@ -84,19 +88,19 @@ pub view ClipBox(id: ClipId, face: Face) {
   }
 
   <Band
-    id={id.element()}
+    id={selection.element_of(id)}
     class="clip"
     span={face.span}
     data-kind={face.name}
     role="button"
     tabindex="0"
-    aria-pressed={editing.selected == id}
-    on.focus={editing.select(id)}
+    aria-pressed={selection.selected == id}
+    on.focus={selection.select(id)}
     on.keydown={press(event)}
     on.pointerdown={grab(event, :whole)}
-    on.pointermove={editing.continue_drag(pointer_of(event))}
-    on.pointerup={editing.end_drag(pointer_of(event))}
-    on.pointercancel={editing.cancel_drag()}
+    on.pointermove={dragging.follow(pointer_of(event))}
+    on.pointerup={editing.let_go(pointer_of(event))}
+    on.pointercancel={dragging.cancel()}
   >
     <span class="sr-only">"{face.label}, {wording.local_span(trip.roster, face.span)}"</span>
     <span class="face" aria-hidden="true">
