@@ -4,16 +4,12 @@ import icons { Icon }
 import router
 import widgets/dialog
 import ./icon_button { IconButton }
-import ./rules/edited_plans
 import ./rules/on_board { Berth, max_breaks }
-import ./rules/roster { Direction, Roster, max_flights, release_minutes, report_minutes }
+import ./rules/roster { Direction, max_flights, release_minutes, report_minutes }
 import ./rules/timetable { BreakEntry, ChangeEntry, LengthEntry, LocalEntry, Stop, Timetable }
 import ./rules/wording
 import ./state/flight_changes
 import ./state/trip
-
-// What saving the form would do to the trip that's saved now.
-data Replacement { saved: Roster, warning: Text? }
 
 pub view FlightForm(on.close) {
   var began_as = Timetable.of(trip.roster)
@@ -64,17 +60,7 @@ pub view FlightForm(on.close) {
       return
     }
 
-    // Another tab may change the flights or their clips again while the question is open.
-    must_ask = trip.roster != @draft.opened_on
-    var agreed: Replacement? = none
-    while must_ask and agreed != replacement_by(@draft) {
-      asked = replacement_by(@draft)
-      if not await may_replace(asked) { return }
-      agreed = asked
-    }
-
-    flight_changes.save(@draft, must_ask)
-    await on.close()
+    if await flight_changes.save(@draft) { await on.close() }
   }
 
   <dialog.AlertDialog class="flight-form" aria-label="Flights" on.close={escape()}>
@@ -174,26 +160,10 @@ pub view FlightForm(on.close) {
   </dialog.AlertDialog>
 }
 
-fn replacement_by(draft: Timetable) -> Replacement {
-  warning = edited_plans.warning(trip.document, draft.change_from(trip.roster))
-  Replacement { saved: trip.roster, warning }
-}
-
 fn may_discard() -> Bool {
   await dialog.confirm(
     "Discard your changes to the flights?",
     accept: "Discard",
-    decline: "Keep editing",
-    is_destructive: true,
-  )
-}
-
-fn may_replace(replacement: Replacement) -> Bool {
-  warning = replacement.warning.map(words => " {words}") else ""
-  await dialog.confirm(
-    "Replace {wording.route(replacement.saved)} with your flights?",
-    detail: "Another tab or a link has changed the flights since you opened this form.{warning} Undo in this tab brings them back, but only until it's closed or reloaded.",
-    accept: "Replace the trip",
     decline: "Keep editing",
     is_destructive: true,
   )

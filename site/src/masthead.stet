@@ -1,7 +1,6 @@
 // The page's title, and the buttons that act on the whole trip.
 import icons { Icon }
 import widgets/menus
-import widgets/toasts
 import ./flight_form { FlightForm }
 import ./icon_button { IconButton }
 import ./rules/document { Document }
@@ -45,10 +44,9 @@ pub view Masthead() {
 action open_example(example: Example) {
   skip if running
 
-  (next, was_own_work) = (Document { roster: example.roster() }, trip.is_own_work)
-  if not await trip.may_replace_with(next) { return }
-  trip.open(next, is_promised: was_own_work)
-  if was_own_work {
-    toasts.show("The example has replaced your trip. Undo brings it back.")
+  next = Document { roster: example.roster() }
+  if not trip.is_own_work { return trip.open(next) }
+  if await trip.may_replace_with(next) {
+    trip.open_with_promise(next, "The example has replaced your trip.", undo_brings: "it back")
   }
 }

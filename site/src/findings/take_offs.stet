@@ -1,5 +1,4 @@
 // A chart of how the same trip would go if it began at another time of day.
-import widgets/toasts
 import ../rules/document { Document }
 import ../rules/retiming
 import ../rules/roster { Roster }
@@ -75,10 +74,7 @@ view Bar(strategy: Strategy, points: Int?, top: Int) {
 
 fn try_out(roster: Roster) {
   if roster == trip.roster { return }
-  had_edits = trip.document.has_edits()
-  if had_edits {
-    toasts.show("Both plans were suggested afresh. Undo brings back your edits.")
-  }
-
-  trip.open(Document { roster }, is_promised: had_edits)
+  next = Document { roster }
+  if not trip.document.has_edits() { return trip.open(next) }
+  trip.open_with_promise(next, "Both plans were suggested afresh.", undo_brings: "back your edits")
 }

@@ -25,8 +25,11 @@ data Drag {
 var drag: Drag? = none
 
 // A drag lapses if the trip changes under it, as by Undo or from another tab.
-pub live held_item =
-  if @drag is some(held) and held.document == trip.document { some(held.id) } else { none }
+pub live held_item = if @drag is some(held) and held.document == trip.document {
+  some(held.id)
+} else {
+  none
+}
 
 pub fn begin(id: ItemId, grip: Grip, from: Pointer) {
   @drag = Drag { id, grip, from, plan: trip.plan(id.strategy), document: trip.document }

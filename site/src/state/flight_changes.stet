@@ -12,20 +12,26 @@ pub fn move(number: Size, by: Nudge) {
     return toasts.show("The flight wasn't moved. {obstacle.explain()}")
   }
 
-  if outcome.move_message() is some(news) { toasts.show("{news} Undo brings them back.") }
-  tell(outcome.sleep_message())
   playhead.stay_for(outcome.document.roster)
-  trip.open(outcome.document, is_promised: outcome.cuts_clips)
+  match outcome.move_message() {
+    some(news) => trip.open_with_promise(outcome.document, news, undo_brings: "them back")
+    none => trip.open(outcome.document)
+  }
+
+  tell(outcome.sleep_message())
 }
 
-pub fn save(draft: Timetable, is_promised: Bool) {
+// Returns false if it had to ask first, and the answer was no.
+pub fn save(draft: Timetable) -> Bool {
+  if not await trip.may_overwrite_with(draft) { return false }
   outcome = draft.applied_to(trip.document)
   if outcome.document != trip.document {
     tell(outcome.sleep_message())
     tell(outcome.form_message())
   }
 
-  trip.open(outcome.document, is_promised: is_promised)
+  trip.open(outcome.document)
+  true
 }
 
 // These messages are long, so they stay longer than most.

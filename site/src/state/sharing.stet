@@ -22,8 +22,11 @@ task open_link {
   if not router.fragment().starts_with(link.prefix) { return }
   if link.read_back(router.fragment()) is some(document) {
     if document != trip.document and await trip.may_replace_with(document) {
-      trip.open(document, is_promised: true)
-      toasts.show("Opened the trip in the link. Undo brings back the one you had.")
+      trip.open_with_promise(
+        document,
+        "Opened the trip in the link.",
+        undo_brings: "back the one you had",
+      )
     }
   } else {
     toasts.show("That link is damaged, so its trip couldn't be opened.", kind: :error)

@@ -4,13 +4,17 @@ import widgets/dialog
 import widgets/toasts
 import ../rules/advice
 import ../rules/document { Document }
+import ../rules/edited_plans
 import ../rules/examples { Example }
 import ../rules/forecast { Forecast }
 import ../rules/history { History }
 import ../rules/plan { Clip, Plan }
 import ../rules/roster { Roster }
 import ../rules/strategy { Strategy }
+import ../rules/timetable { Timetable }
 import ../rules/wording
+
+part trip_promises
 
 // The trip as it stands in the middle of a drag. It's shown, but isn't saved until the drag ends.
 var preview: Document? = none
@@ -68,26 +72,13 @@ pub fn show_preview(dragged: Document) { @preview = dragged }
 
 pub fn end_preview() { @preview = none }
 
-// Replaces the document, as one step that can be undone. If the page says that Undo brings back the
-// old one, pass `is_promised`, and it will until this tab is closed or reloaded.
-pub fn open(next: Document, is_promised: Bool = false) {
+// Replaces the document, as one step that can be undone until it's forgotten. To tell someone that
+// Undo brings the old one back, use trip_promises.stet, which also keeps it.
+pub fn open(next: Document) {
   end_preview()
-  if is_promised { @history.promise() }
   if next == @document { return }
   @history.record(next)
   @store.set(next)
-}
-
-// Only one trip is saved, and Undo's history isn't, so a trip that's replaced is easily lost.
-pub fn may_replace_with(next: Document) -> Bool {
-  if not @is_own_work { return true }
-  await dialog.confirm(
-    "Replace your trip with {wording.route(next.roster)}?",
-    detail: "Undo brings yours back, but only until this tab is closed or reloaded. To have it for good, keep it now and copy its link.",
-    accept: "Replace my trip",
-    decline: "Keep my trip",
-    is_destructive: true,
-  )
 }
 
 pub fn save_plan(strategy: Strategy, edited: Plan) { set_edits(strategy, edited.clips) }
