@@ -1,10 +1,30 @@
 // Changes the trip's flights, by a move or from the form, and says what that did to edited plans.
 import widgets/toasts
 import ../rules/flight_moves { Nudge }
+import ../rules/roster { Flight, Roster }
 import ../rules/timetable { Timetable }
 import ./dragging
-import ./playhead
 import ./trip
+
+// The flights without their breaks.
+pub live tickets = tickets_of(trip.roster)
+
+// The tickets before and after each move in this tab. Any other tickets make it forget them, even
+// if that change is then undone.
+var tickets_around_moves = Set<List<Flight>>()
+
+// Whether the flights are ones that those moves went through, as they are after Undo or Redo of one.
+pub live is_among_moves = @tickets_around_moves.has(@tickets)
+
+task forget_moves {
+  restart on @tickets
+
+  if not @is_among_moves { @tickets_around_moves.clear() }
+}
+
+fn tickets_of(roster: Roster) -> List<Flight> {
+  roster.flights.map(flight => Flight { ..flight, breaks: [] })
+}
 
 pub fn move(number: Size, by: Nudge) {
   dragging.cancel()
@@ -12,7 +32,7 @@ pub fn move(number: Size, by: Nudge) {
     return toasts.show("The flight wasn't moved. {obstacle.explain()}")
   }
 
-  playhead.stay_for(outcome.document.roster)
+  for roster in [trip.roster, outcome.document.roster] { _ = @tickets_around_moves.add(tickets_of(roster)) }
   match outcome.move_message() {
     some(news) => trip.open_with_promise(outcome.document, news, undo_brings: "them back")
     none => trip.open(outcome.document)

@@ -1,6 +1,6 @@
 // The moment that the dials show.
 import ../rules/clock { Instant, hour }
-import ../rules/roster { Flight, Roster }
+import ./flight_changes
 import ./trip
 
 const minutes_a_second = 4.0 * F64(hour)
@@ -8,11 +8,7 @@ const minutes_a_second = 4.0 * F64(hour)
 var chosen: Instant? = none
 pub var is_playing = false
 
-// The flights as they've been before and after each move, since they last changed in another way.
-var tried = Set<List<Flight>>()
-
 live duties = trip.roster.duties()
-live tickets = tickets_of(trip.roster)
 
 // Until it's moved, it rests at the start of the last duty, where the two plans have had their say.
 pub live at =
@@ -43,23 +39,12 @@ pub fn toggle() {
   @is_playing = not @is_playing
 }
 
-fn tickets_of(roster: Roster) -> List<Flight> {
-  roster.flights.map(flight => Flight { ..flight, breaks: [] })
-}
-
-// Keeps the playhead where it is when a flight's move leads to this roster, or is undone.
-pub fn stay_for(moved: Roster) {
-  _ = @tried.add(@tickets)
-  _ = @tried.add(tickets_of(moved))
-}
-
 // Moving a break or a flight leaves the playhead where it is, so that the dials show what that
 // changed.
 task start_over_for_new_flights {
-  restart on @tickets
+  restart on flight_changes.tickets
 
-  if @tried.has(@tickets) { return }
-  @tried.clear()
+  if flight_changes.is_among_moves { return }
   (@chosen, @is_playing) = (none, false)
 }
 
