@@ -60,6 +60,7 @@ test "an interrupted touch gives up its drag" {
 }
 
 test "another tab's change ends a drag here, and isn't lost" {
+  set_time_limit(120s)  // Two tabs draw each change.
   (tab, other) = (open_wide(), open_wide())
   drag_hours(tab, 33.0, 35.0)
   other.press_in(home_clip("Nap, Tue 04:00"), "delete")

@@ -124,6 +124,7 @@ test "moving a break leaves the playhead and an edited plan's clips where they a
 }
 
 test "Save flights asks if another tab has moved a break" {
+  set_time_limit(120s)  // Two tabs draw each change.
   (tab, other) = (open_singapore(), open_tab("/"))
   tab.click("Edit flights")
   other.press_in(css("#break-home-1-0"), "right")

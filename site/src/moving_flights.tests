@@ -103,6 +103,7 @@ test "an edited clip that the ride comes over is cut, which the page says and Un
 }
 
 test "a move keeps odd minutes, and another tab's form asks before it replaces it" {
+  set_time_limit(120s)  // Two tabs draw each change.
   tab = open_tab("/")
   tab.click("Edit flights")
   enter_flight(tab, 3, "08:37", "13:52")

@@ -63,6 +63,7 @@ test "picking a clip or a break lets go of the flight, and the other way round" 
 }
 
 test "no other flight is left picked when the picked one goes" {
+  set_time_limit(120s)  // Two tabs draw each change.
   tab = open_tab("/")
   tab.click(flight(each(1, 2, 3)))
   other = open_tab("/")

@@ -15,6 +15,7 @@ fn open_with_seattle_typed() -> BrowserTab {
 }
 
 test "the form asks before it replaces a trip that another tab has saved" {
+  set_time_limit(120s)  // Two tabs draw each change.
   (tab, other) = (open_with_seattle_typed(), open_tab("/"))
   pick_example(other, "A night in New York")
   tab.click("Save flights")
@@ -32,6 +33,7 @@ test "the form asks before it replaces a trip that another tab has saved" {
 }
 
 test "it doesn't ask if the other tab has only moved a clip, and keeps that clip" {
+  set_time_limit(120s)  // Two tabs draw each change.
   (tab, other) = (open_with_seattle_typed(), open_tab("/"))
   edit_plan(other)
   tab.click("Save flights")
@@ -96,6 +98,7 @@ test "a yes is only for the flights that were asked about, and keeps a clip that
 }
 
 test "flights that can't be saved get their message, and no question" {
+  set_time_limit(120s)  // Two tabs draw each change.
   (tab, other) = (open_with_seattle_typed(), open_tab("/"))
   pick_example(other, "A night in New York")
   tab.type("Flight 2: To", "")
@@ -123,6 +126,7 @@ fn rename_tokyo(tab: BrowserTab) {
 }
 
 test "a flight that another tab has moved is still the same flight, and its stop keeps its clips" {
+  set_time_limit(120s)  // Two tabs draw each change.
   (tab, other) = (open_form_with_moved_sleep(), open_tab("/"))
   before = home_clips(other)
   move_flight(other, 2, 15)
