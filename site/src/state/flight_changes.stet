@@ -13,7 +13,7 @@ pub live tickets = tickets_of(trip.roster)
 // if that change is then undone.
 var tickets_around_moves = Set<List<Flight>>()
 
-// Whether the flights are ones that those moves went through, as they are after Undo or Redo of one.
+// Whether the flights are ones that those moves went through, as after Undo or Redo of a move.
 pub live is_among_moves = @tickets_around_moves.has(@tickets)
 
 task forget_moves {
@@ -32,7 +32,10 @@ pub fn move(number: Size, by: Nudge) {
     return toasts.show("The flight wasn't moved. {obstacle.explain()}")
   }
 
-  for roster in [trip.roster, outcome.document.roster] { _ = @tickets_around_moves.add(tickets_of(roster)) }
+  for roster in [trip.roster, outcome.document.roster] {
+    _ = @tickets_around_moves.add(tickets_of(roster))
+  }
+
   match outcome.move_message() {
     some(news) => trip.open_with_promise(outcome.document, news, undo_brings: "them back")
     none => trip.open(outcome.document)
