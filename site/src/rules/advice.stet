@@ -2,7 +2,7 @@
 import ./light_advice
 import ./plan { Clip, Plan }
 import ./roster { Roster, in_order }
-import ./sleep_advice { has_proper_sleep, is_free_night, is_short_night, slept }
+import ./sleep_advice { has_proper_sleep, is_free_night, is_short_night, sleep_or_nap }
 import ./span { Span }
 import ./strategy { Strategy }
 
@@ -35,7 +35,7 @@ pub fn suggest(roster: Roster, strategy: Strategy) -> Plan {
 
   // A last night that an early start cuts short is slept for as long as there's room.
   claim every night: Span {
-    if is_short_night(roster, strategy, night) { result.clips.has(slept(night)) }
+    if is_short_night(roster, strategy, night) { result.clips.has(sleep_or_nap(night)) }
   }
 
   // The harm would be to send a crew to work unslept. They get five hours or more at a stretch

@@ -19,8 +19,14 @@ const usual_day = day - full_night
 const long_day = 18 * hour  // A day that would be longer than this gets a nap.
 const time_between_sleeps = 4 * hour
 
+// The timeline starts at 18:00 at home, on a day when the crew got up at the usual time.
+const awake_at_start = 18 * hour - night_ends
+
 // Time that could be spent in bed, and when the duty after it ends.
 data Rest { span: Span, next_duty_ends: Instant }
+
+// What's suggested for one rest. The next rest's sleep goes by `awake_since`.
+data Sleeps { clips: List<Clip>, awake_since: Instant }
 
 pub fn sleeps(roster: Roster, strategy: Strategy) -> List<Clip> {
   spec duties = roster.duties()
@@ -34,14 +40,14 @@ pub fn sleeps(roster: Roster, strategy: Strategy) -> List<Clip> {
   }
 
   claim every night: Span {
-    if is_short_night(roster, strategy, night) { result.has(slept(night)) }
+    if is_short_night(roster, strategy, night) { result.has(sleep_or_nap(night)) }
   }
 
   claim has_proper_sleep(result, roster.window().start, duties[0].span.start)
   claim sleeps_between(result, duties, duties.size)
 
   var clips = List<Clip>()
-  var woke = roster.window().start - 11 * hour
+  var woke = roster.window().start - awake_at_start
   all_rests = rests(roster)
   for done, rest in all_rests {
     invariant if done == 0 {
@@ -61,9 +67,10 @@ pub fn sleeps(roster: Roster, strategy: Strategy) -> List<Clip> {
 
     invariant every k in 0..min(done, duties.size) {
       every night: Span {
-        if is_short_evening(night, clock_of(roster, strategy, night.start))
-            and is_last_night_before(night, duties, k) {
-          clips.has(slept(night))
+        if has_short_hours(night, clock_of(roster, strategy, night.start))
+            and ends_for_pick_up(night, duties[k])
+            and follows_earlier_night(night, duties, k) {
+          clips.has(sleep_or_nap(night))
         }
       }
     }
@@ -76,32 +83,41 @@ pub fn sleeps(roster: Roster, strategy: Strategy) -> List<Clip> {
 
     offset = strategy.offset_at(roster, rest.span.start)
     proof stays_put(roster, rest.span)
+    proof short_night_ends_rest(roster, strategy, rest, done)
 
-    (more, up_since) = sleeps_in(rest, offset, woke)
-    woke = up_since
-    clips += more
+    here = sleeps_in(rest, offset, woke)
+    woke = here.awake_since
+    clips += here.clips
   }
 
   clips
 }
 
-// `woke` is when the sleep before this rest ended, and the second result is that for the next rest.
-// It leaves out a short night, so that one never costs the crew their sleep at the next stop.
-fn sleeps_in(rest: Rest, offset: Offset, woke: Instant) -> (List<Clip>, Instant) {
+// `woke` is when the sleep before this rest ended.
+fn sleeps_in(rest: Rest, offset: Offset, woke: Instant) -> Sleeps {
   claim if woke <= rest.span.start {
-    are_sleeps(result.0, rest.span.start, rest.span.end) and result.1 <= rest.span.end
+    are_sleeps(result.clips, rest.span.start, rest.span.end) and result.awake_since <= rest.span.end
   }
 
-  claim has_its_sleep(result.0, rest, offset, woke)
+  claim has_its_sleep(result.clips, rest, offset, woke)
   claim every night: Span {
-    if is_cut_short(night, rest.span, offset) { result.0.has(slept(night)) }
+    if has_short_hours(night, offset) and ends_overnight_rest(night, rest.span) {
+      result.clips.has(sleep_or_nap(night))
+    }
   }
 
   var clips = main_sleeps(rest, offset, woke)
   rose = clips.last()?.span.end else woke
-  nap = nap_before_duty(rest, rose)
-  if (short_night(rest.span, offset) else nap) is some(last) { clips.push(last) }
-  (clips, nap?.span.end else rose)
+  is_nap_due = is_nap_due_before_duty(rest, rose)
+  if short_night(rest.span, offset) is some(night) {
+    clips.push(night)
+  } else if is_nap_due {
+    clips.push(nap_before_duty(rest, rose))
+  }
+
+  // A short night only counts for the next stop if it stands in for a nap. Otherwise it could cost
+  // the crew their sleep there.
+  Sleeps { clips, awake_since: if is_nap_due { rest.span.end } else { rose } }
 }
 
 fn rests(roster: Roster) -> List<Rest> {
@@ -191,7 +207,9 @@ fn nights_in(rest: Span, offset: Offset) -> List<Span> {
 // A rest that has no other night is better spent asleep by day.
 fn short_night(rest: Span, offset: Offset) -> Clip? {
   claim every night: Span {
-    if is_cut_short(night, rest, offset) { result == slept(night) }
+    if has_short_hours(night, offset) and ends_overnight_rest(night, rest) {
+      result == sleep_or_nap(night)
+    }
   }
 
   claim if result is some(clip) {
@@ -238,10 +256,20 @@ fn sleep_by_day(rest: Rest, woke: Instant) -> Clip? {
   clip_between(sleep.start, sleep.end)
 }
 
-fn nap_before_duty(rest: Rest, woke: Instant) -> Clip? {
-  if rest.next_duty_ends - woke <= long_day { return none }
+fn is_nap_due_before_duty(rest: Rest, woke: Instant) -> Bool {
+  rest.next_duty_ends - woke > long_day and rest.span.end - earliest_nap(rest, woke) >= shortest_nap
+}
+
+fn nap_before_duty(rest: Rest, woke: Instant) -> Clip {
   end = rest.span.end
-  clip_between(max(end - nap_before_work, max(woke + time_between_sleeps, rest.span.start)), end)
+  Clip {
+    kind: :nap,
+    span: Span { start: max(end - nap_before_work, earliest_nap(rest, woke)), end },
+  }
+}
+
+fn earliest_nap(rest: Rest, woke: Instant) -> Instant {
+  max(woke + time_between_sleeps, rest.span.start)
 }
 
 fn clip_between(start: Instant, end: Instant) -> Clip? {
@@ -267,27 +295,37 @@ pub spec fn is_free_night(roster: Roster, strategy: Strategy, night: Span) -> Bo
     and every duty in roster.duties() { keeps_clear(night, duty, 45) }
 }
 
-// From 21:00 by the strategy's clock until it's time to get up for a duty, if that's over two hours
-// and under five.
+// A last night that an early start cuts short, by the strategy's clock.
 pub spec fn is_short_night(roster: Roster, strategy: Strategy, night: Span) -> Bool {
-  is_short_evening(night, clock_of(roster, strategy, night.start))
-    and any i in 0..roster.duties().size { is_last_night_before(night, roster.duties(), i) }
+  has_short_hours(night, clock_of(roster, strategy, night.start))
+    and any i in 0..roster.duties().size {
+      ends_for_pick_up(night, roster.duties()[i])
+        and follows_earlier_night(night, roster.duties(), i)
+    }
 }
 
-spec fn is_short_evening(night: Span, offset: Offset) -> Bool {
+// It runs from 21:00, for over two hours and under five.
+spec fn has_short_hours(night: Span, offset: Offset) -> Bool {
   (night.start + offset).floor_mod(1440) == 21 * 60 and 2 * 60 < night.end - night.start < 5 * 60
 }
 
-// It ends on the last quarter hour that leaves 30 minutes until the ride. The crew is at home, or
-// was at the hotel by 06:15 that morning, and so has had an earlier night there.
-spec fn is_last_night_before(night: Span, duties: [Duty], index: Int) -> Bool {
-  night.end % 15 == 0
-    and 30 <= duties[index].span.start - duties[index].from.ride - night.end < 45
-    and (index == 0
-      or duties[index - 1].span.end + duties[index - 1].to.ride + 45 <= night.start - 14 * 60)
+// It ends on the last quarter hour that leaves 30 minutes until the ride to the duty.
+spec fn ends_for_pick_up(night: Span, duty: Duty) -> Bool {
+  night.end % 15 == 0 and 30 <= duty.span.start - duty.from.ride - night.end < 45
 }
 
-pub spec fn slept(time: Span) -> Clip {
+// The crew has had an earlier night at the stop before this duty, since that's home or they were at
+// the hotel by 06:15 that morning.
+spec fn follows_earlier_night(night: Span, duties: [Duty], index: Int) -> Bool {
+  index == 0 or duties[index - 1].span.end + duties[index - 1].to.ride + 45 <= night.start - 14 * 60
+}
+
+// Those two, as a rest sees them: it ends with the night, and began before 07:00 that morning.
+spec fn ends_overnight_rest(night: Span, rest: Span) -> Bool {
+  night.end == rest.end and rest.start < night.start - 14 * 60
+}
+
+pub spec fn sleep_or_nap(time: Span) -> Clip {
   Clip { kind: if time.end - time.start <= 3 * 60 { :nap } else { :sleep }, span: time }
 }
 

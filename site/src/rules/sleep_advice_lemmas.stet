@@ -9,6 +9,27 @@ proof fn stays_put(roster: Roster, time: Span) {
   prove every flight in roster.flights { flight.departs < time.start or time.end < flight.departs }
 }
 
+// A short night before a duty is the end of the rest before it, and goes by that rest's clock.
+proof fn short_night_ends_rest(roster: Roster, strategy: Strategy, rest: Rest, index: Int) {
+  spec duties = roster.duties()
+
+  require 0 <= index and is_rest_before(rest, duties, index, roster.window().start)
+  require index == duties.size or (index < duties.size and rest.span.end % 15 == 0)
+  require every at in rest.span.start..=rest.span.end {
+    roster.place_at(at) == roster.place_at(rest.span.start)
+  }
+
+  claim every night: Span {
+    if index < duties.size
+        and has_short_hours(night, clock_of(roster, strategy, night.start))
+        and ends_for_pick_up(night, duties[index])
+        and follows_earlier_night(night, duties, index) {
+      ends_overnight_rest(night, rest.span)
+        and has_short_hours(night, clock_of(roster, strategy, rest.span.start))
+    }
+  }
+}
+
 // Each whole night of the rest is slept. There's a proper sleep if the rest runs from 18:00 to past
 // 02:00, or if it has five hours and the crew would otherwise be up for over 18.
 spec fn has_its_sleep(clips: [Clip], rest: Rest, offset: Offset, woke: Instant) -> Bool {
@@ -26,11 +47,6 @@ spec fn has_its_sleep(clips: [Clip], rest: Rest, offset: Offset, woke: Instant) 
 // It starts between 21:00 and 07:00, and lasts at most eight hours.
 spec fn is_about_bedtime(night: Span, offset: Offset) -> Bool {
   (night.start + offset - 21 * 60).floor_mod(1440) < 10 * 60 and night.end - night.start <= 8 * 60
-}
-
-// It's a short night that ends the rest, and the rest began before 07:00 that morning.
-spec fn is_cut_short(night: Span, rest: Span, offset: Offset) -> Bool {
-  is_short_evening(night, offset) and night.end == rest.end and rest.start < night.start - 14 * 60
 }
 
 // The rest lies between the duty at `index` and the one before it, with time to settle at each end.
