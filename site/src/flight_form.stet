@@ -12,11 +12,10 @@ import ./state/flight_changes
 import ./state/trip
 
 pub view FlightForm(on.close) {
-  var began_as = Timetable.of(trip.roster)
-  var draft = copy @began_as
+  var draft = Timetable.of(trip.roster)
   var was_refused = false
   live problem = problem_with(@draft)
-  live has_changes = @draft != @began_as
+  live has_changes = @draft.has_changes()
 
   task ask_before_reload {
     run while @has_changes

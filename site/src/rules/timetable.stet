@@ -22,11 +22,10 @@ pub data LengthEntry { hours: Int? = none, minutes: Int? = none }
 // `start` is the time after take-off.
 pub data BreakEntry { start: LengthEntry, length: LengthEntry, berth: Berth }
 
-// A leg starts wherever the one before it ended. `was` is the flight that it was filled in from, or
-// none if it has been added since.
+// A leg starts wherever the one before it ended. Its id is the index of the flight that it was
+// filled in from, or is past all of those if it has been added since.
 pub data Leg {
   key id: Int,
-  was: Flight?,
   to: Stop,
   leaves: LocalEntry,
   lands: LocalEntry,
@@ -41,17 +40,22 @@ pub data Mistake { message: Text }
 
 pub fn Timetable.of(roster: Roster) -> Timetable {
   claim result.opened_on == roster and result.legs.size == roster.flights.size
-  claim every i, leg in result.legs { leg.was == roster.flights[i] }
+  claim every i, leg in result.legs { result.source_of(leg) == roster.flights[i] }
 
   legs = List.filled_by(roster.flights.size, id => {
     flight = roster.flights[id]
     (leaves, lands) = (entry(flight.leaves()), entry(flight.lands()))
     breaks = flight.breaks.map(it => break_entry(it))
-    Leg { id, was: flight, to: stop(flight.to), leaves, lands, breaks }
+    Leg { id, to: stop(flight.to), leaves, lands, breaks }
   })
 
   Timetable { opened_on: roster, home: stop(roster.home()), legs }
 }
+
+pub fn Timetable.has_changes(self) -> Bool { self != Timetable.of(@opened_on) }
+
+// The flight that a leg was filled in from, unless it has been added since.
+fn Timetable.source_of(self, leg: Leg) -> read Flight? { @opened_on.flights.get(leg.id) }
 
 fn stop(place: Place) -> Stop {
   clock_change = place.clock_change.map(change => ChangeEntry {
@@ -105,16 +109,16 @@ pub fn Timetable.origin(self, index: Size) -> Stop {
 // in.
 pub fn Timetable.add_leg(edit self) {
   require not @legs.is_empty()
-  claim @legs.size == old @legs.size + 1 and @legs[@legs.size - 1].was is none
+  claim @legs.size == old @legs.size + 1 and @source_of(@legs[@legs.size - 1]) is none
   claim @legs[@legs.size - 1].breaks.is_empty()
   claim every i, leg in old @legs { @legs[i] == leg }
 
   last = copy @legs[@legs.size - 1]
   leaves = LocalEntry { date: last.lands.date?.plus_days(1), time: last.lands.time }
   to = if last.to == @home { Stop { ..@home, name: "" } } else { @home }
-  id = (@legs.map(leg => leg.id).max() else 0) + 1
+  id = max(@opened_on.flights.size, (@legs.map(leg => leg.id).max() else 0) + 1)
   lands = LocalEntry { date: leaves.date, time: none }
-  @legs.push(Leg { id, was: none, to, leaves, lands })
+  @legs.push(Leg { id, to, leaves, lands })
 }
 
 // It starts as 02:00 on the day after the flight lands.
@@ -282,23 +286,24 @@ fn Timetable.rows_of(self, roster: Roster) -> List<Int?> {
   claim result.size == roster.flights.size
   claim every i, flight in (if is_same_trip { @opened_on } else { roster }).flights {
     match result[i] {
-      some(row) => 0 <= row < @legs.size and came_from(@legs[row], flight)
-      none => every leg in @legs { not came_from(leg, flight) }
+      some(row) => 0 <= row < @legs.size and came_from(self, @legs[row], flight)
+      none => every leg in @legs { not came_from(self, leg, flight) }
     }
   }
 
   known = if @has_places_of(roster) { @opened_on } else { roster }
   known.flights.map(
     flight => @legs.find_where(
-      leg => leg.was is some(was)
+      leg => @source_of(leg) is some(was)
         and was.arrives == flight.arrives
         and was.to.name == flight.to.name
     )
   )
 }
 
-spec fn came_from(leg: Leg, flight: Flight) -> Bool {
-  leg.was is some(was) and (was.arrives, was.to.name) == (flight.arrives, flight.to.name)
+spec fn came_from(form: Timetable, leg: Leg, flight: Flight) -> Bool {
+  form.opened_on.flights.get(leg.id) is some(was)
+    and (was.arrives, was.to.name) == (flight.arrives, flight.to.name)
 }
 
 fn explain_flight(problem: FlightProblem, from: Place, to: Place) -> Text {

@@ -48,6 +48,17 @@ test "whatever breaks are typed, the form takes them or names the flight" (
   expect trip.last().breaks.size == breaks.size
 }
 
+test "a flight that's added in place of the last one is a new one, even with the same times" {
+  trip = new_york_and_back()
+  var form = Timetable.of(trip)
+  expect not form.has_changes()
+  last = copy form.legs[1]
+  form.remove_leg(1)
+  form.add_leg()
+  form.legs[1] = Leg { ..last, id: form.legs[1].id }
+  expect form.roster() == trip and form.has_changes() and form.change_from(trip).kept == [0, none]
+}
+
 test "a new offset keeps the times on the ticket, so the flights' lengths change" {
   var form = Timetable.of(new_york_and_back())
   form.legs[0].to.offset = -4 * hour
@@ -87,10 +98,6 @@ test "whatever is typed, the form gives a roster or says what's wrong" (
   home: Stop,
   legs: List<Leg>,
 ) {
-  // A random Flight is seldom a valid one, so this gives the generated rows one to start from.
-  place = Place { name: "London", offset: 0, ride: 60 }
-  _ = Flight { from: place, to: place, departs: 30_024_600, arrives: 30_025_080 }
-
   form = Timetable { opened_on: new_york_and_back(), home, legs }
   _ = form.roster() catch mistake {
     expect mistake.message.ends_with(".")
