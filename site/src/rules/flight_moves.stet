@@ -5,9 +5,11 @@ import ./document { Document }
 import ./edited_plans { Outcome, added_sleep, carry_over }
 import ./plan { Clip, Plan }
 import ./roster { Flight, Place, Roster, earliest_instant, latest_instant, max_trip_days }
-import ./stops { FlightChange, are_cut_in_place, leaves_clips_in_place, stay_in_place }
+import ./stops { FlightChange, clear_of_work, is_after_flight, stayed_with_stop, stop_at }
 import ./strategy { Strategy }
 import ./wording
+
+part flight_moves_lemmas
 
 pub table Nudge   | minutes: Int | label: Str {
   hour_earlier    | -hour        | "An hour earlier"
@@ -63,7 +65,7 @@ spec fn only_moved(before: [Flight], after: [Flight], index: Int, minutes: Int) 
 // A suggested plan is still suggested, and an edited one is still edited. None of its clips has
 // moved, each has lost only what no longer fits, and all that it has gained is sleep for added
 // time.
-spec fn has_edits_in_place(
+spec fn plan_is_preserved(
   before: Document,
   after: Document,
   strategy: Strategy,
@@ -73,10 +75,31 @@ spec fn has_edits_in_place(
     (none, none) => true
     (some(clips), some(saved)) => if Plan(after.roster, saved) returns shown {
       (every clip in gained { shown.clips.has(clip) })
-        and if Plan(before.roster, clips) returns was { are_cut_in_place(was.clips, gained, shown) }
+        and if Plan(before.roster, clips) returns was {
+          is_only_cut_to_fit(was.clips, gained, shown)
+        }
     }
     else => false
   }
+}
+
+spec fn is_part_of(part: Clip, whole: Clip) -> Bool {
+  part.kind == whole.kind and whole.span.covers(part.span)
+}
+
+// Apart from those that it has gained, each of the plan's clips is all or part of one that was
+// shown, at the same time. No part that the plan has time for is lost.
+spec fn is_only_cut_to_fit(shown: [Clip], gained: [Clip], plan: Plan) -> Bool {
+  (every clip in plan.clips {
+    gained.has(clip) or any was in shown { is_part_of(clip, was) }
+  })
+    and every was in shown {
+      every part: Clip {
+        if is_part_of(part, was) and plan.has_time_for(part) {
+          any clip in plan.clips { is_part_of(part, clip) }
+        }
+      }
+    }
 }
 
 // The flight moves all the way, or not at all.
@@ -90,7 +113,7 @@ pub fn move(before: Document, index: Size, nudge: Nudge) -> Outcome {
   claim if succeeds {
     every strategy: Strategy {
       if added_sleep(before.roster, result.document.roster, strategy) returns gained {
-        has_edits_in_place(before, result.document, strategy, gained)
+        plan_is_preserved(before, result.document, strategy, gained)
       }
     }
   }
@@ -102,37 +125,13 @@ pub fn move(before: Document, index: Size, nudge: Nudge) -> Outcome {
   spec next = outcome.document
   prove every strategy: Strategy {
     if added_sleep(before.roster, next.roster, strategy) returns gained {
-      has_edits_in_place(before, next, strategy, gained)
+      plan_is_preserved(before, next, strategy, gained)
     }
   } by {
-    keeps_edits_in_place(before, change, next, strategy)
+    slight_change_preserves_plan(before, change, next, strategy)
   }
 
   outcome
-}
-
-proof fn keeps_edits_in_place(
-  before: Document,
-  change: FlightChange,
-  after: Document,
-  strategy: Strategy,
-) {
-  require change.before == before.roster and change.is_slight()
-  require after == carry_over(before, change).document
-  claim if added_sleep(before.roster, after.roster, strategy) returns gained {
-    has_edits_in_place(before, after, strategy, gained)
-  }
-
-  if before.edits(strategy) is some(clips) and after.edits(strategy) is some(saved) {
-    leaves_clips_in_place(change, Plan(before.roster, clips))
-    prove change.carry(Plan(before.roster, clips)) returns _
-    if added_sleep(before.roster, after.roster, strategy) returns gained
-        and Plan(after.roster, saved) returns shown
-        and Plan(before.roster, clips) returns was
-        and change.carry(was) returns cut {
-      stay_in_place(was.clips, cut, gained, shown)
-    }
-  }
 }
 
 fn moved(roster: Roster, index: Size, minutes: Int) -> Roster {

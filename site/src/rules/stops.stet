@@ -68,7 +68,7 @@ pub fn FlightChange.carry(self, shown: Plan) -> Plan {
       none_in_the_way(self, shown.clips[..i], clip, plan)
     }
 
-    proof clear_of_flights(@before, shown, clip)
+    proof clear_of_work(@before, shown, clip)
     spec so_far = plan
     if @moved(clip) is some(part) {
       _ = plan.add(part)
@@ -115,7 +115,7 @@ pub fn added_time(before: Roster, after: Roster) -> Span? {
   if start < end { Span { start, end } } else { none }
 }
 
-fn stop_at(roster: Roster, at: Instant) -> Int {
+pub fn stop_at(roster: Roster, at: Instant) -> Int {
   roster.flights.find_where(flight => at < flight.arrives) else roster.flights.size
 }
 
@@ -132,7 +132,7 @@ fn time_at(roster: Roster, stop: Int) -> Span {
 
 // `clip` is all or part of `was`. It's at the same stop, and has moved by the days that the stop
 // has.
-spec fn stayed_with_stop(change: FlightChange, was: Clip, clip: Clip) -> Bool {
+pub spec fn stayed_with_stop(change: FlightChange, was: Clip, clip: Clip) -> Bool {
   (before, after) = (change.before.flights, change.after.flights)
   is_at_home = was.span.end <= before[0].departs
     and clip.span.end <= after[0].departs
@@ -167,7 +167,7 @@ spec fn is_in_same_layover(change: FlightChange, clip: Clip) -> Bool {
   }
 }
 
-spec fn is_after_flight(flights: [Flight], index: Int, clip: Clip) -> Bool {
+pub spec fn is_after_flight(flights: [Flight], index: Int, clip: Clip) -> Bool {
   flights[index].arrives <= clip.span.start
     and (index == flights.size - 1 or clip.span.end <= flights[index + 1].departs)
 }

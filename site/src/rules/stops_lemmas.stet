@@ -1,9 +1,9 @@
-// The lemmas for `FlightChange.carry`, and about what it does after a slight change.
+// The lemmas for `FlightChange.carry`.
 part of stops
 
-proof fn clear_of_flights(roster: Roster, plan: Plan, clip: Clip) {
-  require plan.duties == roster.duties() and plan.clips.has(clip)
-  claim every flight in roster.flights { clip.span.is_clear_of(flight.air()) }
+pub proof fn clear_of_work(roster: Roster, plan: Plan, clip: Clip) {
+  require plan.duties == roster.duties() and plan.has_time_for(clip)
+  claim every flight in roster.flights { clip.span.is_clear_of(flight.working_time()) }
 
   prove every duty in plan.duties { clip.span.is_clear_of(duty.span) }
 }
@@ -155,84 +155,4 @@ proof fn stays_after_added_time(change: FlightChange, was: Clip, clip: Clip) {
   claim is_after_added_time(change, clip)
 
   in_order(change.after, change.after.flights.size)
-}
-
-// Every flight is kept, and none takes off or lands more than an hour from when it did.
-pub spec fn FlightChange.is_slight(self) -> Bool {
-  @after.flights.size == @before.flights.size and every i, was in @before.flights {
-    @kept[i] == i
-      and -60 <= @after.flights[i].departs - was.departs <= 60
-      and -60 <= @after.flights[i].arrives - was.arrives <= 60
-  }
-}
-
-spec fn is_part_of(part: Clip, whole: Clip) -> Bool {
-  part.kind == whole.kind and whole.span.covers(part.span)
-}
-
-// Apart from those that it has gained, each of the plan's clips is all or part of one that was
-// shown, at the same time. No part that the plan has time for is lost.
-pub spec fn are_cut_in_place(shown: [Clip], gained: [Clip], plan: Plan) -> Bool {
-  (every clip in plan.clips {
-    gained.has(clip) or any was in shown { is_part_of(clip, was) }
-  })
-    and every was in shown {
-      every part: Clip {
-        if is_part_of(part, was) and plan.has_time_for(part) {
-          any clip in plan.clips { is_part_of(part, clip) }
-        }
-      }
-    }
-}
-
-pub proof fn leaves_clips_in_place(change: FlightChange, shown: Plan) {
-  require change.is_slight()
-  require shown.duties == change.before.duties() and shown.window == change.before.window()
-  claim are_cut_in_place(shown.clips, [], change.carry(shown))
-
-  carried = change.carry(shown)
-  prove every clip in carried.clips {
-    every was in shown.clips {
-      if stayed_with_stop(change, was, clip) { is_part_of(clip, was) }
-    }
-  }
-
-  prove every was in shown.clips {
-    every part: Clip {
-      if is_part_of(part, was) and carried.has_time_for(part) {
-        stayed_with_stop(change, was, part)
-      }
-    }
-  } by {
-    is_not_jumped(change, shown, carried, was, part)
-  }
-}
-
-// That's still so once the plan has gained some clips.
-pub proof fn stay_in_place(shown: [Clip], cut: Plan, gained: [Clip], plan: Plan) {
-  require are_cut_in_place(shown, [], cut) and plan.clips == cut.clips + gained
-  require plan.duties == cut.duties and plan.window == cut.window
-  claim are_cut_in_place(shown, gained, plan)
-  claim every clip in gained { plan.clips.has(clip) }
-}
-
-// A duty lasts over an hour, so a slight change can't take a flight right past a clip.
-proof fn is_not_jumped(change: FlightChange, before: Plan, after: Plan, was: Clip, part: Clip) {
-  require change.is_slight() and before.duties == change.before.duties()
-  require after.duties == change.after.duties() and before.has_time_for(was)
-  require is_part_of(part, was) and after.has_time_for(part)
-  claim stayed_with_stop(change, was, part)
-
-  clear_of_work(change.before, before, was)
-  clear_of_work(change.after, after, part)
-  stop = stop_at(change.before, was.span.start)
-  prove stop == 0 or is_after_flight(change.before.flights, stop - 1, was)
-  prove stop == 0 or is_after_flight(change.after.flights, stop - 1, part)
-}
-
-proof fn clear_of_work(roster: Roster, plan: Plan, clip: Clip) {
-  require plan.duties == roster.duties() and plan.has_time_for(clip)
-  claim every flight in roster.flights { clip.span.is_clear_of(flight.working_time()) }
-
-  prove every duty in plan.duties { clip.span.is_clear_of(duty.span) }
 }
