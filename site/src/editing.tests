@@ -144,6 +144,7 @@ fn shift_clips_each_way(tab: BrowserTab) {
 }
 
 test "however the clips have shifted, a key changes the one that's shown as selected, and no other" {
+  set_time_limit(120s)  // Some of its runs open a second tab.
   tab = open_wide()
   shift_clips_each_way(tab)
   (before, selected) =

@@ -195,6 +195,7 @@ test "each layover's card is the plain model's" {
 }
 
 test "the dials are the plain model's, from one end of the trip to the other" {
+  set_time_limit(120s)  // It reads every dial at 17 moments of a long trip.
   opened = open_each_trip()
   (tab, steps) = (opened.tab, opened.home.readings.size / 15)
 
